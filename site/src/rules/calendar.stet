@@ -1,0 +1,45 @@
+// The date arithmetic that contracts need. Every term includes both its first day and its last.
+import time { Date }
+
+// A deal with no end runs to the last day that a Date can hold, so no rule needs a case for it.
+pub const end_of_time = Date { year: 9999, month: 12, day: 31 }
+
+pub type Months = Int where 1 <= it <= 1200
+
+pub fn day_after(date: Date) -> Date? {
+  claim (result is none) == (date == end_of_time)
+  claim if result is some(next) {
+    every other: Date { (other > date) == (other >= next) }
+  }
+
+  if date.day < time.days_in_month(date.year, date.month) {
+    return Date { ..date, day: date.day + 1 }
+  }
+
+  if date.month < 12 {
+    return Date { year: date.year, month: date.month + 1, day: 1 }
+  }
+
+  if date.year < 9999 { return Date { year: date.year + 1, month: 1, day: 1 } }
+  none
+}
+
+// The last day of a term of so many months, which is the day before its anniversary. If the final
+// month is too short to have that day, the term ends with the month.
+pub fn last_day(first: Date, months: Months) -> Date {
+  claim result >= first
+
+  ends_with_month = first.day == 1
+  months_since_year_0 = first.year * 12 + first.month - 1 + months - Int(ends_with_month)
+  year = months_since_year_0 / 12
+  month = months_since_year_0 % 12 + 1
+  if year > 9999 { return end_of_time }
+  length = time.days_in_month(year, month)
+  Date { year, month, day: if ends_with_month { length } else { min(first.day - 1, length) } }
+}
+
+// The search for an opening relies on this to skip over a deal without trying each of its days.
+pub proof fn later_start_never_ends_sooner(earlier: Date, later: Date, months: Months) {
+  require earlier <= later
+  claim last_day(earlier, months) <= last_day(later, months)
+}

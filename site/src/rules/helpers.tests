@@ -1,0 +1,4 @@
+// Short ways to write the values that the rules' tests use.
+import time { Date }
+
+pub fn day(text: Str) -> Date { Date.parse(text) else panic("that isn't a date") }
