@@ -1,0 +1,102 @@
+// When two deals clash, and where.
+import time { Date }
+import ./ids { CountyId, DealId, FeatureId, PaperId }
+import ./terms { Media, Medium, Terms, includes, shared_media }
+
+// The right to run one feature in some counties. It may be signed, or only proposed.
+pub data Right { feature: FeatureId, counties: List<CountyId>, terms: Terms }
+
+// A signed deal, with the counties that its paper serves.
+pub data Promise { key deal: DealId, paper: PaperId, right: Right }
+
+pub spec fn covers(right: Right, county: CountyId, medium: Medium, date: Date) -> Bool {
+  right.counties.has(county)
+    and includes(right.terms.media, medium)
+    and right.terms.first <= date <= right.terms.last
+}
+
+// The rule, as the brief words it: two deals clash exactly when they share a feature, county,
+// medium and date, and at least one is exclusive.
+pub spec fn breaks_exclusivity(a: Right, b: Right) -> Bool {
+  a.feature == b.feature
+    and (a.terms.is_exclusive or b.terms.is_exclusive)
+    and any county: CountyId {
+      any medium: Medium {
+        any date: Date {
+          covers(a, county, medium, date) and covers(b, county, medium, date)
+        }
+      }
+    }
+}
+
+pub fn clashes(a: Right, b: Right) -> Bool {
+  claim result == breaks_exclusivity(a, b)
+
+  a.feature == b.feature
+    and (a.terms.is_exclusive or b.terms.is_exclusive)
+    and a.terms.first <= b.terms.last
+    and b.terms.first <= a.terms.last
+    and shared_media(a.terms.media, b.terms.media) is not none
+    and are_neighbors(a.counties, b.counties)
+}
+
+pub fn are_neighbors(a: [CountyId], b: [CountyId]) -> Bool { a.any(county => b.has(county)) }
+
+// The counties, media and dates that two rights both cover.
+pub data Overlap { counties: List<CountyId>, media: Media, first: Date, last: Date }
+
+pub fn overlap(a: Right, b: Right) -> Overlap {
+  require clashes(a, b)
+  claim every county: CountyId {
+    every medium: Medium {
+      every date: Date {
+        (covers(a, county, medium, date) and covers(b, county, medium, date))
+          == (result.counties.has(county)
+            and includes(result.media, medium)
+            and result.first <= date <= result.last)
+      }
+    }
+  }
+
+  Overlap {
+    counties: a.counties.filter(county => b.counties.has(county)),
+    media: shared_media(a.terms.media, b.terms.media)
+      else panic("rights that clash share a medium"),
+    first: max(a.terms.first, b.terms.first),
+    last: min(a.terms.last, b.terms.last),
+  }
+}
+
+// The promises that would be broken by granting this right.
+pub fn broken_by(right: Right, promises: [Promise]) -> List<Promise> {
+  claim every promise: Promise {
+    result.has(promise) == (promises.has(promise) and breaks_exclusivity(right, promise.right))
+  }
+
+  promises.filter(promise => clashes(right, promise.right))
+}
+
+// Two deals that clash. `older` is the one that was entered first.
+pub data Clash { older: Promise, newer: Promise }
+
+pub fn Clash.deals(self) -> (DealId, DealId) { (@older.deal, @newer.deal) }
+
+pub fn Clash.overlap(self) -> Overlap { overlap(@older.right, @newer.right) }
+
+pub fn all_clashes(promises: [Promise]) -> List<Clash> {
+  claim every clash: Clash {
+    result.has(clash)
+      == (promises.has(clash.older)
+        and promises.has(clash.newer)
+        and clash.older.deal < clash.newer.deal
+        and breaks_exclusivity(clash.older.right, clash.newer.right))
+  }
+
+  promises.flat_map(older => clashes_with_newer(older, promises))
+}
+
+fn clashes_with_newer(older: Promise, promises: [Promise]) -> List<Clash> {
+  promises
+    .filter(newer => older.deal < newer.deal and clashes(older.right, newer.right))
+    .map(newer => Clash { older, newer })
+}
