@@ -1,0 +1,93 @@
+// Whether something can be sold, and from when.
+import time { Date }
+import ./calendar
+import ./clash { Promise, Right, are_neighbors, breaks_exclusivity }
+import ./ids { CountyId, FeatureId }
+import ./terms { Offer, Terms, shared_media }
+
+// An offer of some features in one territory. A cell of the grid is a pitch of one feature, and a
+// bundle is a pitch of several.
+pub data Pitch { features: List<FeatureId>, counties: List<CountyId>, offer: Offer }
+
+pub type Verdict = available | opens(Date) | blocked
+
+pub fn Pitch.right(self, feature: FeatureId, start: Date) -> Right {
+  Right { feature, counties: @counties, terms: @offer.terms_from(start) }
+}
+
+// Whether the whole term could be signed from this day, for every feature, and break no promise.
+pub spec fn is_clear(pitch: Pitch, start: Date, promises: [Promise]) -> Bool {
+  every feature in pitch.features {
+    every promise in promises {
+      not breaks_exclusivity(pitch.right(feature, start), promise.right)
+    }
+  }
+}
+
+// Whether the pitch would clash with this right if their dates met.
+pub fn Pitch.competes_with(self, right: Right) -> Bool {
+  claim every start: Date {
+    (result and share_a_day(@offer.terms_from(start), right.terms))
+      == (@features.has(right.feature) and breaks_exclusivity(@right(right.feature, start), right))
+  }
+
+  @features.has(right.feature)
+    and (@offer.is_exclusive or right.terms.is_exclusive)
+    and shared_media(@offer.media, right.terms.media) is not none
+    and are_neighbors(@counties, right.counties)
+}
+
+fn share_a_day(a: Terms, b: Terms) -> Bool { a.first <= b.last and b.first <= a.last }
+
+pub fn Pitch.verdict(self, promises: [Promise]) -> Verdict {
+  claim (result == :available) == is_clear(self, @offer.start, promises)
+
+  // An opening is later than the start that was asked for, is clear for the whole term, and is the
+  // first day that is.
+  claim if result is :opens(start) {
+    start > @offer.start and is_clear(self, start, promises) and every sooner: Date {
+      if @offer.start <= sooner < start { not is_clear(self, sooner, promises) }
+    }
+  }
+
+  claim (result == :blocked) == every start: Date {
+    if start >= @offer.start { not is_clear(self, start, promises) }
+  }
+
+  taken = @taken_terms(promises)
+  start = first_gap(@offer, taken) else return :blocked
+  if start == @offer.start { :available } else { :opens(start) }
+}
+
+// The terms that the pitch has to keep clear of. Only their dates matter from here on.
+fn Pitch.taken_terms(self, promises: [Promise]) -> List<Terms> {
+  claim every start: Date {
+    fits(@offer, start, result) == is_clear(self, start, promises)
+  }
+
+  promises.filter(promise => @competes_with(promise.right)).map(rival => rival.right.terms)
+}
+
+spec fn fits(offer: Offer, start: Date, taken: [Terms]) -> Bool {
+  every terms in taken { not share_a_day(offer.terms_from(start), terms) }
+}
+
+// The first day from which the offer's whole term misses all of these.
+fn first_gap(offer: Offer, taken: [Terms]) -> Date? {
+  claim if result is some(found) { found >= offer.start and fits(offer, found, taken) }
+  claim every day: Date {
+    if day >= offer.start and fits(offer, day, taken) { result is some(found) and found <= day }
+  }
+
+  var start = offer.start
+  loop {
+    invariant start >= offer.start
+    invariant every day: Date {
+      if offer.start <= day < start { not fits(offer, day, taken) }
+    }
+
+    wanted = offer.terms_from(start)
+    obstacle = taken.first_where(terms => share_a_day(wanted, terms)) else return start
+    start = try calendar.day_after(obstacle.last)
+  }
+}
