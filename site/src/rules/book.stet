@@ -1,0 +1,153 @@
+// The syndicate's book of business: its features, its client papers and the deals between them.
+import json { Json }
+import unicode
+import ./clash { Promise, Right }
+import ./ids { CountyId, DealId, FeatureId, PaperId }
+import ./terms { Terms }
+import ./tiles { Tile }
+
+pub table Kind | label: Str {
+  comic        | "Comic"
+  column       | "Column"
+}
+
+pub data County { name: Text, tile: Tile }
+pub data Feature { name: Text, kind: Kind }
+pub data Paper { name: Text, counties: List<CountyId> }
+pub data Deal { feature: FeatureId, paper: PaperId, terms: Terms }
+
+// A change named something that isn't in the book, as when another tab has just deleted it.
+pub data Gone {}
+
+pub type Book {
+  pub readonly counties: Map<CountyId, County>,
+  pub readonly features: Map<FeatureId, Feature>,
+  pub readonly papers: Map<PaperId, Paper>,
+  pub readonly deals: Map<DealId, Deal>,
+  next_id: Int,
+}
+  // Nothing refers to something that has gone, so no deal can drop out of sight.
+  claim every _, deal in @deals { @features.has(deal.feature) and @papers.has(deal.paper) }
+  claim every _, paper in @papers {
+    every county in paper.counties { @counties.has(county) }
+  }
+  // Nothing new can take the place of something old.
+  claim every id, _ in @counties { Int(id) < @next_id }
+  claim every id, _ in @features { Int(id) < @next_id }
+  claim every id, _ in @papers { Int(id) < @next_id }
+  claim every id, _ in @deals { Int(id) < @next_id }
+
+pub Book is Json
+
+pub fn Book.new() -> Book {
+  Book { counties: Map(), features: Map(), papers: Map(), deals: Map(), next_id: 1 }
+}
+
+// Every deal, with the counties that its paper serves today.
+pub fn Book.promises(self) -> List<Promise> {
+  claim every promise: Promise {
+    result.has(promise)
+      == (@deals.get(promise.deal) is some(deal)
+        and promise.paper == deal.paper
+        and promise.right.feature == deal.feature
+        and promise.right.terms == deal.terms
+        and promise.right.counties == @papers[deal.paper].counties)
+  }
+
+  @deals.map((id, deal) => Promise { deal: id, paper: deal.paper, right: @right_for(deal) })
+}
+
+pub fn Book.right_for(self, deal: Deal) -> Right {
+  Right { feature: deal.feature, counties: @papers[deal.paper].counties, terms: deal.terms }
+}
+
+// A deal is recorded even if it clashes, since the book has to match what was really signed.
+pub fn Book.sign(edit self, deal: Deal) -> ignorable DealId {
+  claim if succeeds { @deals.get(result) == deal and not (old @deals).has(result) }
+  claim every id, other in old @deals { @deals.get(id) == other }
+
+  if not (@features.has(deal.feature) and @papers.has(deal.paper)) { fail Gone {} }
+  id = DealId(@next_id)
+  @next_id += 1
+  @deals[id] = deal
+  id
+}
+
+pub fn Book.amend(edit self, id: DealId, terms: Terms) {
+  edit deal = @deals.get(id) else fail Gone {}
+  deal.terms = terms
+}
+
+pub fn Book.remove_deal(edit self, id: DealId) { @deals.retain((other, _) => other != id) }
+
+pub fn Book.add_feature(edit self, feature: Feature) -> ignorable FeatureId {
+  id = FeatureId(@next_id)
+  @next_id += 1
+  @features[id] = feature
+  id
+}
+
+pub fn Book.set_feature(edit self, id: FeatureId, feature: Feature) {
+  if not @features.has(id) { fail Gone {} }
+  @features[id] = feature
+}
+
+pub fn Book.remove_feature(edit self, id: FeatureId) {
+  @deals.retain((_, deal) => deal.feature != id)
+  @features.retain((other, _) => other != id)
+}
+
+// Saves a paper, which is a new one if it has no id. Any county that the book lacks is added.
+pub fn Book.save_paper(
+  edit self,
+  id: PaperId?,
+  name: Str,
+  county_names: [Text],
+) -> ignorable PaperId {
+  claim @deals == old @deals
+
+  if id is some(known) and not @papers.has(known) { fail Gone {} }
+  var served = List<CountyId>()
+  for county_name in county_names {
+    county = @county_named(county_name) else @add_county(county_name, @free_tile_near(served))
+    if not served.has(county) { served.push(county) }
+  }
+
+  saved = id else PaperId(@next_id)
+  if id is none { @next_id += 1 }
+  @papers[saved] = Paper { name, counties: served }
+  saved
+}
+
+pub fn Book.remove_paper(edit self, id: PaperId) {
+  @deals.retain((_, deal) => deal.paper != id)
+  @papers.retain((other, _) => other != id)
+}
+
+// Two spellings of one county would hide a clash, so case and extra spaces don't count.
+pub fn is_same_name(a: Str, b: Str) -> Bool { name_key(a) == name_key(b) }
+
+fn name_key(name: Str) -> Text { unicode.name_key(name.words().list().join(" ")) }
+
+pub fn Book.county_named(self, name: Str) -> CountyId? {
+  claim if result is some(id) { @counties.has(id) }
+
+  for id, county in @counties {
+    if is_same_name(county.name, name) { return id }
+  }
+
+  none
+}
+
+pub fn Book.tiles(self) -> List<Tile> { @counties.map((_, county) => county.tile) }
+
+fn Book.free_tile_near(self, counties: [CountyId]) -> Tile {
+  tiles.free_tile(@tiles(), counties.map(id => @counties[id].tile))
+}
+
+pub fn Book.add_county(edit self, name: Str, tile: Tile) -> ignorable CountyId {
+  id = CountyId(@next_id)
+  @next_id += 1
+  @counties[id] = County { name, tile }
+  id
+}
