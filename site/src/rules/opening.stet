@@ -39,20 +39,23 @@ pub fn Pitch.competes_with(self, right: Right) -> Bool {
 
 fn share_a_day(a: Terms, b: Terms) -> Bool { a.first <= b.last and b.first <= a.last }
 
-pub fn Pitch.verdict(self, promises: [Promise]) -> Verdict {
-  claim (result == :available) == is_clear(self, @offer.start, promises)
-
-  // An opening is later than the start that was asked for, is clear for the whole term, and is the
-  // first day that is.
-  claim if result is :opens(start) {
-    start > @offer.start and is_clear(self, start, promises) and every sooner: Date {
-      if @offer.start <= sooner < start { not is_clear(self, sooner, promises) }
+// An opening is later than the start that was asked for, is clear for the whole term, and is the
+// first day that is. A pitch is blocked only if no day is clear.
+pub spec fn is_true_verdict(verdict: Verdict, pitch: Pitch, promises: [Promise]) -> Bool {
+  asked = pitch.offer.start
+  match verdict {
+    :available => is_clear(pitch, asked, promises)
+    :opens(start) => start > asked and is_clear(pitch, start, promises) and every day: Date {
+      if asked <= day < start { not is_clear(pitch, day, promises) }
+    }
+    :blocked => every day: Date {
+      if day >= asked { not is_clear(pitch, day, promises) }
     }
   }
+}
 
-  claim (result == :blocked) == every start: Date {
-    if start >= @offer.start { not is_clear(self, start, promises) }
-  }
+pub fn Pitch.verdict(self, promises: [Promise]) -> Verdict {
+  claim is_true_verdict(result, self, promises)
 
   taken = @taken_terms(promises)
   start = first_gap(@offer, taken) else return :blocked

@@ -1,0 +1,153 @@
+// What the grid shows where a feature meets a paper.
+import ./book { Book }
+import ./clash { Promise, breaks_exclusivity, clashes }
+import ./ids { FeatureId, PaperId }
+import ./opening { Pitch, Verdict, is_true_verdict }
+import ./terms { Offer }
+
+pub table Shade | label: Str {
+  available     | "Available"
+  opens         | "Opens later"
+  blocked       | "Blocked"
+  sold          | "Sold"
+  clash         | "Clash"
+}
+
+pub table shade_for(verdict: Verdict) -> Shade {
+  :available => :available
+  :opens(_)  => :opens
+  :blocked   => :blocked
+}
+
+// `verdict` is about a further sale, so a cell has one even if it's sold.
+pub data Cell { deals: List<Promise>, verdict: Verdict, shade: Shade }
+
+// The other deals that this one clashes with.
+pub fn rivals_of(promise: Promise, promises: [Promise]) -> List<Promise> {
+  promises.filter(other => other.deal != promise.deal and clashes(promise.right, other.right))
+}
+
+spec fn is_in(promise: Promise, feature: FeatureId, paper: PaperId) -> Bool {
+  promise.right.feature == feature and promise.paper == paper
+}
+
+spec fn has_clash(feature: FeatureId, paper: PaperId, promises: [Promise]) -> Bool {
+  any own in promises {
+    is_in(own, feature, paper) and any other in promises {
+      other.deal != own.deal and breaks_exclusivity(own.right, other.right)
+    }
+  }
+}
+
+// A cell counts as empty again once all its deals will have ended by the time the offer starts.
+spec fn is_sold(feature: FeatureId, paper: PaperId, offer: Offer, promises: [Promise]) -> Bool {
+  any own in promises {
+    is_in(own, feature, paper) and own.right.terms.last >= offer.start
+  }
+}
+
+pub spec fn is_true_cell(
+  cell: Cell,
+  book: Book,
+  feature: FeatureId,
+  paper: PaperId,
+  offer: Offer,
+  promises: [Promise],
+) -> Bool {
+  pitch = Pitch { features: [feature], counties: book.papers[paper].counties, offer }
+  shade = if has_clash(feature, paper, promises) {
+    Shade.clash
+  } else if is_sold(feature, paper, offer, promises) {
+    Shade.sold
+  } else {
+    shade_for(cell.verdict)
+  }
+
+  cell.shade == shade
+    and is_true_verdict(cell.verdict, pitch, promises)
+    and every promise: Promise {
+      cell.deals.has(promise) == (promises.has(promise) and is_in(promise, feature, paper))
+    }
+}
+
+pub fn cell_at(
+  book: Book,
+  feature: FeatureId,
+  paper: PaperId,
+  offer: Offer,
+  promises: [Promise],
+) -> Cell {
+  require book.papers.has(paper)
+  claim is_true_cell(result, book, feature, paper, offer, promises)
+
+  deals = promises.filter(promise => promise.right.feature == feature and promise.paper == paper)
+  pitch = Pitch { features: [feature], counties: book.papers[paper].counties, offer }
+  verdict = pitch.verdict(promises)
+  shade = if deals.any(deal => not rivals_of(deal, promises).is_empty()) {
+    Shade.clash
+  } else if deals.any(deal => deal.right.terms.last >= offer.start) {
+    Shade.sold
+  } else {
+    shade_for(verdict)
+  }
+
+  Cell { deals, verdict, shade }
+}
+
+// One feature's cells. Only its own deals can matter, so they're picked out once for the whole row.
+pub fn row_of(
+  book: Book,
+  feature: FeatureId,
+  offer: Offer,
+  promises: [Promise],
+) -> Map<PaperId, Cell> {
+  claim every paper, _ in book.papers {
+    result.get(paper) is some(cell) and is_true_cell(cell, book, feature, paper, offer, promises)
+  }
+
+  own = promises.filter(promise => promise.right.feature == feature)
+  var cells = Map<PaperId, Cell>()
+  for paper, _ in book.papers {
+    invariant every done, _ in book.papers {
+      _rest.has(done)
+        or (cells.get(done) is some(cell)
+          and is_true_cell(cell, book, feature, done, offer, promises))
+    }
+
+    cell = cell_at(book, feature, paper, offer, own)
+    proof other_features_do_not_matter(cell, book, feature, paper, offer, promises)
+    cells[paper] = cell
+  }
+
+  cells
+}
+
+proof fn other_features_do_not_matter(
+  cell: Cell,
+  book: Book,
+  feature: FeatureId,
+  paper: PaperId,
+  offer: Offer,
+  promises: [Promise],
+) {
+  spec own = promises.filter(promise => promise.right.feature == feature)
+
+  require book.papers.has(paper) and is_true_cell(cell, book, feature, paper, offer, own)
+
+  claim is_true_cell(cell, book, feature, paper, offer, promises)
+}
+
+// Neither party to a clash can look at its own cell and think that all is well.
+pub proof fn clashes_appear_in_both_cells(
+  book: Book,
+  offer: Offer,
+  promises: [Promise],
+  a: Promise,
+  b: Promise,
+) {
+  require promises.has(a) and promises.has(b) and a.deal != b.deal
+  require book.papers.has(a.paper) and book.papers.has(b.paper)
+  require breaks_exclusivity(a.right, b.right)
+  claim row_of(book, a.right.feature, offer, promises)[a.paper].shade == :clash
+  claim row_of(book, b.right.feature, offer, promises)[b.paper].shade == :clash
+}
