@@ -1,0 +1,13 @@
+// Steps and questions that the page tests share. Their clock starts on March 1, 2027.
+import test_tabs { BrowserTab, css }
+
+// What one row of the grid says, from left to right.
+pub fn row_texts(tab: BrowserTab, feature: Str) -> List<Text> {
+  names = tab.texts(css(".territory-grid tbody .heading strong"))
+  at = names.find_where(name => name == feature) else panic("the grid has no such row")
+  cells = tab.texts(css(".cell"))
+  width = cells.size / names.size
+  copy cells[at * width..(at + 1) * width]
+}
+
+pub fn legend(tab: BrowserTab) -> Text { tab.texts(css(".legend li")).join(", ") }

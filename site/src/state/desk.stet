@@ -1,0 +1,31 @@
+// What the manager is looking at, and the offer that the grid is shaded for.
+import time { Date }
+import ../rules/calendar { Months }
+import ../rules/cell { row_of }
+import ../rules/terms { Media, Offer }
+import ./store
+
+// The offer as it stands in its fields, where the start may be blank or in the past.
+pub data Asked { start: Date?, months: Months?, media: Media, is_exclusive: Bool }
+
+pub var asked = Asked {
+  start: store.today.with_day(1).plus_months(1),
+  months: 12,
+  media: :print,
+  is_exclusive: true,
+}
+
+// Nothing can be sold for the past, so an offer starts today at the earliest.
+pub live offer = Offer {
+  start: max(@asked.start else store.today, store.today),
+  months: @asked.months,
+  media: @asked.media,
+  is_exclusive: @asked.is_exclusive,
+}
+
+pub live rows = Map.of(
+  store.book.features.keys(),
+  feature => (feature, row_of(store.book, feature, @offer, store.promises)),
+)
+
+pub fn ask(next: Asked) { @asked = next }

@@ -1,0 +1,12 @@
+.offer {
+  display: flex;
+  flex-wrap: wrap;
+  align-items: center;
+  gap: 8px 14px;
+
+  h2 { margin: 0; font-size: 1.3rem; font-style: italic }
+  label { display: flex; align-items: center; gap: 6px }
+  select, input[type="date"] { width: auto }
+  hgroup { min-width: 13.5rem }
+  .term { margin: 0; font-size: 0.9rem }
+}
