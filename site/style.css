@@ -50,7 +50,53 @@ h2, h3 { font-family: var(--font-heading) }
 }
 
 .app > main { display: flex; flex-direction: column; gap: 12px; padding: 14px 20px 16px; min-height: 0 }
-.app > aside { overflow-y: auto; background: var(--sheet); border-left: 1px solid var(--rule) }
+.panel {
+  display: flex;
+  flex-direction: column;
+  gap: 18px;
+  padding: 16px 18px;
+  overflow-y: auto;
+  background: var(--sheet);
+  border-left: 1px solid var(--rule);
+
+  section { display: grid; grid-template-columns: minmax(0, 1fr); gap: 8px }
+  h2, h3, p { margin: 0 }
+  h2 { font-size: 1.5rem; line-height: 1.15; overflow-wrap: anywhere }
+  h3 { padding-bottom: 3px; border-bottom: 1px solid var(--ink); font-size: 1.1rem }
+}
+
+.panel-header {
+  display: flex;
+  justify-content: space-between;
+  align-items: start;
+
+  p { color: var(--muted-foreground); font-size: 0.8rem; letter-spacing: 0.08em; text-transform: uppercase }
+}
+
+.notes { display: grid; gap: 6px; margin: 0; padding: 0; list-style: none }
+
+.note {
+  display: grid;
+  gap: 1px;
+  margin: 0;
+  padding: 7px 10px;
+  border-left: 3px solid var(--blue-fill);
+  border-radius: 0 4px 4px 0;
+  background: var(--newsprint);
+
+  small { display: block; color: var(--muted-foreground); font-size: 0.88rem }
+  .rival { margin-top: 4px }
+  &.clash { border-color: var(--red-fill); background: var(--red-tint) }
+}
+
+.verdict {
+  display: grid;
+  gap: 2px;
+  padding: 10px 12px;
+  border-radius: 4px;
+
+  strong { font: 700 1.3rem/1.2 var(--font-heading) }
+}
 
 .shade-available { color: var(--green); background: var(--green-tint) }
 

@@ -1,6 +1,9 @@
 // A grid of comics and columns against newspapers, which checks their exclusive rights.
 import ./views/grid { Grid }
 import ./views/offer_bar { OfferBar }
+import ./state/panel
+import ./views/cell_panel { CellPanel }
+import ./views/overview { Overview }
 
 view Page() {
   <div class="app">
@@ -11,6 +14,11 @@ view Page() {
       <OfferBar/>
       <Grid/>
     </main>
-    <aside></aside>
+    <aside class="panel" aria-label="Details">
+      match panel.subject {
+        :overview => <Overview/>
+        :cell(place) => <CellPanel key={place} place={place}/>
+      }
+    </aside>
   </div>
 }

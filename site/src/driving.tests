@@ -11,3 +11,9 @@ pub fn row_texts(tab: BrowserTab, feature: Str) -> List<Text> {
 }
 
 pub fn legend(tab: BrowserTab) -> Text { tab.texts(css(".legend li")).join(", ") }
+
+pub fn cell(feature: Str, paper: Str) -> Text { css(".cell[aria-label^=\"{feature}, {paper}:\"]") }
+
+pub fn is_marked(tab: BrowserTab, feature: Str, paper: Str, mark: Str) -> Bool {
+  (tab.attribute(cell(feature, paper), "class") else "").words().list().has(mark)
+}

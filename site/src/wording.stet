@@ -1,8 +1,13 @@
 // How dates, terms and verdicts are put into words.
+import locale
 import time { Date }
 import ./rules/calendar { end_of_time }
 import ./rules/opening { Verdict }
 import ./rules/terms { Terms }
+import ./rules/book { Book }
+import ./rules/cell { Cell, Place }
+import ./rules/clash { Overlap }
+import ./rules/ids { CountyId }
 
 fn month_text(date: Date) -> Str { time.month_names[date.month - 1].first_bytes(3) }
 
@@ -40,4 +45,24 @@ pub fn verdict_text(verdict: Verdict) -> Text {
     :opens(start) => "Opens {date_text(start)}"
     :blocked => "Blocked"
   }
+}
+
+pub fn counties_text(book: Book, counties: [CountyId]) -> Text {
+  names = counties.map(id => book.counties[id].name).sorted()
+  "{locale.list(names)} {if names.size == 1 { "County" } else { "counties" }}"
+}
+
+pub fn overlap_text(book: Book, overlap: Overlap) -> Text {
+  where_it_is = counties_text(book, overlap.counties)
+  "{overlap.media.label} in {where_it_is}, {span_text(overlap.first, overlap.last)}"
+}
+
+pub fn place_text(book: Book, place: Place) -> Text {
+  "{book.features[place.feature].name}, {book.papers[place.paper].name}"
+}
+
+// All that a cell's color and icons say, for someone who can't see them.
+pub fn cell_text(cell: Cell) -> Text {
+  if cell.shade is not (:sold | :clash) { return verdict_text(cell.verdict) }
+  "{cell.shade.label}. {cell.deals.map(deal => terms_text(deal.right.terms)).join(". ")}"
 }

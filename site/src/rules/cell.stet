@@ -19,6 +19,16 @@ pub table shade_for(verdict: Verdict) -> Shade {
   :blocked   => :blocked
 }
 
+pub data Place { feature: FeatureId, paper: PaperId }
+
+pub fn place_of(promise: Promise) -> Place {
+  Place { feature: promise.right.feature, paper: promise.paper }
+}
+
+pub fn pitch_at(book: Book, place: Place, offer: Offer) -> Pitch {
+  Pitch { features: [place.feature], counties: book.papers[place.paper].counties, offer }
+}
+
 // `verdict` is about a further sale, so a cell has one even if it's sold.
 pub data Cell { deals: List<Promise>, verdict: Verdict, shade: Shade }
 
@@ -81,8 +91,7 @@ pub fn cell_at(
   claim is_true_cell(result, book, feature, paper, offer, promises)
 
   deals = promises.filter(promise => promise.right.feature == feature and promise.paper == paper)
-  pitch = Pitch { features: [feature], counties: book.papers[paper].counties, offer }
-  verdict = pitch.verdict(promises)
+  verdict = pitch_at(book, Place { feature, paper }, offer).verdict(promises)
   shade = if deals.any(deal => not rivals_of(deal, promises).is_empty()) {
     Shade.clash
   } else if deals.any(deal => deal.right.terms.last >= offer.start) {

@@ -81,7 +81,7 @@ pub data Clash { older: Promise, newer: Promise }
 
 pub fn Clash.deals(self) -> (DealId, DealId) { (@older.deal, @newer.deal) }
 
-pub fn Clash.overlap(self) -> Overlap { overlap(@older.right, @newer.right) }
+pub fn Clash.contested(self) -> Overlap { overlap(@older.right, @newer.right) }
 
 pub fn all_clashes(promises: [Promise]) -> List<Clash> {
   claim every clash: Clash {

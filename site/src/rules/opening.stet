@@ -62,6 +62,25 @@ pub fn Pitch.verdict(self, promises: [Promise]) -> Verdict {
   if start == @offer.start { :available } else { :opens(start) }
 }
 
+// The promises that explain a verdict. Each rules out some start before the opening.
+pub fn Pitch.obstacles(self, verdict: Verdict, promises: [Promise]) -> List<Promise> {
+  if verdict == :available { return [] }
+  promises.filter(promise => {
+    last = promise.right.terms.last
+    is_before_opening = if verdict is :opens(start) { last < start } else { true }
+    @competes_with(promise.right) and last >= @offer.start and is_before_opening
+  })
+}
+
+// The day from which it can be sold.
+pub fn Verdict.start(self, offer: Offer) -> Date? {
+  match self {
+    :available => offer.start
+    :opens(start) => start
+    :blocked => none
+  }
+}
+
 // The terms that the pitch has to keep clear of. Only their dates matter from here on.
 fn Pitch.taken_terms(self, promises: [Promise]) -> List<Terms> {
   claim every start: Date {

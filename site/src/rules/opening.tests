@@ -50,6 +50,21 @@ test "a bundle opens when all its features are clear together" {
   expect pitch.verdict(promises) == :opens(day("2028-10-01"))
 }
 
+test "the obstacles are the deals between the asked start and the opening" {
+  taken = [
+    exclusive("2026-01-01", "2027-02-28"),
+    exclusive("2027-03-01", "2027-06-30"),
+    exclusive("2027-03-01", "2027-06-30", media: :online),
+    exclusive("2028-06-01", "2028-12-31"),
+    exclusive("2030-01-01", ""),
+  ]
+
+  promises = against(taken)
+  verdict = year_pitch().verdict(promises)
+  expect verdict == :opens(day("2029-01-01"))
+  expect year_pitch().obstacles(verdict, promises) == [promises[1], promises[3]]
+}
+
 type DayOffset = Int where 0 <= it <= 200
 
 test "the search agrees with trying every day in turn" (

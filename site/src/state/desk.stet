@@ -1,7 +1,7 @@
-// What the manager is looking at, and the offer that the grid is shaded for.
+// The offer that the grid is shaded for, and the cells that follow from it.
 import time { Date }
 import ../rules/calendar { Months }
-import ../rules/cell { row_of }
+import ../rules/cell { Cell, Place, row_of }
 import ../rules/terms { Media, Offer }
 import ./store
 
@@ -29,3 +29,5 @@ pub live rows = Map.of(
 )
 
 pub fn ask(next: Asked) { @asked = next }
+
+pub fn cell_at(place: Place) -> Cell? { @rows.get(place.feature)?.get(place.paper) }

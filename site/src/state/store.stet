@@ -3,6 +3,7 @@ import locale
 import storage
 import time { Date }
 import ../sample { sample_book }
+import ../rules/clash { all_clashes }
 
 var opened_on = local_today()
 pub var today = local_today()
@@ -11,6 +12,7 @@ live slot = storage.slot("book", sample_book(@opened_on))
 
 pub live book = @slot.value
 pub live promises = @book.promises()
+pub live clashes = all_clashes(@promises)
 
 fn local_today() -> Date { locale.local_date(Clock.now()) else time.date(Clock.now()) }
 

@@ -1,18 +1,32 @@
 // The grid of features against papers.
 import fields { Fields }
 import extra/data_table
+import extra/data_table/cells
 import ../rules/book { Kind }
-import ../rules/cell { Shade }
+import ../rules/cell { Place, Shade }
 import ../rules/ids { FeatureId, PaperId }
 import ../state/desk
 import ../state/store
-import ./grid_cell { GridCell }
+import ./grid_cell { GridCell, cell_id }
+import ../state/panel
 
 data FeatureRow { id: Int, name: Text, kind: Kind }
 FeatureRow is Fields
 
 // A paper's column is named by its id.
 fn paper_in(field: Str) -> PaperId? { PaperId(try field.to_int()) }
+
+fn first_place(features: [FeatureId], papers: [PaperId]) -> Place? {
+  Place { feature: try features.first(), paper: try papers.first() }
+}
+
+// Where a key leads from a cell, as it would in a spreadsheet.
+fn place_after(place: Place, key: KeyEvent, features: [FeatureId], papers: [PaperId]) -> Place? {
+  move = try cells.move_for(key.key, key.ctrl or key.meta, false)
+  from = cells.Cell { line: try features.find(place.feature), column: try papers.find(place.paper) }
+  to = from.after(move, cells.Cell { line: features.size - 1, column: papers.size - 1 }, 8)
+  Place { feature: features[to.line], paper: papers[to.column] }
+}
 
 pub view Grid() {
   live features = store.book.features.map((id, feature) => FeatureRow {
@@ -27,6 +41,22 @@ pub view Grid() {
     )
 
   live table = data_table.table(@features, row => "{row.id}", @columns, is_paged: false)
+
+  live shown_features = @table.matching_rows().map(row => FeatureId(row.id))
+  live papers = store.book.papers.keys()
+
+  // Tab stops at one cell, and the arrows reach the rest.
+  live tab_stop: Place? = match panel.subject {
+    :cell(place) if @shown_features.has(place.feature) => place
+    else => first_place(@shown_features, @papers)
+  }
+
+  fn move_from(place: Place, key: KeyEvent) {
+    next = place_after(place, key, @shown_features, @papers) else return
+    key.prevent_default()
+    panel.open(:cell(next))
+    Window.focus(cell_id(next))
+  }
 
   <div class="grid-tools">
     <data_table.Search table={@table} label="Find a feature"/>
@@ -47,7 +77,8 @@ pub view Grid() {
     }
     view cell(row, field) {
       if paper_in(field) is some(paper) {
-        <GridCell feature={FeatureId(row.id)} paper={paper}/>
+        place = Place { feature: FeatureId(row.id), paper }
+        <GridCell place={place} is_tab_stop={@tab_stop == place} on.move={move_from(place, value)}/>
       } else {
         <div class="heading"><strong>{row.name}</strong><small>{row.kind.label}</small></div>
       }

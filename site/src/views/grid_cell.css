@@ -2,6 +2,9 @@
   display: flex;
   flex-direction: column;
   justify-content: center;
+  align-items: stretch;
+  padding: 0;
+  scroll-margin: 70px 4px 4px 164px;
   gap: 2px;
   width: 100%;
   min-width: 100px;
@@ -12,6 +15,9 @@
   line-height: 1.25;
   text-align: center;
 
+  &:hover { filter: brightness(0.96) }
+  &.related { outline: 2px dashed var(--ink); outline-offset: 0 }
+  &[aria-current="true"], &:focus-visible { outline: 3px solid var(--ink); outline-offset: -1px; box-shadow: inset 0 0 0 3px var(--sheet) }
   > span > b { display: block }
   :global(svg) { width: 12px; height: 12px }
 }

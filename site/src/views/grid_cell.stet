@@ -1,23 +1,31 @@
 // One cell of the grid.
 import icons { Icon }
-import ../rules/cell { Cell }
-import ../rules/ids { FeatureId, PaperId }
+import ../rules/cell { Cell, Place }
 import ../rules/terms { Terms, includes }
 import ../state/desk
-import ../wording { date_text, short_span_text }
+import ../wording { cell_text, date_text, place_text, short_span_text }
+import ../state/panel
+import ../state/store
 
-pub fn cell_id(feature: FeatureId, paper: PaperId) -> HtmlName {
-  "cell-{Int(feature)}-{Int(paper)}"
-}
+pub fn cell_id(place: Place) -> HtmlName { "cell-{Int(place.feature)}-{Int(place.paper)}" }
 
-pub view GridCell(feature: FeatureId, paper: PaperId) {
-  live found = desk.rows.get(feature)?.get(paper)
+pub view GridCell(place: Place, is_tab_stop: Bool, on.move: KeyEvent) {
+  live found = desk.cell_at(place)
 
   cell = @found else return
 
-  <div id={cell_id(feature, paper)} class="cell shade-{cell.shade.name}">
+  <button
+    id={cell_id(place)}
+    class="plain cell shade-{cell.shade.name}"
+    class.related={panel.related.has(place)}
+    tabindex={if is_tab_stop { 0 } else { -1 }}
+    aria-current={panel.subject == :cell(place)}
+    aria-label="{place_text(store.book, place)}: {cell_text(cell)}"
+    on.click={panel.open(:cell(place))}
+    on.keydown={on.move(event)}
+  >
     <Contents cell={cell}/>
-  </div>
+  </button>
 }
 
 view Contents(cell: Cell) {

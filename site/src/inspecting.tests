@@ -1,0 +1,47 @@
+import test_tabs { css, open_tab }
+import ./driving { cell, is_marked }
+
+with test_tabs
+
+test "each clash is listed with the county, medium and dates that it's over" {
+  tab = open_tab("/")
+  expect tab.is_visible("2 clashes to settle")
+  expect tab.texts(css(".clashes li")) == [
+    "Captain Turnip Capital Courier and Quarry Times Print in Pike County, Jul 1, 2027 – Dec 31, 2027",
+    "Ask Aunt Vera Alder Beacon and Cedar Post Online in Boone County, Jan 1, 2027 – Dec 31, 2027",
+  ]
+}
+
+test "a clash can be read from either of its cells" {
+  tab = open_tab("/")
+  shared = "Print in Pike County, Jul 1, 2027 – Dec 31, 2027"
+  tab.click(cell("Captain Turnip", "Capital Courier"))
+  expect tab.texts(css(".rival")) == ["Clashes with Quarry Times {shared}"]
+  expect is_marked(tab, "Captain Turnip", "Quarry Times", "related")
+  tab.click(css(".rival button"))
+  expect tab.texts(css(".rival")) == ["Clashes with Capital Courier {shared}"]
+  tab.click("Close panel")
+  expect tab.is_visible("2 clashes to settle") and tab.count(css(".related")) == 0
+}
+
+test "an opening names its whole term, and every deal that delays it" {
+  tab = open_tab("/")
+  tab.click(cell("Pickle Street", "Cedar Post"))
+  expect tab.texts(css(".verdict"))
+    == ["Opens Jan 1, 2029 Exclusive print, Jan 1, 2029 – Dec 31, 2029, is clear throughout."]
+  expect tab.texts(css(".obstacles li")) == [
+    "Capital Courier is in the way Exclusive print, Sep 1, 2026 – Aug 31, 2027",
+    "Elk Eagle is in the way Exclusive print, Jan 1, 2028 – Dec 31, 2028",
+  ]
+  expect tab.count(css(".related")) == 2
+}
+
+test "the arrows move among the cells, and stop at the edge" {
+  tab = open_tab("/")
+  tab.click(cell("Captain Turnip", "Alder Beacon"))
+  for key in ["left", "down", "right"] { tab.press(key) }
+  expect tab.is_focused(cell("Moth & Lantern", "Lakeside Ledger"))
+  expect tab.texts(css(".verdict strong")) == ["Blocked"]
+  tab.press("ctrl+end")
+  expect tab.is_focused(cell("The Frugal Fork", "Harbor Herald"))
+}

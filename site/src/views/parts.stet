@@ -1,0 +1,35 @@
+// Small pieces that the panels share.
+import icons { Icon }
+import ../rules/book { Book }
+import ../rules/cell { place_of }
+import ../rules/clash { Clash, Promise }
+import ../state/panel
+import ../wording { overlap_text }
+
+pub view PanelHeader(kicker: Str, title: Str) {
+  <header class="panel-header">
+    <hgroup><p>{kicker}</p><h2>{title}</h2></hgroup>
+    <button class="ghost icon" aria-label="Close panel" on.click={panel.open(:overview)}>
+      <Icon name={icons.x}/>
+    </button>
+  </header>
+}
+
+// The name of a deal's paper, which opens that deal's cell.
+pub view PaperLink(book: Book, promise: Promise) {
+  <button type="button" class="link" on.click={panel.open(:cell(place_of(promise)))}>
+    {book.papers[promise.paper].name}
+  </button>
+}
+
+pub view ClashItem(book: Book, clash: Clash) {
+  <li class="note clash">
+    <strong>{book.features[clash.older.right.feature].name}</strong>
+    <span>
+      <PaperLink book={book} promise={clash.older}/>
+      " and "
+      <PaperLink book={book} promise={clash.newer}/>
+    </span>
+    <small>{overlap_text(book, clash.contested())}</small>
+  </li>
+}
