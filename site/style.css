@@ -139,4 +139,5 @@ h2, h3 { font-family: var(--font-heading) }
 
   th, td { height: 1px; padding: 2px; border: 0; background: var(--sheet) }
   thead th { border-bottom: 1px solid var(--ink) }
+  thead th:first-child { padding-inline: 10px }
 }

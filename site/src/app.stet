@@ -1,4 +1,5 @@
 // A grid of comics and columns against newspapers, which checks their exclusive rights.
+import widgets/tooltips
 import ./views/grid { Grid }
 import ./views/offer_bar { OfferBar }
 import ./state/panel
@@ -20,5 +21,6 @@ view Page() {
         :cell(place) => <CellPanel key={place} place={place}/>
       }
     </aside>
+    <tooltips.Tooltips/>
   </div>
 }

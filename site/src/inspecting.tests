@@ -45,3 +45,20 @@ test "the arrows move among the cells, and stop at the edge" {
   tab.press("ctrl+end")
   expect tab.is_focused(cell("The Frugal Fork", "Harbor Herald"))
 }
+
+test "the timeline draws each nearby deal, the offer and the opening to one scale" {
+  tab = open_tab("/")
+  tab.click(cell("Pickle Street", "Cedar Post"))
+  expect tab.texts(css(".lane")) == [
+    "Capital Courier Exclusive print", "Elk Eagle Exclusive print",
+    "Your offer Exclusive print", "First clear term Exclusive print",
+  ]
+
+  // The scale runs for the 1,127 days from March 1, 2027 to March 31, 2030.
+  whole = tab.bounding_box(css(".timeline"))
+  days = tab.bounding_boxes(css(".bar")).map(bar => {
+    (((bar.x - whole.x) / whole.width * 1127.0).round(), (bar.width / whole.width * 1127.0).round())
+  })
+
+  expect days == [(0.0, 184.0), (306.0, 366.0), (31.0, 366.0), (672.0, 365.0)]
+}

@@ -1,11 +1,13 @@
 // One cell in full: its deals, their clashes, and why the offer can or can't be sold there.
-import ../rules/cell { Place, pitch_at, rivals_of, shade_for }
-import ../rules/clash { Promise, overlap }
+import ../rules/cell { Cell, Place, pitch_at, rivals_of, shade_for }
+import ../rules/clash { Promise, are_neighbors, overlap }
 import ../rules/opening { Verdict }
 import ../state/desk
 import ../state/store
 import ../wording { overlap_text, rights_text, span_text, terms_text, verdict_text }
 import ./parts { PanelHeader, PaperLink }
+import ../ruler { ruler_for }
+import ./timeline { Lane, Timeline, lane_for, offer_lanes }
 
 pub view CellPanel(place: Place) {
   live found = desk.cell_at(place)
@@ -25,6 +27,7 @@ pub view CellPanel(place: Place) {
     </section>
   }
   <Prospect place={place} verdict={cell.verdict} has_deals={not cell.deals.is_empty()}/>
+  <Calendar place={place} cell={cell}/>
 }
 
 view DealItem(deal: Promise) {
@@ -73,5 +76,35 @@ view Prospect(place: Place, verdict: Verdict, has_deals: Bool) {
         }
       </ul>
     }
+  </section>
+}
+
+// The feature's deals in this paper and in those that overlap it, with the offer beneath them.
+view Calendar(place: Place, cell: Cell) {
+  live pitch = pitch_at(store.book, place, desk.offer)
+  live nearby = store.promises.filter(promise => {
+    promise.right.feature == place.feature
+      and are_neighbors(promise.right.counties, @pitch.counties)
+  })
+
+  live offered = offer_lanes(desk.offer, cell.verdict)
+  live scale = ruler_for(
+    store.today,
+    cell.deals.map(deal => deal.right.terms) + @offered.map(lane => lane.terms),
+  )
+
+  fn lane_of(promise: Promise) -> Lane {
+    paper = store.book.papers[promise.paper].name
+    if not rivals_of(promise, @nearby).is_empty() { return lane_for(promise, paper, tone: :clash) }
+    if promise.paper == place.paper or @pitch.competes_with(promise.right) {
+      return lane_for(promise, paper)
+    }
+
+    lane_for(promise, paper, tone: :harmless)
+  }
+
+  <section>
+    <h3>"When"</h3>
+    <Timeline scale={@scale} lanes={@nearby.map(promise => lane_of(promise)) + @offered}/>
   </section>
 }
