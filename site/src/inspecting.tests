@@ -62,3 +62,15 @@ test "the timeline draws each nearby deal, the offer and the opening to one scal
 
   expect days == [(0.0, 184.0), (306.0, 366.0), (31.0, 366.0), (672.0, 365.0)]
 }
+
+test "the map shows which of a paper's counties are the trouble" {
+  tab = open_tab("/")
+  tab.click(cell("Pickle Street", "Cedar Post"))
+  expect tab.texts(css(".tile.served")) == ["Boone", "Cedar"]
+  expect tab.texts(css(".tile.waiting")) == ["Dunn", "Holt"]
+  expect tab.count(css(".tile")) == 27
+
+  tab.click(cell("Captain Turnip", "Quarry Times"))
+  expect tab.texts(css(".tile.contested")) == ["Pike"]
+  expect tab.texts(css(".tile.served")) == ["Knox", "Quarry", "Rush", "York"]
+}

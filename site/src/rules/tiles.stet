@@ -37,6 +37,28 @@ pub fn free_tile(taken: [Tile], near: [Tile]) -> Tile {
   shoreline(taken).min_by(tile => anchors.sum(anchor => tile.distance_squared(anchor))) else origin
 }
 
+// The edges of some tiles, with `left` and `right` in half tiles.
+pub data Frame { left: Int, right: Int, top: Int, bottom: Int }
+
+pub fn frame_of(tiles: [Tile]) -> Frame? {
+  (acrosses, rows) = (tiles.map(tile => tile.across()), tiles.map(tile => tile.row))
+  Frame {
+    left: try acrosses.min(),
+    right: try acrosses.max(),
+    top: try rows.min(),
+    bottom: try rows.max(),
+  }
+}
+
+// The frame's width and height, in tiles.
+pub fn Frame.columns(self) -> F64 { F64(@right - @left + 2) / 2.0 }
+
+pub fn Frame.rows(self) -> Int { @bottom - @top + 1 }
+
+pub fn Frame.is_near(self, tile: Tile) -> Bool {
+  @left - 4 <= tile.across() <= @right + 4 and @top - 2 <= tile.row <= @bottom + 2
+}
+
 test "a new county goes on a free tile beside those that it's near" {
   row = List.filled_by(5, column => Tile { column, row: 0 })
   expect free_tile([], []) == origin

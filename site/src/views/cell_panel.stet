@@ -8,6 +8,8 @@ import ../wording { overlap_text, rights_text, span_text, terms_text, verdict_te
 import ./parts { PanelHeader, PaperLink }
 import ../ruler { ruler_for }
 import ./timeline { Lane, Timeline, lane_for, offer_lanes }
+import ../rules/ids { CountyId }
+import ./county_map { CountyMap, Tint, patches_around }
 
 pub view CellPanel(place: Place) {
   live found = desk.cell_at(place)
@@ -18,16 +20,19 @@ pub view CellPanel(place: Place) {
     kicker={store.book.papers[place.paper].name}
     title={store.book.features[place.feature].name}
   />
-  if not cell.deals.is_empty() {
+  if cell.deals.is_empty() {
+    <Prospect title="Selling it here" place={place} verdict={cell.verdict}/>
+    <Calendar place={place} cell={cell}/>
+    <Territory place={place} cell={cell}/>
+  } else {
     <section class="deals">
       <h3>"Signed"</h3>
-      <ul class="notes">
-        for deal in cell.deals { <DealItem deal={deal}/> }
-      </ul>
+      <ul class="notes">for deal in cell.deals { <DealItem deal={deal}/> }</ul>
     </section>
+    <Territory place={place} cell={cell}/>
+    <Calendar place={place} cell={cell}/>
+    <Prospect title="Selling it here again" place={place} verdict={cell.verdict}/>
   }
-  <Prospect place={place} verdict={cell.verdict} has_deals={not cell.deals.is_empty()}/>
-  <Calendar place={place} cell={cell}/>
 }
 
 view DealItem(deal: Promise) {
@@ -49,12 +54,12 @@ view DealItem(deal: Promise) {
   </li>
 }
 
-view Prospect(place: Place, verdict: Verdict, has_deals: Bool) {
+view Prospect(title: Str, place: Place, verdict: Verdict) {
   live obstacles = pitch_at(store.book, place, desk.offer).obstacles(verdict, store.promises)
 
   <section>
     <h3>
-      if has_deals { "Selling it here again" } else { "Selling it here" }
+      {title}
     </h3>
     <div class="verdict shade-{shade_for(verdict).name}">
       <strong>{verdict_text(verdict)}</strong>
@@ -106,5 +111,28 @@ view Calendar(place: Place, cell: Cell) {
   <section>
     <h3>"When"</h3>
     <Timeline scale={@scale} lanes={@nearby.map(promise => lane_of(promise)) + @offered}/>
+  </section>
+}
+
+view Territory(place: Place, cell: Cell) {
+  live pitch = pitch_at(store.book, place, desk.offer)
+  live contested = cell.deals
+    .flat_map(deal => rivals_of(deal, store.promises))
+    .flat_map(rival => rival.right.counties)
+
+  // A sold cell is nearly always in its own way, which would color the whole territory.
+  live held = @pitch.obstacles(cell.verdict, store.promises)
+    .filter(promise => promise.paper != place.paper)
+    .flat_map(promise => promise.right.counties)
+
+  fn tint_of(county: CountyId) -> Tint {
+    if not @pitch.counties.has(county) { return :outside }
+    if @contested.has(county) { return :contested }
+    if @held.has(county) { :waiting } else { :served }
+  }
+
+  <section>
+    <h3>"Where"</h3>
+    <CountyMap patches={patches_around(store.book, @pitch.counties, county => tint_of(county))}/>
   </section>
 }

@@ -26,7 +26,9 @@ pub view Timeline(scale: Ruler, lanes: [Lane]) {
         left = scale.position(date)
 
         // At the very end, a line has no room for its label.
-        <span style.left="{left}%">if left < 89.0 { "{date.year}" }</span>
+        <span style.left="{left}%">
+          if left < 89.0 { "{date.year}" }
+        </span>
       }
     </div>
     for at, lane in lanes key at {

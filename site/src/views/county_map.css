@@ -1,0 +1,33 @@
+.map-window { container-type: inline-size; overflow: auto; padding: 2px 0 }
+
+/* A hexagon is 1.155 times as tall as it's wide, and its rows are 0.866 of its width apart. */
+.map {
+  --tile: clamp(42px, 100cqw / var(--columns), var(--largest-tile, 64px));
+  position: relative;
+  width: calc(var(--tile) * var(--columns));
+  height: calc(var(--tile) * (0.866 * var(--rows) + 0.289));
+  margin-inline: auto;
+}
+
+.tile {
+  position: absolute;
+  left: calc(var(--tile) * var(--across) / 2);
+  top: calc(var(--tile) * var(--down) * 0.866);
+  display: grid;
+  place-content: center;
+  width: var(--tile);
+  height: calc(var(--tile) * 1.155);
+  padding: 2px;
+  clip-path: polygon(50% 0, 100% 25%, 100% 75%, 50% 100%, 0 75%, 0 25%);
+  scale: 0.95;
+  font-size: calc(6px + var(--tile) * 0.1);
+  line-height: 1.1;
+  text-align: center;
+  overflow-wrap: anywhere;
+  transition: background-color 0.15s, color 0.15s;
+}
+
+.outside { color: var(--gray); background: var(--gray-tint) }
+.served { color: #fff; background: var(--blue-fill) }
+.waiting { color: #3d2700; background: #f0c452 }
+.contested { color: #fff; background: var(--red-fill) }

@@ -1,0 +1,61 @@
+// Counties drawn as a map of hexagons.
+import ../rules/book { Book }
+import ../rules/ids { CountyId }
+import ../rules/tiles { Tile, frame_of }
+
+// The key's words for the colors of a territory's map.
+pub table Tint | label: Str {
+  outside      | ""
+  served       | "Its counties"
+  waiting      | "Shared with a paper in the way"
+  contested    | "In a clash"
+}
+
+pub data Patch { key tile: Tile, name: Text, tint: Tint }
+
+// A panel has room for this many counties in a row.
+const columns_that_fit = 8.0
+
+// The counties to draw beside a territory. That's all of them, unless the map is too large.
+pub fn patches_around(
+  book: Book,
+  territory: [CountyId],
+  tint_of: fn(CountyId) -> Tint,
+) -> List<Patch> {
+  var patches = book.counties.map((id, county) => Patch {
+    tile: county.tile,
+    name: county.name,
+    tint: tint_of(id),
+  })
+
+  whole = frame_of(book.tiles()) else return []
+  if whole.columns() > columns_that_fit
+      and frame_of(territory.map(id => book.counties[id].tile)) is some(focus) {
+    patches.retain(patch => focus.is_near(patch.tile))
+  }
+
+  patches
+}
+
+pub view CountyMap(patches: [Patch]) {
+  frame = frame_of(patches.map(patch => patch.tile)) else return
+
+  <div class="map-window">
+    <div class="map" style.--columns={frame.columns()} style.--rows={frame.rows()}>
+      for patch in patches {
+        <div
+          class="tile {patch.tint.name}"
+          style.--across={patch.tile.across() - frame.left}
+          style.--down={patch.tile.row - frame.top}
+        >
+          <span>{patch.name}</span>
+        </div>
+      }
+    </div>
+  </div>
+  <ul class="legend">
+    for tint in Tint.all if not tint.label.is_empty() and patches.any(patch => patch.tint == tint) {
+      <li><span class="swatch {tint.name}"></span>{tint.label}</li>
+    }
+  </ul>
+}
