@@ -46,6 +46,7 @@ h2, h3 { font-family: var(--font-heading) }
   padding: 10px 20px;
   border-bottom: 4px double var(--ink);
 
+  .tools { display: flex; gap: 2px; margin-inline-start: auto }
   h1 { margin: 0; font-size: 1.9rem; font-weight: 700; letter-spacing: -0.02em }
 }
 
@@ -67,15 +68,18 @@ h2, h3 { font-family: var(--font-heading) }
 
 .panel-header {
   display: flex;
-  justify-content: space-between;
-  align-items: start;
+  align-items: center;
+  gap: 4px;
 
+
+  hgroup { flex: 1; min-width: 0 }
   p { color: var(--muted-foreground); font-size: 0.8rem; letter-spacing: 0.08em; text-transform: uppercase }
 }
 
 .notes { display: grid; gap: 6px; margin: 0; padding: 0; list-style: none }
 
 .note {
+  position: relative;
   display: grid;
   gap: 1px;
   margin: 0;
@@ -88,6 +92,10 @@ h2, h3 { font-family: var(--font-heading) }
   .rival { margin-top: 4px }
   &.clash { border-color: var(--red-fill); background: var(--red-tint) }
 }
+
+.note-buttons { position: absolute; top: 4px; right: 4px; display: flex }
+.all-clear { display: flex; align-items: center; gap: 6px; margin: 0; color: var(--green); font-weight: 600 }
+.problem { margin: 0; color: var(--red) }
 
 .verdict {
   display: grid;
@@ -125,6 +133,9 @@ h2, h3 { font-family: var(--font-heading) }
 }
 
 .swatch { width: 14px; height: 14px; border-radius: 3px; box-shadow: inset 0 0 0 1px color-mix(in srgb, currentColor 45%, transparent) }
+
+/* The panel is on the right, and notices would cover its buttons. */
+.toasts { --toasts-inset: auto auto 1rem 1rem }
 
 .swatch.shade-sold { background: var(--blue-fill) }
 

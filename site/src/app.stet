@@ -1,26 +1,78 @@
 // A grid of comics and columns against newspapers, which checks their exclusive rights.
+import icons { Icon }
+import widgets/dialog
+import widgets/shortcuts { Command }
+import widgets/toasts
 import widgets/tooltips
+import ./state/panel
+import ./state/store
+import ./views/cell_panel { CellPanel }
 import ./views/grid { Grid }
 import ./views/offer_bar { OfferBar }
-import ./state/panel
-import ./views/cell_panel { CellPanel }
 import ./views/overview { Overview }
 
+type Shortcut = undo | redo | close_panel
+
+fn commands() -> List<Command<Shortcut>> {
+  [
+    Command { id: :undo, label: "Undo", keys: "mod+z" },
+    Command { id: :redo, label: "Redo", keys: "mod+shift+z" },
+    Command { id: :close_panel, label: "Close the panel", keys: "escape" },
+  ]
+}
+
 view Page() {
-  <div class="app">
-    <header class="masthead">
-      <h1>"The Territory Grid"</h1>
-    </header>
+  var listener = shortcuts.Listener()
+
+  fn press(key: KeyEvent) {
+    shortcut = @listener.press(key, commands()) else return
+    match shortcut {
+      :undo => store.undo_change()
+      :redo => store.redo_change()
+      :close_panel => if not key.in_text_field { panel.open(:overview) }
+    }
+  }
+
+  <div class="app" on.keydown={press(event)}>
+    <Masthead/>
     <main>
       <OfferBar/>
       <Grid/>
     </main>
-    <aside class="panel" aria-label="Details">
+    <aside class="panel" aria-label="Details" tabindex="-1">
       match panel.subject {
         :overview => <Overview/>
         :cell(place) => <CellPanel key={place} place={place}/>
       }
     </aside>
+    <dialog.ConfirmDialog/>
+    <toasts.ToastList/>
     <tooltips.Tooltips/>
   </div>
+}
+
+view Masthead() {
+  <header class="masthead">
+    <h1>"The Territory Grid"</h1>
+    <div class="tools">
+      <button
+        class="ghost icon"
+        aria-label="Undo"
+        data-tip="Undo"
+        disabled={not store.can_undo}
+        on.click={store.undo_change()}
+      >
+        <Icon name={icons.undo_2}/>
+      </button>
+      <button
+        class="ghost icon"
+        aria-label="Redo"
+        data-tip="Redo"
+        disabled={not store.can_redo}
+        on.click={store.redo_change()}
+      >
+        <Icon name={icons.redo_2}/>
+      </button>
+    </div>
+  </header>
 }

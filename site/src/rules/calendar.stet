@@ -6,6 +6,9 @@ pub const end_of_time = Date { year: 9999, month: 12, day: 31 }
 
 pub type Months = Int where 1 <= it <= 1200
 
+// A year such as 27 or 20027 is a slip of the fingers, and would hide a clash if it were kept.
+pub fn is_plausible(date: Date) -> Bool { 1900 <= date.year <= 2199 }
+
 pub fn day_after(date: Date) -> Date? {
   claim (result is none) == (date == end_of_time)
   claim if result is some(next) {

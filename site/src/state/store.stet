@@ -1,18 +1,55 @@
-// The book, which is saved in the browser.
+// The book, which is saved in the browser. Every change goes through `change`, so it can be undone.
 import locale
 import storage
 import time { Date }
+import extra/undo
+import widgets/toasts
 import ../sample { sample_book }
 import ../rules/clash { all_clashes }
+import ../rules/book { Book, Gone }
 
 var opened_on = local_today()
 pub var today = local_today()
 
-live slot = storage.slot("book", sample_book(@opened_on))
+var history = undo.History<Book>.new(max_steps: 100)
+
+// Undo would erase what another tab has done, so its changes end this tab's history.
+live slot = storage.slot("book", sample_book(@opened_on), on.outside_change: @history.clear())
 
 pub live book = @slot.value
 pub live promises = @book.promises()
 pub live clashes = all_clashes(@promises)
+
+pub live can_undo = @history.can_undo()
+pub live can_redo = @history.can_redo()
+
+// Makes a change as one step, and says `news` once it's made. Returns whether it was.
+pub fn change(news: Str, make_change: pure fn(edit Book) fails Gone) -> ignorable Bool {
+  before = @slot.change(newest => {
+    unchanged = copy newest
+    make_change(edit newest)
+    unchanged
+  }) catch _ {
+    toasts.show("That has been deleted meanwhile, so nothing was changed.", kind: :error)
+    return false
+  }
+
+  if before != @book { @history.record(before) }
+  if not @slot.has_failed { toasts.show(news, duration: 3s) }
+  true
+}
+
+pub fn undo_change() {
+  @slot.read_again()
+  var restored = copy @book
+  if @history.undo(edit restored) { @slot.set(restored) }
+}
+
+pub fn redo_change() {
+  @slot.read_again()
+  var restored = copy @book
+  if @history.redo(edit restored) { @slot.set(restored) }
+}
 
 fn local_today() -> Date { locale.local_date(Clock.now()) else time.date(Clock.now()) }
 

@@ -1,5 +1,7 @@
 // One cell in full: its deals, their clashes, and why the offer can or can't be sold there.
-import ../rules/cell { Cell, Place, pitch_at, rivals_of, shade_for }
+import icons { Icon }
+import widgets/dialog
+import ../rules/cell { Cell, Place, pitch_at, place_of, rivals_of, shade_for }
 import ../rules/clash { Promise, are_neighbors, overlap }
 import ../rules/opening { Verdict }
 import ../state/desk
@@ -10,8 +12,10 @@ import ../ruler { ruler_for }
 import ./timeline { Lane, Timeline, lane_for, offer_lanes }
 import ../rules/ids { CountyId }
 import ./county_map { CountyMap, Tint, patches_around }
+import ./deal_dialog { DealDialog }
 
 pub view CellPanel(place: Place) {
+  var is_adding = false
   live found = desk.cell_at(place)
 
   cell = @found else return
@@ -19,7 +23,18 @@ pub view CellPanel(place: Place) {
   <PanelHeader
     kicker={store.book.papers[place.paper].name}
     title={store.book.features[place.feature].name}
-  />
+  >
+    <button class="primary" on.click={@is_adding = true}>"Add a deal"</button>
+  </PanelHeader>
+  if @is_adding {
+    start = cell.verdict.start(desk.offer) else desk.offer.start
+    <DealDialog
+      place={place}
+      amending={none}
+      initial={desk.offer.terms_from(start)}
+      on.close={@is_adding = false}
+    />
+  }
   if cell.deals.is_empty() {
     <Prospect title="Selling it here" place={place} verdict={cell.verdict}/>
     <Calendar place={place} cell={cell}/>
@@ -27,7 +42,9 @@ pub view CellPanel(place: Place) {
   } else {
     <section class="deals">
       <h3>"Signed"</h3>
-      <ul class="notes">for deal in cell.deals { <DealItem deal={deal}/> }</ul>
+      <ul class="notes">
+        for deal in cell.deals { <DealItem deal={deal}/> }
+      </ul>
     </section>
     <Territory place={place} cell={cell}/>
     <Calendar place={place} cell={cell}/>
@@ -36,11 +53,52 @@ pub view CellPanel(place: Place) {
 }
 
 view DealItem(deal: Promise) {
+  var is_editing = false
   live rivals = rivals_of(deal, store.promises)
+
+  action delete() {
+    skip if running
+
+    id = deal.deal
+    if await dialog.confirm(
+      "Delete this deal?",
+      detail: terms_text(deal.right.terms),
+      accept: "Delete deal",
+      is_destructive: true,
+    ) {
+      store.change("Deal deleted.", book => book.remove_deal(id))
+    }
+  }
 
   terms = deal.right.terms
 
+  if @is_editing {
+    <DealDialog
+      place={place_of(deal)}
+      amending={deal.deal}
+      initial={terms}
+      on.close={@is_editing = false}
+    />
+  }
   <li class="note" class.clash={not @rivals.is_empty()}>
+    <div class="note-buttons">
+      <button
+        class="ghost icon small"
+        aria-label="Edit {terms_text(terms)}"
+        data-tip="Edit"
+        on.click={@is_editing = true}
+      >
+        <Icon name={icons.pencil}/>
+      </button>
+      <button
+        class="ghost icon small"
+        aria-label="Delete {terms_text(terms)}"
+        data-tip="Delete"
+        on.click={delete()}
+      >
+        <Icon name={icons.trash_2}/>
+      </button>
+    </div>
     <strong>{rights_text(terms)}</strong>
     <span>
       {span_text(terms.first, terms.last)} if terms.last < store.today { " (ended)" }
@@ -58,9 +116,7 @@ view Prospect(title: Str, place: Place, verdict: Verdict) {
   live obstacles = pitch_at(store.book, place, desk.offer).obstacles(verdict, store.promises)
 
   <section>
-    <h3>
-      {title}
-    </h3>
+    <h3>{title}</h3>
     <div class="verdict shade-{shade_for(verdict).name}">
       <strong>{verdict_text(verdict)}</strong>
       if verdict.start(desk.offer) is some(start) {

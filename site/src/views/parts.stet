@@ -6,9 +6,10 @@ import ../rules/clash { Clash, Promise }
 import ../state/panel
 import ../wording { overlap_text }
 
-pub view PanelHeader(kicker: Str, title: Str) {
+pub view PanelHeader(kicker: Str, title: Str, children: view()) {
   <header class="panel-header">
     <hgroup><p>{kicker}</p><h2>{title}</h2></hgroup>
+    children()
     <button class="ghost icon" aria-label="Close panel" on.click={panel.open(:overview)}>
       <Icon name={icons.x}/>
     </button>
