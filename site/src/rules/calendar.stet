@@ -7,7 +7,9 @@ pub const end_of_time = Date { year: 9999, month: 12, day: 31 }
 pub type Months = Int where 1 <= it <= 1200
 
 // A year such as 27 or 20027 is a slip of the fingers, and would hide a clash if it were kept.
-pub fn is_plausible(date: Date) -> Bool { 1900 <= date.year <= 2199 }
+pub fn is_plausible(first: Date, last: Date) -> Bool {
+  1900 <= first.year <= 2199 and (1900 <= last.year <= 2199 or last == end_of_time)
+}
 
 pub fn day_after(date: Date) -> Date? {
   claim (result is none) == (date == end_of_time)

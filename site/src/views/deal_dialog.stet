@@ -16,7 +16,7 @@ type Entry = complete(Terms) | incomplete(Text)
 fn check_entry(first: Date?, last: Date?, media: Media, is_exclusive: Bool) -> Entry {
   from = first else return :incomplete("Give the first day.")
   to = last else return :incomplete("Give the last day, or tick “No end date”.")
-  if not (is_plausible(from) and (is_plausible(to) or to == end_of_time)) {
+  if not is_plausible(from, to) {
     return :incomplete("Check the year: it has to be from 1900 to 2199.")
   }
 
