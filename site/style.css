@@ -97,6 +97,17 @@ h2, h3 { font-family: var(--font-heading) }
 .all-clear { display: flex; align-items: center; gap: 6px; margin: 0; color: var(--green); font-weight: 600 }
 .problem { margin: 0; color: var(--red) }
 
+.cell-editor {
+  width: min(28rem, 100vw - 12px);
+  max-width: none;
+  padding: 12px;
+  border: 2px solid var(--ink);
+
+  form { display: grid; gap: 8px }
+  p { margin: 0 }
+  footer { margin: 0; padding: 0; border: 0 }
+}
+
 .verdict {
   display: grid;
   gap: 2px;

@@ -21,7 +21,11 @@ pub fn read_days(words: [Text]) -> Days? {
 // The month comes first, as it does in the United States: 3/1/27 is in March.
 fn slashed_date(word: Str) -> Date? {
   [month, day, year] = word.split('/').list() else return none
-  Date.of(try read_year(if year.size == 2 { "'{year}" } else { year }), try month.to_int(), try day.to_int())
+  Date.of(
+    try read_year(if year.size == 2 { "'{year}" } else { year }),
+    try month.to_int(),
+    try day.to_int(),
+  )
 }
 
 fn named_date(month: Str, day: Str, year: Str) -> Date? {

@@ -1,9 +1,9 @@
 // What the grid shows where a feature meets a paper.
-import ./book { Book }
+import ./book { Book, Deal }
 import ./clash { Promise, breaks_exclusivity, clashes }
 import ./ids { FeatureId, PaperId }
 import ./opening { Pitch, Verdict, is_true_verdict }
-import ./terms { Offer }
+import ./terms { Offer, Terms }
 
 pub table Shade | label: Str {
   available     | "Available"
@@ -20,6 +20,8 @@ pub table shade_for(verdict: Verdict) -> Shade {
 }
 
 pub data Place { feature: FeatureId, paper: PaperId }
+
+pub fn Place.deal(self, terms: Terms) -> Deal { Deal { feature: @feature, paper: @paper, terms } }
 
 pub fn place_of(promise: Promise) -> Place {
   Place { feature: promise.right.feature, paper: promise.paper }

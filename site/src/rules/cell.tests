@@ -1,6 +1,5 @@
-import ./book { Deal, Feature }
+import ./book { Feature }
 import ./helpers { day, exclusive, shared }
-import ./terms { Terms }
 
 // The shades of one comic's row, for an exclusive year in print from March 2027. The papers are in
 // a line, and each shares a county with the next.

@@ -21,3 +21,12 @@ pub view DealCheck(right: Right, broken: [Promise]) {
     </ul>
   }
 }
+
+pub view SaveButtons(can_save: Bool, has_clash: Bool, on.cancel) {
+  <footer>
+    <button type="button" on.click={on.cancel()}>"Cancel"</button>
+    <button class={if has_clash { "danger" } else { "primary" }} disabled={not can_save}>
+      if has_clash { "Save with a clash" } else { "Save deal" }
+    </button>
+  </footer>
+}

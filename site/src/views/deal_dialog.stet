@@ -1,7 +1,6 @@
 // The form for a new deal, or for changing one.
 import time { Date }
 import widgets/dialog
-import ../rules/book { Deal }
 import ../rules/calendar { end_of_time, is_plausible }
 import ../rules/cell { Place }
 import ../rules/clash { broken_by }
@@ -9,7 +8,7 @@ import ../rules/ids { DealId }
 import ../rules/terms { Media, Terms }
 import ../state/store
 import ../wording { place_text }
-import ./deal_check { DealCheck }
+import ./deal_check { DealCheck, SaveButtons }
 
 type Entry = complete(Terms) | incomplete(Text)
 
@@ -36,11 +35,9 @@ pub view DealDialog(place: Place, amending: DealId?, initial: Terms, on.close) {
     check_entry(@first, if @is_open_ended { end_of_time } else { @last }, @media, @is_exclusive)
   live others = store.promises.filter(promise => promise.deal != amending)
 
-  fn deal_on(terms: Terms) -> Deal { Deal { feature: place.feature, paper: place.paper, terms } }
-
   fn save() {
     :complete(terms) = @entry else return
-    deal = deal_on(terms)
+    deal = place.deal(terms)
     if amending is some(id) {
       store.change("Deal changed.", book => book.amend(id, deal.terms))
     } else {
@@ -70,24 +67,15 @@ pub view DealDialog(place: Place, amending: DealId?, initial: Terms, on.close) {
       match @entry {
         :incomplete(problem) => {
           <p class="problem" role="status">{problem}</p>
-          <Buttons can_save={false} has_clash={false} on.cancel={on.close()}/>
+          <SaveButtons can_save={false} has_clash={false} on.cancel={on.close()}/>
         }
         :complete(terms) => {
-          right = store.book.right_for(deal_on(terms))
+          right = store.book.right_for(place.deal(terms))
           broken = broken_by(right, @others)
           <div role="status"><DealCheck right={right} broken={broken}/></div>
-          <Buttons can_save={true} has_clash={not broken.is_empty()} on.cancel={on.close()}/>
+          <SaveButtons can_save={true} has_clash={not broken.is_empty()} on.cancel={on.close()}/>
         }
       }
     </form>
   </dialog.AlertDialog>
-}
-
-view Buttons(can_save: Bool, has_clash: Bool, on.cancel) {
-  <footer>
-    <button type="button" on.click={on.cancel()}>"Cancel"</button>
-    <button class={if has_clash { "danger" } else { "primary" }} disabled={not can_save}>
-      if has_clash { "Save with a clash" } else { "Save deal" }
-    </button>
-  </footer>
 }

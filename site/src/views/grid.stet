@@ -9,6 +9,7 @@ import ../state/desk
 import ../state/store
 import ./grid_cell { GridCell, cell_id }
 import ../state/panel
+import ./cell_editor { CellEditor }
 
 data FeatureRow { id: Int, name: Text, kind: Kind }
 FeatureRow is Fields
@@ -29,6 +30,9 @@ fn place_after(place: Place, key: KeyEvent, features: [FeatureId], papers: [Pape
 }
 
 pub view Grid() {
+  // The cell that terms are being typed into, and the text that they began with.
+  var entry: (Place, Text)? = none
+
   live features = store.book.features.map((id, feature) => FeatureRow {
     id: Int(id),
     name: feature.name,
@@ -58,6 +62,19 @@ pub view Grid() {
     Window.focus(cell_id(next))
   }
 
+  fn begin_entry(place: Place, text: Str) {
+    panel.open(:cell(place))
+    @entry = (place, text)
+  }
+
+  fn end_entry(place: Place) {
+    @entry = none
+    Window.focus(cell_id(place))
+  }
+
+  if @entry is some((place, text)) and desk.cell_at(place) is not none {
+    <CellEditor key={place} place={place} initial={text} on.close={end_entry(place)}/>
+  }
   <div class="grid-tools">
     <data_table.Search table={@table} label="Find a feature"/>
     <Legend/>
@@ -78,7 +95,12 @@ pub view Grid() {
     view cell(row, field) {
       if paper_in(field) is some(paper) {
         place = Place { feature: FeatureId(row.id), paper }
-        <GridCell place={place} is_tab_stop={@tab_stop == place} on.move={move_from(place, value)}/>
+        <GridCell
+          place={place}
+          is_tab_stop={@tab_stop == place}
+          on.move={move_from(place, value)}
+          on.write={begin_entry(place, value)}
+        />
       } else {
         <div class="heading"><strong>{row.name}</strong><small>{row.kind.label}</small></div>
       }

@@ -3,14 +3,29 @@ import icons { Icon }
 import ../rules/cell { Cell, Place }
 import ../rules/terms { Terms, includes }
 import ../state/desk
-import ../wording { cell_text, date_text, place_text, short_span_text }
+import ../wording { cell_text, date_text, place_text, short_span_text, terms_text }
 import ../state/panel
 import ../state/store
 
 pub fn cell_id(place: Place) -> HtmlName { "cell-{Int(place.feature)}-{Int(place.paper)}" }
 
-pub view GridCell(place: Place, is_tab_stop: Bool, on.move: KeyEvent) {
+pub view GridCell(place: Place, is_tab_stop: Bool, on.move: KeyEvent, on.write: Text) {
   live found = desk.cell_at(place)
+
+  fn write_first_clear_term() {
+    start = @found?.verdict.start(desk.offer) else desk.offer.start
+    on.write(terms_text(desk.offer.terms_from(start)))
+  }
+
+  // As in a spreadsheet, a letter or a digit begins an entry, and so do Enter and F2.
+  fn press(key: KeyEvent) {
+    is_character =
+      key.key.char_count() == 1 and key.key != " " and not (key.ctrl or key.meta or key.alt)
+    if not (is_character or key.key is "Enter" | "F2") { return on.move(key) }
+    key.prevent_default()
+    if key.repeat { return }
+    if is_character { on.write(key.key) } else { write_first_clear_term() }
+  }
 
   cell = @found else return
 
@@ -22,7 +37,8 @@ pub view GridCell(place: Place, is_tab_stop: Bool, on.move: KeyEvent) {
     aria-current={panel.subject == :cell(place)}
     aria-label="{place_text(store.book, place)}: {cell_text(cell)}"
     on.click={panel.open(:cell(place))}
-    on.keydown={on.move(event)}
+    on.dblclick={write_first_clear_term()}
+    on.keydown={press(event)}
   >
     <Contents cell={cell}/>
   </button>

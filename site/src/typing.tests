@@ -1,0 +1,54 @@
+import test_tabs { BrowserTab, css, open_tab }
+import ./driving { cell, row_texts }
+
+with test_tabs
+
+const field = "New deal for The Frugal Fork, Cedar Post"
+
+// Chooses a cell beside the Eagle's print exclusive, and presses each key in turn.
+fn type_in_cell(keys: Str) -> BrowserTab {
+  tab = open_tab("/")
+  tab.click(cell("The Frugal Fork", "Cedar Post"))
+  for key in keys.words() { tab.press(key) }
+  tab
+}
+
+test "terms typed on a cell are read back, and saved with Enter" {
+  tab = type_in_cell("2 y space w e b space e x c l")
+  expect tab.value(field) == "2y web excl"
+  expect tab.texts(css(".reading")) == ["Exclusive online, Apr 1, 2027 – Mar 31, 2029"]
+  expect tab.is_visible("Breaks no promise.")
+  tab.press("enter")
+  expect row_texts(tab, "The Frugal Fork")[3] == "Exclusive Apr ’27–Mar ’29"
+  expect tab.is_focused(cell("The Frugal Fork", "Cedar Post"))
+}
+
+test "a clash is shown while it's being typed" {
+  tab = type_in_cell("1")
+  tab.type(field, "1/1/29 onward both")
+  expect tab.texts(css(".broken li"))
+    == ["Clashes with Elk Eagle (exclusive print) Print in Dunn County, Jan 1, 2029 – Jan 31, 2029"]
+  expect tab.is_enabled("Save with a clash")
+}
+
+test "Enter begins with the first clear term, and holding it down signs nothing" {
+  tab = type_in_cell("")
+  tab.key_down("enter")
+  for _ in 0..3 { tab.key_repeat("enter") }
+  tab.key_up("enter")
+  expect tab.value(field) == "Exclusive print, Feb 1, 2029 – Jan 31, 2030"
+  expect tab.is_disabled("Undo")
+}
+
+test "text that isn't understood is kept but not saved, until Escape drops it" {
+  tab = type_in_cell("s o o n enter")
+  expect tab.texts(css(".reading")) == ["“soon” isn’t a term or the start of a real date."]
+  tab.point_at(css(".floating-backdrop"), 5.0, 5.0)
+  tab.pointer_down()
+  tab.pointer_up()
+  expect tab.value(field) == "soon" and tab.is_focused(field)
+
+  tab.press("escape")
+  expect tab.count(css(".reading")) == 0 and tab.is_disabled("Undo")
+  expect tab.is_focused(cell("The Frugal Fork", "Cedar Post")) and tab.is_visible("Add a deal")
+}

@@ -1,0 +1,67 @@
+// The box that opens on a cell when terms are typed into it.
+import widgets/floating
+import ../rules/cell { Place }
+import ../rules/clash { broken_by }
+import ../rules/terms { Terms }
+import ../shorthand { read_terms }
+import ../state/desk
+import ../state/store
+import ../wording { place_text, terms_text }
+import ./deal_check { DealCheck, SaveButtons }
+import ./grid_cell { cell_id }
+
+type Reading = understood(Terms) | refused(Text)
+
+pub view CellEditor(place: Place, initial: Str, on.close) {
+  var typed: Text = initial
+  live reading = Reading.understood(read_terms(@typed, desk.offer)) catch e {
+    Reading.refused(e.why)
+  }
+
+  fn save() {
+    :understood(terms) = @reading else return
+    deal = place.deal(terms)
+    store.change("Deal added.", book => { book.sign(deal) })
+    on.close()
+  }
+
+  // A stray click neither signs a deal nor throws away what was typed.
+  fn dismiss() {
+    if @typed == initial or @typed.is_blank() { on.close() } else { Window.focus("typed-terms") }
+  }
+
+  <floating.Panel
+    id="cell-editor"
+    anchor={:element("#{cell_id(place)}")}
+    popup_class="cell-editor"
+    blocks_page={true}
+    on.placed={Window.place_caret("typed-terms", @typed)}
+    on.dismiss={dismiss()}
+  >
+    <form
+      on.submit={save()}
+      on.keydown.escape={
+        event.stop_propagation()
+        on.close()
+      }
+      on.keydown.enter={if event.repeat { event.prevent_default() }}
+    >
+      <label for="typed-terms">"New deal for {place_text(store.book, place)}"</label>
+      <input id="typed-terms" autofocus autocomplete="off" spellcheck="false" value={edit @typed}/>
+      match @reading {
+        :refused(why) => {
+          <p class="reading muted" role="status">{why}</p>
+          <p class="muted">"For example: " <code>"6/1/27 for 2 years, print, exclusive"</code></p>
+          <SaveButtons can_save={false} has_clash={false} on.cancel={on.close()}/>
+        }
+        :understood(terms) => {
+          right = store.book.right_for(place.deal(terms))
+          broken = broken_by(right, store.promises)
+          <p class="reading" role="status"><strong>{terms_text(terms)}</strong></p>
+          <DealCheck right={right} broken={broken}/>
+          <SaveButtons can_save={true} has_clash={not broken.is_empty()} on.cancel={on.close()}/>
+        }
+      }
+    </form>
+  </floating.Panel>
+}
