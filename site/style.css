@@ -102,6 +102,10 @@ h2, h3 { font-family: var(--font-heading) }
   max-width: none;
   padding: 12px;
   border: 2px solid var(--ink);
+  border-radius: var(--radius);
+  color: var(--ink);
+  background: var(--sheet);
+  box-shadow: 5px 5px 0 rgb(0 0 0 / 0.25);
 
   form { display: grid; gap: 8px }
   p { margin: 0 }
