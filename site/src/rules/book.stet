@@ -1,10 +1,10 @@
 // The syndicate's book of business: its features, its client papers and the deals between them.
 import json { Json }
-import unicode
 import ./clash { Promise, Right }
 import ./ids { CountyId, DealId, FeatureId, PaperId }
 import ./terms { Terms }
 import ./tiles { Tile }
+import ./names { county_name, is_same_county }
 
 pub table Kind | label: Str {
   comic        | "Comic"
@@ -108,8 +108,8 @@ pub fn Book.save_paper(
 
   if id is some(known) and not @papers.has(known) { fail Gone {} }
   var served = List<CountyId>()
-  for county_name in county_names {
-    county = @county_named(county_name) else @add_county(county_name, @free_tile_near(served))
+  for typed in county_names {
+    county = @county_named(typed) else @add_county(typed, @free_tile_near(served))
     if not served.has(county) { served.push(county) }
   }
 
@@ -124,16 +124,11 @@ pub fn Book.remove_paper(edit self, id: PaperId) {
   @papers.retain((other, _) => other != id)
 }
 
-// Two spellings of one county would hide a clash, so case and extra spaces don't count.
-pub fn is_same_name(a: Str, b: Str) -> Bool { name_key(a) == name_key(b) }
-
-fn name_key(name: Str) -> Text { unicode.name_key(name.words().list().join(" ")) }
-
 pub fn Book.county_named(self, name: Str) -> CountyId? {
   claim if result is some(id) { @counties.has(id) }
 
   for id, county in @counties {
-    if is_same_name(county.name, name) { return id }
+    if is_same_county(county.name, name) { return id }
   }
 
   none
@@ -148,6 +143,6 @@ fn Book.free_tile_near(self, counties: [CountyId]) -> Tile {
 pub fn Book.add_county(edit self, name: Str, tile: Tile) -> ignorable CountyId {
   id = CountyId(@next_id)
   @next_id += 1
-  @counties[id] = County { name, tile }
+  @counties[id] = County { name: county_name(name), tile }
   id
 }
