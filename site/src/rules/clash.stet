@@ -83,14 +83,15 @@ pub fn Clash.deals(self) -> (DealId, DealId) { (@older.deal, @newer.deal) }
 
 pub fn Clash.contested(self) -> Overlap { overlap(@older.right, @newer.right) }
 
+pub spec fn is_clash_among(pair: Clash, promises: [Promise]) -> Bool {
+  promises.has(pair.older)
+    and promises.has(pair.newer)
+    and pair.older.deal < pair.newer.deal
+    and breaks_exclusivity(pair.older.right, pair.newer.right)
+}
+
 pub fn all_clashes(promises: [Promise]) -> List<Clash> {
-  claim every clash: Clash {
-    result.has(clash)
-      == (promises.has(clash.older)
-        and promises.has(clash.newer)
-        and clash.older.deal < clash.newer.deal
-        and breaks_exclusivity(clash.older.right, clash.newer.right))
-  }
+  claim every pair: Clash { result.has(pair) == is_clash_among(pair, promises) }
 
   promises.flat_map(older => clashes_with_newer(older, promises))
 }
