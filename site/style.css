@@ -76,6 +76,22 @@ h2, h3 { font-family: var(--font-heading) }
   p { color: var(--muted-foreground); font-size: 0.8rem; letter-spacing: 0.08em; text-transform: uppercase }
 }
 
+.panel-footer {
+  position: sticky;
+  bottom: -16px;
+  z-index: 2;
+  display: flex;
+  flex-wrap: wrap;
+  justify-content: end;
+  gap: 8px;
+  margin: auto -18px -16px;
+  padding: 10px 18px;
+  border-top: 1px solid var(--rule);
+  background: var(--sheet);
+
+  p { flex-basis: 100% }
+}
+
 .notes { display: grid; gap: 6px; margin: 0; padding: 0; list-style: none }
 
 .note {
@@ -93,6 +109,7 @@ h2, h3 { font-family: var(--font-heading) }
   &.clash { border-color: var(--red-fill); background: var(--red-tint) }
 }
 
+.ended .note { border-color: var(--green); background: var(--green-tint) }
 .note-buttons { position: absolute; top: 4px; right: 4px; display: flex }
 .all-clear { display: flex; align-items: center; gap: 6px; margin: 0; color: var(--green); font-weight: 600 }
 .problem { margin: 0; color: var(--red) }
@@ -165,5 +182,6 @@ h2, h3 { font-family: var(--font-heading) }
 
   th, td { height: 1px; padding: 2px; border: 0; background: var(--sheet) }
   thead th { border-bottom: 1px solid var(--ink) }
+  &.previewing { outline: 2px dashed var(--blue); outline-offset: 2px }
   thead th:first-child { padding-inline: 10px }
 }

@@ -10,6 +10,8 @@ import ./views/cell_panel { CellPanel }
 import ./views/grid { Grid }
 import ./views/offer_bar { OfferBar }
 import ./views/overview { Overview }
+import ./views/paper_panel { PaperPanel }
+import ./state/territory
 
 type Shortcut = undo | redo | close_panel
 
@@ -21,14 +23,17 @@ fn commands() -> List<Command<Shortcut>> {
   ]
 }
 
+// While a paper is unsaved, Undo would seem to be about that, but would change the book under it.
+live is_drafting = territory.draft is not none
+
 view Page() {
   var listener = shortcuts.Listener()
 
   fn press(key: KeyEvent) {
     shortcut = @listener.press(key, commands()) else return
     match shortcut {
-      :undo => store.undo_change()
-      :redo => store.redo_change()
+      :undo => if not @is_drafting { store.undo_change() }
+      :redo => if not @is_drafting { store.redo_change() }
       :close_panel => if not key.in_text_field { panel.open(:overview) }
     }
   }
@@ -43,6 +48,7 @@ view Page() {
       match panel.subject {
         :overview => <Overview/>
         :cell(place) => <CellPanel key={place} place={place}/>
+        :paper(paper) => <PaperPanel key={paper} paper={paper}/>
       }
     </aside>
     <dialog.ConfirmDialog/>
@@ -59,7 +65,7 @@ view Masthead() {
         class="ghost icon"
         aria-label="Undo"
         data-tip="Undo"
-        disabled={not store.can_undo}
+        disabled={@is_drafting or not store.can_undo}
         on.click={store.undo_change()}
       >
         <Icon name={icons.undo_2}/>
@@ -68,7 +74,7 @@ view Masthead() {
         class="ghost icon"
         aria-label="Redo"
         data-tip="Redo"
-        disabled={not store.can_redo}
+        disabled={@is_drafting or not store.can_redo}
         on.click={store.redo_change()}
       >
         <Icon name={icons.redo_2}/>

@@ -48,6 +48,7 @@ pub fn verdict_text(verdict: Verdict) -> Text {
 }
 
 pub fn counties_text(book: Book, counties: [CountyId]) -> Text {
+  if counties.is_empty() { return "no counties" }
   names = counties.map(id => book.counties[id].name).sorted()
   "{locale.list(names)} {if names.size == 1 { "County" } else { "counties" }}"
 }

@@ -4,6 +4,7 @@ import ../rules/calendar { Months }
 import ../rules/cell { Cell, Place, row_of }
 import ../rules/terms { Media, Offer }
 import ./store
+import ./territory
 
 // The offer as it stands in its fields, where the start may be blank or in the past.
 pub data Asked { start: Date?, months: Months?, media: Media, is_exclusive: Bool }
@@ -24,8 +25,8 @@ pub live offer = Offer {
 }
 
 pub live rows = Map.of(
-  store.book.features.keys(),
-  feature => (feature, row_of(store.book, feature, @offer, store.promises)),
+  territory.book.features.keys(),
+  feature => (feature, row_of(territory.book, feature, @offer, territory.promises)),
 )
 
 pub fn ask(next: Asked) { @asked = next }

@@ -1,20 +1,30 @@
 // What's open in the panel beside the grid.
+import widgets/dialog
 import ../rules/cell { Place, pitch_at, place_of, rivals_of }
 import ./desk
 import ./store
+import ../rules/ids { PaperId }
+import ./territory
 
-pub type Subject = overview | cell(Place)
+// A paper with no id is a new one.
+pub type Subject = overview | cell(Place) | paper(PaperId?)
 
 var chosen = Subject.overview
 
 // Whatever was open may have been deleted or undone since.
 pub live subject = match @chosen {
   :cell(place) if desk.cell_at(place) is none => Subject.overview
+  :paper(some(id)) if not store.book.papers.has(id) => Subject.overview
   else => @chosen
 }
 
-// The cells whose deals bear on the open one, which the grid points out.
-pub live related: List<Place> = if @subject is :cell(place) { related_to(place) } else { [] }
+// The cells whose deals bear on what's open, which the grid points out.
+pub live related: List<Place> = match @subject {
+  :overview => []
+  :cell(place) => related_to(place)
+  :paper(_) =>
+    (territory.effect?.all() else []).flat_map(pair => [place_of(pair.older), place_of(pair.newer)])
+}
 
 fn related_to(place: Place) -> List<Place> {
   cell = desk.cell_at(place) else return []
@@ -27,4 +37,21 @@ fn related_to(place: Place) -> List<Place> {
   promises.map(place_of)
 }
 
-pub fn open(next: Subject) { @chosen = next }
+// An unsaved paper is never dropped without asking.
+pub action open(next: Subject) {
+  skip if running
+
+  if next == @subject { return }
+  if territory.draft is not none {
+    is_sure = await dialog.confirm(
+      "Discard your changes to this paper?",
+      accept: "Discard",
+      decline: "Keep editing",
+      is_destructive: true,
+    )
+    if not is_sure { return }
+  }
+
+  territory.discard()
+  @chosen = next
+}

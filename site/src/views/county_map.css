@@ -9,10 +9,16 @@
   margin-inline: auto;
 }
 
-.tile {
+.spot {
   position: absolute;
   left: calc(var(--tile) * var(--across) / 2);
   top: calc(var(--tile) * var(--down) * 0.866);
+  /* Neighbors overlap at their corners, so only the hexagon itself takes clicks. */
+  pointer-events: none;
+}
+
+.tile {
+  pointer-events: auto;
   display: grid;
   place-content: center;
   width: var(--tile);
@@ -31,3 +37,10 @@
 .served { color: #fff; background: var(--blue-fill) }
 .waiting { color: #3d2700; background: #f0c452 }
 .contested { color: #fff; background: var(--red-fill) }
+.added { color: #fff; background: #25794a }
+.dropped { color: var(--blue); background: var(--blue-tint); text-decoration: line-through }
+
+button.tile:hover { scale: 1; filter: brightness(0.94) }
+
+/* A clipped element has no outline, so the focus is shown on what's round it. */
+.spot:has(:focus-visible) { z-index: 1; filter: drop-shadow(0 0 1px var(--ink)) drop-shadow(0 0 1px var(--ink)) drop-shadow(0 0 1px var(--ink)) }

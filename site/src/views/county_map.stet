@@ -8,10 +8,12 @@ pub table Tint | label: Str {
   outside      | ""
   served       | "Its counties"
   waiting      | "Shared with a paper in the way"
+  added        | "Added"
+  dropped      | "Dropped"
   contested    | "In a clash"
 }
 
-pub data Patch { key tile: Tile, name: Text, tint: Tint }
+pub data Patch { key tile: Tile, name: Text, tint: Tint, is_pressed: Bool = false }
 
 // A panel has room for this many counties in a row.
 const columns_that_fit = 8.0
@@ -37,18 +39,30 @@ pub fn patches_around(
   patches
 }
 
-pub view CountyMap(patches: [Patch]) {
+// If it `can_pick`, each county is a button.
+pub view CountyMap(patches: [Patch], can_pick: Bool = false, on.pick: Patch) {
   frame = frame_of(patches.map(patch => patch.tile)) else return
 
   <div class="map-window">
     <div class="map" style.--columns={frame.columns()} style.--rows={frame.rows()}>
       for patch in patches {
         <div
-          class="tile {patch.tint.name}"
+          class="spot"
           style.--across={patch.tile.across() - frame.left}
           style.--down={patch.tile.row - frame.top}
         >
-          <span>{patch.name}</span>
+          if can_pick {
+            <button
+              type="button"
+              class="plain tile {patch.tint.name}"
+              aria-pressed={patch.is_pressed}
+              on.click={on.pick(patch)}
+            >
+              {patch.name}
+            </button>
+          } else {
+            <div class="tile {patch.tint.name}">{patch.name}</div>
+          }
         </div>
       }
     </div>

@@ -2,7 +2,9 @@
 
 .heading {
   display: grid;
+  width: 100%;
   padding: 6px 8px;
+  border-radius: 4px;
   text-align: start;
   white-space: normal;
   overflow-wrap: anywhere;
@@ -10,6 +12,9 @@
 
   strong { font: 700 1.05rem/1.15 var(--font-heading); color: var(--ink) }
   small { color: var(--muted-foreground); font-weight: 400 }
+  :global(svg) { display: inline; width: 11px; height: 11px; margin-right: 3px; vertical-align: -1px }
+  &:hover, &[aria-current="true"] { background: var(--blue-tint) }
 }
 
-th .heading { text-align: center }
+th .heading { height: 100%; align-content: space-between; justify-content: stretch; text-align: center }
+.row { --gap: 6px; margin-inline-start: auto }

@@ -1,5 +1,6 @@
 // The grid of features against papers.
 import fields { Fields }
+import icons { Icon }
 import extra/data_table
 import extra/data_table/cells
 import ../rules/book { Kind }
@@ -10,6 +11,8 @@ import ../state/store
 import ./grid_cell { GridCell, cell_id }
 import ../state/panel
 import ./cell_editor { CellEditor }
+import ../state/territory
+import ../wording { counties_text }
 
 data FeatureRow { id: Int, name: Text, kind: Kind }
 FeatureRow is Fields
@@ -58,13 +61,13 @@ pub view Grid() {
   fn move_from(place: Place, key: KeyEvent) {
     next = place_after(place, key, @shown_features, @papers) else return
     key.prevent_default()
-    panel.open(:cell(next))
+    if panel.subject is :overview | :cell(_) { panel.open(:cell(next)) }
     Window.focus(cell_id(next))
   }
 
   fn begin_entry(place: Place, text: Str) {
     panel.open(:cell(place))
-    @entry = (place, text)
+    if panel.subject == :cell(place) { @entry = (place, text) }
   }
 
   fn end_entry(place: Place) {
@@ -78,12 +81,18 @@ pub view Grid() {
   <div class="grid-tools">
     <data_table.Search table={@table} label="Find a feature"/>
     <Legend/>
+    <div class="row end">
+      <button aria-label="Add a paper" on.click={panel.open(:paper(none))}>
+        <Icon name={icons.plus}/>"Paper"
+      </button>
+    </div>
   </div>
   <data_table.Table
     table={@table}
     label="Features against papers"
     cards={false}
     class="territory-grid pin-first"
+    class.previewing={territory.draft is not none}
   >
     view header(index, column) {
       if paper_in(column.field) is some(paper) {
@@ -110,11 +119,18 @@ pub view Grid() {
 
 view PaperHeading(id: PaperId) {
   paper = store.book.papers.get(id) else return
+  counties = territory.book.papers[id].counties
 
-  <div class="heading">
+  <button
+    class="plain heading"
+    aria-label="Edit {paper.name}"
+    aria-current={panel.subject == :paper(id)}
+    data-tip={counties_text(territory.book, counties)}
+    on.click={panel.open(:paper(id))}
+  >
     <strong>{paper.name}</strong>
-    <small>{paper.counties.size.with_noun("county", "counties")}</small>
-  </div>
+    <small><Icon name={icons.map_pin}/>{counties.size.with_noun("county", "counties")}</small>
+  </button>
 }
 
 view Legend() {

@@ -1,0 +1,85 @@
+import test_tabs { BrowserTab, css, open_tab }
+import ./driving { cell, is_marked, row_texts }
+
+with test_tabs
+
+fn toggle(tab: BrowserTab, county: Str) { tab.click(css("button.tile", text: county)) }
+
+fn editing(paper: Str) -> BrowserTab {
+  tab = open_tab("/")
+  tab.click("Edit {paper}")
+  tab
+}
+
+test "adding a county lists the promises that it would break, before anything is saved" {
+  tab = editing("Elk Eagle")
+  toggle(tab, "Boone")
+  expect tab.texts(css(".started li")) == [
+    "Moth & Lantern Alder Beacon and Elk Eagle Print in Boone County, Dec 1, 2026 – Nov 30, 2027",
+  ]
+  expect tab.texts(css(".own-deals p")) == ["Each would also cover Boone County."]
+  expect tab.texts(css(".own-deals strong"))
+    == ["Moth & Lantern", "Pickle Street", "The Frugal Fork"]
+  expect row_texts(tab, "Moth & Lantern")[0].starts_with("Clash")
+  expect is_marked(tab, "Moth & Lantern", "Alder Beacon", "related")
+    and tab.count(css(".related")) == 2
+  expect open_tab("/").is_visible("2 clashes to settle")
+
+  tab.click("Save with 1 new clash")
+  expect tab.is_visible("3 clashes to settle")
+  tab.click("Undo")
+  expect tab.is_visible("2 clashes to settle")
+}
+
+test "a clash widens with a shared county, and is settled when the last one goes" {
+  tab = editing("Quarry Times")
+  toggle(tab, "Otter")
+  expect tab.texts(css(".tile.contested")) == ["Otter", "Pike"]
+  pair = "Captain Turnip Capital Courier and Quarry Times"
+  expect tab.texts(css(".shifted li"))
+    == ["{pair} Print in Otter and Pike counties, Jul 1, 2027 – Dec 31, 2027"]
+  toggle(tab, "Otter")
+  expect tab.count(css(".panel-footer")) == 0
+
+  toggle(tab, "Pike")
+  expect tab.texts(css(".ended li")) == ["{pair} Print in Pike County, Jul 1, 2027 – Dec 31, 2027"]
+  expect tab.texts(css(".own-deals p")) == ["Each would no longer cover Pike County."]
+  tab.click("Save paper")
+  expect tab.is_visible("1 clash to settle")
+}
+
+test "an unsaved territory isn't lost to a click elsewhere" {
+  tab = editing("Quarry Times")
+  toggle(tab, "Pike")
+  tab.click(cell("Overdue", "Cedar Post"))
+  tab.click("Keep editing")
+  expect tab.texts(css(".tile.dropped")) == ["Pike"]
+  tab.click("Close panel")
+  tab.click("Discard")
+  expect tab.is_visible("2 clashes to settle")
+  expect row_texts(tab, "Captain Turnip")[5].starts_with("Clash")
+}
+
+test "a new paper needs its own name and a county, and a respelled county is the same one" {
+  tab = open_tab("/")
+  tab.click("Add a paper")
+  tab.type("Paper’s name", "elk eagle")
+  expect tab.is_visible("Another paper has that name.")
+  tab.type("Paper’s name", "Zephyr Sun")
+  expect tab.is_visible("Choose at least one county.") and tab.is_disabled("Save paper")
+  tab.type("Counties it serves", "alder county, ALDER, Zephyr,")
+  expect tab.texts(css(".tile.added")) == ["Alder", "Zephyr"]
+  expect tab.texts(css(".new-counties")) == ["New to the map, so check the spelling: Zephyr"]
+  tab.click("Save paper")
+  expect row_texts(tab, "Moth & Lantern")[8] == "Blocked"
+}
+
+test "deleting a paper takes its deals, and ends another tab's edit of it" {
+  (tab, other) = (editing("Quarry Times"), editing("Quarry Times"))
+  toggle(other, "Wayne")
+  tab.click("Delete this paper")
+  expect tab.is_visible("This also deletes its 3 deals.")
+  tab.click("Delete paper")
+  expect tab.is_visible("1 clash to settle") and other.is_visible("1 clash to settle")
+  expect row_texts(other, "Overdue").size == 7
+}

@@ -1,0 +1,84 @@
+// A paper that's being edited, and the book as it would be if that were saved. The grid is drawn
+// from that book, so it previews the edit.
+import ../rules/book { Book }
+import ../rules/ids { PaperId }
+import ../rules/impact { Impact, impact_of }
+import ../rules/names { county_name, is_same_county, is_same_name, tidy }
+import ./store
+
+// A new paper has no id. Its counties go by name, since some may not be in the book yet.
+pub data Draft { paper: PaperId?, name: Text, counties: List<Text> }
+
+// This is none until something differs from what's saved.
+var edited: Draft? = none
+
+// Another tab may have deleted the paper.
+pub live draft: Draft? = match @edited {
+  some(it) if it.paper is some(id) and not store.book.papers.has(id) => none
+  else => @edited
+}
+
+pub live book = if @draft is some(it) { with_draft(store.book, it) } else { store.book }
+pub live promises = @book.promises()
+pub live effect: Impact? = if @draft is none { none } else { impact_of(store.promises, @promises) }
+
+fn with_draft(take saved: Book, it: Draft) -> Book {
+  _ = saved.save_paper(it.paper, tidy(it.name), it.counties) catch _ {
+    panic("a draft's paper is in the book")
+  }
+
+  saved
+}
+
+pub fn saved_draft(paper: PaperId?) -> Draft {
+  if paper is some(id) and store.book.papers.get(id) is some(saved) {
+    return Draft {
+      paper,
+      name: saved.name,
+      counties: saved.counties.map(it => store.book.counties[it].name),
+    }
+  }
+
+  Draft { paper, name: "", counties: [] }
+}
+
+pub fn revise(next: Draft) {
+  counties = spelled_as_saved(next.counties)
+  saved = saved_draft(next.paper)
+  is_unchanged = next.name == saved.name and counties.sorted() == saved.counties.sorted()
+  @edited = if is_unchanged { none } else { Draft { ..next, counties } }
+}
+
+// Each county once, under the name that the book has for it.
+fn spelled_as_saved(typed: [Text]) -> List<Text> {
+  var counties = List<Text>()
+  for name in typed {
+    if tidy(name).is_empty() or counties.any(other => is_same_county(other, name)) { continue }
+    known = store.book.county_named(name)
+    counties.push(if known is some(id) { store.book.counties[id].name } else { county_name(name) })
+  }
+
+  counties
+}
+
+// Why a draft can't be saved.
+pub fn Draft.problem(self) -> Text? {
+  if tidy(@name).is_empty() { return "Give the paper a name." }
+  if store.book.papers.any((id, other) => id != @paper and is_same_name(other.name, @name)) {
+    return "Another paper has that name."
+  }
+
+  if @counties.is_empty() { return "Choose at least one county." }
+  none
+}
+
+pub fn discard() { @edited = none }
+
+pub fn save() -> Bool {
+  it = copy (@draft else return false)
+  if it.problem() is not none { return false }
+  name = tidy(it.name)
+  store.change("{name} saved.", saved => { saved.save_paper(it.paper, name, it.counties) })
+  discard()
+  true
+}
