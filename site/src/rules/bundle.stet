@@ -1,0 +1,68 @@
+// Selling several features to one paper, all on the same terms.
+import time { Date }
+import ./book { Book, Deal, Gone }
+import ./clash { Promise, breaks_exclusivity, clashes }
+import ./ids { FeatureId, PaperId }
+import ./opening { Pitch, is_clear }
+import ./terms { Offer }
+
+pub data Bundle { paper: PaperId, features: List<FeatureId>, offer: Offer }
+
+pub fn Bundle.pitch(self, book: Book) -> Pitch {
+  Pitch { features: @features, counties: book.papers[@paper].counties, offer: @offer }
+}
+
+// The promises that would be broken if the pitch were signed for the start that it asks for.
+pub fn breaches(pitch: Pitch, promises: [Promise]) -> List<Promise> {
+  claim every promise: Promise {
+    result.has(promise)
+      == (promises.has(promise) and any feature in pitch.features {
+        breaks_exclusivity(pitch.right(feature, pitch.offer.start), promise.right)
+      })
+  }
+
+  promises.filter(promise => {
+    pitch.features.any(feature => clashes(pitch.right(feature, pitch.offer.start), promise.right))
+  })
+}
+
+spec fn has_no_new_clash(book: Book, before: Book) -> Bool {
+  every id, deal in book.deals {
+    every other_id, other in book.deals {
+      before.deals.has(id)
+        or id == other_id
+        or not breaks_exclusivity(book.right_for(deal), book.right_for(other))
+    }
+  }
+}
+
+// Signs one deal for each feature, or none at all if any of them has gone.
+pub fn Bundle.sign(self, edit book: Book, start: Date) {
+  // Taking the page at its word, when it says that a start is clear, never breaks a promise.
+  claim if succeeds and is_clear(@pitch(old book), start, (old book).promises()) {
+    has_no_new_clash(book, old book)
+  }
+
+  if not (book.papers.has(@paper) and @features.all(id => book.features.has(id))) { fail Gone {} }
+  terms = @offer.terms_from(start)
+  for at, feature in @features {
+    invariant identical(book.papers, (old book).papers)
+    invariant every id, deal in (old book).deals { book.deals.get(id) == deal }
+    invariant every id, deal in book.deals {
+      (old book).deals.has(id)
+        or (deal.paper == @paper and deal.terms == terms and @features[..at].has(deal.feature))
+    }
+
+    invariant every id, deal in book.deals {
+      every other_id, other in book.deals {
+        (old book).deals.has(id)
+          or (old book).deals.has(other_id)
+          or id == other_id
+          or deal.feature != other.feature
+      }
+    }
+
+    // A feature that was listed twice would clash with itself.
+    if not @features[..at].has(feature) { book.sign(Deal { feature, paper: @paper, terms }) }
+  }
+}
