@@ -12,6 +12,7 @@ import ./views/offer_bar { OfferBar }
 import ./views/overview { Overview }
 import ./views/paper_panel { PaperPanel }
 import ./state/territory
+import ./views/bundle_panel { BundlePanel }
 
 type Shortcut = undo | redo | close_panel
 
@@ -47,6 +48,7 @@ view Page() {
     <aside class="panel" aria-label="Details" tabindex="-1">
       match panel.subject {
         :overview => <Overview/>
+        :bundle => <BundlePanel/>
         :cell(place) => <CellPanel key={place} place={place}/>
         :paper(paper) => <PaperPanel key={paper} paper={paper}/>
       }

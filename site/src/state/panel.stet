@@ -5,9 +5,10 @@ import ./desk
 import ./store
 import ../rules/ids { PaperId }
 import ./territory
+import ./trial
 
 // A paper with no id is a new one.
-pub type Subject = overview | cell(Place) | paper(PaperId?)
+pub type Subject = overview | cell(Place) | paper(PaperId?) | bundle
 
 var chosen = Subject.overview
 
@@ -15,12 +16,14 @@ var chosen = Subject.overview
 pub live subject = match @chosen {
   :cell(place) if desk.cell_at(place) is none => Subject.overview
   :paper(some(id)) if not store.book.papers.has(id) => Subject.overview
+  :bundle if trial.tried is none => Subject.overview
   else => @chosen
 }
 
 // The cells whose deals bear on what's open, which the grid points out.
 pub live related: List<Place> = match @subject {
   :overview => []
+  :bundle => trial.broken.map(place_of)
   :cell(place) => related_to(place)
   :paper(_) =>
     (territory.effect?.all() else []).flat_map(pair => [place_of(pair.older), place_of(pair.newer)])
@@ -54,4 +57,15 @@ pub action open(next: Subject) {
 
   territory.discard()
   @chosen = next
+}
+
+// A bundle begins with the cell that's open, if one is.
+pub fn open_bundle() {
+  if @subject is :cell(place) { trial.start_with(place) }
+  open(:bundle)
+}
+
+// While a bundle is being tried, a click on a cell puts it in or takes it out.
+pub fn pick(place: Place) {
+  if @subject == :bundle { trial.toggle(place) } else { open(:cell(place)) }
 }

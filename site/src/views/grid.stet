@@ -82,6 +82,12 @@ pub view Grid() {
     <data_table.Search table={@table} label="Find a feature"/>
     <Legend/>
     <div class="row end">
+      <button
+        disabled={store.book.papers.is_empty() or store.book.features.is_empty()}
+        on.click={panel.open_bundle()}
+      >
+        <Icon name={icons.layers}/>"Try a bundle"
+      </button>
       <button aria-label="Add a paper" on.click={panel.open(:paper(none))}>
         <Icon name={icons.plus}/>"Paper"
       </button>

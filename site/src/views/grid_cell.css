@@ -1,4 +1,5 @@
 .cell {
+  position: relative;
   display: flex;
   flex-direction: column;
   justify-content: center;
@@ -17,7 +18,17 @@
 
   &:hover { filter: brightness(0.96) }
   &.related { outline: 2px dashed var(--ink); outline-offset: 0 }
-  &[aria-current="true"], &:focus-visible { outline: 3px solid var(--ink); outline-offset: -1px; box-shadow: inset 0 0 0 3px var(--sheet) }
+  &[aria-pressed="true"]::after {
+    content: "✓";
+    position: absolute;
+    top: 0;
+    left: 0;
+    padding: 1px 4px 1px 5px;
+    border-radius: 3px 0 6px;
+    color: var(--sheet);
+    background: var(--ink);
+  }
+  &[aria-pressed="true"], &[aria-current="true"], &:focus-visible { outline: 3px solid var(--ink); outline-offset: -1px; box-shadow: inset 0 0 0 3px var(--sheet) }
   > span > b { display: block }
   :global(svg) { width: 12px; height: 12px }
 }

@@ -6,6 +6,7 @@ import ../state/desk
 import ../wording { cell_text, date_text, place_text, short_span_text, terms_text }
 import ../state/panel
 import ../state/store
+import ../state/trial
 
 pub fn cell_id(place: Place) -> HtmlName { "cell-{Int(place.feature)}-{Int(place.paper)}" }
 
@@ -19,6 +20,7 @@ pub view GridCell(place: Place, is_tab_stop: Bool, on.move: KeyEvent, on.write: 
 
   // As in a spreadsheet, a letter or a digit begins an entry, and so do Enter and F2.
   fn press(key: KeyEvent) {
+    if panel.subject == :bundle { return on.move(key) }
     is_character =
       key.key.char_count() == 1 and key.key != " " and not (key.ctrl or key.meta or key.alt)
     if not (is_character or key.key is "Enter" | "F2") { return on.move(key) }
@@ -36,8 +38,9 @@ pub view GridCell(place: Place, is_tab_stop: Bool, on.move: KeyEvent, on.write: 
     tabindex={if is_tab_stop { 0 } else { -1 }}
     aria-current={panel.subject == :cell(place)}
     aria-label="{place_text(store.book, place)}: {cell_text(cell)}"
-    on.click={panel.open(:cell(place))}
-    on.dblclick={write_first_clear_term()}
+    aria-pressed={if panel.subject == :bundle { trial.has(place) } else { none }}
+    on.click={panel.pick(place)}
+    on.dblclick={if panel.subject != :bundle { write_first_clear_term() }}
     on.keydown={press(event)}
   >
     <Contents cell={cell}/>

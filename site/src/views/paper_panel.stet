@@ -88,7 +88,9 @@ view CountyPicker(saved: Draft, draft: Draft) {
   live matches = @names.filter(name => text_search.contains(name, @search))
   live unknown = draft.counties.filter(name => not @names.has(name))
   live own = territory.promises.filter(promise => promise.paper == draft.paper)
-  live contested = @own.flat_map(promise => rivals_of(promise, territory.promises)).flat_map(rival => rival.right.counties)
+  live contested = @own
+    .flat_map(promise => rivals_of(promise, territory.promises))
+    .flat_map(rival => rival.right.counties)
   live in_view =
     (saved.counties + draft.counties).filter_map(name => territory.book.county_named(name))
   live patches = patches_around(territory.book, @in_view, county => tint_of(county))

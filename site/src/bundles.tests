@@ -1,0 +1,64 @@
+import test_tabs { BrowserTab, css, open_tab, role }
+import ./driving { cell, is_marked, row_texts }
+
+with test_tabs
+
+fn trying(paper: Str, features: [Str]) -> BrowserTab {
+  tab = open_tab("/")
+  tab.click("Try a bundle")
+  tab.type("Sell to", paper)
+  for feature in features { tab.click(role(:checkbox, feature)) }
+  tab
+}
+
+test "a bundle lists just the promises that it would break" {
+  tab = trying("Union Dispatch", ["Captain Turnip", "Pickle Street", "The Frugal Fork"])
+  expect tab.texts(css(".broken li")) == [
+    "Captain Turnip at Capital Courier Print in Union County, Apr 1, 2027 – Dec 31, 2027",
+    "Captain Turnip at Harbor Herald Print in Vale County, Apr 1, 2027 – Mar 31, 2028",
+    "Pickle Street at Capital Courier Print in Union County, Apr 1, 2027 – Aug 31, 2027",
+  ]
+  expect is_marked(tab, "Captain Turnip", "Harbor Herald", "related")
+    and tab.count(css(".related")) == 3
+
+  // A look at one of those promises doesn't lose the bundle.
+  tab.click(css(".broken button", text: "Harbor Herald"))
+  tab.click("Try a bundle")
+  tab.click("Leave those features out")
+  expect tab.count(css(".broken")) == 0 and tab.is_enabled("Sign 1 deal from Apr 1, 2027")
+}
+
+test "a bundle that's signed at its opening adds no clash, and is undone in one step" {
+  tab = trying("Cedar Post", ["Captain Turnip", "Pickle Street"])
+  tab.click("Sign 2 deals from Jan 1, 2029")
+  for feature in ["Captain Turnip", "Pickle Street"] {
+    expect row_texts(tab, feature)[3] == "Exclusive Jan ’29–Dec ’29"
+  }
+
+  // The ticks are cleared, so a second click can't sign it twice.
+  expect tab.count(css(".panel-footer")) == 0
+  tab.click("Undo")
+  expect row_texts(tab, "Captain Turnip")[3] == "Opens Jan 1, 2028" and tab.is_disabled("Undo")
+}
+
+test "a blocked bundle offers no date, but can be signed anyway" {
+  tab = trying("Cedar Post", ["Moth & Lantern", "The Lesser Gulls"])
+  expect tab.texts(css(".verdict")) == ["Blocked No start date is clear for the whole bundle."]
+  tab.click("Sign anyway")
+  tab.click("Close panel")
+  expect tab.is_visible("4 clashes to settle")
+}
+
+test "a bundle starts from the open cell, follows clicks in the grid, and follows the offer" {
+  tab = open_tab("/")
+  tab.click(cell("Overdue", "Capital Courier"))
+  tab.click("Try a bundle")
+  tab.click(cell("The Lesser Gulls", "Elk Eagle"))
+  expect tab.is_checked(role(:checkbox, "Overdue"))
+    and tab.is_visible("Sign 2 deals from Apr 1, 2027")
+  tab.click("Online")
+  expect tab.texts(css(".broken li"))
+    == ["Overdue at Cedar Post Online in Dunn County, Apr 1, 2027 – Sep 30, 2027"]
+  tab.click(cell("Overdue", "Elk Eagle"))
+  expect tab.is_visible("Sign 1 deal from Apr 1, 2027")
+}
