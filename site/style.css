@@ -37,6 +37,9 @@ body { background: var(--newsprint); color: var(--ink) }
 
 h2, h3 { font-family: var(--font-heading) }
 
+/* A dialog may be drawn inside a table cell, whose text is kept on one line. */
+dialog { white-space: normal; text-align: start }
+
 .masthead {
   grid-column: 1 / -1;
   display: flex;

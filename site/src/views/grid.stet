@@ -1,10 +1,9 @@
 // The grid of features against papers.
 import fields { Fields }
-import icons { Icon }
 import extra/data_table
 import extra/data_table/cells
 import ../rules/book { Kind }
-import ../rules/cell { Place, Shade }
+import ../rules/cell { Place }
 import ../rules/ids { FeatureId, PaperId }
 import ../state/desk
 import ../state/store
@@ -12,7 +11,8 @@ import ./grid_cell { GridCell, cell_id }
 import ../state/panel
 import ./cell_editor { CellEditor }
 import ../state/territory
-import ../wording { counties_text }
+import ./grid_tools { GridTools }
+import ./headings { FeatureHeading, PaperHeading }
 
 data FeatureRow { id: Int, name: Text, kind: Kind }
 FeatureRow is Fields
@@ -78,24 +78,11 @@ pub view Grid() {
   if @entry is some((place, text)) and desk.cell_at(place) is not none {
     <CellEditor key={place} place={place} initial={text} on.close={end_entry(place)}/>
   }
-  <div class="grid-tools">
-    <data_table.Search table={@table} label="Find a feature"/>
-    <Legend/>
-    <div class="row end">
-      <button
-        disabled={store.book.papers.is_empty() or store.book.features.is_empty()}
-        on.click={panel.open_bundle()}
-      >
-        <Icon name={icons.layers}/>"Try a bundle"
-      </button>
-      <button aria-label="Add a paper" on.click={panel.open(:paper(none))}>
-        <Icon name={icons.plus}/>"Paper"
-      </button>
-    </div>
-  </div>
+  <GridTools><data_table.Search table={@table} label="Find a feature"/></GridTools>
   <data_table.Table
     table={@table}
     label="Features against papers"
+    empty="There are no features yet. Add one, and a paper to sell it to."
     cards={false}
     class="territory-grid pin-first"
     class.previewing={territory.draft is not none}
@@ -117,33 +104,8 @@ pub view Grid() {
           on.write={begin_entry(place, value)}
         />
       } else {
-        <div class="heading"><strong>{row.name}</strong><small>{row.kind.label}</small></div>
+        <FeatureHeading id={FeatureId(row.id)}/>
       }
     }
   </data_table.Table>
-}
-
-view PaperHeading(id: PaperId) {
-  paper = store.book.papers.get(id) else return
-  counties = territory.book.papers[id].counties
-
-  <button
-    class="plain heading"
-    aria-label="Edit {paper.name}"
-    aria-current={panel.subject == :paper(id)}
-    data-tip={counties_text(territory.book, counties)}
-    on.click={panel.open(:paper(id))}
-  >
-    <strong>{paper.name}</strong>
-    <small><Icon name={icons.map_pin}/>{counties.size.with_noun("county", "counties")}</small>
-  </button>
-}
-
-view Legend() {
-  <ul class="legend" aria-label="Cells of each kind">
-    for shade in Shade.all {
-      count = desk.rows.values().sum(row => row.count((_, cell) => cell.shade == shade))
-      <li><span class="swatch shade-{shade.name}"></span>"{shade.label} " <b>"{count}"</b></li>
-    }
-  </ul>
 }

@@ -1,5 +1,3 @@
-.grid-tools { display: flex; flex-wrap: wrap; align-items: center; gap: 8px 20px }
-
 .heading {
   display: grid;
   width: 100%;
@@ -16,5 +14,4 @@
   &:hover, &[aria-current="true"] { background: var(--blue-tint) }
 }
 
-th .heading { height: 100%; align-content: space-between; justify-content: stretch; text-align: center }
-.row { --gap: 6px; margin-inline-start: auto }
+.paper { height: 100%; align-content: space-between; justify-content: stretch; text-align: center }

@@ -1,0 +1,47 @@
+// The row above the grid: its search, its key and its buttons.
+import icons { Icon }
+import ../rules/book { Feature }
+import ../rules/cell { Shade }
+import ../state/desk
+import ../state/panel
+import ../state/store
+import ./feature_dialog { FeatureDialog }
+
+pub view GridTools(children: view()) {
+  var is_adding_feature = false
+
+  <div class="grid-tools">
+    <div class="search">children()</div>
+    <Legend/>
+    <div class="row">
+      <button
+        disabled={store.book.papers.is_empty() or store.book.features.is_empty()}
+        on.click={panel.open_bundle()}
+      >
+        <Icon name={icons.layers}/>"Try a bundle"
+      </button>
+      <button aria-label="Add a feature" on.click={@is_adding_feature = true}>
+        <Icon name={icons.plus}/>"Feature"
+      </button>
+      <button aria-label="Add a paper" on.click={panel.open(:paper(none))}>
+        <Icon name={icons.plus}/>"Paper"
+      </button>
+    </div>
+  </div>
+  if @is_adding_feature {
+    <FeatureDialog
+      id={none}
+      initial={Feature { name: "", kind: :comic }}
+      on.close={@is_adding_feature = false}
+    />
+  }
+}
+
+view Legend() {
+  <ul class="legend" aria-label="Cells of each kind">
+    for shade in Shade.all {
+      count = desk.rows.values().sum(row => row.count((_, cell) => cell.shade == shade))
+      <li><span class="swatch shade-{shade.name}"></span>"{shade.label} " <b>"{count}"</b></li>
+    }
+  </ul>
+}
