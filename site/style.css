@@ -53,7 +53,9 @@ dialog { white-space: normal; text-align: start }
   h1 { margin: 0; font-size: 1.9rem; font-weight: 700; letter-spacing: -0.02em }
 }
 
-.app > main { display: flex; flex-direction: column; gap: 12px; padding: 14px 20px 16px; min-height: 0 }
+.workspace { display: flex; flex-direction: column; gap: 12px; height: 100%; padding: 14px 20px 16px; overflow-y: auto }
+.masthead [role="tablist"] { border: 0; box-shadow: none }
+
 .panel {
   display: flex;
   flex-direction: column;
@@ -176,7 +178,7 @@ dialog { white-space: normal; text-align: start }
 
 /* These restyle extra/data_table, so they can't be in the grid's own sheet. */
 .territory-grid {
-  min-height: 0;
+  min-height: 12rem;
   border: 1px solid var(--rule);
   border-radius: var(--radius);
   background: var(--sheet);
@@ -188,3 +190,5 @@ dialog { white-space: normal; text-align: start }
   &.previewing { outline: 2px dashed var(--blue); outline-offset: 2px }
   thead th:first-child { padding-inline: 10px }
 }
+
+.contracts { margin-inline: 0; border: 1px solid var(--rule); border-radius: var(--radius); background: var(--sheet); --row-background: var(--sheet) }

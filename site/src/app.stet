@@ -2,6 +2,7 @@
 import icons { Icon }
 import widgets/dialog
 import widgets/shortcuts { Command }
+import widgets/tabs
 import widgets/toasts
 import widgets/tooltips
 import ./state/panel
@@ -13,6 +14,14 @@ import ./views/overview { Overview }
 import ./views/paper_panel { PaperPanel }
 import ./state/territory
 import ./views/bundle_panel { BundlePanel }
+import ./views/contracts { Contracts }
+
+table Section | label: Str {
+  grid        | "Grid"
+  contracts   | "Contracts"
+}
+
+var section = Section.grid
 
 type Shortcut = undo | redo | close_panel
 
@@ -42,8 +51,15 @@ view Page() {
   <div class="app" on.keydown={press(event)}>
     <Masthead/>
     <main>
-      <OfferBar/>
-      <Grid/>
+      <tabs.Panel id="sections" class="workspace">
+        match @section {
+          :grid => {
+            <OfferBar/>
+            <Grid/>
+          }
+          :contracts => <Contracts/>
+        }
+      </tabs.Panel>
     </main>
     <aside class="panel" aria-label="Details" tabindex="-1">
       match panel.subject {
@@ -62,6 +78,15 @@ view Page() {
 view Masthead() {
   <header class="masthead">
     <h1>"The Territory Grid"</h1>
+    <tabs.Tabs
+      id="sections"
+      aria-label="Sections"
+      items={Section.all}
+      selected={@section}
+      on.select={@section = value}
+    >
+      view label(item) { {item.label} }
+    </tabs.Tabs>
     <div class="tools">
       <button
         class="ghost icon"
