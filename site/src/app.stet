@@ -15,10 +15,13 @@ import ./views/paper_panel { PaperPanel }
 import ./state/territory
 import ./views/bundle_panel { BundlePanel }
 import ./views/contracts { Contracts }
+import ./views/counties { Counties }
+import ./views/county_panel { CountyPanel }
 
 table Section | label: Str {
   grid        | "Grid"
   contracts   | "Contracts"
+  counties    | "Counties"
 }
 
 var section = Section.grid
@@ -58,12 +61,14 @@ view Page() {
             <Grid/>
           }
           :contracts => <Contracts/>
+          :counties => <Counties/>
         }
       </tabs.Panel>
     </main>
     <aside class="panel" aria-label="Details" tabindex="-1">
       match panel.subject {
         :overview => <Overview/>
+        :county(id) => <CountyPanel key={id} id={id}/>
         :bundle => <BundlePanel/>
         :cell(place) => <CellPanel key={place} place={place}/>
         :paper(paper) => <PaperPanel key={paper} paper={paper}/>

@@ -146,3 +146,26 @@ pub fn Book.add_county(edit self, name: Str, tile: Tile) -> ignorable CountyId {
   @counties[id] = County { name: county_name(name), tile }
   id
 }
+
+pub fn Book.rename_county(edit self, id: CountyId, name: Str) {
+  edit county = @counties.get(id) else fail Gone {}
+  county.name = county_name(name)
+}
+
+// A county that's already on the tile takes this one's old place.
+pub fn Book.move_county(edit self, id: CountyId, tile: Tile) {
+  vacated = copy (@counties.get(id) else fail Gone {}).tile
+  for other, edit county in @counties {
+    if other == id { county.tile = tile } else if county.tile == tile { county.tile = vacated }
+  }
+}
+
+pub fn Book.papers_in(self, county: CountyId) -> List<PaperId> {
+  @papers.keys().filter(id => @papers[id].counties.has(county))
+}
+
+// A county stays while any paper serves it, so this can never change a territory.
+pub fn Book.remove_county(edit self, id: CountyId) {
+  if @papers.any((_, paper) => paper.counties.has(id)) { return }
+  @counties.retain((other, _) => other != id)
+}

@@ -3,12 +3,12 @@ import widgets/dialog
 import ../rules/cell { Place, pitch_at, place_of, rivals_of }
 import ./desk
 import ./store
-import ../rules/ids { PaperId }
+import ../rules/ids { CountyId, PaperId }
 import ./territory
 import ./trial
 
 // A paper with no id is a new one.
-pub type Subject = overview | cell(Place) | paper(PaperId?) | bundle
+pub type Subject = overview | cell(Place) | paper(PaperId?) | county(CountyId) | bundle
 
 var chosen = Subject.overview
 
@@ -17,12 +17,13 @@ pub live subject = match @chosen {
   :cell(place) if desk.cell_at(place) is none => Subject.overview
   :paper(some(id)) if not store.book.papers.has(id) => Subject.overview
   :bundle if trial.tried is none => Subject.overview
+  :county(id) if not store.book.counties.has(id) => Subject.overview
   else => @chosen
 }
 
 // The cells whose deals bear on what's open, which the grid points out.
 pub live related: List<Place> = match @subject {
-  :overview => []
+  :overview | :county(_) => []
   :bundle => trial.broken.map(place_of)
   :cell(place) => related_to(place)
   :paper(_) =>

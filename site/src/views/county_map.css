@@ -2,7 +2,7 @@
 
 /* A hexagon is 1.155 times as tall as it's wide, and its rows are 0.866 of its width apart. */
 .map {
-  --tile: clamp(42px, 100cqw / var(--columns), var(--largest-tile, 64px));
+  --tile: clamp(var(--smallest-tile, 42px), 100cqw / var(--columns), var(--largest-tile, 64px));
   position: relative;
   width: calc(var(--tile) * var(--columns));
   height: calc(var(--tile) * (0.866 * var(--rows) + 0.289));
@@ -39,6 +39,16 @@
 .contested { color: #fff; background: var(--red-fill) }
 .added { color: #fff; background: #25794a }
 .dropped { color: var(--blue); background: var(--blue-tint); text-decoration: line-through }
+
+.unserved { color: var(--gray); background: var(--gray-tint) }
+.single { color: var(--blue); background: var(--blue-tint) }
+.double { color: #10264d; background: #9dbbee }
+.crowded { color: #fff; background: var(--blue-fill) }
+.vacant { background: color-mix(in srgb, var(--gray-tint) 55%, transparent) }
+.tile:is(.unserved, .single, .double, .crowded)[aria-pressed="true"] { color: var(--sheet); background: var(--ink) }
+
+.tile:has(small) span { margin-bottom: 2px; font-family: var(--font-heading); font-weight: 700 }
+.tile small { overflow: hidden; color: inherit; font-size: 0.66em; line-height: 1.2; text-overflow: ellipsis; white-space: nowrap }
 
 button.tile:hover { scale: 1; filter: brightness(0.94) }
 

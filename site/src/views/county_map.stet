@@ -3,7 +3,7 @@ import ../rules/book { Book }
 import ../rules/ids { CountyId }
 import ../rules/tiles { Tile, frame_of }
 
-// The key's words for the colors of a territory's map.
+// The colors of a map, with their words in its key.
 pub table Tint | label: Str {
   outside      | ""
   served       | "Its counties"
@@ -11,9 +11,20 @@ pub table Tint | label: Str {
   added        | "Added"
   dropped      | "Dropped"
   contested    | "In a clash"
+  unserved     | "No paper"
+  single       | "One paper"
+  double       | "Two papers"
+  crowded      | "Three or more"
+  vacant       | ""
 }
 
-pub data Patch { key tile: Tile, name: Text, tint: Tint, is_pressed: Bool = false }
+pub data Patch {
+  key tile: Tile,
+  name: Text,
+  tint: Tint,
+  details: List<Text> = [],
+  is_pressed: Bool = false,
+}
 
 // A panel has room for this many counties in a row.
 const columns_that_fit = 8.0
@@ -55,10 +66,12 @@ pub view CountyMap(patches: [Patch], can_pick: Bool = false, on.pick: Patch) {
             <button
               type="button"
               class="plain tile {patch.tint.name}"
+              aria-label={if patch.tint == :vacant { "Empty space" } else { none }}
               aria-pressed={patch.is_pressed}
               on.click={on.pick(patch)}
             >
-              {patch.name}
+              <span>{patch.name}</span>
+              for at, detail in patch.details key at { <small>{detail}</small> }
             </button>
           } else {
             <div class="tile {patch.tint.name}">{patch.name}</div>

@@ -61,7 +61,7 @@ pub view Grid() {
   fn move_from(place: Place, key: KeyEvent) {
     next = place_after(place, key, @shown_features, @papers) else return
     key.prevent_default()
-    if panel.subject is :overview | :cell(_) { panel.open(:cell(next)) }
+    if panel.subject is not (:paper(_) | :bundle) { panel.open(:cell(next)) }
     Window.focus(cell_id(next))
   }
 

@@ -1,0 +1,57 @@
+import test_tabs { BrowserTab, css, open_tab }
+
+with test_tabs
+
+fn county(name: Str) -> Text { css(".whole-map .tile > span", text: name) }
+
+fn on_map() -> BrowserTab {
+  tab = open_tab("/")
+  tab.click("Counties")
+  tab
+}
+
+test "the map picks out the counties that two papers share" {
+  tab = on_map()
+  expect tab.texts(css(".tile.double > span"))
+    == ["Boone", "Dunn", "Finch", "Grant", "Holt", "Knox", "Pike", "Sauk", "Union", "Vale"]
+  tab.click(county("Pike"))
+  expect tab.texts(css(".serving .link")) == ["Capital Courier", "Quarry Times"]
+}
+
+test "a county can be renamed, but not to another's name" {
+  tab = on_map()
+  tab.click(county("Pike"))
+  tab.type("County’s name", "holt county")
+  expect tab.is_visible("Another county has that name.") and tab.is_disabled("Rename")
+  tab.type("County’s name", "Perch County")
+  tab.click("Rename")
+  tab.click("Close panel")
+  expect tab.texts(css(".clashes small"))[0] == "Print in Perch County, Jul 1, 2027 – Dec 31, 2027"
+}
+
+test "a county can be removed only once no paper serves it" {
+  tab = on_map()
+  tab.click(county("Cove"))
+  expect not tab.is_visible("Remove from the map")
+  tab.click(css(".serving .link"))
+  tab.click(css(".panel .tile", text: "Cove"))
+  tab.click("Save paper")
+  tab.click(county("Cove"))
+  tab.click("Remove from the map")
+  expect tab.count(css(".whole-map .tile")) == 26
+}
+
+test "two counties swap places, and a move that's left half done is forgotten" {
+  tab = on_map()
+  (alder, york) = (tab.bounding_box(county("Alder")), tab.bounding_box(county("York")))
+  for target in [
+    "Rearrange", county("Pike"), "Rearrange", "Rearrange", county("Alder"), county("York"),
+    "Rearrange",
+  ] {
+    tab.click(target)
+  }
+
+  expect tab.bounding_box(county("Alder")).overlaps(york)
+  expect tab.bounding_box(county("York")).overlaps(alder)
+  expect tab.is_visible("2 clashes to settle")
+}
