@@ -17,6 +17,7 @@ import ./views/bundle_panel { BundlePanel }
 import ./views/contracts { Contracts }
 import ./views/counties { Counties }
 import ./views/county_panel { CountyPanel }
+import ./views/book_dialog { BookDialog }
 
 table Section | label: Str {
   grid        | "Grid"
@@ -55,6 +56,11 @@ view Page() {
     <Masthead/>
     <main>
       <tabs.Panel id="sections" class="workspace">
+        if store.is_unreadable {
+          <p class="alert danger" role="alert">
+            "The book saved in this browser couldn’t be read, so this is the sample. Open a backup from “Your book”."
+          </p>
+        }
         match @section {
           :grid => {
             <OfferBar/>
@@ -81,6 +87,8 @@ view Page() {
 }
 
 view Masthead() {
+  var shows_book = false
+
   <header class="masthead">
     <h1>"The Territory Grid"</h1>
     <tabs.Tabs
@@ -111,6 +119,10 @@ view Masthead() {
       >
         <Icon name={icons.redo_2}/>
       </button>
+      <button class="ghost" aria-label="Your book" on.click={@shows_book = true}>
+        <Icon name={icons.book_open}/><span class="wide-only">"Your book"</span>
+      </button>
     </div>
   </header>
+  if @shows_book { <BookDialog on.close={@shows_book = false}/> }
 }

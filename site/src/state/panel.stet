@@ -70,3 +70,10 @@ pub fn open_bundle() {
 pub fn pick(place: Place) {
   if @subject == :bundle { trial.toggle(place) } else { open(:cell(place)) }
 }
+
+// Another book uses the same ids for other things, so nothing that's open can carry over to it.
+pub fn reset() {
+  territory.discard()
+  trial.clear()
+  @chosen = :overview
+}

@@ -17,6 +17,8 @@ var history = undo.History<Book>.new(max_steps: 100)
 live slot = storage.slot("book", sample_book(@opened_on), on.outside_change: @history.clear())
 
 pub live book = @slot.value
+pub live is_untouched_sample = @slot.found is none
+pub live is_unreadable = @slot.is_unreadable
 pub live promises = @book.promises()
 pub live clashes = all_clashes(@promises)
 

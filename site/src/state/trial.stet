@@ -53,6 +53,8 @@ pub fn start_with(place: Place) {
   if @ticked.is_empty() { toggle(place) }
 }
 
+pub fn clear() { (@chosen_paper, @ticked) = (none, []) }
+
 pub fn drop_clashing() {
   clashing = @broken.map(promise => promise.right.feature)
   @ticked.retain(feature => not clashing.has(feature))

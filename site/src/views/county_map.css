@@ -21,6 +21,7 @@
   pointer-events: auto;
   display: grid;
   place-content: center;
+  gap: 1px;
   width: var(--tile);
   height: calc(var(--tile) * 1.155);
   padding: 2px;

@@ -1,0 +1,92 @@
+// Backing up the book, and replacing it with another.
+import browser
+import icons { Icon }
+import json
+import uploads
+import widgets/dialog
+import ../rules/book { Book }
+import ../sample { sample_book }
+import ../state/panel
+import ../state/store
+
+pub view BookDialog(on.close) {
+  var problem: Text? = none
+
+  fn download() {
+    Files.download(File([json.encode(store.book)], "territory-grid-{store.today}.json"))
+  }
+
+  action use_file(file: File) {
+    skip if running
+
+    text = await Files.read_text(file) else ""
+    if json.try_decode<Book>(text) is some(opened) {
+      @problem = none
+      if await replace_book(opened, "Backup opened.") { await on.close() }
+    } else {
+      @problem = "That file isn’t a backup from this page, so nothing was changed."
+    }
+  }
+
+  <dialog.Dialog aria-label="Your book" on.close={on.close()}>
+    <h2>"Your book"</h2>
+    <p>
+      "Your {contents_text(store.book)} are kept in this browser, and are sent nowhere. A backup keeps them safe, or takes them to another computer."
+    </p>
+    <div class="row">
+      <button class="primary" on.click={download()}>
+        <Icon name={icons.download}/>"Download a backup"
+      </button>
+      <uploads.FileButton
+        accept=".json"
+        multiple={false}
+        on.files={for file in value { use_file(file) }}
+      >
+        <Icon name={icons.folder_open}/>"Open a backup"
+      </uploads.FileButton>
+    </div>
+    if @problem is some(message) { <p class="problem" role="alert">{message}</p> }
+    <footer>
+      <button
+        class="ghost"
+        on.click={if await replace_book(Book(), "Started an empty book.") { await on.close() }}
+      >
+        "Start empty"
+      </button>
+      <button
+        class="ghost"
+        on.click={
+          if await replace_book(sample_book(store.today), "Sample loaded.") { await on.close() }
+        }
+      >
+        "Load the sample"
+      </button>
+      <button on.click={on.close()}>"Done"</button>
+    </footer>
+  </dialog.Dialog>
+}
+
+fn contents_text(book: Book) -> Text {
+  features = book.features.size.with_noun("feature", "features")
+  papers = book.papers.size.with_noun("paper", "papers")
+  "{features}, {papers} and {book.deals.size.with_noun("deal", "deals")}"
+}
+
+// Asks first, unless there's nothing to lose. Returns whether the book was replaced.
+pub fn replace_book(take next: Book, news: Str) -> Bool {
+  if not store.is_untouched_sample {
+    detail =
+      "Your {contents_text(store.book)} will go. Undo brings them back until you leave the page."
+    if not await dialog.confirm(
+      "Replace your book?",
+      detail: detail,
+      accept: "Replace",
+      is_destructive: true,
+    ) {
+      return false
+    }
+  }
+
+  panel.reset()
+  store.change(news, book => book = copy next)
+}
