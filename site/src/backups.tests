@@ -5,9 +5,8 @@ with test_tabs
 
 test "a book can be built from nothing" {
   tab = open_tab("/")
-  tab.click("Your book")
-  tab.click("Start empty")
-  expect tab.is_visible("No clashes") and tab.is_disabled("Try a bundle")
+  tab.click("start your own")
+  expect tab.is_visible("A clean page") and tab.is_disabled("Try a bundle")
   tab.click("Add a feature")
   tab.type("Title", "Moth")
   tab.click("Save feature")

@@ -74,3 +74,15 @@ test "the map shows which of a paper's counties are the trouble" {
   expect tab.texts(css(".tile.contested")) == ["Pike"]
   expect tab.texts(css(".tile.served")) == ["Knox", "Quarry", "Rush", "York"]
 }
+
+test "the deals that end within 180 days are listed, soonest first" {
+  tab = open_tab("/")
+
+  // Pickle Street's deal with the Courier ends on day 183.
+  expect tab.texts(css(".ending li")) == [
+    "The Lesser Gulls at Lakeside Ledger Exclusive print, through Mar 31, 2027",
+    "Overdue at Lakeside Ledger Exclusive print, through May 31, 2027",
+    "Small Change at Union Dispatch Non-exclusive print, through Jul 31, 2027",
+    "Stargazer at Cedar Post Exclusive print + online, through Jul 31, 2027",
+  ]
+}
