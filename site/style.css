@@ -192,3 +192,29 @@ dialog { white-space: normal; text-align: start }
 }
 
 .contracts { margin-inline: 0; border: 1px solid var(--rule); border-radius: var(--radius); background: var(--sheet); --row-background: var(--sheet) }
+
+/* On a narrow screen the page scrolls as one column, and whatever is open rises from the bottom. */
+@media (width < 960px) {
+  .app { display: block; height: auto }
+  .masthead { gap: 0 16px; padding: 8px 12px }
+  .masthead h1 { font-size: 1.5rem }
+  .workspace { height: auto; padding: 12px; overflow: visible }
+  .territory-grid { max-height: 80dvh }
+  .panel { border-left: 0; border-top: 1px solid var(--rule) }
+
+  .panel.open {
+    position: fixed;
+    inset: auto 0 0;
+    z-index: 10;
+    max-height: 58dvh;
+    border-top: 2px solid var(--ink);
+    box-shadow: 0 -6px 20px rgb(0 0 0 / 0.2);
+  }
+
+  .app:has(.panel.open) { padding-bottom: 58dvh }
+  .toasts { --toasts-inset: 0.5rem auto auto 0.5rem }
+}
+
+@media (width < 600px) {
+  .masthead [role="tablist"] { order: 1; flex-basis: 100% }
+}

@@ -71,7 +71,7 @@ view Page() {
         }
       </tabs.Panel>
     </main>
-    <aside class="panel" aria-label="Details" tabindex="-1">
+    <aside class="panel" class.open={panel.subject != :overview} aria-label="Details" tabindex="-1">
       match panel.subject {
         :overview => <Overview/>
         :county(id) => <CountyPanel key={id} id={id}/>

@@ -52,3 +52,15 @@ test "the search narrows the rows by name or kind" {
   wait(1s)
   expect tab.texts(css("tbody .heading strong")) == ["Stargazer"]
 }
+
+test "every section and panel fits a phone" {
+  tab = open_tab("/")
+  tab.resize(390, 800)
+  for target in [
+    "Try a bundle", "Close panel", "Edit Alder Beacon", "Close panel", "Contracts", "Counties",
+  ] {
+    tab.click(target)
+    expect not tab.overflows_horizontally(css("html"))
+      and not tab.overflows_horizontally(css(".panel"))
+  }
+}
