@@ -178,7 +178,7 @@ dialog { white-space: normal; text-align: start }
 
 /* These restyle extra/data_table, so they can't be in the grid's own sheet. */
 .territory-grid {
-  min-height: 12rem;
+  min-height: 8rem;
   border: 1px solid var(--rule);
   border-radius: var(--radius);
   background: var(--sheet);

@@ -71,7 +71,13 @@ view Page() {
         }
       </tabs.Panel>
     </main>
-    <aside class="panel" class.open={panel.subject != :overview} aria-label="Details" tabindex="-1">
+    <aside
+      id="panel"
+      class="panel"
+      class.open={panel.subject != :overview}
+      aria-label="Details"
+      tabindex="-1"
+    >
       match panel.subject {
         :overview => <Overview/>
         :county(id) => <CountyPanel key={id} id={id}/>

@@ -10,7 +10,7 @@ pub fn row_texts(tab: BrowserTab, feature: Str) -> List<Text> {
   copy cells[at * width..(at + 1) * width]
 }
 
-pub fn legend(tab: BrowserTab) -> Text { tab.texts(css(".grid-tools .legend li")).join(", ") }
+pub fn legend(tab: BrowserTab) -> Text { tab.texts(css(".counts li")).join(", ") }
 
 pub fn cell(feature: Str, paper: Str) -> Text { css(".cell[aria-label^=\"{feature}, {paper}:\"]") }
 

@@ -95,7 +95,7 @@ fn Said.hear_time(edit self, words: [Text]) -> Size {
   }
 
   days = read_days(words)
-    else fail Unreadable { why: "“{words[0]}” isn’t a term or the start of a real date." }
+    else fail Unreadable { why: "“{words[0]}” isn’t a known word, a length or a whole date." }
   if @first is none { @start(days.first) } else { @end(:on(days.last)) }
   days.word_count
 }

@@ -33,12 +33,12 @@ test "what's left out comes from the offer, except for being exclusive" {
 test "anything doubtful is refused, with the reason" {
   for (typed, why) in [
     (" ", "Type the dates, the use and whether it’s exclusive."),
-    ("not exclusive", "“not” isn’t a term or the start of a real date."),
-    ("non exclusive", "“non” isn’t a term or the start of a real date."),
-    ("2027-02-30", "“2027-02-30” isn’t a term or the start of a real date."),
-    ("Mar 27", "“mar” isn’t a term or the start of a real date."),
-    ("0 months", "“0” isn’t a term or the start of a real date."),
-    ("1.5 years", "“1.5” isn’t a term or the start of a real date."),
+    ("not exclusive", "“not” isn’t a known word, a length or a whole date."),
+    ("non exclusive", "“non” isn’t a known word, a length or a whole date."),
+    ("2027-02-30", "“2027-02-30” isn’t a known word, a length or a whole date."),
+    ("Mar 27", "“mar” isn’t a known word, a length or a whole date."),
+    ("0 months", "“0” isn’t a known word, a length or a whole date."),
+    ("1.5 years", "“1.5” isn’t a known word, a length or a whole date."),
     ("3/1/27 to", "“to” needs a real date after it, with its year."),
     ("3/1/27 to 2/1/27", "The last day is before the first."),
     ("3/1/27 to 2/1/28 for 2 years", "It says twice when it ends."),

@@ -42,7 +42,7 @@ test "Enter begins with the first clear term, and holding it down signs nothing"
 
 test "text that isn't understood is kept but not saved, until Escape drops it" {
   tab = type_in_cell("s o o n enter")
-  expect tab.texts(css(".reading")) == ["“soon” isn’t a term or the start of a real date."]
+  expect tab.texts(css(".reading")) == ["“soon” isn’t a known word, a length or a whole date."]
   tab.point_at(css(".floating-backdrop"), 5.0, 5.0)
   tab.pointer_down()
   tab.pointer_up()

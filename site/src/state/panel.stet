@@ -58,6 +58,7 @@ pub action open(next: Subject) {
 
   territory.discard()
   @chosen = next
+  Window.scroll("panel", 0, 0)
 }
 
 // A bundle begins with the cell that's open, if one is.

@@ -11,7 +11,7 @@ import ./grid_cell { GridCell, cell_id }
 import ../state/panel
 import ./cell_editor { CellEditor }
 import ../state/territory
-import ./grid_tools { GridTools }
+import ./grid_tools { GridTools, Legend }
 import ./headings { FeatureHeading, PaperHeading }
 
 data FeatureRow { id: Int, name: Text, kind: Kind }
@@ -108,4 +108,5 @@ pub view Grid() {
       }
     }
   </data_table.Table>
+  <Legend/>
 }

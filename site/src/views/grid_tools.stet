@@ -1,4 +1,4 @@
-// The row above the grid: its search, its key and its buttons.
+// What's round the grid: its search and its buttons above, and its key below.
 import icons { Icon }
 import ../rules/book { Feature }
 import ../rules/cell { Shade }
@@ -12,7 +12,6 @@ pub view GridTools(children: view()) {
 
   <div class="grid-tools">
     <div class="search">children()</div>
-    <Legend/>
     <div class="row">
       <button
         disabled={store.book.papers.is_empty() or store.book.features.is_empty()}
@@ -37,11 +36,17 @@ pub view GridTools(children: view()) {
   }
 }
 
-view Legend() {
-  <ul class="legend" aria-label="Cells of each kind">
-    for shade in Shade.all {
-      count = desk.rows.values().sum(row => row.count((_, cell) => cell.shade == shade))
-      <li><span class="swatch shade-{shade.name}"></span>"{shade.label} " <b>"{count}"</b></li>
-    }
-  </ul>
+pub view Legend() {
+  <div class="key">
+    <ul class="legend counts" aria-label="Cells of each kind">
+      for shade in Shade.all {
+        count = desk.rows.values().sum(row => row.count((_, cell) => cell.shade == shade))
+        <li><span class="swatch shade-{shade.name}"></span>"{shade.label} " <b>"{count}"</b></li>
+      }
+    </ul>
+    <ul class="legend muted" aria-label="Icons">
+      <li><Icon name={icons.newspaper}/>"print"</li>
+      <li><Icon name={icons.globe}/>"online"</li>
+    </ul>
+  </div>
 }

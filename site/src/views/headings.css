@@ -1,5 +1,7 @@
 .heading {
   display: grid;
+  justify-content: stretch;
+  gap: 2px;
   width: 100%;
   padding: 6px 8px;
   border-radius: 4px;
@@ -14,4 +16,4 @@
   &:hover, &[aria-current="true"] { background: var(--blue-tint) }
 }
 
-.paper { height: 100%; align-content: space-between; justify-content: stretch; text-align: center }
+.paper { height: 100%; align-content: space-between; text-align: center }

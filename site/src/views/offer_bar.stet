@@ -42,7 +42,7 @@ pub view OfferBar() {
           aria-pressed={desk.asked.media == media}
           on.click={desk.ask(Asked { ..desk.asked, media })}
         >
-          {media.label}
+          if media == :both { "Both" } else { {media.label} }
         </button>
       }
     </div>
