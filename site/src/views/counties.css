@@ -9,4 +9,4 @@
   label { flex: none }
 }
 
-.whole-map { --smallest-tile: 88px; --largest-tile: 136px; display: grid; grid-template-columns: minmax(0, 1fr); gap: 12px }
+.whole-map { --smallest-tile: 88px; --largest-tile: 136px; --tallest-map: none; display: grid; grid-template-columns: minmax(0, 1fr); gap: 12px }

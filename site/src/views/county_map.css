@@ -1,4 +1,4 @@
-.map-window { container-type: inline-size; overflow: auto; padding: 2px 0 }
+.map-window { container-type: inline-size; max-height: var(--tallest-map, 27rem); overflow: auto; padding: 2px 0 }
 
 /* A hexagon is 1.155 times as tall as it's wide, and its rows are 0.866 of its width apart. */
 .map {

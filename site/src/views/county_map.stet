@@ -26,8 +26,9 @@ pub data Patch {
   is_pressed: Bool = false,
 }
 
-// A panel has room for this many counties in a row.
+// A panel has room for a map of this size.
 const columns_that_fit = 8.0
+const rows_that_fit = 7
 
 // The counties to draw beside a territory. That's all of them, unless the map is too large.
 pub fn patches_around(
@@ -42,8 +43,8 @@ pub fn patches_around(
   })
 
   whole = frame_of(book.tiles()) else return []
-  if whole.columns() > columns_that_fit
-      and frame_of(territory.map(id => book.counties[id].tile)) is some(focus) {
+  fits = whole.columns() <= columns_that_fit and whole.rows() <= rows_that_fit
+  if not fits and frame_of(territory.map(id => book.counties[id].tile)) is some(focus) {
     patches.retain(patch => focus.is_near(patch.tile))
   }
 

@@ -14,6 +14,8 @@ import ../state/territory
 import ./grid_tools { GridTools, Legend }
 import ./headings { FeatureHeading, PaperHeading }
 
+const usual_page_size = 25
+
 data FeatureRow { id: Int, name: Text, kind: Kind }
 FeatureRow is Fields
 
@@ -47,21 +49,38 @@ pub view Grid() {
       (id, paper) => data_table.column("{Int(id)}", paper.name, width: 106, has_data: false)
     )
 
-  live table = data_table.table(@features, row => "{row.id}", @columns, is_paged: false)
+  // A large book has thousands of cells, so its rows come a page at a time.
+  live table = data_table.table(@features, row => "{row.id}", @columns)
 
   live shown_features = @table.matching_rows().map(row => FeatureId(row.id))
+  live features_on_page = @table.page.map(row => FeatureId(row.record.id))
   live papers = store.book.papers.keys()
 
   // Tab stops at one cell, and the arrows reach the rest.
   live tab_stop: Place? = match panel.subject {
-    :cell(place) if @shown_features.has(place.feature) => place
-    else => first_place(@shown_features, @papers)
+    :cell(place) if @features_on_page.has(place.feature) => place
+    else => first_place(@features_on_page, @papers)
+  }
+
+  // A cell may be opened from the panel, while it's out of sight.
+  task show_open_cell {
+    restart on panel.subject
+
+    if panel.subject is :cell(place) { bring_into_view(place) }
+  }
+
+  fn bring_into_view(place: Place) {
+    position = @shown_features.find(place.feature) else return
+    page = position / (@table.page_size else return) + 1
+    if page != @table.page_number { @table.show(data_table.Query { ..@table.shown_query, page }) }
+    Window.scroll_into_view(cell_id(place))
   }
 
   fn move_from(place: Place, key: KeyEvent) {
     next = place_after(place, key, @shown_features, @papers) else return
     key.prevent_default()
     if panel.subject is not (:paper(_) | :bundle) { panel.open(:cell(next)) }
+    bring_into_view(next)
     Window.focus(cell_id(next))
   }
 
@@ -108,5 +127,8 @@ pub view Grid() {
       }
     }
   </data_table.Table>
+  if @table.page_count > 1 or @shown_features.size > usual_page_size {
+    <data_table.Footer table={@table} label="Pages of features"/>
+  }
   <Legend/>
 }

@@ -7,6 +7,6 @@
   h2 { margin: 0; font-size: 1.3rem; font-style: italic }
   label { display: flex; align-items: center; gap: 6px }
   select, input[type="date"] { width: auto }
-  hgroup { min-width: 12.5rem }
+  hgroup { min-width: 11.3rem }
   .term { margin: 0; font-size: 0.9rem }
 }

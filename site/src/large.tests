@@ -1,0 +1,79 @@
+// A book the size of a real regional syndicate's, which doesn't fit on the screen.
+import json
+import test_tabs { BrowserTab, css, open_blank_tab }
+import ./driving { cell, legend }
+import ./rules/book { Book, Deal, Feature }
+import ./rules/helpers { day }
+import ./rules/ids { FeatureId, PaperId }
+import ./rules/terms { Offer }
+
+with test_tabs
+
+// Each paper shares two counties with the next, and each feature is sold to every third paper.
+fn large_book() -> Book {
+  var made = Book()
+  var features = List<FeatureId>(), papers = List<PaperId>()
+  for n in 0..60 {
+    features.push(made.add_feature(Feature { name: "Strip {n}", kind: :comic }))
+  }
+
+  for n in 0..80 {
+    papers.push(made.save_paper(none, "Paper {n}", List.filled_by(4, at => "Area {2 * n + at}")))
+  }
+
+  for row, feature in features {
+    offer = Offer { start: day("2027-01-01"), months: 6 + row, media: :print, is_exclusive: true }
+    for at in row % 3..80 by 3 {
+      made.sign(Deal { feature, paper: papers[at], terms: offer.terms() })
+    }
+  }
+
+  made
+}
+
+fn open_large() -> BrowserTab {
+  tab = open_blank_tab()
+  tab.store(:local, "book", json.encode(large_book()))
+  tab.visit("/")
+  tab
+}
+
+test "the keys and the panel's links reach cells that are far out of sight" {
+  set_time_limit(120s)
+  tab = open_large()
+  tab.click(cell("Strip 0", "Paper 0"))
+  tab.press("ctrl+end")
+  expect tab.is_focused(cell("Strip 59", "Paper 79"))
+  tab.press("left")
+  expect tab.texts(css(".verdict strong")) == ["Opens Jun 1, 2032"]
+
+  tab.click("Close panel")
+  tab.click(css(".ending li:first-child button"))
+  expect tab.bounding_box(cell("Strip 0", "Paper 0"))
+    .overlaps(tab.bounding_box(css(".territory-grid")))
+}
+
+test "a large book can be reshaded, added to and redrawn" {
+  set_time_limit(120s)
+  tab = open_large()
+
+  // Only the papers at the two ends, in every third row, have no neighbor with the feature.
+  expect legend(tab) == "Available 40, Opens later 3160, Blocked 0, Sold 1600, Clash 0"
+  tab.click("Online")
+  expect legend(tab) == "Available 3200, Opens later 0, Blocked 0, Sold 1600, Clash 0"
+  tab.click(cell("Strip 0", "Paper 1"))
+  expect tab.count(css(".verdict")) == 1
+  tab.press("enter")
+  expect tab.count(css(".reading")) == 1
+  tab.press("enter")
+  expect tab.is_enabled("Undo")
+  tab.click("Edit Paper 0")
+  expect tab.texts(css(".tile.served")) == ["Area 0", "Area 1", "Area 2", "Area 3"]
+  expect tab.count(css(".tile")) == 8
+  tab.type("Counties it serves", "Area 6,")
+  expect tab.is_visible("Save with 20 new clashes")
+  tab.type("Paper’s name", "P")
+  expect tab.is_visible("Save with 20 new clashes")
+  tab.click("Contracts")
+  expect tab.count(css(".contracts tbody tr")) > 0
+}
