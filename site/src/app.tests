@@ -36,6 +36,17 @@ test "the shades follow the offer's medium and exclusivity" {
   expect row_texts(tab, "Overdue")[4] == "Opens Oct 1, 2027"
 }
 
+test "a sold cell says so if the offer's medium is still for sale there" {
+  tab = open_tab("/")
+  expect row_texts(tab, "Overdue")[3] == "Exclusive Oct ’26–Sep ’27 Print available"
+  expect tab.count(css(".extra")) == 1
+
+  // The Ledger has it in print, and none of its neighbors has it online.
+  tab.click("Online")
+  expect row_texts(tab, "Overdue")[1] == "Exclusive Jun ’26–May ’27 Online available"
+  expect row_texts(tab, "Overdue")[3] == "Exclusive Oct ’26–Sep ’27"
+}
+
 test "an offer never starts in the past, even if the page is left open" {
   tab = open_tab("/")
   tab.type("From", "2020-01-01")

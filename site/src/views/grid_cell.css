@@ -51,3 +51,5 @@
 }
 
 .shade-clash .stub { padding-top: 0; border: 0; color: inherit; background: none }
+
+.extra { padding: 1px; border-radius: 3px; font-size: 0.76rem }

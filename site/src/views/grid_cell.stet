@@ -1,12 +1,14 @@
 // One cell of the grid.
 import icons { Icon }
-import ../rules/cell { Cell, Place }
-import ../rules/terms { Terms, includes }
+import ../rules/cell { Cell, Place, rivals_of }
+import ../rules/terms { Terms, includes, shared_media }
 import ../state/desk
 import ../wording { cell_text, date_text, place_text, short_span_text, terms_text }
 import ../state/panel
 import ../state/store
 import ../state/trial
+import ../rules/clash { Promise }
+import ../state/territory
 
 pub fn cell_id(place: Place) -> HtmlName { "cell-{Int(place.feature)}-{Int(place.paper)}" }
 
@@ -47,14 +49,30 @@ pub view GridCell(place: Place, is_tab_stop: Bool, on.move: KeyEvent, on.write: 
   </button>
 }
 
+fn is_current(deal: Promise) -> Bool { deal.right.terms.last >= desk.offer.start }
+
+// A paper that has a feature online may still buy it for print, and the other way round.
+fn has_other_medium_free(cell: Cell) -> Bool {
+  cell.verdict == :available
+    and cell.deals.all(
+      deal => not is_current(deal) or shared_media(deal.right.terms.media, desk.offer.media) is none
+    )
+}
+
 view Contents(cell: Cell) {
   match cell.shade {
     :clash => {
       <b class="flag"><Icon name={icons.zap}/>"Clash"</b>
-      for deal in cell.deals { <Stub terms={deal.right.terms}/> }
+      for deal in cell.deals
+          if is_current(deal) or not rivals_of(deal, territory.promises).is_empty() {
+        <Stub terms={deal.right.terms}/>
+      }
     }
-    :sold => for deal in cell.deals if deal.right.terms.last >= desk.offer.start {
-      <Stub terms={deal.right.terms}/>
+    :sold => {
+      for deal in cell.deals if is_current(deal) { <Stub terms={deal.right.terms}/> }
+      if has_other_medium_free(cell) {
+        <small class="extra shade-available">"{desk.offer.media.label} available"</small>
+      }
     }
     else => match cell.verdict {
       :available => <span>"Available"</span>
