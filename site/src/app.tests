@@ -75,3 +75,9 @@ test "every section and panel fits a phone" {
       and not tab.overflows_horizontally(css(".panel"))
   }
 }
+
+test "clicking and typing at random never breaks the page" {
+  set_time_limit(120s)
+  tab = open_tab("/")
+  tab.run_random_steps(120)
+}
