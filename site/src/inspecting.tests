@@ -86,3 +86,16 @@ test "the deals that end within 180 days are listed, soonest first" {
     "Stargazer at Cedar Post Exclusive print + online, through Jul 31, 2027",
   ]
 }
+
+test "the timeline reaches a distant deal that blocks an open-ended offer" {
+  tab = open_tab("/")
+  tab.click(cell("The Frugal Fork", "Alder Beacon"))
+  tab.press("1")
+  tab.type("New deal for The Frugal Fork, Alder Beacon", "1/1/35 onward")
+  tab.press("enter")
+  tab.type("For", "No end date")
+  tab.click(cell("The Frugal Fork", "Lakeside Ledger"))
+  expect tab.texts(css(".verdict strong")) == ["Blocked"]
+  expect tab.texts(css(".lane"))
+    == ["Alder Beacon Non-exclusive print", "Your offer Exclusive print"]
+}

@@ -1,5 +1,5 @@
 import test_tabs { BrowserTab, css, open_tab }
-import ./driving { cell, is_marked, row_texts }
+import ./driving { cell, is_marked, legend, row_texts }
 
 with test_tabs
 
@@ -70,6 +70,7 @@ test "a new paper needs its own name and a county, and a respelled county is the
   tab.type("Counties it serves", "alder county, ALDER, Zephyr,")
   expect tab.texts(css(".tile.added")) == ["Alder", "Zephyr"]
   expect tab.texts(css(".new-counties")) == ["New to the map, so check the spelling: Zephyr"]
+  expect legend(tab) == "Available 24, Opens later 19, Blocked 9, Sold 16, Clash 4"
   tab.click("Save paper")
   expect row_texts(tab, "Moth & Lantern")[8] == "Blocked"
 }

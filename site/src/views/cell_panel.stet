@@ -149,9 +149,10 @@ view Calendar(place: Place, cell: Cell) {
   })
 
   live offered = offer_lanes(desk.offer, cell.verdict)
+  live must_show = cell.deals + @pitch.obstacles(cell.verdict, store.promises)
   live scale = ruler_for(
     store.today,
-    cell.deals.map(deal => deal.right.terms) + @offered.map(lane => lane.terms),
+    @must_show.map(deal => deal.right.terms) + @offered.map(lane => lane.terms),
   )
 
   fn lane_of(promise: Promise) -> Lane {

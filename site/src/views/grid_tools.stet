@@ -36,11 +36,14 @@ pub view GridTools(children: view()) {
   }
 }
 
+// A new paper has no column until it's saved, so its cells aren't counted.
 pub view Legend() {
   <div class="key">
     <ul class="legend counts" aria-label="Cells of each kind">
       for shade in Shade.all {
-        count = desk.rows.values().sum(row => row.count((_, cell) => cell.shade == shade))
+        count = desk.rows.values().sum(
+          row => row.count((paper, cell) => cell.shade == shade and store.book.papers.has(paper))
+        )
         <li><span class="swatch shade-{shade.name}"></span>"{shade.label} " <b>"{count}"</b></li>
       }
     </ul>
