@@ -7,17 +7,17 @@ import widgets/toasts
 import widgets/tooltips
 import ./state/panel
 import ./state/store
+import ./state/territory
+import ./views/book_dialog { BookDialog }
+import ./views/bundle_panel { BundlePanel }
 import ./views/cell_panel { CellPanel }
+import ./views/contracts { Contracts }
+import ./views/counties { Counties }
+import ./views/county_panel { CountyPanel }
 import ./views/grid { Grid }
 import ./views/offer_bar { OfferBar }
 import ./views/overview { Overview }
 import ./views/paper_panel { PaperPanel }
-import ./state/territory
-import ./views/bundle_panel { BundlePanel }
-import ./views/contracts { Contracts }
-import ./views/counties { Counties }
-import ./views/county_panel { CountyPanel }
-import ./views/book_dialog { BookDialog }
 
 table Section | label: Str {
   grid        | "Grid"

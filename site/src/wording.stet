@@ -1,13 +1,13 @@
 // How dates, terms and verdicts are put into words.
 import locale
 import time { Date }
-import ./rules/calendar { end_of_time }
-import ./rules/opening { Verdict }
-import ./rules/terms { Terms }
 import ./rules/book { Book }
+import ./rules/calendar { end_of_time }
 import ./rules/cell { Cell, Place }
 import ./rules/clash { Overlap }
 import ./rules/ids { CountyId }
+import ./rules/opening { Verdict }
+import ./rules/terms { Terms }
 
 fn month_text(date: Date) -> Str { time.month_names[date.month - 1].first_bytes(3) }
 

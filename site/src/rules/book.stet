@@ -2,9 +2,9 @@
 import json { Json }
 import ./clash { Promise, Right }
 import ./ids { CountyId, DealId, FeatureId, PaperId }
+import ./names { county_name, is_same_county }
 import ./terms { Terms }
 import ./tiles { Tile }
-import ./names { county_name, is_same_county }
 
 pub table Kind | label: Str {
   comic        | "Comic"

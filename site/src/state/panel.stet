@@ -1,9 +1,9 @@
 // What's open in the panel beside the grid.
 import widgets/dialog
 import ../rules/cell { Place, pitch_at, place_of, rivals_of }
+import ../rules/ids { CountyId, PaperId }
 import ./desk
 import ./store
-import ../rules/ids { CountyId, PaperId }
 import ./territory
 import ./trial
 

@@ -4,9 +4,9 @@ import storage
 import time { Date }
 import extra/undo
 import widgets/toasts
-import ../sample { sample_book }
-import ../rules/clash { all_clashes }
 import ../rules/book { Book, Gone }
+import ../rules/clash { all_clashes }
+import ../sample { sample_book }
 
 var opened_on = local_today()
 pub var today = local_today()

@@ -6,11 +6,11 @@ import ../rules/book { Kind }
 import ../rules/cell { Place }
 import ../rules/ids { FeatureId, PaperId }
 import ../state/desk
-import ../state/store
-import ./grid_cell { GridCell, cell_id }
 import ../state/panel
-import ./cell_editor { CellEditor }
+import ../state/store
 import ../state/territory
+import ./cell_editor { CellEditor }
+import ./grid_cell { GridCell, cell_id }
 import ./grid_tools { GridTools, Legend }
 import ./headings { FeatureHeading, PaperHeading }
 

@@ -1,14 +1,14 @@
 // One cell of the grid.
 import icons { Icon }
 import ../rules/cell { Cell, Place, rivals_of }
+import ../rules/clash { Promise }
 import ../rules/terms { Terms, includes, shared_media }
 import ../state/desk
-import ../wording { cell_text, date_text, place_text, short_span_text, terms_text }
 import ../state/panel
 import ../state/store
-import ../state/trial
-import ../rules/clash { Promise }
 import ../state/territory
+import ../state/trial
+import ../wording { cell_text, date_text, place_text, short_span_text, terms_text }
 
 pub fn cell_id(place: Place) -> HtmlName { "cell-{Int(place.feature)}-{Int(place.paper)}" }
 

@@ -1,11 +1,11 @@
 // What the panel shows while nothing is open.
 import icons { Icon }
 import time
-import ../state/store
-import ./parts { ClashItem, PaperLink }
 import ../rules/book { Book }
+import ../state/store
 import ../wording { date_text, rights_text }
 import ./book_dialog { replace_book }
+import ./parts { ClashItem, PaperLink }
 
 pub view Overview() {
   if store.is_untouched_sample {

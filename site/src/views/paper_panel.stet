@@ -3,6 +3,7 @@ import icons { Icon }
 import text_search
 import widgets/combobox { MultiSelect, Option }
 import widgets/dialog
+import ../rules/cell { rivals_of }
 import ../rules/ids { CountyId, PaperId }
 import ../state/panel
 import ../state/store
@@ -10,7 +11,6 @@ import ../state/territory { Draft }
 import ./county_map { CountyMap, Patch, Tint, patches_around }
 import ./parts { PanelHeader }
 import ./territory_impact { TerritoryImpact }
-import ../rules/cell { rivals_of }
 
 pub view PaperPanel(paper: PaperId?) {
   live saved = territory.saved_draft(paper)

@@ -1,9 +1,9 @@
 // Terms drawn as bars over the same months, so that gaps and overlaps can be seen.
-import ../rules/clash { Promise }
-import ../rules/terms { Offer, Terms }
 import ../ruler { Ruler }
-import ../wording { rights_text, terms_text }
+import ../rules/clash { Promise }
 import ../rules/opening { Verdict }
+import ../rules/terms { Offer, Terms }
+import ../wording { rights_text, terms_text }
 
 // A deal that's `harmless` is in a neighboring paper, but has no bearing on the offer.
 pub type Tone = exclusive | shared | harmless | clash | offer | opening

@@ -1,0 +1,69 @@
+// One signed deal in a cell's panel, with its clashes and its buttons.
+import icons { Icon }
+import widgets/dialog
+import ../rules/cell { place_of, rivals_of }
+import ../rules/clash { Promise, overlap }
+import ../state/store
+import ../wording { overlap_text, rights_text, span_text, terms_text }
+import ./deal_dialog { DealDialog }
+import ./parts { PaperLink }
+
+pub view DealItem(deal: Promise) {
+  var is_editing = false
+  live rivals = rivals_of(deal, store.promises)
+
+  action delete() {
+    skip if running
+
+    id = deal.deal
+    if await dialog.confirm(
+      "Delete this deal?",
+      detail: terms_text(deal.right.terms),
+      accept: "Delete deal",
+      is_destructive: true,
+    ) {
+      store.change("Deal deleted.", book => book.remove_deal(id))
+    }
+  }
+
+  terms = deal.right.terms
+
+  if @is_editing {
+    <DealDialog
+      place={place_of(deal)}
+      amending={deal.deal}
+      initial={terms}
+      on.close={@is_editing = false}
+    />
+  }
+  <li class="note" class.clash={not @rivals.is_empty()}>
+    <div class="note-buttons">
+      <button
+        class="ghost icon small"
+        aria-label="Edit {terms_text(terms)}"
+        data-tip="Edit"
+        on.click={@is_editing = true}
+      >
+        <Icon name={icons.pencil}/>
+      </button>
+      <button
+        class="ghost icon small"
+        aria-label="Delete {terms_text(terms)}"
+        data-tip="Delete"
+        on.click={delete()}
+      >
+        <Icon name={icons.trash_2}/>
+      </button>
+    </div>
+    <strong>{rights_text(terms)}</strong>
+    <span>
+      {span_text(terms.first, terms.last)} if terms.last < store.today { " (ended)" }
+    </span>
+    for rival in @rivals {
+      <p class="rival">
+        "Clashes with " <PaperLink book={store.book} promise={rival}/>
+        <small>{overlap_text(store.book, overlap(deal.right, rival.right))}</small>
+      </p>
+    }
+  </li>
+}
