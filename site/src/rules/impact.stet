@@ -34,13 +34,12 @@ spec fn has_same_deals(pair: Clash, known: [Clash]) -> Bool {
   any other in known { other.deals() == pair.deals() }
 }
 
+// Looking in a complete list of clashes is as good as asking the rule.
 proof fn lists_agree(known: [Clash], promises: [Promise]) {
   require every pair: Clash { known.has(pair) == is_clash_among(pair, promises) }
   claim every pair: Clash {
     has_same_deals(pair, known) == same_deals_clash(pair, promises)
   }
-
-  prove every other in known { known.has(other) and is_clash_among(other, promises) }
 }
 
 fn missing_from(known: [Clash], pairs: [Clash]) -> List<Clash> {

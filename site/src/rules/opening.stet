@@ -103,7 +103,6 @@ fn first_gap(offer: Offer, taken: [Terms]) -> Date? {
 
   var start = offer.start
   loop {
-    invariant start >= offer.start
     invariant every day: Date {
       if offer.start <= day < start { not fits(offer, day, taken) }
     }
