@@ -1,5 +1,5 @@
 import test_tabs { css, open_tab, wait }
-import ./driving { legend, row_texts }
+import ./driving { cell, legend, row_texts }
 
 with test_tabs
 
@@ -13,6 +13,20 @@ test "the grid opens on a sample, shaded for an exclusive year in print from nex
     "Opens Sep 1, 2027", "Available", "Exclusive Sep ’26–Aug ’27", "Opens Jan 1, 2029",
     "Exclusive Jan ’28–Dec ’28", "Opens Jan 1, 2029", "Opens Sep 1, 2027", "Available",
   ]
+}
+
+test "a cell shows its deal's media as icons, and spells them out for a screen reader" {
+  tab = open_tab("/")
+  for (feature, expected) in [("Overdue", (0, 1)), ("Stargazer", (1, 1))] {
+    within = ".cell[aria-label^='{feature}, Cedar Post']"
+    expect (
+      tab.count(css("{within} [data-medium=print]")),
+      tab.count(css("{within} [data-medium=online]")),
+    ) == expected
+  }
+
+  expect tab.name_of(cell("Overdue", "Cedar Post"))
+    == "Overdue, Cedar Post: Sold. Exclusive online, Oct 1, 2026 – Sep 30, 2027"
 }
 
 test "a shorter term fits a gap, and an open-ended one doesn't" {

@@ -41,6 +41,16 @@ test "a bundle that's signed at its opening adds no clash, and is undone in one 
   expect row_texts(tab, "Captain Turnip")[3] == "Opens Jan 1, 2028" and tab.is_disabled("Undo")
 }
 
+test "the checklist gives each feature's own verdict at that paper, even one that it has" {
+  tab = trying("Union Dispatch", [])
+  expect tab.texts(css(".checklist > div"))[5..] == [
+    "Ask Aunt Vera Available",
+    "Small Change has a deal Opens Dec 1, 2027",
+    "Stargazer has a deal Blocked",
+    "The Frugal Fork Available",
+  ]
+}
+
 test "a blocked bundle offers no date, but can be signed anyway" {
   tab = trying("Cedar Post", ["Moth & Lantern", "The Lesser Gulls"])
   expect tab.texts(css(".verdict")) == ["Blocked No start date is clear for the whole bundle."]

@@ -1,5 +1,6 @@
 import csv
 import test_tabs { css, open_tab, wait }
+import ./driving { cell }
 
 with test_tabs
 
@@ -15,6 +16,21 @@ test "every deal is listed, with the soonest to end first and the open-ended las
     == [4, 17, 1]
   tab.click("Open Captain Turnip, Quarry Times")
   expect tab.count(css(".rival")) == 1
+}
+
+test "a deal is running on its first day and its last, and has ended the day after" {
+  tab = open_tab("/")
+  for (paper, typed) in [
+    ("Alder Beacon", "2/1/27 to 2/28/27"), ("Harbor Herald", "3/1/27 to 3/1/27"),
+  ] {
+    tab.click(cell("The Frugal Fork", paper))
+    tab.press("1")
+    tab.type("New deal for The Frugal Fork, {paper}", typed)
+    tab.press("enter")
+  }
+
+  tab.click("Contracts")
+  expect tab.texts(css(".contracts .badge"))[..2] == ["Ended", "Running"]
 }
 
 test "the spreadsheet has the rows that the search found" {

@@ -66,6 +66,27 @@ test "a clash is settled by changing a deal, which isn't checked against its old
   expect row_texts(tab, "Captain Turnip")[5] == "Non-excl. Jul ’27–Jun ’28"
 }
 
+test "a deal's form opens with all its terms, so saving it untouched changes nothing" {
+  tab = open_tab("/")
+  for (feature, paper, terms) in [
+    ("Moth & Lantern", "Alder Beacon", "Exclusive print + online, Jan 1, 2026 onward"),
+    ("Overdue", "Harbor Herald", "Non-exclusive print, Jul 1, 2025 onward"),
+  ] {
+    tab.click(cell(feature, paper))
+    tab.click("Edit {terms}")
+    tab.click("Save deal")
+    expect tab.is_disabled("Undo")
+  }
+}
+
+test "a deal is checked against the other deals in its own cell" {
+  tab = open_tab("/")
+  tab.click(cell("Small Change", "Capital Courier"))
+  tab.click("Edit Non-exclusive print, Dec 1, 2026 – Nov 30, 2027")
+  tab.type("Use", "Print + online")
+  expect tab.texts(css(".broken li > span")) == ["Clashes with Capital Courier (exclusive online)"]
+}
+
 test "a deleted deal comes back with Undo, and goes again with Redo" {
   tab = open_tab("/")
   tab.click(cell("Moth & Lantern", "Alder Beacon"))

@@ -60,6 +60,19 @@ test "an unsaved territory isn't lost to a click elsewhere" {
   expect row_texts(tab, "Captain Turnip")[5].starts_with("Clash")
 }
 
+test "Undo leaves the book alone while a territory is unsaved" {
+  tab = editing("Quarry Times")
+  toggle(tab, "Pike")
+  tab.click("Save paper")
+  tab.click("Edit Elk Eagle")
+  toggle(tab, "Iron")
+  tab.press("ctrl+z")
+  expect tab.is_disabled("Undo")
+  tab.click("Revert")
+  tab.click("Close panel")
+  expect tab.is_visible("1 clash to settle") and tab.is_enabled("Undo")
+}
+
 test "a new paper needs its own name and a county, and a respelled county is the same one" {
   tab = open_tab("/")
   tab.click("Add a paper")
