@@ -109,7 +109,7 @@ dialog { white-space: normal; text-align: start }
   border-radius: 0 4px 4px 0;
   background: var(--newsprint);
 
-  small { display: block; color: var(--muted-foreground); font-size: 0.88rem }
+  small { display: block; color: var(--muted-foreground); font-size: 0.88rem; text-wrap: balance }
   .rival { margin-top: 4px }
   &.clash { border-color: var(--red-fill); background: var(--red-tint) }
 }
@@ -185,6 +185,8 @@ dialog { white-space: normal; text-align: start }
   margin-inline: 0;
   padding-inline: 0;
 
+  /* The papers share the width evenly, and scroll once each is down to the least that a cell needs. */
+  table { table-layout: fixed; width: max(100%, 156px + 106px * var(--papers)) }
   th, td { height: 1px; padding: 2px; border: 0; background: var(--sheet) }
   thead th { border-bottom: 1px solid var(--ink) }
   &.previewing { outline: 2px dashed var(--blue); outline-offset: 2px }

@@ -46,7 +46,7 @@ pub view Grid() {
 
   live columns = [data_table.column("name", "Feature", width: 156, also_shows: ["kind"])]
     + store.book.papers.map(
-      (id, paper) => data_table.column("{Int(id)}", paper.name, width: 106, has_data: false)
+      (id, paper) => data_table.column("{Int(id)}", paper.name, has_data: false)
     )
 
   // A large book has thousands of cells, so its rows come a page at a time.
@@ -104,6 +104,7 @@ pub view Grid() {
     empty="There are no features yet. Add one, and a paper to sell it to."
     cards={false}
     class="territory-grid pin-first"
+    style.--papers={@papers.size}
     class.previewing={territory.draft is not none}
   >
     view header(index, column) {
