@@ -66,3 +66,11 @@ test "terms read back as the page writes them" (
 test "any text is read or refused, without a panic" (words: [Text]) {
   _ = read(words.join(" ")) catch _ { return }
 }
+
+test "a two-digit year may be in the last century" {
+  expect terms_text(read("1/1/99 to 12/31/27 print"))
+    == "Non-exclusive print, Jan 1, 1999 – Dec 31, 2027"
+  expect read("Sep '95 onward").first == day("1995-09-01")
+  expect read("1/1/49 1y").last == day("2049-12-31")
+  expect read("1/1/50 1y").last == day("1950-12-31")
+}

@@ -52,3 +52,25 @@ test "text that isn't understood is kept but not saved, until Escape drops it" {
   expect tab.count(css(".reading")) == 0 and tab.is_disabled("Undo")
   expect tab.is_focused(cell("The Frugal Fork", "Cedar Post")) and tab.is_visible("Add a deal")
 }
+
+fn type_gulls_at_the_eagle(terms: Str) -> BrowserTab {
+  tab = open_tab("/")
+  tab.click(cell("The Lesser Gulls", "Elk Eagle"))
+  tab.press("9")
+  tab.type("New deal for The Lesser Gulls, Elk Eagle", terms)
+  tab
+}
+
+test "an exclusive that has run since 1998 blocks its neighbors" {
+  tab = type_gulls_at_the_eagle("9/1/98 onward print exclusive")
+  expect tab.texts(css(".reading")) == ["Exclusive print, Sep 1, 1998 onward"]
+  tab.press("enter")
+  row = row_texts(tab, "The Lesser Gulls")
+  expect row[0] == "Available" and row[3..6] == ["Blocked", "Exclusive Sep ’98 onward", "Blocked"]
+}
+
+test "a deal from 2098 can't be mistaken for one from 1998" {
+  tab = type_gulls_at_the_eagle("9/1/2098 onward print exclusive")
+  tab.press("enter")
+  expect row_texts(tab, "The Lesser Gulls")[3..5] == ["Available", "Exclusive Sep 2098 onward"]
+}
