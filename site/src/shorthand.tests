@@ -1,5 +1,5 @@
 import ./rules/helpers { day, exclusive, shared }
-import ./wording { terms_text }
+import ./wording { short_span_text, terms_text }
 
 fn read(typed: Str) -> Terms {
   read_terms(typed, Offer {
@@ -73,4 +73,27 @@ test "a two-digit year may be in the last century" {
   expect read("Sep '95 onward").first == day("1995-09-01")
   expect read("1/1/49 1y").last == day("2049-12-31")
   expect read("1/1/50 1y").last == day("1950-12-31")
+}
+
+test "each year from 1950 to 2049 can be typed with two digits, wherever a date can go" {
+  for year in 1950..=2049 {
+    (digits, date) = ((year % 100).zero_pad(2), day("{year}-09-01"))
+    for typed in ["9/1/{digits}", "Sep 1, '{digits}", "1 sep ’{digits}", "Sep ’{digits}"] {
+      expect read(typed).first == date and read("from {typed} onward").first == date
+      expect read("1/1/1900 to {typed}").last.year == year
+      expect read("1/1/1900 {typed}").last.year == year
+    }
+  }
+}
+
+test "a cell's dates read back as it shows them, in every year that a deal can have" {
+  for year in 1900..2199 {
+    for last in ["{year + 1}-08-31", ""] {
+      written = shared("{year}-09-01", last, media: :online)
+      expect read(short_span_text(written)) == written
+    }
+
+    is_shortened = short_span_text(shared("{year}-09-01", "")).contains("’")
+    expect is_shortened == (1950 <= year <= 2049)
+  }
 }
