@@ -33,6 +33,7 @@ Where the brief is silent, the page decides as follows.
 - A deal covers the counties that its paper serves now, so a new territory applies to all that paper's deals, past ones too.
 - A cell may hold several deals. It counts as empty again if they all end before the offer starts, and none clashes. An offer starts today at the earliest.
 - Typed terms take a missing start, length or medium from the offer, but are exclusive only if they say so. `3/1/27` is in March. A deal's typed dates have to be from 1900 to 2199.
+- A typed two-digit year from 50 to 99 is 1950 to 1999, and one from 00 to 49 is 2000 to 2049. Any other year needs four digits, and is always shown with them. After a month's name, two digits need an apostrophe, as in `Sep '95`. A saved date is never reread, so a deal that shows 2098 in place of 1998 has to be edited.
 - `St. Clair`, `st clair` and `St Clair County` are one county. Tell apart two that share a name as `Lake IL` and `Lake IN`.
 
 ## What's proved
@@ -44,6 +45,7 @@ These hold for every book and every offer. The claims are in site/src/rules, and
 - **Rule 3.** "Available" means that the whole term is clear. An opening date is clear for the whole term, and is the first such date. "Blocked" means that no date is. The same goes for a whole bundle.
 - The promises found for a new deal or a bundle are exactly those that it would break, and signing a bundle on a clear date adds no clash.
 - The clashes found to start or end between the saved book and an edited one are exactly those that do.
+- Two digits stand for the year from 1950 to 2049 that ends in them. Finding them in typed terms, and showing them, are only tested.
 - No deal refers to a paper or a feature that has gone, and no paper to a county that has. Signing a deal never overwrites another.
 
 ## What's only tested

@@ -1,5 +1,6 @@
-// Reads a date from the start of some lower-case words. A year is never guessed.
+// Reads a date from the start of some lower-case words. A date without a year isn't read.
 import time { Date }
+import ./rules/calendar { full_year }
 
 // One day, or all of a month that was named without a day.
 pub data Days { first: Date, last: Date, word_count: Size }
@@ -37,7 +38,7 @@ fn named_date(month: Str, day: Str, year: Str) -> Date? {
 // Two digits need an apostrophe, since "Mar 27" could be a day.
 fn read_year(word: Str) -> Int? {
   if (word.strip_prefix("'") else word.strip_prefix("’")) is some(digits) and digits.size == 2 {
-    return 2000 + Int(try digits.parse_digits(10))
+    return full_year(Int(try digits.parse_digits(10)))
   }
 
   if word.size == 4 { word.to_int() } else { none }

@@ -2,7 +2,7 @@
 import locale
 import time { Date }
 import ./rules/book { Book }
-import ./rules/calendar { end_of_time }
+import ./rules/calendar { end_of_time, full_year }
 import ./rules/cell { Cell, Place }
 import ./rules/clash { Overlap }
 import ./rules/ids { CountyId }
@@ -25,7 +25,12 @@ pub fn short_span_text(terms: Terms) -> Text {
   "{short_month_text(terms.first)}–{short_month_text(terms.last)}"
 }
 
-fn short_month_text(date: Date) -> Text { "{month_text(date)} ’{(date.year % 100).zero_pad(2)}" }
+// A year is shortened only if its two digits would be read as that year.
+fn short_month_text(date: Date) -> Text {
+  digits = date.year % 100
+  year = if full_year(digits) == date.year { "’{digits.zero_pad(2)}" } else { "{date.year}" }
+  "{month_text(date)} {year}"
+}
 
 pub fn exclusivity_text(is_exclusive: Bool) -> Str {
   if is_exclusive { "Exclusive" } else { "Non-exclusive" }

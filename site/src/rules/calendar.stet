@@ -11,6 +11,14 @@ pub fn is_plausible(first: Date, last: Date) -> Bool {
   1900 <= first.year <= 2199 and (1900 <= last.year <= 2199 or last == end_of_time)
 }
 
+// The year that two digits stand for, whether they're typed or shown.
+pub fn full_year(digits: Int) -> Int {
+  require 0 <= digits <= 99
+  claim 1950 <= result <= 2049 and result % 100 == digits
+
+  if digits < 50 { 2000 + digits } else { 1900 + digits }
+}
+
 pub fn day_after(date: Date) -> Date? {
   claim (result is none) == (date == end_of_time)
   claim if result is some(next) {

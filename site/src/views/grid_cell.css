@@ -46,7 +46,7 @@
   background: var(--sheet);
 
   > span { display: flex; justify-content: center; align-items: center; gap: 3px; font-weight: 600 }
-  small { font-size: 0.78rem; color: inherit }
+  small { font-size: 0.78rem; color: inherit; text-wrap: balance }
   &.exclusive { color: #fff; background: var(--blue-fill); border-color: var(--blue-fill) }
 }
 
