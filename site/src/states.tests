@@ -1,0 +1,118 @@
+// Counties that are entered with their state's code.
+import test_tabs { BrowserTab, css, open_tab }
+import ./driving { cell, row_texts }
+
+with test_tabs
+
+const field = "Counties it serves"
+
+// The counties of the paper that's open, as its map shows them.
+fn served(tab: BrowserTab) -> List<Text> {
+  tab.texts(css(".panel .tile[aria-pressed=true]")).sorted()
+}
+
+fn begin_paper(tab: BrowserTab, name: Str) {
+  tab.click("Add a paper")
+  tab.type("Paper’s name", name)
+}
+
+fn enter(tab: BrowserTab, text: Str) {
+  tab.type(field, text)
+  tab.press("enter")
+}
+
+fn type_deal(tab: BrowserTab, paper: Str, terms: Str) {
+  tab.click(cell("The Lesser Gulls", paper))
+  tab.press("4")
+  tab.type("New deal for The Lesser Gulls, {paper}", terms)
+}
+
+test "two papers in one state clash only once they share a county" {
+  tab = open_tab("/")
+  begin_paper(tab, "Chicago Sun")
+  tab.paste(field, "Cook County, IL")
+  tab.click("Save paper")
+  begin_paper(tab, "Cairo Citizen")
+  tab.type(field, "Alexander County, IL")
+  tab.click("Save paper")
+  expect tab.texts(css(".heading.paper small"))[8..] == ["1 county", "1 county"]
+  type_deal(tab, "Chicago Sun", "4/1/27 1y print exclusive")
+  tab.press("enter")
+  expect row_texts(tab, "The Lesser Gulls")[9] == "Available"
+
+  tab.click("Edit Cairo Citizen")
+  enter(tab, "cook il")
+  tab.click("Save paper")
+  expect tab.texts(css(".heading.paper small"))[9] == "2 counties"
+  expect row_texts(tab, "The Lesser Gulls")[9] == "Opens Apr 1, 2028"
+  type_deal(tab, "Cairo Citizen", "4/1/27 1y print")
+  expect tab.texts(css(".broken li")) == [
+    "Clashes with Chicago Sun (exclusive print) Print in Cook County, IL, Apr 1, 2027 – Mar 31, 2028",
+  ]
+}
+
+test "a name in two states is two counties, and neither is the one with no state" {
+  tab = open_tab("/")
+  begin_paper(tab, "Border News")
+  tab.paste(field, "Lake County, IL; Lake County, IN")
+  expect served(tab) == ["Lake IL", "Lake IN"]
+  expect tab.texts(css(".new-counties"))
+    == ["New to the map, so check the spelling: Lake IL, Lake IN. The book already has Lake."]
+  tab.click("Save paper")
+  expect row_texts(tab, "Overdue")[8] == "Available"
+}
+
+test "a code by itself is refused, and doesn't join a county that was there already" {
+  tab = open_tab("/")
+  tab.click("Edit Elk Eagle")
+  enter(tab, "IL")
+  expect served(tab) == ["Dunn", "Elk", "Jasper", "Knox"] and not tab.is_visible("Save paper")
+  expect tab.texts(css(".panel .problem"))
+    == ["“IL” is a state’s code, so it has to come just after a county’s name, as in “Cook, IL”."]
+}
+
+test "a county is renamed by the same rules" {
+  tab = open_tab("/")
+  tab.click("Counties")
+  tab.click(css(".whole-map .tile > span", text: "Pike"))
+  tab.type("County’s name", "il")
+  expect tab.is_disabled("Rename")
+    and tab.has_text(css(".panel .problem"), "“IL” is a state’s code")
+  tab.type("County’s name", "Lake County, il")
+  tab.click("Rename")
+  expect tab.value("County’s name") == "Lake IL"
+  expect tab.texts(css(".panel h2")) == ["Lake County, IL"]
+
+  tab.click(css(".whole-map .tile > span", text: "Holt"))
+  tab.type("County’s name", "lake, IL")
+  expect tab.is_visible("Another county has that name.") and tab.is_disabled("Rename")
+}
+
+// The page wrote this before it knew about states. The Sun was given "Cook, IL", and the Star two
+// spellings of one county.
+const old_backup = `{"counties":[[2,{"name":"Cook","tile":{"column":0,"row":0}}],[3,{"name":"IL","tile":{"column":1,"row":0}}],[5,{"name":"Lake County IL","tile":{"column":0,"row":1}}],[6,{"name":"Lake IL","tile":{"column":-1,"row":1}}]],"features":[[1,{"name":"Moth","kind":"comic"}]],"papers":[[4,{"name":"Sun","counties":[2,3]}],[7,{"name":"Star","counties":[5,6]}]],"deals":[[8,{"feature":1,"paper":4,"terms":{"first":"2098-09-01","last":"9999-12-31","media":"print","is_exclusive":true}}]],"next_id":9}`
+
+test "an old backup keeps its counties and dates, until they're changed by hand" {
+  tab = open_tab("/")
+  tab.add_file("old.json", "application/json", old_backup.bytes)
+  tab.click("Your book")
+  tab.type(css("input[type=file]"), "old.json")
+  expect row_texts(tab, "Moth")[0] == "Exclusive Sep 2098 onward"
+  for paper in ["Sun", "Star"] {
+    tab.click("Edit {paper}")
+    tab.type("Paper’s name", "Daily {paper}")
+    tab.click("Save paper")
+  }
+
+  tab.click("Your book")
+  tab.click("Download a backup")
+  expect tab.downloads()[0].text() == old_backup.replace(`"name":"S`, `"name":"Daily S`)
+  tab.click("Done")
+
+  tab.click("Edit Daily Sun")
+  expect served(tab) == ["Cook", "IL"]
+  tab.click("Remove: IL")
+  tab.click("Save paper")
+  tab.click("Edit Daily Sun")
+  expect served(tab) == ["Cook"]
+}
