@@ -1,6 +1,8 @@
 // Counties that are entered with their state's code.
-import test_tabs { BrowserTab, css, open_tab }
+import json
+import test_tabs { BrowserTab, css, open_blank_tab, open_tab }
 import ./driving { cell, row_texts }
+import ./rules/book { Book }
 
 with test_tabs
 
@@ -115,4 +117,66 @@ test "an old backup keeps its counties and dates, until they're changed by hand"
   tab.click("Save paper")
   tab.click("Edit Daily Sun")
   expect served(tab) == ["Cook"]
+}
+
+// With so few names and states, they're often repeated. "IN" is also part of "Finch".
+table Name | text: Str {
+  lake     | "Lake"
+  finch    | "Finch"
+  la_salle | "La Salle"
+  ohio     | "Ohio"
+}
+
+table State | code: Str {
+  il        | "IL"
+  indiana   | "IN"
+  dc        | "DC"
+}
+
+table Link   | text: Str {
+  space      | " "
+  comma      | ", "
+  bare_comma | ","
+  worded     | " County "
+  both       | " County, "
+}
+
+type Ending = comma | semicolon | enter
+
+data Written { name: Name, state: State?, link: Link, is_lower_case: Bool, ending: Ending }
+type Few = List<Written> where it.size <= 5
+
+test "however counties are typed or pasted, the paper serves just those that were meant" (
+  counties: Few,
+  is_pasted: Bool,
+) {
+  set_time_limit(120s)
+  var book = Book()
+  book.save_paper(none, "Old", ["Finch", "Big Lake IL", "Ohio DC"])
+  tab = open_blank_tab()
+  tab.store(:local, "book", json.encode(book))
+  tab.visit("/")
+  tab.click("Counties")
+  tab.click(css(".whole-map .tile > span", text: "Finch"))
+  tab.click(css(".serving .link"))
+
+  var meant = Set.of<Text>(["finch", "big lake il", "ohio dc"]), text = ""
+  for it in counties {
+    (spelling, name) = if it.state is some(state) {
+      ("{it.name.text}{it.link.text}{state.code}", "{it.name.text} {state.code}")
+    } else {
+      ("{it.name.text}", "{it.name.text}")
+    }
+
+    meant.add(name.lower_ascii())
+    text += if it.is_lower_case { spelling.lower_ascii() } else { spelling }
+    match it.ending {
+      :comma => text += ", "
+      :semicolon => text += ";"
+      :enter => if is_pasted { text += "\n" } else { enter(tab, replace(edit text, "")) }
+    }
+  }
+
+  if is_pasted { tab.paste(field, text) } else { tab.type(field, text) }
+  expect served(tab).map(name => name.lower_ascii()).sorted() == meant.keys().sorted()
 }
