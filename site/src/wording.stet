@@ -5,6 +5,7 @@ import ./rules/book { Book }
 import ./rules/calendar { end_of_time, full_year }
 import ./rules/cell { Cell, Place }
 import ./rules/clash { Overlap }
+import ./rules/county_names { CountyName }
 import ./rules/ids { CountyId }
 import ./rules/opening { Verdict }
 import ./rules/terms { Terms }
@@ -55,7 +56,16 @@ pub fn verdict_text(verdict: Verdict) -> Text {
 pub fn counties_text(book: Book, counties: [CountyId]) -> Text {
   if counties.is_empty() { return "no counties" }
   names = counties.map(id => book.counties[id].name).sorted()
-  "{locale.list(names)} {if names.size == 1 { "County" } else { "counties" }}"
+  if names is [name] { county_text(name) } else { "{locale.list(names)} counties" }
+}
+
+fn county_text(name: Str) -> Text {
+  parts = CountyName(name)
+  if parts.state is some(code) and not parts.base.is_empty() {
+    return "{parts.base} County, {code}"
+  }
+
+  "{name} County"
 }
 
 pub fn overlap_text(book: Book, overlap: Overlap) -> Text {

@@ -1,8 +1,9 @@
 // The syndicate's book of business: its features, its client papers and the deals between them.
 import json { Json }
 import ./clash { Promise, Right }
+import ./county_names { CountyName }
 import ./ids { CountyId, DealId, FeatureId, PaperId }
-import ./names { county_name, is_same_county }
+import ./names { is_same_name }
 import ./terms { Terms }
 import ./tiles { Tile }
 
@@ -98,17 +99,12 @@ pub fn Book.remove_feature(edit self, id: FeatureId) {
 }
 
 // Saves a paper, which is a new one if it has no id. Any county that the book lacks is added.
-pub fn Book.save_paper(
-  edit self,
-  id: PaperId?,
-  name: Str,
-  county_names: [Text],
-) -> ignorable PaperId {
+pub fn Book.save_paper(edit self, id: PaperId?, name: Str, counties: [Text]) -> ignorable PaperId {
   claim @deals == old @deals
 
   if id is some(known) and not @papers.has(known) { fail Gone {} }
   var served = List<CountyId>()
-  for typed in county_names {
+  for typed in counties {
     county = @county_named(typed) else @add_county(typed, @free_tile_near(served))
     if not served.has(county) { served.push(county) }
   }
@@ -124,14 +120,14 @@ pub fn Book.remove_paper(edit self, id: PaperId) {
   @papers.retain((other, _) => other != id)
 }
 
+// A saved book may have both "Lake County IL" and "Lake IL". Each goes on answering to its own
+// name, so that saving a paper never swaps one for the other.
 pub fn Book.county_named(self, name: Str) -> CountyId? {
   claim if result is some(id) { @counties.has(id) }
 
-  for id, county in @counties {
-    if is_same_county(county.name, name) { return id }
-  }
-
-  none
+  key = CountyName(name).key()
+  alike = @counties.keys().filter(id => CountyName(@counties[id].name).key() == key)
+  alike.first_where(id => is_same_name(@counties[id].name, name)) else alike.first()
 }
 
 pub fn Book.tiles(self) -> List<Tile> { @counties.map((_, county) => county.tile) }
@@ -143,13 +139,13 @@ fn Book.free_tile_near(self, counties: [CountyId]) -> Tile {
 pub fn Book.add_county(edit self, name: Str, tile: Tile) -> ignorable CountyId {
   id = CountyId(@next_id)
   @next_id += 1
-  @counties[id] = County { name: county_name(name), tile }
+  @counties[id] = County { name: CountyName(name).text(), tile }
   id
 }
 
 pub fn Book.rename_county(edit self, id: CountyId, name: Str) {
   edit county = @counties.get(id) else fail Gone {}
-  county.name = county_name(name)
+  county.name = CountyName(name).text()
 }
 
 // A county that's already on the tile takes this one's old place.

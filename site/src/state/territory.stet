@@ -1,9 +1,10 @@
 // A paper that's being edited, and the book as it would be if that were saved. The grid is drawn
 // from that book, so it previews the edit.
 import ../rules/book { Book }
+import ../rules/county_names { CountyName }
 import ../rules/ids { PaperId }
 import ../rules/impact { Impact, impact_of }
-import ../rules/names { county_name, is_same_county, is_same_name, tidy }
+import ../rules/names { is_same_name, tidy }
 import ./store
 
 // A new paper has no id. Its counties go by name, since some may not be in the book yet.
@@ -53,9 +54,14 @@ pub fn revise(next: Draft) {
 fn spelled_as_saved(typed: [Text]) -> List<Text> {
   var counties = List<Text>()
   for name in typed {
-    if tidy(name).is_empty() or counties.any(other => is_same_county(other, name)) { continue }
     known = store.book.county_named(name)
-    counties.push(if known is some(id) { store.book.counties[id].name } else { county_name(name) })
+    spelling = if known is some(id) {
+      store.book.counties[id].name
+    } else {
+      CountyName(name).text()
+    }
+
+    if not counties.any(other => is_same_name(other, spelling)) { counties.push(spelling) }
   }
 
   counties

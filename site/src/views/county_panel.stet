@@ -1,6 +1,6 @@
 // One county: who serves it, and its name.
+import ../rules/county_names { read_counties }
 import ../rules/ids { CountyId }
-import ../rules/names { tidy }
 import ../state/panel
 import ../state/store
 import ../wording { counties_text }
@@ -38,23 +38,32 @@ fn remove(id: CountyId) {
   store.change("County removed.", book => book.remove_county(id))
 }
 
+type Renaming = unchanged | to(Text) | refused(Text)
+
 view RenameForm(id: CountyId, saved: Str) {
   var name: Text = saved
-  live is_taken = store.book.county_named(@name) is some(other) and other != id
-  live can_rename = not (tidy(@name).is_empty() or @name == saved or @is_taken)
+  live renaming = if @name == saved { Renaming.unchanged } else { read_name(@name) }
+
+  fn read_name(typed: Str) -> Renaming {
+    names = read_counties(typed) catch stray { return :refused("{stray}") }
+    if names.size > 1 { return :refused("That names more than one county.") }
+    next = names.first() else return :unchanged
+    if store.book.county_named(next) is some(other) and other != id {
+      return :refused("Another county has that name.")
+    }
+
+    :to(next)
+  }
 
   fn rename() {
-    (county, typed) = (id, copy @name)
-    if @can_rename {
-      store.change("County renamed.", book => book.rename_county(county, typed))
-    }
+    :to(next) = copy @renaming else return
+    county = id
+    store.change("County renamed.", book => book.rename_county(county, next))
   }
 
   <form on.submit={rename()}>
     <label>"County’s name" <input maxlength="60" value={edit @name}/></label>
-    if @is_taken {
-      <p class="problem" role="status">"Another county has that name."</p>
-    }
-    <div><button disabled={not @can_rename}>"Rename"</button></div>
+    if @renaming is :refused(why) { <p class="problem" role="status">{why}</p> }
+    <div><button disabled={@renaming is not :to(_)}>"Rename"</button></div>
   </form>
 }

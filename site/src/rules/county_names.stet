@@ -1,0 +1,80 @@
+// Reads counties' names as people write them. Two spellings of one county would hide a clash, and
+// one name for two counties would make one up.
+import ./names { is_same_name, name_key, tidy }
+
+const state_codes = """
+  AK AL AR AZ CA CO CT DC DE FL GA HI IA ID IL IN KS KY LA MA MD ME MI MN MO MS
+  MT NC ND NE NH NJ NM NV NY OH OK OR PA RI SC SD TN TX UT VA VT WA WI WV WY
+  """
+
+// These end an entry in a list.
+const separators = [",", ";", "\t", "\r", "\n"]
+
+// "Lake County, IL" has the base "Lake" and the state "IL". A code by itself has an empty base.
+pub data CountyName { base: Text, state: Text? }
+
+// A state's code that has no county just before it.
+pub data StrayCode { code: Text }
+
+StrayCode is Shown {
+  fn text(self) -> LogLine {
+    "“{@code}” is a state’s code, so it has to come just after a county’s name, as in “Cook, IL”."
+  }
+}
+
+// This accepts any name, since a saved book may have a county called "IL" or "Lake County, IL".
+pub fn CountyName.new(written: Str) -> CountyName {
+  var spaced = "{written}"
+  for mark in [",", ";", "\"", "\u{a0}"] { spaced = spaced.replace(mark, " ") }
+  name = without_county(tidy(spaced))
+  (start, last_word) = name.cut_last(' ')
+  state = state_code(last_word else name) else return CountyName { base: name, state: none }
+  CountyName { base: if last_word is none { "" } else { without_county(start) }, state }
+}
+
+// The page adds the word "County" wherever it's wanted, so a name is kept without it.
+fn without_county(name: Str) -> Text {
+  var words = name.words().list()
+  while words is [_, .., last] and is_same_name(last, "county") { _ = words.pop() }
+  words.join(" ")
+}
+
+fn state_code(word: Str) -> Text? {
+  code = word.replace(".", "").upper_ascii()
+  if code.size == 2 and state_codes.words().list().has(code) { code } else { none }
+}
+
+// The name as the book keeps it, such as "Lake IL".
+pub fn CountyName.text(self) -> Text { tidy("{@base} {@state else ""}") }
+
+// Two names are one county if their keys are equal.
+pub fn CountyName.key(self) -> Text { name_key(@text()) }
+
+// The counties in a list, as the book would name them. A code belongs to the county just before it.
+pub fn read_counties(list: Str) -> List<Text> {
+  var counties = List<CountyName>()
+  for entry in entries(list) {
+    name = CountyName(entry)
+    if name.base.is_empty() {
+      code = name.state else continue
+      before = counties.pop() else fail StrayCode { code }
+      if before.state is not none { fail StrayCode { code } }
+      counties.push(CountyName { ..before, state: code })
+    } else {
+      // In "Lake IL IN", what's before the last code is another code.
+      if name.state is some(code) and CountyName(name.base).state is not none {
+        fail StrayCode { code }
+      }
+
+      counties.push(name)
+    }
+  }
+
+  counties.map(name => name.text())
+}
+
+fn entries(list: Str) -> List<Text> {
+  var text = "{list}"
+  for mark in separators { text = text.replace(mark, ",") }
+  text.split(',').list().map(entry => "{entry}")
+}

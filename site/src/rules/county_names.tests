@@ -1,0 +1,65 @@
+fn key(written: Str) -> Text { CountyName(written).key() }
+
+test "case, full stops, apostrophes and the word County don't make another county, but a state does" {
+  expect key("St. Mary’s") == key(" st marys  COUNTY")
+  expect Set.of(["Lake", "Red Lake", "Lake IL", "Lake IN", "IL"].map(key)).size == 5
+}
+
+// The fifty states by name, from Alabama to Wyoming, and then the District.
+const codes = """
+  AL AK AZ AR CA CO CT DE FL GA HI ID IL IN IA KS KY LA ME MD MA MI MN MS MO
+  MT NE NV NH NJ NM NY NC ND OH OK OR PA RI SC SD TN TX UT VT VA WA WV WI WY DC
+  """
+
+test "the codes of the states and DC join their county in every form, and no other letters do" {
+  letters = "ABCDEFGHIJKLMNOPQRSTUVWXYZ".chars.list()
+  for pair in letters.flat_map(first => letters.map(second => "{first}{second}")) {
+    if not codes.words().list().has(pair) {
+      expect read_counties("Lake, {pair}") == ["Lake", pair]
+      continue
+    }
+
+    for code in [pair, pair.lower_ascii()] {
+      for link in [" ", ",", ", ", " County ", " County, ", "\t"] {
+        expect read_counties("Lake{link}{code}") == ["Lake {pair}"]
+        expect key("Lake{link}{code}") == key("Lake {pair}")
+      }
+
+      for stray in [code, "{code}, Lake", "{code} County", "Lake IL, {code}", "IL {code}"] {
+        expect read_counties(stray) fails StrayCode { code: pair }
+      }
+    }
+  }
+}
+
+test read_counties {
+  " , ;"                                   => []
+  "County"                                 => ["County"]
+  "Lake IL County County"                  => ["Lake IL"]
+  "Lake IL County"                         => ["Lake IL"]
+  "Washington, D.C."                       => ["Washington DC"]
+  "Cook County,\u{a0}IL."                  => ["Cook IL"]
+  "\"Cook County, IL\"\r\n\"Lake\",\"IN\"" => ["Cook IL", "Lake IN"]
+  "La Salle, IL, De Kalb, Will, IL"        => ["La Salle IL", "De Kalb", "Will IL"]
+  "Cook, Illinois, Washington, Ohio"       => ["Cook", "Illinois", "Washington", "Ohio"]
+}
+
+table Piece | text: Str {
+  lake      | "Lake"
+  county    | "County"
+  il        | "il"
+  dc        | "D.C."
+  comma     | ","
+  quote     | "\""
+  line      | "\n"
+}
+
+test "no list makes a county of a code, and a name that's been read reads the same again" (
+  pieces: List<Piece>,
+) {
+  counties = read_counties(pieces.map(piece => piece.text).join(" ")) catch _ { return }
+  for county in counties {
+    expect key(county) != "il" and key(county) != "dc"
+    expect read_counties(county) == [county]
+  }
+}
