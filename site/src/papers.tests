@@ -97,3 +97,54 @@ test "deleting a paper takes its deals, and ends another tab's edit of it" {
   expect tab.is_visible("1 clash to settle") and other.is_visible("1 clash to settle")
   expect row_texts(other, "Overdue").size == 7
 }
+
+const field = "Counties it serves"
+
+fn chips(tab: BrowserTab) -> List<Text> {
+  ["Dunn", "Elk", "Jasper", "Knox", "Knoxville", "Union", "Zephyr"]
+    .filter(name => tab.is_visible("Remove: {name}"))
+    .map(name => "{name}")
+}
+
+test "a county is entered by Enter, a suggestion or leaving the field, and dropped by its ×" {
+  tab = editing("Elk Eagle")
+  tab.type(field, "uni")
+  tab.press("enter")
+  tab.paste(field, "Zep")
+  tab.paste(field, "hyr")
+  expect tab.value(field) == "Zephyr"
+  tab.focus("Paper’s name")
+  tab.click("Remove: Elk")
+  expect chips(tab) == ["Dunn", "Jasper", "Knox", "Union", "Zephyr"]
+  expect tab.value(field) == "" and tab.is_focused(field)
+}
+
+test "a county goes back in the field to be corrected, and is served until that's entered" {
+  tab = editing("Elk Eagle")
+  tab.focus(field)
+  tab.key_down("backspace")
+  expect tab.value(field) == "Knox" and chips(tab) == ["Dunn", "Elk", "Jasper"]
+  expect not tab.is_visible("Save paper")
+  tab.key_up("backspace")
+  tab.press("escape")
+  expect tab.value(field) == "" and chips(tab) == ["Dunn", "Elk", "Jasper", "Knox"]
+
+  tab.press("backspace")
+  for key in ["v", "i", "l", "l", "e", "enter"] { tab.press(key) }
+  expect chips(tab) == ["Dunn", "Elk", "Jasper", "Knoxville"]
+  tab.click(css(".panel :not(.spot, .spot *, :has(*))", text: "Dunn"))
+  tab.type(field, "")
+  tab.focus("Paper’s name")
+  expect chips(tab) == ["Elk", "Jasper", "Knoxville"] and tab.is_visible("Save paper")
+}
+
+test "the arrows move among a paper's counties, and Delete drops one" {
+  tab = editing("Elk Eagle")
+  tab.focus(field)
+  for key in ["left", "left", "left", "right"] { tab.press(key) }
+  expect tab.is_focused("Remove: Jasper")
+  tab.press("delete")
+  expect chips(tab) == ["Dunn", "Elk", "Knox"] and tab.is_focused(field)
+  for key in ["left", "right"] { tab.press(key) }
+  expect tab.is_focused(field)
+}
