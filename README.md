@@ -34,7 +34,12 @@ Where the brief is silent, the page decides as follows.
 - A cell may hold several deals. It counts as empty again if they all end before the offer starts, and none clashes. An offer starts today at the earliest.
 - Typed terms take a missing start, length or medium from the offer, but are exclusive only if they say so. `3/1/27` is in March. A deal's typed dates have to be from 1900 to 2199.
 - A typed two-digit year from 50 to 99 is 1950 to 1999, and one from 00 to 49 is 2000 to 2049. Any other year needs four digits, and is always shown with them. After a month's name, two digits need an apostrophe, as in `Sep '95`. A saved date is never reread, so a deal that shows 2098 in place of 1998 has to be edited.
-- `St. Clair`, `st clair` and `St Clair County` are one county. Tell apart two that share a name as `Lake IL` and `Lake IN`.
+- `St. Clair`, `st clair` and `St Clair County` are one county.
+- The two-letter postal code of a US state or DC, in either case, belongs to the county typed or pasted just before it. `Lake County, IL`, `Lake, IL`, `Lake County IL` and `lake il` are all `Lake IL`, which a clash calls "Lake County, IL". Renaming a county reads a name in the same way, and takes just one.
+- `Lake`, `Lake IL` and `Lake IN` are three counties, and never clash with each other. So the warning about a new county also names any that the book has in another state or none.
+- A code is refused unless the last change to the paper was to type or paste a county with no state. One that was picked from the map or the suggestions doesn't count. A stray code refuses the whole of a paste.
+- Only those 51 codes are known. `Illinois`, `Ill.` and `PR` are read as counties, as `Washington` and `Ohio` have to be. `Cook Co.` is in Colorado, so write out "County" or leave it off. A comma, a semicolon, a tab or a line break has to come between one county and the next, and double quotes are ignored.
+- Saved territories are never reread. If a book has a county called `IL`, or both `Lake IL` and `Lake County IL`, they stay separate counties until they're dropped or renamed by hand.
 
 ## What's proved
 
@@ -51,7 +56,7 @@ These hold for every book and every offer. The claims are in site/src/rules, and
 ## What's only tested
 
 - Which day a term of so many months ends on. That's compared with the library's calendar.
-- Reading typed terms, matching the names of counties, and turning the form's list of them into a territory.
+- Reading typed terms, matching the names of counties and their states, and turning the form's list of them into a territory.
 - Which clashes merely change their counties, which deals are listed as "in the way", and that a bundle signs one deal for each feature.
 - All that the page draws and does: that it passes the right values to the rules, its figures, the timeline and maps, saving, Undo, backups, two tabs at once, and a phone's width.
 - A book of 60 features, 80 papers and 1,600 deals. It works, but a click then takes a quarter of a second or more, and loading about two seconds.
@@ -62,9 +67,10 @@ If two tabs save within a few milliseconds of each other, the browser may lose o
 
 In site/src, rules/ has the proved rules, state/ has the vars, and views/ has the markup, each with its styles beside it. shorthand.stet reads typed terms.
 
-It uses Stet's look, data_table (for the grid and the contracts), undo, uploads, icons, dialog, toasts, tabs, tooltips, shortcuts, floating and combobox's MultiSelect. These parts were left:
+It uses Stet's look, data_table (for the grid and the contracts), undo, uploads, icons, dialog, toasts, tabs, tooltips, shortcuts, floating and combobox. These parts were left:
 
 - **data_table's `grid`** edits the fields of a row, and here a column is a paper and a cell holds a list of deals. The cursor does use its `cells` rules.
+- **combobox's MultiSelect** cuts a list at its commas and drops any repeats before the page sees it, so `Lake, IL; Lake, IN` would lose a county. The territory's field is a Combobox with chips of its own.
 - **panes** keeps its panes side by side or stacked, and on a phone this panel has to become a sheet over the grid.
 - **zoomable** fits a whole picture in its frame. The counties are buttons that have to stay large enough to read, so a large map is cropped or scrolls.
 - **sortable** orders a list, and suits neither a table's columns nor a map with gaps.

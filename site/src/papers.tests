@@ -132,7 +132,7 @@ test "a county goes back in the field to be corrected, and is served until that'
   tab.press("backspace")
   for key in ["v", "i", "l", "l", "e", "enter"] { tab.press(key) }
   expect chips(tab) == ["Dunn", "Elk", "Jasper", "Knoxville"]
-  tab.click(css(".panel :not(.spot, .spot *, :has(*))", text: "Dunn"))
+  tab.click(css(".county-field button", text: "Dunn"))
   tab.type(field, "")
   tab.focus("Paper’s name")
   expect chips(tab) == ["Elk", "Jasper", "Knoxville"] and tab.is_visible("Save paper")

@@ -1,6 +1,6 @@
 // Counties that are entered with their state's code.
 import json
-import test_tabs { BrowserTab, css, open_blank_tab, open_tab }
+import test_tabs { BrowserTab, css, open_blank_tab, open_tab, role }
 import ./driving { cell, row_texts }
 import ./rules/book { Book }
 
@@ -73,6 +73,56 @@ test "a code by itself is refused, and doesn't join a county that was there alre
     == ["“IL” is a state’s code, so it has to come just after a county’s name, as in “Cook, IL”."]
 }
 
+test "a code is refused once something else has come after the county" {
+  tab = open_tab("/")
+  tab.click("Edit Elk Eagle")
+  for step in ["Revert", css(".panel .tile", text: "Iron"), "Remove: Knox"] {
+    tab.type(field, "Cook,")
+    tab.press("escape")  // The suggestions cover the map.
+    expect tab.count(css(".panel .problem")) == 0
+    tab.click(step)
+    before = served(tab)
+    enter(tab, "in")
+    expect served(tab) == before and tab.has_text(css(".panel .problem"), "“IN” is a state’s code")
+  }
+}
+
+test "a stray code refuses all of a paste" {
+  tab = open_tab("/")
+  tab.click("Edit Elk Eagle")
+  tab.paste(field, "Will, Cook, IL, IN, Pike")
+  expect served(tab) == ["Dunn", "Elk", "Jasper", "Knox"]
+  expect tab.has_text(css(".panel .problem"), "“IN” is a state’s code")
+}
+
+test "a code replaces a county that's being corrected, but not one that's typed again" {
+  tab = open_tab("/")
+  tab.click("Edit Elk Eagle")
+  tab.type(field, ",")
+  expect tab.value(field) == ""
+  enter(tab, "Dunn, WI")
+  tab.click(css(".county-field button", text: "Knox"))
+  for key in [",", "space", "I", "N", "enter"] { tab.press(key) }
+  tab.type(field, "Elk")
+  tab.paste(field, " County\tPA\nUnion")
+  tab.type(field, "ot")
+  tab.click(role(:option, "Otter"))
+  expect served(tab) == ["Dunn", "Dunn WI", "Elk", "Elk PA", "Jasper", "Knox IN", "Otter", "Union"]
+}
+
+test "the warning names the book's counties of that name, in any state or none" {
+  tab = open_tab("/")
+  begin_paper(tab, "Border News")
+  tab.paste(field, "Lake IL, Cook IL, Red Lake MN")
+  tab.click("Save paper")
+  tab.click("Edit Elk Eagle")
+  enter(tab, "lake, oh")
+  enter(tab, "Cook")
+  expect tab.texts(css(".new-counties")) == [
+    "New to the map, so check the spelling: lake OH, Cook. The book already has Cook IL, Lake, and Lake IL.",
+  ]
+}
+
 test "a county is renamed by the same rules" {
   tab = open_tab("/")
   tab.click("Counties")
@@ -80,6 +130,8 @@ test "a county is renamed by the same rules" {
   tab.type("County’s name", "il")
   expect tab.is_disabled("Rename")
     and tab.has_text(css(".panel .problem"), "“IL” is a state’s code")
+  tab.type("County’s name", "Pike, Holt")
+  expect tab.is_disabled("Rename") and tab.is_visible("That names more than one county.")
   tab.type("County’s name", "Lake County, il")
   tab.click("Rename")
   expect tab.value("County’s name") == "Lake IL"
@@ -113,10 +165,14 @@ test "an old backup keeps its counties and dates, until they're changed by hand"
 
   tab.click("Edit Daily Sun")
   expect served(tab) == ["Cook", "IL"]
+  tab.click(css(".county-field button", text: "IL"))
+  tab.press("enter")
+  enter(tab, "Will, IL")
+  expect served(tab) == ["Cook", "IL", "Will IL"]
   tab.click("Remove: IL")
   tab.click("Save paper")
   tab.click("Edit Daily Sun")
-  expect served(tab) == ["Cook"]
+  expect served(tab) == ["Cook", "Will IL"]
 }
 
 // With so few names and states, they're often repeated. "IN" is also part of "Finch".

@@ -26,21 +26,22 @@ StrayCode is Shown {
 pub fn CountyName.new(written: Str) -> CountyName {
   var spaced = "{written}"
   for mark in [",", ";", "\"", "\u{a0}"] { spaced = spaced.replace(mark, " ") }
-  name = without_county(tidy(spaced))
-  (start, last_word) = name.cut_last(' ')
-  state = state_code(last_word else name) else return CountyName { base: name, state: none }
-  CountyName { base: if last_word is none { "" } else { without_county(start) }, state }
+  var words = tidy(spaced).words().list().map(word => "{word}")
+  words.retain(word => not name_key(word).is_empty())
+  drop_county(edit words)
+  state = if words.last() is some(word) { state_code(word) } else { none }
+  if state is not none { _ = words.pop() }
+  drop_county(edit words)
+  CountyName { base: words.join(" "), state }
 }
 
 // The page adds the word "County" wherever it's wanted, so a name is kept without it.
-fn without_county(name: Str) -> Text {
-  var words = name.words().list()
+fn drop_county(edit words: List<Text>) {
   while words is [_, .., last] and is_same_name(last, "county") { _ = words.pop() }
-  words.join(" ")
 }
 
 fn state_code(word: Str) -> Text? {
-  code = word.replace(".", "").upper_ascii()
+  code = name_key(word).replace(" ", "").upper_ascii()
   if code.size == 2 and state_codes.words().list().has(code) { code } else { none }
 }
 
@@ -49,6 +50,14 @@ pub fn CountyName.text(self) -> Text { tidy("{@base} {@state else ""}") }
 
 // Two names are one county if their keys are equal.
 pub fn CountyName.key(self) -> Text { name_key(@text()) }
+
+// Those of `known` that have the name of one of these counties, whatever the state.
+pub fn namesakes(counties: [Text], known: [Text]) -> List<Text> {
+  bases = Set.of(counties.map(name => name_key(CountyName(name).base)))
+  known.filter(name => bases.has(name_key(CountyName(name).base)))
+}
+
+pub fn has_separator(text: Str) -> Bool { separators.any(mark => text.contains(mark)) }
 
 // The counties in a list, as the book would name them. A code belongs to the county just before it.
 pub fn read_counties(list: Str) -> List<Text> {

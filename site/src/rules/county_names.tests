@@ -35,6 +35,8 @@ test "the codes of the states and DC join their county in every form, and no oth
 test read_counties {
   " , ;"                                   => []
   "County"                                 => ["County"]
+  "Cook, . IL'"                            => ["Cook IL"]
+  "Cook, IL ."                             => ["Cook IL"]
   "Lake IL County County"                  => ["Lake IL"]
   "Lake IL County"                         => ["Lake IL"]
   "Washington, D.C."                       => ["Washington DC"]
@@ -49,6 +51,7 @@ table Piece | text: Str {
   county    | "County"
   il        | "il"
   dc        | "D.C."
+  stop      | "."
   comma     | ","
   quote     | "\""
   line      | "\n"

@@ -19,6 +19,7 @@ live slot = storage.slot("book", sample_book(@opened_on), on.outside_change: @hi
 pub live book = @slot.value
 pub live is_untouched_sample = @slot.found is none
 pub live is_unreadable = @slot.is_unreadable
+pub live county_names = @book.counties.map((_, county) => county.name).sorted()
 pub live promises = @book.promises()
 pub live clashes = all_clashes(@promises)
 

@@ -1,7 +1,7 @@
 // A paper that's being edited, and the book as it would be if that were saved. The grid is drawn
 // from that book, so it previews the edit.
 import ../rules/book { Book }
-import ../rules/county_names { CountyName }
+import ../rules/county_names { read_counties }
 import ../rules/ids { PaperId }
 import ../rules/impact { Impact, impact_of }
 import ../rules/names { is_same_name, tidy }
@@ -12,6 +12,15 @@ pub data Draft { paper: PaperId?, name: Text, counties: List<Text> }
 
 // This is none until something differs from what's saved.
 var edited: Draft? = none
+
+// The list that's been typed or pasted since the paper last changed in any other way, and the
+// counties that it added. It's read afresh as it grows, since "Lake," may yet become "Lake, IL".
+data Typing { list: Text = "", added: List<Text> = [] }
+
+var typing = Typing {}
+
+// Why the latest entry was refused, if it was.
+pub var refusal: Text? = none
 
 // Another tab may have deleted the paper.
 pub live draft: Draft? = match @edited {
@@ -48,6 +57,22 @@ pub fn revise(next: Draft) {
   saved = saved_draft(next.paper)
   is_unchanged = next.name == saved.name and counties.sorted() == saved.counties.sorted()
   @edited = if is_unchanged { none } else { Draft { ..next, counties } }
+  (@typing, @refusal) = (Typing {}, none)
+}
+
+// Adds the counties that were typed or pasted, or else changes nothing and says why.
+pub fn enter(current: Draft, typed: Str, replacing: Text?) {
+  so_far = if replacing is none { copy @typing } else { Typing {} }
+  list = "{so_far.list}\n{typed}"
+  named = read_counties(list) catch stray {
+    @refusal = "{stray}"
+    return
+  }
+
+  kept = current.counties.filter(name => name != replacing and not so_far.added.has(name))
+  counties = spelled_as_saved(kept + named)
+  revise(Draft { ..current, counties })
+  @typing = Typing { list, added: counties.filter(name => not kept.has(name)) }
 }
 
 // Each county once, under the name that the book has for it.
@@ -55,12 +80,7 @@ fn spelled_as_saved(typed: [Text]) -> List<Text> {
   var counties = List<Text>()
   for name in typed {
     known = store.book.county_named(name)
-    spelling = if known is some(id) {
-      store.book.counties[id].name
-    } else {
-      CountyName(name).text()
-    }
-
+    spelling = if known is some(id) { store.book.counties[id].name } else { name }
     if not counties.any(other => is_same_name(other, spelling)) { counties.push(spelling) }
   }
 
@@ -78,7 +98,7 @@ pub fn Draft.problem(self) -> Text? {
   none
 }
 
-pub fn discard() { @edited = none }
+pub fn discard() { (@edited, @typing, @refusal) = (none, Typing {}, none) }
 
 pub fn save() -> Bool {
   it = copy (@draft else return false)

@@ -1,13 +1,14 @@
 // A paper's name and territory, and what changing them would do.
 import icons { Icon }
-import text_search
-import widgets/combobox { MultiSelect, Option }
+import locale
 import widgets/dialog
 import ../rules/cell { rivals_of }
+import ../rules/county_names { namesakes }
 import ../rules/ids { CountyId, PaperId }
 import ../state/panel
 import ../state/store
 import ../state/territory { Draft }
+import ./county_field { CountyField }
 import ./county_map { CountyMap, Patch, Tint, patches_around }
 import ./parts { PanelHeader }
 import ./territory_impact { TerritoryImpact }
@@ -80,13 +81,7 @@ action delete_paper(id: PaperId) {
   }
 }
 
-fn option_for(name: Text) -> Option { Option { value: name, label: name } }
-
 view CountyPicker(saved: Draft, draft: Draft) {
-  var search = ""
-  live names = store.book.counties.map((_, county) => county.name).sorted()
-  live matches = @names.filter(name => text_search.contains(name, @search))
-  live unknown = draft.counties.filter(name => not @names.has(name))
   live own = territory.promises.filter(promise => promise.paper == draft.paper)
   live contested = @own
     .flat_map(promise => rivals_of(promise, territory.promises))
@@ -102,31 +97,29 @@ view CountyPicker(saved: Draft, draft: Draft) {
     tint_for(saved.counties.has(name), draft.counties.has(name))
   }
 
-  fn choose(counties: List<Text>) { territory.revise(Draft { ..draft, counties }) }
-
   fn toggle(patch: Patch) {
     others = draft.counties.filter(name => name != patch.name)
-    choose(if patch.is_pressed { others } else { others + [patch.name] })
+    counties = if patch.is_pressed { others } else { others + [patch.name] }
+    territory.revise(Draft { ..draft, counties })
   }
 
   <section>
     <CountyMap patches={@patches} can_pick={true} on.pick={toggle(value)}/>
-    <label for="counties">"Counties it serves"</label>
-    <MultiSelect
-      id="counties"
-      placeholder="Type or paste…"
-      allows_custom={true}
-      chosen={draft.counties.map(option_for)}
-      options={@matches.map(option_for)}
-      on.search={@search = value}
-      on.change={choose(value.map(option => option.value))}
-    />
-    if not @unknown.is_empty() {
-      <p class="new-counties warning">
-        "New to the map, so check the spelling: {@unknown.join(", ")}"
-      </p>
-    }
+    <CountyField draft={draft}/>
+    <NewCounties counties={draft.counties}/>
   </section>
+}
+
+// A new county may be a slip for one that the book has in another state, or in none.
+view NewCounties(counties: [Text]) {
+  live unknown = counties.filter(name => not store.county_names.has(name))
+  live similar = namesakes(@unknown, store.county_names)
+
+  if @unknown.is_empty() { return }
+  <p class="new-counties warning">
+    "New to the map, so check the spelling: {@unknown.join(", ")}"
+    if not @similar.is_empty() { ". The book already has {locale.list(@similar)}." }
+  </p>
 }
 
 table tint_for(was_served: Bool, is_served: Bool) -> Tint {
