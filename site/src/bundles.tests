@@ -72,3 +72,24 @@ test "a bundle starts from the open cell, follows clicks in the grid, and follow
   tab.click(cell("Overdue", "Elk Eagle"))
   expect tab.is_visible("Sign 1 deal from Apr 1, 2027")
 }
+
+// Whether all of something is in the window, below the panel's top and above its footer.
+fn is_in_sight(tab: BrowserTab, target: Str) -> Bool {
+  box = tab.bounding_box(target)
+  box.y >= tab.bounding_box(css(".panel")).y
+    and box.y + box.height <= tab.bounding_box(css(".panel-footer")).y
+}
+
+test "a laptop shows how many promises a bundle would break, and all of the first" {
+  tab = open_tab("/")
+  tab.resize(1366, 768)
+  tab.click("Try a bundle")
+  tab.type("Sell to", "Union Dispatch")
+  for feature in ["Captain Turnip", "Pickle Street"] { tab.click(role(:checkbox, feature)) }
+  expect tab.texts(css(".broken h3, .broken li:first-child")) == [
+    "It would break 3 promises",
+    "Captain Turnip at Capital Courier Print in Union County, Apr 1, 2027 – Dec 31, 2027",
+  ]
+  expect is_in_sight(tab, css(".broken h3"))
+  expect is_in_sight(tab, css(".broken li:first-child"))
+}
