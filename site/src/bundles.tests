@@ -1,5 +1,8 @@
-import test_tabs { BrowserTab, css, open_tab, role }
+import json
+import test_tabs { BrowserTab, css, open_blank_tab, open_tab, role }
 import ./driving { cell, is_marked, row_texts }
+import ./rules/book { Book, Deal, Feature }
+import ./rules/helpers { exclusive }
 
 with test_tabs
 
@@ -92,4 +95,42 @@ test "a laptop shows how many promises a bundle would break, and all of the firs
   ]
   expect is_in_sight(tab, css(".broken h3"))
   expect is_in_sight(tab, css(".broken li:first-child"))
+}
+
+// The Post shares six counties with the Tribune, which has every feature exclusively.
+fn crowded_book(feature_count: Int) -> Book {
+  var made = Book()
+  counties: List<Text> = ["Cook IL", "DuPage IL", "Kane IL", "Lake IL", "McHenry IL", "Will IL"]
+  made.save_paper(none, "Post", counties)
+  paper = made.save_paper(none, "The Greater Chicagoland Tribune and Daily Advertiser", counties)
+  for n in 1..=feature_count {
+    feature = made.add_feature(Feature { name: "Strip {n}", kind: :comic })
+    made.sign(Deal { feature, paper, terms: exclusive("2027-01-01", "2027-12-31") })
+  }
+
+  made
+}
+
+test "the answer stays in sight wherever in the checklist one ticks, and the boxes stay put" {
+  set_time_limit(120s)
+  for feature_count in [3, 9, 60] {
+    // The shortest is what a browser's own bars leave of a laptop's screen.
+    for (width, height) in [(1366, 768), (1366, 650), (1920, 1080)] {
+      tab = open_blank_tab()
+      tab.resize(width, height)
+      tab.store(:local, "book", json.encode(crowded_book(feature_count)))
+      tab.visit("/")
+      tab.click("Try a bundle")
+      checklist = tab.bounding_box(css(".checklist"))
+      for n in [feature_count, 1, feature_count / 2 + 1] {
+        tab.click(role(:checkbox, "Strip {n}"))
+        expect tab.bounding_box(css(".checklist")) == checklist
+        for part in [".checklist", ".broken h3", ".broken li:first-child"] {
+          expect is_in_sight(tab, css(part))
+        }
+      }
+
+      tab.close()
+    }
+  }
 }
