@@ -15,7 +15,7 @@ It's written in Stet, whose pages are experimental. It has been tried only in Ch
 - **Click a cell** to see its deals, what's in its way, a timeline and a map. The arrow keys move among the cells.
 - **Type into a cell** to add a deal, as in `6/1/27 for 2 years, print, exclusive` or `Mar 2027 onward both`. Enter begins with the first clear term, and **Add a deal** has a form. Any clash is shown before you save.
 - **Click a paper's name** to redraw its territory. The grid previews it, and the panel lists the clashes that it would start, change or settle, and the paper's own deals.
-- **Try a bundle** of features in one paper, to see which promises it would break, and when all of it is clear together.
+- **Try a bundle** of features in one paper, to see which promises it would break, and when all of it is clear together. The checklist scrolls by itself, so that on a laptop their number and the first of them stay in sight as you tick.
 - **Contracts** lists every deal and downloads them as CSV. **Counties** maps the overlaps. Ctrl+Z undoes a saved change.
 
 ## The rules
@@ -58,7 +58,7 @@ These hold for every book and every offer. The claims are in site/src/rules, and
 - Which day a term of so many months ends on. That's compared with the library's calendar.
 - Reading typed terms, matching the names of counties and their states, and turning the form's list of them into a territory.
 - Which clashes merely change their counties, which deals are listed as "in the way", and that a bundle signs one deal for each feature.
-- All that the page draws and does: that it passes the right values to the rules, its figures, the timeline and maps, saving, Undo, backups, two tabs at once, and a phone's width.
+- All that the page draws and does: that it passes the right values to the rules, its figures, the timeline and maps, saving, Undo, backups, two tabs at once, a phone's width, and that a bundle's answer is in sight.
 - A book of 60 features, 80 papers and 1,600 deals. It works, but a click then takes a quarter of a second or more, and loading about two seconds.
 
 If two tabs save within a few milliseconds of each other, the browser may lose one of the changes.

@@ -65,6 +65,7 @@ dialog { white-space: normal; text-align: start }
   background: var(--sheet);
   border-left: 1px solid var(--rule);
 
+  &:has(.checklist) { gap: 10px }
   section { display: grid; grid-template-columns: minmax(0, 1fr); gap: 8px }
   h2, h3, p { margin: 0 }
   h2 { font-size: 1.5rem; line-height: 1.15; overflow-wrap: anywhere }

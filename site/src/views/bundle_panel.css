@@ -1,10 +1,16 @@
+.buyer { display: flex; align-items: center; gap: 10px; white-space: nowrap }
+.buyer select { flex: 1; min-width: 0 }
+
+/* It leaves room for the rest of the panel, down to the first broken promise, and for the footer.
+   That room is kept before anything is ticked, so that no box moves from under the pointer. */
 .checklist {
   display: grid;
   flex: none;
   gap: 1px;
-  max-height: 38dvh;
+  max-height: clamp(5rem, 100dvh - 35.75rem, 38dvh);
   padding: 2px;
   overflow-y: auto;
+  border-block: 1px solid var(--rule);
 
   > div { display: flex; align-items: center; gap: 6px }
   label { flex: 1; min-width: 0; overflow-wrap: anywhere }

@@ -15,7 +15,7 @@ pub view BundlePanel() {
 
   tried = trial.tried else return
 
-  <label>
+  <label class="buyer">
     "Sell to"
     <select value={Int(tried.paper)} on.change={trial.choose_paper(PaperId(value))}>
       for id, paper in store.book.papers { <option value="{Int(id)}">{paper.name}</option> }
