@@ -125,6 +125,11 @@ pub fn Book.remove_paper(edit self, id: PaperId) {
 pub fn Book.county_named(self, name: Str) -> CountyId? {
   claim if result is some(id) { @counties.has(id) }
 
+  // Most names are the book's own, and this spares reading every county's.
+  for id, county in @counties {
+    if county.name == name { return id }
+  }
+
   key = CountyName(name).key()
   alike = @counties.keys().filter(id => CountyName(@counties[id].name).key() == key)
   alike.first_where(id => is_same_name(@counties[id].name, name)) else alike.first()
