@@ -61,7 +61,9 @@ pub view CountyField(draft: Draft) {
   }
 
   // The field comes after the last chip.
-  fn move_to(at: Int) { Window.focus_match(".county-field :is(.drop, input)", max(at, 0)) }
+  fn move_to(at: Int) {
+    Window.focus_match(".county-field :is(.drop, input)", max(at, 0))
+  }
 
   fn press(key: KeyEvent) {
     if not key.in_text_field { return }
@@ -117,5 +119,7 @@ pub view CountyField(draft: Draft) {
       view row(name) { {name} }
     </Combobox>
   </div>
-  if territory.refusal is some(why) { <p id="county-refusal" class="problem refusal" role="alert">{why}</p> }
+  if territory.refusal is some(why) {
+    <p id="county-refusal" class="problem refusal" role="alert">{why}</p>
+  }
 }
