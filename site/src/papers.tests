@@ -148,3 +148,13 @@ test "the arrows move among a paper's counties, and Delete drops one" {
   for key in ["left", "right"] { tab.press(key) }
   expect tab.is_focused(field)
 }
+
+test "a click on the map lands, although leaving the field adds a county that moves the map" {
+  tab = editing("Capital Courier")
+  tab.type(field, "Zephyr")
+  tab.press("escape")
+  before = tab.bounding_box(css("button.tile", text: "Wayne"))
+  toggle(tab, "Wayne")
+  expect tab.texts(css(".tile.added")) == ["Wayne", "Zephyr"]
+  expect tab.bounding_box(css("button.tile", text: "Wayne")) != before
+}
