@@ -155,6 +155,6 @@ test "a click on the map lands, although leaving the field adds a county that mo
   tab.press("escape")
   before = tab.bounding_box(css("button.tile", text: "Wayne"))
   toggle(tab, "Wayne")
-  expect tab.texts(css(".tile.added")) == ["Wayne", "Zephyr"]
+  expect tab.texts(css(".county-field li"))[7..] == ["Zephyr", "Wayne"]
   expect tab.bounding_box(css("button.tile", text: "Wayne")) != before
 }

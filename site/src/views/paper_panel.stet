@@ -82,6 +82,10 @@ action delete_paper(id: PaperId) {
 }
 
 view CountyPicker(saved: Draft, draft: Draft) {
+  // A press takes the focus from the field, which may add a county. The map waits for the release,
+  // or it would move from under the pointer.
+  var held: List<Patch>? = none
+
   live own = territory.promises.filter(promise => promise.paper == draft.paper)
   live contested = @own
     .flat_map(promise => rivals_of(promise, territory.promises))
@@ -103,8 +107,12 @@ view CountyPicker(saved: Draft, draft: Draft) {
     territory.revise(Draft { ..draft, counties })
   }
 
-  <section>
-    <CountyMap patches={@patches} can_pick={true} on.pick={toggle(value)}/>
+  <section
+    on.mousedown={if event.button == 0 { @held = @patches }}
+    on.mouseup={@held = none}
+    on.mouseleave={@held = none}
+  >
+    <CountyMap patches={@held else @patches} can_pick={true} on.pick={toggle(value)}/>
     <CountyField draft={draft}/>
     <NewCounties counties={draft.counties}/>
   </section>
