@@ -15,7 +15,7 @@ It's written in Stet, whose pages are experimental. It has been tried only in Ch
 - **Click a cell** to see its deals, what's in its way, a timeline and a map. The arrow keys move among the cells.
 - **Type into a cell** to add a deal, as in `6/1/27 for 2 years, print, exclusive` or `Mar 2027 onward both`. Enter begins with the first clear term, and **Add a deal** has a form. Any clash is shown before you save.
 - **Click a paper's name** to redraw its territory. The grid previews it, and the panel lists the clashes that it would start, change or settle, and the paper's own deals.
-- **Try a bundle** of features in one paper, to see which promises it would break, and when all of it is clear together. The checklist scrolls by itself, so that on a laptop their number and the first of them stay in sight as you tick.
+- **Try a bundle** of features in one paper, to see which promises it would break, and when all of it is clear together. On a laptop, their number and the first of them stay in sight under the checklist as you tick. On a phone you have to scroll to them.
 - **Contracts** lists every deal and downloads them as CSV. **Counties** maps the overlaps. Ctrl+Z undoes a saved change.
 
 ## The rules

@@ -236,3 +236,13 @@ test "however counties are typed or pasted, the paper serves just those that wer
   if is_pasted { tab.paste(field, text) } else { tab.type(field, text) }
   expect served(tab).map(name => name.lower_ascii()).sorted() == meant.keys().sorted()
 }
+
+test "a code that's refused on the way to Save is still explained" {
+  tab = open_tab("/")
+  tab.click("Edit Elk Eagle")
+  tab.type("Paper’s name", "Elk Echo")
+  tab.type(field, "IL")
+  tab.click("Save paper")
+  expect tab.has_text(css(".toasts"), "“IL” is a state’s code")
+  expect tab.texts(css(".heading.paper"))[4] == "Elk Echo 4 counties"
+}

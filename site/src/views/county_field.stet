@@ -2,6 +2,7 @@
 import icons { Icon }
 import text_search
 import widgets/combobox { Combobox }
+import widgets/toasts
 import ../rules/county_names { CountyName, has_separator, namesakes }
 import ../state/store
 import ../state/territory { Draft }
@@ -25,12 +26,19 @@ pub view CountyField(draft: Draft) {
 
   fn choose(counties: List<Text>) { territory.revise(Draft { ..draft, counties }) }
 
-  fn enter(typed: Str) {
+  fn enter(typed: Str, is_leaving: Bool = false) {
     if @corrected == typed {
       choose(draft.counties)
     } else if @corrected is not none or not typed.is_blank() {
       territory.enter(draft, typed, @corrected)
-      if territory.refusal is not none { Window.scroll_into_view("county-refusal") }
+      if territory.refusal is some(why) {
+        // The field may be left by a click on Save, which closes the panel.
+        if is_leaving {
+          toasts.show(why, kind: :error)
+        } else {
+          Window.scroll_into_view("county-refusal")
+        }
+      }
     }
 
     clear()
@@ -114,7 +122,7 @@ pub view CountyField(draft: Draft) {
       on.input={if has_separator(value) { enter(value) } else { @text = value }}
       on.pick={pick(value)}
       on.paste={paste(event)}
-      on.blur={enter(copy @text)}
+      on.blur={enter(copy @text, is_leaving: true)}
     >
       view row(name) { {name} }
     </Combobox>
