@@ -37,10 +37,17 @@ pub fn day_after(date: Date) -> Date? {
   none
 }
 
-// The last day of a term of so many months, which is the day before its anniversary. If the final
-// month is too short to have that day, the term ends with the month.
+// A term of so many months has every day before its anniversary, by the library's calendar, and no
+// other. If the final month is too short to have that day, the term ends with the month.
+pub spec fn is_last_day(last: Date, first: Date, months: Months) -> Bool {
+  anniversary = first.plus_months(months) else return last == end_of_time
+  if anniversary.day < first.day { return last == anniversary }
+  every day: Date { (day <= last) == (day < anniversary) }
+}
+
 pub fn last_day(first: Date, months: Months) -> Date {
   claim result >= first
+  claim is_last_day(result, first, months)
 
   ends_with_month = first.day == 1
   months_since_year_0 = first.year * 12 + first.month - 1 + months - Int(ends_with_month)
@@ -55,4 +62,12 @@ pub fn last_day(first: Date, months: Months) -> Date {
 pub proof fn later_start_never_ends_sooner(earlier: Date, later: Date, months: Months) {
   require earlier <= later
   claim last_day(earlier, months) <= last_day(later, months)
+}
+
+// No length of term comes up short: a term and its renewal last as long as one term of both.
+pub proof fn renewing_loses_no_day(first: Date, months: Months, more: Months) {
+  require months + more <= 1200
+  claim if day_after(last_day(first, months)) is some(renewal) {
+    last_day(renewal, more) >= last_day(first, months + more)
+  }
 }

@@ -12,6 +12,9 @@ pub data Pitch { features: List<FeatureId>, counties: List<CountyId>, offer: Off
 pub type Verdict = available | opens(Date) | blocked
 
 pub fn Pitch.right(self, feature: FeatureId, start: Date) -> Right {
+  claim result.feature == feature and result.counties == @counties
+  claim result.terms == @offer.terms_from(start)
+
   Right { feature, counties: @counties, terms: @offer.terms_from(start) }
 }
 
@@ -81,6 +84,23 @@ pub fn Verdict.start(self, offer: Offer) -> Date? {
   }
 }
 
+// The page signs from `Verdict.start`, so that's the date which has to be clear.
+pub proof fn the_offered_start_is_the_first_clear_one(
+  pitch: Pitch,
+  promises: [Promise],
+  day: Date,
+) {
+  spec offered = pitch.verdict(promises).start(pitch.offer)
+
+  claim if offered is some(start) {
+    start >= pitch.offer.start and is_clear(pitch, start, promises)
+  }
+
+  claim if day >= pitch.offer.start and is_clear(pitch, day, promises) {
+    offered is some(start) and start <= day
+  }
+}
+
 // The terms that the pitch has to keep clear of. Only their dates matter from here on.
 fn Pitch.taken_terms(self, promises: [Promise]) -> List<Terms> {
   claim every start: Date {
@@ -101,8 +121,11 @@ fn first_gap(offer: Offer, taken: [Terms]) -> Date? {
     if day >= offer.start and fits(offer, day, taken) { result is some(found) and found <= day }
   }
 
+  claim terminates
+
   var start = offer.start
   loop {
+    decreases (9999 - start.year, 12 - start.month, 31 - start.day)
     invariant every day: Date {
       if offer.start <= day < start { not fits(offer, day, taken) }
     }

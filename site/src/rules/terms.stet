@@ -1,6 +1,6 @@
 // What a contract grants, apart from the feature and the paper that it's between.
 import time { Date }
-import ./calendar { Months, end_of_time }
+import ./calendar { Months, end_of_time, is_last_day }
 
 pub type Medium = print | online
 
@@ -16,6 +16,13 @@ pub table includes(media: Media, medium: Medium) -> Bool {
   :print  | :print  => true
   :online | :online => true
   _       | _       => false
+}
+
+// The rules and their claims both ask `includes`, so a slip in it would otherwise suit them both.
+claim every medium: Medium {
+  includes(:both, medium)
+    and includes(:print, medium) == (medium == :print)
+    and includes(:online, medium) == (medium == :online)
 }
 
 pub fn shared_media(a: Media, b: Media) -> Media? {
@@ -39,6 +46,10 @@ pub data Offer { start: Date, months: Months?, media: Media, is_exclusive: Bool 
 
 pub fn Offer.terms_from(self, first: Date) -> Terms {
   claim result.first == first and result.media == @media and result.is_exclusive == @is_exclusive
+  claim match @months {
+    some(months) => is_last_day(result.last, first, months)
+    none => every day: Date { day <= result.last }
+  }
 
   last = if @months is some(months) { calendar.last_day(first, months) } else { end_of_time }
   Terms { first, last, media: @media, is_exclusive: @is_exclusive }
