@@ -19,6 +19,13 @@ pub table shade_for(verdict: Verdict) -> Shade {
   :blocked   => :blocked
 }
 
+// The cells' claims ask `shade_for` too, so this says what each shade stands for.
+claim every verdict: Verdict {
+  (shade_for(verdict) == :available) == (verdict == :available)
+    and (shade_for(verdict) == :opens) == (verdict is :opens(_))
+    and (shade_for(verdict) == :blocked) == (verdict == :blocked)
+}
+
 pub data Place { feature: FeatureId, paper: PaperId }
 
 pub fn Place.deal(self, terms: Terms) -> Deal { Deal { feature: @feature, paper: @paper, terms } }
@@ -36,6 +43,13 @@ pub data Cell { deals: List<Promise>, verdict: Verdict, shade: Shade }
 
 // The other deals that this one clashes with.
 pub fn rivals_of(promise: Promise, promises: [Promise]) -> List<Promise> {
+  claim every other: Promise {
+    result.has(other)
+      == (promises.has(other)
+        and other.deal != promise.deal
+        and breaks_exclusivity(promise.right, other.right))
+  }
+
   promises.filter(other => other.deal != promise.deal and clashes(promise.right, other.right))
 }
 

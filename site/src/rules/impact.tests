@@ -22,3 +22,9 @@ test "a redrawn territory starts, ends and shifts clashes, and leaves the rest o
 test "a county that nobody else serves changes no clash" {
   expect impact_of(with_territory([20]), with_territory([20, 99])).all().is_empty()
 }
+
+test "a clash shifts if it loses a county or swaps one, but not if one is listed twice" {
+  expect rivals(impact_of(with_territory([40, 41]), with_territory([41])).shifted) == [4]
+  expect rivals(impact_of(with_territory([40]), with_territory([41])).shifted) == [4]
+  expect impact_of(with_territory([40, 40]), with_territory([40])).all().is_empty()
+}

@@ -65,8 +65,28 @@ pub fn Pitch.verdict(self, promises: [Promise]) -> Verdict {
   if start == @offer.start { :available } else { :opens(start) }
 }
 
-// The promises that explain a verdict. Each rules out some start before the opening.
+// Whether the promise would be broken by some start that the verdict passes over.
+spec fn is_in_the_way(promise: Promise, pitch: Pitch, verdict: Verdict) -> Bool {
+  any day: Date {
+    day >= pitch.offer.start
+      and (if verdict.start(pitch.offer) is some(opening) { day < opening })
+      and any feature in pitch.features {
+        breaks_exclusivity(pitch.right(feature, day), promise.right)
+      }
+  }
+}
+
+// The promises that explain a verdict.
 pub fn Pitch.obstacles(self, verdict: Verdict, promises: [Promise]) -> List<Promise> {
+  claim if is_true_verdict(verdict, self, promises) {
+    every promise: Promise {
+      result.has(promise) == (promises.has(promise) and is_in_the_way(promise, self, verdict))
+    }
+  }
+
+  // Nothing is delayed or blocked without a promise to show for it.
+  claim if is_true_verdict(verdict, self, promises) { result.is_empty() == (verdict == :available) }
+
   if verdict == :available { return [] }
   promises.filter(promise => {
     last = promise.right.terms.last
