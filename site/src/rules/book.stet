@@ -59,13 +59,26 @@ pub fn Book.promises(self) -> List<Promise> {
 }
 
 pub fn Book.right_for(self, deal: Deal) -> Right {
+  claim result.feature == deal.feature and result.terms == deal.terms
+  claim result.counties == @papers[deal.paper].counties
+
   Right { feature: deal.feature, counties: @papers[deal.paper].counties, terms: deal.terms }
+}
+
+// Whether the two books differ at most in their deals.
+pub spec fn differ_only_in_deals(a: Book, b: Book) -> Bool {
+  identical(a.counties, b.counties)
+    and identical(a.features, b.features)
+    and identical(a.papers, b.papers)
 }
 
 // A deal is recorded even if it clashes, since the book has to match what was really signed.
 pub fn Book.sign(edit self, deal: Deal) -> ignorable DealId {
+  claim succeeds == (@features.has(deal.feature) and @papers.has(deal.paper))
   claim if succeeds { @deals.get(result) == deal and not (old @deals).has(result) }
   claim every id, other in old @deals { @deals.get(id) == other }
+  claim every id, _ in @deals { (old @deals).has(id) or (succeeds and id == result) }
+  claim differ_only_in_deals(self, old self)
 
   if not (@features.has(deal.feature) and @papers.has(deal.paper)) { fail Gone {} }
   id = DealId(@next_id)
@@ -75,13 +88,33 @@ pub fn Book.sign(edit self, deal: Deal) -> ignorable DealId {
 }
 
 pub fn Book.amend(edit self, id: DealId, terms: Terms) {
+  claim succeeds == (old @deals).has(id)
+  claim @deals.get(id) == (old @deals).get(id).map(deal => Deal { ..deal, terms })
+  claim every other: DealId { other == id or @deals.get(other) == (old @deals).get(other) }
+  claim differ_only_in_deals(self, old self)
+
   edit deal = @deals.get(id) else fail Gone {}
   deal.terms = terms
 }
 
-pub fn Book.remove_deal(edit self, id: DealId) { @deals.retain((other, _) => other != id) }
+pub fn Book.remove_deal(edit self, id: DealId) {
+  claim every other: DealId {
+    @deals.get(other) == if other == id { none } else { (old @deals).get(other) }
+  }
+
+  claim differ_only_in_deals(self, old self)
+
+  @deals.retain((other, _) => other != id)
+}
 
 pub fn Book.add_feature(edit self, feature: Feature) -> ignorable FeatureId {
+  claim @features.get(result) == feature and not (old @features).has(result)
+  claim every other: FeatureId {
+    other == result or @features.get(other) == (old @features).get(other)
+  }
+
+  claim identical(self, Book { ..old self, features: @features, next_id: @next_id })
+
   id = FeatureId(@next_id)
   @next_id += 1
   @features[id] = feature
@@ -89,11 +122,31 @@ pub fn Book.add_feature(edit self, feature: Feature) -> ignorable FeatureId {
 }
 
 pub fn Book.set_feature(edit self, id: FeatureId, feature: Feature) {
+  claim succeeds == (old @features).has(id)
+  claim every other: FeatureId {
+    @features.get(other)
+      == if succeeds and other == id { feature } else { (old @features).get(other) }
+  }
+
+  claim identical(self, Book { ..old self, features: @features })
+
   if not @features.has(id) { fail Gone {} }
   @features[id] = feature
 }
 
+// Its deals go with it, and nothing else does.
 pub fn Book.remove_feature(edit self, id: FeatureId) {
+  claim every other: FeatureId {
+    @features.get(other) == if other == id { none } else { (old @features).get(other) }
+  }
+
+  claim every deal: DealId {
+    was = (old @deals).get(deal)
+    @deals.get(deal) == if was?.feature == id { none } else { was }
+  }
+
+  claim identical(self, Book { ..old self, features: @features, deals: @deals })
+
   @deals.retain((_, deal) => deal.feature != id)
   @features.retain((other, _) => other != id)
 }
@@ -115,7 +168,19 @@ pub fn Book.save_paper(edit self, id: PaperId?, name: Str, counties: [Text]) -> 
   saved
 }
 
+// Its deals go with it, and nothing else does.
 pub fn Book.remove_paper(edit self, id: PaperId) {
+  claim every other: PaperId {
+    @papers.get(other) == if other == id { none } else { (old @papers).get(other) }
+  }
+
+  claim every deal: DealId {
+    was = (old @deals).get(deal)
+    @deals.get(deal) == if was?.paper == id { none } else { was }
+  }
+
+  claim identical(self, Book { ..old self, papers: @papers, deals: @deals })
+
   @deals.retain((_, deal) => deal.paper != id)
   @papers.retain((other, _) => other != id)
 }
@@ -155,6 +220,14 @@ pub fn Book.rename_county(edit self, id: CountyId, name: Str) {
 
 // A county that's already on the tile takes this one's old place.
 pub fn Book.move_county(edit self, id: CountyId, tile: Tile) {
+  claim succeeds == (old @counties).has(id)
+  claim if succeeds { @counties[id].tile == tile }
+  claim every other: CountyId {
+    @counties.get(other)?.name == (old @counties).get(other)?.name
+  }
+
+  claim identical(self, Book { ..old self, counties: @counties })
+
   vacated = copy (@counties.get(id) else fail Gone {}).tile
   for other, edit county in @counties {
     if other == id { county.tile = tile } else if county.tile == tile { county.tile = vacated }
@@ -167,6 +240,14 @@ pub fn Book.papers_in(self, county: CountyId) -> List<PaperId> {
 
 // A county stays while any paper serves it, so this can never change a territory.
 pub fn Book.remove_county(edit self, id: CountyId) {
+  spec is_served = any _, paper in old @papers { paper.counties.has(id) }
+  claim every other: CountyId {
+    @counties.get(other)
+      == if other == id and not is_served { none } else { (old @counties).get(other) }
+  }
+
+  claim identical(self, Book { ..old self, counties: @counties })
+
   if @papers.any((_, paper) => paper.counties.has(id)) { return }
   @counties.retain((other, _) => other != id)
 }

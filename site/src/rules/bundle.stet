@@ -1,6 +1,6 @@
 // Selling several features to one paper, all on the same terms.
 import time { Date }
-import ./book { Book, Deal, Gone }
+import ./book { Book, Deal, Gone, differ_only_in_deals }
 import ./clash { Promise, breaks_exclusivity, clashes }
 import ./ids { FeatureId, PaperId }
 import ./opening { Pitch, is_clear }
@@ -9,6 +9,9 @@ import ./terms { Offer }
 pub data Bundle { paper: PaperId, features: List<FeatureId>, offer: Offer }
 
 pub fn Bundle.pitch(self, book: Book) -> Pitch {
+  claim result.features == @features and result.offer == @offer
+  claim result.counties == book.papers[@paper].counties
+
   Pitch { features: @features, counties: book.papers[@paper].counties, offer: @offer }
 }
 
@@ -36,8 +39,42 @@ spec fn has_no_new_clash(book: Book, before: Book) -> Bool {
   }
 }
 
+spec fn has_new_deal_for(feature: FeatureId, book: Book, before: Book) -> Bool {
+  any id, deal in book.deals { not before.deals.has(id) and deal.feature == feature }
+}
+
+spec fn adds_no_feature_twice(book: Book, before: Book) -> Bool {
+  every id, deal in book.deals {
+    every other_id, other in book.deals {
+      before.deals.has(id)
+        or before.deals.has(other_id)
+        or id == other_id
+        or deal.feature != other.feature
+    }
+  }
+}
+
 // Signs one deal for each feature, or none at all if any of them has gone.
 pub fn Bundle.sign(self, edit book: Book, start: Date) {
+  claim succeeds == (book.papers.has(@paper) and every id in @features { book.features.has(id) })
+  claim if fails { identical(book, old book) }
+  claim if succeeds {
+    every feature in @features { has_new_deal_for(feature, book, old book) }
+  }
+
+  claim adds_no_feature_twice(book, old book)
+
+  // Each new deal is for this paper, on the offer's own terms.
+  claim every id, deal in book.deals {
+    (old book).deals.has(id)
+      or (deal.paper == @paper
+        and deal.terms == @offer.terms_from(start)
+        and @features.has(deal.feature))
+  }
+
+  claim every id, deal in (old book).deals { book.deals.get(id) == deal }
+  claim differ_only_in_deals(book, old book)
+
   // Taking the page at its word, when it says that a start is clear, never breaks a promise.
   claim if succeeds and is_clear(@pitch(old book), start, (old book).promises()) {
     has_no_new_clash(book, old book)
@@ -46,21 +83,15 @@ pub fn Bundle.sign(self, edit book: Book, start: Date) {
   if not (book.papers.has(@paper) and @features.all(id => book.features.has(id))) { fail Gone {} }
   terms = @offer.terms_from(start)
   for at, feature in @features {
-    invariant identical(book.papers, (old book).papers)
+    invariant differ_only_in_deals(book, old book)
     invariant every id, deal in (old book).deals { book.deals.get(id) == deal }
     invariant every id, deal in book.deals {
       (old book).deals.has(id)
         or (deal.paper == @paper and deal.terms == terms and @features[..at].has(deal.feature))
     }
 
-    invariant every id, deal in book.deals {
-      every other_id, other in book.deals {
-        (old book).deals.has(id)
-          or (old book).deals.has(other_id)
-          or id == other_id
-          or deal.feature != other.feature
-      }
-    }
+    invariant adds_no_feature_twice(book, old book)
+    invariant every done in @features[..at] { has_new_deal_for(done, book, old book) }
 
     // A feature that was listed twice would clash with itself.
     if not @features[..at].has(feature) { book.sign(Deal { feature, paper: @paper, terms }) }
