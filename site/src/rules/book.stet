@@ -1,7 +1,7 @@
 // The syndicate's book of business: its features, its client papers and the deals between them.
 import json { Json }
 import ./clash { Promise, Right }
-import ./county_names { CountyName }
+import ./county_names { county_key, kept_name }
 import ./ids { CountyId, DealId, FeatureId, PaperId }
 import ./names { is_same_name }
 import ./terms { Terms }
@@ -151,14 +151,77 @@ pub fn Book.remove_feature(edit self, id: FeatureId) {
   @features.retain((other, _) => other != id)
 }
 
+// Whether a county of `book` is the one that was asked for by this name. A name that a county had
+// `before` means just that county, and any other is matched by its key.
+spec fn is_meant(county: CountyId, asked: Str, book: Book, before: Book) -> Bool {
+  book.counties.get(county) is some(it)
+    and (it.name == asked
+      or (before.county_spelled(asked) is none
+        and county_key(it.name) == county_key(kept_name(asked))))
+}
+
+// The counties that the book had are as they were, and none that's new is a copy of any other.
+spec fn only_adds_other_counties(book: Book, before: Book) -> Bool {
+  (every id, county in before.counties { book.counties.get(id) == county })
+    and every id, county in book.counties {
+      every other_id, other in book.counties {
+        before.counties.has(id)
+          or id == other_id
+          or county_key(county.name) != county_key(other.name)
+      }
+    }
+}
+
 // Saves a paper, which is a new one if it has no id. Any county that the book lacks is added.
 pub fn Book.save_paper(edit self, id: PaperId?, name: Str, counties: [Text]) -> ignorable PaperId {
-  claim @deals == old @deals
+  claim succeeds == (if id is some(known) { (old @papers).has(known) })
+  claim if fails { identical(self, old self) }
+  claim if succeeds {
+    if id is none { not (old @papers).has(result) } else { result == id }
+  }
+
+  claim if succeeds { @papers.get(result)?.name == name }
+
+  // The territory has every county that was asked for, and no other.
+  claim if succeeds {
+    every asked in counties {
+      any county in @papers[result].counties { is_meant(county, asked, self, old self) }
+    }
+  }
+
+  claim if succeeds {
+    every county in @papers[result].counties {
+      any asked in counties { is_meant(county, asked, self, old self) }
+    }
+  }
+
+  claim if succeeds {
+    every other: PaperId {
+      other == result or @papers.get(other) == (old @papers).get(other)
+    }
+  }
+
+  claim only_adds_other_counties(self, old self)
+  claim every county, _ in @counties {
+    (old @counties).has(county) or (succeeds and @papers[result].counties.has(county))
+  }
+
+  claim identical(@deals, old @deals) and identical(@features, old @features)
 
   if id is some(known) and not @papers.has(known) { fail Gone {} }
   var served = List<CountyId>()
-  for typed in counties {
-    county = @county_named(typed) else @add_county(typed, @free_tile_near(served))
+  for at, typed in counties {
+    invariant only_adds_other_counties(self, old self)
+    invariant every county, _ in @counties { (old @counties).has(county) or served.has(county) }
+    invariant every asked in counties[..at] {
+      any county in served { is_meant(county, asked, self, old self) }
+    }
+
+    invariant every county in served {
+      any asked in counties[..at] { is_meant(county, asked, self, old self) }
+    }
+
+    county = @county_spelled(typed) else @add_county(typed, @free_tile_near(served))
     if not served.has(county) { served.push(county) }
   }
 
@@ -185,18 +248,37 @@ pub fn Book.remove_paper(edit self, id: PaperId) {
   @papers.retain((other, _) => other != id)
 }
 
-// A saved book may have both "Lake County IL" and "Lake IL". Each goes on answering to its own
-// name, so that saving a paper never swaps one for the other.
-pub fn Book.county_named(self, name: Str) -> CountyId? {
-  claim if result is some(id) { @counties.has(id) }
+// The county that has just this name, letter for letter.
+pub fn Book.county_spelled(self, name: Str) -> CountyId? {
+  claim if result is some(id) { @counties.get(id)?.name == name }
+  claim if result is none {
+    every _, county in @counties { county.name != name }
+  }
 
-  // Most names are the book's own, and this spares reading every county's.
   for id, county in @counties {
     if county.name == name { return id }
   }
 
-  key = CountyName(name).key()
-  alike = @counties.keys().filter(id => CountyName(@counties[id].name).key() == key)
+  none
+}
+
+// A saved book may have both "Lake County IL" and "Lake IL". Each goes on answering to its own
+// name, so that saving a paper never swaps one for the other.
+pub fn Book.county_named(self, name: Str) -> CountyId? {
+  claim if result is some(id) {
+    @counties.has(id) and county_key(@counties[id].name) == county_key(name)
+  }
+
+  claim if result is none {
+    every _, county in @counties { county_key(county.name) != county_key(name) }
+  }
+
+  claim if @county_spelled(name) is some(id) { result == id }
+
+  // Most names are the book's own, and this spares reading every county's.
+  if @county_spelled(name) is some(id) { return id }
+  key = county_key(name)
+  alike = @counties.keys().filter(id => county_key(@counties[id].name) == key)
   alike.first_where(id => is_same_name(@counties[id].name, name)) else alike.first()
 }
 
@@ -206,16 +288,24 @@ fn Book.free_tile_near(self, counties: [CountyId]) -> Tile {
   tiles.free_tile(@tiles(), counties.map(id => @counties[id].tile))
 }
 
+// A second copy of a county would hide a clash, so if the book has this one, that's the result.
 pub fn Book.add_county(edit self, name: Str, tile: Tile) -> ignorable CountyId {
+  claim @counties.has(result) and county_key(@counties[result].name) == county_key(kept_name(name))
+  claim every id, _ in @counties { id == result or (old @counties).has(id) }
+  claim only_adds_other_counties(self, old self)
+  claim identical(self, Book { ..old self, counties: @counties, next_id: @next_id })
+
+  kept = kept_name(name)
+  if @county_named(kept) is some(known) { return known }
   id = CountyId(@next_id)
   @next_id += 1
-  @counties[id] = County { name: CountyName(name).text(), tile }
+  @counties[id] = County { name: kept, tile }
   id
 }
 
 pub fn Book.rename_county(edit self, id: CountyId, name: Str) {
   edit county = @counties.get(id) else fail Gone {}
-  county.name = CountyName(name).text()
+  county.name = kept_name(name)
 }
 
 // A county that's already on the tile takes this one's old place.

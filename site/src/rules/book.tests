@@ -49,3 +49,10 @@ test "a book reads back from its file, unless a deal has lost its paper or runs 
   expect json.try_decode<Book>(text.replace(`"paper":4`, `"paper":2`)) is none
   expect json.try_decode<Book>(text.replace("9999-12-31", "2026-12-31")) is none
 }
+
+test "adding a county that the book has gives that one, and leaves it as it is" {
+  var (book, _, star, _) = small_book()
+  before = copy book
+  expect book.add_county("ASH County", Tile { column: 9, row: 9 }) == book.papers[star].counties[0]
+  expect book == before
+}

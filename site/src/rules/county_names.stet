@@ -48,8 +48,10 @@ fn state_code(word: Str) -> Text? {
 // The name as the book keeps it, such as "Lake IL".
 pub fn CountyName.text(self) -> Text { tidy("{@base} {@state else ""}") }
 
+pub fn kept_name(written: Str) -> Text { CountyName(written).text() }
+
 // Two names are one county if their keys are equal.
-pub fn CountyName.key(self) -> Text { name_key(@text()) }
+pub fn county_key(written: Str) -> Text { name_key(kept_name(written)) }
 
 // Those of `known` that have the name of one of these counties, whatever the state.
 pub fn namesakes(counties: [Text], known: [Text]) -> List<Text> {

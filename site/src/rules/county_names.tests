@@ -1,4 +1,4 @@
-fn key(written: Str) -> Text { CountyName(written).key() }
+fn key(written: Str) -> Text { county_key(written) }
 
 test "case, full stops, apostrophes and the word County don't make another county, but a state does" {
   expect key("St. Mary’s") == key(" st marys  COUNTY")
