@@ -55,3 +55,16 @@ test "two counties swap places, and a move that's left half done is forgotten" {
   expect tab.bounding_box(county("York")).overlaps(alder)
   expect tab.is_visible("2 clashes to settle")
 }
+
+test "a tab that has missed another's rename can't give a second county that name" {
+  (tab, other) = (on_map(), open_tab("/", browser: "other"))
+  for target in ["Counties", county("Holt")] { other.click(target) }
+  other.type("County’s name", "Perch")
+  other.click("Rename")
+  tab.click(county("Pike"))
+  tab.type("County’s name", "perch")
+  tab.store(:local, "book", other.stored(:local, "book"), is_heard: false)
+  tab.click("Rename")
+  expect tab.stored(:local, "book") == other.stored(:local, "book")
+  expect tab.has_text(css(".toasts"), "Another county has that name")
+}

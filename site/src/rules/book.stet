@@ -20,6 +20,9 @@ pub data Deal { feature: FeatureId, paper: PaperId, terms: Terms }
 // A change named something that isn't in the book, as when another tab has just deleted it.
 pub data Gone {}
 
+// A county can't be given a name that another has.
+pub data NameTaken {}
+
 pub type Book {
   pub readonly counties: Map<CountyId, County>,
   pub readonly features: Map<FeatureId, Feature>,
@@ -303,7 +306,32 @@ pub fn Book.add_county(edit self, name: Str, tile: Tile) -> ignorable CountyId {
   id
 }
 
+// Whether this name belongs to some county other than `id`.
+pub fn Book.is_taken(self, name: Str, id: CountyId) -> Bool {
+  spec key = county_key(kept_name(name))
+  claim if result {
+    any other_id, other in @counties { other_id != id and county_key(other.name) == key }
+  } else {
+    (@counties.get(id) is some(own) and county_key(own.name) == key)
+      or every _, other in @counties { county_key(other.name) != key }
+  }
+
+  @county_named(kept_name(name)) is some(other) and other != id
+}
+
 pub fn Book.rename_county(edit self, id: CountyId, name: Str) {
+  claim succeeds == ((old @counties).has(id) and not (old self).is_taken(name, id))
+  claim if fails { identical(self, old self) } else { @counties[id].name == kept_name(name) }
+  claim every other: CountyId { other == id or @counties.get(other) == (old @counties).get(other) }
+  claim identical(self, Book { ..old self, counties: @counties })
+  // It never makes a copy of another county, though an old book may have had one already.
+  claim if succeeds and county_key(@counties[id].name) != county_key((old @counties)[id].name) {
+    every other_id, other in @counties {
+      other_id == id or county_key(other.name) != county_key(@counties[id].name)
+    }
+  }
+
+  if @is_taken(name, id) { fail NameTaken {} }
   edit county = @counties.get(id) else fail Gone {}
   county.name = kept_name(name)
 }

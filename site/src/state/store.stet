@@ -4,7 +4,7 @@ import storage
 import time { Date }
 import extra/undo
 import widgets/toasts
-import ../rules/book { Book, Gone }
+import ../rules/book { Book, Gone, NameTaken }
 import ../rules/clash { all_clashes }
 import ../sample { sample_book }
 
@@ -27,13 +27,18 @@ pub live can_undo = @history.can_undo()
 pub live can_redo = @history.can_redo()
 
 // Makes a change as one step, and says `news` once it's made. Returns whether it was.
-pub fn change(news: Str, make_change: pure fn(edit Book) fails Gone) -> ignorable Bool {
+pub fn change(news: Str, make_change: pure fn(edit Book) fails Gone | NameTaken) -> ignorable Bool {
   before = @slot.change(newest => {
     unchanged = copy newest
     make_change(edit newest)
     unchanged
-  }) catch _ {
-    toasts.show("That has been deleted meanwhile, so nothing was changed.", kind: :error)
+  }) catch refusal {
+    why = match refusal {
+      Gone(_) => "That has been deleted meanwhile"
+      NameTaken(_) => "Another county has that name"
+    }
+
+    toasts.show("{why}, so nothing was changed.", kind: :error)
     return false
   }
 

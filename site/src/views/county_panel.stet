@@ -48,10 +48,7 @@ view RenameForm(id: CountyId, saved: Str) {
     names = read_counties(typed) catch stray { return :refused("{stray}") }
     if names.size > 1 { return :refused("That names more than one county.") }
     next = names.first() else return :unchanged
-    if store.book.county_named(next) is some(other) and other != id {
-      return :refused("Another county has that name.")
-    }
-
+    if store.book.is_taken(next, id) { return :refused("Another county has that name.") }
     :to(next)
   }
 
