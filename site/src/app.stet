@@ -18,6 +18,7 @@ import ./views/grid { Grid }
 import ./views/offer_bar { OfferBar }
 import ./views/overview { Overview }
 import ./views/paper_panel { PaperPanel }
+import ./wording { flaw_text }
 
 table Section | label: Str {
   grid        | "Grid"
@@ -59,6 +60,11 @@ view Page() {
         if store.is_unreadable {
           <p class="alert danger" role="alert">
             "The book saved in this browser couldn’t be read, so this is the sample. Open a backup from “Your book”."
+          </p>
+        }
+        if store.flaws.first() is some(flaw) {
+          <p class="alert danger" role="alert">
+            "Your book has {flaw_text(flaw)}. Please mend that."
           </p>
         }
         match @section {

@@ -1,4 +1,4 @@
-import test_tabs { css, open_blank_tab, open_tab }
+import test_tabs { BrowserTab, css, open_blank_tab, open_tab }
 import ./driving { cell, legend, row_texts }
 
 with test_tabs
@@ -61,4 +61,70 @@ test "a damaged save is owned up to, and a full store doesn't claim to have save
   tab.press("enter")
   tab.press("enter")
   expect tab.is_visible("Deal added.")
+}
+
+// The first version wrote this, after both counties were renamed "Lake County County".
+const twins_backup = `{"counties":[[2,{"name":"Lake County","tile":{"column":0,"row":0}}],[4,{"name":"Lake County","tile":{"column":1,"row":0}}]],"features":[[1,{"name":"Moth","kind":"comic"}]],"papers":[[3,{"name":"Sun","counties":[2]}],[5,{"name":"Star","counties":[4]}]],"deals":[],"next_id":6}`
+
+// That backup, with these names for its counties.
+fn backup_with(first: Str, second: Str) -> Text {
+  (start, rest) = twins_backup.cut_text("Lake County")
+  "{start}{first}{(rest else "").replace("Lake County", second)}"
+}
+
+fn open_backup(tab: BrowserTab, text: Str) {
+  tab.add_file("backup.json", "application/json", text.bytes)
+  tab.click("Your book")
+  tab.type(css("input[type=file]"), "backup.json")
+}
+
+test "a backup with a county twice, or a paper with no county, is refused with the reason" {
+  tab = open_tab("/")
+  for (text, flaw) in [
+    (backup_with("Lake", "Lake"), "two counties called “Lake”, which could hide a clash"),
+    (
+      backup_with("St. Clair", "st clair"),
+      "two counties called “st clair”, which could hide a clash",
+    ),
+    (backup_with("Ash", "Birch").replace("[4]", "[]"), "a paper, “Star”, that serves no county"),
+    (twins_backup.replace("[2]", "[]"), "a paper, “Sun”, that serves no county"),
+  ] {
+    open_backup(tab, text)
+    expect tab.texts(css(".problem")) == ["That backup has {flaw}, so nothing was changed."]
+    tab.click("Done")
+    expect tab.stored(:local, "book") is none
+  }
+
+  open_backup(tab, backup_with("Lake", "Lake IL"))
+  expect tab.stored(:local, "book") == backup_with("Lake", "Lake IL")
+    and tab.count(css(".alert")) == 0
+}
+
+test "the copies that the first version could make still open, with a warning until they're mended" {
+  tab = open_tab("/")
+  open_backup(tab, twins_backup)
+  expect tab.stored(:local, "book") == twins_backup
+  expect tab.texts(css(".alert")) == [
+    "Your book has two counties called “Lake County”, which could hide a clash. Please mend that.",
+  ]
+
+  tab.click("Counties")
+  tab.click(css(".whole-map .spot:first-child .tile"))
+  tab.type("County’s name", "Lake, IL")
+  tab.click("Rename")
+  expect tab.count(css(".alert")) == 0
+}
+
+test "a book that's already in the browser is kept whatever its flaws, and they're pointed out" {
+  for (text, flaw) in [
+    (backup_with("Lake", "Lake"), "two counties called “Lake”"),
+    (backup_with("Ash", "Birch").replace("[4]", "[]"), "“Star”, that serves no county"),
+  ] {
+    tab = open_blank_tab()
+    tab.store(:local, "book", text)
+    tab.visit("/")
+    expect row_texts(tab, "Moth") == ["Available", "Available"]
+      and tab.has_text(css(".alert"), flaw)
+    tab.close()
+  }
 }

@@ -322,8 +322,12 @@ pub fn Book.is_taken(self, name: Str, id: CountyId) -> Bool {
 pub fn Book.rename_county(edit self, id: CountyId, name: Str) {
   claim succeeds == ((old @counties).has(id) and not (old self).is_taken(name, id))
   claim if fails { identical(self, old self) } else { @counties[id].name == kept_name(name) }
-  claim every other: CountyId { other == id or @counties.get(other) == (old @counties).get(other) }
+  claim every other: CountyId {
+    other == id or @counties.get(other) == (old @counties).get(other)
+  }
+
   claim identical(self, Book { ..old self, counties: @counties })
+
   // It never makes a copy of another county, though an old book may have had one already.
   claim if succeeds and county_key(@counties[id].name) != county_key((old @counties)[id].name) {
     every other_id, other in @counties {

@@ -6,6 +6,7 @@ import extra/undo
 import widgets/toasts
 import ../rules/book { Book, Gone, NameTaken }
 import ../rules/clash { all_clashes }
+import ../rules/flaws { flaws_of }
 import ../sample { sample_book }
 
 var opened_on = local_today()
@@ -20,6 +21,7 @@ pub live book = @slot.value
 pub live is_untouched_sample = @slot.found is none
 pub live is_unreadable = @slot.is_unreadable
 pub live county_names = @book.counties.map((_, county) => county.name).sorted()
+pub live flaws = flaws_of(@book)
 pub live promises = @book.promises()
 pub live clashes = all_clashes(@promises)
 

@@ -5,9 +5,11 @@ import json
 import uploads
 import widgets/dialog
 import ../rules/book { Book }
+import ../rules/flaws { flaws_of }
 import ../sample { sample_book }
 import ../state/panel
 import ../state/store
+import ../wording { flaw_text }
 
 pub view BookDialog(on.close) {
   var problem: Text? = none
@@ -20,12 +22,18 @@ pub view BookDialog(on.close) {
     skip if running
 
     text = await Files.read_text(file) else ""
-    if json.try_decode<Book>(text) is some(opened) {
-      @problem = none
-      if await replace_book(opened, "Backup opened.") { await on.close() }
-    } else {
+    opened = json.try_decode<Book>(text) else {
       @problem = "That file isn’t a backup from this page, so nothing was changed."
+      return
     }
+
+    if flaws_of(opened).first_where(it => not it.may_be_the_pages_own()) is some(flaw) {
+      @problem = "That backup has {flaw_text(flaw)}, so nothing was changed."
+      return
+    }
+
+    @problem = none
+    if await replace_book(opened, "Backup opened.") { await on.close() }
   }
 
   <dialog.Dialog aria-label="Your book" on.close={on.close()}>

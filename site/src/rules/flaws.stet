@@ -1,0 +1,66 @@
+// What the forms refuse, but a file might have. These aren't claims on Book, since a saved book
+// that broke one couldn't be read at all, and an earlier version of the page may have saved one.
+import ./book { Book }
+import ./county_names { county_key }
+import ./names { name_key }
+
+// Each holds the name of the county or the paper that has it.
+pub type Flaw = copied_county(Text) | no_county(Text)
+
+// Two counties are copies if no version of the page has told their names apart. "Lake County IL"
+// and "Lake IL" aren't, since they were two counties before it knew about states.
+fn spelling(name: Str) -> (Text, Text) { (name_key(name), county_key(name)) }
+
+spec fn is_copy(at: Int, names: [Text]) -> Bool {
+  0 <= at < names.size and any earlier in 0..at { spelling(names[earlier]) == spelling(names[at]) }
+}
+
+// The names that repeat an earlier one.
+fn copies_among(names: [Text]) -> List<Text> {
+  claim every name: Text {
+    result.has(name) == any at, other in names { other == name and is_copy(at, names) }
+  }
+
+  // Whatever `spelling` does, the very same name never gets through twice.
+  claim every later in 0..names.size {
+    every earlier in 0..later { names[earlier] != names[later] or result.has(names[later]) }
+  }
+
+  var copies = List<Text>(), seen = Set<(Text, Text)>()
+  for done, next in names {
+    invariant every key: (Text, Text) {
+      seen.has(key) == any at in 0..done { spelling(names[at]) == key }
+    }
+
+    invariant every name: Text {
+      copies.has(name) == any at in 0..done { names[at] == name and is_copy(at, names) }
+    }
+
+    if not seen.add(spelling(next)) { copies.push(next) }
+  }
+
+  copies
+}
+
+pub fn flaws_of(book: Book) -> List<Flaw> {
+  spec names = book.counties.values().map(county => county.name)
+  claim every name: Text {
+    result.has(:copied_county(name))
+      == any at, other in names { other == name and is_copy(at, names) }
+  }
+
+  claim every name: Text {
+    result.has(:no_county(name))
+      == any _, paper in book.papers { paper.name == name and paper.counties.is_empty() }
+  }
+
+  copies = copies_among(book.counties.values().map(county => county.name))
+  empty = book.papers.values().filter(paper => paper.counties.is_empty())
+  copies.map(name => Flaw.copied_county(name)) + empty.map(paper => Flaw.no_county(paper.name))
+}
+
+// The first version took only one "County" off a name, so "Lake County County" got past its check
+// for a copy, and was saved as "Lake County".
+pub fn Flaw.may_be_the_pages_own(self) -> Bool {
+  self is :copied_county(name) and name_key(name).ends_with(" county")
+}
