@@ -49,6 +49,13 @@ pub fn change(news: Str, make_change: pure fn(edit Book) fails Gone | NameTaken)
   true
 }
 
+// A tab that was frozen may have missed another's change. Returns whether this one had.
+pub fn catch_up() -> Bool {
+  shown = copy @book
+  @slot.read_again()
+  @book != shown
+}
+
 pub fn undo_change() {
   @slot.read_again()
   var restored = copy @book

@@ -1,5 +1,6 @@
 // A paper that's being edited, and the book as it would be if that were saved. The grid is drawn
 // from that book, so it previews the edit.
+import widgets/toasts
 import ../rules/book { Book }
 import ../rules/county_names { read_counties }
 import ../rules/ids { PaperId }
@@ -15,7 +16,8 @@ var edited: Draft? = none
 
 // The list that's been typed or pasted since the paper last changed in any other way, and the
 // counties that it added. It's read afresh as it grows, since "Lake," may yet become "Lake, IL".
-data Typing { list: Text = "", added: List<Text> = [] }
+// Undo or another tab can change the paper too, so it only counts while `territory` is still shown.
+data Typing { list: Text = "", added: List<Text> = [], territory: List<Text> = [] }
 
 var typing = Typing {}
 
@@ -53,16 +55,44 @@ pub fn saved_draft(paper: PaperId?) -> Draft {
 }
 
 pub fn revise(next: Draft) {
+  keep(next)
+  (@typing, @refusal) = (Typing {}, none)
+}
+
+fn keep(next: Draft) {
   counties = spelled_as_saved(next.counties)
   saved = saved_draft(next.paper)
   is_unchanged = next.name == saved.name and counties.sorted() == saved.counties.sorted()
   @edited = if is_unchanged { none } else { Draft { ..next, counties } }
-  (@typing, @refusal) = (Typing {}, none)
+}
+
+// The book as it was when the draft's names were last checked against it.
+var checked_in = store.book
+
+// A county that's been renamed would otherwise be saved as a new one, which could hide a clash.
+task follow_the_book {
+  restart on store.book
+
+  if @draft is some(it) {
+    keep(Draft { ..it, counties: it.counties.map(name => name_now(name, @checked_in)) })
+  } else {
+    @edited = none
+  }
+
+  @checked_in = store.book
+}
+
+// Another book uses the same ids for other counties, but a rename leaves one where it is.
+fn name_now(name: Str, before: Book) -> Text {
+  id = before.county_spelled(name) else return name
+  county = store.book.counties.get(id) else return name
+  if county.tile == before.counties[id].tile { county.name } else { name }
 }
 
 // Adds the counties that were typed or pasted, or else changes nothing and says why.
 pub fn enter(current: Draft, typed: Str, replacing: Text?) {
-  so_far = if replacing is none { copy @typing } else { Typing {} }
+  goes_on = replacing is none and @typing.territory == current.counties.sorted()
+  so_far = if goes_on { copy @typing } else { Typing {} }
   list = "{so_far.list}\n{typed}"
   named = read_counties(list) catch stray {
     @refusal = "{stray}"
@@ -72,7 +102,8 @@ pub fn enter(current: Draft, typed: Str, replacing: Text?) {
   kept = current.counties.filter(name => name != replacing and not so_far.added.has(name))
   counties = spelled_as_saved(kept + named)
   revise(Draft { ..current, counties })
-  @typing = Typing { list, added: counties.filter(name => not kept.has(name)) }
+  added = counties.filter(name => not kept.has(name))
+  @typing = Typing { list, added, territory: counties.sorted() }
 }
 
 // Each county once, under the name that the book has for it.
@@ -101,6 +132,11 @@ pub fn Draft.problem(self) -> Text? {
 pub fn discard() { (@edited, @typing, @refusal) = (none, Typing {}, none) }
 
 pub fn save() -> Bool {
+  if store.catch_up() {
+    toasts.show("Another tab has just changed the book. Check this, and save again.", kind: :error)
+    return false
+  }
+
   it = copy (@draft else return false)
   if it.problem() is not none { return false }
   name = tidy(it.name)

@@ -24,6 +24,13 @@ pub view CountyField(draft: Draft) {
 
   fn clear() { (@text, @corrected) = ("", none) }
 
+  // Another tab may rename or drop the county, and entering it would then bring the old one back.
+  task end_correction {
+    run while @corrected is some(name) and not draft.counties.has(name)
+
+    clear()
+  }
+
   fn choose(counties: List<Text>) { territory.revise(Draft { ..draft, counties }) }
 
   fn enter(typed: Str, is_leaving: Bool = false) {

@@ -1,0 +1,117 @@
+// The territory that's saved is the one that's shown, whatever happens while it's being edited.
+import json
+import test_tabs { BrowserTab, css, open_tab }
+import ./rules/book { Book }
+
+with test_tabs
+
+const field = "Counties it serves"
+
+fn tile(county: Str) -> Text { css(".panel button.tile", text: county) }
+
+fn editing(paper: Str) -> BrowserTab {
+  tab = open_tab("/")
+  tab.click("Edit {paper}")
+  tab
+}
+
+// The counties of the open paper. Its chips and its map have to agree on them.
+fn shown(tab: BrowserTab) -> List<Text> {
+  chips = tab.texts(css(".county-field li")).sorted()
+  expect tab.texts(css(".panel .tile[aria-pressed=true]")).sorted() == chips
+  chips
+}
+
+fn stored_book(tab: BrowserTab) -> Book {
+  json.try_decode<Book>(tab.stored(:local, "book") else "") else panic("a book has been saved")
+}
+
+fn stored(tab: BrowserTab, name: Str) -> List<Text> {
+  book = stored_book(tab)
+  paper = book.papers.values().first_where(it => it.name == name) else panic("no such paper")
+  paper.counties.map(id => book.counties[id].name).sorted()
+}
+
+fn rename_elsewhere(county: Str, name: Str, browser: Str = "tab") -> BrowserTab {
+  other = open_tab("/", browser: browser)
+  other.click("Counties")
+  other.click(css(".whole-map .tile > span", text: county))
+  other.type("County’s name", name)
+  other.click("Rename")
+  other
+}
+
+test "a county that another tab renames stays in an unsaved territory, and isn't added again" {
+  tab = editing("Elk Eagle")
+  tab.click(tile("Boone"))
+  _ = rename_elsewhere("Boone", "Bourne")
+  _ = rename_elsewhere("Knox", "KNOX")
+  expect shown(tab) == ["Bourne", "Dunn", "Elk", "Jasper", "KNOX"]
+  tab.click("Save with 1 new clash")
+  expect stored(tab, "Elk Eagle") == ["Bourne", "Dunn", "Elk", "Jasper", "KNOX"]
+  expect stored_book(tab).counties.size == 27
+}
+
+test "a new county that another tab adds first is shown under that tab's spelling" {
+  (tab, other) = (editing("Elk Eagle"), editing("Harbor Herald"))
+  tab.type(field, "st clair,")
+  other.type(field, "St. Clair,")
+  other.click("Save paper")
+  expect shown(tab) == ["Dunn", "Elk", "Jasper", "Knox", "St. Clair"]
+  expect tab.count(css(".new-counties")) == 0
+}
+
+test "a tab that has missed a change shows it, and saves only when it's asked again" {
+  tab = editing("Elk Eagle")
+  tab.click(tile("Iron"))
+  other = rename_elsewhere("Knox", "Nox", browser: "other")
+  tab.store(:local, "book", other.stored(:local, "book"), is_heard: false)
+  tab.click("Save paper")
+  expect stored(tab, "Elk Eagle") == ["Dunn", "Elk", "Jasper", "Nox"]
+  expect shown(tab) == ["Dunn", "Elk", "Iron", "Jasper", "Nox"]
+  expect tab.has_text(css(".toasts"), "Another tab has just changed the book")
+  tab.click("Save paper")
+  expect stored(tab, "Elk Eagle") == ["Dunn", "Elk", "Iron", "Jasper", "Nox"]
+}
+
+test "a county that Undo has taken away doesn't come back with the next one that's typed" {
+  tab = editing("Elk Eagle")
+  tab.click(tile("Iron"))
+  tab.click("Save paper")
+  tab.click("Edit Elk Eagle")
+  tab.type(field, "Iron,")
+  tab.click("Undo")
+  tab.type(field, "Rush,")
+  expect shown(tab) == ["Dunn", "Elk", "Jasper", "Knox", "Rush"]
+}
+
+test "an edit that ended with its paper doesn't come back with it" {
+  (tab, other) = (editing("Elk Eagle"), editing("Elk Eagle"))
+  tab.click(tile("Iron"))
+  other.click("Delete this paper")
+  other.click("Delete paper")
+  expect tab.is_visible("2 clashes to settle")
+  other.click("Undo")
+  expect not tab.is_visible("Save paper")
+}
+
+test "a correction ends if another tab renames its county" {
+  tab = editing("Elk Eagle")
+  tab.click(css(".county-field button", text: "Knox"))
+  other = rename_elsewhere("Knox", "Nox", browser: "other")
+  tab.store(:local, "book", other.stored(:local, "book"))
+  expect tab.value(field) == "" and shown(tab) == ["Dunn", "Elk", "Jasper", "Nox"]
+}
+
+test "an unsaved territory keeps its names if another tab opens another book" {
+  tab = open_tab("/")
+  tab.click("Add a paper")
+  tab.type("Paper’s name", "Sun")
+  tab.click(tile("Alder"))
+  var another = Book()
+  another.save_paper(none, "Star", ["Cook"])
+  tab.store(:local, "book", json.encode(another))
+  expect shown(tab) == ["Alder"]
+  tab.click("Save paper")
+  expect (stored(tab, "Sun"), stored(tab, "Star")) == (["Alder"], ["Cook"])
+}
