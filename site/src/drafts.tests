@@ -115,3 +115,49 @@ test "an unsaved territory keeps its names if another tab opens another book" {
   tab.click("Save paper")
   expect (stored(tab, "Sun"), stored(tab, "Star")) == (["Alder"], ["Cook"])
 }
+
+test "a click on a county does what the map offered, although leaving the field has done it too" {
+  tab = editing("Elk Eagle")
+  tab.type(field, "Iron")
+  tab.press("escape")
+  tab.click(tile("Iron"))
+  expect shown(tab) == ["Dunn", "Elk", "Iron", "Jasper", "Knox"]
+
+  tab.click(css(".county-field button", text: "Knox"))
+  tab.type(field, "Zephyr")
+  tab.click(tile("Knox"))
+  expect shown(tab) == ["Dunn", "Elk", "Iron", "Jasper", "Zephyr"]
+}
+
+test "the map follows the field, even if a press was never released" {
+  tab = editing("Elk Eagle")
+  tab.point_at(field, 5.0, 5.0)
+  tab.pointer_down()
+  for key in ["I", "r", "o", "n", ","] { tab.press(key) }
+  expect shown(tab) == ["Dunn", "Elk", "Iron", "Jasper", "Knox"]
+}
+
+test "the map is held no longer than a press, however that ends" {
+  for ending in ["mouseup", "mouseleave", "contextmenu", "dragstart"] {
+    tab = editing("Elk Eagle")
+    tab.type(field, "Iron")
+    tab.press("escape")
+    tab.point_at(css(".panel .legend"), 5.0, 5.0)
+    tab.pointer_down()
+    expect tab.is_visible("Remove: Iron") and tab.attribute(tile("Iron"), "aria-pressed") == "false"
+    tab.fire_event(css(".panel section:has(.county-field)"), ending)
+    expect shown(tab) == ["Dunn", "Elk", "Iron", "Jasper", "Knox"]
+    tab.close()
+  }
+}
+
+test "a county that's entered on the way to Save isn't saved with a clash that wasn't shown" {
+  tab = editing("Elk Eagle")
+  tab.click(tile("Iron"))
+  tab.type(field, "Boone")
+  tab.press("escape")
+  tab.click("Save paper")
+  expect tab.stored(:local, "book") is none and tab.has_text(css(".toasts"), "starts a clash")
+  tab.click("Save with 1 new clash")
+  expect stored(tab, "Elk Eagle") == ["Boone", "Dunn", "Elk", "Iron", "Jasper", "Knox"]
+}

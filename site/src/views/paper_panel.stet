@@ -2,7 +2,9 @@
 import icons { Icon }
 import locale
 import widgets/dialog
+import widgets/toasts
 import ../rules/cell { rivals_of }
+import ../rules/clash { Clash }
 import ../rules/county_names { namesakes }
 import ../rules/ids { CountyId, PaperId }
 import ../state/panel
@@ -16,9 +18,19 @@ import ./territory_impact { TerritoryImpact }
 pub view PaperPanel(paper: PaperId?) {
   live saved = territory.saved_draft(paper)
   live draft = territory.draft else @saved
-  live started = territory.effect?.started.size else 0
+  live started: List<Clash> = territory.effect?.started else []
+
+  // A press on Save takes the focus from the field, which may add a county. These are the new
+  // clashes that were shown as it began.
+  var warned_of: List<Clash>? = none
 
   fn save() {
+    if @warned_of.take() is some(shown)
+        and @started.any(clash => shown.all(other => other.deals() != clash.deals())) {
+      toasts.show("That county starts a clash. Check it, and save again.", kind: :error)
+      return
+    }
+
     if territory.save() { panel.open(:overview) }
   }
 
@@ -50,14 +62,16 @@ pub view PaperPanel(paper: PaperId?) {
       if @draft.problem() is some(problem) { <p class="problem" role="status">{problem}</p> }
       <button on.click={territory.discard()}>"Revert"</button>
       <button
-        class={if @started > 0 { "danger" } else { "primary" }}
+        class={if @started.is_empty() { "primary" } else { "danger" }}
         disabled={@draft.problem() is not none}
+        on.mousedown={@warned_of = @started}
+        on.keydown={@warned_of = none}
         on.click={save()}
       >
-        if @started > 0 {
-          "Save with {@started.with_noun("new clash", "new clashes")}"
-        } else {
+        if @started.is_empty() {
           "Save paper"
+        } else {
+          "Save with {@started.size.with_noun("new clash", "new clashes")}"
         }
       </button>
     </footer>
@@ -86,6 +100,9 @@ view CountyPicker(saved: Draft, draft: Draft) {
   // or it would move from under the pointer.
   var held: List<Patch>? = none
 
+  // The click comes after the release, and has to do what the held map offered.
+  var offered: List<Patch> = []
+
   live own = territory.promises.filter(promise => promise.paper == draft.paper)
   live contested = @own
     .flat_map(promise => rivals_of(promise, territory.promises))
@@ -101,16 +118,24 @@ view CountyPicker(saved: Draft, draft: Draft) {
     tint_for(saved.counties.has(name), draft.counties.has(name))
   }
 
-  fn toggle(patch: Patch) {
+  fn end_press() { (@held, @offered) = (none, []) }
+
+  fn toggle(clicked: Patch) {
+    patch = copy (@offered.first_where(it => it.tile == clicked.tile) else clicked)
+    end_press()
     others = draft.counties.filter(name => name != patch.name)
     counties = if patch.is_pressed { others } else { others + [patch.name] }
     territory.revise(Draft { ..draft, counties })
   }
 
+  // A press that turns into a menu or a drag of some text is never released.
   <section
-    on.mousedown={if event.button == 0 { @held = @patches }}
+    on.mousedown={if event.button == 0 { (@held, @offered) = (@patches, @patches) }}
     on.mouseup={@held = none}
-    on.mouseleave={@held = none}
+    on.mouseleave={end_press()}
+    on.keydown={end_press()}
+    on.contextmenu={end_press()}
+    on.dragstart={end_press()}
   >
     <CountyMap patches={@held else @patches} can_pick={true} on.pick={toggle(value)}/>
     <CountyField draft={draft}/>
