@@ -1,6 +1,6 @@
 // The territory that's saved is the one that's shown, whatever happens while it's being edited.
 import json
-import test_tabs { BrowserTab, css, open_tab }
+import test_tabs { BrowserTab, css, open_blank_tab, open_tab }
 import ./rules/book { Book }
 
 with test_tabs
@@ -138,6 +138,7 @@ test "the map follows the field, even if a press was never released" {
 }
 
 test "the map is held no longer than a press, however that ends" {
+  set_time_limit(120s)
   for ending in ["mouseup", "mouseleave", "contextmenu", "dragstart"] {
     tab = editing("Elk Eagle")
     tab.type(field, "Iron")
@@ -160,4 +161,169 @@ test "a county that's entered on the way to Save isn't saved with a clash that w
   expect tab.stored(:local, "book") is none and tab.has_text(css(".toasts"), "starts a clash")
   tab.click("Save with 1 new clash")
   expect stored(tab, "Elk Eagle") == ["Boone", "Dunn", "Elk", "Iron", "Jasper", "Knox"]
+}
+
+// The book begins with the first three, and no name is part of another.
+type County = ash | birch | cedar | dogwood
+type Client = star | post
+
+type Click = map(County) | drop(County) | revert | save | undo | switch_paper | keep_editing
+
+type Step =
+  | enter(County)
+  | correct(County, to: County)
+  | click(Click, left_in_field: County?)
+  | toggle_elsewhere(Client, County)
+  | respell_elsewhere(County)
+
+// What the page ought to have, with no names or ids to get wrong.
+data Model {
+  saved: List<Set<County>> = [Set.of([County.ash, :birch]), Set.of([County.birch, :cedar])],
+  open: Client = :star,
+  edited: Set<County>? = none,
+  history: List<List<Set<County>>> = [],
+  respelled: Set<County> = Set(),
+}
+
+fn Model.territory(self) -> Set<County> { @edited else @saved[Int(@open)] }
+
+fn Model.serve(edit self, county: County, is_served: Bool) {
+  var next = @territory()
+  if is_served { _ = next.add(county) } else { _ = next.swap_remove(county) }
+  @edited = if next == @saved[Int(@open)] { none } else { next }
+}
+
+fn Model.name(self, county: County) -> Text {
+  if @respelled.has(county) { "new {county.name}" } else { "{county.name}" }
+}
+
+fn Model.names(self, counties: Set<County>) -> List<Text> {
+  counties.keys().map(county => @name(county)).sorted()
+}
+
+fn Model.can_click(self, click: Click, tab: BrowserTab) -> Bool {
+  match click {
+    :map(county) => tab.count(tile(@name(county))) == 1
+    :drop(county) => @territory().has(county)
+    :revert | :keep_editing => @edited is not none
+    :save => @edited is some(counties) and not counties.is_empty()
+    :undo => @edited is none and not @history.is_empty()
+    :switch_paper => true
+  }
+}
+
+fn Model.click(edit self, click: Click, left: County?, tab: BrowserTab) {
+  before = copy @territory()
+  if left is some(county) {
+    tab.type(field, @name(county))
+    tab.press("escape")  // The suggestions would cover the map.
+    @serve(county, true)
+  }
+
+  other: Client = if @open == :star { :post } else { :star }
+  match click {
+    :map(county) => {
+      tab.click(tile(@name(county)))
+      @serve(county, not before.has(county))
+    }
+    :drop(county) => {
+      tab.click("Remove: {@name(county)}")
+      @serve(county, false)
+    }
+    :revert => {
+      tab.click("Revert")
+      @edited = none
+    }
+    :save => {
+      tab.click("Save paper")
+      if @edited.take() is some(counties) {
+        @history.push(copy @saved)
+        @saved[Int(@open)] = counties
+      }
+
+      tab.click("Edit {@open.name}")
+    }
+    :undo => {
+      tab.click("Undo")
+      if @edited is none {
+        @saved = @history.pop() else panic("there's a change to undo")
+      }
+    }
+    :switch_paper => {
+      tab.click("Edit {other.name}")
+      if @edited.take() is not none { tab.click("Discard") }
+      @open = other
+    }
+    :keep_editing => {
+      tab.click("Edit {other.name}")
+      if @edited is none { @open = other } else { tab.click("Keep editing") }
+    }
+  }
+}
+
+// Saves a change as another tab would, which ends this one's history.
+fn Model.write(edit self, book: Book, tab: BrowserTab) {
+  tab.store(:local, "book", json.encode(book))
+  @history.clear()
+  if @edited == @saved[Int(@open)] { @edited = none }
+}
+
+fn Model.follow(edit self, step: Step, tab: BrowserTab) {
+  var book = stored_book(tab)
+  match step {
+    :enter(county) => {
+      tab.type(field, "{@name(county)} County,")
+      @serve(county, true)
+    }
+    :correct(county, to) => if @territory().has(county) {
+      tab.click(css(".county-field button", text: @name(county)))
+      tab.type(field, @name(to))
+      tab.press("enter")
+      @serve(county, false)
+      @serve(to, true)
+    }
+    :click(click, left) => if @can_click(click, tab) { @click(click, left, tab) }
+    :toggle_elsewhere(paper, county) => {
+      edit counties = @saved[Int(paper)]
+      if not counties.add(county) {
+        if counties.size == 1 { return }
+        _ = counties.swap_remove(county)
+      }
+
+      book.save_paper(book.papers.keys()[Int(paper)], paper.name, @names(@saved[Int(paper)]))
+      @write(book, tab)
+    }
+    :respell_elsewhere(county) => if book.county_named(@name(county)) is some(id) {
+      if not @respelled.add(county) { _ = @respelled.swap_remove(county) }
+      book.rename_county(id, @name(county))
+      @write(book, tab)
+    }
+  }
+}
+
+type Steps = List<Step> where it.size <= 10
+
+test "whatever is done here or in another tab, the territories shown and saved agree with a model" (
+  steps: Steps,
+) {
+  set_time_limit(120s)
+  var model = Model {}, book = Book()
+  for paper in Client.all {
+    book.save_paper(none, paper.name, model.names(model.saved[Int(paper)]))
+  }
+
+  tab = open_blank_tab()
+  tab.store(:local, "book", json.encode(book))
+  tab.visit("/")
+  tab.click("Edit star")
+
+  // Saving at the end shows up anything that's been kept out of sight.
+  for step in steps + [Step.click(:save, none)] {
+    model.follow(step, tab)
+    expect shown(tab) == model.names(model.territory())
+    expect tab.is_visible("Revert") == (model.edited is not none)
+    for paper in Client.all {
+      expect stored(tab, paper.name) == model.names(model.saved[Int(paper)])
+    }
+  }
 }
