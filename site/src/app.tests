@@ -1,4 +1,4 @@
-import test_tabs { css, open_tab, wait }
+import test_tabs { css, open_blank_tab, open_tab, wait }
 import ./driving { cell, legend, row_texts }
 
 with test_tabs
@@ -69,6 +69,14 @@ test "an offer never starts in the past, even if the page is left open" {
     == ["Opens Apr 1, 2027", "Exclusive Apr ’26–Mar ’27"]
   wait(16h)
   expect tab.texts(css(".term")) == ["Today is the earliest start: Mar 2, 2027 – Mar 1, 2028"]
+}
+
+test "today is the day where the person is, and not the day in Greenwich" {
+  tab = open_blank_tab()
+  tab.set_time_zone("Pacific/Honolulu")
+  tab.visit("/")
+  tab.type("From", "2020-01-01")
+  expect tab.texts(css(".term")) == ["Today is the earliest start: Feb 28, 2027 – Feb 27, 2028"]
 }
 
 test "the search narrows the rows by name or kind" {

@@ -128,3 +128,32 @@ test "a book that's already in the browser is kept whatever its flaws, and they'
     tab.close()
   }
 }
+
+test "a backup has the changes that were made, and saying no to Replace keeps them" {
+  tab = open_tab("/")
+  tab.click("Add a feature")
+  tab.type("Title", "Night Shift")
+  tab.click("Save feature")
+  saved = tab.stored(:local, "book") else panic("the feature was saved")
+  tab.click("Your book")
+  tab.click("Download a backup")
+  expect tab.downloads()[0].text() == saved
+  tab.click("Start empty")
+  tab.click("Cancel")
+  expect tab.stored(:local, "book") == saved
+}
+
+test "neither an unsaved paper nor a bundle's ticks carry over to another book" {
+  tab = open_tab("/")
+  tab.click(cell("Overdue", "Elk Eagle"))
+  tab.click("Try a bundle")
+  expect tab.count(css(".panel-footer")) == 1
+  tab.click("Edit Quarry Times")
+  tab.click(css("button.tile", text: "Pike"))
+  expect legend(tab).ends_with("Clash 2")
+  tab.click("Your book")
+  tab.click("Load the sample")
+  expect legend(tab).ends_with("Clash 4")
+  tab.click("Try a bundle")
+  expect tab.count(css(".panel-footer")) == 0
+}

@@ -134,3 +134,12 @@ test "the answer stays in sight wherever in the checklist one ticks, and the box
     }
   }
 }
+
+test "a feature that's deleted leaves the bundle" {
+  tab = trying("Alder Beacon", ["The Frugal Fork", "The Lesser Gulls"])
+  tab.click("Edit The Lesser Gulls")
+  tab.click("Delete…")
+  tab.click("Delete feature")
+  tab.click("Sign 1 deal from Apr 1, 2027")
+  expect row_texts(tab, "The Frugal Fork")[0] == "Exclusive Apr ’27–Mar ’28"
+}

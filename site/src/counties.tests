@@ -68,3 +68,12 @@ test "a tab that has missed another's rename can't give a second county that nam
   expect tab.stored(:local, "book") == other.stored(:local, "book")
   expect tab.has_text(css(".toasts"), "Another county has that name")
 }
+
+test "a county that three papers serve is told from one that two do" {
+  tab = on_map()
+  tab.click(county("Cove"))
+  tab.click(css(".serving .link"))
+  tab.type("Counties it serves", "Sauk,")
+  tab.click("Save with 2 new clashes")
+  expect tab.texts(css(".tile.crowded > span")) == ["Sauk"]
+}

@@ -111,3 +111,26 @@ test "two tabs selling at once keep both deals, see the clash, and can't undo ea
 
   expect here.is_disabled("Undo") and there.is_enabled("Undo")
 }
+
+test "a tab that has missed another's deal can't erase it with Undo or Redo" {
+  other = open_tab("/", browser: "other")
+  begin_deal(other, "The Frugal Fork", "Lakeside Ledger")
+  other.click("Save deal")
+  for button in ["Undo", "Redo"] {
+    tab = open_tab("/", browser: button)
+    begin_deal(tab, "The Frugal Fork", "Alder Beacon")
+    tab.click("Save deal")
+    if button == "Redo" { tab.click("Undo") }
+    tab.store(:local, "book", other.stored(:local, "book"), is_heard: false)
+    tab.click(button)
+    expect tab.stored(:local, "book") == other.stored(:local, "book")
+  }
+}
+
+test "a deal can be for a single day" {
+  tab = open_tab("/")
+  begin_deal(tab, "The Frugal Fork", "Alder Beacon")
+  tab.type("Last day", "2027-04-01")
+  tab.click("Save deal")
+  expect tab.texts(css(".deals li > span")) == ["Apr 1, 2027"]
+}

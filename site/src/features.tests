@@ -34,3 +34,10 @@ test "deleting a feature takes its deals, and closes its open cell" {
   expect tab.is_visible("1 clash to settle")
   expect legend(tab) == "Available 23, Opens later 15, Blocked 9, Sold 15, Clash 2"
 }
+
+test "a feature's form opens as it's saved, and doesn't count its own title as taken" {
+  tab = open_tab("/")
+  tab.click("Edit Stargazer")
+  tab.click("Save feature")
+  expect tab.texts(css("tbody .heading"))[7] == "Stargazer Column" and tab.is_disabled("Undo")
+}

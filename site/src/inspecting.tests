@@ -99,3 +99,35 @@ test "the timeline reaches a distant deal that blocks an open-ended offer" {
   expect tab.texts(css(".lane"))
     == ["Alder Beacon Non-exclusive print", "Your offer Exclusive print"]
 }
+
+test "the timeline tells a clash from a deal in the way, and from one that doesn't matter" {
+  tab = open_tab("/")
+  for (feature, paper, counts) in [
+    ("Captain Turnip", "Quarry Times", [2, 0, 0]),
+    ("Overdue", "Alder Beacon", [0, 1, 1]),
+    ("Pickle Street", "Cedar Post", [0, 2, 0]),
+  ] {
+    tab.click(cell(feature, paper))
+    expect ["clash", "exclusive", "harmless"].map(tone => tab.count(css(".bar.{tone}"))) == counts
+  }
+}
+
+test "a sold cell points out no other" {
+  tab = open_tab("/")
+  tab.click(cell("Pickle Street", "Elk Eagle"))
+  expect tab.count(css(".deals li")) == 1 and tab.count(css(".related")) == 0
+}
+
+test "a deal that ends today is ending soon, and those past the sixth are counted" {
+  tab = open_tab("/")
+  for paper in ["Alder Beacon", "Lakeside Ledger", "Harbor Herald"] {
+    tab.press_in(cell("The Frugal Fork", paper), "1")
+    tab.type("New deal for The Frugal Fork, {paper}", "1/1/27 to 3/1/27")
+    tab.press("enter")
+  }
+
+  tab.click("Close panel")
+  expect tab.texts(css(".ending li"))[0]
+    == "The Frugal Fork at Alder Beacon Non-exclusive print, through Mar 1, 2027"
+  expect tab.count(css(".ending li")) == 6 and tab.is_visible("And 1 more, under Contracts.")
+}

@@ -158,3 +158,52 @@ test "a click on the map lands, although leaving the field adds a county that mo
   expect tab.texts(css(".county-field li"))[7..] == ["Zephyr", "Wayne"]
   expect tab.bounding_box(css("button.tile", text: "Wayne")) != before
 }
+
+test "Redo leaves the book alone too while a territory is unsaved" {
+  tab = editing("Quarry Times")
+  toggle(tab, "Pike")
+  tab.click("Save paper")
+  tab.click("Undo")
+  tab.click("Edit Elk Eagle")
+  toggle(tab, "Iron")
+  tab.press("ctrl+shift+z")
+  expect tab.is_disabled("Redo")
+  tab.click("Revert")
+  tab.click("Close panel")
+  expect tab.is_visible("2 clashes to settle") and tab.is_enabled("Redo")
+}
+
+test "an empty cell and its heading preview the unsaved territory" {
+  tab = editing("Elk Eagle")
+  expect row_texts(tab, "Captain Turnip")[4] == "Opens Jul 1, 2028"
+  toggle(tab, "Knox")
+  expect row_texts(tab, "Captain Turnip")[4] == "Available"
+  expect tab.texts(css(".heading.paper"))[4] == "Elk Eagle 3 counties"
+  expect tab.is_visible("Starts no new clash.")
+}
+
+test "swapping one county for another lists what each of them does" {
+  tab = editing("Elk Eagle")
+  for county in ["Knox", "Boone"] { toggle(tab, county) }
+  expect tab.texts(css(".started strong")) == ["Moth & Lantern"]
+  expect not tab.is_visible("Starts no new clash.")
+  expect tab.texts(css(".own-deals p"))
+    == ["Each would also cover Boone County.", "Each would no longer cover Knox County."]
+}
+
+test "a paper's name can't be just spaces" {
+  tab = editing("Elk Eagle")
+  tab.type("Paper’s name", "  ")
+  expect tab.is_visible("Give the paper a name.") and tab.is_disabled("Save paper")
+}
+
+test "a suggestion replaces the county that's being corrected, and a paste what's selected" {
+  tab = editing("Elk Eagle")
+  tab.click(css(".county-field button", text: "Knox"))
+  tab.type(field, "uni")
+  tab.press("enter")
+  tab.type(field, "Knox")
+  tab.press("ctrl+a")
+  tab.paste(field, "Zephyr,")
+  expect tab.texts(css(".county-field li")) == ["Dunn", "Elk", "Jasper", "Union", "Zephyr"]
+}

@@ -74,3 +74,12 @@ test "a deal from 2098 can't be mistaken for one from 1998" {
   tab.press("enter")
   expect row_texts(tab, "The Lesser Gulls")[3..5] == ["Available", "Exclusive Sep 2098 onward"]
 }
+
+test "typed terms take the offer's medium, and are checked against their own cell's deals" {
+  tab = open_tab("/")
+  tab.click("Online")
+  tab.press_in(cell("Overdue", "Cedar Post"), "1")
+  tab.type("New deal for Overdue, Cedar Post", "1 month")
+  expect tab.texts(css(".reading")) == ["Non-exclusive online, Apr 1, 2027 – Apr 30, 2027"]
+  expect tab.texts(css(".broken li > span")) == ["Clashes with Cedar Post (exclusive online)"]
+}
