@@ -134,3 +134,25 @@ test "a deal can be for a single day" {
   tab.click("Save deal")
   expect tab.texts(css(".deals li > span")) == ["Apr 1, 2027"]
 }
+
+test "the form saves each use, exclusive or not, and Delete takes just the deal that it's on" {
+  tab = open_tab("/")
+  tab.click(cell("The Frugal Fork", "Alder Beacon"))
+  var saved = List<Text>()
+  for medium in ["Print", "Online", "Print + online"] {
+    for rights in ["Exclusive", "Non-exclusive"] {
+      tab.click("Add a deal")
+      tab.type("First day", "{2030 + saved.size}-01-01")
+      tab.type("Last day", "{2030 + saved.size}-12-31")
+      tab.type("Use", medium)
+      if rights != "Exclusive" { tab.click("Exclusive in this paper’s counties") }
+      tab.click("Save deal")
+      saved.push("{rights} {medium.lower_ascii()}")
+    }
+  }
+
+  expect tab.texts(css(".deals li > strong")) == saved
+  tab.click(css(".deals [aria-label^='Delete Exclusive online']"))
+  tab.click("Delete deal")
+  expect tab.texts(css(".deals li > strong")) == saved.filter(it => it != "Exclusive online")
+}

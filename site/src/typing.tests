@@ -83,3 +83,12 @@ test "typed terms take the offer's medium, and are checked against their own cel
   expect tab.texts(css(".reading")) == ["Non-exclusive online, Apr 1, 2027 – Apr 30, 2027"]
   expect tab.texts(css(".broken li > span")) == ["Clashes with Cedar Post (exclusive online)"]
 }
+
+test "no deal is begun while the grid is previewing an unsaved territory" {
+  tab = open_tab("/")
+  tab.click("Edit Cedar Post")
+  tab.click(css("button.tile", text: "Dunn"))
+  tab.press_in(cell("The Frugal Fork", "Cedar Post"), "1")
+  tab.click("Keep editing")
+  expect tab.count(css(".reading")) == 0 and tab.is_visible("Revert")
+}
