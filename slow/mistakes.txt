@@ -1,0 +1,382 @@
+# Each mistake is three lines: the file and what has to catch it, the code, and what's put in its
+# place. The catcher is `prove`, or a file of tests. Paths start at site/src, and \n is a line break.
+
+app.stet papers.tests
+- :undo => if not @is_drafting { store.undo_change() }
++ :undo => store.undo_change()
+
+app.stet papers.tests
+- :redo => if not @is_drafting { store.redo_change() }
++ :redo => store.redo_change()
+
+app.stet papers.tests
+- disabled={@is_drafting or not store.can_redo}
++ disabled={not store.can_redo}
+
+app.stet papers.tests
+- if not key.in_text_field { panel.open(:overview) }
++ panel.open(:overview)
+
+state/desk.stet app.tests
+- max(@asked.start else store.today, store.today)
++ @asked.start else store.today
+
+state/desk.stet papers.tests
+- @offer, territory.promises)
++ @offer, store.promises)
+
+state/desk.stet papers.tests
+- row_of(territory.book, feature
++ row_of(if territory.draft?.paper is some(_) { store.book } else { territory.book }, feature
+
+state/panel.stet papers.tests
+-   territory.discard()\n  @chosen = next
++   @chosen = next
+
+state/panel.stet backups.tests
+-   territory.discard()\n  trial.clear()
++   trial.clear()
+
+state/panel.stet backups.tests
+-   trial.clear()\n
++ 
+
+state/panel.stet papers.tests
+- [place_of(pair.older), place_of(pair.newer)]
++ [place_of(pair.older)]
+
+state/panel.stet inspecting.tests
+- :sold => []
++ :sold => cell.deals
+
+state/store.stet deals.tests
+- on.outside_change: @history.clear()
++ on.outside_change: {}
+
+state/store.stet deals.tests
+- pub fn undo_change() {\n  @slot.read_again()
++ pub fn undo_change() {
+
+state/store.stet deals.tests
+- pub fn redo_change() {\n  @slot.read_again()
++ pub fn redo_change() {
+
+state/store.stet deals.tests
+- if before != @book { @history.record(before) }
++ @history.record(before)
+
+state/store.stet app.tests
+- locale.local_date(Clock.now()) else time.date(Clock.now())
++ time.date(Clock.now())
+
+state/territory.stet papers.tests
+- impact_of(store.promises, @promises)
++ impact_of(@promises, store.promises)
+
+state/territory.stet papers.tests
+- counties.sorted() == saved.counties.sorted()
++ counties.size == saved.counties.size
+
+state/territory.stet papers.tests
+- if tidy(@name).is_empty() {
++ if @name.is_empty() {
+
+state/trial.stet bundles.tests
+- it.sign(edit book, start)
++ it.sign(edit book, min(start, it.offer.start))
+
+state/trial.stet model.tests
+- offer: desk.offer,
++ offer: {\n    var sole = desk.offer\n    sole.is_exclusive = true\n    sole\n  },
+
+state/trial.stet bundles.tests
+- store.book.features.keys().filter(id => @ticked.has(id))
++ @ticked
+
+state/trial.stet model.tests
+- it.paper == place.paper and it.features
++ it.features
+
+views/book_dialog.stet backups.tests
+- json.encode(store.book)
++ json.encode(sample_book(store.today))
+
+views/book_dialog.stet backups.tests
+-       return false\n
++       _ = 0\n
+
+views/bundle_panel.stet model.tests
+- trial.sign(tried.offer.start)
++ trial.sign(@verdict.start(tried.offer) else tried.offer.start)
+
+views/bundle_panel.stet model.tests
+- terms_text(tried.offer.terms_from(day))
++ terms_text(tried.offer.terms())
+
+views/bundle_panel.stet bundles.tests
+- {verdict_text(cell.verdict)}
++ {if cell.shade == :sold { "Available" } else { verdict_text(cell.verdict) }}
+
+views/cell_editor.stet typing.tests
+- broken_by(right, store.promises)
++ broken_by(right, store.promises.filter(it => it.paper != place.paper))
+
+views/cell_editor.stet typing.tests
+- read_terms(@typed, desk.offer)
++ read_terms(@typed, terms.Offer { ..desk.offer, media: :print })
+
+views/cell_panel.stet deals.tests
+- start = cell.verdict.start(desk.offer) else desk.offer.start
++ start = desk.offer.start
+
+views/cell_panel.stet model.tests
+- <Prospect title="Selling it here again" place={place} verdict={cell.verdict}/>
++ <Prospect title="Selling it here again" place={place} verdict={:available}/>
+
+views/cell_panel.stet model.tests
+- for deal in cell.deals {
++ for deal in cell.deals[..1] {
+
+views/cell_pictures.stet inspecting.tests
+- or @pitch.competes_with(promise.right)
++ or not @pitch.competes_with(promise.right)
+
+views/cell_pictures.stet inspecting.tests
+- paper, tone: :clash)
++ paper)
+
+views/contracts.stet contracts.tests
+- terms.last < store.today
++ terms.last <= store.today
+
+views/contracts.stet contracts.tests
+- terms.first > store.today
++ terms.first >= store.today
+
+views/counties.stet counties.tests
+- else => :crowded
++ else => :double
+
+views/county_field.stet papers.tests
+- choose(@chips + [name])
++ choose(draft.counties + [name])
+
+views/county_field.stet papers.tests
+- on.blur={enter(copy @text, is_leaving: true)}
++ on.blur={clear()}
+
+views/county_field.stet papers.tests
+- @text.bytes[to..]
++ @text.bytes[from..]
+
+views/county_map.stet large.tests
+- patches.retain(patch => focus.is_near(patch.tile))
++ patches.retain(patch => not focus.is_near(patch.tile))
+
+views/deal_dialog.stet deals.tests
+- promise.deal != amending
++ amending is none or promise.paper != place.paper
+
+views/deal_dialog.stet deals.tests
+- var media = initial.media
++ var media = Media.print
+
+views/deal_dialog.stet deals.tests
+- var is_exclusive = initial.is_exclusive
++ var is_exclusive = true
+
+views/deal_dialog.stet deals.tests
+- if to < from {
++ if to <= from {
+
+views/deal_dialog.stet deals.tests
+- if @is_open_ended { end_of_time } else { @last }
++ if @is_open_ended { some(@last else end_of_time) } else { @last }
+
+views/deal_item.stet model.tests
+- for rival in @rivals {
++ for rival in @rivals[..min(1, @rivals.size)] {
+
+views/deal_item.stet model.tests
+- terms.last < store.today
++ terms.last <= store.today
+
+views/feature_dialog.stet features.tests
+- var kind = initial.kind
++ var kind = Kind.comic
+
+views/feature_dialog.stet features.tests
+- other != id and is_same_name
++ other == other and is_same_name
+
+views/grid_cell.stet app.tests
+- if includes(terms.media, :online)
++ if includes(terms.media, :print)
+
+views/grid_cell.stet model.tests
+- class="plain cell shade-{cell.shade.name}"
++ class="plain cell shade-{if cell.shade == :clash { "sold" } else { cell.shade.name }}"
+
+views/grid_cell.stet model.tests
+- deal.right.terms.last >= desk.offer.start }
++ deal.right.terms.last > desk.offer.start }
+
+views/grid_cell.stet model.tests
+- is_current(deal) or not rivals_of(deal, territory.promises).is_empty()
++ is_current(deal) and not rivals_of(deal, territory.promises).is_empty()
+
+views/grid_cell.stet model.tests
+-   cell.verdict == :available\n
++   cell.verdict != :blocked\n
+
+views/grid_tools.stet papers.tests
+- cell.shade == shade and store.book.papers.has(paper)
++ cell.shade == shade and paper == paper
+
+views/headings.stet papers.tests
+- counties = territory.book.papers[id].counties
++ counties = paper.counties
+
+views/offer_bar.stet model.tests
+- Asked { ..desk.asked, start: value }
++ Asked { ..desk.asked, start: value?.with_day(1) }
+
+views/overview.stet inspecting.tests
+- 0 <= time.days_between
++ 0 < time.days_between
+
+views/overview.stet inspecting.tests
+- {@ending.size - most_listed}
++ {@ending.size}
+
+views/territory_impact.stet papers.tests
+- if @gained.is_empty() and @lost.is_empty() {
++ if @gained.size == @lost.size {
+
+views/territory_impact.stet papers.tests
+- if effect.started.is_empty() {
++ if effect.ended.is_empty() {
+
+wording.stet model.tests
+- cell.shade is not (:sold | :clash)
++ cell.shade is not :sold
+
+views/paper_panel.stet papers.tests
+- territory.effect?.started else []
++ territory.effect?.all() else []
+
+views/paper_panel.stet drafts.tests
+-     on.mouseleave={end_press()}\n
++ 
+
+views/paper_panel.stet drafts.tests
+-     on.mouseup={@held = none}\n
++ 
+
+views/paper_panel.stet drafts.tests
+- it.tile == clicked.tile)
++ it == clicked)
+
+views/paper_panel.stet drafts.tests
+-         on.mousedown={@warned_of = @started}\n
++ 
+
+state/territory.stet drafts.tests
+- name_now(name, @checked_in)
++ name_now(name, store.book)
+
+state/territory.stet drafts.tests
+-   @checked_in = store.book\n
++ 
+
+state/territory.stet drafts.tests
+- replacing is none and @typing.territory == current.counties.sorted()
++ replacing is none
+
+state/territory.stet drafts.tests
+- name != replacing and not
++ not
+
+views/book_dialog.stet backups.tests
+- not it.may_be_the_pages_own()
++ it == it
+
+views/contracts.stet contracts.tests
+- spreadsheet_of(@table.matching_rows())
++ spreadsheet_of(@contracts)
+
+views/deal_check.stet deals.tests
+- rights_text(promise.right.terms)
++ rights_text(right.terms)
+
+views/deal_dialog.stet deals.tests
+- book.amend(id, deal.terms)
++ book.amend(id, Terms { ..deal.terms, media: :print })
+
+views/deal_dialog.stet deals.tests
+- media, is_exclusive })
++ media, is_exclusive: is_exclusive and media != :online })
+
+views/deal_item.stet deals.tests
+- id = deal.deal
++ id = store.promises.first_where(it => place_of(it) == place_of(deal))?.deal else deal.deal
+
+views/grid.stet typing.tests
+- if panel.subject == :cell(place) { @entry = (place, text) }
++ @entry = (place, text)
+
+views/cell_pictures.stet inspecting.tests
+- .filter(promise => promise.paper != place.paper)
++ .filter(promise => promise.paper == promise.paper)
+
+state/trial.stet bundles.tests
+- if @ticked.is_empty() { toggle(place) }
++ toggle(place)
+
+rules/calendar.stet prove
+- first.month - 1 + months -
++ first.month - 1 + max(months - 1, 1) -
+
+rules/terms.stet prove
+- calendar.last_day(first, months)
++ calendar.last_day(first, min(months, 60))
+
+rules/terms.stet prove
+-   :online | :online => true
++   :online | _       => true
+
+rules/bundle.stet prove
+- if not @features[..at].has(feature) {
++ if at < 50 and not @features[..at].has(feature) {
+
+rules/bundle.stet prove
+- paper: @paper, terms })
++ paper: @paper, terms: Offer { ..@offer, is_exclusive: false }.terms_from(start) })
+
+rules/book.stet prove
+- deal.paper != id
++ Int(deal.paper) < Int(id)
+
+rules/book.stet prove
+-   deal.terms = terms\n
++   deal.terms = Terms { ..terms, media: deal.terms.media }\n
+
+rules/book.stet prove
+- if not served.has(county) {
++ if not served.has(county) and served.size < 200 {
+
+rules/book.stet prove
+-   if @county_named(kept) is some(known) { return known }\n
++ 
+
+rules/book.stet prove
+-   if @is_taken(name, id) { fail NameTaken {} }
++   if @is_taken(name, id) and name.size < 60 { fail NameTaken {} }
+
+rules/impact.stet prove
+- (reaches_beyond(was, now) or reaches_beyond(now, was))
++ reaches_beyond(now, was)
+
+rules/opening.stet prove
+- last >= @offer.start and
++ last > @offer.start and
