@@ -4,10 +4,11 @@ A grid of comics and columns against newspapers, for a syndicate's sales manager
 
 It's written in Stet, whose pages are experimental. It has been tried only in Chromium.
 
-    stet run --watch    # serves it at http://127.0.0.1:8080, and needs Node 22.15 or later
-    stet test           # runs the tests, and needs Chromium for those of the page
-    stet prove          # proves the claims
-    stet release        # writes the site to site/dist
+    stet run --watch        # serves it at http://127.0.0.1:8080, and needs Node 22.15 or later
+    stet test               # runs the tests, and needs Chromium for those of the page
+    stet prove              # proves the claims
+    slow/plant_mistakes.py  # checks that those catch the mistakes in slow/mistakes.txt
+    stet release            # writes the site to site/dist
 
 ## Using it
 
@@ -40,26 +41,44 @@ Where the brief is silent, the page decides as follows.
 - A code is refused unless the last change to the paper was to type or paste a county with no state. One that was picked from the map or the suggestions doesn't count. A stray code refuses the whole of a paste.
 - Only those 51 codes are known. `Illinois`, `Ill.` and `PR` are read as counties, as `Washington` and `Ohio` have to be. `Cook Co.` is in Colorado, so write out "County" or leave it off. A comma, a semicolon, a tab or a line break has to come between one county and the next, and double quotes are ignored.
 - Saved territories are never reread. If a book has a county called `IL`, or both `Lake IL` and `Lake County IL`, they stay separate counties until they're dropped or renamed by hand.
+- A backup is refused, with the reason, if a paper in it has no county, or if two counties have the same name but for case, full stops, apostrophes or spaces. The exception is a name that ends in "County", since the first version could save two of those. A book that's already in the browser is never refused for these flaws. The page warns about one until it's mended, and until then that book's own backup may be refused.
+- An unsaved territory follows a county that another tab renames, and ends if another tab deletes its paper. Otherwise it stays as it's shown, so saving it replaces whatever another tab has put in that paper's place, even by opening another book.
+- Save asks for a second click if this tab had missed another's change, or if a county left in the field starts a clash that hadn't been shown.
 
 ## What's proved
 
-These hold for every book and every offer. The claims are in site/src/rules, and say nothing about a call that panics or never ends.
+These hold for every book and every offer. The claims are in site/src/rules. They say nothing about a call that panics or never ends, though the search for an opening is proved to end.
 
-- **Rule 1.** The test for a clash agrees with the rule as it's worded above. The list of clashes has every such pair and no other, and the counties, media and dates given for a clash are just those that both deals cover.
+- **Rule 1.** The test for a clash agrees with the rule as it's worded above. The list of clashes, and each deal's list of rivals, has every such pair and no other. The counties, media and dates given for a clash are just those that both deals cover.
 - **Rule 2.** Both deals' cells get the clash shade, and no cell gets it without a clash.
 - **Rule 3.** "Available" means that the whole term is clear. An opening date is clear for the whole term, and is the first such date. "Blocked" means that no date is. The same goes for a whole bundle.
-- The promises found for a new deal or a bundle are exactly those that it would break, and signing a bundle on a clear date adds no clash.
-- The clashes found to start or end between the saved book and an edited one are exactly those that do.
+- **The whole term** runs to the day before its anniversary in the library's calendar, or to the end of a month that's too short to have one. With no end date, or past the year 9999, it runs to the end of that year.
+- **The promises affected.** Those found for a new deal or a bundle are exactly those that it would break. Those "in the way" are exactly those that rule out some start from the offer's up to the opening, and a cell that isn't available always has one. The clashes found to start, end or change their counties between the saved book and an edited one are exactly those that do.
+- **A bundle** signs one deal for each of its features, for its paper and on the offer's terms. If its paper or a feature has gone, and only then, it signs nothing. Signing it on a clear date adds no clash.
+- **A change does what was asked, and no more.** Signing, amending or deleting a deal leaves every other deal and every territory alone. Deleting a paper or a feature takes just its own deals. Changing a county or a feature changes no deal, and no paper's list of counties.
+- **A saved territory** has each county that was asked for and no other, and saving it changes no deal, no other paper and no county that the book had. A name that the book has, letter for letter, gets the county of that name.
+- **No county is added twice,** and none is renamed to become a copy of another. That's for names which the page counts as the same. Which spellings those are is only tested.
+- The check on a book finds every paper with no county and every county that repeats another's name, and nothing else. Refusing a backup for them, and the exception, are only tested.
+- No deal refers to a paper or a feature that has gone, and no paper to a county that has.
 - Two digits stand for the year from 1950 to 2049 that ends in them. Finding them in typed terms, and showing them, are only tested.
-- No deal refers to a paper or a feature that has gone, and no paper to a county that has. Signing a deal never overwrites another.
+
+## What's checked at run time
+
+- Whenever a saved book or a backup is read: that nothing in it refers to something missing, that no new id could repeat an old one, and that no deal ends before it starts. If that fails, it isn't opened.
+- Only the paper's form refuses a territory with no county, since the grid has to be able to preview one.
 
 ## What's only tested
 
-- Which day a term of so many months ends on. That's compared with the library's calendar.
+No proof reaches the views or the vars.
+
+- That the grid, a cell's panel and a bundle pass the right values to the rules, and show what comes back. They're compared with a slow model of the brief, on generated books.
+- That the territory which is saved is the one shown. That's compared with a model, over generated typing, corrections, clicks on the map, Undo, Revert, opening another paper and changes in another tab.
 - Reading typed terms, matching the names of counties and their states, and turning the form's list of them into a territory.
-- Which clashes merely change their counties, which deals are listed as "in the way", and that a bundle signs one deal for each feature.
-- All that the page draws and does: that it passes the right values to the rules, its figures, the timeline and maps, saving, Undo, backups, two tabs at once, a phone's width, and that a bundle's answer is in sight.
+- That no clash is listed twice, and that the page's own changes never give a book a flaw for which its backup would be refused.
+- All else that the page draws and does: its figures, the timeline and maps, saving, Undo, backups old and new, two tabs at once, a phone's width, and that a bundle's answer is in sight.
 - A book of 60 features, 80 papers and 1,600 deals. It works, but a click then takes a quarter of a second or more, and loading about two seconds.
+
+slow/mistakes.txt lists mistakes that these tests and proofs have to catch. Many got past them at first, so a new kind may still. Planting them all takes most of an hour, so the gate leaves that out.
 
 If two tabs save within a few milliseconds of each other, the browser may lose one of the changes.
 
