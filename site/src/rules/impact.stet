@@ -41,8 +41,6 @@ pub fn impact_of(before: [Promise], after: [Promise]) -> Impact {
   }
 
   (were, will_be) = (all_clashes(before), all_clashes(after))
-  proof lists_agree(were, before)
-  proof lists_agree(will_be, after)
   Impact {
     started: missing_from(were, will_be),
     ended: missing_from(will_be, were),
@@ -52,14 +50,6 @@ pub fn impact_of(before: [Promise], after: [Promise]) -> Impact {
 
 spec fn has_same_deals(pair: Clash, known: [Clash]) -> Bool {
   any other in known { is_between_same_deals(other, pair) }
-}
-
-// Looking in a complete list of clashes is as good as asking the rule.
-proof fn lists_agree(known: [Clash], promises: [Promise]) {
-  require every pair: Clash { known.has(pair) == is_clash_among(pair, promises) }
-  claim every pair: Clash {
-    has_same_deals(pair, known) == same_deals_clash(pair, promises)
-  }
 }
 
 fn missing_from(known: [Clash], pairs: [Clash]) -> List<Clash> {
