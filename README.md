@@ -53,9 +53,9 @@ These hold for every book and every offer. The claims are in site/src/rules. The
 - **Rule 2.** Both deals' cells get the clash shade, and no cell gets it without a clash.
 - **Rule 3.** "Available" means that the whole term is clear. An opening date is clear for the whole term, and is the first such date. "Blocked" means that no date is. The same goes for a whole bundle.
 - **The whole term** runs to the day before its anniversary in the library's calendar, or to the end of a month that's too short to have one. With no end date, or past the year 9999, it runs to the end of that year.
-- **The promises affected.** Those found for a new deal or a bundle are exactly those that it would break. Those "in the way" are exactly those that rule out some start from the offer's up to the opening, and a cell that isn't available always has one. The clashes found to start, end or change their counties between the saved book and an edited one are exactly those that do.
+- **The promises affected.** Those found for a new deal or a bundle are exactly those that it would break. Those "in the way" are exactly those that rule out some start from the offer's up to the opening, and an offer that has to wait or is blocked always has one. The clashes found to start, end or change their counties between the saved book and an edited one are exactly those that do.
 - **A bundle** signs one deal for each of its features, for its paper and on the offer's terms. If its paper or a feature has gone, and only then, it signs nothing. Signing it on a clear date adds no clash.
-- **A change does what was asked, and no more.** Signing, amending or deleting a deal leaves every other deal and every territory alone. Deleting a paper or a feature takes just its own deals. Changing a county or a feature changes no deal, and no paper's list of counties.
+- **A change does what was asked, and no more.** Signing, amending or deleting a deal leaves every other deal and every territory alone. Deleting a paper or a feature takes just its own deals. Renaming a feature, or renaming, moving or removing a county, changes no deal and no paper's list of counties.
 - **A saved territory** has each county that was asked for and no other, and saving it changes no deal, no other paper and no county that the book had. A name that the book has, letter for letter, gets the county of that name.
 - **No county is added twice,** and none is renamed to become a copy of another. That's for names which the page counts as the same. Which spellings those are is only tested.
 - The check on a book finds every paper with no county and every county that repeats another's name, and nothing else. Refusing a backup for them, and the exception, are only tested.
