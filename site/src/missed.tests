@@ -1,6 +1,10 @@
 // A change is decided from what the page shows, so it's made only to the book that was shown.
-import test_tabs { BrowserTab, css, open_tab }
+import json
+import test_tabs { BrowserTab, css, open_blank_tab, open_tab }
 import ./driving { cell, row_texts }
+import ./rules/book { Book, Deal, Feature }
+import ./rules/helpers { exclusive }
+import ./rules/tiles { Tile }
 
 with test_tabs
 
@@ -56,4 +60,93 @@ test "a backup has the change that this tab had missed" {
   tab.store(:local, "book", newest, is_heard: false)
   tab.click("Download a backup")
   expect tab.downloads()[0].text() == newest
+}
+
+// Every way that the page has of changing the book, and whether it asks first.
+table Change     | asks: Bool {
+  type_deal      | false
+  add_deal       | false
+  amend_deal     | false
+  sign_bundle    | false
+  add_feature    | false
+  edit_feature   | false
+  save_paper     | false
+  rename_county  | false
+  move_county    | false
+  remove_county  | false
+  delete_deal    | true
+  delete_feature | true
+  delete_paper   | true
+  replace_book   | true
+}
+
+fn county(name: Str) -> Text { css(".whole-map .tile > span", text: name) }
+
+// The clicks that make a change. The last of them saves it.
+fn Change.clicks(self) -> List<Text> {
+  place = cell("Moth", "Star")
+  match self {
+    :type_deal => [place, "Save deal"]
+    :add_deal => [place, "Add a deal", "Save deal"]
+    :amend_deal => [place, css("[data-tip=Edit]"), "No end date", "Save deal"]
+    :sign_bundle => [place, "Try a bundle", css(".panel-footer button")]
+    :add_feature => ["Add a feature", "Save feature"]
+    :edit_feature => ["Edit Moth", "Save feature"]
+    :save_paper => ["Edit Star", css("button.tile", text: "Birch"), "Save paper"]
+    :rename_county => ["Counties", county("Ash"), "Rename"]
+    :move_county => ["Counties", "Rearrange", county("Ash"), county("Birch")]
+    :remove_county => ["Counties", county("Birch"), "Remove from the map"]
+    :delete_deal => [place, css("[data-tip=Delete]"), "Delete deal"]
+    :delete_feature => ["Edit Moth", "Delete…", "Delete feature"]
+    :delete_paper => ["Edit Star", "Delete this paper", "Delete paper"]
+    :replace_book => ["Your book", "Start empty", "Replace"]
+  }
+}
+
+// Does all but the last click.
+fn Change.begin(self, tab: BrowserTab) {
+  clicks = @clicks()
+  for target in clicks[..clicks.size - 1] { tab.click(target) }
+  match self {
+    :type_deal => tab.press("enter")
+    :add_feature | :edit_feature => tab.type("Title", "Owl")
+    :rename_county => tab.type("County’s name", "Oak")
+    else => {}
+  }
+}
+
+fn small_book() -> Book {
+  var book = Book()
+  feature = book.add_feature(Feature { name: "Moth", kind: :comic })
+  paper = book.save_paper(none, "Star", ["Ash"])
+  book.add_county("Birch", Tile { column: 1, row: 0 })
+  book.sign(Deal { feature, paper, terms: exclusive("2027-01-01", "2027-12-31") })
+  book
+}
+
+test "no change is made to a book that it wasn't decided on, and a second try makes it" {
+  set_time_limit(120s)
+  var newer = small_book()
+  newer.add_feature(Feature { name: "Gull", kind: :comic })
+  for change in Change.all {
+    // A question is about the book as it was when it was asked, even if the tab hears of another.
+    for is_heard in [false, true] {
+      if is_heard and not change.asks { continue }
+      tab = open_blank_tab()
+      tab.store(:local, "book", json.encode(small_book()))
+      tab.visit("/")
+      change.begin(tab)
+      tab.store(:local, "book", json.encode(newer), is_heard: is_heard)
+      clicks = change.clicks()
+      tab.click(clicks[clicks.size - 1])
+      expect (change, tab.stored(:local, "book")) == (change, json.encode(newer))
+      expect tab.has_text(css(".toasts"), "Another tab has just changed the book")
+
+      // Whatever was typed or ticked is still there.
+      again = if change.asks or change == :move_county { 2 } else { 1 }
+      for target in clicks[clicks.size - again..] { tab.click(target) }
+      expect tab.stored(:local, "book") != json.encode(newer)
+      tab.close()
+    }
+  }
 }
