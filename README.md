@@ -43,7 +43,8 @@ Where the brief is silent, the page decides as follows.
 - Saved territories are never reread. If a book has a county called `IL`, or both `Lake IL` and `Lake County IL`, they stay separate counties until they're dropped or renamed by hand.
 - A backup is refused, with the reason, if a paper in it has no county, or if two counties have the same name but for case, full stops, apostrophes or spaces. The exception is a name that ends in "County", since the first version could save two of those. A book that's already in the browser is never refused for these flaws. The page warns about one until it's mended, and until then that book's own backup may be refused.
 - An unsaved territory follows a county that another tab renames, and ends if another tab deletes its paper. Otherwise it stays as it's shown, so saving it replaces whatever another tab has put in that paper's place, even by opening another book.
-- Save asks for a second click if this tab had missed another's change, or if a county left in the field starts a clash that hadn't been shown.
+- A change is made only to the book that was shown. If this tab had missed another's change, or one came while a question such as "Delete this deal?" was open, the page shows it and has to be asked again.
+- A paper's Save also asks for a second click if a county left in the field starts a clash that hadn't been shown.
 
 ## What's proved
 

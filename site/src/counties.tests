@@ -66,7 +66,7 @@ test "a tab that has missed another's rename can't give a second county that nam
   tab.store(:local, "book", other.stored(:local, "book"), is_heard: false)
   tab.click("Rename")
   expect tab.stored(:local, "book") == other.stored(:local, "book")
-  expect tab.has_text(css(".toasts"), "Another county has that name")
+  expect tab.is_visible("Another county has that name.") and tab.is_disabled("Rename")
 }
 
 test "a county that three papers serve is told from one that two do" {

@@ -3,6 +3,7 @@ import locale
 import storage
 import time { Date }
 import extra/undo
+import widgets/dialog
 import widgets/toasts
 import ../rules/book { Book, Gone, NameTaken }
 import ../rules/clash { all_clashes }
@@ -30,40 +31,68 @@ pub live can_redo = @history.can_redo()
 
 // Makes a change as one step, and says `news` once it's made. Returns whether it was.
 pub fn change(news: Str, make_change: pure fn(edit Book) fails Gone | NameTaken) -> ignorable Bool {
-  before = @slot.change(newest => {
-    unchanged = copy newest
+  change_as_shown(copy @book, news, make_change)
+}
+
+// What to ask before a change that takes something away.
+pub data Question { title: Text, detail: Text, accept: Text }
+
+// The same, once the person has agreed to it.
+pub fn change_if_sure(
+  take question: Question,
+  take news: Text,
+  make_change: pure fn(edit Book) fails Gone | NameTaken,
+) -> ignorable Bool {
+  shown = copy @book
+  is_sure = await dialog.confirm(
+    question.title,
+    detail: question.detail,
+    accept: question.accept,
+    is_destructive: true,
+  )
+  is_sure and change_as_shown(shown, news, make_change)
+}
+
+data Outdated {}
+
+// A frozen tab may have missed another's change, and a question may have been open during one.
+// What the person was told, such as "Breaks no promise", may then be false.
+fn change_as_shown(
+  shown: Book,
+  news: Str,
+  make_change: pure fn(edit Book) fails Gone | NameTaken,
+) -> Bool {
+  @slot.change(newest => {
+    if newest != shown { fail Outdated {} }
     make_change(edit newest)
-    unchanged
   }) catch refusal {
     why = match refusal {
-      Gone(_) => "That has been deleted meanwhile"
-      NameTaken(_) => "Another county has that name"
+      Outdated(_) => "Another tab has just changed the book. Check this, and try again."
+      Gone(_) => "That has been deleted meanwhile, so nothing was changed."
+      NameTaken(_) => "Another county has that name, so nothing was changed."
     }
 
-    toasts.show("{why}, so nothing was changed.", kind: :error)
+    catch_up()
+    toasts.show(why, kind: :error)
     return false
   }
 
-  if before != @book { @history.record(before) }
+  if shown != @book { @history.record(shown) }
   if not @slot.has_failed { toasts.show(news, duration: 3s) }
   true
 }
 
-// A tab that was frozen may have missed another's change. Returns whether this one had.
-pub fn catch_up() -> Bool {
-  shown = copy @book
-  @slot.read_again()
-  @book != shown
-}
+// Takes in any change that this tab has missed.
+pub fn catch_up() { @slot.read_again() }
 
 pub fn undo_change() {
-  @slot.read_again()
+  catch_up()
   var restored = copy @book
   if @history.undo(edit restored) { @slot.set(restored) }
 }
 
 pub fn redo_change() {
-  @slot.read_again()
+  catch_up()
   var restored = copy @book
   if @history.redo(edit restored) { @slot.set(restored) }
 }

@@ -1,6 +1,5 @@
 // A paper that's being edited, and the book as it would be if that were saved. The grid is drawn
 // from that book, so it previews the edit.
-import widgets/toasts
 import ../rules/book { Book }
 import ../rules/county_names { read_counties }
 import ../rules/ids { PaperId }
@@ -132,15 +131,11 @@ pub fn Draft.problem(self) -> Text? {
 pub fn discard() { (@edited, @typing, @refusal) = (none, Typing {}, none) }
 
 pub fn save() -> Bool {
-  if store.catch_up() {
-    toasts.show("Another tab has just changed the book. Check this, and save again.", kind: :error)
-    return false
-  }
-
   it = copy (@draft else return false)
   if it.problem() is not none { return false }
   name = tidy(it.name)
-  store.change("{name} saved.", saved => { saved.save_paper(it.paper, name, it.counties) })
-  discard()
-  true
+  is_saved =
+    store.change("{name} saved.", saved => { saved.save_paper(it.paper, name, it.counties) })
+  if is_saved { discard() }
+  is_saved
 }

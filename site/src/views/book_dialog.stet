@@ -8,13 +8,14 @@ import ../rules/book { Book }
 import ../rules/flaws { flaws_of }
 import ../sample { sample_book }
 import ../state/panel
-import ../state/store
+import ../state/store { Question }
 import ../wording { flaw_text }
 
 pub view BookDialog(on.close) {
   var problem: Text? = none
 
   fn download() {
+    store.catch_up()
     Files.download(File([json.encode(store.book)], "territory-grid-{store.today}.json"))
   }
 
@@ -82,19 +83,18 @@ fn contents_text(book: Book) -> Text {
 
 // Asks first, unless there's nothing to lose. Returns whether the book was replaced.
 pub fn replace_book(take next: Book, news: Str) -> Bool {
-  if not store.is_untouched_sample {
-    detail =
-      "Your {contents_text(store.book)} will go. Undo brings them back until you leave the page."
-    if not await dialog.confirm(
-      "Replace your book?",
-      detail: detail,
-      accept: "Replace",
-      is_destructive: true,
-    ) {
-      return false
-    }
+  question = Question {
+    title: "Replace your book?",
+    detail: "Your {contents_text(store.book)} will go. Undo brings them back until you leave the page.",
+    accept: "Replace",
   }
 
-  panel.reset()
-  store.change(news, book => book = copy next)
+  is_replaced = if store.is_untouched_sample {
+    store.change(news, book => book = copy next)
+  } else {
+    await store.change_if_sure(question, news, book => book = copy next)
+  }
+
+  if is_replaced { panel.reset() }
+  is_replaced
 }

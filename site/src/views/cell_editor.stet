@@ -21,8 +21,7 @@ pub view CellEditor(place: Place, initial: Str, on.close) {
   fn save() {
     :understood(terms) = @reading else return
     deal = place.deal(terms)
-    store.change("Deal added.", book => { book.sign(deal) })
-    on.close()
+    if store.change("Deal added.", book => { book.sign(deal) }) { on.close() }
   }
 
   // A stray click neither signs a deal nor throws away what was typed.

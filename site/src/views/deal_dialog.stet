@@ -38,13 +38,13 @@ pub view DealDialog(place: Place, amending: DealId?, initial: Terms, on.close) {
   fn save() {
     :complete(terms) = @entry else return
     deal = place.deal(terms)
-    if amending is some(id) {
+    is_saved = if amending is some(id) {
       store.change("Deal changed.", book => book.amend(id, deal.terms))
     } else {
       store.change("Deal added.", book => { book.sign(deal) })
     }
 
-    on.close()
+    if is_saved { on.close() }
   }
 
   <dialog.AlertDialog aria-label="Deal" on.close={on.close()}>

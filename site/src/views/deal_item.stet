@@ -1,9 +1,8 @@
 // One signed deal in a cell's panel, with its clashes and its buttons.
 import icons { Icon }
-import widgets/dialog
 import ../rules/cell { place_of, rivals_of }
 import ../rules/clash { Promise, overlap }
-import ../state/store
+import ../state/store { Question }
 import ../wording { overlap_text, rights_text, span_text, terms_text }
 import ./deal_dialog { DealDialog }
 import ./parts { PaperLink }
@@ -16,14 +15,13 @@ pub view DealItem(deal: Promise) {
     skip if running
 
     id = deal.deal
-    if await dialog.confirm(
-      "Delete this deal?",
+    question = Question {
+      title: "Delete this deal?",
       detail: terms_text(deal.right.terms),
       accept: "Delete deal",
-      is_destructive: true,
-    ) {
-      store.change("Deal deleted.", book => book.remove_deal(id))
     }
+
+    await store.change_if_sure(question, "Deal deleted.", book => book.remove_deal(id))
   }
 
   terms = deal.right.terms

@@ -3,7 +3,7 @@ import widgets/dialog
 import ../rules/book { Feature, Kind }
 import ../rules/ids { FeatureId }
 import ../rules/names { is_same_name, tidy }
-import ../state/store
+import ../state/store { Question }
 
 // A new feature has no id.
 pub view FeatureDialog(id: FeatureId?, initial: Feature, on.close) {
@@ -16,27 +16,27 @@ pub view FeatureDialog(id: FeatureId?, initial: Feature, on.close) {
     feature = Feature { name: tidy(@name), kind: @kind }
     if feature.name.is_empty() or @is_taken { return }
     news = "{feature.name} saved."
-    if id is some(known) {
+    is_saved = if id is some(known) {
       store.change(news, book => book.set_feature(known, feature))
     } else {
       store.change(news, book => { book.add_feature(feature) })
     }
 
-    on.close()
+    if is_saved { on.close() }
   }
 
   action delete(known: FeatureId) {
     skip if running
 
     deals = store.book.deals.count((_, deal) => deal.feature == known)
-    detail = "This also deletes its {deals.with_noun("deal", "deals")}."
-    if await dialog.confirm(
-      "Delete {initial.name}?",
-      detail: detail,
+    question = Question {
+      title: "Delete {initial.name}?",
+      detail: "This also deletes its {deals.with_noun("deal", "deals")}.",
       accept: "Delete feature",
-      is_destructive: true,
-    ) {
-      store.change("{initial.name} deleted.", book => book.remove_feature(known))
+    }
+
+    news = "{initial.name} deleted."
+    if await store.change_if_sure(question, news, book => book.remove_feature(known)) {
       await on.close()
     }
   }

@@ -1,14 +1,13 @@
 // A paper's name and territory, and what changing them would do.
 import icons { Icon }
 import locale
-import widgets/dialog
 import widgets/toasts
 import ../rules/cell { rivals_of }
 import ../rules/clash { Clash }
 import ../rules/county_names { namesakes }
 import ../rules/ids { CountyId, PaperId }
 import ../state/panel
-import ../state/store
+import ../state/store { Question }
 import ../state/territory { Draft }
 import ./county_field { CountyField }
 import ./county_map { CountyMap, Patch, Tint, patches_around }
@@ -83,15 +82,14 @@ action delete_paper(id: PaperId) {
 
   name = copy store.book.papers[id].name
   deals = store.book.deals.count((_, deal) => deal.paper == id)
-  detail = "This also deletes its {deals.with_noun("deal", "deals")}."
-  if await dialog.confirm(
-    "Delete {name}?",
-    detail: detail,
+  question = Question {
+    title: "Delete {name}?",
+    detail: "This also deletes its {deals.with_noun("deal", "deals")}.",
     accept: "Delete paper",
-    is_destructive: true,
-  ) {
+  }
+
+  if await store.change_if_sure(question, "{name} deleted.", book => book.remove_paper(id)) {
     territory.discard()
-    store.change("{name} deleted.", book => book.remove_paper(id))
   }
 }
 
