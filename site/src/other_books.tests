@@ -74,3 +74,42 @@ test "a feature isn't in a bundle because one that was undone had been" {
   add_feature(tab, "Wren")
   expect not tab.is_checked(role(:checkbox, "Wren"))
 }
+
+type Step = add_feature | add_paper | start_empty | open_backup | undo | redo
+type Steps = List<Step> where it.size <= 6
+
+// Each id in the book, with the name of what has it.
+fn names_by_id(book: Book) -> List<(Int, Text)> {
+  book.counties.map((id, it) => (Int(id), copy it.name))
+    + book.features.map((id, it) => (Int(id), copy it.name))
+    + book.papers.map((id, it) => (Int(id), copy it.name))
+}
+
+// Whatever a step adds has `number` in its name, so a name stands for just one thing.
+fn Step.follow(self, tab: BrowserTab, number: Int) {
+  match self {
+    :add_feature => add_feature(tab, "Strip {number}")
+    :add_paper => {
+      tab.click("Add a paper")
+      tab.type("Paper’s name", "Daily {number}")
+      tab.paste("Counties it serves", "Area {number},")
+      tab.click("Save paper")
+    }
+    :start_empty => for target in ["Your book", "Start empty", "Replace"] { tab.click(target) }
+    :open_backup => open_backup(tab, one_paper("Weekly {number}", ["Shire {number}"]))
+    :undo => tab.press("ctrl+z")
+    :redo => tab.press("ctrl+shift+z")
+  }
+}
+
+test "an id stands for one thing, whatever is added, opened, undone or redone" (steps: Steps) {
+  set_time_limit(120s)
+  first = one_paper("Star", ["Ash"])
+  tab = open_on(first)
+  var meanings = Map.of(names_by_id(first), it => it)
+  for number, step in steps {
+    step.follow(tab, number)
+    book = json.decode<Book>(tab.stored(:local, "book") else "")
+    for (id, name) in names_by_id(book) { expect meanings.get_or_insert(id, name) == name }
+  }
+}
