@@ -42,7 +42,7 @@ Where the brief is silent, the page decides as follows.
 - Only those 51 codes are known. `Illinois`, `Ill.` and `PR` are read as counties, as `Washington` and `Ohio` have to be. `Cook Co.` is in Colorado, so write out "County" or leave it off. A comma, a semicolon, a tab or a line break has to come between one county and the next, and double quotes are ignored.
 - Saved territories are never reread. If a book has a county called `IL`, or both `Lake IL` and `Lake County IL`, they stay separate counties until they're dropped or renamed by hand.
 - A backup is refused, with the reason, if a paper in it has no county, or if two counties have the same name but for case, full stops, apostrophes or spaces. The exception is a name that ends in "County", since the first version could save two of those. A book that's already in the browser is never refused for these flaws. The page warns about one until it's mended, and until then that book's own backup may be refused.
-- An unsaved territory follows a county that another tab renames, and ends if another tab deletes its paper. Otherwise it stays as it's shown, so saving it replaces whatever another tab has put in that paper's place, even by opening another book.
+- An unsaved territory follows a county that another tab renames, and ends if another tab deletes its paper or opens another book. A backup counts as another book, so its ids change as it's opened.
 - A change is made only to the book that was shown. If this tab had missed another's change, or one came while a question such as "Delete this deal?" was open, the page shows it and has to be asked again.
 - A paper's Save also asks for a second click if a county left in the field starts a clash that hadn't been shown.
 
@@ -60,6 +60,7 @@ These hold for every book and every offer. The claims are in site/src/rules. The
 - **A saved territory** has each county that was asked for and no other, and saving it changes no deal, no other paper and no county that the book had. A name that the book has, letter for letter, gets the county of that name.
 - **No county is added twice,** and none is renamed to become a copy of another. That's for names which the page counts as the same. Which spellings those are is only tested.
 - The check on a book finds every paper with no county and every county that repeats another's name, and nothing else. Refusing a backup for them, and the exception, are only tested.
+- **Opening a backup** gives the book all that the backup has and nothing else, under ids that it has never used. Undo frees no id either. That the page goes through these two is only tested.
 - No deal refers to a paper or a feature that has gone, and no paper to a county that has.
 - Two digits stand for the year from 1950 to 2049 that ends in them. Finding them in typed terms, and showing them, are only tested.
 

@@ -1,5 +1,9 @@
+import json
 import test_tabs { BrowserTab, css, open_blank_tab, open_tab }
 import ./driving { cell, legend, row_texts }
+import ./rules/book { Book }
+import ./rules/helpers { day }
+import ./sample { sample_book }
 
 with test_tabs
 
@@ -72,6 +76,13 @@ fn backup_with(first: Str, second: Str) -> Text {
   "{start}{first}{(rest else "").replace("Lake County", second)}"
 }
 
+// A backup once it has replaced the sample, which gives it new ids.
+fn as_opened(text: Str) -> Text {
+  var book = sample_book(day("2027-03-01"))
+  book.replace_with(json.decode<Book>(text))
+  json.encode(book)
+}
+
 fn open_backup(tab: BrowserTab, text: Str) {
   tab.add_file("backup.json", "application/json", text.bytes)
   tab.click("Your book")
@@ -96,14 +107,14 @@ test "a backup with a county twice, or a paper with no county, is refused with t
   }
 
   open_backup(tab, backup_with("Lake", "Lake IL"))
-  expect tab.stored(:local, "book") == backup_with("Lake", "Lake IL")
+  expect tab.stored(:local, "book") == as_opened(backup_with("Lake", "Lake IL"))
     and tab.count(css(".alert")) == 0
 }
 
 test "the copies that the first version could make still open, with a warning until they're mended" {
   tab = open_tab("/")
   open_backup(tab, twins_backup)
-  expect tab.stored(:local, "book") == twins_backup
+  expect tab.stored(:local, "book") == as_opened(twins_backup)
   expect tab.texts(css(".alert")) == [
     "Your book has two counties called “Lake County”, which could hide a clash. Please mend that.",
   ]

@@ -110,7 +110,10 @@ test "an unsaved territory keeps its names if another tab opens another book" {
   tab.click(tile("Alder"))
   var another = Book()
   another.save_paper(none, "Star", ["Cook"])
-  tab.store(:local, "book", json.encode(another))
+  other = open_tab("/")
+  other.add_file("backup.json", "application/json", json.encode(another).bytes)
+  other.click("Your book")
+  other.type(css("input[type=file]"), "backup.json")
   expect shown(tab) == ["Alder"]
   tab.click("Save paper")
   expect (stored(tab, "Sun"), stored(tab, "Star")) == (["Alder"], ["Cook"])

@@ -147,10 +147,14 @@ test "a county is renamed by the same rules" {
 const old_backup = `{"counties":[[2,{"name":"Cook","tile":{"column":0,"row":0}}],[3,{"name":"IL","tile":{"column":1,"row":0}}],[5,{"name":"Lake County IL","tile":{"column":0,"row":1}}],[6,{"name":"Lake IL","tile":{"column":-1,"row":1}}]],"features":[[1,{"name":"Moth","kind":"comic"}]],"papers":[[4,{"name":"Sun","counties":[2,3]}],[7,{"name":"Star","counties":[5,6]}]],"deals":[[8,{"feature":1,"paper":4,"terms":{"first":"2098-09-01","last":"9999-12-31","media":"print","is_exclusive":true}}]],"next_id":9}`
 
 test "an old backup keeps its counties and dates, until they're changed by hand" {
-  tab = open_tab("/")
+  // A book that has never given out an id leaves the backup's as they are.
+  tab = open_blank_tab()
+  tab.store(:local, "book", json.encode(Book()))
+  tab.visit("/")
   tab.add_file("old.json", "application/json", old_backup.bytes)
   tab.click("Your book")
   tab.type(css("input[type=file]"), "old.json")
+  tab.click("Replace")
   expect row_texts(tab, "Moth")[0] == "Exclusive Sep 2098 onward"
   for paper in ["Sun", "Star"] {
     tab.click("Edit {paper}")

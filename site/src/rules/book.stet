@@ -4,6 +4,7 @@ import ./clash { Promise, Right }
 import ./county_names { county_key, kept_name }
 import ./ids { CountyId, DealId, FeatureId, PaperId }
 import ./names { is_same_name }
+import ./renumbering { is_renumbered }
 import ./terms { Terms }
 import ./tiles { Tile }
 
@@ -372,4 +373,47 @@ pub fn Book.remove_county(edit self, id: CountyId) {
 
   if @papers.any((_, paper) => paper.counties.has(id)) { return }
   @counties.retain((other, _) => other != id)
+}
+
+// Takes on another book's contents, under ids that this one has never given out. So whatever was
+// open in any tab finds that it has gone, and doesn't find something else in its place.
+pub fn Book.replace_with(edit self, other: Book) {
+  claim is_renumbered(self, other, @next_id - other.next_id)
+  claim @next_id >= old @next_id
+  claim every id, _ in @counties { Int(id) >= old @next_id }
+  claim every id, _ in @features { Int(id) >= old @next_id }
+  claim every id, _ in @papers { Int(id) >= old @next_id }
+  claim every id, _ in @deals { Int(id) >= old @next_id }
+
+  by = @next_id - other.lowest_id()
+  self = Book {
+    counties: renumbering.counties(other.counties, by),
+    features: renumbering.features(other.features, by),
+    papers: renumbering.papers(other.papers, by),
+    deals: renumbering.deals(other.deals, by),
+    next_id: other.next_id + by,
+  }
+}
+
+fn Book.lowest_id(self) -> Int {
+  claim result <= @next_id
+  claim every id, _ in @counties { Int(id) >= result }
+  claim every id, _ in @features { Int(id) >= result }
+  claim every id, _ in @papers { Int(id) >= result }
+  claim every id, _ in @deals { Int(id) >= result }
+
+  var lowest = @next_id
+  for id, _ in @counties { lowest = min(lowest, Int(id)) }
+  for id, _ in @features { lowest = min(lowest, Int(id)) }
+  for id, _ in @papers { lowest = min(lowest, Int(id)) }
+  for id, _ in @deals { lowest = min(lowest, Int(id)) }
+  lowest
+}
+
+// Becomes another version of itself, for Undo or Redo. An id that either has given out stays used.
+pub fn Book.go_back_to(edit self, version: Book) {
+  claim identical(self, Book { ..version, next_id: @next_id })
+  claim @next_id >= old @next_id and @next_id >= version.next_id
+
+  self = Book { ..version, next_id: max(@next_id, version.next_id) }
 }

@@ -56,3 +56,16 @@ test "adding a county that the book has gives that one, and leaves it as it is" 
   expect book.add_county("ASH County", Tile { column: 9, row: 9 }) == book.papers[star].counties[0]
   expect book == before
 }
+
+test "a book that's opened again has the same contents in the same order, under unused ids" {
+  var (book, _, _, _) = small_book()
+  (before, ids) = (copy book, book.next_id - 1)
+  for times in 1..=3 {
+    book.replace_with(copy book)
+    expect book.features.keys() == [FeatureId(1 + times * ids)]
+    expect book.counties.values() == before.counties.values()
+    expect book.papers.map((_, it) => (copy it.name, it.counties.map(id => book.counties[id].name)))
+      == [("Star", ["Ash", "Birch"]), ("Post", ["Birch", "Cedar"])]
+    expect book.deals.map((_, it) => book.papers[it.paper].name) == ["Star", "Post"]
+  }
+}

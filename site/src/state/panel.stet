@@ -72,7 +72,7 @@ pub fn pick(place: Place) {
   if @subject == :bundle { trial.toggle(place) } else { open(:cell(place)) }
 }
 
-// Another book uses the same ids for other things, so nothing that's open can carry over to it.
+// Nothing that's open carries over to another book.
 pub fn reset() {
   territory.discard()
   trial.clear()

@@ -88,13 +88,13 @@ pub fn catch_up() { @slot.read_again() }
 pub fn undo_change() {
   catch_up()
   var restored = copy @book
-  if @history.undo(edit restored) { @slot.set(restored) }
+  if @history.undo(edit restored) { @slot.change(newest => newest.go_back_to(restored)) }
 }
 
 pub fn redo_change() {
   catch_up()
   var restored = copy @book
-  if @history.redo(edit restored) { @slot.set(restored) }
+  if @history.redo(edit restored) { @slot.change(newest => newest.go_back_to(restored)) }
 }
 
 fn local_today() -> Date { locale.local_date(Clock.now()) else time.date(Clock.now()) }

@@ -81,11 +81,9 @@ task follow_the_book {
   @checked_in = store.book
 }
 
-// Another book uses the same ids for other counties, but a rename leaves one where it is.
 fn name_now(name: Str, before: Book) -> Text {
   id = before.county_spelled(name) else return name
-  county = store.book.counties.get(id) else return name
-  if county.tile == before.counties[id].tile { county.name } else { name }
+  store.book.counties.get(id)?.name else name
 }
 
 // Adds the counties that were typed or pasted, or else changes nothing and says why.

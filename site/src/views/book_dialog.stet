@@ -90,9 +90,9 @@ pub fn replace_book(take next: Book, news: Str) -> Bool {
   }
 
   is_replaced = if store.is_untouched_sample {
-    store.change(news, book => book = copy next)
+    store.change(news, book => book.replace_with(next))
   } else {
-    await store.change_if_sure(question, news, book => book = copy next)
+    await store.change_if_sure(question, news, book => book.replace_with(next))
   }
 
   if is_replaced { panel.reset() }
