@@ -293,6 +293,8 @@ fn Model.follow(edit self, step: Step, tab: BrowserTab) {
         _ = counties.swap_remove(county)
       }
 
+      // An unsaved edit takes it up, so that saving that won't take it back.
+      if paper == @open { @serve(county, @saved[Int(paper)].has(county)) }
       book.save_paper(book.papers.keys()[Int(paper)], paper.name, @names(@saved[Int(paper)]))
       @write(book, tab)
     }
