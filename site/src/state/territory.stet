@@ -4,6 +4,7 @@ import ../rules/book { Book }
 import ../rules/county_names { read_counties }
 import ../rules/ids { PaperId }
 import ../rules/impact { Impact, impact_of }
+import ../rules/merge { merged, merged_names }
 import ../rules/names { is_same_name, tidy }
 import ./store
 
@@ -41,13 +42,11 @@ fn with_draft(take saved: Book, it: Draft) -> Book {
   saved
 }
 
-pub fn saved_draft(paper: PaperId?) -> Draft {
-  if paper is some(id) and store.book.papers.get(id) is some(saved) {
-    return Draft {
-      paper,
-      name: saved.name,
-      counties: saved.counties.map(it => store.book.counties[it].name),
-    }
+pub fn saved_draft(paper: PaperId?) -> Draft { as_saved_in(store.book, paper) }
+
+fn as_saved_in(source: Book, paper: PaperId?) -> Draft {
+  if paper is some(id) and source.papers.get(id) is some(saved) {
+    return Draft { paper, name: saved.name, counties: saved.counties.map(it => source.counties[it].name) }
   }
 
   Draft { paper, name: "", counties: [] }
@@ -65,15 +64,21 @@ fn keep(next: Draft) {
   @edited = if is_unchanged { none } else { Draft { ..next, counties } }
 }
 
-// The book as it was when the draft's names were last checked against it.
+// The book as it was when the draft was last checked against it.
 var checked_in = store.book
 
-// A county that's been renamed would otherwise be saved as a new one, which could hide a clash.
+// Saving would otherwise take back another tab's change to the paper, or add a county that's been
+// renamed as a new one. Either could hide a clash.
 task follow_the_book {
   restart on store.book
 
   if @draft is some(it) {
-    keep(Draft { ..it, counties: it.counties.map(name => name_now(name, @checked_in)) })
+    (was, now) = (as_saved_in(@checked_in, it.paper), saved_draft(it.paper))
+    keep(Draft {
+      ..it,
+      name: merged(it.name, was.name, now.name),
+      counties: merged_names(names_now(it.counties), names_now(was.counties), now.counties),
+    })
   } else {
     @edited = none
   }
@@ -81,9 +86,11 @@ task follow_the_book {
   @checked_in = store.book
 }
 
-fn name_now(name: Str, before: Book) -> Text {
-  id = before.county_spelled(name) else return name
-  store.book.counties.get(id)?.name else name
+fn names_now(counties: [Text]) -> List<Text> {
+  counties.map(name => {
+    id = @checked_in.county_spelled(name) else return name
+    store.book.counties.get(id)?.name else name
+  })
 }
 
 // Adds the counties that were typed or pasted, or else changes nothing and says why.

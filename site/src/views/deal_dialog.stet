@@ -5,6 +5,7 @@ import ../rules/calendar { end_of_time, is_plausible }
 import ../rules/cell { Place }
 import ../rules/clash { broken_by }
 import ../rules/ids { DealId }
+import ../rules/merge { merged }
 import ../rules/terms { Media, Terms }
 import ../state/store
 import ../wording { place_text }
@@ -12,27 +13,55 @@ import ./deal_check { DealCheck, SaveButtons }
 
 type Entry = complete(Terms) | incomplete(Text)
 
-fn check_entry(first: Date?, last: Date?, media: Media, is_exclusive: Bool) -> Entry {
-  from = first else return :incomplete("Give the first day.")
-  to = last else return :incomplete("Give the last day, or tick “No end date”.")
-  if not is_plausible(from, to) {
+// The last day is kept while "No end date" is ticked, in case that was a slip.
+data Ending { last: Date?, is_open: Bool }
+data Form { first: Date?, ending: Ending, media: Media, is_exclusive: Bool }
+
+fn form_for(terms: Terms) -> Form {
+  is_open = terms.is_open_ended()
+  Form {
+    first: terms.first,
+    ending: Ending { last: if is_open { none } else { terms.last }, is_open },
+    media: terms.media,
+    is_exclusive: terms.is_exclusive,
+  }
+}
+
+fn Form.follow(edit self, was: Form, now: Form) {
+  self = Form {
+    first: merged(@first, was.first, now.first),
+    ending: merged(@ending, was.ending, now.ending),
+    media: merged(@media, was.media, now.media),
+    is_exclusive: merged(@is_exclusive, was.is_exclusive, now.is_exclusive),
+  }
+}
+
+fn Form.entry(self) -> Entry {
+  first = @first else return :incomplete("Give the first day.")
+  ending = if @ending.is_open { end_of_time } else { @ending.last }
+  last = ending else return :incomplete("Give the last day, or tick “No end date”.")
+  if not is_plausible(first, last) {
     return :incomplete("Check the year: it has to be from 1900 to 2199.")
   }
 
-  if to < from { return :incomplete("The last day is before the first.") }
-  :complete(Terms { first: from, last: to, media, is_exclusive })
+  if last < first { return :incomplete("The last day is before the first.") }
+  :complete(Terms { first, last, media: @media, is_exclusive: @is_exclusive })
 }
 
 // `amending` is the deal to change, or none for a new one.
 pub view DealDialog(place: Place, amending: DealId?, initial: Terms, on.close) {
-  var first: Date? = initial.first
-  var last: Date? = if initial.is_open_ended() { none } else { initial.last }
-  var is_open_ended = initial.is_open_ended()
-  var media = initial.media
-  var is_exclusive = initial.is_exclusive
+  var form = form_for(initial)
+  var was = initial
 
-  live entry =
-    check_entry(@first, if @is_open_ended { end_of_time } else { @last }, @media, @is_exclusive)
+  task follow_other_tabs {
+    run while amending is not none
+    restart on initial
+
+    @form.follow(form_for(@was), form_for(initial))
+    @was = initial
+  }
+
+  live entry = @form.entry()
   live others = store.promises.filter(promise => promise.deal != amending)
 
   fn save() {
@@ -51,18 +80,18 @@ pub view DealDialog(place: Place, amending: DealId?, initial: Terms, on.close) {
     <form on.submit={save()}>
       <h2>{place_text(store.book, place)}</h2>
       <div class="dates">
-        <label>"First day" <input type="date" value={edit @first}/></label>
-        <label>"Last day" <input type="date" disabled={@is_open_ended} value={edit @last}/></label>
+        <label>"First day" <input type="date" value={edit @form.first}/></label>
+        <label>"Last day" <input type="date" disabled={@form.ending.is_open} value={edit @form.ending.last}/></label>
       </div>
-      <label><input type="checkbox" checked={edit @is_open_ended}/>"No end date"</label>
+      <label><input type="checkbox" checked={edit @form.ending.is_open}/>"No end date"</label>
       <label>
         "Use"
-        <select value={edit @media}>
+        <select value={edit @form.media}>
           for choice in Media.all { <option value={choice.name}>{choice.label}</option> }
         </select>
       </label>
       <label>
-        <input type="checkbox" checked={edit @is_exclusive}/>"Exclusive in this paper’s counties"
+        <input type="checkbox" checked={edit @form.is_exclusive}/>"Exclusive in this paper’s counties"
       </label>
       match @entry {
         :incomplete(problem) => {

@@ -2,6 +2,7 @@
 import widgets/dialog
 import ../rules/book { Feature, Kind }
 import ../rules/ids { FeatureId }
+import ../rules/merge { merged }
 import ../rules/names { is_same_name, tidy }
 import ../state/store { Question }
 
@@ -11,6 +12,15 @@ pub view FeatureDialog(id: FeatureId?, initial: Feature, on.close) {
   var kind = initial.kind
   live is_taken =
     store.book.features.any((other, it) => other != id and is_same_name(it.name, @name))
+
+  var was = initial
+
+  task follow_other_tabs {
+    restart on initial
+
+    (@name, @kind) = (merged(@name, @was.name, initial.name), merged(@kind, @was.kind, initial.kind))
+    @was = initial
+  }
 
   fn save() {
     feature = Feature { name: tidy(@name), kind: @kind }
