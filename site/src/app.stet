@@ -1,5 +1,6 @@
 // A grid of comics and columns against newspapers, which checks their exclusive rights.
 import icons { Icon }
+import router
 import widgets/dialog
 import widgets/shortcuts { Command }
 import widgets/tabs
@@ -40,6 +41,12 @@ fn commands() -> List<Command<Shortcut>> {
 
 // While a paper is unsaved, Undo would seem to be about that, but would change the book under it.
 live is_drafting = territory.draft is not none
+
+task guard_unsaved_work {
+  run while @is_drafting or store.is_unsaved
+
+  await router.ask_before_leaving("Leave without saving?")
+}
 
 view Page() {
   var listener = shortcuts.Listener()

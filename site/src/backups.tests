@@ -164,6 +164,7 @@ test "neither an unsaved paper nor a bundle's ticks carry over to another book" 
   expect legend(tab).ends_with("Clash 2")
   tab.click("Your book")
   tab.click("Load the sample")
+  tab.click("Discard")
   expect legend(tab).ends_with("Clash 4")
   tab.click("Try a bundle")
   expect tab.count(css(".panel-footer")) == 0

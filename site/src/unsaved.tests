@@ -95,3 +95,11 @@ test "whatever would end an edit asks first, or says so if another tab has done 
     }
   }
 }
+
+test "an edit that this tab ends isn't blamed on another" (deletes: Bool) {
+  tab = with_unsaved_paper()
+  (if deletes { Exit.delete_paper } else { Exit.start_empty }).follow(tab)
+  tab.click(if deletes { "Delete paper" } else { "Discard" })
+  expect tab.texts(css(".toasts"))
+    == [if deletes { "Elk Eagle deleted. ×" } else { "Started an empty book. ×" }]
+}

@@ -42,20 +42,20 @@ fn related_to(place: Place) -> List<Place> {
 }
 
 // An unsaved paper is never dropped without asking.
+pub fn may_close() -> Bool {
+  if territory.draft is none { return true }
+  await dialog.confirm(
+    "Discard your changes to this paper?",
+    accept: "Discard",
+    decline: "Keep editing",
+    is_destructive: true,
+  )
+}
+
 pub action open(next: Subject) {
   skip if running
 
-  if next == @subject { return }
-  if territory.draft is not none {
-    is_sure = await dialog.confirm(
-      "Discard your changes to this paper?",
-      accept: "Discard",
-      decline: "Keep editing",
-      is_destructive: true,
-    )
-    if not is_sure { return }
-  }
-
+  if next == @subject or not await may_close() { return }
   territory.discard()
   @chosen = next
   Window.scroll("panel", 0, 0)

@@ -21,6 +21,7 @@ live slot = storage.slot("book", sample_book(@opened_on), on.outside_change: @hi
 pub live book = @slot.value
 pub live is_untouched_sample = @slot.found is none
 pub live is_unreadable = @slot.is_unreadable
+pub live is_unsaved = @slot.has_failed
 pub live county_names = @book.counties.map((_, county) => county.name).sorted()
 pub live flaws = flaws_of(@book)
 pub live promises = @book.promises()

@@ -1,5 +1,6 @@
 // A paper that's being edited, and the book as it would be if that were saved. The grid is drawn
 // from that book, so it previews the edit.
+import widgets/toasts
 import ../rules/book { Book }
 import ../rules/county_names { read_counties }
 import ../rules/ids { PaperId }
@@ -79,8 +80,8 @@ task follow_the_book {
       name: merged(it.name, was.name, now.name),
       counties: merged_names(names_now(it.counties), names_now(was.counties), now.counties),
     })
-  } else {
-    @edited = none
+  } else if @edited.take() is not none {
+    toasts.show("Another tab has removed the paper that you were editing.", kind: :error)
   }
 
   @checked_in = store.book

@@ -83,6 +83,7 @@ fn contents_text(book: Book) -> Text {
 
 // Asks first, unless there's nothing to lose. Returns whether the book was replaced.
 pub fn replace_book(take next: Book, news: Str) -> Bool {
+  if not await panel.may_close() { return false }
   question = Question {
     title: "Replace your book?",
     detail: "Your {contents_text(store.book)} will go. Undo brings them back until you leave the page.",
