@@ -143,3 +143,13 @@ test "a feature that's deleted leaves the bundle" {
   tab.click("Sign 1 deal from Apr 1, 2027")
   expect row_texts(tab, "The Frugal Fork")[0] == "Exclusive Apr ’27–Mar ’28"
 }
+
+test "a bundle isn't signed for a mistyped year, as no other deal is" {
+  tab = trying("Cedar Post", ["Captain Turnip"])
+  tab.type("From", "2827-04-01")
+  tab.click("Sign 1 deal from Apr 1, 2827")
+  expect tab.stored(:local, "book") is none
+  expect tab.has_text(css(".toasts"), "Check the year: it has to be from 1900 to 2199.")
+  tab.type("From", "2027-04-01")
+  expect tab.is_visible("It would break 1 promise")
+}
