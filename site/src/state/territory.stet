@@ -47,7 +47,11 @@ pub fn saved_draft(paper: PaperId?) -> Draft { as_saved_in(store.book, paper) }
 
 fn as_saved_in(source: Book, paper: PaperId?) -> Draft {
   if paper is some(id) and source.papers.get(id) is some(saved) {
-    return Draft { paper, name: saved.name, counties: saved.counties.map(it => source.counties[it].name) }
+    return Draft {
+      paper,
+      name: saved.name,
+      counties: saved.counties.map(it => source.counties[it].name),
+    }
   }
 
   Draft { paper, name: "", counties: [] }

@@ -81,7 +81,10 @@ pub view DealDialog(place: Place, amending: DealId?, initial: Terms, on.close) {
       <h2>{place_text(store.book, place)}</h2>
       <div class="dates">
         <label>"First day" <input type="date" value={edit @form.first}/></label>
-        <label>"Last day" <input type="date" disabled={@form.ending.is_open} value={edit @form.ending.last}/></label>
+        <label>
+          "Last day"
+          <input type="date" disabled={@form.ending.is_open} value={edit @form.ending.last}/>
+        </label>
       </div>
       <label><input type="checkbox" checked={edit @form.ending.is_open}/>"No end date"</label>
       <label>
@@ -91,7 +94,8 @@ pub view DealDialog(place: Place, amending: DealId?, initial: Terms, on.close) {
         </select>
       </label>
       <label>
-        <input type="checkbox" checked={edit @form.is_exclusive}/>"Exclusive in this paper’s counties"
+        <input type="checkbox" checked={edit @form.is_exclusive}/>
+        "Exclusive in this paper’s counties"
       </label>
       match @entry {
         :incomplete(problem) => {

@@ -18,7 +18,8 @@ pub view FeatureDialog(id: FeatureId?, initial: Feature, on.close) {
   task follow_other_tabs {
     restart on initial
 
-    (@name, @kind) = (merged(@name, @was.name, initial.name), merged(@kind, @was.kind, initial.kind))
+    (@name, @kind) =
+      (merged(@name, @was.name, initial.name), merged(@kind, @was.kind, initial.kind))
     @was = initial
   }
 
