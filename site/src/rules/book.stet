@@ -76,9 +76,15 @@ pub spec fn differ_only_in_deals(a: Book, b: Book) -> Bool {
     and identical(a.papers, b.papers)
 }
 
+// Whether a deal starts from 1900 to 2199, and either ends by then or never does.
+pub spec fn has_likely_years(terms: Terms) -> Bool {
+  1900 <= terms.first.year <= 2199 and (terms.last.year <= 2199 or terms.is_open_ended())
+}
+
 // A deal is recorded even if it clashes, since the book has to match what was really signed.
 pub fn Book.sign(edit self, deal: Deal) -> ignorable DealId {
   claim succeeds == (@features.has(deal.feature) and @papers.has(deal.paper))
+  claim if succeeds { has_likely_years(deal.terms) }
   claim if succeeds { @deals.get(result) == deal and not (old @deals).has(result) }
   claim every id, other in old @deals { @deals.get(id) == other }
   claim every id, _ in @deals { (old @deals).has(id) or (succeeds and id == result) }
@@ -93,6 +99,7 @@ pub fn Book.sign(edit self, deal: Deal) -> ignorable DealId {
 
 pub fn Book.amend(edit self, id: DealId, terms: Terms) {
   claim succeeds == (old @deals).has(id)
+  claim if succeeds { has_likely_years(terms) }
   claim @deals.get(id) == (old @deals).get(id).map(deal => Deal { ..deal, terms })
   claim every other: DealId { other == id or @deals.get(other) == (old @deals).get(other) }
   claim differ_only_in_deals(self, old self)
