@@ -5,6 +5,7 @@ import unicode
 import ./rules/calendar { Months, end_of_time, is_plausible }
 import ./rules/terms { Media, Offer, Terms }
 import ./typed_dates { Days, read_days }
+import ./wording { year_advice }
 
 pub data Unreadable { why: Text }
 
@@ -142,9 +143,7 @@ fn Said.terms(self, offer: Offer) -> Terms {
     none => offer.terms_from(first).last
   }
 
-  if not is_plausible(first, last) {
-    fail Unreadable { why: "Check the year: it has to be from 1900 to 2199." }
-  }
+  if not is_plausible(first, last) { fail Unreadable { why: year_advice } }
 
   if last < first { fail Unreadable { why: "The last day is before the first." } }
   Terms { first, last, media: @media else offer.media, is_exclusive: @is_exclusive else false }

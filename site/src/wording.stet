@@ -11,6 +11,8 @@ import ./rules/ids { CountyId }
 import ./rules/opening { Verdict }
 import ./rules/terms { Terms }
 
+pub const year_advice = "Check the year: it has to be from 1900 to 2199."
+
 fn month_text(date: Date) -> Str { time.month_names[date.month - 1].first_bytes(3) }
 
 pub fn date_text(date: Date) -> Text { "{month_text(date)} {date.day}, {date.year}" }

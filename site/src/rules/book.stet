@@ -1,5 +1,6 @@
 // The syndicate's book of business: its features, its client papers and the deals between them.
 import json { Json }
+import ./calendar { is_plausible }
 import ./clash { Promise, Right }
 import ./county_names { county_key, kept_name }
 import ./ids { CountyId, DealId, FeatureId, PaperId }
@@ -23,6 +24,9 @@ pub data Gone {}
 
 // A county can't be given a name that another has.
 pub data NameTaken {}
+
+// A deal's year looks like a slip. One that a saved book already has is left as it is.
+pub data UnlikelyYear {}
 
 pub type Book {
   pub readonly counties: Map<CountyId, County>,
@@ -81,16 +85,21 @@ pub spec fn has_likely_years(terms: Terms) -> Bool {
   1900 <= terms.first.year <= 2199 and (terms.last.year <= 2199 or terms.is_open_ended())
 }
 
+pub fn check_years(terms: Terms) {
+  if not is_plausible(terms.first, terms.last) { fail UnlikelyYear {} }
+}
+
 // A deal is recorded even if it clashes, since the book has to match what was really signed.
 pub fn Book.sign(edit self, deal: Deal) -> ignorable DealId {
-  claim succeeds == (@features.has(deal.feature) and @papers.has(deal.paper))
-  claim if succeeds { has_likely_years(deal.terms) }
+  claim succeeds
+    == (@features.has(deal.feature) and @papers.has(deal.paper) and has_likely_years(deal.terms))
   claim if succeeds { @deals.get(result) == deal and not (old @deals).has(result) }
   claim every id, other in old @deals { @deals.get(id) == other }
   claim every id, _ in @deals { (old @deals).has(id) or (succeeds and id == result) }
   claim differ_only_in_deals(self, old self)
 
   if not (@features.has(deal.feature) and @papers.has(deal.paper)) { fail Gone {} }
+  check_years(deal.terms)
   id = DealId(@next_id)
   @next_id += 1
   @deals[id] = deal
@@ -98,12 +107,16 @@ pub fn Book.sign(edit self, deal: Deal) -> ignorable DealId {
 }
 
 pub fn Book.amend(edit self, id: DealId, terms: Terms) {
-  claim succeeds == (old @deals).has(id)
-  claim if succeeds { has_likely_years(terms) }
-  claim @deals.get(id) == (old @deals).get(id).map(deal => Deal { ..deal, terms })
+  claim succeeds == ((old @deals).has(id) and has_likely_years(terms))
+  claim if fails { identical(self, old self) }
+  claim if succeeds {
+    @deals.get(id) == (old @deals).get(id).map(deal => Deal { ..deal, terms })
+  }
+
   claim every other: DealId { other == id or @deals.get(other) == (old @deals).get(other) }
   claim differ_only_in_deals(self, old self)
 
+  check_years(terms)
   edit deal = @deals.get(id) else fail Gone {}
   deal.terms = terms
 }

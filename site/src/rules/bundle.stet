@@ -1,6 +1,6 @@
 // Selling several features to one paper, all on the same terms.
 import time { Date }
-import ./book { Book, Deal, Gone, differ_only_in_deals }
+import ./book { Book, Deal, Gone, check_years, differ_only_in_deals, has_likely_years }
 import ./clash { Promise, breaks_exclusivity, clashes }
 import ./ids { FeatureId, PaperId }
 import ./opening { Pitch, is_clear }
@@ -54,9 +54,12 @@ spec fn adds_no_feature_twice(book: Book, before: Book) -> Bool {
   }
 }
 
-// Signs one deal for each feature, or none at all if any of them has gone.
+// Signs one deal for each feature, or none at all if any of them has gone or the year is a slip.
 pub fn Bundle.sign(self, edit book: Book, start: Date) {
-  claim succeeds == (book.papers.has(@paper) and every id in @features { book.features.has(id) })
+  claim succeeds
+    == (has_likely_years(@offer.terms_from(start))
+      and book.papers.has(@paper)
+      and every id in @features { book.features.has(id) })
   claim if fails { identical(book, old book) }
   claim if succeeds {
     every feature in @features { has_new_deal_for(feature, book, old book) }
@@ -82,6 +85,7 @@ pub fn Bundle.sign(self, edit book: Book, start: Date) {
 
   if not (book.papers.has(@paper) and @features.all(id => book.features.has(id))) { fail Gone {} }
   terms = @offer.terms_from(start)
+  check_years(terms)
   for at, feature in @features {
     invariant differ_only_in_deals(book, old book)
     invariant every id, deal in (old book).deals { book.deals.get(id) == deal }

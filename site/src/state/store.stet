@@ -5,10 +5,11 @@ import time { Date }
 import extra/undo
 import widgets/dialog
 import widgets/toasts
-import ../rules/book { Book, Gone, NameTaken }
+import ../rules/book { Book, Gone, NameTaken, UnlikelyYear }
 import ../rules/clash { all_clashes }
 import ../rules/flaws { flaws_of }
 import ../sample { sample_book }
+import ../wording { year_advice }
 
 var opened_on = local_today()
 pub var today = local_today()
@@ -31,7 +32,10 @@ pub live can_undo = @history.can_undo()
 pub live can_redo = @history.can_redo()
 
 // Makes a change as one step, and says `news` once it's made. Returns whether it was.
-pub fn change(news: Str, make_change: pure fn(edit Book) fails Gone | NameTaken) -> ignorable Bool {
+pub fn change(
+  news: Str,
+  make_change: pure fn(edit Book) fails Gone | NameTaken | UnlikelyYear,
+) -> ignorable Bool {
   change_as_shown(copy @book, news, make_change)
 }
 
@@ -42,7 +46,7 @@ pub data Question { title: Text, detail: Text, accept: Text }
 pub fn change_if_sure(
   take question: Question,
   take news: Text,
-  make_change: pure fn(edit Book) fails Gone | NameTaken,
+  make_change: pure fn(edit Book) fails Gone | NameTaken | UnlikelyYear,
 ) -> ignorable Bool {
   shown = copy @book
   is_sure = await dialog.confirm(
@@ -61,7 +65,7 @@ data Outdated {}
 fn change_as_shown(
   shown: Book,
   news: Str,
-  make_change: pure fn(edit Book) fails Gone | NameTaken,
+  make_change: pure fn(edit Book) fails Gone | NameTaken | UnlikelyYear,
 ) -> Bool {
   @slot.change(newest => {
     if newest != shown { fail Outdated {} }
@@ -71,6 +75,7 @@ fn change_as_shown(
       Outdated(_) => "Another tab has just changed the book. Check this, and try again."
       Gone(_) => "That has been deleted meanwhile, so nothing was changed."
       NameTaken(_) => "Another county has that name, so nothing was changed."
+      UnlikelyYear(_) => year_advice
     }
 
     catch_up()

@@ -8,7 +8,7 @@ import ../rules/ids { DealId }
 import ../rules/merge { merged }
 import ../rules/terms { Media, Terms }
 import ../state/store
-import ../wording { place_text }
+import ../wording { place_text, year_advice }
 import ./deal_check { DealCheck, SaveButtons }
 
 type Entry = complete(Terms) | incomplete(Text)
@@ -40,9 +40,7 @@ fn Form.entry(self) -> Entry {
   first = @first else return :incomplete("Give the first day.")
   ending = if @ending.is_open { end_of_time } else { @ending.last }
   last = ending else return :incomplete("Give the last day, or tick “No end date”.")
-  if not is_plausible(first, last) {
-    return :incomplete("Check the year: it has to be from 1900 to 2199.")
-  }
+  if not is_plausible(first, last) { return :incomplete(year_advice) }
 
   if last < first { return :incomplete("The last day is before the first.") }
   :complete(Terms { first, last, media: @media, is_exclusive: @is_exclusive })
