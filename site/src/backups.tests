@@ -169,3 +169,19 @@ test "neither an unsaved paper nor a bundle's ticks carry over to another book" 
   tab.click("Try a bundle")
   expect tab.count(css(".panel-footer")) == 0
 }
+
+test "renaming a paper leaves its counties alone, even if another has the same name" {
+  for (second, counties) in [
+    ("Lake County", "[4]"), ("Lake County", "[2,4]"), ("lake county", "[2,4]"),
+  ] {
+    text = backup_with("Lake County", second).replace("[4]", counties)
+    tab = open_blank_tab()
+    tab.store(:local, "book", text)
+    tab.visit("/")
+    tab.click("Edit Star")
+    tab.type("Paper’s name", "Comet")
+    tab.click("Save paper")
+    expect tab.stored(:local, "book") == text.replace("Star", "Comet")
+    tab.close()
+  }
+}
