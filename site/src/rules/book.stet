@@ -225,6 +225,13 @@ pub fn Book.save_paper(edit self, id: PaperId?, name: Str, counties: [Text]) -> 
     }
   }
 
+  // It loses a county only if that wasn't asked for, even if another has the same name.
+  claim if succeeds and (old @papers).get(result) is some(was) {
+    every county in was.counties {
+      @papers[result].counties.has(county) or not counties.has((old @counties)[county].name)
+    }
+  }
+
   claim only_adds_other_counties(self, old self)
   claim every county, _ in @counties {
     (old @counties).has(county) or (succeeds and @papers[result].counties.has(county))
