@@ -60,7 +60,7 @@ These hold for every book and every offer. The claims are in site/src/rules. The
 - **A bundle** signs one deal for each of its features, for its paper and on the offer's terms. If its paper or a feature has gone, or its years aren't from 1900 to 2199, and only then, it signs nothing. Signing it on a clear date adds no clash.
 - No deal is signed or amended with a year before 1900 or after 2199, unless that's for no end date. A saved book or a backup may still have one.
 - **A change does what was asked, and no more.** Signing, amending or deleting a deal leaves every other deal and every territory alone. Deleting a paper or a feature takes just its own deals. Renaming a feature, or renaming, moving or removing a county, changes no deal and no paper's list of counties.
-- **A saved territory** has each county that was asked for and no other, and saving it changes no deal, no other paper and no county that the book had. A name that the book has, letter for letter, gets the county of that name.
+- **A saved territory** has each county that was asked for and no other, and saving it changes no deal, no other paper and no county that the book had. A name that the book has, letter for letter, gets a county of that name. If an old book has two, the paper keeps whichever it had.
 - **No county is added twice,** and none is renamed to become a copy of another. That's for names which the page counts as the same. Which spellings those are is only tested.
 - The check on a book finds every paper with no county and every county that repeats another's name, and nothing else. Refusing a backup for them, and the exception, are only tested.
 - **Opening a backup** gives the book all that the backup has and nothing else, under ids that it has never used. Undo frees no id either. That the page goes through these two is only tested.

@@ -240,8 +240,10 @@ pub fn Book.save_paper(edit self, id: PaperId?, name: Str, counties: [Text]) -> 
   claim identical(@deals, old @deals) and identical(@features, old @features)
 
   if id is some(known) and not @papers.has(known) { fail Gone {} }
-  var served = List<CountyId>()
+  kept = @counties_kept(id, counties)
+  var served = kept
   for at, typed in counties {
+    invariant every county in kept { served.has(county) }
     invariant only_adds_other_counties(self, old self)
     invariant every county, _ in @counties { (old @counties).has(county) or served.has(county) }
     invariant every asked in counties[..at] {
@@ -249,10 +251,20 @@ pub fn Book.save_paper(edit self, id: PaperId?, name: Str, counties: [Text]) -> 
     }
 
     invariant every county in served {
-      any asked in counties[..at] { is_meant(county, asked, self, old self) }
+      any asked in counties { is_meant(county, asked, self, old self) }
     }
 
-    county = @county_spelled(typed) else @add_county(typed, @free_tile_near(served))
+    if kept.any(county => @counties[county].name == typed) { continue }
+    spec before = self
+    county = @county_for(typed, served)
+    prove is_meant(county, typed, self, before)
+    prove if before.county_spelled(typed) is none { (old self).county_spelled(typed) is none }
+    prove is_meant(county, typed, self, old self)
+    prove every other in served { @counties.get(other) == before.counties.get(other) }
+    prove every other in served {
+      any asked in counties { is_meant(other, asked, self, old self) }
+    }
+
     if not served.has(county) { served.push(county) }
   }
 
@@ -260,6 +272,21 @@ pub fn Book.save_paper(edit self, id: PaperId?, name: Str, counties: [Text]) -> 
   if id is none { @next_id += 1 }
   @papers[saved] = Paper { name, counties: served }
   saved
+}
+
+// The county that a name means. If the book lacks it, it's added beside those that are `near`.
+fn Book.county_for(edit self, name: Str, near: [CountyId]) -> CountyId {
+  claim is_meant(result, name, self, old self) and only_adds_other_counties(self, old self)
+  claim every id, _ in @counties { id == result or (old @counties).has(id) }
+  claim identical(self, Book { ..old self, counties: @counties, next_id: @next_id })
+
+  @county_spelled(name) else @add_county(name, @free_tile_near(near))
+}
+
+// Those of a paper's counties that have one of these names.
+fn Book.counties_kept(self, id: PaperId?, names: [Text]) -> List<CountyId> {
+  paper = @papers.get(id else return []) else return []
+  paper.counties.filter(county => names.has(@counties[county].name))
 }
 
 // Its deals go with it, and nothing else does.

@@ -47,11 +47,8 @@ pub fn saved_draft(paper: PaperId?) -> Draft { as_saved_in(store.book, paper) }
 
 fn as_saved_in(source: Book, paper: PaperId?) -> Draft {
   if paper is some(id) and source.papers.get(id) is some(saved) {
-    return Draft {
-      paper,
-      name: saved.name,
-      counties: saved.counties.map(it => source.counties[it].name),
-    }
+    names = Set.of(saved.counties.map(it => source.counties[it].name))
+    return Draft { paper, name: saved.name, counties: names.keys() }
   }
 
   Draft { paper, name: "", counties: [] }
@@ -119,9 +116,13 @@ pub fn enter(current: Draft, typed: Str, replacing: Text?) {
 fn spelled_as_saved(typed: [Text]) -> List<Text> {
   var counties = List<Text>()
   for name in typed {
-    known = store.book.county_named(name)
-    spelling = if known is some(id) { store.book.counties[id].name } else { name }
-    if not counties.any(other => is_same_name(other, spelling)) { counties.push(spelling) }
+    if store.book.county_named(name) is some(id) {
+      // An old book may have two counties whose names now count as the same.
+      spelling = store.book.counties[id].name
+      if not counties.has(spelling) { counties.push(spelling) }
+    } else if not counties.any(other => is_same_name(other, name)) {
+      counties.push(name)
+    }
   }
 
   counties
