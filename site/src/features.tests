@@ -41,3 +41,10 @@ test "a feature's form opens as it's saved, and doesn't count its own title as t
   tab.click("Save feature")
   expect tab.texts(css("tbody .heading"))[7] == "Stargazer Column" and tab.is_disabled("Undo")
 }
+
+test "a title that looks just like another's is taken" {
+  tab = open_tab("/")
+  tab.click("Add a feature")
+  tab.paste("Title", "Captain\u{a0}Turnip")
+  expect tab.is_visible("Another feature has that title.")
+}

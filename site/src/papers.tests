@@ -207,3 +207,10 @@ test "a suggestion replaces the county that's being corrected, and a paste what'
   tab.paste(field, "Zephyr,")
   expect tab.texts(css(".county-field li")) == ["Dunn", "Elk", "Jasper", "Union", "Zephyr"]
 }
+
+test "a county that's pasted with a character that can't be seen is still that county" {
+  tab = editing("Elk Eagle")
+  tab.paste(field, "Boone\u{200b}, Iron\u{202f}County")
+  expect tab.texts(css(".county-field li"))[4..] == ["Boone", "Iron"]
+  expect tab.is_visible("Save with 1 new clash")
+}
