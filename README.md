@@ -35,13 +35,13 @@ Where the brief is silent, the page decides as follows.
 - A cell may hold several deals. It counts as empty again if they all end before the offer starts, and none clashes. An offer starts today at the earliest.
 - Typed terms take a missing start, length or medium from the offer, but are exclusive only if they say so. `3/1/27` is in March. A deal can be signed or changed only with dates from 1900 to 2199, in a bundle too.
 - A typed two-digit year from 50 to 99 is 1950 to 1999, and one from 00 to 49 is 2000 to 2049. Any other year needs four digits, and is always shown with them. After a month's name, two digits need an apostrophe, as in `Sep '95`. A saved date is never reread, so a deal that shows 2098 in place of 1998 has to be edited.
-- `St. Clair`, `st clair` and `St Clair County` are one county.
+- `St. Clair`, `st clair` and `St Clair County` are one county. Characters that can't be seen don't count, nor does the kind of space. Any other difference does, so `De Kalb` and `DeKalb` are two counties, as are `St. Clair` and `Saint Clair`.
 - The two-letter postal code of a US state or DC, in either case, belongs to the county typed or pasted just before it. `Lake County, IL`, `Lake, IL`, `Lake County IL` and `lake il` are all `Lake IL`, which a clash calls "Lake County, IL". Renaming a county reads a name in the same way, and takes just one.
 - `Lake`, `Lake IL` and `Lake IN` are three counties, and never clash with each other. So the warning about a new county also names any that the book has in another state or none.
 - A code is refused unless the last change to the paper was to type or paste a county with no state. One that was picked from the map or the suggestions doesn't count. A stray code refuses the whole of a paste.
 - Only those 51 codes are known. `Illinois`, `Ill.` and `PR` are read as counties, as `Washington` and `Ohio` have to be. `Cook Co.` is in Colorado, so write out "County" or leave it off. A comma, a semicolon, a tab or a line break has to come between one county and the next, and double quotes are ignored.
 - Saved territories are never reread. If a book has a county called `IL`, or both `Lake IL` and `Lake County IL`, they stay separate counties until they're dropped or renamed by hand.
-- A backup is refused, with the reason, if a paper in it has no county, or if two counties have the same name but for case, full stops, apostrophes or spaces. The exception is a name that ends in "County", since the first version could save two of those. A book that's already in the browser is never refused for these flaws. The page warns about one until it's mended, and until then that book's own backup may be refused.
+- A backup is refused, with the reason, if a paper in it has no county, or if two counties have the same name but for case, full stops, apostrophes or extra spaces. The exception is a name that ends in "County", since the first version could save two of those. A book that's already in the browser is never refused for these flaws. The page warns about one until it's mended, and until then that book's own backup may be refused.
 - If another tab changes the paper, deal or feature that's being edited, the form takes that up, except in a field or a county that has been edited here.
 - An unsaved territory follows a county that another tab renames, and ends if another tab deletes its paper or opens another book. A backup counts as another book, so its ids change as it's opened.
 - A change is made only to the book that was shown. If this tab had missed another's change, or one came while a question such as "Delete this deal?" was open, the page shows it and has to be asked again.

@@ -25,7 +25,7 @@ StrayCode is Shown {
 // This accepts any name, since a saved book may have a county called "IL" or "Lake County, IL".
 pub fn CountyName.new(written: Str) -> CountyName {
   var spaced = "{written}"
-  for mark in [",", ";", "\"", "\u{a0}"] { spaced = spaced.replace(mark, " ") }
+  for mark in [",", ";", "\""] { spaced = spaced.replace(mark, " ") }
   var words = tidy(spaced).words().list().map(word => "{word}")
   words.retain(word => not name_key(word).is_empty())
   drop_county(edit words)

@@ -66,3 +66,14 @@ test "no list makes a county of a code, and a name that's been read reads the sa
     expect read_counties(county) == [county]
   }
 }
+
+test "no kind of space, and no character that can't be seen, makes another county" {
+  for space in "\u{a0}\u{2002}\u{2009}\u{202f}\u{3000}".chars {
+    expect read_counties("Red{space}Lake{space}County,{space}MN") == ["Red Lake MN"]
+  }
+
+  for unseen in "\u{ad}\u{200b}\u{200d}\u{200e}\u{202a}\u{2060}\u{fe0f}".chars {
+    expect read_counties("{unseen}La{unseen}ke County{unseen}, {unseen}IL, {unseen}").map(key)
+      == [key("Lake IL")]
+  }
+}

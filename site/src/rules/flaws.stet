@@ -1,5 +1,6 @@
 // What the forms refuse, but a file might have. These aren't claims on Book, since a saved book
 // that broke one couldn't be read at all, and an earlier version of the page may have saved one.
+import unicode
 import ./book { Book }
 import ./county_names { county_key }
 import ./names { name_key }
@@ -8,8 +9,21 @@ import ./names { name_key }
 pub type Flaw = copied_county(Text) | no_county(Text)
 
 // Two counties are copies if no version of the page has told their names apart. "Lake County IL"
-// and "Lake IL" aren't, since they were two counties before it knew about states.
-fn spelling(name: Str) -> (Text, Text) { (name_key(name), county_key(name)) }
+// and "Lake IL" aren't, since they were two counties before it knew about states. Nor are two that
+// differ in a character that can't be seen, or in their kind of space.
+fn spelling(name: Str) -> (Text, Text) {
+  var marked = ""
+  for character in name.chars {
+    is_odd_space = character.is_space() and character > '~'
+    if is_odd_space or unicode.is_default_ignorable(character) {
+      marked.add("<{Int(character)}>")
+    } else {
+      marked.push_char(character)
+    }
+  }
+
+  (name_key(marked), county_key(marked))
+}
 
 spec fn is_copy(at: Int, names: [Text]) -> Bool {
   0 <= at < names.size and any earlier in 0..at { spelling(names[earlier]) == spelling(names[at]) }

@@ -41,3 +41,9 @@ test "no changes give an old book a flaw, so its backups always open" (changes: 
 
   expect json.try_decode<Book>(json.encode(book)) == book
 }
+
+test "a backup still opens if it has two counties that only an earlier version told apart" {
+  for name in ["Lake IL\u{200b}", "Lake\u{2009}IL"] {
+    expect flaws_of(json.decode<Book>(old_book.replace("Lake County IL", name))).is_empty()
+  }
+}
