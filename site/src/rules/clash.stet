@@ -45,18 +45,22 @@ pub fn are_neighbors(a: [CountyId], b: [CountyId]) -> Bool { a.any(county => b.h
 // The counties, media and dates that two rights both cover.
 pub data Overlap { counties: List<CountyId>, media: Media, first: Date, last: Date }
 
-pub fn overlap(a: Right, b: Right) -> Overlap {
-  require clashes(a, b)
-  claim every county: CountyId {
+spec fn is_what_both_cover(shared: Overlap, a: Right, b: Right) -> Bool {
+  every county: CountyId {
     every medium: Medium {
       every date: Date {
         (covers(a, county, medium, date) and covers(b, county, medium, date))
-          == (result.counties.has(county)
-            and includes(result.media, medium)
-            and result.first <= date <= result.last)
+          == (shared.counties.has(county)
+            and includes(shared.media, medium)
+            and shared.first <= date <= shared.last)
       }
     }
   }
+}
+
+pub fn overlap(a: Right, b: Right) -> Overlap {
+  require clashes(a, b)
+  claim is_what_both_cover(result, a, b)
 
   Overlap {
     counties: a.counties.filter(county => b.counties.has(county)),
@@ -81,7 +85,11 @@ pub data Clash { older: Promise, newer: Promise }
 
 pub fn Clash.deals(self) -> (DealId, DealId) { (@older.deal, @newer.deal) }
 
-pub fn Clash.contested(self) -> Overlap { overlap(@older.right, @newer.right) }
+pub fn Clash.contested(self) -> Overlap {
+  claim is_what_both_cover(result, @older.right, @newer.right)
+
+  overlap(@older.right, @newer.right)
+}
 
 pub spec fn is_clash_among(pair: Clash, promises: [Promise]) -> Bool {
   promises.has(pair.older)
