@@ -1,5 +1,5 @@
 // Saving a form changes what was edited in it, and keeps what another tab has saved meanwhile.
-import test_tabs { BrowserTab, css, open_tab }
+import test_tabs { BrowserTab, css, open_blank_tab, open_tab }
 import ./driving { cell, row_texts }
 import ./rules/helpers { exclusive }
 import ./rules/terms { Media, Terms }
@@ -8,7 +8,10 @@ import ./wording { terms_text }
 with test_tabs
 
 fn two_tabs(clicks: [Text]) -> (BrowserTab, BrowserTab) {
-  (here, there) = (open_tab("/"), open_tab("/"))
+  here = open_blank_tab()
+  here.store(:local, "book", none)
+  here.visit("/")
+  there = open_tab("/")
   for target in clicks {
     here.click(target)
     there.click(target)
@@ -72,13 +75,7 @@ fn edit_field(tabs: (BrowserTab, BrowserTab), label: Str, it: Values, editors: E
 
 type Ending = kept | moved | removed
 
-test "each of a deal's terms ends up as the last tab to edit it left it" (
-  first_day: Editors,
-  use: Editors,
-  exclusivity: Editors,
-  endings: (Ending, Ending),
-) {
-  set_time_limit(120s)
+fn edit_a_deal(first_day: Editors, use: Editors, exclusivity: Editors, endings: (Ending, Ending)) {
   tabs = editing_a_deal()
   (starts, uses) =
     (values("2027-02-01", "2027-03-01", "2027-04-01"), values("Print", "Online", "Print + online"))
@@ -105,6 +102,16 @@ test "each of a deal's terms ends up as the last tab to edit it left it" (
   }
 
   expect tabs.1.name_of(css("[data-tip=Edit]")) == "Edit {terms_text(terms)}"
+  for tab in [tabs.0, tabs.1] { tab.close() }
+}
+
+// Each field gets every kind of editors, and the two tabs every pair of endings.
+test "each of a deal's terms ends up as the last tab to edit it left it" {
+  set_time_limit(120s)
+  for n in 0..9 {
+    endings = (Ending.all[n % 3], Ending.all[n / 3])
+    edit_a_deal(Editors.all[n % 4], Editors.all[(n + 1) % 4], Editors.all[(n + 2) % 4], endings)
+  }
 }
 
 test "so do a feature's title and kind" (title: Editors, kind: Editors) {
@@ -116,11 +123,15 @@ test "so do a feature's title and kind" (title: Editors, kind: Editors) {
   expect tabs.1.texts(css("tbody .heading"))[0] == "{titles.after(title)} {kinds.after(kind)}"
 }
 
-test "and so does a paper's name" (name: Editors) {
-  tabs = two_tabs(["Edit Elk Eagle", css("button.tile", text: "Iron")])
-  tabs.0.click("Remove: Knox")
-  names = values("Elk Eagle", "Elk Echo", "Elk Times")
-  edit_field(tabs, "Paper’s name", names, name)
-  for tab in [tabs.1, tabs.0] { tab.click("Save paper") }
-  expect tabs.1.texts(css(".heading.paper"))[4] == "{names.after(name)} 4 counties"
+test "and so does a paper's name" {
+  set_time_limit(120s)
+  for name in Editors.all {
+    tabs = two_tabs(["Edit Elk Eagle", css("button.tile", text: "Iron")])
+    tabs.0.click("Remove: Knox")
+    names = values("Elk Eagle", "Elk Echo", "Elk Times")
+    edit_field(tabs, "Paper’s name", names, name)
+    for tab in [tabs.1, tabs.0] { tab.click("Save paper") }
+    expect tabs.1.texts(css(".heading.paper"))[4] == "{names.after(name)} 4 counties"
+    for tab in [tabs.0, tabs.1] { tab.close() }
+  }
 }
