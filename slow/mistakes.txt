@@ -54,16 +54,16 @@ state/store.stet deals.tests
 + on.outside_change: {}
 
 state/store.stet deals.tests
-- pub fn undo_change() {\n  @slot.read_again()
+- pub fn undo_change() {\n  catch_up()
 + pub fn undo_change() {
 
 state/store.stet deals.tests
-- pub fn redo_change() {\n  @slot.read_again()
+- pub fn redo_change() {\n  catch_up()
 + pub fn redo_change() {
 
 state/store.stet deals.tests
-- if before != @book { @history.record(before) }
-+ @history.record(before)
+- if shown != @book { @history.record(shown) }
++ @history.record(shown)
 
 state/store.stet app.tests
 - locale.local_date(Clock.now()) else time.date(Clock.now())
@@ -101,9 +101,9 @@ views/book_dialog.stet backups.tests
 - json.encode(store.book)
 + json.encode(sample_book(store.today))
 
-views/book_dialog.stet backups.tests
--       return false\n
-+       _ = 0\n
+state/store.stet backups.tests
+- is_sure and change_as_shown(shown, news, make_change)
++ change_as_shown(shown, news, make_change) and is_sure
 
 views/bundle_panel.stet model.tests
 - trial.sign(tried.offer.start)
@@ -178,20 +178,20 @@ views/deal_dialog.stet deals.tests
 + amending is none or promise.paper != place.paper
 
 views/deal_dialog.stet deals.tests
-- var media = initial.media
-+ var media = Media.print
+- media: terms.media,
++ media: Media.print,
 
 views/deal_dialog.stet deals.tests
-- var is_exclusive = initial.is_exclusive
-+ var is_exclusive = true
+- is_exclusive: terms.is_exclusive,
++ is_exclusive: true,
 
 views/deal_dialog.stet deals.tests
-- if to < from {
-+ if to <= from {
+- if last < first {
++ if last <= first {
 
 views/deal_dialog.stet deals.tests
-- if @is_open_ended { end_of_time } else { @last }
-+ if @is_open_ended { some(@last else end_of_time) } else { @last }
+- if @ending.is_open { end_of_time } else { @ending.last }
++ if @ending.is_open { some(@ending.last else end_of_time) } else { @ending.last }
 
 views/deal_item.stet model.tests
 - for rival in @rivals {
@@ -282,8 +282,8 @@ views/paper_panel.stet drafts.tests
 + 
 
 state/territory.stet drafts.tests
-- name_now(name, @checked_in)
-+ name_now(name, store.book)
+- @checked_in.county_spelled(name)
++ store.book.county_spelled(name)
 
 state/territory.stet drafts.tests
 -   @checked_in = store.book\n
@@ -314,8 +314,8 @@ views/deal_dialog.stet deals.tests
 + book.amend(id, Terms { ..deal.terms, media: :print })
 
 views/deal_dialog.stet deals.tests
-- media, is_exclusive })
-+ media, is_exclusive: is_exclusive and media != :online })
+- is_exclusive: @is_exclusive })
++ is_exclusive: @is_exclusive and @media != :online })
 
 views/deal_item.stet deals.tests
 - id = deal.deal
@@ -380,3 +380,23 @@ rules/impact.stet prove
 rules/opening.stet prove
 - last >= @offer.start and
 + last > @offer.start and
+
+state/store.stet missed.tests
+- is_sure and change_as_shown(shown,
++ is_sure and shown == shown and change_as_shown(copy @book,
+
+state/store.stet other_books.tests
+- @history.undo(edit restored) { @slot.change(newest => newest.go_back_to(restored)) }
++ @history.undo(edit restored) { @slot.set(restored) }
+
+views/deal_dialog.stet merging.tests
+- ending: merged(@ending, was.ending, now.ending),
++ ending: @ending,
+
+app.stet unsaved.tests
+- run while @is_drafting or store.is_unsaved
++ run while @is_drafting
+
+rules/clash.stet prove
+-   overlap(@older.right, @newer.right)
++   overlap(@older.right, @older.right)
