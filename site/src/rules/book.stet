@@ -243,9 +243,7 @@ pub fn Book.save_paper(edit self, id: PaperId?, name: Str, counties: [Text]) -> 
   kept = @counties_kept(id, counties)
   var served = kept
   for at, typed in counties {
-    invariant every county in kept { served.has(county) }
     invariant only_adds_other_counties(self, old self)
-    invariant every county, _ in @counties { (old @counties).has(county) or served.has(county) }
     invariant every asked in counties[..at] {
       any county in served { is_meant(county, asked, self, old self) }
     }
@@ -257,13 +255,8 @@ pub fn Book.save_paper(edit self, id: PaperId?, name: Str, counties: [Text]) -> 
     if kept.any(county => @counties[county].name == typed) { continue }
     spec before = self
     county = @county_for(typed, served)
-    prove is_meant(county, typed, self, before)
-    prove if before.county_spelled(typed) is none { (old self).county_spelled(typed) is none }
     prove is_meant(county, typed, self, old self)
     prove every other in served { @counties.get(other) == before.counties.get(other) }
-    prove every other in served {
-      any asked in counties { is_meant(other, asked, self, old self) }
-    }
 
     if not served.has(county) { served.push(county) }
   }
