@@ -86,7 +86,7 @@ pub fn replace_book(take next: Book, news: Str) -> Bool {
   if not await panel.may_close() { return false }
   question = Question {
     title: "Replace your book?",
-    detail: "Your {contents_text(store.book)} will go. Undo brings them back until you leave the page.",
+    detail: "Your {contents_text(store.book)} will go. Undo can bring them back at first, but only a backup keeps them.",
     accept: "Replace",
   }
 
