@@ -10,6 +10,16 @@ It's written in Stet, whose pages are experimental. It has been tried only in Ch
     slow/plant_mistakes.py  # checks that those catch the mistakes in slow/mistakes.txt
     stet release            # writes the site to site/dist
 
+## Questions for the owner
+
+The brief doesn't settle these. The first three can hide a clash.
+
+1. **Which spellings are one county?** `DeKalb` and `De Kalb`, `Saint Clair` and `St. Clair`, and `Miami-Dade` and `Miami Dade` are each two counties, and `Boone Co.` is in Colorado. The only guard is the "New to the map" warning. The page could match more loosely, or ask about a near match. A looser match would have to leave saved books' counties apart.
+2. **Should an old book's `Lake IL` and `Lake County IL` get a warning?** They stay two counties, as do two that differ only in a character that can't be seen, and nothing points that out. The page could warn of them, or offer to merge them.
+3. **Should a territory have dates?** Dropping a county takes it from all the paper's deals, so it settles clashes that really happened. Each deal could keep the counties that it was signed for.
+4. **Is the browser's storage enough?** Two tabs that save within a few milliseconds may lose one change, and a browser that's killed may lose a minute's. Stet has safer storage, to which saved books would have to be moved.
+5. **Should the page hand back a book that it can't use?** One that can't be read is set aside in the browser, with no button to fetch it. One with a flaw from a hand-edited file downloads a backup that the page then refuses. The page could offer the first as a file, and open the second with a warning.
+
 ## Using it
 
 - **Set an offer** above the grid: a start, a length, print or online, and whether it's exclusive. Each empty cell is shaded as available, opening on a later date, or blocked.
@@ -17,7 +27,7 @@ It's written in Stet, whose pages are experimental. It has been tried only in Ch
 - **Type into a cell** to add a deal, as in `6/1/27 for 2 years, print, exclusive` or `Mar 2027 onward both`. Enter begins with the first clear term, and **Add a deal** has a form. Any clash is shown before you save.
 - **Click a paper's name** to redraw its territory. The grid previews it, and the panel lists the clashes that it would start, change or settle, and the paper's own deals.
 - **Try a bundle** of features in one paper, to see which promises it would break, and when all of it is clear together. On a laptop, their number and the first of them stay in sight under the checklist as you tick. On a phone you have to scroll to them.
-- **Contracts** lists every deal and downloads them as CSV. **Counties** maps the overlaps. Ctrl+Z undoes a saved change.
+- **Contracts** lists every deal and downloads them as CSV. **Counties** maps the overlaps. Ctrl+Z undoes up to 100 saved changes, until the page is left or another tab changes the book.
 
 ## The rules
 
@@ -61,8 +71,9 @@ These hold for every book and every offer. The claims are in site/src/rules. The
 - No deal is signed or amended with a year before 1900 or after 2199, unless that's for no end date. A saved book or a backup may still have one.
 - **A change does what was asked, and no more.** Signing, amending or deleting a deal leaves every other deal and every territory alone. Deleting a paper or a feature takes just its own deals. Renaming a feature, or renaming, moving or removing a county, changes no deal and no paper's list of counties.
 - **A saved territory** has each county that was asked for and no other, and saving it changes no deal, no other paper and no county that the book had. A name that the book has, letter for letter, gets a county of that name. If an old book has two, the paper keeps whichever it had.
+- When another tab changes a territory that's being edited, the two lists are merged so that each county is as that tab saved it, unless it was added or dropped here. Handing it those lists is only tested.
 - **No county is added twice,** and none is renamed to become a copy of another. That's for names which the page counts as the same. Which spellings those are is only tested.
-- The check on a book finds every paper with no county and every county that repeats another's name, and nothing else. Refusing a backup for them, and the exception, are only tested.
+- The check on a book finds every paper with no county and every county that repeats another's name, and nothing else. Which names count as repeats, refusing a backup for them, and the exception, are only tested.
 - **Opening a backup** gives the book all that the backup has and nothing else, under ids that it has never used. Undo frees no id either. That the page goes through these two is only tested.
 - No deal refers to a paper or a feature that has gone, and no paper to a county that has.
 - Two digits stand for the year from 1950 to 2049 that ends in them. Finding them in typed terms, and showing them, are only tested.
@@ -70,6 +81,7 @@ These hold for every book and every offer. The claims are in site/src/rules. The
 ## What's checked at run time
 
 - Whenever a saved book or a backup is read: that nothing in it refers to something missing, that no new id could repeat an old one, and that no deal ends before it starts. If that fails, it isn't opened.
+- On every change but Undo and Redo: that the saved book is the one that was shown.
 - Only the paper's form refuses a territory with no county, since the grid has to be able to preview one.
 
 ## What's only tested
@@ -78,14 +90,13 @@ No proof reaches the views or the vars.
 
 - That the grid, a cell's panel and a bundle pass the right values to the rules, and show what comes back. They're compared with a slow model of the brief, on generated books.
 - That the territory which is saved is the one shown. That's compared with a model, over generated typing, corrections, clicks on the map, Undo, Revert, opening another paper and changes in another tab.
+- That none of the fourteen ways to change the book acts on one that wasn't shown, that a form keeps another tab's edits, and that an unsaved paper isn't dropped without a word.
 - Reading typed terms, matching the names of counties and their states, and turning the form's list of them into a territory.
 - That no clash is listed twice, and that the page's own changes never give a book a flaw for which its backup would be refused.
 - All else that the page draws and does: its figures, the timeline and maps, saving, Undo, backups old and new, two tabs at once, a phone's width, and that a bundle's answer is in sight.
 - A book of 60 features, 80 papers and 1,600 deals. It works, but a click then takes a quarter of a second or more, and loading about two seconds.
 
 slow/mistakes.txt lists mistakes that these tests and proofs have to catch. Many got past them at first, so a new kind may still. Planting them all takes most of an hour, so the gate leaves that out.
-
-If two tabs save within a few milliseconds of each other, the browser may lose one of the changes.
 
 ## The code
 
