@@ -17,3 +17,9 @@ pub fn cell(feature: Str, paper: Str) -> Text { css(".cell[aria-label^=\"{featur
 pub fn is_marked(tab: BrowserTab, feature: Str, paper: Str, mark: Str) -> Bool {
   (tab.attribute(cell(feature, paper), "class") else "").words().list().has(mark)
 }
+
+// Opens a new paper's panel, and leaves its counties to be entered.
+pub fn begin_paper(tab: BrowserTab, name: Str) {
+  tab.click("Add a paper")
+  tab.type("Paper’s name", name)
+}

@@ -1,7 +1,7 @@
 // Counties that are entered with their state's code.
 import json
 import test_tabs { BrowserTab, css, open_blank_tab, open_tab, role }
-import ./driving { cell, row_texts }
+import ./driving { begin_paper, cell, row_texts }
 import ./rules/book { Book }
 
 with test_tabs
@@ -11,11 +11,6 @@ const field = "Counties it serves"
 // The counties of the paper that's open, as its map shows them.
 fn served(tab: BrowserTab) -> List<Text> {
   tab.texts(css(".panel .tile[aria-pressed=true]")).sorted()
-}
-
-fn begin_paper(tab: BrowserTab, name: Str) {
-  tab.click("Add a paper")
-  tab.type("Paper’s name", name)
 }
 
 fn enter(tab: BrowserTab, text: Str) {

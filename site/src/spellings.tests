@@ -1,0 +1,50 @@
+// One county, however it's spelled.
+import test_tabs { BrowserTab, css, open_tab }
+import ./driving { begin_paper, cell, row_texts }
+
+with test_tabs
+
+const field = "Counties it serves"
+
+fn chips(tab: BrowserTab) -> List<Text> { tab.texts(css(".county-field li")) }
+
+test "an exclusive in DeKalb holds up a paper in De Kalb, unless that's in another state" {
+  tab = open_tab("/")
+  begin_paper(tab, "Sycamore Sun")
+  tab.paste(field, "DeKalb, IL")
+  tab.click("Save paper")
+  tab.press_in(cell("Overdue", "Sycamore Sun"), "4")
+  tab.type("New deal for Overdue, Sycamore Sun", "4/1/27 1y print exclusive")
+  tab.press("enter")
+
+  begin_paper(tab, "Genoa Globe")
+  tab.paste(field, "De Kalb County, IL")
+  expect chips(tab) == ["DeKalb IL"] and tab.count(css(".new-counties")) == 0
+  tab.click("Save paper")
+
+  begin_paper(tab, "Auburn Star")
+  tab.paste(field, "De Kalb, IN")
+  expect tab.texts(css(".new-counties"))
+    == ["New to the map, so check the spelling: De Kalb IN. The book already has DeKalb IL."]
+  tab.click("Save paper")
+  expect row_texts(tab, "Overdue")[9..] == ["Opens Apr 1, 2028", "Available"]
+}
+
+test "two spellings of a county give a paper the first, and two counties give it both" {
+  tab = open_tab("/")
+  tab.click("start your own")
+  tab.click("Add a paper")
+  for (pasted, meant) in [
+    ("St. Clair; Saint Clair", "St. Clair"),
+    ("Ste. Genevieve; sainte genevieve", "Ste. Genevieve"),
+    ("Miami-Dade; Miami Dade", "Miami-Dade"),
+    ("Doña Ana; Dona Ana", "Doña Ana"),
+    ("Clair; St. Clair", "Clair; St. Clair"),
+    ("Martin; Mart, IN", "Martin; Mart IN"),
+    ("Baltimore; Baltimore City", "Baltimore; Baltimore City"),
+  ] {
+    tab.paste(field, pasted)
+    expect chips(tab).join("; ") == meant
+    tab.click("Revert")
+  }
+}
