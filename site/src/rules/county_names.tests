@@ -1,3 +1,6 @@
+import unicode
+import ./book { Book }
+
 fn key(written: Str) -> Text { county_key(written) }
 
 test "case, full stops, apostrophes and the word County don't make another county, but a state does" {
@@ -76,4 +79,57 @@ test "no kind of space, and no character that can't be seen, makes another count
     expect read_counties("{unseen}La{unseen}ke County{unseen}, {unseen}IL, {unseen}").map(key)
       == [key("Lake IL")]
   }
+}
+
+// Each is a different county, though most are only a word or a letter from another. A name is given
+// in parts, each with the ways that it's written.
+table Place     | parts: Str {
+  de_kalb       | "De Kalb"
+  clair         | "Clair"
+  saint_clair   | "St/St./Saint Clair"
+  sainte_clair  | "Ste/Ste./Sainte Clair"
+  east_st_clair | "East St/St./Saint Clair"
+  dona_ana      | "Dona/Doña/Don\u{303}a Ana/Ána"
+  mart          | "Mart"
+  martin        | "Martin/Martín"
+  martin_city   | "Martin/Martín City"
+}
+
+table Gap    | text: Str {
+  closed     | ""
+  space      | " "
+  hyphen     | "-"
+  unbreaking | "\u{2011}"
+  dash       | " – "
+}
+
+data Spelling { place: Place, is_in_indiana: Bool, variant: u8, gap: Gap, is_shouted: Bool }
+
+fn Spelling.name(self) -> Text {
+  parts = @place.parts.words().list().map(part => {
+    ways = part.split('/').list()
+    "{ways[Int(@variant) % ways.size]}"
+  })
+
+  name = parts.join(@gap.text)
+  if @is_shouted { unicode.upper(name) } else { name }
+}
+
+test "however counties are spelled, a book has each once, under the spelling that came first" (
+  spellings: List<Spelling>,
+) {
+  var book = Book(), meant = Map<(Place, Bool), Text>()
+  for it in spellings {
+    (typed, kept) = if it.is_in_indiana {
+      ("{it.name()}, IN", "{it.name()} IN")
+    } else {
+      (it.name(), it.name())
+    }
+
+    paper = book.save_paper(none, "Star", read_counties(typed))
+    first = copy meant.get_or_insert((it.place, it.is_in_indiana), kept)
+    expect book.papers[paper].counties.map(id => book.counties[id].name) == [first]
+  }
+
+  expect book.counties.values().map(county => county.name) == meant.values()
 }
