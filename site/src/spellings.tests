@@ -48,3 +48,18 @@ test "two spellings of a county give a paper the first, and two counties give it
     tab.click("Revert")
   }
 }
+
+test "papers and features whose names differ in a space, an accent or a Saint are still two" {
+  tab = open_tab("/")
+  for name in ["Elk-Eagle", "ElkEagle", "Élk Eagle", "St. Paul", "Saint Paul"] {
+    begin_paper(tab, name)
+    tab.paste(field, "Elk,")
+    tab.click("Save paper")
+  }
+
+  expect tab.count(css(".heading.paper")) == 13
+  tab.click("Add a feature")
+  tab.type("Title", "Over-due")
+  tab.click("Save feature")
+  expect row_texts(tab, "Over-due").size == 13
+}

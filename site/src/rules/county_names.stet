@@ -1,5 +1,7 @@
 // Reads counties' names as people write them. Two spellings of one county would hide a clash, and
 // one name for two counties would make one up.
+import text_search
+import unicode
 import ./names { is_same_name, name_key, tidy }
 
 const state_codes = """
@@ -50,13 +52,37 @@ pub fn CountyName.text(self) -> Text { tidy("{@base} {@state else ""}") }
 
 pub fn kept_name(written: Str) -> Text { CountyName(written).text() }
 
-// Two names are one county if their keys are equal.
-pub fn county_key(written: Str) -> Text { name_key(kept_name(written)) }
+// Two names are one county if their keys are equal. The state is kept apart from the letters, or
+// "Mart IN" would be "Martin".
+pub data CountyKey { letters: Text, state: Text? }
+
+pub fn county_key(written: Str) -> CountyKey {
+  name = name_key(kept_name(written))
+  if name.cut_last(' ') is (base, some(last)) and state_code(last) is some(state) {
+    return CountyKey { letters: letters_of(base), state }
+  }
+
+  CountyKey { letters: letters_of(name), state: none }
+}
+
+// Spaces, hyphens and accents don't count. Words are looked for once those have gone, so that
+// "SaintClair" is "Saint Clair" and "Tri-County" is "Tri County". Sainte shortens along with Saint.
+fn letters_of(name: Str) -> Text {
+  var letters = ""
+  for character in text_search.fold(name).chars {
+    if character != ' ' and unicode.category(character) != :dash_punctuation {
+      letters.push_char(character)
+    }
+  }
+
+  if letters != "county" and letters.strip_suffix("county") is some(rest) { letters = "{rest}" }
+  letters.replace("saint", "st")
+}
 
 // Those of `known` that have the name of one of these counties, whatever the state.
 pub fn namesakes(counties: [Text], known: [Text]) -> List<Text> {
-  bases = Set.of(counties.map(name => name_key(CountyName(name).base)))
-  known.filter(name => bases.has(name_key(CountyName(name).base)))
+  wanted = Set.of(counties.map(name => county_key(name).letters))
+  known.filter(name => wanted.has(county_key(name).letters))
 }
 
 pub fn has_separator(text: Str) -> Bool { separators.any(mark => text.contains(mark)) }

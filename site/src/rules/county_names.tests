@@ -1,11 +1,12 @@
 import unicode
 import ./book { Book }
 
-fn key(written: Str) -> Text { county_key(written) }
+fn key(written: Str) -> CountyKey { county_key(written) }
 
 test "case, full stops, apostrophes and the word County don't make another county, but a state does" {
   expect key("St. Mary’s") == key(" st marys  COUNTY")
   expect Set.of(["Lake", "Red Lake", "Lake IL", "Lake IN", "IL"].map(key)).size == 5
+  expect key("Lake.IL") == key("Lake, IL") and key("Tri-County") == key("Tri County")
 }
 
 // The fifty states by name, from Alabama to Wyoming, and then the District.
@@ -65,7 +66,7 @@ test "no list makes a county of a code, and a name that's been read reads the sa
 ) {
   counties = read_counties(pieces.map(piece => piece.text).join(" ")) catch _ { return }
   for county in counties {
-    expect key(county) != "il" and key(county) != "dc"
+    expect key(county) != key("il") and key(county) != key("dc")
     expect read_counties(county) == [county]
   }
 }

@@ -2,7 +2,7 @@
 // that broke one couldn't be read at all, and an earlier version of the page may have saved one.
 import unicode
 import ./book { Book }
-import ./county_names { county_key }
+import ./county_names { CountyKey, county_key }
 import ./names { name_key }
 
 // Each holds the name of the county or the paper that has it.
@@ -11,7 +11,7 @@ pub type Flaw = copied_county(Text) | no_county(Text)
 // Two counties are copies if no version of the page has told their names apart. "Lake County IL"
 // and "Lake IL" aren't, since they were two counties before it knew about states. Nor are two that
 // differ in a character that can't be seen, or in their kind of space.
-fn spelling(name: Str) -> (Text, Text) {
+fn spelling(name: Str) -> (Text, CountyKey) {
   var marked = ""
   for character in name.chars {
     is_odd_space = character.is_space() and character > '~'
@@ -40,9 +40,9 @@ fn copies_among(names: [Text]) -> List<Text> {
     every earlier in 0..later { names[earlier] != names[later] or result.has(names[later]) }
   }
 
-  var copies = List<Text>(), seen = Set<(Text, Text)>()
+  var copies = List<Text>(), seen = Set<(Text, CountyKey)>()
   for done, next in names {
-    invariant every key: (Text, Text) {
+    invariant every key: (Text, CountyKey) {
       seen.has(key) == any at in 0..done { spelling(names[at]) == key }
     }
 

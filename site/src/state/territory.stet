@@ -2,7 +2,7 @@
 // from that book, so it previews the edit.
 import widgets/toasts
 import ../rules/book { Book }
-import ../rules/county_names { read_counties }
+import ../rules/county_names { CountyKey, county_key, read_counties }
 import ../rules/ids { PaperId }
 import ../rules/impact { Impact, impact_of }
 import ../rules/merge { merged, merged_names }
@@ -114,13 +114,13 @@ pub fn enter(current: Draft, typed: Str, replacing: Text?) {
 
 // Each county once, under the name that the book has for it.
 fn spelled_as_saved(typed: [Text]) -> List<Text> {
-  var counties = List<Text>()
+  var counties = List<Text>(), added = Set<CountyKey>()
   for name in typed {
     if store.book.county_named(name) is some(id) {
       // An old book may have two counties whose names now count as the same.
       spelling = store.book.counties[id].name
       if not counties.has(spelling) { counties.push(spelling) }
-    } else if not counties.any(other => is_same_name(other, name)) {
+    } else if added.add(county_key(name)) {
       counties.push(name)
     }
   }
