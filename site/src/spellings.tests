@@ -63,3 +63,29 @@ test "papers and features whose names differ in a space, an accent or a Saint ar
   tab.click("Save feature")
   expect row_texts(tab, "Over-due").size == 13
 }
+
+test "a paper in Boone Co. serves the book's Boone, where the Beacon's exclusive blocks it" {
+  tab = open_tab("/")
+  begin_paper(tab, "Boone Bugle")
+  tab.paste(field, "Boone Co.; Cedar Co.")
+  expect chips(tab) == ["Boone", "Cedar"] and tab.count(css(".new-counties")) == 0
+  tab.click("Save paper")
+  expect row_texts(tab, "Moth & Lantern")[8] == "Blocked"
+}
+
+test "Co. is still Colorado after a comma or County, whether it's pasted or typed" {
+  tab = open_tab("/")
+  tab.click("Add a paper")
+  list = "Cook Co., IL; Denver, Co.; Adams CO; Weld County CO."
+  tab.paste(field, list)
+  expect chips(tab) == ["Cook IL", "Denver CO", "Adams CO", "Weld CO"]
+  tab.click("Revert")
+
+  tab.focus(field)
+  for key in list.chars {
+    tab.press(if key == ' ' { "space" } else { "{key}" })
+  }
+
+  tab.press("enter")
+  expect chips(tab) == ["Cook IL", "Denver CO", "Adams CO", "Weld CO"]
+}
