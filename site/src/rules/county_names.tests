@@ -104,7 +104,25 @@ table Gap    | text: Str {
   dash       | " – "
 }
 
-data Spelling { place: Place, is_in_indiana: Bool, variant: u8, gap: Gap, is_shouted: Bool }
+// What may follow a name, and the state that it means.
+table Suffix                | text: Str     | state: Str {
+  bare                      | ""            | ""
+  worded                    | " County"     | ""
+  short                     | " Co."        | ""
+  short_shouted             | " CO."        | ""
+  indiana                   | ", IN"        | " IN"
+  short_indiana             | " Co., IN"    | " IN"
+  short_indiana_run_on      | " co. IN"     | " IN"
+  colorado                  | " Co"         | " CO"
+  colorado_initials         | " C.O."       | " CO"
+  colorado_after_comma      | ", Co."       | " CO"
+  colorado_after_bare_comma | ",co."        | " CO"
+  colorado_after_county     | " County Co." | " CO"
+  short_colorado            | " Co., Co."   | " CO"
+  short_colorado_run_on     | " Co. Co."    | " CO"
+}
+
+data Spelling { place: Place, suffix: Suffix, variant: u8, gap: Gap, is_shouted: Bool }
 
 fn Spelling.name(self) -> Text {
   parts = @place.parts.words().list().map(part => {
@@ -119,16 +137,14 @@ fn Spelling.name(self) -> Text {
 test "however counties are spelled, a book has each once, under the spelling that came first" (
   spellings: List<Spelling>,
 ) {
-  var book = Book(), meant = Map<(Place, Bool), Text>()
+  var book = Book(), meant = Map<(Place, Text), Text>()
   for it in spellings {
-    (typed, kept) = if it.is_in_indiana {
-      ("{it.name()}, IN", "{it.name()} IN")
-    } else {
-      (it.name(), it.name())
-    }
+    (typed, kept) = ("{it.name()}{it.suffix.text}", "{it.name()}{it.suffix.state}")
 
+    // An early version could save a name just as it was typed.
+    expect key(typed) == key(kept)
     paper = book.save_paper(none, "Star", read_counties(typed))
-    first = copy meant.get_or_insert((it.place, it.is_in_indiana), kept)
+    first = copy meant.get_or_insert((it.place, "{it.suffix.state}"), kept)
     expect book.papers[paper].counties.map(id => book.counties[id].name) == [first]
   }
 
