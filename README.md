@@ -49,7 +49,7 @@ Where the brief is silent, the page decides as follows.
 - The two-letter postal code of a US state or DC, in either case, belongs to the county typed or pasted just before it. `Lake County, IL`, `Lake, IL`, `Lake County IL` and `lake il` are all `Lake IL`, which a clash calls "Lake County, IL". Renaming a county reads a name in the same way, and takes just one.
 - `Lake`, `Lake IL` and `Lake IN` are three counties, and never clash with each other. So the warning about a new county also names any that the book has in another state or none.
 - A code is refused unless the last change to the paper was to type or paste a county with no state. One that was picked from the map or the suggestions doesn't count. A stray code refuses the whole of a paste.
-- Only those 51 codes are known. `Illinois`, `Ill.` and `PR` are read as counties, as `Washington` and `Ohio` have to be. `Cook Co.` is in Colorado, so write out "County" or leave it off. A comma, a semicolon, a tab or a line break has to come between one county and the next, and double quotes are ignored.
+- Only those 51 codes are known. `Illinois`, `Ill.` and `PR` are read as counties, as `Washington` and `Ohio` have to be. `Co.` with its full stop, straight after a county's name, means County. After a comma or the word County, or with no full stop, it's Colorado. A comma, a semicolon, a tab or a line break has to come between one county and the next, and double quotes are ignored.
 - Saved territories are never reread. If a book has a county called `IL`, or both `Lake IL` and `Lake County IL`, they stay separate counties until they're dropped or renamed by hand.
 - A backup is refused, with the reason, if a paper in it has no county, or if two counties have the same name but for case, full stops, apostrophes or extra spaces. The exception is a name that ends in "County", since the first version could save two of those. A book that's already in the browser is never refused for these flaws. The page warns about one until it's mended, and until then that book's own backup may be refused.
 - If another tab changes the paper, deal or feature that's being edited, the form takes that up, except in a field or a county that has been edited here.

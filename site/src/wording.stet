@@ -64,11 +64,8 @@ pub fn counties_text(book: Book, counties: [CountyId]) -> Text {
 
 fn county_text(name: Str) -> Text {
   parts = CountyName(name)
-  if parts.state is some(code) and not parts.base.is_empty() {
-    return "{parts.base} County, {code}"
-  }
-
-  "{name} County"
+  if parts.base.is_empty() { return "{name} County" }
+  if parts.state is some(code) { "{parts.base} County, {code}" } else { "{parts.base} County" }
 }
 
 pub fn overlap_text(book: Book, overlap: Overlap) -> Text {

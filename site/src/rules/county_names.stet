@@ -26,15 +26,28 @@ StrayCode is Shown {
 
 // This accepts any name, since a saved book may have a county called "IL" or "Lake County, IL".
 pub fn CountyName.new(written: Str) -> CountyName {
-  var spaced = "{written}"
-  for mark in [",", ";", "\""] { spaced = spaced.replace(mark, " ") }
-  var words = tidy(spaced).words().list().map(word => "{word}")
-  words.retain(word => not name_key(word).is_empty())
+  var words = entries(written).flat_map(words_of)
   drop_county(edit words)
   state = if words.last() is some(word) { state_code(word) } else { none }
   if state is not none { _ = words.pop() }
   drop_county(edit words)
   CountyName { base: words.join(" "), state }
+}
+
+// The words of one entry in a list. Straight after a name, "Co." stands for County. At the start of
+// an entry or after that word, it's left to be read as Colorado.
+fn words_of(entry: Str) -> List<Text> {
+  var words = List<Text>()
+  for word in unicode.words(entry.replace("\"", " ")) {
+    if name_key(word).is_empty() { continue }
+    is_county = word.has('.')
+      and is_same_name(word, "co")
+      and words.last() is some(before)
+      and not is_same_name(before, "county")
+    words.push(if is_county { "County" } else { "{word}" })
+  }
+
+  words
 }
 
 // The page adds the word "County" wherever it's wanted, so a name is kept without it.

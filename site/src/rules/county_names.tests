@@ -47,6 +47,8 @@ test read_counties {
   "Cook County,\u{a0}IL."                  => ["Cook IL"]
   "\"Cook County, IL\"\r\n\"Lake\",\"IN\"" => ["Cook IL", "Lake IN"]
   "La Salle, IL, De Kalb, Will, IL"        => ["La Salle IL", "De Kalb", "Will IL"]
+  "Boone Co.; Cook Co., IL; Denver; Co."   => ["Boone", "Cook IL", "Denver CO"]
+  "\"Boone\" Co\u{200b}.\tMO"              => ["Boone MO"]
   "Cook, Illinois, Washington, Ohio"       => ["Cook", "Illinois", "Washington", "Ohio"]
 }
 
@@ -55,6 +57,7 @@ table Piece | text: Str {
   county    | "County"
   il        | "il"
   dc        | "D.C."
+  co        | "Co."
   stop      | "."
   comma     | ","
   quote     | "\""
@@ -66,7 +69,7 @@ test "no list makes a county of a code, and a name that's been read reads the sa
 ) {
   counties = read_counties(pieces.map(piece => piece.text).join(" ")) catch _ { return }
   for county in counties {
-    expect key(county) != key("il") and key(county) != key("dc")
+    expect key(county) != key("il") and key(county) != key("dc") and key(county) != key("co")
     expect read_counties(county) == [county]
   }
 }
