@@ -1,6 +1,6 @@
 import json
-import test_tabs { BrowserTab, css, open_blank_tab, open_tab }
-import ./driving { cell, legend, row_texts }
+import test_tabs { css, open_blank_tab, open_tab }
+import ./driving { back_up_and_restore, cell, legend, open_backup, open_saved, row_texts }
 import ./rules/book { Book }
 import ./rules/helpers { day }
 import ./sample { sample_book }
@@ -83,12 +83,6 @@ fn as_opened(text: Str) -> Text {
   json.encode(book)
 }
 
-fn open_backup(tab: BrowserTab, text: Str) {
-  tab.add_file("backup.json", "application/json", text.bytes)
-  tab.click("Your book")
-  tab.type(css("input[type=file]"), "backup.json")
-}
-
 test "a backup with a county twice, or a paper with no county, is refused with the reason" {
   tab = open_tab("/")
   for (text, flaw) in [
@@ -136,6 +130,18 @@ test "a book that's already in the browser is kept whatever its flaws, and they'
     tab.visit("/")
     expect row_texts(tab, "Moth") == ["Available", "Available"]
       and tab.has_text(css(".alert"), flaw)
+    tab.close()
+  }
+}
+
+test "a book that the page warns about opens from its own backup, with the warning" {
+  for (text, flaw) in [
+    (backup_with("Ash", "Birch").replace("[4]", "[]"), "“Star”, that serves no county"),
+    (backup_with("Lake", "Lake"), "two counties called “Lake”"),
+  ] {
+    tab = open_saved(text)
+    back_up_and_restore(tab)
+    expect row_texts(tab, "Moth").size == 2 and tab.has_text(css(".alert"), flaw)
     tab.close()
   }
 }
