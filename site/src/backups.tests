@@ -3,6 +3,7 @@ import test_tabs { css, open_blank_tab, open_tab }
 import ./driving { back_up_and_restore, cell, legend, open_backup, open_saved, row_texts }
 import ./rules/book { Book }
 import ./rules/helpers { day }
+import ./rules/sketches { Sketch, contents }
 import ./sample { sample_book }
 
 with test_tabs
@@ -144,6 +145,16 @@ test "a book that the page warns about opens from its own backup, with the warni
     expect row_texts(tab, "Moth").size == 2 and tab.has_text(css(".alert"), flaw)
     tab.close()
   }
+}
+
+test "whatever book the browser has, its backup opens as that book" (sketch: Sketch) {
+  set_time_limit(120s)
+  tab = open_saved(sketch.saved().text())
+  warnings = tab.texts(css(".alert"))
+  back_up_and_restore(tab)
+  opened = json.decode<Book>(tab.stored(:local, "book") else "")
+  expect contents(opened) == contents(sketch.saved().book())
+  expect tab.texts(css(".alert")) == warnings
 }
 
 test "a backup has the changes that were made, and saying no to Replace keeps them" {
