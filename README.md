@@ -51,7 +51,7 @@ Where the brief is silent, the page decides as follows.
 - A code is refused unless the last change to the paper was to type or paste a county with no state. One that was picked from the map or the suggestions doesn't count. A stray code refuses the whole of a paste.
 - Only those 51 codes are known. `Illinois`, `Ill.` and `PR` are read as counties, as `Washington` and `Ohio` have to be. `Co.` with its full stop, straight after a county's name, means County. After a comma or the word County, or with no full stop, it's Colorado. A comma, a semicolon, a tab or a line break has to come between one county and the next, and double quotes are ignored.
 - Saved territories are never reread. If a book has a county called `IL`, or both `Lake IL` and `Lake County IL`, they stay separate counties until they're dropped or renamed by hand.
-- A backup is refused, with the reason, if a paper in it has no county, or if two counties have the same name but for case, full stops, apostrophes or extra spaces. The exception is a name that ends in "County", since the first version could save two of those. A book that's already in the browser is never refused for these flaws. The page warns about one until it's mended, and until then that book's own backup may be refused.
+- A backup is refused only if it can't be read or refers to something missing. One with a repeated county, or a paper with no county, opens with a warning that stays until that's mended.
 - If another tab changes the paper, deal or feature that's being edited, the form takes that up, except in a field or a county that has been edited here.
 - An unsaved territory follows a county that another tab renames, and ends if another tab deletes its paper or opens another book. A backup counts as another book, so its ids change as it's opened.
 - A change is made only to the book that was shown. If this tab had missed another's change, or one came while a question such as "Delete this deal?" was open, the page shows it and has to be asked again.

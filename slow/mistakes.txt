@@ -297,10 +297,6 @@ state/territory.stet drafts.tests
 - name != replacing and not
 + not
 
-views/book_dialog.stet backups.tests
-- not it.may_be_the_pages_own()
-+ it == it
-
 views/contracts.stet contracts.tests
 - spreadsheet_of(@table.matching_rows())
 + spreadsheet_of(@contracts)

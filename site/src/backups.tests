@@ -84,8 +84,7 @@ fn as_opened(text: Str) -> Text {
   json.encode(book)
 }
 
-test "a backup with a county twice, or a paper with no county, is refused with the reason" {
-  tab = open_tab("/")
+test "a backup with a county twice, or a paper with no county, opens with a warning" {
   for (text, flaw) in [
     (backup_with("Lake", "Lake"), "two counties called “Lake”, which could hide a clash"),
     (
@@ -93,17 +92,24 @@ test "a backup with a county twice, or a paper with no county, is refused with t
       "two counties called “st clair”, which could hide a clash",
     ),
     (backup_with("Ash", "Birch").replace("[4]", "[]"), "a paper, “Star”, that serves no county"),
-    (twins_backup.replace("[2]", "[]"), "a paper, “Sun”, that serves no county"),
+    (backup_with("Ash", "Birch").replace("[2]", "[]"), "a paper, “Sun”, that serves no county"),
   ] {
+    tab = open_tab("/", browser: flaw)
     open_backup(tab, text)
-    expect tab.texts(css(".problem")) == ["That backup has {flaw}, so nothing was changed."]
-    tab.click("Done")
-    expect tab.stored(:local, "book") is none
+    expect tab.stored(:local, "book") == as_opened(text) and tab.has_text(css(".alert"), flaw)
   }
 
+  tab = open_tab("/")
   open_backup(tab, backup_with("Lake", "Lake IL"))
   expect tab.stored(:local, "book") == as_opened(backup_with("Lake", "Lake IL"))
     and tab.count(css(".alert")) == 0
+}
+
+test "a backup that refers to a county that it doesn't have is refused" {
+  tab = open_tab("/")
+  open_backup(tab, twins_backup.replace("[4]", "[1]"))
+  expect tab.is_visible("That file isn’t a backup from this page, so nothing was changed.")
+  expect tab.stored(:local, "book") is none
 }
 
 test "the copies that the first version could make still open, with a warning until they're mended" {

@@ -72,9 +72,3 @@ pub fn flaws_of(book: Book) -> List<Flaw> {
   empty = book.papers.values().filter(paper => paper.counties.is_empty())
   copies.map(name => Flaw.copied_county(name)) + empty.map(paper => Flaw.no_county(paper.name))
 }
-
-// The first version took only one "County" off a name, so "Lake County County" got past its check
-// for a copy, and was saved as "Lake County".
-pub fn Flaw.may_be_the_pages_own(self) -> Bool {
-  self is :copied_county(name) and name_key(name).ends_with(" county")
-}

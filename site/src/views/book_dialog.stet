@@ -5,11 +5,9 @@ import json
 import uploads
 import widgets/dialog
 import ../rules/book { Book }
-import ../rules/flaws { flaws_of }
 import ../sample { sample_book }
 import ../state/panel
 import ../state/store { Question }
-import ../wording { flaw_text }
 
 pub view BookDialog(on.close) {
   var problem: Text? = none
@@ -25,11 +23,6 @@ pub view BookDialog(on.close) {
     text = await Files.read_text(file) else ""
     opened = json.try_decode<Book>(text) else {
       @problem = "That file isn’t a backup from this page, so nothing was changed."
-      return
-    }
-
-    if flaws_of(opened).first_where(it => not it.may_be_the_pages_own()) is some(flaw) {
-      @problem = "That backup has {flaw_text(flaw)}, so nothing was changed."
       return
     }
 
