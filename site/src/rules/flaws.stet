@@ -68,6 +68,16 @@ pub fn flaws_of(book: Book) -> List<Flaw> {
       == any _, paper in book.papers { paper.name == name and paper.counties.is_empty() }
   }
 
+  // Two counties that would be one if they were typed today never go unreported.
+  claim every id, county in book.counties {
+    every other_id, other in book.counties {
+      id == other_id
+        or county_key(county.name) != county_key(other.name)
+        or result.has(:copied_county(county.name))
+        or result.has(:copied_county(other.name))
+    }
+  }
+
   copies = copies_among(book.counties.values().map(county => county.name))
   empty = book.papers.values().filter(paper => paper.counties.is_empty())
   copies.map(name => Flaw.copied_county(name)) + empty.map(paper => Flaw.no_county(paper.name))
