@@ -19,7 +19,7 @@ import ./views/grid { Grid }
 import ./views/offer_bar { OfferBar }
 import ./views/overview { Overview }
 import ./views/paper_panel { PaperPanel }
-import ./wording { flaw_text }
+import ./views/warnings { Warnings }
 
 table Section | label: Str {
   grid        | "Grid"
@@ -64,16 +64,7 @@ view Page() {
     <Masthead/>
     <main>
       <tabs.Panel id="sections" class="workspace">
-        if store.is_unreadable {
-          <p class="alert danger" role="alert">
-            "The book saved in this browser couldn’t be read, so this is the sample. Open a backup from “Your book”."
-          </p>
-        }
-        if store.flaws.first() is some(flaw) {
-          <p class="alert danger" role="alert">
-            "Your book has {flaw_text(flaw)}. Please mend that."
-          </p>
-        }
+        <Warnings/>
         match @section {
           :grid => {
             <OfferBar/>

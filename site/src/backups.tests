@@ -89,14 +89,15 @@ test "a backup with a county twice, or a paper with no county, opens with a warn
     (backup_with("Lake", "Lake"), "two counties called “Lake”, which could hide a clash"),
     (
       backup_with("St. Clair", "st clair"),
-      "two counties called “st clair”, which could hide a clash",
+      "“St. Clair” and “st clair” as two counties, which could hide a clash",
     ),
     (backup_with("Ash", "Birch").replace("[4]", "[]"), "a paper, “Star”, that serves no county"),
-    (backup_with("Ash", "Birch").replace("[2]", "[]"), "a paper, “Sun”, that serves no county"),
+    (twins_backup.replace("[2]", "[]"), "a paper, “Sun”, that serves no county"),
   ] {
     tab = open_tab("/", browser: flaw)
     open_backup(tab, text)
-    expect tab.stored(:local, "book") == as_opened(text) and tab.has_text(css(".alert"), flaw)
+    expect tab.stored(:local, "book") == as_opened(text)
+    expect tab.texts(css(".alert")).any(warning => warning.contains(flaw))
   }
 
   tab = open_tab("/")
@@ -116,9 +117,8 @@ test "the copies that the first version could make still open, with a warning un
   tab = open_tab("/")
   open_backup(tab, twins_backup)
   expect tab.stored(:local, "book") == as_opened(twins_backup)
-  expect tab.texts(css(".alert")) == [
-    "Your book has two counties called “Lake County”, which could hide a clash. Please mend that.",
-  ]
+  expect tab.texts(css(".alert"))
+    == ["Your book has two counties called “Lake County”, which could hide a clash."]
 
   tab.click("Counties")
   tab.click(css(".whole-map .spot:first-child .tile"))

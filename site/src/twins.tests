@@ -28,3 +28,10 @@ test "a saved book keeps two spellings of a county apart, and its warning names 
     tab.close()
   }
 }
+
+test "several pairs are counted, and the first is named" {
+  tab = open_saved(saved_book(["Ash", "St. Clair", "DeKalb", "Saint Clair", "De Kalb"], []).text())
+  expect warnings(tab) == [
+    "Your book has “St. Clair” and “Saint Clair” as two counties, which could hide a clash. That’s the first of 2 such pairs.",
+  ]
+}

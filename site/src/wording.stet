@@ -6,7 +6,6 @@ import ./rules/calendar { end_of_time, full_year }
 import ./rules/cell { Cell, Place }
 import ./rules/clash { Overlap }
 import ./rules/county_names { CountyName }
-import ./rules/flaws { Flaw }
 import ./rules/ids { CountyId }
 import ./rules/opening { Verdict }
 import ./rules/terms { Terms }
@@ -81,11 +80,4 @@ pub fn place_text(book: Book, place: Place) -> Text {
 pub fn cell_text(cell: Cell) -> Text {
   if cell.shade is not (:sold | :clash) { return verdict_text(cell.verdict) }
   "{cell.shade.label}. {cell.deals.map(deal => terms_text(deal.right.terms)).join(". ")}"
-}
-
-pub fn flaw_text(flaw: Flaw) -> Text {
-  match flaw {
-    :copied_county(name) => "two counties called “{name}”, which could hide a clash"
-    :no_county(name) => "a paper, “{name}”, that serves no county"
-  }
 }

@@ -1,84 +1,81 @@
-// What the forms refuse, but a file might have. These aren't claims on Book, since a saved book
+// What the forms refuse, but a saved book might have. These aren't claims on Book, since a book
 // that broke one couldn't be read at all, and an earlier version of the page may have saved one.
-import unicode
 import ./book { Book }
 import ./county_names { CountyKey, county_key }
-import ./names { name_key }
+import ./ids { CountyId, PaperId }
 
-// Each holds the name of the county or the paper that has it.
-pub type Flaw = copied_county(Text) | no_county(Text)
+// Two counties that would be one if they were typed today. The book had `first` before any other
+// spelling of it, so three spellings make two pairs.
+pub data Twins { first: CountyId, later: CountyId }
 
-// Two counties are copies if no version of the page has told their names apart. "Lake County IL"
-// and "Lake IL" aren't, since they were two counties before it knew about states. Nor are two that
-// differ in a character that can't be seen, or in their kind of space.
-fn spelling(name: Str) -> (Text, CountyKey) {
-  var marked = ""
-  for character in name.chars {
-    is_odd_space = character.is_space() and character > '~'
-    if is_odd_space or unicode.is_default_ignorable(character) {
-      marked.add("<{Int(character)}>")
-    } else {
-      marked.push_char(character)
+pub fn twins_in(book: Book) -> List<Twins> {
+  spec ids = book.counties.keys()
+  spec keys = ids.map(id => county_key(book.counties[id].name))
+  claim every pair: Twins {
+    result.has(pair) == any first in 0..ids.size {
+      any later in 0..ids.size {
+        is_repeat(first, later, keys) and pair == Twins { first: ids[first], later: ids[later] }
+      }
     }
   }
 
-  (name_key(marked), county_key(marked))
-}
-
-spec fn is_copy(at: Int, names: [Text]) -> Bool {
-  0 <= at < names.size and any earlier in 0..at { spelling(names[earlier]) == spelling(names[at]) }
-}
-
-// The names that repeat an earlier one.
-fn copies_among(names: [Text]) -> List<Text> {
-  claim every name: Text {
-    result.has(name) == any at, other in names { other == name and is_copy(at, names) }
-  }
-
-  // Whatever `spelling` does, the very same name never gets through twice.
-  claim every later in 0..names.size {
-    every earlier in 0..later { names[earlier] != names[later] or result.has(names[later]) }
-  }
-
-  var copies = List<Text>(), seen = Set<(Text, CountyKey)>()
-  for done, next in names {
-    invariant every key: (Text, CountyKey) {
-      seen.has(key) == any at in 0..done { spelling(names[at]) == key }
-    }
-
-    invariant every name: Text {
-      copies.has(name) == any at in 0..done { names[at] == name and is_copy(at, names) }
-    }
-
-    if not seen.add(spelling(next)) { copies.push(next) }
-  }
-
-  copies
-}
-
-pub fn flaws_of(book: Book) -> List<Flaw> {
-  spec names = book.counties.values().map(county => county.name)
-  claim every name: Text {
-    result.has(:copied_county(name))
-      == any at, other in names { other == name and is_copy(at, names) }
-  }
-
-  claim every name: Text {
-    result.has(:no_county(name))
-      == any _, paper in book.papers { paper.name == name and paper.counties.is_empty() }
-  }
-
-  // Two counties that would be one if they were typed today never go unreported.
+  // Two counties that count as one never go unreported.
   claim every id, county in book.counties {
     every other_id, other in book.counties {
       id == other_id
         or county_key(county.name) != county_key(other.name)
-        or result.has(:copied_county(county.name))
-        or result.has(:copied_county(other.name))
+        or any pair in result { pair.later == id or pair.later == other_id }
     }
   }
 
-  copies = copies_among(book.counties.values().map(county => county.name))
-  empty = book.papers.values().filter(paper => paper.counties.is_empty())
-  copies.map(name => Flaw.copied_county(name)) + empty.map(paper => Flaw.no_county(paper.name))
+  in_order = book.counties.keys()
+  repeats_among(in_order.map(id => county_key(book.counties[id].name)))
+    .map(((first, later)) => Twins { first: in_order[first], later: in_order[later] })
+}
+
+// Whether the key at `later` is one that first came at `first`.
+spec fn is_repeat(first: Int, later: Int, keys: [CountyKey]) -> Bool {
+  0 <= first < later < keys.size
+    and keys[first] == keys[later]
+    and every earlier in 0..first { keys[earlier] != keys[later] }
+}
+
+fn repeats_among(keys: [CountyKey]) -> List<(Int, Int)> {
+  claim every first: Int {
+    every later: Int { result.has((first, later)) == is_repeat(first, later, keys) }
+  }
+
+  claim every later in 0..keys.size {
+    every earlier in 0..later {
+      keys[earlier] != keys[later] or any pair in result { pair.1 == later }
+    }
+  }
+
+  var repeats = List<(Int, Int)>(), firsts = Map<CountyKey, Int>()
+  for at, key in keys {
+    invariant every done in 0..at { firsts.has(keys[done]) }
+    invariant every seen, first in firsts {
+      0 <= first < at
+        and keys[first] == seen
+        and every earlier in 0..first { keys[earlier] != seen }
+    }
+
+    invariant every first: Int {
+      every later: Int {
+        repeats.has((first, later)) == (later < at and is_repeat(first, later, keys))
+      }
+    }
+
+    if firsts.get(key) is some(first) { repeats.push((first, at)) } else { firsts[key] = at }
+  }
+
+  repeats
+}
+
+pub fn papers_with_no_county(book: Book) -> List<PaperId> {
+  claim every id: PaperId {
+    result.has(id) == (book.papers.get(id) is some(paper) and paper.counties.is_empty())
+  }
+
+  book.papers.keys().filter(id => book.papers[id].counties.is_empty())
 }

@@ -1,5 +1,5 @@
 import json
-import ./ids { CountyId, PaperId }
+import ./sketches { Sketch }
 
 // The page wrote this before it knew about states.
 const old_book = `{"counties":[[1,{"name":"IL","tile":{"column":0,"row":0}}],[2,{"name":"Lake County IL","tile":{"column":0,"row":1}}],[3,{"name":"Lake IL","tile":{"column":1,"row":0}}]],"features":[],"papers":[[4,{"name":"Sun","counties":[1,2]}]],"deals":[],"next_id":5}`
@@ -31,19 +31,27 @@ fn make(change: Change, edit book: Book) {
   }
 }
 
-test "no changes give an old book a flaw, so its backups always open" (changes: List<Change>) {
+test "no changes give an old book another flaw" (changes: List<Change>) {
   var book = json.try_decode<Book>(old_book) else panic("an old book can be read")
-  expect flaws_of(book).is_empty()
+  lakes = Twins { first: CountyId(2), later: CountyId(3) }
+  expect twins_in(book) == [lakes]
   for change in changes {
     make(change, edit book) catch _ { continue }
-    expect flaws_of(book).is_empty()
+    expect twins_in(book).all(pair => pair == lakes) and papers_with_no_county(book).is_empty()
   }
 
   expect json.try_decode<Book>(json.encode(book)) == book
 }
 
-test "a backup still opens if it has two counties that only an earlier version told apart" {
-  for name in ["Lake IL\u{200b}", "Lake\u{2009}IL"] {
-    expect flaws_of(json.decode<Book>(old_book.replace("Lake County IL", name))).is_empty()
+test "each later spelling of a county is reported once, with the first" (sketch: Sketch) {
+  book = sketch.saved().book()
+  (ids, meant) = (book.counties.keys(), sketch.counties.map(name => name.meant))
+  var expected = List<Twins>()
+  for at, county in meant {
+    if meant[..at].find(county) is some(first) {
+      expected.push(Twins { first: ids[first], later: ids[at] })
+    }
   }
+
+  expect twins_in(book) == expected
 }

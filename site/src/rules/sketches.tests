@@ -29,7 +29,9 @@ pub fn saved_book(counties: [Text], papers: [(Text, List<Int>, Terms?)]) -> Save
   for at, (name, served, signed) in papers {
     paper = PaperId(2 + counties.size + 2 * at)
     made.papers[paper] = Paper { name, counties: served.map(place => CountyId(2 + place)) }
-    if signed is some(terms) { made.deals[DealId(Int(paper) + 1)] = Deal { feature, paper, terms } }
+    if signed is some(terms) {
+      made.deals[DealId(Int(paper) + 1)] = Deal { feature, paper, terms }
+    }
   }
 
   made
@@ -42,17 +44,17 @@ pub fn Saved.book(self) -> Book {
 }
 
 // Names that the page has saved at one time or another, and the county that each one means.
-pub table OldName | text: Str | meant: Str {
-  lake | "Lake" | "Lake"
-  lake_lower | "lake" | "Lake"
-  lake_worded | "Lake County" | "Lake"
-  lake_short | "Lake Co." | "Lake"
-  lake_il | "Lake IL" | "Lake IL"
-  lake_il_worded | "Lake County IL" | "Lake IL"
-  lake_il_unseen | "Lake\u{2009}IL\u{200b}" | "Lake IL"
-  dekalb | "DeKalb" | "DeKalb"
-  de_kalb | "De Kalb" | "DeKalb"
-  code | "IL" | "IL"
+pub table OldName | text: Str                | meant: Str {
+  lake            | "Lake"                   | "Lake"
+  lake_lower      | "lake"                   | "Lake"
+  lake_worded     | "Lake County"            | "Lake"
+  lake_short      | "Lake Co."               | "Lake"
+  lake_il         | "Lake IL"                | "Lake IL"
+  lake_il_worded  | "Lake County IL"         | "Lake IL"
+  lake_il_unseen  | "Lake\u{2009}IL\u{200b}" | "Lake IL"
+  dekalb          | "DeKalb"                 | "DeKalb"
+  de_kalb         | "De Kalb"                | "DeKalb"
+  code            | "IL"                     | "IL"
 }
 
 type Names = List<OldName> where it.size <= 5

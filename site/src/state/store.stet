@@ -7,7 +7,7 @@ import widgets/dialog
 import widgets/toasts
 import ../rules/book { Book, Gone, NameTaken, UnlikelyYear }
 import ../rules/clash { all_clashes }
-import ../rules/flaws { flaws_of }
+import ../rules/flaws { papers_with_no_county, twins_in }
 import ../sample { sample_book }
 import ../wording { year_advice }
 
@@ -24,7 +24,8 @@ pub live is_untouched_sample = @slot.found is none
 pub live is_unreadable = @slot.is_unreadable
 pub live is_unsaved = @slot.has_failed
 pub live county_names = @book.counties.map((_, county) => county.name).sorted()
-pub live flaws = flaws_of(@book)
+pub live twins = twins_in(@book)
+pub live unplaced_papers = papers_with_no_county(@book)
 pub live promises = @book.promises()
 pub live clashes = all_clashes(@promises)
 

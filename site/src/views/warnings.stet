@@ -1,0 +1,31 @@
+// What's wrong with the book itself, which shows above every section until it's mended.
+import ../rules/flaws { Twins }
+import ../state/store
+
+pub view Warnings() {
+  if store.is_unreadable {
+    <p class="alert danger" role="alert">
+      "The book saved in this browser couldn’t be read, so this is the sample. Open a backup from “Your book”."
+    </p>
+  }
+  if store.twins.first() is some(pair) {
+    <p class="alert danger" role="alert">{twins_text(pair, store.twins.size)}</p>
+  }
+  if store.unplaced_papers.first() is some(id) {
+    <p class="alert danger" role="alert">
+      "Your book has a paper, “{store.book.papers[id].name}”, that serves no county. Please mend that."
+    </p>
+  }
+}
+
+fn twins_text(pair: Twins, pairs: Int) -> Text {
+  (first, later) = (store.book.counties[pair.first].name, store.book.counties[pair.later].name)
+  which = if first == later {
+    "two counties called “{first}”"
+  } else {
+    "“{first}” and “{later}” as two counties"
+  }
+
+  others = if pairs > 1 { " That’s the first of {pairs} such pairs." } else { "" }
+  "Your book has {which}, which could hide a clash.{others}"
+}
