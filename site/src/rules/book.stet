@@ -422,6 +422,48 @@ pub fn Book.remove_county(edit self, id: CountyId) {
   @counties.retain((other, _) => other != id)
 }
 
+// Whether `book` is `before` with one county merged into another, and nothing else changed.
+pub spec fn is_merged(book: Book, before: Book, gone: CountyId, into: CountyId) -> Bool {
+  identical(book, Book { ..before, counties: book.counties, papers: book.papers })
+    and (every id: CountyId {
+      book.counties.get(id) == if id == gone { none } else { before.counties.get(id) }
+    })
+    and (every id: PaperId { book.papers.has(id) == before.papers.has(id) })
+    and every id, was in before.papers { is_merged_paper(book.papers[id], was, gone, into) }
+}
+
+// If it served either county, it serves the one that remains, once.
+spec fn is_merged_paper(paper: Paper, was: Paper, gone: CountyId, into: CountyId) -> Bool {
+  paper.name == was.name
+    and paper.counties.count(county => county == into) <= 1
+    and every county: CountyId {
+      paper.counties.has(county)
+        == (county != gone
+          and (was.counties.has(county) or (county == into and was.counties.has(gone))))
+    }
+}
+
+fn Paper.merged(self, gone: CountyId, into: CountyId) -> Paper {
+  require gone != into
+  claim is_merged_paper(result, self, gone, into)
+
+  var served = List<CountyId>()
+  for county in @counties {
+    now = if county == gone { into } else { county }
+    if not served.has(now) { served.push(now) }
+  }
+
+  Paper { name: @name, counties: served }
+}
+
+pub fn Book.merge_county(edit self, gone: CountyId, into: CountyId) {
+  require gone != into and @counties.has(into)
+  claim is_merged(self, old self, gone, into)
+
+  for _, edit paper in @papers { paper = paper.merged(gone, into) }
+  @counties.retain((id, _) => id != gone)
+}
+
 // Takes on another book's contents, under ids that this one has never given out. So whatever was
 // open in any tab finds that it has gone, and doesn't find something else in its place.
 pub fn Book.replace_with(edit self, other: Book) {
