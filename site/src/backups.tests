@@ -117,7 +117,7 @@ test "the copies that the first version could make still open, with a warning un
   tab = open_tab("/")
   open_backup(tab, twins_backup)
   expect tab.stored(:local, "book") == as_opened(twins_backup)
-  expect tab.texts(css(".alert"))
+  expect tab.texts(css(".alert p"))
     == ["Your book has two counties called “Lake County”, which could hide a clash."]
 
   tab.click("Counties")

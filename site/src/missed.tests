@@ -78,6 +78,7 @@ table Change     | asks: Bool {
   delete_feature | true
   delete_paper   | true
   replace_book   | true
+  merge_twins    | true
 }
 
 fn county(name: Str) -> Text { css(".whole-map .tile > span", text: name) }
@@ -100,6 +101,7 @@ fn Change.clicks(self) -> List<Text> {
     :delete_feature => ["Edit Moth", "Delete…", "Delete feature"]
     :delete_paper => ["Edit Star", "Delete this paper", "Delete paper"]
     :replace_book => ["Your book", "Start empty", "Replace"]
+    :merge_twins => ["Merge them…", "Merge"]
   }
 }
 
@@ -121,7 +123,10 @@ fn small_book() -> Book {
   paper = book.save_paper(none, "Star", ["Ash"])
   book.add_county("Birch", Tile { column: 1, row: 0 })
   book.sign(Deal { feature, paper, terms: exclusive("2027-01-01", "2027-12-31") })
-  book
+
+  // Only a saved book can have a county twice.
+  book.add_county("Twin", Tile { column: 2, row: 0 })
+  json.try_decode<Book>(json.encode(book).replace("Twin", "A-sh")) else panic("it's still a book")
 }
 
 test "no change is made to a book that it wasn't decided on, and a second try makes it" {

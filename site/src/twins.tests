@@ -1,6 +1,6 @@
 // Counties that a saved book has twice, and merging one county into another.
 import test_tabs { BrowserTab, css }
-import ./driving { open_saved }
+import ./driving { back_up_and_restore, open_saved, row_texts }
 import ./rules/helpers { exclusive, shared }
 import ./rules/sketches { saved_book }
 
@@ -18,7 +18,16 @@ fn book_with(first: Str, second: Str) -> Text {
   ).text()
 }
 
-fn warnings(tab: BrowserTab) -> List<Text> { tab.texts(css(".alert")) }
+fn warnings(tab: BrowserTab) -> List<Text> { tab.texts(css(".alert p, p.alert")) }
+
+fn listed(tab: BrowserTab) -> List<Text> { tab.texts(css(".merge li")) }
+
+fn on_map(tab: BrowserTab) -> List<Text> {
+  tab.click("Counties")
+  names = tab.texts(css(".whole-map .tile > span"))
+  tab.click("Grid")
+  names
+}
 
 test "a saved book keeps two spellings of a county apart, and its warning names both" {
   for (first, second) in [("DeKalb IL", "De Kalb IL"), ("Lake IL", "Lake County IL")] {
@@ -29,9 +38,47 @@ test "a saved book keeps two spellings of a county apart, and its warning names 
   }
 }
 
-test "several pairs are counted, and the first is named" {
+test "several pairs are counted, and merged one at a time" {
   tab = open_saved(saved_book(["Ash", "St. Clair", "DeKalb", "Saint Clair", "De Kalb"], []).text())
   expect warnings(tab) == [
     "Your book has “St. Clair” and “Saint Clair” as two counties, which could hide a clash. That’s the first of 2 such pairs.",
   ]
+
+  tab.click("Merge them…")
+  expect tab.is_visible("Starts no new clash.")
+  tab.click("Merge")
+  expect warnings(tab)
+    == ["Your book has “DeKalb” and “De Kalb” as two counties, which could hide a clash."]
+  for target in ["Merge them…", "Merge"] { tab.click(target) }
+  expect warnings(tab).is_empty() and on_map(tab) == ["Ash", "St. Clair", "DeKalb"]
+}
+
+test "a merge lists the clash that it starts, and one Undo takes it all back" {
+  saved = book_with("DeKalb IL", "De Kalb IL")
+  tab = open_saved(saved)
+  expect on_map(tab) == ["DeKalb IL", "De Kalb IL", "Ash"]
+  for target in ["Merge them…", "Cancel"] { tab.click(target) }
+  expect tab.stored(:local, "book") == saved
+
+  tab.click("Merge them…")
+  expect listed(tab)
+    == ["Moth Star and Post Print in DeKalb County, IL, Jun 1, 2027 – Dec 31, 2027"]
+  tab.click("Merge")
+  expect on_map(tab) == ["DeKalb IL", "Ash"] and warnings(tab).is_empty()
+  expect tab.texts(css(".heading.paper")) == ["Star 1 county", "Post 1 county", "Sun 2 counties"]
+  expect row_texts(tab, "Moth")[..2].all(text => text.starts_with("Clash"))
+
+  tab.click("Undo")
+  expect tab.stored(:local, "book") == saved and warnings(tab).size == 1
+}
+
+test "two Lakes come back from a backup, and merging them leaves the warning about the Post" {
+  tab = open_saved(saved_book(["Lake", "Lake"], [("Star", [1], none), ("Post", [], none)]).text())
+  back_up_and_restore(tab)
+  about_post = "Your book has a paper, “Post”, that serves no county. Please mend that."
+  expect on_map(tab) == ["Lake", "Lake"]
+  expect warnings(tab)
+    == ["Your book has two counties called “Lake”, which could hide a clash.", about_post]
+  for target in ["Merge them…", "Merge"] { tab.click(target) }
+  expect on_map(tab) == ["Lake"] and warnings(tab) == [about_post]
 }

@@ -63,11 +63,11 @@ data Outdated {}
 
 // A frozen tab may have missed another's change, and a question may have been open during one.
 // What the person was told, such as "Breaks no promise", may then be false.
-fn change_as_shown(
+pub fn change_as_shown(
   shown: Book,
   news: Str,
   make_change: pure fn(edit Book) fails Gone | NameTaken | UnlikelyYear,
-) -> Bool {
+) -> ignorable Bool {
   @slot.change(newest => {
     if newest != shown { fail Outdated {} }
     make_change(edit newest)

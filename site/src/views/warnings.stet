@@ -1,16 +1,26 @@
 // What's wrong with the book itself, which shows above every section until it's mended.
 import ../rules/flaws { Twins }
+import ../rules/merger { Merger }
 import ../state/store
+import ./merge_dialog { MergeDialog }
 
 pub view Warnings() {
+  var merger: Merger? = none
+
   if store.is_unreadable {
     <p class="alert danger" role="alert">
       "The book saved in this browser couldn’t be read, so this is the sample. Open a backup from “Your book”."
     </p>
   }
   if store.twins.first() is some(pair) {
-    <p class="alert danger" role="alert">{twins_text(pair, store.twins.size)}</p>
+    <div class="alert danger" role="alert">
+      <p>{twins_text(pair, store.twins.size)}</p>
+      <button class="small" on.click={@merger = Merger(store.book, pair.later, pair.first)}>
+        "Merge them…"
+      </button>
+    </div>
   }
+  if @merger is some(asked) { <MergeDialog merger={asked} on.close={@merger = none}/> }
   if store.unplaced_papers.first() is some(id) {
     <p class="alert danger" role="alert">
       "Your book has a paper, “{store.book.papers[id].name}”, that serves no county. Please mend that."

@@ -1,0 +1,48 @@
+// Asks before one county is merged into another, and lists the clashes that it would start.
+import icons { Icon }
+import widgets/dialog
+import ../rules/merger { Merger }
+import ../state/store
+import ../wording { overlap_text }
+
+pub view MergeDialog(merger: Merger, on.close) {
+  // The list is only true of the book that it was worked out from.
+  fn merge() {
+    (before, after) = (copy merger.before, copy merger.after)
+    on.close()
+    store.change_as_shown(before, "Counties merged.", book => book = after)
+  }
+
+  gone = merger.before.counties[merger.gone].name
+  into = merger.before.counties[merger.into].name
+  book = merger.after
+
+  <dialog.AlertDialog class="merge" aria-label="Merge counties" on.close={on.close()}>
+    <h2>"Merge “{gone}” into “{into}”?"</h2>
+    <p>
+      "Every paper that serves either will serve “{into}”, and the other leaves the map. No deal changes."
+    </p>
+    if merger.started.is_empty() {
+      <p class="all-clear"><Icon name={icons.check}/>"Starts no new clash."</p>
+    } else {
+      <h3>"This starts {merger.started.size.with_noun("clash", "clashes")}"</h3>
+      <ul class="notes" aria-label="New clashes">
+        for clash in merger.started key clash.deals() {
+          <li class="note clash">
+            <strong>{book.features[clash.older.right.feature].name}</strong>
+            <span>
+              "{book.papers[clash.older.paper].name} and {book.papers[clash.newer.paper].name}"
+            </span>
+            <small>{overlap_text(book, clash.contested())}</small>
+          </li>
+        }
+      </ul>
+    }
+    <footer>
+      <button autofocus on.click={on.close()}>"Cancel"</button>
+      <button class={if merger.started.is_empty() { "primary" } else { "danger" }} on.click={merge()}>
+        "Merge"
+      </button>
+    </footer>
+  </dialog.AlertDialog>
+}
