@@ -51,6 +51,7 @@ Where the brief is silent, the page decides as follows.
 - A code is refused unless the last change to the paper was to type or paste a county with no state. One that was picked from the map or the suggestions doesn't count. A stray code refuses the whole of a paste.
 - Only those 51 codes are known. `Illinois`, `Ill.` and `PR` are read as counties, as `Washington` and `Ohio` have to be. `Co.` with its full stop, straight after a county's name, means County. After a comma or the word County, or with no full stop, it's Colorado. A comma, a semicolon, a tab or a line break has to come between one county and the next, and double quotes are ignored.
 - Saved counties are never joined unasked, and one called `IL` stays a county. While a book has two that would be one if typed today, such as `Lake IL` and `Lake County IL`, the page warns of it and names both. With several pairs it says how many, and takes one at a time. Each later spelling makes a pair with the first, so three spellings are two pairs. It offers to merge a pair under the name that the book had first.
+- Renaming a county to another's name offers to merge it into that one. That's how to join `Lake` and `Lake IL`.
 - A merge asks first, and lists the clashes that it would start. Then every paper that served either county serves the remaining one, once, and the other leaves the map. No deal changes, and one Undo takes it all back.
 - A backup is refused only if it can't be read or refers to something missing. One with a repeated county, or a paper with no county, opens with a warning that stays until that's mended.
 - If another tab changes the paper, deal or feature that's being edited, the form takes that up, except in a field or a county that has been edited here.

@@ -366,8 +366,8 @@ rules/book.stet prove
 + 
 
 rules/book.stet prove
--   if @is_taken(name, id) { fail NameTaken {} }
-+   if @is_taken(name, id) and name.size < 60 { fail NameTaken {} }
+- if @other_county_named(name, id) is not none { fail NameTaken {} }
++ if @other_county_named(name, id) is not none and name.size < 60 { fail NameTaken {} }
 
 rules/impact.stet prove
 - (reaches_beyond(was, now) or reaches_beyond(now, was))

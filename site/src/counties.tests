@@ -18,11 +18,11 @@ test "the map picks out the counties that two papers share" {
   expect tab.texts(css(".serving .link")) == ["Capital Courier", "Quarry Times"]
 }
 
-test "a county can be renamed, but not to another's name" {
+test "a county can be renamed, and another's name offers a merge" {
   tab = on_map()
   tab.click(county("Pike"))
   tab.type("County’s name", "holt county")
-  expect tab.is_visible("Another county has that name.") and tab.is_disabled("Rename")
+  expect tab.is_visible("The book has Holt, so this offers to merge the two.")
   tab.type("County’s name", "Perch County")
   tab.click("Rename")
   tab.click("Close panel")
@@ -66,7 +66,7 @@ test "a tab that has missed another's rename can't give a second county that nam
   tab.store(:local, "book", other.stored(:local, "book"), is_heard: false)
   tab.click("Rename")
   expect tab.stored(:local, "book") == other.stored(:local, "book")
-  expect tab.is_visible("Another county has that name.") and tab.is_disabled("Rename")
+  expect tab.is_visible("The book has Perch, so this offers to merge the two.")
 }
 
 test "a county that three papers serve is told from one that two do" {

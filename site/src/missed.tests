@@ -79,6 +79,7 @@ table Change     | asks: Bool {
   delete_paper   | true
   replace_book   | true
   merge_twins    | true
+  merge_by_name  | true
 }
 
 fn county(name: Str) -> Text { css(".whole-map .tile > span", text: name) }
@@ -102,13 +103,18 @@ fn Change.clicks(self) -> List<Text> {
     :delete_paper => ["Edit Star", "Delete this paper", "Delete paper"]
     :replace_book => ["Your book", "Start empty", "Replace"]
     :merge_twins => ["Merge them…", "Merge"]
+    :merge_by_name => ["Counties", county("Birch"), "Rename", "Merge"]
   }
 }
 
 // Does all but the last click.
 fn Change.begin(self, tab: BrowserTab) {
   clicks = @clicks()
-  for target in clicks[..clicks.size - 1] { tab.click(target) }
+  for target in clicks[..clicks.size - 1] {
+    if target == "Rename" { tab.type("County’s name", "Ash") }
+    tab.click(target)
+  }
+
   match self {
     :type_deal => tab.press("enter")
     :add_feature | :edit_feature => tab.type("Title", "Owl")

@@ -134,7 +134,8 @@ test "a county is renamed by the same rules" {
 
   tab.click(css(".whole-map .tile > span", text: "Holt"))
   tab.type("County’s name", "lake, IL")
-  expect tab.is_visible("Another county has that name.") and tab.is_disabled("Rename")
+  tab.click("Rename")
+  expect tab.is_visible("Merge “Holt” into “Lake IL”?")
 }
 
 // The page wrote this before it knew about states. The Sun was given "Cook, IL", and the Star two

@@ -1,5 +1,5 @@
 // Counties that a saved book has twice, and merging one county into another.
-import test_tabs { BrowserTab, css }
+import test_tabs { BrowserTab, css, open_tab }
 import ./driving { back_up_and_restore, open_saved, row_texts }
 import ./rules/helpers { exclusive, shared }
 import ./rules/sketches { saved_book }
@@ -81,4 +81,48 @@ test "two Lakes come back from a backup, and merging them leaves the warning abo
     == ["Your book has two counties called “Lake”, which could hide a clash.", about_post]
   for target in ["Merge them…", "Merge"] { tab.click(target) }
   expect on_map(tab) == ["Lake"] and warnings(tab) == [about_post]
+}
+
+fn rename(tab: BrowserTab, county: Str, name: Str) {
+  tab.click("Counties")
+  tab.click(css(".whole-map .tile > span", text: county))
+  tab.type("County’s name", name)
+  tab.click("Rename")
+}
+
+test "renaming Jasper to alder offers to merge it into Alder, and does so only if that's agreed" {
+  tab = open_tab("/")
+  rename(tab, "Jasper", "alder")
+  expect tab.is_visible("Merge “Jasper” into “Alder”?")
+    and listed(tab) == [
+      "Moth & Lantern Alder Beacon and Elk Eagle Print in Alder County, Dec 1, 2026 – Nov 30, 2027",
+    ]
+
+  tab.press("escape")
+  expect tab.stored(:local, "book") is none and tab.is_disabled("Undo")
+  for target in ["Rename", "Merge"] { tab.click(target) }
+  for _ in 0..2 {
+    expect tab.is_visible("3 clashes to settle")
+    expect on_map(tab).size == 26 and not on_map(tab).has("Jasper")
+    tab.click("Edit Elk Eagle")
+    expect tab.texts(css(".county-field li")).sorted() == ["Alder", "Dunn", "Elk", "Knox"]
+    tab.click("Your book")
+    expect tab.has_text(css("dialog"), "8 papers and 22 deals")
+    tab.reload()
+  }
+}
+
+test "a rename merges either spelling into the other, and a county with no state into one with" {
+  for (first, second) in [
+    ("DeKalb IL", "De Kalb IL"), ("Lake IL", "Lake County IL"), ("Lake", "Lake IL"),
+  ] {
+    for (gone, into) in [(first, second), (second, first)] {
+      tab = open_saved(book_with(first, second))
+      rename(tab, gone, into)
+      expect listed(tab).size == 1
+      tab.click("Merge")
+      expect on_map(tab) == [into, "Ash"] and tab.is_visible("1 clash to settle")
+      tab.close()
+    }
+  }
 }

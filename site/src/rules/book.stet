@@ -354,21 +354,25 @@ pub fn Book.add_county(edit self, name: Str, tile: Tile) -> ignorable CountyId {
   id
 }
 
-// Whether this name belongs to some county other than `id`.
-pub fn Book.is_taken(self, name: Str, id: CountyId) -> Bool {
-  spec key = county_key(kept_name(name))
-  claim if result {
-    any other_id, other in @counties { other_id != id and county_key(other.name) == key }
+// A county other than `id` that has this name.
+pub fn Book.other_county_named(self, name: Str, id: CountyId) -> CountyId? {
+  spec wanted = county_key(kept_name(name))
+  claim if result is some(other) {
+    other != id and @counties.has(other) and county_key(@counties[other].name) == wanted
   } else {
-    (@counties.get(id) is some(own) and county_key(own.name) == key)
-      or every _, other in @counties { county_key(other.name) != key }
+    every other_id, other in @counties { other_id == id or county_key(other.name) != wanted }
   }
 
-  @county_named(kept_name(name)) is some(other) and other != id
+  closest = try @county_named(kept_name(name))
+  if closest != id { return closest }
+
+  // A saved book may have the county twice.
+  key = county_key(kept_name(name))
+  @counties.keys().first_where(other => other != id and county_key(@counties[other].name) == key)
 }
 
 pub fn Book.rename_county(edit self, id: CountyId, name: Str) {
-  claim succeeds == ((old @counties).has(id) and not (old self).is_taken(name, id))
+  claim succeeds == ((old @counties).has(id) and (old self).other_county_named(name, id) is none)
   claim if fails { identical(self, old self) } else { @counties[id].name == kept_name(name) }
   claim every other: CountyId {
     other == id or @counties.get(other) == (old @counties).get(other)
@@ -376,14 +380,14 @@ pub fn Book.rename_county(edit self, id: CountyId, name: Str) {
 
   claim identical(self, Book { ..old self, counties: @counties })
 
-  // It never makes a copy of another county, though an old book may have had one already.
-  claim if succeeds and county_key(@counties[id].name) != county_key((old @counties)[id].name) {
+  // It never leaves the county a copy of another.
+  claim if succeeds {
     every other_id, other in @counties {
       other_id == id or county_key(other.name) != county_key(@counties[id].name)
     }
   }
 
-  if @is_taken(name, id) { fail NameTaken {} }
+  if @other_county_named(name, id) is not none { fail NameTaken {} }
   edit county = @counties.get(id) else fail Gone {}
   county.name = kept_name(name)
 }

@@ -1,9 +1,11 @@
 // One county: who serves it, and its name.
 import ../rules/county_names { read_counties }
 import ../rules/ids { CountyId }
+import ../rules/merger { Merger }
 import ../state/panel
 import ../state/store
 import ../wording { counties_text }
+import ./merge_dialog { MergeDialog }
 import ./parts { PanelHeader }
 
 pub view CountyPanel(id: CountyId) {
@@ -38,29 +40,38 @@ fn remove(id: CountyId) {
   store.change("County removed.", book => book.remove_county(id))
 }
 
-type Renaming = unchanged | to(Text) | refused(Text)
+type Renaming = unchanged | to(Text) | into(CountyId) | refused(Text)
 
 view RenameForm(id: CountyId, saved: Str) {
   var name: Text = saved
+  var merger: Merger? = none
   live renaming = if @name == saved { Renaming.unchanged } else { read_name(@name) }
 
   fn read_name(typed: Str) -> Renaming {
     names = read_counties(typed) catch stray { return :refused("{stray}") }
     if names.size > 1 { return :refused("That names more than one county.") }
     next = names.first() else return :unchanged
-    if store.book.is_taken(next, id) { return :refused("Another county has that name.") }
-    :to(next)
+    if store.book.other_county_named(next, id) is some(other) { :into(other) } else { :to(next) }
   }
 
   fn rename() {
-    :to(next) = copy @renaming else return
     county = id
-    store.change("County renamed.", book => book.rename_county(county, next))
+    match copy @renaming {
+      :to(next) => store.change("County renamed.", book => book.rename_county(county, next))
+      :into(other) => @merger = Merger(store.book, county, other)
+      :unchanged | :refused(_) => {}
+    }
   }
 
   <form on.submit={rename()}>
     <label>"County’s name" <input maxlength="60" value={edit @name}/></label>
     if @renaming is :refused(why) { <p class="problem" role="status">{why}</p> }
-    <div><button disabled={@renaming is not :to(_)}>"Rename"</button></div>
+    if @renaming is :into(other) {
+      <p class="warning" role="status">
+        "The book has {store.book.counties[other].name}, so this offers to merge the two."
+      </p>
+    }
+    <div><button disabled={@renaming is :unchanged | :refused(_)}>"Rename"</button></div>
   </form>
+  if @merger is some(asked) { <MergeDialog merger={asked} on.close={@merger = none}/> }
 }
