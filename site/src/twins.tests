@@ -126,3 +126,27 @@ test "a rename merges either spelling into the other, and a county with no state
     }
   }
 }
+
+fn toggle(tab: BrowserTab, paper: Str, county: Str) {
+  tab.click("Edit {paper}")
+  tab.click(css(".panel button.tile", text: county))
+}
+
+test "an unsaved territory that has added or dropped a county follows it into another" {
+  (adding, dropping, other) = (open_tab("/"), open_tab("/"), open_tab("/"))
+  toggle(adding, "Harbor Herald", "Jasper")
+  toggle(dropping, "Elk Eagle", "Jasper")
+  rename(other, "Jasper", "Alder")
+  other.click("Merge")
+  expect adding.texts(css(".county-field li")) == ["Vale", "Wayne", "Bluff", "Cove", "Alder"]
+  expect dropping.texts(css(".county-field li")) == ["Dunn", "Elk", "Knox"]
+  adding.click("Save paper")
+  expect not on_map(other).has("Jasper")
+}
+
+test "an unsaved territory that has kept one of two spellings still has it once they're merged" {
+  tab = open_saved(saved_book(["DeKalb", "De Kalb", "Ash"], [("Sun", [0, 1, 2], none)]).text())
+  toggle(tab, "Sun", "DeKalb")
+  for target in ["Merge them…", "Merge"] { tab.click(target) }
+  expect tab.texts(css(".county-field li")) == ["DeKalb", "Ash"]
+}

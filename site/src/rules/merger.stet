@@ -70,3 +70,15 @@ pub fn Merger.new(before: Book, gone: CountyId, into: CountyId) -> Merger {
   proof clashes_by_id(after)
   Merger { gone, into, before, after, started }
 }
+
+// The county that `gone` was merged into, as far as two versions of a book can tell. It has the
+// same name, or else it's the only county that has been gained by the papers that served `gone`.
+pub fn merged_into(gone: CountyId, before: Book, after: Book) -> CountyId? {
+  if after.county_named(before.counties[gone].name) is some(twin) { return twin }
+  gained = before.papers_in(gone).flat_map(paper => {
+    (after.papers.get(paper)?.counties else [])
+      .filter(county => not before.papers[paper].counties.has(county))
+  })
+
+  if Set.of(gained).size == 1 { gained[0] } else { none }
+}

@@ -6,6 +6,7 @@ import ../rules/county_names { CountyKey, county_key, read_counties }
 import ../rules/ids { PaperId }
 import ../rules/impact { Impact, impact_of }
 import ../rules/merge { merged, merged_names }
+import ../rules/merger { merged_into }
 import ../rules/names { is_same_name, tidy }
 import ./store
 
@@ -70,7 +71,7 @@ fn keep(next: Draft) {
 var checked_in = store.book
 
 // Saving would otherwise take back another tab's change to the paper, or add a county that's been
-// renamed as a new one. Either could hide a clash.
+// renamed or merged as a new one. Either could hide a clash.
 task follow_the_book {
   restart on store.book
 
@@ -91,7 +92,8 @@ task follow_the_book {
 fn names_now(counties: [Text]) -> List<Text> {
   counties.map(name => {
     id = @checked_in.county_spelled(name) else return name
-    store.book.counties.get(id)?.name else name
+    if store.book.counties.get(id) is some(county) { return county.name }
+    store.book.counties[merged_into(id, @checked_in, store.book) else return name].name
   })
 }
 
