@@ -1,6 +1,8 @@
 // A saved book that can't be read is handed back as a file.
+import json
 import test_tabs { BrowserTab, css, open_tab }
 import ./driving { cell, open_saved }
+import ./rules/book { Book }
 
 with test_tabs
 
@@ -28,4 +30,59 @@ test "a browser that never had an unreadable book offers none" {
   tab = open_tab("/")
   for target in ["Your book", "Start empty", "Your book"] { tab.click(target) }
   expect tab.count(css(in_warning)) == 0 and tab.count(css(in_dialog)) == 0
+}
+
+// Each of these can't be read.
+table Damaged | text: Str {
+  cut_short   | "\{\"counties\":[[1,"
+  blank       | ""
+  padded      | "\u{feff} Doña\r\n\t"
+  reused_id   | `{"counties":[],"features":[[1,{"name":"Moth","kind":"comic"}]],"papers":[],"deals":[],"next_id":1}`
+}
+
+type Step = damage(Damaged) | reload | start_empty
+type Steps = List<Step> where it.size <= 5
+
+// While the warning shows, the book is the sample, which is replaced without a question.
+fn start_empty(tab: BrowserTab) {
+  for target in ["Your book", "Start empty"] { tab.click(target) }
+  if tab.is_visible("Replace") { tab.click("Replace") }
+}
+
+test "each unreadable book that the page has saved over, or would, is offered byte for byte" (
+  steps: Steps,
+) {
+  set_time_limit(120s)
+  tab = open_saved(json.encode(Book()))
+  var saved_over = Set<Text>(), current: Text? = none
+  for step in steps {
+    match step {
+      :damage(damaged) => {
+        current = "{damaged.text}"
+        tab.store(:local, "book", current)
+      }
+      :reload => tab.reload()
+      :start_empty => {
+        start_empty(tab)
+        if current.take() is some(text) { saved_over.add(text) }
+      }
+    }
+  }
+
+  expect tab.count(css(in_warning)) == if current is none { 0 } else { 1 }
+  if current is some(text) {
+    tab.click(css(in_warning))
+    expect latest_download(tab) == text.bytes
+    saved_over.add(text)
+  }
+
+  tab.click("Your book")
+  var offered = List<List<u8>?>()
+  for at in 1..=tab.count(css(in_dialog)) {
+    tab.click(css("{in_dialog}:nth-child({at})"))
+    offered.push(latest_download(tab))
+  }
+
+  expect offered.size == saved_over.size
+  for text in saved_over { expect offered.any(file => file == text.bytes) }
 }
