@@ -32,6 +32,14 @@ test "a browser that never had an unreadable book offers none" {
   expect tab.count(css(in_warning)) == 0 and tab.count(css(in_dialog)) == 0
 }
 
+test "a tab whose saved book is damaged while it's open doesn't call its book the sample" {
+  tab = open_saved(json.encode(Book()))
+  tab.store(:local, "book", "\{")
+  expect tab.has_text(css(".alert"), "so this is the last one that could be.")
+  tab.reload()
+  expect tab.has_text(css(".alert"), "so this is the sample.")
+}
+
 // Each of these can't be read.
 table Damaged | text: Str {
   cut_short   | "\{\"counties\":[[1,"
@@ -40,14 +48,8 @@ table Damaged | text: Str {
   reused_id   | `{"counties":[],"features":[[1,{"name":"Moth","kind":"comic"}]],"papers":[],"deals":[],"next_id":1}`
 }
 
-type Step = damage(Damaged) | reload | start_empty
+type Step = damage(Damaged) | reload | add_feature
 type Steps = List<Step> where it.size <= 5
-
-// While the warning shows, the book is the sample, which is replaced without a question.
-fn start_empty(tab: BrowserTab) {
-  for target in ["Your book", "Start empty"] { tab.click(target) }
-  if tab.is_visible("Replace") { tab.click("Replace") }
-}
 
 test "each unreadable book that the page has saved over, or would, is offered byte for byte" (
   steps: Steps,
@@ -55,15 +57,17 @@ test "each unreadable book that the page has saved over, or would, is offered by
   set_time_limit(120s)
   tab = open_saved(json.encode(Book()))
   var saved_over = Set<Text>(), current: Text? = none
-  for step in steps {
+  for number, step in steps {
     match step {
       :damage(damaged) => {
         current = "{damaged.text}"
         tab.store(:local, "book", current)
       }
       :reload => tab.reload()
-      :start_empty => {
-        start_empty(tab)
+      :add_feature => {
+        tab.click("Add a feature")
+        tab.type("Title", "Strip {number}")
+        tab.click("Save feature")
         if current.take() is some(text) { saved_over.add(text) }
       }
     }

@@ -1,4 +1,5 @@
 // The book, which is saved in the browser. Every change goes through `change`, so it can be undone.
+import json
 import locale
 import storage
 import time { Date }
@@ -91,6 +92,22 @@ pub fn change_as_shown(
 
 // Takes in any change that this tab has missed.
 pub fn catch_up() { @slot.read_again() }
+
+// The text of each saved book that couldn't be read, oldest first. Before the slot saves over one,
+// it copies it to "book.unread", or else to "book.unread.2" and so on.
+pub fn unreadable_books() -> List<Text> {
+  var texts = Storage.keys(:local)
+    .filter(key => key.starts_with("book.unread"))
+    .sorted_by(key => key.size)
+    .filter_map(key => Storage.get(:local, key))
+  if @is_unreadable and Storage.get(:local, "book") is some(text)
+      and json.try_decode<Book>(text) is none {
+    texts.retain(other => other != text)
+    texts.push(text)
+  }
+
+  texts
+}
 
 pub fn undo_change() {
   catch_up()

@@ -11,6 +11,7 @@ import ../state/store { Question }
 
 pub view BookDialog(on.close) {
   var problem: Text? = none
+  var unreadable = store.unreadable_books()
 
   fn download() {
     store.catch_up()
@@ -48,6 +49,23 @@ pub view BookDialog(on.close) {
       </uploads.FileButton>
     </div>
     if @problem is some(message) { <p class="problem" role="alert">{message}</p> }
+    if not @unreadable.is_empty() {
+      <p>
+        "This browser also has {@unreadable.size.with_noun("saved book", "saved books")} that couldn’t be read, kept exactly as saved."
+      </p>
+      <div class="row unreadable">
+        for at, text in @unreadable key at {
+          <button on.click={download_unreadable(text)}>
+            <Icon name={icons.download}/>
+            if @unreadable.size == 1 {
+              "Download the unreadable book"
+            } else {
+              "Download unreadable book {at + 1}"
+            }
+          </button>
+        }
+      </div>
+    }
     <footer>
       <button
         class="ghost"
@@ -66,6 +84,10 @@ pub view BookDialog(on.close) {
       <button on.click={on.close()}>"Done"</button>
     </footer>
   </dialog.Dialog>
+}
+
+pub fn download_unreadable(text: Str) {
+  Files.download(File([text], "territory-grid-unreadable.json"))
 }
 
 fn contents_text(book: Book) -> Text {

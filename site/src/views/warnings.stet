@@ -2,15 +2,22 @@
 import ../rules/flaws { Twins }
 import ../rules/merger { Merger }
 import ../state/store
+import ./book_dialog { download_unreadable }
 import ./merge_dialog { MergeDialog }
 
 pub view Warnings() {
   var merger: Merger? = none
 
   if store.is_unreadable {
-    <p class="alert danger" role="alert">
-      "The book saved in this browser couldn’t be read, so this is the sample. Open a backup from “Your book”."
-    </p>
+    shown = if store.is_untouched_sample { "the sample" } else { "the last one that could be" }
+    <div class="alert danger" role="alert">
+      <p>
+        "The book saved in this browser couldn’t be read, so this is {shown}. Open a backup from “Your book”."
+      </p>
+      <button class="small" on.click={download_unreadable(store.unreadable_books().last() else return)}>
+        "Download what was saved"
+      </button>
+    </div>
   }
   if store.twins.first() is some(pair) {
     <div class="alert danger" role="alert">
