@@ -2,9 +2,10 @@
 import json
 import test_tabs { BrowserTab, css, open_tab }
 import ./driving { cell, open_backup, open_saved }
-import ./rules/book { Book }
+import ./rules/book { Book, Deal, Paper }
 import ./rules/helpers { day }
-import ./rules/sketches { Saved }
+import ./rules/ids { CountyId, DealId, FeatureId, PaperId }
+import ./rules/sketches { Saved, Sketch, contents }
 import ./sample { sample_book }
 
 with test_tabs
@@ -36,4 +37,52 @@ test "a book that an earlier version opened from such a backup still takes a dea
   tab = open_saved(Saved { ..sample(), next_id: 9223372036854775807 }.text())
   add_deal(tab)
   expect stored_book(tab).deals.size == 23
+}
+
+// Where a book's ids begin, how far apart they are, and the next. A sketch's are from 1 to 12.
+table Ids | first: Int           | step: Int          | next: Int {
+  usual   | 0                    | 1                  | 13
+  skipped | 0                    | 1                  | 9223372036854775807
+  highest | 9223372036854775794  | 1                  | 9223372036854775807
+  lowest  | -9223372036854775807 | 1                  | 0
+  spread  | -6000000000000000000 | 700000000000000000 | 4000000000000000000
+}
+
+fn Ids.moved(self, id: Int) -> Int { @first + @step * id }
+
+fn Ids.given_to(self, saved: Saved) -> Saved {
+  var made = Saved { next_id: @next }
+  for id, it in saved.counties { made.counties[CountyId(@moved(Int(id)))] = it }
+  for id, it in saved.features { made.features[FeatureId(@moved(Int(id)))] = it }
+  for id, it in saved.papers {
+    counties = it.counties.map(county => CountyId(@moved(Int(county))))
+    made.papers[PaperId(@moved(Int(id)))] = Paper { ..it, counties }
+  }
+
+  for id, it in saved.deals {
+    (feature, paper) = (FeatureId(@moved(Int(it.feature))), PaperId(@moved(Int(it.paper))))
+    made.deals[DealId(@moved(Int(id)))] = Deal { ..it, feature, paper }
+  }
+
+  made
+}
+
+test "whatever its ids, a book opens from a backup or the browser, and can be worked in" (
+  sketch: Sketch,
+  ids: Ids,
+  is_backup: Bool,
+) {
+  set_time_limit(120s)
+  text = ids.given_to(sketch.saved()).text()
+  tab = open_saved(if is_backup { json.encode(Book()) } else { text })
+  if is_backup {
+    open_backup(tab, text)
+    tab.click("Replace")
+  }
+
+  tab.click("Add a feature")
+  tab.type("Title", "Owl")
+  tab.click("Save feature")
+  expect stored_book(tab).features.size == 2
+  expect contents(stored_book(tab)) == contents(sketch.saved().book())
 }

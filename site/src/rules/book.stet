@@ -472,7 +472,10 @@ pub fn Book.merge_county(edit self, gone: CountyId, into: CountyId) {
 // open in any tab finds that it has gone, and doesn't find something else in its place.
 pub fn Book.replace_with(edit self, other: Book) {
   claim is_renumbered(self, other, @next_id - other.next_id)
-  claim @next_id >= old @next_id
+
+  // It uses up one id for each thing that it takes on, whatever ids those had.
+  claim @next_id
+    == old @next_id + other.counties.size + other.features.size + other.papers.size + other.deals.size
   claim every id, _ in @counties { Int(id) >= old @next_id }
   claim every id, _ in @features { Int(id) >= old @next_id }
   claim every id, _ in @papers { Int(id) >= old @next_id }
