@@ -5,7 +5,7 @@ import ./clash { Promise, Right }
 import ./county_names { county_key, kept_name }
 import ./ids { CountyId, DealId, FeatureId, PaperId }
 import ./names { is_same_name }
-import ./renumbering { is_renumbered }
+import ./renumbering { NewIds, is_renumbered }
 import ./terms { Terms }
 import ./tiles { Tile }
 
@@ -471,39 +471,49 @@ pub fn Book.merge_county(edit self, gone: CountyId, into: CountyId) {
 // Takes on another book's contents, under ids that this one has never given out. So whatever was
 // open in any tab finds that it has gone, and doesn't find something else in its place.
 pub fn Book.replace_with(edit self, other: Book) {
-  claim is_renumbered(self, other, @next_id - other.next_id)
+  claim any ids: NewIds { is_renumbered(self, other, ids) }
 
   // It uses up one id for each thing that it takes on, whatever ids those had.
   claim @next_id
-    == old @next_id + other.counties.size + other.features.size + other.papers.size + other.deals.size
+    == old @next_id
+      + other.counties.size
+      + other.features.size
+      + other.papers.size
+      + other.deals.size
   claim every id, _ in @counties { Int(id) >= old @next_id }
   claim every id, _ in @features { Int(id) >= old @next_id }
   claim every id, _ in @papers { Int(id) >= old @next_id }
   claim every id, _ in @deals { Int(id) >= old @next_id }
 
-  by = @next_id - other.lowest_id()
+  used = other.counties.keys().map(id => Int(id))
+    + other.features.keys().map(id => Int(id))
+    + other.papers.keys().map(id => Int(id))
+    + other.deals.keys().map(id => Int(id))
+  ids = NewIds(used, @next_id)
   self = Book {
-    counties: renumbering.counties(other.counties, by),
-    features: renumbering.features(other.features, by),
-    papers: renumbering.papers(other.papers, by),
-    deals: renumbering.deals(other.deals, by),
-    next_id: other.next_id + by,
+    counties: renumbering.counties(other.counties, ids),
+    features: renumbering.features(other.features, ids),
+    papers: renumbering.papers(other.papers, ids),
+    deals: renumbering.deals(other.deals, ids),
+    next_id: @next_id + used.size,
   }
 }
 
-fn Book.lowest_id(self) -> Int {
-  claim result <= @next_id
-  claim every id, _ in @counties { Int(id) >= result }
-  claim every id, _ in @features { Int(id) >= result }
-  claim every id, _ in @papers { Int(id) >= result }
-  claim every id, _ in @deals { Int(id) >= result }
+// Nobody makes this many changes, but an earlier version took a backup's word for its next id.
+const spent_ids = 4_000_000_000_000_000_000
 
-  var lowest = @next_id
-  for id, _ in @counties { lowest = min(lowest, Int(id)) }
-  for id, _ in @features { lowest = min(lowest, Int(id)) }
-  for id, _ in @papers { lowest = min(lowest, Int(id)) }
-  for id, _ in @deals { lowest = min(lowest, Int(id)) }
-  lowest
+// A book that has all but run out of ids starts them again. Any other is left as it is.
+pub fn Book.renew_ids(edit self) {
+  claim @next_id < spent_ids
+  claim if old @next_id < spent_ids {
+    identical(self, old self)
+  } else {
+    any ids: NewIds { is_renumbered(self, old self, ids) }
+  }
+
+  if @next_id < spent_ids { return }
+  spent = replace(edit self, Book())
+  @replace_with(spent)
 }
 
 // Becomes another version of itself, for Undo or Redo. An id that either has given out stays used.

@@ -76,8 +76,9 @@ pub fn Merger.new(before: Book, gone: CountyId, into: CountyId) -> Merger {
 pub fn merged_into(gone: CountyId, before: Book, after: Book) -> CountyId? {
   if after.county_named(before.counties[gone].name) is some(twin) { return twin }
   gained = before.papers_in(gone).flat_map(paper => {
-    (after.papers.get(paper)?.counties else [])
-      .filter(county => not before.papers[paper].counties.has(county))
+    (after.papers.get(paper)?.counties else []).filter(
+      county => not before.papers[paper].counties.has(county)
+    )
   })
 
   if Set.of(gained).size == 1 { gained[0] } else { none }

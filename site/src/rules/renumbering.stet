@@ -1,121 +1,152 @@
-// The parts of a book, with `by` added to every id in them.
+// The parts of a book, with a new id in place of every id in them.
 import ./book { Book, County, Deal, Feature, Paper }
 import ./ids { CountyId, DealId, FeatureId, PaperId }
 
-// Whether `book` has all that `before` has and nothing else, apart from that.
-pub spec fn is_renumbered(book: Book, before: Book, by: Int) -> Bool {
-  has_moved_counties(book.counties, before.counties, by)
-    and has_moved_features(book.features, before.features, by)
-    and has_moved_papers(book.papers, before.papers, by)
-    and has_moved_deals(book.deals, before.deals, by)
+// Each old id, with its new one. They stay in order, so the older of two deals is still the older.
+pub type NewIds { pub readonly given: Map<Int, Int> }
+  claim every a, new_a in @given {
+    every b, new_b in @given { (a < b) == (new_a < new_b) }
+  }
+
+// They count up from `first`, however large or far apart the old ones were.
+pub fn NewIds.new(used: [Int], first: Int) -> NewIds {
+  claim every id in used { result.given.has(id) }
+  claim every _, id in result.given { first <= id < first + used.size }
+
+  var given = Map<Int, Int>()
+  in_order = used.sorted()
+  for at, id in in_order {
+    invariant every done in in_order[..at] { given.has(done) }
+    invariant every was, now in given { first <= now < first + at and in_order[now - first] == was }
+
+    given[id] = first + at
+  }
+
+  NewIds { given }
+}
+
+// Whether `book` has all that `before` has and nothing else, apart from its ids.
+pub spec fn is_renumbered(book: Book, before: Book, ids: NewIds) -> Bool {
+  has_moved_counties(book.counties, before.counties, ids)
+    and has_moved_features(book.features, before.features, ids)
+    and has_moved_papers(book.papers, before.papers, ids)
+    and has_moved_deals(book.deals, before.deals, ids)
 }
 
 spec fn has_moved_counties(
   now: Map<CountyId, County>,
   before: Map<CountyId, County>,
-  by: Int,
+  ids: NewIds,
 ) -> Bool {
   (every was, original in before {
-    any id, it in now { Int(id) == Int(was) + by and it == original }
+    any id, it in now { ids.given.get(Int(was)) == Int(id) and it == original }
   })
     and every id, it in now {
-      any was, original in before { Int(id) == Int(was) + by and it == original }
+      any was, original in before { ids.given.get(Int(was)) == Int(id) and it == original }
     }
 }
 
-pub fn counties(before: Map<CountyId, County>, by: Int) -> Map<CountyId, County> {
-  claim has_moved_counties(result, before, by)
+pub fn counties(before: Map<CountyId, County>, ids: NewIds) -> Map<CountyId, County> {
+  claim has_moved_counties(result, before, ids)
 
   var now = Map<CountyId, County>()
-  for id, it in before { now[CountyId(Int(id) + by)] = it }
+  for id, it in before { now[CountyId(ids.given[Int(id)])] = it }
   now
 }
 
 spec fn has_moved_features(
   now: Map<FeatureId, Feature>,
   before: Map<FeatureId, Feature>,
-  by: Int,
+  ids: NewIds,
 ) -> Bool {
   (every was, original in before {
-    any id, it in now { Int(id) == Int(was) + by and it == original }
+    any id, it in now { ids.given.get(Int(was)) == Int(id) and it == original }
   })
     and every id, it in now {
-      any was, original in before { Int(id) == Int(was) + by and it == original }
+      any was, original in before { ids.given.get(Int(was)) == Int(id) and it == original }
     }
 }
 
-pub fn features(before: Map<FeatureId, Feature>, by: Int) -> Map<FeatureId, Feature> {
-  claim has_moved_features(result, before, by)
+pub fn features(before: Map<FeatureId, Feature>, ids: NewIds) -> Map<FeatureId, Feature> {
+  claim has_moved_features(result, before, ids)
 
   var now = Map<FeatureId, Feature>()
-  for id, it in before { now[FeatureId(Int(id) + by)] = it }
+  for id, it in before { now[FeatureId(ids.given[Int(id)])] = it }
   now
 }
 
-spec fn has_moved_papers(now: Map<PaperId, Paper>, before: Map<PaperId, Paper>, by: Int) -> Bool {
+spec fn has_moved_papers(
+  now: Map<PaperId, Paper>,
+  before: Map<PaperId, Paper>,
+  ids: NewIds,
+) -> Bool {
   (every was, original in before {
     any id, it in now {
-      Int(id) == Int(was) + by and is_moved_paper(it, original, by)
+      ids.given.get(Int(was)) == Int(id) and is_moved_paper(it, original, ids)
     }
   })
     and every id, it in now {
       any was, original in before {
-        Int(id) == Int(was) + by and is_moved_paper(it, original, by)
+        ids.given.get(Int(was)) == Int(id) and is_moved_paper(it, original, ids)
       }
     }
 }
 
-pub fn papers(before: Map<PaperId, Paper>, by: Int) -> Map<PaperId, Paper> {
-  claim has_moved_papers(result, before, by)
+pub fn papers(before: Map<PaperId, Paper>, ids: NewIds) -> Map<PaperId, Paper> {
+  claim has_moved_papers(result, before, ids)
 
   var now = Map<PaperId, Paper>()
-  for id, it in before { now[PaperId(Int(id) + by)] = paper(it, by) }
+  for id, it in before { now[PaperId(ids.given[Int(id)])] = paper(it, ids) }
   now
 }
 
-spec fn is_moved_paper(now: Paper, before: Paper, by: Int) -> Bool {
+spec fn is_moved_paper(now: Paper, before: Paper, ids: NewIds) -> Bool {
   now.name == before.name
     and (every was in before.counties {
-      any id in now.counties { Int(id) == Int(was) + by }
+      any id in now.counties { ids.given.get(Int(was)) == Int(id) }
     })
     and every id in now.counties {
-      any was in before.counties { Int(id) == Int(was) + by }
+      any was in before.counties { ids.given.get(Int(was)) == Int(id) }
     }
 }
 
-fn paper(before: Paper, by: Int) -> Paper {
-  claim is_moved_paper(result, before, by)
+fn paper(before: Paper, ids: NewIds) -> Paper {
+  claim is_moved_paper(result, before, ids)
 
-  Paper { ..before, counties: before.counties.map(id => CountyId(Int(id) + by)) }
+  Paper { ..before, counties: before.counties.map(id => CountyId(ids.given[Int(id)])) }
 }
 
-spec fn has_moved_deals(now: Map<DealId, Deal>, before: Map<DealId, Deal>, by: Int) -> Bool {
+spec fn has_moved_deals(now: Map<DealId, Deal>, before: Map<DealId, Deal>, ids: NewIds) -> Bool {
   (every was, original in before {
-    any id, it in now { Int(id) == Int(was) + by and is_moved_deal(it, original, by) }
+    any id, it in now {
+      ids.given.get(Int(was)) == Int(id) and is_moved_deal(it, original, ids)
+    }
   })
     and every id, it in now {
-      any was, original in before { Int(id) == Int(was) + by and is_moved_deal(it, original, by) }
+      any was, original in before {
+        ids.given.get(Int(was)) == Int(id) and is_moved_deal(it, original, ids)
+      }
     }
 }
 
-pub fn deals(before: Map<DealId, Deal>, by: Int) -> Map<DealId, Deal> {
-  claim has_moved_deals(result, before, by)
+pub fn deals(before: Map<DealId, Deal>, ids: NewIds) -> Map<DealId, Deal> {
+  claim has_moved_deals(result, before, ids)
 
   var now = Map<DealId, Deal>()
-  for id, it in before { now[DealId(Int(id) + by)] = deal(it, by) }
+  for id, it in before { now[DealId(ids.given[Int(id)])] = deal(it, ids) }
   now
 }
 
-spec fn is_moved_deal(now: Deal, before: Deal, by: Int) -> Bool {
+spec fn is_moved_deal(now: Deal, before: Deal, ids: NewIds) -> Bool {
   now.terms == before.terms
-    and Int(now.feature) == Int(before.feature) + by
-    and Int(now.paper) == Int(before.paper) + by
+    and ids.given.get(Int(before.feature)) == Int(now.feature)
+    and ids.given.get(Int(before.paper)) == Int(now.paper)
 }
 
-fn deal(before: Deal, by: Int) -> Deal {
+fn deal(before: Deal, ids: NewIds) -> Deal {
   Deal {
     ..before,
-    feature: FeatureId(Int(before.feature) + by),
-    paper: PaperId(Int(before.paper) + by),
+    feature: FeatureId(ids.given[Int(before.feature)]),
+    paper: PaperId(ids.given[Int(before.paper)]),
   }
 }

@@ -1,5 +1,4 @@
 // The book, which is saved in the browser. Every change goes through `change`, so it can be undone.
-import json
 import locale
 import storage
 import time { Date }
@@ -9,6 +8,7 @@ import widgets/toasts
 import ../rules/book { Book, Gone, NameTaken, UnlikelyYear }
 import ../rules/clash { all_clashes }
 import ../rules/flaws { papers_with_no_county, twins_in }
+import ../rules/reading { read_book }
 import ../sample { sample_book }
 import ../wording { year_advice }
 
@@ -18,7 +18,12 @@ pub var today = local_today()
 var history = undo.History<Book>.new(max_steps: 100)
 
 // Undo would erase what another tab has done, so its changes end this tab's history.
-live slot = storage.slot("book", sample_book(@opened_on), on.outside_change: @history.clear())
+live slot = storage.slot(
+  "book",
+  sample_book(@opened_on),
+  from_text: read_book,
+  on.outside_change: @history.clear(),
+)
 
 pub live book = @slot.value
 pub live is_untouched_sample = @slot.found is none
@@ -100,8 +105,7 @@ pub fn unreadable_books() -> List<Text> {
     .filter(key => key.starts_with("book.unread"))
     .sorted_by(key => key.size)
     .filter_map(key => Storage.get(:local, key))
-  if @is_unreadable and Storage.get(:local, "book") is some(text)
-      and json.try_decode<Book>(text) is none {
+  if @is_unreadable and Storage.get(:local, "book") is some(text) and read_book(text) is none {
     texts.retain(other => other != text)
     texts.push(text)
   }

@@ -5,6 +5,7 @@ import json
 import uploads
 import widgets/dialog
 import ../rules/book { Book }
+import ../rules/reading { read_book }
 import ../sample { sample_book }
 import ../state/panel
 import ../state/store { Question }
@@ -22,7 +23,7 @@ pub view BookDialog(on.close) {
     skip if running
 
     text = await Files.read_text(file) else ""
-    opened = json.try_decode<Book>(text) else {
+    opened = read_book(text) else {
       @problem = "That file isn’t a backup from this page, so nothing was changed."
       return
     }

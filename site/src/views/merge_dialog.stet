@@ -40,7 +40,10 @@ pub view MergeDialog(merger: Merger, on.close) {
     }
     <footer>
       <button autofocus on.click={on.close()}>"Cancel"</button>
-      <button class={if merger.started.is_empty() { "primary" } else { "danger" }} on.click={merge()}>
+      <button
+        class={if merger.started.is_empty() { "primary" } else { "danger" }}
+        on.click={merge()}
+      >
         "Merge"
       </button>
     </footer>

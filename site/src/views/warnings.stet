@@ -14,7 +14,10 @@ pub view Warnings() {
       <p>
         "The book saved in this browser couldn’t be read, so this is {shown}. Open a backup from “Your book”."
       </p>
-      <button class="small" on.click={download_unreadable(store.unreadable_books().last() else return)}>
+      <button
+        class="small"
+        on.click={download_unreadable(store.unreadable_books().last() else return)}
+      >
         "Download what was saved"
       </button>
     </div>
