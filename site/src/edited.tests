@@ -86,3 +86,19 @@ test "whatever its ids, a book opens from a backup or the browser, and can be wo
   expect stored_book(tab).features.size == 2
   expect contents(stored_book(tab)) == contents(sketch.saved().book())
 }
+
+test "two counties that were put on one tile can each be clicked, from a backup or the browser" {
+  var edited = sample()
+  edited.counties[CountyId(2)].tile = edited.counties[CountyId(1)].tile
+  from_backup = open_tab("/", browser: "other")
+  open_backup(from_backup, edited.text())
+  for tab in [from_backup, open_saved(edited.text())] {
+    tab.click("Counties")
+    (alder, boone) = (css(".tile > span", text: "Alder"), css(".tile > span", text: "Boone"))
+    expect not tab.bounding_box(alder).overlaps(tab.bounding_box(boone))
+    for (target, title) in [(alder, "Alder County"), (boone, "Boone County")] {
+      tab.click(target)
+      expect tab.texts(css(".panel h2")) == [title]
+    }
+  }
+}
