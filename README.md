@@ -54,7 +54,7 @@ Where the brief is silent, the page decides as follows.
 - Renaming a county to another's name offers to merge it into that one. That's how to join `Lake` and `Lake IL`.
 - A merge asks first, and lists the clashes that it would start. Then every paper that served either county serves the remaining one, once, and the other leaves the map. No deal changes, and one Undo takes it all back.
 - A backup is refused only if it can't be read or refers to something missing. One with a repeated county, or a paper with no county, opens with a warning that stays until that's mended.
-- A backup opens whatever its ids are. A book in the browser whose ids have all but run out gets new ones as it's read.
+- A backup opens whatever its ids are. A book in the browser whose ids have all but run out gets new ones as it's read. In either, a county that's on an earlier one's tile moves to the nearest that's free.
 - If the browser's saved book can't be read, the page shows the sample, and its warning offers the text as a file, exactly as it was saved. **Your book** goes on offering it, along with any earlier ones, for as long as the browser keeps its storage.
 - If another tab changes the paper, deal or feature that's being edited, the form takes that up, except in a field or a county that has been edited here.
 - An unsaved territory follows a county that another tab renames or merges. The book keeps no record of a merge, so that's worked out from the names, or from the county that papers have gained. If neither tells, a county that the edit had added shows as new to the map. The edit ends if another tab deletes its paper or opens another book. A backup counts as another book, so its ids change as it's opened.

@@ -408,6 +408,19 @@ pub fn Book.move_county(edit self, id: CountyId, tile: Tile) {
   }
 }
 
+// A county that's on an earlier one's tile moves to the nearest that's free.
+pub fn Book.spread_counties(edit self) {
+  claim every id: CountyId { @counties.get(id)?.name == (old @counties).get(id)?.name }
+  claim identical(self, Book { ..old self, counties: @counties })
+
+  var taken = @tiles(), seen = Set<Tile>()
+  for _, edit county in @counties {
+    if seen.add(county.tile) { continue }
+    county.tile = tiles.free_tile(taken, [county.tile])
+    taken.push(county.tile)
+  }
+}
+
 pub fn Book.papers_in(self, county: CountyId) -> List<PaperId> {
   @papers.keys().filter(id => @papers[id].counties.has(county))
 }

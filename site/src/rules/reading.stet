@@ -6,5 +6,6 @@ import ./book { Book }
 pub fn read_book(text: Str) -> Book? {
   var found = try json.try_decode<Book>(text)
   found.renew_ids()
+  found.spread_counties()
   found
 }
