@@ -153,10 +153,14 @@ test "a book that the page warns about opens from its own backup, with the warni
   }
 }
 
-test "whatever book the browser has, its backup opens as that book" (sketch: Sketch) {
+test "whatever book the browser has, it's warned of any twins, and its backup opens as that book" (
+  sketch: Sketch,
+) {
   set_time_limit(120s)
   tab = open_saved(sketch.saved().text())
   warnings = tab.texts(css(".alert"))
+  has_twins = Set.of(sketch.counties.map(name => name.meant)).size < sketch.counties.size
+  expect tab.is_visible("Merge them…") == has_twins
   back_up_and_restore(tab)
   opened = json.decode<Book>(tab.stored(:local, "book") else "")
   expect contents(opened) == contents(sketch.saved().book())

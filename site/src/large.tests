@@ -1,7 +1,7 @@
 // A book the size of a real regional syndicate's, which doesn't fit on the screen.
 import json
 import test_tabs { BrowserTab, css, open_blank_tab }
-import ./driving { cell, legend }
+import ./driving { back_up_and_restore, cell, legend, open_saved }
 import ./rules/book { Book, Deal, Feature }
 import ./rules/helpers { day }
 import ./rules/ids { FeatureId, PaperId }
@@ -76,4 +76,16 @@ test "a large book can be reshaded, added to and redrawn" {
   expect tab.is_visible("Save with 20 new clashes")
   tab.click("Contracts")
   expect tab.count(css(".contracts tbody tr")) > 0
+}
+
+test "a large book comes back from its backup, and has two spellings merged" {
+  set_time_limit(120s)
+
+  // Papers 0 and 3 have the same twenty features.
+  tab = open_saved(json.encode(large_book()).replace(`"Area 6"`, `"Area-0"`))
+  back_up_and_restore(tab)
+  tab.click("Merge them…")
+  expect tab.is_visible("This starts 20 clashes") and tab.count(css(".merge li")) == 20
+  tab.click("Merge")
+  expect tab.is_visible("20 clashes to settle")
 }
