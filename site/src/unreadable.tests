@@ -35,7 +35,7 @@ test "a browser that never had an unreadable book offers none" {
 test "a tab whose saved book is damaged while it's open doesn't call its book the sample" {
   tab = open_saved(json.encode(Book()))
   tab.store(:local, "book", "\{")
-  expect tab.has_text(css(".alert"), "so this is the last one that could be.")
+  expect tab.has_text(css(".alert"), "couldn’t be read. Open a backup")
   tab.reload()
   expect tab.has_text(css(".alert"), "so this is the sample.")
 }

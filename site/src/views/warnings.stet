@@ -9,10 +9,10 @@ pub view Warnings() {
   var merger: Merger? = none
 
   if store.is_unreadable {
-    shown = if store.is_untouched_sample { "the sample" } else { "the last one that could be" }
+    outcome = if store.is_untouched_sample { ", so this is the sample" } else { "" }
     <div class="alert danger" role="alert">
       <p>
-        "The book saved in this browser couldn’t be read, so this is {shown}. Open a backup from “Your book”."
+        "The book saved in this browser couldn’t be read{outcome}. Open a backup from “Your book”."
       </p>
       <button
         class="small"
