@@ -10,15 +10,11 @@ It's written in Stet, whose pages are experimental. It has been tried only in Ch
     slow/plant_mistakes.py  # checks that those catch the mistakes in slow/mistakes.txt
     stet release            # writes the site to site/dist
 
-## Questions for the owner
+## Limits
 
-The brief doesn't settle these. The first three can hide a clash.
-
-1. **Which spellings are one county?** `DeKalb` and `De Kalb`, `Saint Clair` and `St. Clair`, and `Miami-Dade` and `Miami Dade` are each two counties, and `Boone Co.` is in Colorado. The only guard is the "New to the map" warning. The page could match more loosely, or ask about a near match. A looser match would have to leave saved books' counties apart.
-2. **Should an old book's `Lake IL` and `Lake County IL` get a warning?** They stay two counties, as do two that differ only in a character that can't be seen, and nothing points that out. The page could warn of them, or offer to merge them.
-3. **Should a territory have dates?** Dropping a county takes it from all the paper's deals, so it settles clashes that really happened. Each deal could keep the counties that it was signed for.
-4. **Is the browser's storage enough?** Two tabs that save within a few milliseconds may lose one change, and a browser that's killed may lose a minute's. Stet has safer storage, to which saved books would have to be moved.
-5. **Should the page hand back a book that it can't use?** One that can't be read is set aside in the browser, with no button to fetch it. One with a flaw from a hand-edited file downloads a backup that the page then refuses. The page could offer the first as a file, and open the second with a warning.
+- **The page guesses no further at a spelling** than the rules below say. `Ft. Bend` and `Fort Bend` are two counties, as are `Orleans` and `Orleans Parish`, `Baltimore` and `Baltimore City`, and any misspelling. The only guard is the "New to the map" warning. To join two, rename one to the other's name. That goes too for a `Boone CO` that an earlier version made of `Boone Co.`, which gets no warning.
+- **A territory has no dates.** It applies to all of a paper's deals, so dropping a county also settles clashes that really happened there, and a merge can start one in the past.
+- **The book is kept in the browser's local storage.** Two tabs that save within a few milliseconds may lose one change, and a browser that's killed may lose a minute's. An unreadable book shares that room, and if there's none to set it aside, no change is saved over it.
 
 ## Using it
 
@@ -27,15 +23,18 @@ The brief doesn't settle these. The first three can hide a clash.
 - **Type into a cell** to add a deal, as in `6/1/27 for 2 years, print, exclusive` or `Mar 2027 onward both`. Enter begins with the first clear term, and **Add a deal** has a form. Any clash is shown before you save.
 - **Click a paper's name** to redraw its territory. The grid previews it, and the panel lists the clashes that it would start, change or settle, and the paper's own deals.
 - **Try a bundle** of features in one paper, to see which promises it would break, and when all of it is clear together. On a laptop, their number and the first of them stay in sight under the checklist as you tick. On a phone you have to scroll to them.
-- **Contracts** lists every deal and downloads them as CSV. **Counties** maps the overlaps. Ctrl+Z undoes up to 100 saved changes, until the page is left or another tab changes the book.
+- **Contracts** lists every deal and downloads them as CSV. **Counties** maps the overlaps, and is where a county is renamed or merged. Ctrl+Z undoes up to 100 saved changes, until the page is left or another tab changes the book.
 
 ## The rules
 
 1. Two deals clash exactly when they share a feature, county, medium and date, and at least one is exclusive.
 2. A clash appears in both cells.
 3. An opening date is offered only if the whole proposed term is clear.
+4. A merge changes no deal and ends no clash, and the clashes that it starts are exactly those that it listed.
+5. Two counties whose names count as the same are never in a book without a warning.
+6. Any backup that the page has written, in this version or an earlier one, opens with the same deals, county names and territories.
 
-Where the brief is silent, the page decides as follows.
+In more detail:
 
 - A term includes its first day and its last. Twelve months from March 15 end on March 14. A deal may have no end date.
 - A cell is *blocked* only if no later start would ever be clear. There's no horizon, so an opening may be years away.
@@ -55,7 +54,7 @@ Where the brief is silent, the page decides as follows.
 - A merge asks first, and lists the clashes that it would start. Then every paper that served either county serves the remaining one, once, and the other leaves the map. No deal changes, and one Undo takes it all back.
 - A backup is refused only if it can't be read or refers to something missing. One with a repeated county, or a paper with no county, opens with a warning that stays until that's mended.
 - A backup opens whatever its ids are. A book in the browser whose ids have all but run out gets new ones as it's read. In either, a county that's on an earlier one's tile moves to the nearest that's free.
-- If the browser's saved book can't be read, the page shows the sample, and its warning offers the text as a file, exactly as it was saved. **Your book** goes on offering it, along with any earlier ones, for as long as the browser keeps its storage.
+- If the browser's saved book can't be read, the page opens on the sample, and its warning offers the text as a file, exactly as it was saved. **Your book** goes on offering it, along with any earlier ones, for as long as the browser keeps its storage.
 - If another tab changes the paper, deal or feature that's being edited, the form takes that up, except in a field or a county that has been edited here.
 - An unsaved territory follows a county that another tab renames or merges. The book keeps no record of a merge, so that's worked out from the names, or from the county that papers have gained. If neither tells, a county that the edit had added shows as new to the map. The edit ends if another tab deletes its paper or opens another book. A backup counts as another book, so its ids change as it's opened.
 - A change is made only to the book that was shown. If this tab had missed another's change, or one came while a question such as "Delete this deal?" was open, the page shows it and has to be asked again.
@@ -69,6 +68,8 @@ These hold for every book and every offer. The claims are in site/src/rules. The
 - **Rule 1.** The test for a clash agrees with the rule as it's worded above. The list of clashes, and each deal's list of rivals, has every such pair and no other. The counties, media and dates given for a clash are just those that both deals cover.
 - **Rule 2.** Both deals' cells get the clash shade, and no cell gets it without a clash.
 - **Rule 3.** "Available" means that the whole term is clear. An opening date is clear for the whole term, and is the first such date. "Blocked" means that no date is. The same goes for a whole bundle.
+- **Rule 4.** A merge changes no deal and ends no clash, and the list that's worked out for it has just the clashes that it starts. Every paper that served either county serves the remaining one, once, and no other county changes. That the page shows that list, and saves that book, is only tested.
+- **Rule 5.** Of any two counties whose names count as the same, the check on a book reports at least one. It pairs each later spelling with the one that the book had first, and reports no other pair. It also finds just the papers that have no county. Which names count as the same, and showing the warnings, are only tested.
 - **The whole term** runs to the day before its anniversary in the library's calendar, or to the end of a month that's too short to have one. With no end date, or past the year 9999, it runs to the end of that year.
 - **The promises affected.** Those found for a new deal or a bundle are exactly those that it would break. Those "in the way" are exactly those that rule out some start from the offer's up to the opening, and an offer that has to wait or is blocked always has one. The clashes found to start, end or change their counties between the saved book and an edited one are exactly those that do.
 - **A bundle** signs one deal for each of its features, for its paper and on the offer's terms. If its paper or a feature has gone, or its years aren't from 1900 to 2199, and only then, it signs nothing. Signing it on a clear date adds no clash.
@@ -77,8 +78,7 @@ These hold for every book and every offer. The claims are in site/src/rules. The
 - **A saved territory** has each county that was asked for and no other, and saving it changes no deal, no other paper and no county that the book had. A name that the book has, letter for letter, gets a county of that name. If an old book has two, the paper keeps whichever it had.
 - When another tab changes a territory that's being edited, the two lists are merged so that each county is as that tab saved it, unless it was added or dropped here. Handing it those lists is only tested.
 - **No county is added twice,** and none is renamed to become a copy of another. That's for names which the page counts as the same. Which spellings those are is only tested.
-- The check on a book finds every paper with no county and every county that repeats another's name, and nothing else. Which names count as repeats, refusing a backup for them, and the exception, are only tested.
-- **Opening a backup** gives the book all that the backup has and nothing else, under ids that it has never used. Undo frees no id either. That the page goes through these two is only tested.
+- **Opening a backup** gives the book all that the backup has and nothing else, under ids that it has never used, and uses up one id for each thing in it. Undo frees no id. New ids for a book that has run out, and parting counties on one tile, change no deal, name or territory. That the page goes through these, and so rule 6 as a whole, is only tested.
 - No deal refers to a paper or a feature that has gone, and no paper to a county that has.
 - Two digits stand for the year from 1950 to 2049 that ends in them. Finding them in typed terms, and showing them, are only tested.
 
@@ -93,10 +93,11 @@ These hold for every book and every offer. The claims are in site/src/rules. The
 No proof reaches the views or the vars.
 
 - That the grid, a cell's panel and a bundle pass the right values to the rules, and show what comes back. They're compared with a slow model of the brief, on generated books.
-- That the territory which is saved is the one shown. That's compared with a model, over generated typing, corrections, clicks on the map, Undo, Revert, opening another paper and changes in another tab.
-- That none of the fourteen ways to change the book acts on one that wasn't shown, that a form keeps another tab's edits, and that an unsaved paper isn't dropped without a word.
+- That the territory which is saved is the one shown. That's compared with a model, over generated typing, corrections, clicks on the map, Undo, Revert, opening another paper and changes in another tab. Following a merge is tested only by examples.
+- That none of the sixteen ways to change the book acts on one that wasn't shown, that a form keeps another tab's edits, and that an unsaved paper isn't dropped without a word.
 - Reading typed terms, matching the names of counties and their states, and turning the form's list of them into a territory.
-- That no clash is listed twice, and that the page's own changes never give a book a flaw for which its backup would be refused.
+- That no clash is listed twice, and that the page's own changes never give a book a repeated county or a paper with none.
+- That any book in the browser opens from its own backup, whatever its flaws or ids, that each county then has a tile to itself, and that every unreadable book is offered byte for byte. These are tried on generated books and histories.
 - All else that the page draws and does: its figures, the timeline and maps, saving, Undo, backups old and new, two tabs at once, a phone's width, and that a bundle's answer is in sight.
 - A book of 60 features, 80 papers and 1,600 deals. It works, but a click then takes a quarter of a second or more, and loading about two seconds.
 
