@@ -396,3 +396,35 @@ app.stet unsaved.tests
 rules/clash.stet prove
 -   overlap(@older.right, @newer.right)
 +   overlap(@older.right, @older.right)
+
+rules/county_names.stet rules/county_names.tests
+- CountyKey { letters: letters_of(base), state }
++ CountyKey { letters: letters_of("{base}{state}"), state: none }
+
+rules/county_names.stet rules/county_names.tests
+-       and not is_same_name(before, "county")\n
++       and not is_same_name(before, "parish")\n
+
+state/territory.stet spellings.tests
+- added.add(county_key(name))
++ added.add(county_key("{name} {counties.size}"))
+
+views/warnings.stet twins.tests
+- pair.later, pair.first)
++ pair.first, pair.later)
+
+views/merge_dialog.stet missed.tests
+- store.change_as_shown(before, "Counties merged.",
++ store.change_as_shown(if before == after { before } else { copy store.book }, "Counties merged.",
+
+rules/merger.stet prove
+- impact_of(before.promises(), after.promises()).started
++ impact_of(before.promises(), after.promises()).all()
+
+state/store.stet unreadable.tests
+- key.starts_with("book.unread")
++ key == "book.unread"
+
+state/store.stet edited.tests
+-   from_text: read_book,\n
++ 
