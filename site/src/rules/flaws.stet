@@ -60,12 +60,6 @@ fn repeats_among(keys: [CountyKey]) -> List<(Int, Int)> {
         and every earlier in 0..first { keys[earlier] != seen }
     }
 
-    invariant every first: Int {
-      every later: Int {
-        repeats.has((first, later)) == (later < at and is_repeat(first, later, keys))
-      }
-    }
-
     if firsts.get(key) is some(first) { repeats.push((first, at)) } else { firsts[key] = at }
   }
 

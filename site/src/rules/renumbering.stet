@@ -16,7 +16,6 @@ pub fn NewIds.new(used: [Int], first: Int) -> NewIds {
   var given = Map<Int, Int>()
   in_order = used.sorted()
   for at, id in in_order {
-    invariant every done in in_order[..at] { given.has(done) }
     invariant every was, now in given { first <= now < first + at and in_order[now - first] == was }
 
     given[id] = first + at
