@@ -197,6 +197,16 @@ test "neither an unsaved paper nor a bundle's ticks carry over to another book" 
   expect tab.count(css(".panel-footer")) == 0
 }
 
+test "another book drops a new paper, and its first bundle begins with the open cell" {
+  tab = open_tab("/")
+  for target in [cell("Overdue", "Elk Eagle"), "Try a bundle", "Add a paper"] { tab.click(target) }
+  tab.type("Paper’s name", "Sun")
+  for target in ["Your book", "Load the sample", "Discard"] { tab.click(target) }
+  expect tab.count(css(".heading.paper")) == 8 and tab.is_enabled("Undo")
+  for target in [cell("Overdue", "Elk Eagle"), "Try a bundle"] { tab.click(target) }
+  expect tab.count(css(".panel-footer")) == 1
+}
+
 test "renaming a paper leaves its counties alone, even if another has the same name" {
   for (second, counties) in [
     ("Lake County", "[4]"), ("Lake County", "[2,4]"), ("lake county", "[2,4]"),
