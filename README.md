@@ -13,16 +13,16 @@ It's written in Stet, whose pages are experimental. It has been tried only in Ch
 ## Limits
 
 - **The page guesses no further at a spelling** than the rules below say. `Ft. Bend` and `Fort Bend` are two counties, as are `Orleans` and `Orleans Parish`, `Baltimore` and `Baltimore City`, and any misspelling. The only guard is the "New to the map" warning. To join two, rename one to the other's name. That goes too for a `Boone CO` that an earlier version made of `Boone Co.`, which gets no warning.
-- **A territory has no dates.** It applies to all of a paper's deals, so dropping a county also settles clashes that really happened there, and a merge can start one in the past.
+- **A territory has no dates.** It applies to the whole term of each deal that moves with it, so dropping a county also settles their clashes that really happened there, and a merge can start one in the past.
 - **The book is kept in the browser's local storage.** Two tabs that save within a few milliseconds may lose one change, and a browser that's killed may lose a minute's. An unreadable book shares that room, and if there's none to set it aside, no change is saved over it.
 
 ## Using it
 
-- **Set an offer** above the grid: a start, a length, print or online, and whether it's exclusive. Each empty cell is shaded as available, opening on a later date, or blocked.
-- **Click a cell** to see its deals, what's in its way, a timeline and a map. The arrow keys move among the cells.
-- **Type into a cell** to add a deal, as in `6/1/27 for 2 years, print, exclusive` or `Mar 2027 onward both`. Enter begins with the first clear term, and **Add a deal** has a form. Any clash is shown before you save.
-- **Click a paper's name** to redraw its territory. The grid previews it, and the panel lists the clashes that it would start, change or settle, and the paper's own deals.
-- **Try a bundle** of features in one paper, to see which promises it would break, and when all of it is clear together. On a laptop, their number and the first of them stay in sight under the checklist as you tick. On a phone you have to scroll to them.
+- **Set an offer** above the grid: a start, a length, print or online, and whether it's exclusive. Each empty cell is shaded as available, opening on a later date, or blocked. One that waits or is blocked also says how many of its counties are clear.
+- **Click a cell** to see its deals, what's in its way, a timeline and a map. If just some counties are clear, it names them and offers a deal there. The arrow keys move among the cells.
+- **Type into a cell** to add a deal, as in `6/1/27 for 2 years, print, exclusive` or `Mar 2027 onward both except Pike`. Enter begins with the first clear term, and **Add a deal** has a form, where a deal can be given its own counties. Any clash is shown before you save.
+- **Click a paper's name** to redraw its territory. The grid previews it, and the panel lists the clashes that it would start, change or settle, and which deals move with it or stay put.
+- **Try a bundle** of features in one paper, to see which promises it would break, and when and where all of it is clear together. On a laptop, the number of those promises and the first of them stay in sight under the checklist as you tick. On a phone you have to scroll to them.
 - **Contracts** lists every deal and downloads them as CSV. **Counties** maps the overlaps, and is where a county is renamed or merged. Ctrl+Z undoes up to 100 saved changes, until the page is left or another tab changes the book.
 
 ## The rules
@@ -30,9 +30,11 @@ It's written in Stet, whose pages are experimental. It has been tried only in Ch
 1. Two deals clash exactly when they share a feature, county, medium and date, and at least one is exclusive.
 2. A clash appears in both cells.
 3. An opening date is offered only if the whole proposed term is clear.
-4. A merge changes no deal and ends no clash, and the clashes that it starts are exactly those that it listed.
+4. A merge puts the remaining county in place of the other in a deal's own counties, once, and changes nothing else in any deal. It ends no clash, and the clashes that it starts are exactly those that it listed.
 5. Two counties whose names count as the same are never in a book without a warning.
 6. Any backup that the page has written, in this version or an earlier one, opens with the same deals, county names and territories.
+7. A deal with its own counties covers exactly those, and never none, until that deal is edited or one of them is merged.
+8. The counties offered as clear are exactly those where the whole term is clear, so signing there adds no clash.
 
 In more detail:
 
@@ -40,7 +42,12 @@ In more detail:
 - A cell is *blocked* only if no later start would ever be clear. There's no horizon, so an opening may be years away.
 - Rule 1 has no exceptions. Two deals with the same paper can clash, and a clash in the past is still shown.
 - A deal that clashes can be saved, after a warning, since the book has to match what was really signed.
-- A deal covers the counties that its paper serves now, so a new territory applies to all that paper's deals, past ones too.
+- A deal either follows its paper, and covers the counties that the paper serves now, or has its own counties. Rules 1 to 3 go by the counties that each deal covers. Deals in older books and backups follow their papers.
+- A deal's form offers the counties that its paper serves or the deal already has, and marks each where the deal would clash, ticked or not.
+- Typed terms may end with `except` or `only in`, and then a list of counties, read as in a territory. Either gives the deal its own counties, and `except` takes the paper's others as they are today. A name that the paper doesn't serve is refused, and so is an empty list or one that leaves nothing. If the paper serves two counties that count as the same, the name means both. No deal adds a county to the map.
+- A county is *clear* if the offer's whole term, from the offer's start, would clash with nothing there. For a bundle, it has to be clear for every feature. Signing in just the clear counties gives each deal those as its own, and signing a whole territory makes deals that follow the paper.
+- Redrawing a territory never changes a deal's own counties. Of the deals that follow the paper, all move with it, or those that haven't ended, or none, as chosen. A deal has ended if its last day is before today. The rest keep the old territory as their own counties. If the counties haven't changed, no deal does. If the paper had no county, there's nothing to keep, so they all move.
+- A county stays on the map while a paper serves it or a deal names it.
 - A cell may hold several deals. It counts as empty again if they all end before the offer starts, and none clashes. An offer starts today at the earliest.
 - Typed terms take a missing start, length or medium from the offer, but are exclusive only if they say so. `3/1/27` is in March. A deal can be signed or changed only with dates from 1900 to 2199, in a bundle too.
 - A typed two-digit year from 50 to 99 is 1950 to 1999, and one from 00 to 49 is 2000 to 2049. Any other year needs four digits, and is always shown with them. After a month's name, two digits need an apostrophe, as in `Sep '95`. A saved date is never reread, so a deal that shows 2098 in place of 1998 has to be edited.
@@ -51,12 +58,12 @@ In more detail:
 - Only those 51 codes are known. `Illinois`, `Ill.` and `PR` are read as counties, as `Washington` and `Ohio` have to be. `Co.` with its full stop, straight after a county's name, means County. After a comma or the word County, or with no full stop, it's Colorado. A comma, a semicolon, a tab or a line break has to come between one county and the next, and double quotes are ignored.
 - Saved counties are never joined unasked, and one called `IL` stays a county. While a book has two that would be one if typed today, such as `Lake IL` and `Lake County IL`, the page warns of it and names both. With several pairs it says how many, and takes one at a time. Each later spelling makes a pair with the first, so three spellings are two pairs. It offers to merge a pair under the name that the book had first.
 - Renaming a county to another's name offers to merge it into that one. That's how to join `Lake` and `Lake IL`.
-- A merge asks first, and lists the clashes that it would start. Then every paper that served either county serves the remaining one, once, and the other leaves the map. No deal changes, and one Undo takes it all back.
-- A backup is refused only if it can't be read or refers to something missing. One with a repeated county, or a paper with no county, opens with a warning that stays until that's mended.
+- A merge asks first, and lists the clashes that it would start. Then every paper that served either county serves the remaining one, once, as does every deal that named either, and the other leaves the map. One Undo takes it all back.
+- A backup is refused only if it can't be read or refers to something missing. A deal with an empty list of counties can't be read. A backup with a repeated county, or a paper with no county, opens with a warning that stays until that's mended.
 - A backup opens whatever its ids are. A book in the browser whose ids have all but run out gets new ones as it's read. In either, a county that's on an earlier one's tile moves to the nearest that's free.
 - If the browser's saved book can't be read, the page opens on the sample, and its warning offers the text as a file, exactly as it was saved. **Your book** goes on offering it, along with any earlier ones, for as long as the browser keeps its storage.
-- If another tab changes the paper, deal or feature that's being edited, the form takes that up, except in a field or a county that has been edited here.
-- An unsaved territory follows a county that another tab renames or merges. The book keeps no record of a merge, so that's worked out from the names, or from the county that papers have gained. If neither tells, a county that the edit had added shows as new to the map. The edit ends if another tab deletes its paper or opens another book. A backup counts as another book, so its ids change as it's opened.
+- If another tab changes the paper, deal or feature that's being edited, the form takes that up, except in a field or a county that has been edited here. Once a deal's form has its own counties, a territory that's redrawn elsewhere changes none of its ticks.
+- An unsaved territory follows a county that another tab renames or merges. The book keeps no record of a merge, so that's worked out from the names, or from the county that papers and deals have gained. If neither tells, a county that the edit had added shows as new to the map. A deal's form follows a merge in the same way, and says so if a county that was ticked has left the map. The edit ends if another tab deletes its paper or opens another book. A backup counts as another book, so its ids change as it's opened.
 - A change is made only to the book that was shown. If this tab had missed another's change, or one came while a question such as "Delete this deal?" was open, the page shows it and has to be asked again.
 - The browser asks before the page is left with a paper unsaved, or after a save that it had no room for. A half-filled form for a deal, a feature or a county's name goes without a question.
 - A paper's Save also asks for a second click if a county left in the field starts a clash that hadn't been shown.
