@@ -5,6 +5,7 @@ import ./driving { cell, open_backup, open_saved }
 import ./rules/book { Book, Deal, Paper }
 import ./rules/helpers { day }
 import ./rules/ids { CountyId, DealId, FeatureId, PaperId }
+import ./rules/own_counties { OwnCounties }
 import ./rules/sketches { Saved, Sketch, contents }
 import ./sample { sample_book }
 
@@ -61,7 +62,8 @@ fn Ids.given_to(self, saved: Saved) -> Saved {
 
   for id, it in saved.deals {
     (feature, paper) = (FeatureId(@moved(Int(it.feature))), PaperId(@moved(Int(it.paper))))
-    made.deals[DealId(@moved(Int(id)))] = Deal { ..it, feature, paper }
+    counties = OwnCounties.of((it.counties else []).map(county => CountyId(@moved(Int(county)))))
+    made.deals[DealId(@moved(Int(id)))] = Deal { ..it, feature, paper, counties }
   }
 
   made

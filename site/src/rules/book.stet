@@ -5,6 +5,7 @@ import ./clash { Promise, Right }
 import ./county_names { county_key, kept_name }
 import ./ids { CountyId, DealId, FeatureId, PaperId }
 import ./names { is_same_name }
+import ./own_counties { OwnCounties, once_each }
 import ./renumbering { NewIds, is_renumbered }
 import ./terms { Terms }
 import ./tiles { Tile }
@@ -17,7 +18,12 @@ pub table Kind | label: Str {
 pub data County { name: Text, tile: Tile }
 pub data Feature { name: Text, kind: Kind }
 pub data Paper { name: Text, counties: List<CountyId> }
-pub data Deal { feature: FeatureId, paper: PaperId, terms: Terms }
+
+// A deal with no `counties` follows its paper's territory.
+pub data Deal { feature: FeatureId, paper: PaperId, terms: Terms, counties: OwnCounties? = none }
+
+// Whether this is one of the deal's own counties.
+pub fn Deal.names(self, county: CountyId) -> Bool { @counties is some(own) and own.has(county) }
 
 // A change named something that isn't in the book, as when another tab has just deleted it.
 pub data Gone {}
@@ -40,6 +46,11 @@ pub type Book {
   claim every _, paper in @papers {
     every county in paper.counties { @counties.has(county) }
   }
+  claim every _, deal in @deals {
+    if deal.counties is some(own) {
+      every county in own { @counties.has(county) }
+    }
+  }
   // Nothing new can take the place of something old.
   claim every id, _ in @counties { Int(id) < @next_id }
   claim every id, _ in @features { Int(id) < @next_id }
@@ -48,11 +59,16 @@ pub type Book {
 
 pub Book is Json
 
+pub fn are_on_map(named: OwnCounties?, counties: Map<CountyId, County>) -> Bool {
+  own = named else return true
+  own.all(county => counties.has(county))
+}
+
 pub fn Book.new() -> Book {
   Book { counties: Map(), features: Map(), papers: Map(), deals: Map(), next_id: 1 }
 }
 
-// Every deal, with the counties that its paper serves today.
+// Every deal, with its own counties, or else those that its paper serves today.
 pub fn Book.promises(self) -> List<Promise> {
   claim every promise: Promise {
     result.has(promise)
@@ -60,17 +76,28 @@ pub fn Book.promises(self) -> List<Promise> {
         and promise.paper == deal.paper
         and promise.right.feature == deal.feature
         and promise.right.terms == deal.terms
-        and promise.right.counties == @papers[deal.paper].counties)
+        and promise.has_own_counties == (deal.counties is not none)
+        and promise.right.counties == (deal.counties else @papers[deal.paper].counties))
   }
 
-  @deals.map((id, deal) => Promise { deal: id, paper: deal.paper, right: @right_for(deal) })
+  @deals.map((id, deal) => @promise_for(id, deal))
+}
+
+pub fn Book.promise_for(self, id: DealId, deal: Deal) -> Promise {
+  has_own_counties = deal.counties is not none
+  Promise { deal: id, paper: deal.paper, right: @right_for(deal), has_own_counties }
 }
 
 pub fn Book.right_for(self, deal: Deal) -> Right {
   claim result.feature == deal.feature and result.terms == deal.terms
-  claim result.counties == @papers[deal.paper].counties
+  claim if deal.counties is some(own) {
+    result.counties == own and not result.counties.is_empty()
+  } else {
+    result.counties == @papers[deal.paper].counties
+  }
 
-  Right { feature: deal.feature, counties: @papers[deal.paper].counties, terms: deal.terms }
+  counties = deal.counties else @papers[deal.paper].counties
+  Right { feature: deal.feature, counties, terms: deal.terms }
 }
 
 // Whether the two books differ at most in their deals.
@@ -92,13 +119,17 @@ pub fn check_years(terms: Terms) {
 // A deal is recorded even if it clashes, since the book has to match what was really signed.
 pub fn Book.sign(edit self, deal: Deal) -> ignorable DealId {
   claim succeeds
-    == (@features.has(deal.feature) and @papers.has(deal.paper) and has_likely_years(deal.terms))
+    == (@features.has(deal.feature)
+      and @papers.has(deal.paper)
+      and are_on_map(deal.counties, @counties)
+      and has_likely_years(deal.terms))
   claim if succeeds { @deals.get(result) == deal and not (old @deals).has(result) }
   claim every id, other in old @deals { @deals.get(id) == other }
   claim every id, _ in @deals { (old @deals).has(id) or (succeeds and id == result) }
   claim differ_only_in_deals(self, old self)
 
   if not (@features.has(deal.feature) and @papers.has(deal.paper)) { fail Gone {} }
+  if not are_on_map(deal.counties, @counties) { fail Gone {} }
   check_years(deal.terms)
   id = DealId(@next_id)
   @next_id += 1
@@ -106,19 +137,22 @@ pub fn Book.sign(edit self, deal: Deal) -> ignorable DealId {
   id
 }
 
-pub fn Book.amend(edit self, id: DealId, terms: Terms) {
-  claim succeeds == ((old @deals).has(id) and has_likely_years(terms))
+pub fn Book.amend(edit self, id: DealId, terms: Terms, counties: OwnCounties?) {
+  claim succeeds
+    == ((old @deals).has(id) and are_on_map(counties, @counties) and has_likely_years(terms))
   claim if fails { identical(self, old self) }
   claim if succeeds {
-    @deals.get(id) == (old @deals).get(id).map(deal => Deal { ..deal, terms })
+    @deals.get(id) == (old @deals).get(id).map(deal => Deal { ..deal, terms, counties })
   }
 
   claim every other: DealId { other == id or @deals.get(other) == (old @deals).get(other) }
   claim differ_only_in_deals(self, old self)
 
   check_years(terms)
+  if not are_on_map(counties, @counties) { fail Gone {} }
   edit deal = @deals.get(id) else fail Gone {}
   deal.terms = terms
+  deal.counties = counties
 }
 
 pub fn Book.remove_deal(edit self, id: DealId) {
@@ -425,52 +459,81 @@ pub fn Book.papers_in(self, county: CountyId) -> List<PaperId> {
   @papers.keys().filter(id => @papers[id].counties.has(county))
 }
 
-// A county stays while any paper serves it, so this can never change a territory.
+// A county stays while a paper serves it or a deal names it, so this never changes what they cover.
 pub fn Book.remove_county(edit self, id: CountyId) {
   spec is_served = any _, paper in old @papers { paper.counties.has(id) }
+  spec is_named = any _, deal in old @deals { deal.counties is some(own) and own.has(id) }
   claim every other: CountyId {
     @counties.get(other)
-      == if other == id and not is_served { none } else { (old @counties).get(other) }
+      == if other == id and not is_served and not is_named {
+        none
+      } else {
+        (old @counties).get(other)
+      }
   }
 
   claim identical(self, Book { ..old self, counties: @counties })
 
   if @papers.any((_, paper) => paper.counties.has(id)) { return }
+  if @deals.any((_, deal) => deal.names(id)) { return }
   @counties.retain((other, _) => other != id)
 }
 
 // Whether `book` is `before` with one county merged into another, and nothing else changed.
 pub spec fn is_merged(book: Book, before: Book, gone: CountyId, into: CountyId) -> Bool {
-  identical(book, Book { ..before, counties: book.counties, papers: book.papers })
+  identical(book, Book {
+    ..before,
+    counties: book.counties,
+    papers: book.papers,
+    deals: book.deals,
+  })
     and (every id: CountyId {
       book.counties.get(id) == if id == gone { none } else { before.counties.get(id) }
     })
     and (every id: PaperId { book.papers.has(id) == before.papers.has(id) })
-    and every id, was in before.papers { is_merged_paper(book.papers[id], was, gone, into) }
+    and (every id, was in before.papers { is_merged_paper(book.papers[id], was, gone, into) })
+    and (every id: DealId { book.deals.has(id) == before.deals.has(id) })
+    and every id, was in before.deals { is_merged_deal(book.deals[id], was, gone, into) }
 }
 
-// If it served either county, it serves the one that remains, once.
+// If it had either county, it has the one that remains, once.
+spec fn is_merged_list(now: [CountyId], was: [CountyId], gone: CountyId, into: CountyId) -> Bool {
+  now.count(county => county == into) <= 1 and every county: CountyId {
+    now.has(county) == (county != gone and (was.has(county) or (county == into and was.has(gone))))
+  }
+}
+
 spec fn is_merged_paper(paper: Paper, was: Paper, gone: CountyId, into: CountyId) -> Bool {
-  paper.name == was.name
-    and paper.counties.count(county => county == into) <= 1
-    and every county: CountyId {
-      paper.counties.has(county)
-        == (county != gone
-          and (was.counties.has(county) or (county == into and was.counties.has(gone))))
-    }
+  paper.name == was.name and is_merged_list(paper.counties, was.counties, gone, into)
+}
+
+spec fn is_merged_deal(deal: Deal, was: Deal, gone: CountyId, into: CountyId) -> Bool {
+  own = was.counties else return deal == was
+  deal == Deal { ..was, counties: deal.counties }
+    and deal.counties is some(now)
+    and is_merged_list(now, own, gone, into)
+}
+
+fn merged_list(counties: [CountyId], gone: CountyId, into: CountyId) -> List<CountyId> {
+  require gone != into
+  claim is_merged_list(result, counties, gone, into)
+
+  once_each(counties.map(county => if county == gone { into } else { county }))
 }
 
 fn Paper.merged(self, gone: CountyId, into: CountyId) -> Paper {
   require gone != into
   claim is_merged_paper(result, self, gone, into)
 
-  var served = List<CountyId>()
-  for county in @counties {
-    now = if county == gone { into } else { county }
-    if not served.has(now) { served.push(now) }
-  }
+  Paper { name: @name, counties: merged_list(@counties, gone, into) }
+}
 
-  Paper { name: @name, counties: served }
+fn Deal.merged(self, gone: CountyId, into: CountyId) -> Deal {
+  require gone != into
+  claim is_merged_deal(result, self, gone, into)
+
+  own = @counties else return self
+  Deal { ..self, counties: merged_list(own, gone, into) }
 }
 
 pub fn Book.merge_county(edit self, gone: CountyId, into: CountyId) {
@@ -478,6 +541,7 @@ pub fn Book.merge_county(edit self, gone: CountyId, into: CountyId) {
   claim is_merged(self, old self, gone, into)
 
   for _, edit paper in @papers { paper = paper.merged(gone, into) }
+  for _, edit deal in @deals { deal = deal.merged(gone, into) }
   @counties.retain((id, _) => id != gone)
 }
 

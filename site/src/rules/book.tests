@@ -1,4 +1,5 @@
 import ./helpers { exclusive }
+import ./sketches { contents }
 
 // Two papers that share Birch County, each with the same comic.
 fn small_book() -> (Book, FeatureId, PaperId, PaperId) {
@@ -67,5 +68,53 @@ test "a book that's opened again has the same contents in the same order, under 
     expect book.papers.map((_, it) => (copy it.name, it.counties.map(id => book.counties[id].name)))
       == [("Star", ["Ash", "Birch"]), ("Post", ["Birch", "Cedar"])]
     expect book.deals.map((_, it) => book.papers[it.paper].name) == ["Star", "Post"]
+  }
+}
+
+// The Star's deal is just for Ash, so it doesn't reach the Post.
+fn book_with_own_counties() -> (Book, DealId, PaperId) {
+  var (book, _, star, _) = small_book()
+  deal = book.deals.keys()[0]
+  book.amend(deal, exclusive("2027-01-01", ""), [book.papers[star].counties[0]])
+  (book, deal, star)
+}
+
+fn covered(book: Book) -> List<Text> {
+  book.promises().map(it => it.right.counties.map(id => book.counties[id].name).join(" "))
+}
+
+test "a deal keeps its own counties when its paper drops them, and so does the map" {
+  var (book, deal, star) = book_with_own_counties()
+  ash = book.counties.keys()[0]
+  book.save_paper(star, "Star", ["Cedar"])
+  book.remove_county(ash)
+  expect covered(book) == ["Ash", "Birch Cedar"]
+
+  book.amend(deal, exclusive("2027-01-01", ""), none)
+  book.remove_county(ash)
+  expect covered(book) == ["Cedar", "Birch Cedar"] and not book.counties.has(ash)
+  expect book.amend(deal, exclusive("2027-01-01", ""), [ash]) fails Gone {}
+  expect book.sign(Deal { ..book.deals[deal], counties: [ash] }) fails Gone {}
+}
+
+test "a merge puts the remaining county in a deal's own, once" {
+  var (book, deal, _) = book_with_own_counties()
+  ids = book.counties.keys()
+  book.amend(deal, exclusive("2027-01-01", ""), [ids[0], ids[2]])
+  book.merge_county(ids[0], ids[1])
+  expect covered(book) == ["Birch Cedar", "Birch Cedar"]
+  book.merge_county(ids[2], ids[1])
+  expect covered(book) == ["Birch", "Birch"]
+  expect book.promises().map(it => it.has_own_counties) == [true, false]
+}
+
+test "a deal's own counties come back from a file, unless there are none or one is missing" {
+  (book, _, _) = book_with_own_counties()
+  text = json.encode(book)
+  var opened = copy book
+  opened.replace_with(json.decode<Book>(text))
+  expect contents(opened) == contents(book) and covered(opened) == ["Ash", "Birch Cedar"]
+  for wrong in ["[]", "[1]", "[2,99]"] {
+    expect json.try_decode<Book>(text.replace(`"counties":[2]`, "\"counties\":{wrong}")) is none
   }
 }

@@ -6,8 +6,8 @@ import ./terms { Media, Medium, Terms, includes, shared_media }
 // The right to run one feature in some counties. It may be signed, or only proposed.
 pub data Right { feature: FeatureId, counties: List<CountyId>, terms: Terms }
 
-// A signed deal, with the counties that its paper serves.
-pub data Promise { key deal: DealId, paper: PaperId, right: Right }
+// A signed deal, with the counties that it covers. Those are its paper's, unless it has its own.
+pub data Promise { key deal: DealId, paper: PaperId, right: Right, has_own_counties: Bool }
 
 pub spec fn covers(right: Right, county: CountyId, medium: Medium, date: Date) -> Bool {
   right.counties.has(county)

@@ -27,5 +27,5 @@ pub fn right(counties: [Int], terms: Terms, feature: Int = 1) -> Right {
 
 // A promise to a paper that has the same number as the deal.
 pub fn promise(id: Int, granted: Right) -> Promise {
-  Promise { deal: DealId(id), paper: PaperId(id), right: granted }
+  Promise { deal: DealId(id), paper: PaperId(id), right: granted, has_own_counties: false }
 }

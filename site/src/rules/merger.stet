@@ -1,6 +1,6 @@
 // Merging one county into another, worked out before the person is asked about it.
 import ./book { Book, is_merged }
-import ./clash { Clash, Promise, breaks_exclusivity, is_clash_among }
+import ./clash { Clash, breaks_exclusivity, is_clash_among }
 import ./ids { CountyId, DealId }
 import ./impact { impact_of }
 
@@ -31,11 +31,7 @@ proof fn clashes_by_id(book: Book) {
 
   prove every a, one in book.deals {
     every b, other in book.deals {
-      pair = Clash {
-        older: Promise { deal: a, paper: one.paper, right: book.right_for(one) },
-        newer: Promise { deal: b, paper: other.paper, right: book.right_for(other) },
-      }
-
+      pair = Clash { older: book.promise_for(a, one), newer: book.promise_for(b, other) }
       is_clash_among(pair, book.promises()) == (a < b and deals_clash(a, b, book))
     }
   }

@@ -100,19 +100,28 @@ pub fn papers(before: Map<PaperId, Paper>, ids: NewIds) -> Map<PaperId, Paper> {
 }
 
 spec fn is_moved_paper(now: Paper, before: Paper, ids: NewIds) -> Bool {
-  now.name == before.name
-    and (every was in before.counties {
-      any id in now.counties { ids.given.get(Int(was)) == Int(id) }
-    })
-    and every id in now.counties {
-      any was in before.counties { ids.given.get(Int(was)) == Int(id) }
+  now.name == before.name and is_moved_list(now.counties, before.counties, ids)
+}
+
+spec fn is_moved_list(now: [CountyId], before: [CountyId], ids: NewIds) -> Bool {
+  (every was in before {
+    any id in now { ids.given.get(Int(was)) == Int(id) }
+  })
+    and every id in now {
+      any was in before { ids.given.get(Int(was)) == Int(id) }
     }
+}
+
+fn moved_list(before: [CountyId], ids: NewIds) -> List<CountyId> {
+  claim is_moved_list(result, before, ids)
+
+  before.map(id => CountyId(ids.given[Int(id)]))
 }
 
 fn paper(before: Paper, ids: NewIds) -> Paper {
   claim is_moved_paper(result, before, ids)
 
-  Paper { ..before, counties: before.counties.map(id => CountyId(ids.given[Int(id)])) }
+  Paper { ..before, counties: moved_list(before.counties, ids) }
 }
 
 spec fn has_moved_deals(now: Map<DealId, Deal>, before: Map<DealId, Deal>, ids: NewIds) -> Bool {
@@ -140,12 +149,20 @@ spec fn is_moved_deal(now: Deal, before: Deal, ids: NewIds) -> Bool {
   now.terms == before.terms
     and ids.given.get(Int(before.feature)) == Int(now.feature)
     and ids.given.get(Int(before.paper)) == Int(now.paper)
+    and if before.counties is some(own) {
+      now.counties is some(moved) and is_moved_list(moved, own, ids)
+    } else {
+      now.counties is none
+    }
 }
 
 fn deal(before: Deal, ids: NewIds) -> Deal {
+  claim is_moved_deal(result, before, ids)
+
   Deal {
     ..before,
     feature: FeatureId(ids.given[Int(before.feature)]),
     paper: PaperId(ids.given[Int(before.paper)]),
+    counties: if before.counties is some(own) { moved_list(own, ids) } else { none },
   }
 }

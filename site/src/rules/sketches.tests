@@ -3,6 +3,7 @@ import json { Json }
 import ./book { Book, County, Deal, Feature, Paper }
 import ./helpers { exclusive, shared }
 import ./ids { CountyId, DealId, FeatureId, PaperId }
+import ./own_counties { OwnCounties }
 import ./terms { Terms }
 import ./tiles { Tile }
 
@@ -59,27 +60,37 @@ pub table OldName | text: Str                | meant: Str {
 
 type Names = List<OldName> where it.size <= 5
 type Places = List<u8> where it.size <= 3
-type Papers = List<(Places, Bool)> where it.size <= 3
+type Papers = List<(Places, Bool, Places)> where it.size <= 3
 
-// A paper has any of the counties, even none or one twice, and a deal that may be exclusive.
+// A paper has any of the counties, even none or one twice, and a deal that may be exclusive. That
+// may have any of them as its own.
 pub data Sketch { counties: Names, papers: Papers }
 
 pub fn Sketch.saved(self) -> Saved {
   var papers = List<(Text, List<Int>, Terms?)>()
-  for at, (places, is_exclusive) in @papers {
-    served = places.filter(_ => not @counties.is_empty()).map(it => Int(it) % @counties.size)
+  for at, (places, is_exclusive, _) in @papers {
     terms = if is_exclusive { exclusive("2027-01-01", "") } else { shared("2027-06-01", "") }
-    papers.push(("Paper {at}", served, terms))
+    papers.push(("Paper {at}", @positions(places), terms))
   }
 
-  saved_book(@counties.map(name => "{name.text}"), papers)
+  var made = saved_book(@counties.map(name => "{name.text}"), papers)
+  ids = made.counties.keys()
+  for at, deal in made.deals.keys() {
+    made.deals[deal].counties = OwnCounties.of(@positions(@papers[at].2).map(place => ids[place]))
+  }
+
+  made
+}
+
+fn Sketch.positions(self, places: [u8]) -> List<Int> {
+  places.filter(_ => not @counties.is_empty()).map(it => Int(it) % @counties.size)
 }
 
 // All that a book says, without its ids or tiles. A county goes by position, as names may repeat.
 pub data Contents {
   counties: List<Text>,
   papers: List<(Text, List<Int?>)>,
-  deals: List<(Text, Text, Terms)>,
+  deals: List<(Text, Text, Terms, List<Int?>?)>,
 }
 
 pub fn contents(book: Book) -> Contents {
@@ -88,7 +99,8 @@ pub fn contents(book: Book) -> Contents {
     counties: book.counties.map((_, it) => copy it.name),
     papers: book.papers.map((_, it) => (copy it.name, it.counties.map(id => ids.find(id)))),
     deals: book.deals.map((_, it) => {
-      (copy book.features[it.feature].name, copy book.papers[it.paper].name, it.terms)
+      own = it.counties.map(counties => counties.map(id => ids.find(id)))
+      (copy book.features[it.feature].name, copy book.papers[it.paper].name, it.terms, own)
     }),
   }
 }

@@ -66,7 +66,7 @@ pub view DealDialog(place: Place, amending: DealId?, initial: Terms, on.close) {
     :complete(terms) = @entry else return
     deal = place.deal(terms)
     is_saved = if amending is some(id) {
-      store.change("Deal changed.", book => book.amend(id, deal.terms))
+      store.change("Deal changed.", book => book.amend(id, deal.terms, deal.counties))
     } else {
       store.change("Deal added.", book => { book.sign(deal) })
     }

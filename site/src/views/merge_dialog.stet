@@ -20,7 +20,7 @@ pub view MergeDialog(merger: Merger, on.close) {
   <dialog.AlertDialog class="merge" aria-label="Merge counties" on.close={on.close()}>
     <h2>"Merge “{gone}” into “{into}”?"</h2>
     <p>
-      "Every paper that serves either will serve “{into}”, and the other leaves the map. No deal changes."
+      "Every paper that serves either will serve “{into}”, and every deal that names either will name it. The other leaves the map, and nothing else in any deal changes."
     </p>
     if merger.started.is_empty() {
       <p class="all-clear"><Icon name={icons.check}/>"Starts no new clash."</p>
