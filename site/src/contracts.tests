@@ -40,7 +40,7 @@ test "the spreadsheet has the rows that the search found" {
   wait(1s)
   tab.click("Download CSV")
   expect csv.rows(tab.downloads()[0].text(), ',')[1..].map(row => row.join(",")) == [
-    "Stargazer,Cedar Post,Exclusive,Print + online,2026-08-01,2027-07-31,Running",
-    "Stargazer,Union Dispatch,Non-exclusive,Print + online,2025-03-01,,Running",
+    "Stargazer,Cedar Post,Exclusive,Print + online,2026-08-01,2027-07-31,Running,",
+    "Stargazer,Union Dispatch,Non-exclusive,Print + online,2025-03-01,,Running,",
   ]
 }

@@ -1,6 +1,7 @@
 // The territory that's saved is the one that's shown, whatever happens while it's being edited.
 import json
 import test_tabs { BrowserTab, css, open_blank_tab, open_tab }
+import ./driving { stored_book }
 import ./rules/book { Book }
 
 with test_tabs
@@ -20,10 +21,6 @@ fn shown(tab: BrowserTab) -> List<Text> {
   chips = tab.texts(css(".county-field li")).sorted()
   expect tab.texts(css(".panel .tile[aria-pressed=true]")).sorted() == chips
   chips
-}
-
-fn stored_book(tab: BrowserTab) -> Book {
-  json.try_decode<Book>(tab.stored(:local, "book") else "") else panic("a book has been saved")
 }
 
 fn stored(tab: BrowserTab, name: Str) -> List<Text> {

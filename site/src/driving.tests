@@ -1,5 +1,11 @@
 // Steps and questions that the page tests share. Their clock starts on March 1, 2027.
+import json
 import test_tabs { BrowserTab, css, open_blank_tab }
+import ./rules/book { Book, Deal }
+import ./rules/helpers { day, exclusive }
+import ./rules/own_counties { as_own }
+import ./rules/terms { Terms }
+import ./sample { sample_book }
 
 // What one row of the grid says, from left to right.
 pub fn row_texts(tab: BrowserTab, feature: Str) -> List<Text> {
@@ -44,4 +50,45 @@ pub fn back_up_and_restore(tab: BrowserTab) {
   for target in ["Your book", "Download a backup", "Start empty", "Replace"] { tab.click(target) }
   open_backup(tab, tab.downloads().last()?.text() else panic("a backup was downloaded"))
   tab.click("Replace")
+}
+
+pub fn the_sample() -> Book { sample_book(day("2027-03-01")) }
+
+// Signs a deal that has its own counties, or that follows its paper if none are named.
+pub fn sign_in(edit book: Book, feature: Str, paper: Str, terms: Terms, counties: [Text]) {
+  book.sign(Deal {
+    feature: book.features.keys().first_where(id => book.features[id].name == feature)
+      else panic("the book has no such feature"),
+    paper: book.papers.keys().first_where(id => book.papers[id].name == paper)
+      else panic("the book has no such paper"),
+    terms,
+    counties: as_own(counties.map(name => book.county_spelled(name) else panic("no such county"))),
+  })
+}
+
+// The sample, with Moth & Lantern sold to the Cedar Post on the first offer, in these counties.
+pub fn sample_with_moth_in(counties: [Text]) -> Book {
+  var book = the_sample()
+  sign_in(
+    edit book,
+    "Moth & Lantern",
+    "Cedar Post",
+    exclusive("2027-04-01", "2028-03-31"),
+    counties,
+  )
+  book
+}
+
+pub fn open_book(book: Book) -> BrowserTab { open_saved(json.encode(book)) }
+
+pub fn stored_book(tab: BrowserTab) -> Book {
+  json.try_decode<Book>(tab.stored(:local, "book") else "") else panic("a book has been saved")
+}
+
+// Each deal that has its own counties, as in "Overdue, Cedar Post: Boone Holt".
+pub fn own_counties_in(book: Book) -> List<Text> {
+  book.deals.values().filter_map(deal => {
+    names = (try deal.counties).map(id => book.counties[id].name).sorted()
+    "{book.features[deal.feature].name}, {book.papers[deal.paper].name}: {names.join(" ")}"
+  })
 }

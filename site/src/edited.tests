@@ -1,7 +1,7 @@
 // Backups that have been edited by hand.
 import json
 import test_tabs { BrowserTab, css, open_tab }
-import ./driving { cell, open_backup, open_saved }
+import ./driving { cell, open_backup, open_saved, stored_book }
 import ./rules/book { Book, Deal, Paper }
 import ./rules/helpers { day }
 import ./rules/ids { CountyId, DealId, FeatureId, PaperId }
@@ -14,8 +14,6 @@ with test_tabs
 fn sample() -> Saved {
   json.decode<Saved>(json.encode(sample_book(day("2027-03-01"))))
 }
-
-fn stored_book(tab: BrowserTab) -> Book { json.decode<Book>(tab.stored(:local, "book") else "") }
 
 fn add_deal(tab: BrowserTab) {
   tab.click(cell("The Frugal Fork", "Alder Beacon"))

@@ -1,10 +1,11 @@
 // How dates, terms and verdicts are put into words.
 import locale
+import text_search
 import time { Date }
 import ./rules/book { Book }
 import ./rules/calendar { end_of_time, full_year }
 import ./rules/cell { Cell, Place }
-import ./rules/clash { Overlap }
+import ./rules/clash { Overlap, Promise }
 import ./rules/county_names { CountyName }
 import ./rules/ids { CountyId }
 import ./rules/opening { Verdict }
@@ -61,6 +62,21 @@ pub fn counties_text(book: Book, counties: [CountyId]) -> Text {
   if names is [name] { county_text(name) } else { "{locale.list(names)} counties" }
 }
 
+pub fn county_count_text(counties: [CountyId]) -> Text {
+  counties.size.with_noun("county", "counties")
+}
+
+// Case and accents don't count, so Decatur comes before DeKalb.
+pub fn alphabetical(book: Book, counties: [CountyId]) -> List<CountyId> {
+  counties.sorted_by(id => text_search.fold(book.counties[id].name))
+}
+
+// Two deals in a cell may differ in nothing but their counties.
+pub fn deal_text(book: Book, deal: Promise) -> Text {
+  own = deal.own_counties() else return terms_text(deal.right.terms)
+  "{terms_text(deal.right.terms)}, only in {counties_text(book, own)}"
+}
+
 fn county_text(name: Str) -> Text {
   parts = CountyName(name)
   if parts.base.is_empty() { return "{name} County" }
@@ -79,5 +95,10 @@ pub fn place_text(book: Book, place: Place) -> Text {
 // All that a cell's color and icons say, for someone who can't see them.
 pub fn cell_text(cell: Cell) -> Text {
   if cell.shade is not (:sold | :clash) { return verdict_text(cell.verdict) }
-  "{cell.shade.label}. {cell.deals.map(deal => terms_text(deal.right.terms)).join(". ")}"
+  "{cell.shade.label}. {cell.deals.map(deal => short_deal_text(deal)).join(". ")}"
+}
+
+fn short_deal_text(deal: Promise) -> Text {
+  own = deal.own_counties() else return terms_text(deal.right.terms)
+  "{terms_text(deal.right.terms)}, {county_count_text(own)}"
 }

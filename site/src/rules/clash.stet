@@ -1,6 +1,7 @@
 // When two deals clash, and where.
 import time { Date }
 import ./ids { CountyId, DealId, FeatureId, PaperId }
+import ./own_counties { OwnCounties, as_own }
 import ./terms { Media, Medium, Terms, includes, shared_media }
 
 // The right to run one feature in some counties. It may be signed, or only proposed.
@@ -8,6 +9,10 @@ pub data Right { feature: FeatureId, counties: List<CountyId>, terms: Terms }
 
 // A signed deal, with the counties that it covers. Those are its paper's, unless it has its own.
 pub data Promise { key deal: DealId, paper: PaperId, right: Right, has_own_counties: Bool }
+
+pub fn Promise.own_counties(self) -> OwnCounties? {
+  if @has_own_counties { as_own(@right.counties) } else { none }
+}
 
 pub spec fn covers(right: Right, county: CountyId, medium: Medium, date: Date) -> Bool {
   right.counties.has(county)

@@ -7,7 +7,7 @@ import ../wording { terms_text, verdict_text }
 import ./cell_pictures { Calendar, Territory }
 import ./deal_dialog { DealDialog }
 import ./deal_item { DealItem }
-import ./parts { PanelHeader, PaperLink }
+import ./parts { OnlyIn, PanelHeader, PaperLink }
 
 pub view CellPanel(place: Place) {
   var is_adding = false
@@ -68,6 +68,7 @@ view Prospect(title: Str, place: Place, verdict: Verdict) {
           <li class="note">
             <span><PaperLink book={store.book} promise={promise}/> " is in the way"</span>
             <small>{terms_text(promise.right.terms)}</small>
+            <OnlyIn book={store.book} counties={promise.own_counties()}/>
           </li>
         }
       </ul>

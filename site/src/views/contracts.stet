@@ -10,7 +10,7 @@ import ../rules/clash { Promise }
 import ../rules/ids { FeatureId, PaperId }
 import ../state/panel
 import ../state/store
-import ../wording { date_text, exclusivity_text }
+import ../wording { alphabetical, date_text, exclusivity_text }
 
 table Status | label: Str | tone: Literal {
   clash      | "Clash"    | "danger"
@@ -31,6 +31,7 @@ data Contract {
   first: Date,
   last: Date?,
   status: Status,
+  counties: Text,
 }
 
 Contract is Fields
@@ -55,6 +56,9 @@ fn contract_for(promise: Promise) -> Contract {
     first: terms.first,
     last: if terms.is_open_ended() { none } else { terms.last },
     status: status_of(promise),
+    counties: alphabetical(store.book, promise.own_counties() else [])
+      .map(id => store.book.counties[id].name)
+      .join("; "),
   }
 }
 
@@ -64,7 +68,9 @@ fn Contract.place(self) -> Place {
 
 fn spreadsheet_of(contracts: [Contract]) -> Text {
   var sheet = csv.Writer.for_people(',')
-  sheet.write_row(["Feature", "Paper", "Rights", "Use", "First day", "Last day", "Status"])
+  sheet.write_row([
+    "Feature", "Paper", "Rights", "Use", "First day", "Last day", "Status", "Counties",
+  ])
   for it in contracts {
     last = if it.last is some(day) { "{day}" } else { "" }
     sheet.write_row([
@@ -75,6 +81,7 @@ fn spreadsheet_of(contracts: [Contract]) -> Text {
       "{it.first}",
       last,
       it.status.label,
+      it.counties,
     ])
   }
 
@@ -94,6 +101,7 @@ pub view Contracts() {
       value: it.name,
       label: it.label,
     })),
+    column("counties", "Counties", cell_class: "wrap"),
   ]
 
   live table = data_table.table(@contracts, it => "{it.id}", @columns, default_sort: "last")

@@ -1,15 +1,16 @@
-// One county: who serves it, and its name.
+// One county: who serves it, which deals name it, and its name.
 import ../rules/county_names { read_counties }
 import ../rules/ids { CountyId }
 import ../rules/merger { Merger }
 import ../state/panel
 import ../state/store
-import ../wording { counties_text }
+import ../wording { counties_text, terms_text }
 import ./merge_dialog { MergeDialog }
-import ./parts { PanelHeader }
+import ./parts { OnlyIn, PanelHeader, PaperLink }
 
 pub view CountyPanel(id: CountyId) {
   live papers = store.book.papers_in(id)
+  live deals = store.promises.filter(deal => deal.has_own_counties and deal.right.counties.has(id))
 
   county = store.book.counties.get(id) else return
 
@@ -18,7 +19,11 @@ pub view CountyPanel(id: CountyId) {
     <h3>"Papers that serve it"</h3>
     if @papers.is_empty() {
       <p class="muted">"None does."</p>
-      <div><button on.click={remove(id)}>"Remove from the map"</button></div>
+      if @deals.is_empty() {
+        <div><button on.click={remove(id)}>"Remove from the map"</button></div>
+      } else {
+        <p class="muted">"It stays on the map while a deal names it."</p>
+      }
     }
     <ul class="notes">
       for paper in @papers {
@@ -33,6 +38,23 @@ pub view CountyPanel(id: CountyId) {
       }
     </ul>
   </section>
+  if not @deals.is_empty() {
+    <section class="naming">
+      <h3>"Deals that name it"</h3>
+      <ul class="notes">
+        for deal in @deals {
+          <li class="note">
+            <span>
+              <strong>{store.book.features[deal.right.feature].name}</strong> " at "
+              <PaperLink book={store.book} promise={deal}/>
+            </span>
+            <small>{terms_text(deal.right.terms)}</small>
+            <OnlyIn book={store.book} counties={deal.own_counties()}/>
+          </li>
+        }
+      </ul>
+    </section>
+  }
   <RenameForm key={county.name} id={id} saved={county.name}/>
 }
 

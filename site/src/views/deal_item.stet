@@ -3,9 +3,9 @@ import icons { Icon }
 import ../rules/cell { place_of, rivals_of }
 import ../rules/clash { Promise, overlap }
 import ../state/store { Question }
-import ../wording { overlap_text, rights_text, span_text, terms_text }
+import ../wording { deal_text, overlap_text, rights_text, span_text }
 import ./deal_dialog { DealDialog }
-import ./parts { PaperLink }
+import ./parts { OnlyIn, PaperLink }
 
 pub view DealItem(deal: Promise) {
   var is_editing = false
@@ -17,7 +17,7 @@ pub view DealItem(deal: Promise) {
     id = deal.deal
     question = Question {
       title: "Delete this deal?",
-      detail: terms_text(deal.right.terms),
+      detail: deal_text(store.book, deal),
       accept: "Delete deal",
     }
 
@@ -38,7 +38,7 @@ pub view DealItem(deal: Promise) {
     <div class="note-buttons">
       <button
         class="ghost icon small"
-        aria-label="Edit {terms_text(terms)}"
+        aria-label="Edit {deal_text(store.book, deal)}"
         data-tip="Edit"
         on.click={@is_editing = true}
       >
@@ -46,7 +46,7 @@ pub view DealItem(deal: Promise) {
       </button>
       <button
         class="ghost icon small"
-        aria-label="Delete {terms_text(terms)}"
+        aria-label="Delete {deal_text(store.book, deal)}"
         data-tip="Delete"
         on.click={delete()}
       >
@@ -57,6 +57,7 @@ pub view DealItem(deal: Promise) {
     <span>
       {span_text(terms.first, terms.last)} if terms.last < store.today { " (ended)" }
     </span>
+    <OnlyIn book={store.book} counties={deal.own_counties()}/>
     for rival in @rivals {
       <p class="rival">
         "Clashes with " <PaperLink book={store.book} promise={rival}/>

@@ -2,13 +2,15 @@
 import icons { Icon }
 import ../rules/cell { Cell, Place, rivals_of }
 import ../rules/clash { Promise }
-import ../rules/terms { Terms, includes, shared_media }
+import ../rules/terms { includes, shared_media }
 import ../state/desk
 import ../state/panel
 import ../state/store
 import ../state/territory
 import ../state/trial
-import ../wording { cell_text, date_text, place_text, short_span_text, terms_text }
+import ../wording {
+  cell_text, county_count_text, date_text, place_text, short_span_text, terms_text,
+}
 
 pub fn cell_id(place: Place) -> HtmlName { "cell-{Int(place.feature)}-{Int(place.paper)}" }
 
@@ -65,11 +67,11 @@ view Contents(cell: Cell) {
       <b class="flag"><Icon name={icons.zap}/>"Clash"</b>
       for deal in cell.deals
           if is_current(deal) or not rivals_of(deal, territory.promises).is_empty() {
-        <Stub terms={deal.right.terms}/>
+        <Stub deal={deal}/>
       }
     }
     :sold => {
-      for deal in cell.deals if is_current(deal) { <Stub terms={deal.right.terms}/> }
+      for deal in cell.deals if is_current(deal) { <Stub deal={deal}/> }
       if has_other_medium_free(cell) {
         <small class="extra shade-available">"{desk.offer.media.label} available"</small>
       }
@@ -82,7 +84,9 @@ view Contents(cell: Cell) {
   }
 }
 
-view Stub(terms: Terms) {
+view Stub(deal: Promise) {
+  terms = deal.right.terms
+
   <span class="stub" class.exclusive={terms.is_exclusive}>
     <span>
       if terms.is_exclusive { "Exclusive" } else { "Non-excl." }
@@ -90,5 +94,6 @@ view Stub(terms: Terms) {
       if includes(terms.media, :online) { <Icon name={icons.globe} data-medium="online"/> }
     </span>
     <small>{short_span_text(terms)}</small>
+    if deal.own_counties() is some(own) { <small>{county_count_text(own)}</small> }
   </span>
 }

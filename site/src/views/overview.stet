@@ -5,7 +5,7 @@ import ../rules/book { Book }
 import ../state/store
 import ../wording { date_text, rights_text }
 import ./book_dialog { replace_book }
-import ./parts { ClashItem, PaperLink }
+import ./parts { ClashItem, OnlyIn, PaperLink }
 
 pub view Overview() {
   if store.is_untouched_sample {
@@ -99,6 +99,7 @@ view EndingSoon() {
           <small>
             "{rights_text(promise.right.terms)}, through {date_text(promise.right.terms.last)}"
           </small>
+          <OnlyIn book={store.book} counties={promise.own_counties()}/>
         </li>
       }
     </ul>

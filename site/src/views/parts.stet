@@ -3,8 +3,9 @@ import icons { Icon }
 import ../rules/book { Book }
 import ../rules/cell { place_of }
 import ../rules/clash { Clash, Promise }
+import ../rules/own_counties { OwnCounties }
 import ../state/panel
-import ../wording { overlap_text }
+import ../wording { counties_text, overlap_text }
 
 pub view PanelHeader(kicker: Str, title: Str, children: view()) {
   <header class="panel-header">
@@ -21,6 +22,13 @@ pub view PaperLink(book: Book, promise: Promise) {
   <button type="button" class="link" on.click={panel.open(:cell(place_of(promise)))}>
     {book.papers[promise.paper].name}
   </button>
+}
+
+// Nothing is said of a deal that follows its paper.
+pub view OnlyIn(book: Book, counties: OwnCounties?) {
+  own = counties else return
+
+  <small class="only-in">"Only in {counties_text(book, own)}"</small>
 }
 
 pub view ClashItem(book: Book, clash: Clash) {
