@@ -53,6 +53,35 @@ test "Contracts and its spreadsheet end with a deal's own counties, in alphabeti
     == ["Counties", "{in_order}"] + List<Text>.filled(22, "")
 }
 
+fn tinted(tab: BrowserTab, tint: Str) -> Text { tab.texts(css(".panel .tile.{tint}")).join(" ") }
+
+test "a cell's map has its deal's counties, and a neighbor's has just those in its way" {
+  tab = open_book(sample_with_moth_in(["Cedar"]))
+  tab.click(cell(moth, "Cedar Post"))
+  expect (tinted(tab, "served"), tinted(tab, "left_out")) == ("Cedar", "Boone Dunn Holt")
+  tab.click(cell(moth, "Capital Courier"))
+  expect (tinted(tab, "waiting"), tinted(tab, "left_out")) == ("Grant Pike", "")
+  expect not tab.has_text(css(".timeline"), "Cedar Post")
+}
+
+test "a map shows a clash only where both deals are, even in a county that the paper has dropped" {
+  var book = the_sample()
+  sign_in(edit book, moth, "Capital Courier", exclusive("2027-04-01", "2028-03-31"), ["Grant"])
+  sign_in(edit book, "The Frugal Fork", "Cedar Post", exclusive("2027-04-01", ""), ["Dunn"])
+  tab = open_book(book)
+  for target in ["Edit Capital Courier", css("button.tile", text: "Boone")] { tab.click(target) }
+
+  // The Beacon has Moth & Lantern in Boone too, but the Courier's deal doesn't go there.
+  expect tinted(tab, "contested") == "Grant Pike"
+  for target in ["Revert", "Edit Cedar Post", "Remove: Dunn", "Save paper"] { tab.click(target) }
+  tab.click(cell("The Frugal Fork", "Cedar Post"))
+  expect (tinted(tab, "contested"), tinted(tab, "left_out")) == ("Dunn", "Boone Cedar Holt")
+  expect tab.count(css(".bar.clash")) == 2
+  tab.click("Counties")
+  expect tab.texts(css(".whole-map .tile")).filter(text => text.contains("+"))
+    == ["Dunn Elk Eagle + 1 deal"]
+}
+
 test "a county that only a deal names stays on the map, and its panel says which deal" {
   tab = open_book(sample_with_moth_in(["Cedar", "Holt"]))
   for target in ["Edit Cedar Post", "Remove: Cedar", "Save paper", "Counties", county("Boone")] {

@@ -1,7 +1,7 @@
 // What the grid shows where a feature meets a paper.
 import ./book { Book, Deal }
-import ./clash { Promise, breaks_exclusivity, clashes }
-import ./ids { FeatureId, PaperId }
+import ./clash { Promise, breaks_exclusivity, clashes, overlap }
+import ./ids { CountyId, FeatureId, PaperId }
 import ./opening { Pitch, Verdict, is_true_verdict }
 import ./terms { Offer, Terms }
 
@@ -51,6 +51,13 @@ pub fn rivals_of(promise: Promise, promises: [Promise]) -> List<Promise> {
   }
 
   promises.filter(other => other.deal != promise.deal and clashes(promise.right, other.right))
+}
+
+// The counties in which any of these deals clashes with another.
+pub fn contested_counties(deals: [Promise], promises: [Promise]) -> List<CountyId> {
+  deals.flat_map(deal => {
+    rivals_of(deal, promises).flat_map(rival => overlap(deal.right, rival.right).counties)
+  })
 }
 
 spec fn is_in(promise: Promise, feature: FeatureId, paper: PaperId) -> Bool {

@@ -20,14 +20,23 @@ pub view Counties() {
   live patches = store.book.counties.keys().map(id => patch_for(id))
     + @spaces.map(tile => Patch { tile, name: "", tint: :vacant })
 
+  // A deal's own counties may include some that its paper has dropped.
+  live left_behind = store.promises.flat_map(deal => {
+    served = store.book.papers[deal.paper].counties
+    (deal.own_counties() else []).filter(county => not served.has(county))
+  })
+
   fn patch_for(id: CountyId) -> Patch {
     county = store.book.counties[id]
     papers = store.book.papers_in(id).map(paper => store.book.papers[paper].name)
+    var details: List<Text> = if papers.size > 3 { ["{papers.size} papers"] } else { papers }
+    deals = @left_behind.count(other => other == id)
+    if deals > 0 { details.push("+ {deals.with_noun("deal", "deals")}") }
     Patch {
       tile: county.tile,
       name: county.name,
       tint: tint_for(papers.size),
-      details: if papers.size > 3 { ["{papers.size} papers"] } else { papers },
+      details,
       is_pressed: if @is_arranging { @lifted == id } else { panel.subject == :county(id) },
     }
   }
@@ -54,7 +63,7 @@ pub view Counties() {
         } else if store.book.counties.is_empty() {
           "There are no counties yet. They appear here as you add papers."
         } else {
-          "Two papers can clash only in a county that both serve. Click one to see more."
+          "Two deals can clash only in a county that both cover. Click one to see more."
         }
       </p>
     </hgroup>

@@ -36,6 +36,7 @@
 
 .outside { color: var(--gray); background: var(--gray-tint) }
 .served { color: #fff; background: var(--blue-fill) }
+.left_out { color: var(--blue); background: var(--blue-tint) }
 .waiting { color: #3d2700; background: #f0c452 }
 .contested { color: #fff; background: var(--red-fill) }
 .added { color: #fff; background: #25794a }

@@ -7,7 +7,8 @@ import ../rules/tiles { Tile, frame_of }
 pub table Tint | label: Str {
   outside      | ""
   served       | "Its counties"
-  waiting      | "Shared with a paper in the way"
+  left_out     | "Its paper’s other counties"
+  waiting      | "Shared with a deal in the way"
   added        | "Added"
   dropped      | "Dropped"
   contested    | "In a clash"

@@ -53,6 +53,11 @@ pub view GridCell(place: Place, is_tab_stop: Bool, on.move: KeyEvent, on.write: 
 
 fn is_current(deal: Promise) -> Bool { deal.right.terms.last >= desk.offer.start }
 
+// A deal that will have ended by the offer's start is left out of its cell, unless it clashes.
+pub fn is_shown(deal: Promise, promises: [Promise]) -> Bool {
+  is_current(deal) or not rivals_of(deal, promises).is_empty()
+}
+
 // A paper that has a feature online may still buy it for print, and the other way round.
 fn has_other_medium_free(cell: Cell) -> Bool {
   cell.verdict == :available
@@ -65,8 +70,7 @@ view Contents(cell: Cell) {
   match cell.shade {
     :clash => {
       <b class="flag"><Icon name={icons.zap}/>"Clash"</b>
-      for deal in cell.deals
-          if is_current(deal) or not rivals_of(deal, territory.promises).is_empty() {
+      for deal in cell.deals if is_shown(deal, territory.promises) {
         <Stub deal={deal}/>
       }
     }

@@ -2,7 +2,7 @@
 import icons { Icon }
 import locale
 import widgets/toasts
-import ../rules/cell { rivals_of }
+import ../rules/cell { contested_counties }
 import ../rules/clash { Clash }
 import ../rules/county_names { namesakes }
 import ../rules/ids { CountyId, PaperId }
@@ -102,9 +102,7 @@ view CountyPicker(saved: Draft, draft: Draft) {
   var offered: List<Patch> = []
 
   live own = territory.promises.filter(promise => promise.paper == draft.paper)
-  live contested = @own
-    .flat_map(promise => rivals_of(promise, territory.promises))
-    .flat_map(rival => rival.right.counties)
+  live contested = contested_counties(@own, territory.promises)
   live in_view =
     (saved.counties + draft.counties).filter_map(name => territory.book.county_named(name))
   live patches = patches_around(territory.book, @in_view, county => tint_of(county))
