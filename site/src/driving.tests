@@ -92,3 +92,8 @@ pub fn own_counties_in(book: Book) -> List<Text> {
     "{book.features[deal.feature].name}, {book.papers[deal.paper].name}: {names.join(" ")}"
   })
 }
+
+// Ticks or unticks a county in a deal's form.
+pub fn tick(tab: BrowserTab, county: Str) { tab.click(css(".ticks label > span", text: county)) }
+
+pub fn ticked(tab: BrowserTab) -> Text { tab.texts(css(".ticks input:checked + span")).join(" ") }

@@ -3,6 +3,7 @@ import ./book { Book, Deal }
 import ./clash { Promise, breaks_exclusivity, clashes, overlap }
 import ./ids { CountyId, FeatureId, PaperId }
 import ./opening { Pitch, Verdict, is_true_verdict }
+import ./own_counties { OwnCounties }
 import ./terms { Offer, Terms }
 
 pub table Shade | label: Str {
@@ -28,7 +29,9 @@ claim every verdict: Verdict {
 
 pub data Place { feature: FeatureId, paper: PaperId }
 
-pub fn Place.deal(self, terms: Terms) -> Deal { Deal { feature: @feature, paper: @paper, terms } }
+pub fn Place.deal(self, terms: Terms, counties: OwnCounties?) -> Deal {
+  Deal { feature: @feature, paper: @paper, terms, counties }
+}
 
 pub fn place_of(promise: Promise) -> Place {
   Place { feature: promise.right.feature, paper: promise.paper }

@@ -85,6 +85,19 @@ pub fn broken_by(right: Right, promises: [Promise]) -> List<Promise> {
   promises.filter(promise => clashes(right, promise.right))
 }
 
+// Those of a right's counties in which granting it would break a promise.
+pub fn clashing_counties(right: Right, promises: [Promise]) -> List<CountyId> {
+  claim every county: CountyId {
+    result.has(county)
+      == (right.counties.has(county) and any promise in promises {
+        breaks_exclusivity(Right { ..right, counties: [county] }, promise.right)
+      })
+  }
+
+  broken = broken_by(right, promises)
+  right.counties.filter(county => broken.any(promise => promise.right.counties.has(county)))
+}
+
 // Two deals that clash. `older` is the one that was entered first.
 pub data Clash { older: Promise, newer: Promise }
 

@@ -20,7 +20,7 @@ pub view CellEditor(place: Place, initial: Str, on.close) {
 
   fn save() {
     :understood(terms) = @reading else return
-    deal = place.deal(terms)
+    deal = place.deal(terms, none)
     if store.change("Deal added.", book => { book.sign(deal) }) { on.close() }
   }
 
@@ -54,7 +54,7 @@ pub view CellEditor(place: Place, initial: Str, on.close) {
           <SaveButtons can_save={false} has_clash={false} on.cancel={on.close()}/>
         }
         :understood(terms) => {
-          right = store.book.right_for(place.deal(terms))
+          right = store.book.right_for(place.deal(terms, none))
           broken = broken_by(right, store.promises)
           <p class="reading" role="status"><strong>{terms_text(terms)}</strong></p>
           <DealCheck right={right} broken={broken}/>

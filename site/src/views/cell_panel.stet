@@ -27,6 +27,7 @@ pub view CellPanel(place: Place) {
       place={place}
       amending={none}
       initial={desk.offer.terms_from(start)}
+      counties={none}
       on.close={@is_adding = false}
     />
   }

@@ -1,17 +1,20 @@
 // The form for a new deal, or for changing one.
 import time { Date }
 import widgets/dialog
+import ../rules/book { Deal }
 import ../rules/calendar { end_of_time, is_plausible }
 import ../rules/cell { Place }
-import ../rules/clash { broken_by }
-import ../rules/ids { DealId }
+import ../rules/clash { Right, broken_by, clashing_counties }
+import ../rules/ids { CountyId, DealId }
 import ../rules/merge { merged }
+import ../rules/own_counties { OwnCounties, as_own, once_each }
 import ../rules/terms { Media, Terms }
 import ../state/store
 import ../wording { place_text, year_advice }
 import ./deal_check { DealCheck, SaveButtons }
+import ./deal_counties { DealCounties }
 
-type Entry = complete(Terms) | incomplete(Text)
+type Entry<T> = complete(T) | incomplete(Text)
 
 // The last day is kept while "No end date" is ticked, in case that was a slip.
 data Ending { last: Date?, is_open: Bool }
@@ -36,7 +39,7 @@ fn Form.follow(edit self, was: Form, now: Form) {
   }
 }
 
-fn Form.entry(self) -> Entry {
+fn Form.entry(self) -> Entry<Terms> {
   first = @first else return :incomplete("Give the first day.")
   ending = if @ending.is_open { end_of_time } else { @ending.last }
   last = ending else return :incomplete("Give the last day, or tick “No end date”.")
@@ -47,8 +50,15 @@ fn Form.entry(self) -> Entry {
 }
 
 // `amending` is the deal to change, or none for a new one.
-pub view DealDialog(place: Place, amending: DealId?, initial: Terms, on.close) {
+pub view DealDialog(
+  place: Place,
+  amending: DealId?,
+  initial: Terms,
+  counties: OwnCounties?,
+  on.close,
+) {
   var form = form_for(initial)
+  var ticked: List<CountyId>? = counties
   var was = initial
 
   task follow_other_tabs {
@@ -59,12 +69,30 @@ pub view DealDialog(place: Place, amending: DealId?, initial: Terms, on.close) {
     @was = initial
   }
 
-  live entry = @form.entry()
+  live territory: List<CountyId> = store.book.papers.get(place.paper)?.counties else []
+  live choices = once_each((counties else []) + @territory)
   live others = store.promises.filter(promise => promise.deal != amending)
 
+  live clashing: List<CountyId> = if @form.entry() is :complete(terms) {
+    clashing_counties(Right { feature: place.feature, counties: @choices, terms }, @others)
+  } else {
+    []
+  }
+
+  live entry: Entry<Deal> = match @form.entry() {
+    :complete(terms) => deal_on(terms)
+    :incomplete(problem) => :incomplete(problem)
+  }
+
+  fn deal_on(terms: Terms) -> Entry<Deal> {
+    chosen = @ticked else return :complete(place.deal(terms, none))
+    own = as_own(@choices.filter(county => chosen.has(county)))
+      else return :incomplete("Tick at least one county.")
+    :complete(place.deal(terms, own))
+  }
+
   fn save() {
-    :complete(terms) = @entry else return
-    deal = place.deal(terms)
+    :complete(deal) = copy @entry else return
     is_saved = if amending is some(id) {
       store.change("Deal changed.", book => book.amend(id, deal.terms, deal.counties))
     } else {
@@ -93,15 +121,25 @@ pub view DealDialog(place: Place, amending: DealId?, initial: Terms, on.close) {
       </label>
       <label>
         <input type="checkbox" checked={edit @form.is_exclusive}/>
-        "Exclusive in this paper’s counties"
+        if @ticked is none {
+          "Exclusive in this paper’s counties"
+        } else {
+          "Exclusive in its own counties"
+        }
       </label>
+      <DealCounties
+        ticked={edit @ticked}
+        initial={counties else @territory}
+        choices={@choices}
+        clashing={@clashing}
+      />
       match @entry {
         :incomplete(problem) => {
           <p class="problem" role="status">{problem}</p>
           <SaveButtons can_save={false} has_clash={false} on.cancel={on.close()}/>
         }
-        :complete(terms) => {
-          right = store.book.right_for(place.deal(terms))
+        :complete(deal) => {
+          right = store.book.right_for(deal)
           broken = broken_by(right, @others)
           <div role="status"><DealCheck right={right} broken={broken}/></div>
           <SaveButtons can_save={true} has_clash={not broken.is_empty()} on.cancel={on.close()}/>

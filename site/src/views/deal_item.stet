@@ -31,6 +31,7 @@ pub view DealItem(deal: Promise) {
       place={place_of(deal)}
       amending={deal.deal}
       initial={terms}
+      counties={deal.own_counties()}
       on.close={@is_editing = false}
     />
   }
