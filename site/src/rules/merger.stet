@@ -68,14 +68,30 @@ pub fn Merger.new(before: Book, gone: CountyId, into: CountyId) -> Merger {
 }
 
 // The county that `gone` was merged into, as far as two versions of a book can tell. It has the
-// same name, or else it's the only county that has been gained by the papers that served `gone`.
+// same name, or else it's the only county that has been gained by the papers and deals that had it.
 pub fn merged_into(gone: CountyId, before: Book, after: Book) -> CountyId? {
   if after.county_named(before.counties[gone].name) is some(twin) { return twin }
-  gained = before.papers_in(gone).flat_map(paper => {
-    (after.papers.get(paper)?.counties else []).filter(
-      county => not before.papers[paper].counties.has(county)
-    )
-  })
+  var gained = List<CountyId>()
+  for id, was in before.papers {
+    if was.counties.has(gone) and after.papers.get(id) is some(paper) {
+      gained += paper.counties.filter(county => not was.counties.has(county))
+    }
+  }
+
+  for id, was in before.deals {
+    if was.names(gone) and after.deals.get(id)?.counties is some(own) {
+      gained += own.filter(county => not was.names(county))
+    }
+  }
 
   if Set.of(gained).size == 1 { gained[0] } else { none }
+}
+
+// Some counties of `before`, as they are `after`. One that has gone without a trace is left out.
+pub fn counties_now(counties: [CountyId], before: Book, after: Book) -> List<CountyId> {
+  counties.filter_map(id => if after.counties.has(id) {
+    id
+  } else {
+    merged_into(id, before, after)
+  })
 }

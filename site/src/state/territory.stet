@@ -5,7 +5,7 @@ import ../rules/book { Book }
 import ../rules/county_names { CountyKey, county_key, read_counties }
 import ../rules/ids { PaperId }
 import ../rules/impact { Impact, impact_of }
-import ../rules/merge { merged, merged_names }
+import ../rules/merge { merged, merged_items }
 import ../rules/merger { merged_into }
 import ../rules/names { is_same_name, tidy }
 import ./store
@@ -80,7 +80,7 @@ task follow_the_book {
     keep(Draft {
       ..it,
       name: merged(it.name, was.name, now.name),
-      counties: merged_names(names_now(it.counties), names_now(was.counties), now.counties),
+      counties: merged_items(names_now(it.counties), names_now(was.counties), now.counties),
     })
   } else if @edited.take() is not none {
     toasts.show("Another tab has removed the paper that you were editing.", kind: :error)

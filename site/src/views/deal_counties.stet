@@ -14,6 +14,13 @@ pub view DealCounties(
   // The ticks are kept while the deal follows its paper, in case that was a slip.
   var set_aside: List<CountyId>? = none
 
+  // Bringing them back would undo what another tab has changed meanwhile.
+  task forget_old_ticks {
+    restart on initial
+
+    @set_aside = none
+  }
+
   fn tick(county: CountyId, is_ticked: Bool) {
     others = (@ticked else []).filter(other => other != county)
     @ticked = if is_ticked { others + [county] } else { others }

@@ -6,11 +6,12 @@ import ../rules/calendar { end_of_time, is_plausible }
 import ../rules/cell { Place }
 import ../rules/clash { Right, broken_by, clashing_counties }
 import ../rules/ids { CountyId, DealId }
-import ../rules/merge { merged }
+import ../rules/merge { merged, merged_own_counties }
+import ../rules/merger { counties_now }
 import ../rules/own_counties { OwnCounties, as_own, once_each }
 import ../rules/terms { Media, Terms }
 import ../state/store
-import ../wording { place_text, year_advice }
+import ../wording { counties_text, place_text, year_advice }
 import ./deal_check { DealCheck, SaveButtons }
 import ./deal_counties { DealCounties }
 
@@ -69,8 +70,39 @@ pub view DealDialog(
     @was = initial
   }
 
+  // The book as it was when the ticks were last checked against it.
+  var checked_in = store.book
+
+  // Counties that were ticked when they left the map, in words.
+  var lost: Text? = none
+
+  fn as_now(named: [CountyId]) -> List<CountyId> { counties_now(named, @checked_in, store.book) }
+
+  task follow_the_counties {
+    restart on store.book
+
+    gone = (@ticked else []).filter(county => not store.book.counties.has(county))
+    if not gone.is_empty() { @lost = counties_text(@checked_in, gone) }
+    @ticked = @ticked.map(own => as_now(own))
+    if amending is some(id)
+        and @checked_in.deals.get(id) is some(before)
+        and store.book.deals.get(id) is some(saved) {
+      @ticked = merged_own_counties(
+        @ticked,
+        before.counties.map(own => as_now(own)),
+        saved.counties,
+        as_now(@checked_in.papers[before.paper].counties),
+      )
+    }
+
+    @checked_in = store.book
+  }
+
   live territory: List<CountyId> = store.book.papers.get(place.paper)?.counties else []
-  live choices = once_each((counties else []) + @territory)
+
+  // A tick stays even if another tab drops that county from the paper, as a saved one would.
+  live choices = once_each((counties else []) + @territory + (@ticked else []))
+    .filter(county => store.book.counties.has(county))
   live others = store.promises.filter(promise => promise.deal != amending)
 
   live clashing: List<CountyId> = if @form.entry() is :complete(terms) {
@@ -133,6 +165,9 @@ pub view DealDialog(
         choices={@choices}
         clashing={@clashing}
       />
+      if @lost is some(names) {
+        <p class="warning" role="alert">"The map no longer has {names}, so check the ticks."</p>
+      }
       match @entry {
         :incomplete(problem) => {
           <p class="problem" role="status">{problem}</p>
