@@ -131,6 +131,7 @@ dialog { white-space: normal; text-align: start }
   box-shadow: 5px 5px 0 rgb(0 0 0 / 0.25);
 
   form { display: grid; gap: 8px }
+  .only-in { display: block; font-size: inherit }
   p { margin: 0 }
   footer { margin: 0; padding: 0; border: 0 }
 }

@@ -37,9 +37,9 @@ table meaning(word: Str) -> Word {
 
 // The start, the length and the media come from the offer if they're left out. A deal is exclusive
 // only if it says so.
-pub fn read_terms(typed: Str, offer: Offer) -> Terms {
+pub fn read_terms(typed: Str, offer: Offer, may_be_empty: Bool = false) -> Terms {
   words = split_words(typed)
-  if words.is_empty() {
+  if words.is_empty() and not may_be_empty {
     fail Unreadable { why: "Type the dates, the use and whether it’s exclusive." }
   }
 

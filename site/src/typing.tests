@@ -1,5 +1,5 @@
 import test_tabs { BrowserTab, css, open_tab }
-import ./driving { cell, row_texts }
+import ./driving { cell, own_counties_in, row_texts, stored_book }
 
 with test_tabs
 
@@ -91,4 +91,57 @@ test "no deal is begun while the grid is previewing an unsaved territory" {
   tab.press_in(cell("The Frugal Fork", "Cedar Post"), "1")
   tab.click("Keep editing")
   expect tab.count(css(".reading")) == 0 and tab.is_visible("Revert")
+}
+
+const gulls_at_post = "New deal for The Lesser Gulls, Cedar Post"
+
+fn type_gulls_at_the_post(terms: Str) -> BrowserTab {
+  tab = open_tab("/")
+  tab.press_in(cell("The Lesser Gulls", "Cedar Post"), "4")
+  tab.type(gulls_at_post, terms)
+  tab
+}
+
+test "terms that end with some counties hold back only the neighbors there" {
+  for (ending, counties, courier) in [
+    ("except Boone Co., dunn", "Cedar Holt", "Opens Apr 1, 2028"),
+    ("only in Cedar", "Cedar", "Available"),
+  ] {
+    tab = type_gulls_at_the_post("4/1/27 1y print exclusive {ending}")
+    expect tab.has_text(css(".reading"), "Only in {counties.replace(" ", " and ")}")
+    tab.press("enter")
+    expect own_counties_in(stored_book(tab)) == ["The Lesser Gulls, Cedar Post: {counties}"]
+    row = row_texts(tab, "The Lesser Gulls")
+    expect row[0] == "Available" and row[2].starts_with(courier) and row[4] == "Available"
+    tab.click("Undo")
+    tab.close()
+  }
+
+  tab = type_gulls_at_the_post("4/1/27 1y print only")
+  tab.press("enter")
+  expect stored_book(tab).deals.size == 23 and own_counties_in(stored_book(tab)).is_empty()
+}
+
+test "an ending that's refused saves nothing" {
+  tab = type_gulls_at_the_post("")
+  for (ending, why) in [
+    ("except Pike", "Cedar Post doesn’t serve “Pike”."),
+    ("only in Ceder", "Cedar Post doesn’t serve “Ceder”."),
+    ("except", "“except” needs a list of counties after it."),
+    ("except Boone, exclusive", "Cedar Post doesn’t serve “exclusive”."),
+    ("except Boone, Cedar, Dunn, Holt", "That leaves none of this paper’s counties."),
+  ] {
+    tab.type(gulls_at_post, "4/1/27 1y print exclusive {ending}")
+    tab.press("enter")
+    expect tab.texts(css(".reading")) == [why] and tab.stored(:local, "book") is none
+  }
+}
+
+test "a column of counties can be pasted, and the warning goes by them" {
+  tab = type_in_cell("1")
+  tab.type(field, "1y print except ")
+  tab.paste(field, "Boone\r\nCedar\r\n")
+  expect tab.value(field) == "1y print except Boone, Cedar" and tab.is_enabled("Save with a clash")
+  tab.paste(field, "\nDunn")
+  expect tab.texts(css(".only-in")) == ["Only in Holt County"] and tab.is_enabled("Save deal")
 }

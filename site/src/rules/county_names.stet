@@ -123,7 +123,7 @@ pub fn read_counties(list: Str) -> List<Text> {
   counties.map(name => name.text())
 }
 
-fn entries(list: Str) -> List<Text> {
+pub fn entries(list: Str) -> List<Text> {
   var text = "{list}"
   for mark in separators { text = text.replace(mark, ",") }
   text.split(',').list().map(entry => "{entry}")

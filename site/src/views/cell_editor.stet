@@ -1,27 +1,37 @@
 // The box that opens on a cell when terms are typed into it.
 import widgets/floating
+import ../rules/book { Deal }
 import ../rules/cell { Place }
 import ../rules/clash { broken_by }
-import ../rules/terms { Terms }
-import ../shorthand { read_terms }
 import ../state/desk
 import ../state/store
+import ../typed_counties { read_deal }
 import ../wording { place_text, terms_text }
 import ./deal_check { DealCheck, SaveButtons }
 import ./grid_cell { cell_id }
+import ./parts { OnlyIn }
 
-type Reading = understood(Terms) | refused(Text)
+type Reading = understood(Deal) | refused(Text)
 
 pub view CellEditor(place: Place, initial: Str, on.close) {
   var typed: Text = initial
-  live reading = Reading.understood(read_terms(@typed, desk.offer)) catch e {
+  live reading = Reading.understood(read_deal(@typed, desk.offer, place, store.book)) catch e {
     Reading.refused(e.why)
   }
 
   fn save() {
-    :understood(terms) = @reading else return
-    deal = place.deal(terms, none)
+    :understood(deal) = copy @reading else return
     if store.change("Deal added.", book => { book.sign(deal) }) { on.close() }
+  }
+
+  // The field itself would turn the line breaks in a list of counties into spaces.
+  fn paste(pasted: TextEvent) {
+    if not pasted.text.has('\n') { return }
+    pasted.prevent_default()
+    (from, to) = pasted.selection else (@typed.size, @typed.size)
+    start = concat([@typed.bytes[..from], pasted.text.lines().join(", ")]).utf8_lossy()
+    @typed = concat([start, @typed.bytes[to..]]).utf8_lossy()
+    Window.place_caret("typed-terms", start)
   }
 
   // A stray click neither signs a deal nor throws away what was typed.
@@ -46,17 +56,36 @@ pub view CellEditor(place: Place, initial: Str, on.close) {
       on.keydown.enter={if event.repeat { event.prevent_default() }}
     >
       <label for="typed-terms">"New deal for {place_text(store.book, place)}"</label>
-      <input id="typed-terms" autofocus autocomplete="off" spellcheck="false" value={edit @typed}/>
+      <input
+        id="typed-terms"
+        autofocus
+        autocomplete="off"
+        spellcheck="false"
+        value={edit @typed}
+        on.paste={paste(event)}
+      />
       match @reading {
         :refused(why) => {
           <p class="reading muted" role="status">{why}</p>
           <p class="muted">"For example: " <code>"6/1/27 for 2 years, print, exclusive"</code></p>
+          <p class="muted">
+            "It may end with "
+            <code>"except"</code>
+            " or "
+            <code>"only in"</code>
+            ", and some counties."
+          </p>
           <SaveButtons can_save={false} has_clash={false} on.cancel={on.close()}/>
         }
-        :understood(terms) => {
-          right = store.book.right_for(place.deal(terms, none))
+        :understood(deal) => {
+          right = store.book.right_for(deal)
           broken = broken_by(right, store.promises)
-          <p class="reading" role="status"><strong>{terms_text(terms)}</strong></p>
+          <p class="reading" role="status">
+            <strong>{terms_text(deal.terms)}</strong> <OnlyIn
+              book={store.book}
+              counties={deal.counties}
+            />
+          </p>
           <DealCheck right={right} broken={broken}/>
           <SaveButtons can_save={true} has_clash={not broken.is_empty()} on.cancel={on.close()}/>
         }
