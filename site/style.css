@@ -145,6 +145,8 @@ dialog { white-space: normal; text-align: start }
   strong { font: 700 1.3rem/1.2 var(--font-heading) }
 }
 
+.clear-counties { display: grid; justify-items: start; gap: 4px; padding: 10px 12px; border-radius: 4px }
+
 .shade-available { color: var(--green); background: var(--green-tint) }
 
 .shade-clash { color: #fff; background: var(--red-fill) }

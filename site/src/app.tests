@@ -10,8 +10,9 @@ test "the grid opens on a sample, shaded for an exclusive year in print from nex
 
   // The Post and the Times are free from September, but the Eagle's year cuts their term short.
   expect row_texts(tab, "Pickle Street") == [
-    "Opens Sep 1, 2027", "Available", "Exclusive Sep ’26–Aug ’27", "Opens Jan 1, 2029",
-    "Exclusive Jan ’28–Dec ’28", "Opens Jan 1, 2029", "Opens Sep 1, 2027", "Available",
+    "Opens Sep 1, 2027 3 of 4 clear", "Available", "Exclusive Sep ’26–Aug ’27",
+    "Opens Jan 1, 2029 2 of 4 clear", "Exclusive Jan ’28–Dec ’28", "Opens Jan 1, 2029 3 of 5 clear",
+    "Opens Sep 1, 2027 4 of 5 clear", "Available",
   ]
 }
 
@@ -32,22 +33,22 @@ test "a cell shows its deal's media as icons, and spells them out for a screen r
 test "a shorter term fits a gap, and an open-ended one doesn't" {
   tab = open_tab("/")
   tab.type("For", "3 months")
-  expect row_texts(tab, "Pickle Street")[3] == "Opens Sep 1, 2027"
+  expect row_texts(tab, "Pickle Street")[3] == "Opens Sep 1, 2027 3 of 4 clear"
   tab.type("For", "No end date")
-  expect row_texts(tab, "Pickle Street")[3] == "Opens Jan 1, 2029"
+  expect row_texts(tab, "Pickle Street")[3] == "Opens Jan 1, 2029 2 of 4 clear"
   expect tab.texts(css(".term")) == ["Apr 1, 2027 onward"]
 }
 
 test "the shades follow the offer's medium and exclusivity" {
   tab = open_tab("/")
-  expect row_texts(tab, "Overdue")[6] == "Blocked"
+  expect row_texts(tab, "Overdue")[6] == "Blocked 3 of 5 clear"
   tab.click("Exclusive offer")
 
   // The Herald's open-ended deal isn't exclusive, which leaves just the Ledger's in the way.
-  expect row_texts(tab, "Overdue")[6] == "Opens Jun 1, 2027"
+  expect row_texts(tab, "Overdue")[6] == "Opens Jun 1, 2027 4 of 5 clear"
   expect row_texts(tab, "Overdue")[4] == "Available"
   tab.click("Online")
-  expect row_texts(tab, "Overdue")[4] == "Opens Oct 1, 2027"
+  expect row_texts(tab, "Overdue")[4] == "Opens Oct 1, 2027 3 of 4 clear"
 }
 
 test "a sold cell says so if the offer's medium is still for sale there" {
@@ -66,7 +67,7 @@ test "an offer never starts in the past, even if the page is left open" {
   tab.type("From", "2020-01-01")
   expect tab.texts(css(".term")) == ["Today is the earliest start: Mar 1, 2027 – Feb 29, 2028"]
   expect row_texts(tab, "The Lesser Gulls")[..2]
-    == ["Opens Apr 1, 2027", "Exclusive Apr ’26–Mar ’27"]
+    == ["Opens Apr 1, 2027 3 of 4 clear", "Exclusive Apr ’26–Mar ’27"]
   wait(16h)
   expect tab.texts(css(".term")) == ["Today is the earliest start: Mar 2, 2027 – Mar 1, 2028"]
 }

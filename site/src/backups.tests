@@ -25,7 +25,7 @@ test "a book can be built from nothing" {
   tab.click(cell("Moth", "Star"))
   tab.press("enter")
   tab.press("enter")
-  expect row_texts(tab, "Moth") == ["Exclusive Apr ’27–Mar ’28", "Opens Apr 1, 2028"]
+  expect row_texts(tab, "Moth") == ["Exclusive Apr ’27–Mar ’28", "Opens Apr 1, 2028 1 of 2 clear"]
 }
 
 test "a backup brings the book back, after asking" {

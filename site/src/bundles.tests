@@ -41,7 +41,8 @@ test "a bundle that's signed at its opening adds no clash, and is undone in one 
   // The ticks are cleared, so a second click can't sign it twice.
   expect tab.count(css(".panel-footer")) == 0
   tab.click("Undo")
-  expect row_texts(tab, "Captain Turnip")[3] == "Opens Jan 1, 2028" and tab.is_disabled("Undo")
+  expect row_texts(tab, "Captain Turnip")[3] == "Opens Jan 1, 2028 3 of 4 clear"
+    and tab.is_disabled("Undo")
 }
 
 test "the checklist gives each feature's own verdict at that paper, even one that it has" {

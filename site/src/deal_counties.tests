@@ -39,7 +39,7 @@ test "leaving Pike out of one deal settles its clash, and changes no other deal"
 
   expect row_texts(tab, "Captain Turnip")[2] == "Exclusive Jul ’26–Dec ’27 6 counties"
   expect tab.texts(css(".heading.paper"))[2] == "Capital Courier 7 counties"
-  expect row_texts(tab, "Small Change")[5].starts_with("Opens Dec 1, 2027")
+  expect row_texts(tab, "Small Change")[5] == "Opens Dec 1, 2027 4 of 5 clear"
   for target in ["Contracts", "Download CSV"] { tab.click(target) }
   rows = csv.rows(tab.downloads()[0].text(), ',')[1..].map(row => "{row[0]}: {row[7]}")
   expect rows.size == 22

@@ -16,8 +16,8 @@ test "a new deal starts from the first clear term, and shades its neighbors once
   tab.click("Save deal")
   tab.reload()
   expect row_texts(tab, "The Lesser Gulls")[1..7] == [
-    "Opens Nov 1, 2028",
-    "Opens Nov 1, 2028",
+    "Opens Nov 1, 2028 3 of 4 clear",
+    "Opens Nov 1, 2028 6 of 7 clear",
     "Available",
     "Available",
     "Available",
@@ -94,7 +94,7 @@ test "a deleted deal comes back with Undo, and goes again with Redo" {
   tab.click("Delete deal")
   expect row_texts(tab, "Moth & Lantern")[1] == "Available"
   tab.press("ctrl+z")
-  expect row_texts(tab, "Moth & Lantern")[1] == "Blocked"
+  expect row_texts(tab, "Moth & Lantern")[1] == "Blocked 3 of 4 clear"
   tab.click("Redo")
   expect row_texts(tab, "Moth & Lantern")[1] == "Available"
 }

@@ -6,6 +6,7 @@ import time { Date }
 import ./driving { cell, is_marked, legend }
 import ./rules/book { Book, Deal, Feature }
 import ./rules/helpers { day }
+import ./rules/own_counties { as_own }
 import ./rules/terms { Media, Terms }
 import ./wording { date_text, short_span_text, terms_text }
 
@@ -18,6 +19,16 @@ table Client | counties: Str {
   post       | "Birch Cedar"
   sun        | "Cedar"
 }
+
+// A deal's own counties, which its paper needn't serve any longer.
+table Own   | counties: Str {
+  ash       | "Ash"
+  birch     | "Birch"
+  cedar     | "Cedar"
+  both_ends | "Ash Cedar"
+}
+
+fn names_in(counties: Str) -> List<Text> { counties.words().list().map(name => "{name}") }
 
 // Today is March 1. Each of these is a day from another, or from the end of a month's term.
 table When   | date: Str {
@@ -38,12 +49,26 @@ data Drawn {
   last: When,
   media: Media,
   is_exclusive: Bool,
+  own: Own?,
 } where Int(first) <= Int(last) and first != :never_ends
 
 type Few = List<Drawn> where it.size <= 6
 
 data Asked { is_from_mid_month: Bool, has_end: Bool, media: Media, is_exclusive: Bool }
-data Sale { strip: Strip, client: Client, terms: Terms }
+data Sale { strip: Strip, client: Client, terms: Terms, own: List<Text> = [] }
+
+fn Sale.counties(self) -> List<Text> {
+  if @own.is_empty() { names_in(@client.counties) } else { @own }
+}
+
+// What's added to a deal's terms in its cell, after `gap`.
+fn Sale.count_text(self, gap: Str) -> Text {
+  if @own.is_empty() { "" } else { "{gap}{@own.size.with_noun("county", "counties")}" }
+}
+
+fn in_words(counties: [Text]) -> Text {
+  "{counties.join(" and ")} {if counties.size == 1 { "County" } else { "counties" }}"
+}
 
 fn Drawn.sale(self) -> Sale {
   (first, last) = (day(@first.date), day(@last.date))
@@ -51,6 +76,7 @@ fn Drawn.sale(self) -> Sale {
     strip: @strip,
     client: @client,
     terms: Terms { first, last, media: @media, is_exclusive: @is_exclusive },
+    own: names_in(@own?.counties else ""),
   }
 }
 
@@ -72,7 +98,7 @@ fn Asked.sale(self, strip: Strip, client: Client, first: Date) -> Sale {
 
 fn clash(a: Sale, b: Sale) -> Bool {
   a.strip == b.strip
-    and a.client.counties.words().list().any(county => b.client.counties.contains(county))
+    and a.counties().any(county => b.counties().has(county))
     and (a.terms.media == b.terms.media or a.terms.media == :both or b.terms.media == :both)
     and max(a.terms.first, b.terms.first) <= min(a.terms.last, b.terms.last)
     and (a.terms.is_exclusive or b.terms.is_exclusive)
@@ -93,6 +119,20 @@ fn World.own(self, strip: Strip, client: Client) -> List<Int> {
 
 fn World.broken(self, strips: [Strip], client: Client, start: Date) -> List<Sale> {
   @sales.filter(sale => strips.any(strip => clash(@asked.sale(strip, client, start), sale)))
+}
+
+fn World.clear(self, strips: [Strip], client: Client) -> List<Text> {
+  names_in(client.counties).filter(county => {
+    strips.all(strip => {
+      offered = Sale { ..@asked.sale(strip, client, @asked.start()), own: [county] }
+      not @sales.any(sale => clash(offered, sale))
+    })
+  })
+}
+
+// No paper has more than two counties, so if just some are clear, that's one of two.
+fn World.is_partly_clear(self, strips: [Strip], client: Client) -> Bool {
+  0 < @clear(strips, client).size < names_in(client.counties).size
 }
 
 // Every deal that ends has ended by May, so no later day needs trying.
@@ -118,12 +158,16 @@ fn World.shade(self, strip: Strip, client: Client) -> Text {
 // What a cell shows, and what it says to a screen reader.
 fn World.cell_texts(self, strip: Strip, client: Client) -> (Text, Text) {
   (shade, verdict, own) = (@shade(strip, client), @verdict([strip], client), @own(strip, client))
-  if shade is not ("clash" | "sold") { return (verdict, verdict) }
+  if shade is not ("clash" | "sold") {
+    if not @is_partly_clear([strip], client) { return (verdict, verdict) }
+    return ("{verdict} 1 of 2 clear", "{verdict}. Clear in 1 of 2 counties")
+  }
+
   var parts: List<Text> = if shade == "clash" { ["Clash"] } else { [] }
   for at in own.filter(it => @is_current(it) or @rivals(it) > 0) {
-    terms = @sales[at].terms
+    (terms, count) = (@sales[at].terms, @sales[at].count_text(" "))
     parts.push(
-      "{if terms.is_exclusive { "Exclusive" } else { "Non-excl." }} {short_span_text(terms)}"
+      "{if terms.is_exclusive { "Exclusive" } else { "Non-excl." }} {short_span_text(terms)}{count}"
     )
   }
 
@@ -133,22 +177,21 @@ fn World.cell_texts(self, strip: Strip, client: Client) -> (Text, Text) {
     parts.push("{@asked.media.label} available")
   }
 
-  spoken = own.map(at => terms_text(@sales[at].terms)).join(". ")
+  spoken = own.map(at => terms_text(@sales[at].terms) + @sales[at].count_text(", ")).join(". ")
   (parts.join(" "), "{if shade == "clash" { "Clash" } else { "Sold" }}. {spoken}")
 }
 
 fn book_of(sales: [Sale]) -> Book {
   var book = Book()
   features = Strip.all.map(it => book.add_feature(Feature { name: it.name, kind: :comic }))
-  papers = Client.all.map(it => {
-    book.save_paper(none, it.name, it.counties.words().list().map(name => "{name}"))
-  })
+  papers = Client.all.map(it => { book.save_paper(none, it.name, names_in(it.counties)) })
 
   for it in sales {
     book.sign(Deal {
       feature: features[Int(it.strip)],
       paper: papers[Int(it.client)],
       terms: it.terms,
+      counties: as_own(it.own.filter_map(name => book.county_spelled(name))),
     })
   }
 
@@ -210,8 +253,27 @@ test "a cell's panel has its deals, all their rivals, and the model's opening" (
     in_the_way = world.sales.filter(
       sale => passed_over.any(start => clash(asked.sale(:moth, client, start), sale))
     )
-    expect tab.texts(css(".obstacles li"))
-      == in_the_way.map(it => "{it.client.name} is in the way {terms_text(it.terms)}")
+    expect tab.texts(css(".obstacles li")) == in_the_way.map(it => {
+      only_in = if it.own.is_empty() { "" } else { " Only in {in_words(it.own)}" }
+      "{it.client.name} is in the way {terms_text(it.terms)}{only_in}"
+    })
+
+    is_partly_clear = world.is_partly_clear([:moth], client)
+    expect tab.count(css(".clear-counties")) == Int(is_partly_clear)
+    if is_partly_clear {
+      offered = Sale {
+        ..asked.sale(:moth, client, asked.start()),
+        own: world.clear([:moth], client),
+      }
+
+      expect tab.texts(css(".clear-counties span"))
+        == ["{terms_text(offered.terms)}, is clear in {in_words(offered.own)}."]
+      for target in ["Sell it just there…", "Save deal"] { tab.click(target) }
+      expect tab.stored(:local, "book") == json.encode(book_of(world.sales + [offered]))
+
+      // The next paper's panel is compared with the same world.
+      tab.store(:local, "book", json.encode(book_of(world.sales)))
+    }
   }
 }
 

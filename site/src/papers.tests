@@ -85,7 +85,7 @@ test "a new paper needs its own name and a county, and a respelled county is the
   expect tab.texts(css(".new-counties")) == ["New to the map, so check the spelling: Zephyr"]
   expect legend(tab) == "Available 24, Opens later 19, Blocked 9, Sold 16, Clash 4"
   tab.click("Save paper")
-  expect row_texts(tab, "Moth & Lantern")[8] == "Blocked"
+  expect row_texts(tab, "Moth & Lantern")[8] == "Blocked 1 of 2 clear"
 }
 
 test "deleting a paper takes its deals, and ends another tab's edit of it" {
@@ -175,7 +175,7 @@ test "Redo leaves the book alone too while a territory is unsaved" {
 
 test "an empty cell and its heading preview the unsaved territory" {
   tab = editing("Elk Eagle")
-  expect row_texts(tab, "Captain Turnip")[4] == "Opens Jul 1, 2028"
+  expect row_texts(tab, "Captain Turnip")[4] == "Opens Jul 1, 2028 3 of 4 clear"
   toggle(tab, "Knox")
   expect row_texts(tab, "Captain Turnip")[4] == "Available"
   expect tab.texts(css(".heading.paper"))[4] == "Elk Eagle 3 counties"

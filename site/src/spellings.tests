@@ -70,7 +70,7 @@ test "a paper in Boone Co. serves the book's Boone, where the Beacon's exclusive
   tab.paste(field, "Boone Co.; Cedar Co.")
   expect chips(tab) == ["Boone", "Cedar"] and tab.count(css(".new-counties")) == 0
   tab.click("Save paper")
-  expect row_texts(tab, "Moth & Lantern")[8] == "Blocked"
+  expect row_texts(tab, "Moth & Lantern")[8] == "Blocked 1 of 2 clear"
 }
 
 test "Co. is still Colorado after a comma or County, whether it's pasted or typed" {

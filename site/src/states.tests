@@ -41,7 +41,7 @@ test "two papers in one state clash only once they share a county" {
   enter(tab, "cook il")
   tab.click("Save paper")
   expect tab.texts(css(".heading.paper small"))[9] == "2 counties"
-  expect row_texts(tab, "The Lesser Gulls")[9] == "Opens Apr 1, 2028"
+  expect row_texts(tab, "The Lesser Gulls")[9] == "Opens Apr 1, 2028 1 of 2 clear"
   type_deal(tab, "Cairo Citizen", "4/1/27 1y print")
   expect tab.texts(css(".broken li")) == [
     "Clashes with Chicago Sun (exclusive print) Print in Cook County, IL, Apr 1, 2027 – Mar 31, 2028",

@@ -66,7 +66,8 @@ test "an exclusive that has run since 1998 blocks its neighbors" {
   expect tab.texts(css(".reading")) == ["Exclusive print, Sep 1, 1998 onward"]
   tab.press("enter")
   row = row_texts(tab, "The Lesser Gulls")
-  expect row[0] == "Available" and row[3..6] == ["Blocked", "Exclusive Sep ’98 onward", "Blocked"]
+  expect row[0] == "Available"
+    and row[3..6] == ["Blocked 3 of 4 clear", "Exclusive Sep ’98 onward", "Blocked 4 of 5 clear"]
 }
 
 test "a deal from 2098 can't be mistaken for one from 1998" {
@@ -104,7 +105,7 @@ fn type_gulls_at_the_post(terms: Str) -> BrowserTab {
 
 test "terms that end with some counties hold back only the neighbors there" {
   for (ending, counties, courier) in [
-    ("except Boone Co., dunn", "Cedar Holt", "Opens Apr 1, 2028"),
+    ("except Boone Co., dunn", "Cedar Holt", "Opens Apr 1, 2028 6 of 7 clear"),
     ("only in Cedar", "Cedar", "Available"),
   ] {
     tab = type_gulls_at_the_post("4/1/27 1y print exclusive {ending}")
@@ -112,7 +113,7 @@ test "terms that end with some counties hold back only the neighbors there" {
     tab.press("enter")
     expect own_counties_in(stored_book(tab)) == ["The Lesser Gulls, Cedar Post: {counties}"]
     row = row_texts(tab, "The Lesser Gulls")
-    expect row[0] == "Available" and row[2].starts_with(courier) and row[4] == "Available"
+    expect row[0] == "Available" and row[2] == courier and row[4] == "Available"
     tab.click("Undo")
     tab.close()
   }

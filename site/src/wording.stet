@@ -94,7 +94,11 @@ pub fn place_text(book: Book, place: Place) -> Text {
 
 // All that a cell's color and icons say, for someone who can't see them.
 pub fn cell_text(cell: Cell) -> Text {
-  if cell.shade is not (:sold | :clash) { return verdict_text(cell.verdict) }
+  if cell.shade is not (:sold | :clash) {
+    if not cell.is_partly_clear() { return verdict_text(cell.verdict) }
+    return "{verdict_text(cell.verdict)}. Clear in {cell.clear.size} of {cell.served} counties"
+  }
+
   "{cell.shade.label}. {cell.deals.map(deal => short_deal_text(deal)).join(". ")}"
 }
 

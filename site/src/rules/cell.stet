@@ -2,7 +2,7 @@
 import ./book { Book, Deal }
 import ./clash { Promise, breaks_exclusivity, clashes, overlap }
 import ./ids { CountyId, FeatureId, PaperId }
-import ./opening { Pitch, Verdict, is_true_verdict }
+import ./opening { Pitch, Verdict, is_clear_in, is_true_verdict }
 import ./own_counties { OwnCounties }
 import ./terms { Offer, Terms }
 
@@ -41,8 +41,17 @@ pub fn pitch_at(book: Book, place: Place, offer: Offer) -> Pitch {
   Pitch { features: [place.feature], counties: book.papers[place.paper].counties, offer }
 }
 
-// `verdict` is about a further sale, so a cell has one even if it's sold.
-pub data Cell { deals: List<Promise>, verdict: Verdict, shade: Shade }
+// `verdict` and `clear` are about a further sale, so a cell has them even if it's sold. `served` is
+// how many counties its paper has.
+pub data Cell {
+  deals: List<Promise>,
+  verdict: Verdict,
+  shade: Shade,
+  clear: List<CountyId>,
+  served: Size,
+}
+
+pub fn Cell.is_partly_clear(self) -> Bool { @verdict != :available and not @clear.is_empty() }
 
 // The other deals that this one clashes with.
 pub fn rivals_of(promise: Promise, promises: [Promise]) -> List<Promise> {
@@ -101,6 +110,11 @@ pub spec fn is_true_cell(
 
   cell.shade == shade
     and is_true_verdict(cell.verdict, pitch, promises)
+    and cell.served == pitch.counties.size
+    and (every county: CountyId {
+      cell.clear.has(county)
+        == (pitch.counties.has(county) and is_clear_in(county, pitch, promises))
+    })
     and every promise: Promise {
       cell.deals.has(promise) == (promises.has(promise) and is_in(promise, feature, paper))
     }
@@ -117,7 +131,8 @@ pub fn cell_at(
   claim is_true_cell(result, book, feature, paper, offer, promises)
 
   deals = promises.filter(promise => promise.right.feature == feature and promise.paper == paper)
-  verdict = pitch_at(book, Place { feature, paper }, offer).verdict(promises)
+  pitch = pitch_at(book, Place { feature, paper }, offer)
+  verdict = pitch.verdict(promises)
   shade = if deals.any(deal => not rivals_of(deal, promises).is_empty()) {
     Shade.clash
   } else if deals.any(deal => deal.right.terms.last >= offer.start) {
@@ -126,7 +141,7 @@ pub fn cell_at(
     shade_for(verdict)
   }
 
-  Cell { deals, verdict, shade }
+  Cell { deals, verdict, shade, clear: pitch.clear_counties(promises), served: pitch.counties.size }
 }
 
 // One feature's cells. Only its own deals can matter, so they're picked out once for the whole row.

@@ -65,6 +65,33 @@ pub fn Pitch.verdict(self, promises: [Promise]) -> Verdict {
   if start == @offer.start { :available } else { :opens(start) }
 }
 
+// Whether the whole term, from the offer's start, would break no promise in this county.
+pub spec fn is_clear_in(county: CountyId, pitch: Pitch, promises: [Promise]) -> Bool {
+  is_clear(Pitch { ..pitch, counties: [county] }, pitch.offer.start, promises)
+}
+
+pub fn Pitch.clear_counties(self, promises: [Promise]) -> List<CountyId> {
+  claim every county: CountyId {
+    result.has(county) == (@counties.has(county) and is_clear_in(county, self, promises))
+  }
+
+  // Selling in all of them at once breaks no promise either.
+  claim is_clear(Pitch { ..self, counties: result }, @offer.start, promises)
+
+  // They're the whole territory just when the pitch is available.
+  claim is_clear(self, @offer.start, promises) == every county in @counties { result.has(county) }
+
+  wanted = @offer.terms()
+  var clear = @counties
+  for promise in promises {
+    if share_a_day(wanted, promise.right.terms) and @competes_with(promise.right) {
+      clear.retain(county => not promise.right.counties.has(county))
+    }
+  }
+
+  clear
+}
+
 // Whether the promise would be broken by some start that the verdict passes over.
 spec fn is_in_the_way(promise: Promise, pitch: Pitch, verdict: Verdict) -> Bool {
   any day: Date {

@@ -92,3 +92,15 @@ test "the search agrees with trying every day in turn" (
   expect Pitch { ..year_pitch(), offer }.verdict(against(taken))
     == if expected == base { :available } else { :opens(expected) }
 }
+
+test "a county is clear only if the whole term is, from the offer's own start" {
+  clear = [
+    exclusive("2026-01-01", "2027-02-28"),
+    exclusive("2026-01-01", "2027-03-01"),
+    shared("2028-02-29", ""),
+    shared("2028-03-01", ""),
+    exclusive("2027-03-01", "", media: :online),
+  ].map(terms => year_pitch().clear_counties(against([terms])).map(id => Int(id)))
+
+  expect clear == [[1, 2], [1], [1], [1, 2], [1, 2]]
+}

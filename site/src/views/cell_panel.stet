@@ -1,17 +1,26 @@
 // One cell in full: its deals, their clashes, and why the offer can or can't be sold there.
-import ../rules/cell { Place, pitch_at, shade_for }
-import ../rules/opening { Verdict }
+import ../rules/cell { Cell, Place, pitch_at, shade_for }
+import ../rules/own_counties { OwnCounties, as_own }
+import ../rules/terms { Terms }
 import ../state/desk
 import ../state/store
 import ../wording { terms_text, verdict_text }
 import ./cell_pictures { Calendar, Territory }
 import ./deal_dialog { DealDialog }
 import ./deal_item { DealItem }
-import ./parts { OnlyIn, PanelHeader, PaperLink }
+import ./parts { ClearCounties, OnlyIn, PanelHeader, PaperLink }
 
 pub view CellPanel(place: Place) {
-  var is_adding = false
+  // What the form for a new deal was filled in with, while that's open.
+  var adding: (Terms, OwnCounties?)? = none
   live found = desk.cell_at(place)
+
+  fn add_deal(cell: Cell) {
+    start = cell.verdict.start(desk.offer) else desk.offer.start
+    @adding = (desk.offer.terms_from(start), none)
+  }
+
+  fn sell_where_clear(cell: Cell) { @adding = (desk.offer.terms(), as_own(cell.clear)) }
 
   cell = @found else return
 
@@ -19,20 +28,19 @@ pub view CellPanel(place: Place) {
     kicker={store.book.papers[place.paper].name}
     title={store.book.features[place.feature].name}
   >
-    <button class="primary" on.click={@is_adding = true}>"Add a deal"</button>
+    <button class="primary" on.click={add_deal(cell)}>"Add a deal"</button>
   </PanelHeader>
-  if @is_adding {
-    start = cell.verdict.start(desk.offer) else desk.offer.start
+  if @adding is some((terms, counties)) {
     <DealDialog
       place={place}
       amending={none}
-      initial={desk.offer.terms_from(start)}
-      counties={none}
-      on.close={@is_adding = false}
+      initial={terms}
+      counties={counties}
+      on.close={@adding = none}
     />
   }
   if cell.deals.is_empty() {
-    <Prospect title="Selling it here" place={place} verdict={cell.verdict}/>
+    <Prospect title="Selling it here" place={place} cell={cell} on.sell={sell_where_clear(cell)}/>
     <Calendar place={place} cell={cell}/>
     <Territory place={place} cell={cell}/>
   } else {
@@ -44,12 +52,19 @@ pub view CellPanel(place: Place) {
     </section>
     <Territory place={place} cell={cell}/>
     <Calendar place={place} cell={cell}/>
-    <Prospect title="Selling it here again" place={place} verdict={cell.verdict}/>
+    <Prospect
+      title="Selling it here again"
+      place={place}
+      cell={cell}
+      on.sell={sell_where_clear(cell)}
+    />
   }
 }
 
-view Prospect(title: Str, place: Place, verdict: Verdict) {
-  live obstacles = pitch_at(store.book, place, desk.offer).obstacles(verdict, store.promises)
+view Prospect(title: Str, place: Place, cell: Cell, on.sell) {
+  live obstacles = pitch_at(store.book, place, desk.offer).obstacles(cell.verdict, store.promises)
+
+  verdict = cell.verdict
 
   <section>
     <h3>{title}</h3>
@@ -63,6 +78,11 @@ view Prospect(title: Str, place: Place, verdict: Verdict) {
         </span>
       }
     </div>
+    if cell.is_partly_clear() {
+      <ClearCounties book={store.book} clear={cell.clear} served={cell.served} offer={desk.offer}>
+        <button class="small" on.click={on.sell()}>"Sell it just there…"</button>
+      </ClearCounties>
+    }
     if not @obstacles.is_empty() {
       <ul class="notes obstacles" aria-label="In the way">
         for promise in @obstacles {

@@ -53,3 +53,4 @@
 .shade-clash .stub { padding-top: 0; border: 0; color: inherit; background: none }
 
 .extra { padding: 1px; border-radius: 3px; font-size: 0.76rem }
+.clear-count { align-self: center; padding: 0 6px; border-radius: 3px; color: var(--green); background: var(--green-tint); font-size: 0.76rem }

@@ -80,10 +80,15 @@ view Contents(cell: Cell) {
         <small class="extra shade-available">"{desk.offer.media.label} available"</small>
       }
     }
-    else => match cell.verdict {
-      :available => <span>"Available"</span>
-      :opens(start) => <span>"Opens " <b>{date_text(start)}</b></span>
-      :blocked => <span>"Blocked"</span>
+    else => {
+      match cell.verdict {
+        :available => <span>"Available"</span>
+        :opens(start) => <span>"Opens " <b>{date_text(start)}</b></span>
+        :blocked => <span>"Blocked"</span>
+      }
+      if cell.is_partly_clear() {
+        <small class="clear-count">"{cell.clear.size} of {cell.served} clear"</small>
+      }
     }
   }
 }

@@ -3,9 +3,11 @@ import icons { Icon }
 import ../rules/book { Book }
 import ../rules/cell { place_of }
 import ../rules/clash { Clash, Promise }
+import ../rules/ids { CountyId }
 import ../rules/own_counties { OwnCounties }
+import ../rules/terms { Offer }
 import ../state/panel
-import ../wording { counties_text, overlap_text }
+import ../wording { counties_text, overlap_text, terms_text }
 
 pub view PanelHeader(kicker: Str, title: Str, children: view()) {
   <header class="panel-header">
@@ -29,6 +31,21 @@ pub view OnlyIn(book: Book, counties: OwnCounties?) {
   own = counties else return
 
   <small class="only-in">"Only in {counties_text(book, own)}"</small>
+}
+
+// The counties in which an offer could be sold now, of the `served` that its paper has.
+pub view ClearCounties(
+  book: Book,
+  clear: [CountyId],
+  served: Size,
+  offer: Offer,
+  children: view(),
+) {
+  <div class="clear-counties shade-available">
+    <strong>"Clear in {clear.size} of {served.with_noun("county", "counties")}"</strong>
+    <span>"{terms_text(offer.terms())}, is clear in {counties_text(book, clear)}."</span>
+    children()
+  </div>
 }
 
 pub view ClashItem(book: Book, clash: Clash) {
