@@ -145,7 +145,7 @@ dialog { white-space: normal; text-align: start }
   strong { font: 700 1.3rem/1.2 var(--font-heading) }
 }
 
-.clear-counties { display: grid; justify-items: start; gap: 4px; padding: 10px 12px; border-radius: 4px }
+.clear-counties { display: grid; justify-items: start; gap: 4px; padding: 10px 12px; border-radius: 4px; scroll-margin-bottom: 10rem }
 
 .shade-available { color: var(--green); background: var(--green-tint) }
 

@@ -1,6 +1,6 @@
 import json
 import test_tabs { BrowserTab, css, open_blank_tab, open_tab, role }
-import ./driving { cell, is_marked, row_texts }
+import ./driving { cell, is_marked, own_counties_in, row_texts, stored_book }
 import ./rules/book { Book, Deal, Feature }
 import ./rules/helpers { exclusive }
 
@@ -57,10 +57,37 @@ test "the checklist gives each feature's own verdict at that paper, even one tha
 
 test "a blocked bundle offers no date, but can be signed anyway" {
   tab = trying("Cedar Post", ["Moth & Lantern", "The Lesser Gulls"])
-  expect tab.texts(css(".verdict")) == ["Blocked No start date is clear for the whole bundle."]
+  expect tab.texts(css(".verdict"))
+    == ["Blocked Clear in 2 counties No start date is clear for the whole bundle."]
   tab.click("Sign anyway")
   tab.click("Close panel")
   expect tab.is_visible("4 clashes to settle")
+}
+
+test "a bundle can be signed in just the counties that are clear for all of it, with one Undo" {
+  tab = trying("Union Dispatch", ["Captain Turnip", "Overdue"])
+  expect tab.texts(css(".verdict strong")) == ["Blocked"]
+  expect tab.texts(css(".clear-counties span"))
+    == ["Exclusive print, Apr 1, 2027 – Mar 31, 2028, is clear in Amity and Teller counties."]
+  for target in ["Sign 2 deals just there", "Close panel"] { tab.click(target) }
+  expect own_counties_in(stored_book(tab))
+    == ["Captain Turnip, Union Dispatch: Amity Teller", "Overdue, Union Dispatch: Amity Teller"]
+  expect stored_book(tab).deals.values()[22..].map(deal => deal.terms)
+    == List.filled(2, exclusive("2027-04-01", "2028-03-31"))
+  expect tab.is_visible("2 clashes to settle")
+  tab.click("Undo")
+  expect stored_book(tab).deals.size == 22 and tab.is_disabled("Undo")
+}
+
+test "with no county clear, or all of them, a bundle is only for the whole territory" {
+  tab = trying("Alder Beacon", ["Moth & Lantern"])
+  expect tab.count(css(".clear-counties")) == 0
+  expect tab.texts(css(".verdict")) == ["Blocked No start date is clear for the whole bundle."]
+  for feature in ["Moth & Lantern", "The Frugal Fork"] { tab.click(role(:checkbox, feature)) }
+  expect tab.texts(css(".clear-counties strong")) == ["Clear in 4 of 4 counties"]
+  expect tab.count(css(".clear-counties button")) == 0
+  tab.click("Sign 1 deal from Apr 1, 2027")
+  expect stored_book(tab).deals.size == 23 and own_counties_in(stored_book(tab)).is_empty()
 }
 
 test "a bundle starts from the open cell, follows clicks in the grid, and follows the offer" {
@@ -96,6 +123,14 @@ test "a laptop shows how many promises a bundle would break, and all of the firs
   ]
   expect is_in_sight(tab, css(".broken h3"))
   expect is_in_sight(tab, css(".broken li:first-child"))
+}
+
+test "the clear counties can be brought into sight from under many broken promises" {
+  tab = trying("Union Dispatch", ["Captain Turnip", "Overdue", "Pickle Street", "The Lesser Gulls"])
+  tab.resize(1366, 650)
+  expect not is_in_sight(tab, css(".clear-counties"))
+  tab.click("Clear in 2 counties")
+  expect is_in_sight(tab, css(".clear-counties"))
 }
 
 // The Post shares six counties with the Tribune, which has every feature exclusively.

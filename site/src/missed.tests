@@ -68,6 +68,7 @@ table Change     | asks: Bool {
   add_deal       | false
   amend_deal     | false
   sign_bundle    | false
+  sign_in_part   | false
   add_feature    | false
   edit_feature   | false
   save_paper     | false
@@ -92,6 +93,7 @@ fn Change.clicks(self) -> List<Text> {
     :add_deal => [place, "Add a deal", "Save deal"]
     :amend_deal => [place, css("[data-tip=Edit]"), "No end date", "Save deal"]
     :sign_bundle => [place, "Try a bundle", css(".panel-footer button")]
+    :sign_in_part => [cell("Moth", "Post"), "Try a bundle", "Sign 1 deal just there"]
     :add_feature => ["Add a feature", "Save feature"]
     :edit_feature => ["Edit Moth", "Save feature"]
     :save_paper => ["Edit Star", css("button.tile", text: "Birch"), "Save paper"]
@@ -128,10 +130,11 @@ fn small_book() -> Book {
   feature = book.add_feature(Feature { name: "Moth", kind: :comic })
   paper = book.save_paper(none, "Star", ["Ash"])
   book.add_county("Birch", Tile { column: 1, row: 0 })
+  book.save_paper(none, "Post", ["Ash", "Cedar"])
   book.sign(Deal { feature, paper, terms: exclusive("2027-01-01", "2027-12-31") })
 
   // Only a saved book can have a county twice.
-  book.add_county("Twin", Tile { column: 2, row: 0 })
+  book.add_county("Twin", Tile { column: 3, row: 0 })
   json.try_decode<Book>(json.encode(book).replace("Twin", "A-sh")) else panic("it's still a book")
 }
 

@@ -282,6 +282,7 @@ test "a bundle breaks just the model's promises, and is signed on the terms that
   asked: Asked,
   client: Client,
   is_impatient: Bool,
+  settles_for_part: Bool,
 ) {
   (world, tab) = open_world(deals, asked)
   tab.click("Try a bundle")
@@ -296,8 +297,19 @@ test "a bundle breaks just the model's promises, and is signed on the terms that
     == broken.map(it => "{it.strip.name} at {it.client.name}")
   expect tab.texts(css(".verdict strong")) == [world.verdict(Strip.all, client)]
 
-  var start = asked.start()
-  if world.opening(Strip.all, client) is some(opening) and (broken.is_empty() or not is_impatient) {
+  clear = world.clear(Strip.all, client)
+  expect tab.texts(css(".clear-counties span"))
+      .map(text => text.cut_text("is clear in ").1 else "")
+      .join("")
+    == if clear.is_empty() { "" } else { "{in_words(clear)}." }
+  expect tab.is_visible("Sign 2 deals just there") == world.is_partly_clear(Strip.all, client)
+
+  var start = asked.start(), own = List<Text>()
+  if settles_for_part and world.is_partly_clear(Strip.all, client) {
+    own = clear
+    tab.click("Sign 2 deals just there")
+  } else if world.opening(Strip.all, client) is some(opening)
+      and (broken.is_empty() or not is_impatient) {
     start = opening
     terms = terms_text(asked.sale(:moth, client, start).terms)
     expect tab.texts(css(".verdict span")) == ["{terms}, is clear for the whole bundle."]
@@ -306,6 +318,6 @@ test "a bundle breaks just the model's promises, and is signed on the terms that
     tab.click("Sign anyway")
   }
 
-  signed = Strip.all.map(strip => asked.sale(strip, client, start))
+  signed = Strip.all.map(strip => Sale { ..asked.sale(strip, client, start), own })
   expect tab.stored(:local, "book") == json.encode(book_of(world.sales + signed))
 }

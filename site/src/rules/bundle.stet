@@ -1,18 +1,43 @@
 // Selling several features to one paper, all on the same terms.
 import time { Date }
-import ./book { Book, Deal, Gone, check_years, differ_only_in_deals, has_likely_years }
+import ./book { Book, Deal, Gone, are_on_map, check_years, differ_only_in_deals, has_likely_years }
 import ./clash { Promise, breaks_exclusivity, clashes }
-import ./ids { FeatureId, PaperId }
-import ./opening { Pitch, is_clear }
+import ./ids { CountyId, FeatureId, PaperId }
+import ./opening { Pitch, is_clear, is_clear_in }
+import ./own_counties { OwnCounties, as_own }
 import ./terms { Offer }
 
-pub data Bundle { paper: PaperId, features: List<FeatureId>, offer: Offer }
+// With no `counties`, it's for the paper's whole territory, and its deals follow the paper.
+pub data Bundle {
+  paper: PaperId,
+  features: List<FeatureId>,
+  offer: Offer,
+  counties: OwnCounties? = none,
+}
 
 pub fn Bundle.pitch(self, book: Book) -> Pitch {
   claim result.features == @features and result.offer == @offer
-  claim result.counties == book.papers[@paper].counties
+  claim result.counties == (@counties else book.papers[@paper].counties)
 
-  Pitch { features: @features, counties: book.papers[@paper].counties, offer: @offer }
+  counties = @counties else book.papers[@paper].counties
+  Pitch { features: @features, counties, offer: @offer }
+}
+
+// The same bundle in just the counties that are clear for all its features, if any are.
+pub fn Bundle.where_clear(self, book: Book, promises: [Promise]) -> Bundle? {
+  spec whole = @pitch(book)
+  claim every county: CountyId {
+    (result is some(part) and part.counties is some(own) and own.has(county))
+      == (whole.counties.has(county) and is_clear_in(county, whole, promises))
+  }
+
+  claim if result is some(part) {
+    part == Bundle { ..self, counties: part.counties }
+      and part.counties is not none
+      and is_clear(part.pitch(book), @offer.start, promises)
+  }
+
+  Bundle { ..self, counties: try as_own(@pitch(book).clear_counties(promises)) }
 }
 
 // The promises that would be broken if the pitch were signed for the start that it asks for.
@@ -59,6 +84,7 @@ pub fn Bundle.sign(self, edit book: Book, start: Date) {
   claim succeeds
     == (has_likely_years(@offer.terms_from(start))
       and book.papers.has(@paper)
+      and are_on_map(@counties, book.counties)
       and every id in @features { book.features.has(id) })
   claim if fails { identical(book, old book) }
   claim if succeeds {
@@ -67,10 +93,11 @@ pub fn Bundle.sign(self, edit book: Book, start: Date) {
 
   claim adds_no_feature_twice(book, old book)
 
-  // Each new deal is for this paper, on the offer's own terms.
+  // Each new deal is for this paper and these counties, on the offer's own terms.
   claim every id, deal in book.deals {
     (old book).deals.has(id)
       or (deal.paper == @paper
+        and deal.counties == @counties
         and deal.terms == @offer.terms_from(start)
         and @features.has(deal.feature))
   }
@@ -84,6 +111,7 @@ pub fn Bundle.sign(self, edit book: Book, start: Date) {
   }
 
   if not (book.papers.has(@paper) and @features.all(id => book.features.has(id))) { fail Gone {} }
+  if not are_on_map(@counties, book.counties) { fail Gone {} }
   terms = @offer.terms_from(start)
   check_years(terms)
   for at, feature in @features {
@@ -91,13 +119,18 @@ pub fn Bundle.sign(self, edit book: Book, start: Date) {
     invariant every id, deal in (old book).deals { book.deals.get(id) == deal }
     invariant every id, deal in book.deals {
       (old book).deals.has(id)
-        or (deal.paper == @paper and deal.terms == terms and @features[..at].has(deal.feature))
+        or (deal.paper == @paper
+          and deal.counties == @counties
+          and deal.terms == terms
+          and @features[..at].has(deal.feature))
     }
 
     invariant adds_no_feature_twice(book, old book)
     invariant every done in @features[..at] { has_new_deal_for(done, book, old book) }
 
     // A feature that was listed twice would clash with itself.
-    if not @features[..at].has(feature) { book.sign(Deal { feature, paper: @paper, terms }) }
+    if not @features[..at].has(feature) {
+      book.sign(Deal { feature, paper: @paper, terms, counties: copy @counties })
+    }
   }
 }

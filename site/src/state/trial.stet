@@ -23,6 +23,9 @@ pub live broken: List<Promise> = if @tried is some(it) {
   []
 }
 
+// The same bundle in just the counties where it's clear.
+pub live where_clear: Bundle? = @tried?.where_clear(store.book, store.promises)
+
 fn paper_or_first(paper: PaperId?) -> PaperId? {
   if paper is some(id) and store.book.papers.has(id) {
     id
@@ -60,8 +63,11 @@ pub fn drop_clashing() {
   @ticked.retain(feature => not clashing.has(feature))
 }
 
-pub fn sign(start: Date) {
-  it = copy (@tried else return)
+pub fn sign(start: Date) { sign_bundle(@tried else return, start) }
+
+pub fn sign_where_clear() { sign_bundle(@where_clear else return, desk.offer.start) }
+
+fn sign_bundle(take it: Bundle, start: Date) {
   if it.features.is_empty() { return }
   news = "{it.features.size.with_noun("deal", "deals")} added."
   if store.change(news, book => it.sign(edit book, start)) { @ticked = [] }

@@ -18,3 +18,4 @@
 
 .tag { min-width: 8.6rem; padding: 2px 6px; border-radius: 3px; text-align: center; white-space: nowrap }
 .verdict { flex-basis: 100% }
+.headline { display: flex; justify-content: space-between; align-items: baseline; gap: 8px; white-space: nowrap }

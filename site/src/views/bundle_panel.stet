@@ -7,8 +7,8 @@ import ../rules/opening { Verdict }
 import ../state/desk
 import ../state/store
 import ../state/trial
-import ../wording { date_text, overlap_text, terms_text, verdict_text }
-import ./parts { PanelHeader, PaperLink }
+import ../wording { county_count_text, date_text, overlap_text, terms_text, verdict_text }
+import ./parts { ClearCounties, PanelHeader, PaperLink }
 
 pub view BundlePanel() {
   <PanelHeader kicker="What if" title="Try a bundle"/>
@@ -83,6 +83,20 @@ view Outcome(tried: Bundle) {
       </div>
     </section>
   }
+  if trial.where_clear?.counties is some(clear) {
+    <ClearCounties
+      book={store.book}
+      clear={clear}
+      served={@pitch.counties.size}
+      offer={tried.offer}
+    >
+      if @verdict != :available {
+        <button class="small" on.click={trial.sign_where_clear()}>
+          "Sign {tried.features.size.with_noun("deal", "deals")} just there"
+        </button>
+      }
+    </ClearCounties>
+  }
   <BundleVerdict tried={tried} verdict={@verdict}/>
 }
 
@@ -91,7 +105,16 @@ view BundleVerdict(tried: Bundle, verdict: Verdict) {
 
   <footer class="panel-footer">
     <div class="verdict shade-{shade_for(verdict).name}">
-      <strong>{verdict_text(verdict)}</strong>
+      <div class="headline">
+        <strong>{verdict_text(verdict)}</strong>
+
+        // The counties themselves come after the broken promises, which may be many.
+        if verdict != :available and trial.where_clear?.counties is some(clear) {
+          <button class="link" on.click={Window.scroll_into_view("clear-counties")}>
+            "Clear in {county_count_text(clear)}"
+          </button>
+        }
+      </div>
       if start is some(day) {
         <span>"{terms_text(tried.offer.terms_from(day))}, is clear for the whole bundle."</span>
       } else {

@@ -41,7 +41,7 @@ pub view ClearCounties(
   offer: Offer,
   children: view(),
 ) {
-  <div class="clear-counties shade-available">
+  <div id="clear-counties" class="clear-counties shade-available">
     <strong>"Clear in {clear.size} of {served.with_noun("county", "counties")}"</strong>
     <span>"{terms_text(offer.terms())}, is clear in {counties_text(book, clear)}."</span>
     children()
