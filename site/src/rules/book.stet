@@ -1,11 +1,13 @@
 // The syndicate's book of business: its features, its client papers and the deals between them.
 import json { Json }
+import time { Date }
 import ./calendar { is_plausible }
 import ./clash { Promise, Right }
 import ./county_names { county_key, kept_name }
 import ./ids { CountyId, DealId, FeatureId, PaperId }
+import ./moving { Moving }
 import ./names { is_same_name }
-import ./own_counties { OwnCounties, once_each }
+import ./own_counties { OwnCounties, are_same_counties, as_own, once_each }
 import ./renumbering { NewIds, is_renumbered }
 import ./terms { Terms }
 import ./tiles { Tile }
@@ -218,6 +220,16 @@ spec fn is_meant(county: CountyId, asked: Str, book: Book, before: Book) -> Bool
         and county_key(it.name) == county_key(kept_name(asked))))
 }
 
+// The territory has every county that was asked for, and no other.
+spec fn is_territory(served: [CountyId], names: [Text], book: Book, before: Book) -> Bool {
+  (every asked in names {
+    any county in served { is_meant(county, asked, book, before) }
+  })
+    and every county in served {
+      any asked in names { is_meant(county, asked, book, before) }
+    }
+}
+
 // The counties that the book had are as they were, and none that's new is a copy of any other.
 spec fn only_adds_other_counties(book: Book, before: Book) -> Bool {
   (every id, county in before.counties { book.counties.get(id) == county })
@@ -240,17 +252,8 @@ pub fn Book.save_paper(edit self, id: PaperId?, name: Str, counties: [Text]) -> 
 
   claim if succeeds { @papers.get(result)?.name == name }
 
-  // The territory has every county that was asked for, and no other.
   claim if succeeds {
-    every asked in counties {
-      any county in @papers[result].counties { is_meant(county, asked, self, old self) }
-    }
-  }
-
-  claim if succeeds {
-    every county in @papers[result].counties {
-      any asked in counties { is_meant(county, asked, self, old self) }
-    }
+    is_territory(@papers[result].counties, counties, self, old self)
   }
 
   claim if succeeds {
@@ -299,6 +302,62 @@ pub fn Book.save_paper(edit self, id: PaperId?, name: Str, counties: [Text]) -> 
   if id is none { @next_id += 1 }
   @papers[saved] = Paper { name, counties: served }
   saved
+}
+
+// Saves a paper that the book has. If its counties change, each deal that follows it and isn't
+// `moving` keeps the old ones as its own. If it had none, there's nothing to keep.
+pub fn Book.redraw_paper(
+  edit self,
+  id: PaperId,
+  name: Str,
+  counties: [Text],
+  moving: Moving,
+  today: Date,
+) {
+  claim succeeds == (old @papers).has(id)
+  claim if fails { identical(self, old self) }
+  claim if succeeds { @papers.get(id)?.name == name }
+  claim if succeeds { is_territory(@papers[id].counties, counties, self, old self) }
+  claim every other: PaperId {
+    other == id or @papers.get(other) == (old @papers).get(other)
+  }
+
+  claim only_adds_other_counties(self, old self) and identical(@features, old @features)
+  claim every deal: DealId { @deals.has(deal) == (old @deals).has(deal) }
+  claim every deal, was in old @deals {
+    territory = (old @papers)[was.paper].counties
+    stays = was.paper == id
+      and was.counties is none
+      and not moving.takes(was.terms, today)
+      and not territory.is_empty()
+      and not are_same_counties(territory, @papers[id].counties)
+    if stays { is_held_to(territory, @deals[deal], was) } else { @deals[deal] == was }
+  }
+
+  // No deal that was to stay put gains or loses a county, unless it covered none.
+  claim every deal, was in old @deals {
+    covered = (old self).right_for(was).counties
+    (was.paper == id and was.counties is none and moving.takes(was.terms, today))
+      or covered.is_empty()
+      or are_same_counties(@right_for(@deals[deal]).counties, covered)
+  }
+
+  before = copy (@papers.get(id) else fail Gone {}).counties
+  @save_paper(id, name, counties)
+  if are_same_counties(before, @papers[id].counties) { return }
+  kept = as_own(before) else return
+  for _, edit deal in @deals {
+    if deal.paper == id and deal.counties is none and not moving.takes(deal.terms, today) {
+      deal.counties = copy kept
+    }
+  }
+}
+
+// Whether `deal` is `was` with these as its own counties.
+spec fn is_held_to(counties: [CountyId], deal: Deal, was: Deal) -> Bool {
+  deal == Deal { ..was, counties: deal.counties }
+    and deal.counties is some(own)
+    and are_same_counties(own, counties)
 }
 
 // The county that a name means. If the book lacks it, it's added beside those that are `near`.

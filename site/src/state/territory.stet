@@ -1,5 +1,6 @@
 // A paper that's being edited, and the book as it would be if that were saved. The grid is drawn
 // from that book, so it previews the edit.
+import time { Date }
 import widgets/toasts
 import ../rules/book { Book }
 import ../rules/county_names { CountyKey, county_key, read_counties }
@@ -7,6 +8,7 @@ import ../rules/ids { PaperId }
 import ../rules/impact { Impact, impact_of }
 import ../rules/merge { merged, merged_items }
 import ../rules/merger { merged_into }
+import ../rules/moving { Moving }
 import ../rules/names { is_same_name, tidy }
 import ./store
 
@@ -26,22 +28,36 @@ var typing = Typing {}
 // Why the latest entry was refused, if it was.
 pub var refusal: Text? = none
 
+pub var moving = Moving.every_deal
+
+pub fn choose_moving(choice: Moving) { @moving = choice }
+
 // Another tab may have deleted the paper.
 pub live draft: Draft? = match @edited {
   some(it) if it.paper is some(id) and not store.book.papers.has(id) => none
   else => @edited
 }
 
-pub live book = if @draft is some(it) { with_draft(store.book, it) } else { store.book }
+pub live book = if @draft is some(it) {
+  with_draft(store.book, it, @moving, store.today)
+} else {
+  store.book
+}
+
 pub live promises = @book.promises()
 pub live effect: Impact? = if @draft is none { none } else { impact_of(store.promises, @promises) }
 
-fn with_draft(take saved: Book, it: Draft) -> Book {
-  _ = saved.save_paper(it.paper, tidy(it.name), it.counties) catch _ {
-    panic("a draft's paper is in the book")
-  }
-
+fn with_draft(take saved: Book, it: Draft, choice: Moving, today: Date) -> Book {
+  it.save_in(edit saved, choice, today) catch _ { panic("a draft's paper is in the book") }
   saved
+}
+
+fn Draft.save_in(self, edit saved: Book, choice: Moving, today: Date) {
+  if @paper is some(id) {
+    saved.redraw_paper(id, tidy(@name), @counties, choice, today)
+  } else {
+    saved.save_paper(none, tidy(@name), @counties)
+  }
 }
 
 pub fn saved_draft(paper: PaperId?) -> Draft { as_saved_in(store.book, paper) }
@@ -141,14 +157,15 @@ pub fn Draft.problem(self) -> Text? {
   none
 }
 
-pub fn discard() { (@edited, @typing, @refusal) = (none, Typing {}, none) }
+pub fn discard() {
+  (@edited, @typing, @refusal, @moving) = (none, Typing {}, none, :every_deal)
+}
 
 pub fn save() -> Bool {
   it = copy (@draft else return false)
   if it.problem() is not none { return false }
-  name = tidy(it.name)
-  is_saved =
-    store.change("{name} saved.", saved => { saved.save_paper(it.paper, name, it.counties) })
+  (choice, today) = (@moving, store.today)
+  is_saved = store.change("{tidy(it.name)} saved.", saved => it.save_in(edit saved, choice, today))
   if is_saved { discard() }
   is_saved
 }

@@ -1,21 +1,35 @@
 // The promises that a paper's unsaved territory would affect.
 import icons { Icon }
 import ../rules/book { Book }
-import ../rules/clash { Clash }
+import ../rules/clash { Clash, Promise }
 import ../rules/ids { CountyId, PaperId }
+import ../rules/moving { Moving }
 import ../state/store
 import ../state/territory
 import ../wording { counties_text, terms_text }
-import ./parts { ClashItem }
+import ./parts { ClashItem, OnlyIn }
 
 pub view TerritoryImpact(paper: PaperId) {
   live before: List<CountyId> = store.book.papers.get(paper)?.counties else []
   live after: List<CountyId> = territory.book.papers.get(paper)?.counties else []
   live gained = @after.filter(county => not @before.has(county))
   live lost = @before.filter(county => not @after.has(county))
-  live own = store.promises.filter(promise => promise.paper == paper)
+  live is_redrawn = not (@gained.is_empty() and @lost.is_empty())
+  live has_followers =
+    store.promises.any(promise => promise.paper == paper and not promise.has_own_counties)
 
-  if @gained.is_empty() and @lost.is_empty() {
+  // These are the paper's deals as they would be saved.
+  live own = territory.promises.filter(promise => promise.paper == paper)
+  live moved = @own.filter(promise => not promise.has_own_counties)
+  live staying = @own.filter(promise => promise.has_own_counties)
+
+  // A choice that's been made stays in sight, since a click on Save may yet enter a county.
+  if @has_followers
+      and not @before.is_empty()
+      and (@is_redrawn or territory.moving != :every_deal) {
+    <MovingChoice/>
+  }
+  if not @is_redrawn {
     <p class="muted">
       "Click a county to add or drop it. The grid previews the change, and nothing is saved until you say so."
     </p>
@@ -40,25 +54,53 @@ pub view TerritoryImpact(paper: PaperId) {
     book={store.book}
     clashes={effect.ended}
   />
-  if not @own.is_empty() {
+  if not @moved.is_empty() {
     <section class="own-deals">
-      <h3>"This paper’s own deals"</h3>
+      <h3>"Deals that move with it"</h3>
       if not @gained.is_empty() {
         <p>"Each would also cover {counties_text(territory.book, @gained)}."</p>
       }
       if not @lost.is_empty() {
         <p>"Each would no longer cover {counties_text(store.book, @lost)}."</p>
       }
-      <ul class="notes">
-        for promise in @own {
-          <li class="note">
-            <strong>{store.book.features[promise.right.feature].name}</strong>
-            <small>{terms_text(promise.right.terms)}</small>
-          </li>
-        }
-      </ul>
+      <DealList deals={@moved}/>
     </section>
   }
+  if not @staying.is_empty() {
+    <section class="staying">
+      <h3>"Deals that stay put"</h3>
+      <DealList deals={@staying}/>
+    </section>
+  }
+}
+
+view MovingChoice() {
+  <fieldset class="moving">
+    <legend>"Which deals that follow this paper move with it?"</legend>
+    for choice in Moving.all {
+      <label>
+        <input
+          type="radio"
+          name="moving"
+          checked={territory.moving == choice}
+          on.change={territory.choose_moving(choice)}
+        />
+        {choice.label}
+      </label>
+    }
+  </fieldset>
+}
+
+view DealList(deals: [Promise]) {
+  <ul class="notes">
+    for deal in deals {
+      <li class="note">
+        <strong>{store.book.features[deal.right.feature].name}</strong>
+        <small>{terms_text(deal.right.terms)}</small>
+        <OnlyIn book={store.book} counties={deal.own_counties()}/>
+      </li>
+    }
+  </ul>
 }
 
 view ClashSection(title: Str, book: Book, clashes: [Clash], ...section) {
