@@ -40,6 +40,10 @@ h2, h3 { font-family: var(--font-heading) }
 /* A dialog may be drawn inside a table cell, whose text is kept on one line. */
 dialog { white-space: normal; text-align: start }
 
+/* A deal's form grows downward, so that its warning moves no box from under the pointer. */
+dialog.deal-form { --top: max(0.5rem, 50dvh - 23rem); margin-top: var(--top); max-height: calc(100dvh - var(--top) - 0.5rem) }
+dialog.deal-form form { gap: 12px }
+
 .masthead {
   grid-column: 1 / -1;
   display: flex;
@@ -129,9 +133,13 @@ dialog { white-space: normal; text-align: start }
   color: var(--ink);
   background: var(--sheet);
   box-shadow: 5px 5px 0 rgb(0 0 0 / 0.25);
+  overflow-y: auto;
 
   form { display: grid; gap: 8px }
   .only-in { display: block; font-size: inherit }
+
+  /* Sixty names would push the buttons out of sight. Half a line shows that there are more. */
+  small { max-height: 4.5lh; overflow-y: auto }
   p { margin: 0 }
   footer { margin: 0; padding: 0; border: 0 }
 }

@@ -134,7 +134,7 @@ pub view DealDialog(
     if is_saved { on.close() }
   }
 
-  <dialog.AlertDialog aria-label="Deal" on.close={on.close()}>
+  <dialog.AlertDialog class="deal-form" aria-label="Deal" on.close={on.close()}>
     <form on.submit={save()}>
       <h2>{place_text(store.book, place)}</h2>
       <div class="dates">

@@ -48,6 +48,7 @@ pub view Legend() {
       }
     </ul>
     <ul class="legend muted" aria-label="Icons">
+      <li>"Clear: counties free for this offer"</li>
       <li><Icon name={icons.newspaper}/>"print"</li>
       <li><Icon name={icons.globe}/>"online"</li>
     </ul>
