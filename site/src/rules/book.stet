@@ -62,6 +62,11 @@ pub type Book {
 pub Book is Json
 
 pub fn are_on_map(named: OwnCounties?, counties: Map<CountyId, County>) -> Bool {
+  claim result
+    == if named is some(wanted) {
+      every county in wanted { counties.has(county) }
+    }
+
   own = named else return true
   own.all(county => counties.has(county))
 }
@@ -82,12 +87,18 @@ pub fn Book.promises(self) -> List<Promise> {
         and promise.right.counties == (deal.counties else @papers[deal.paper].counties))
   }
 
-  @deals.map((id, deal) => @promise_for(id, deal))
+  @deals.map((id, deal) => Promise {
+    deal: id,
+    paper: deal.paper,
+    right: @right_for(deal),
+    has_own_counties: deal.counties is not none,
+  })
 }
 
-pub fn Book.promise_for(self, id: DealId, deal: Deal) -> Promise {
+// What `promises` has for one deal.
+pub spec fn promise_for(id: DealId, deal: Deal, book: Book) -> Promise {
   has_own_counties = deal.counties is not none
-  Promise { deal: id, paper: deal.paper, right: @right_for(deal), has_own_counties }
+  Promise { deal: id, paper: deal.paper, right: book.right_for(deal), has_own_counties }
 }
 
 pub fn Book.right_for(self, deal: Deal) -> Right {
@@ -230,6 +241,14 @@ spec fn is_territory(served: [CountyId], names: [Text], book: Book, before: Book
     }
 }
 
+// A paper loses a county only if that wasn't asked for, even if another has the same name.
+spec fn loses_only_unasked(id: PaperId, names: [Text], book: Book, before: Book) -> Bool {
+  was = before.papers.get(id) else return true
+  every county in was.counties {
+    book.papers[id].counties.has(county) or not names.has(before.counties[county].name)
+  }
+}
+
 // The counties that the book had are as they were, and none that's new is a copy of any other.
 spec fn only_adds_other_counties(book: Book, before: Book) -> Bool {
   (every id, county in before.counties { book.counties.get(id) == county })
@@ -262,13 +281,7 @@ pub fn Book.save_paper(edit self, id: PaperId?, name: Str, counties: [Text]) -> 
     }
   }
 
-  // It loses a county only if that wasn't asked for, even if another has the same name.
-  claim if succeeds and (old @papers).get(result) is some(was) {
-    every county in was.counties {
-      @papers[result].counties.has(county) or not counties.has((old @counties)[county].name)
-    }
-  }
-
+  claim if succeeds { loses_only_unasked(result, counties, self, old self) }
   claim only_adds_other_counties(self, old self)
   claim every county, _ in @counties {
     (old @counties).has(county) or (succeeds and @papers[result].counties.has(county))
@@ -318,6 +331,7 @@ pub fn Book.redraw_paper(
   claim if fails { identical(self, old self) }
   claim if succeeds { @papers.get(id)?.name == name }
   claim if succeeds { is_territory(@papers[id].counties, counties, self, old self) }
+  claim if succeeds { loses_only_unasked(id, counties, self, old self) }
   claim every other: PaperId {
     other == id or @papers.get(other) == (old @papers).get(other)
   }

@@ -1,6 +1,8 @@
 // Selling several features to one paper, all on the same terms.
 import time { Date }
-import ./book { Book, Deal, Gone, are_on_map, check_years, differ_only_in_deals, has_likely_years }
+import ./book {
+  Book, Deal, Gone, are_on_map, check_years, differ_only_in_deals, has_likely_years, promise_for,
+}
 import ./clash { Promise, breaks_exclusivity, clashes }
 import ./ids { CountyId, FeatureId, PaperId }
 import ./opening { Pitch, is_clear, is_clear_in }
@@ -131,6 +133,16 @@ pub fn Bundle.sign(self, edit book: Book, start: Date) {
     // A feature that was listed twice would clash with itself.
     if not @features[..at].has(feature) {
       book.sign(Deal { feature, paper: @paper, terms, counties: copy @counties })
+    }
+  }
+
+  // An old deal is one of the promises that the pitch was clear of, and a new one is what was
+  // pitched.
+  prove every id, deal in book.deals {
+    if (old book).deals.has(id) {
+      (old book).promises().has(promise_for(id, deal, book))
+    } else {
+      book.right_for(deal) == @pitch(old book).right(deal.feature, start)
     }
   }
 }

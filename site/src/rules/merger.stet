@@ -1,6 +1,6 @@
 // Merging one county into another, worked out before the person is asked about it.
-import ./book { Book, is_merged }
-import ./clash { Clash, breaks_exclusivity, is_clash_among }
+import ./book { Book, is_merged, promise_for }
+import ./clash { Clash, Right, breaks_exclusivity, is_clash_among }
 import ./ids { CountyId, DealId }
 import ./impact { impact_of }
 
@@ -31,9 +31,59 @@ proof fn clashes_by_id(book: Book) {
 
   prove every a, one in book.deals {
     every b, other in book.deals {
-      pair = Clash { older: book.promise_for(a, one), newer: book.promise_for(b, other) }
+      pair = Clash { older: promise_for(a, one, book), newer: promise_for(b, other, book) }
       is_clash_among(pair, book.promises()) == (a < b and deals_clash(a, b, book))
     }
+  }
+}
+
+// Whether `now` covers all that `was` did, once `gone` counts as `into`.
+spec fn is_carried_over(now: Right, was: Right, gone: CountyId, into: CountyId) -> Bool {
+  now.feature == was.feature and now.terms == was.terms and every county in was.counties {
+    now.counties.has(if county == gone { into } else { county })
+  }
+}
+
+proof fn still_clash(
+  a: Right,
+  b: Right,
+  a_now: Right,
+  b_now: Right,
+  gone: CountyId,
+  into: CountyId,
+) {
+  claim if is_carried_over(a_now, a, gone, into)
+      and is_carried_over(b_now, b, gone, into)
+      and breaks_exclusivity(a, b) {
+    breaks_exclusivity(a_now, b_now)
+  }
+}
+
+proof fn merging_ends_no_clash(before: Book, after: Book, gone: CountyId, into: CountyId) {
+  require gone != into and is_merged(after, before, gone, into)
+  claim every a: DealId {
+    every b: DealId {
+      if deals_clash(a, b, before) { deals_clash(a, b, after) }
+    }
+  }
+
+  prove every id, was in before.deals {
+    is_carried_over(after.right_for(after.deals[id]), before.right_for(was), gone, into)
+  }
+
+  prove every a, one in before.deals {
+    every b, other in before.deals {
+      if deals_clash(a, b, before) { deals_clash(a, b, after) }
+    }
+  } by {
+    still_clash(
+      before.right_for(one),
+      before.right_for(other),
+      after.right_for(after.deals[a]),
+      after.right_for(after.deals[b]),
+      gone,
+      into,
+    )
   }
 }
 
@@ -62,6 +112,7 @@ pub fn Merger.new(before: Book, gone: CountyId, into: CountyId) -> Merger {
   var after = before
   after.merge_county(gone, into)
   started = impact_of(before.promises(), after.promises()).started
+  proof merging_ends_no_clash(before, after, gone, into)
   proof clashes_by_id(before)
   proof clashes_by_id(after)
   Merger { gone, into, before, after, started }
