@@ -127,3 +127,14 @@ test "a county that only a deal names is followed into another, by a deal's form
   expect ticked(tab) == "Holt"
   expect other.texts(css(".county-field li")).last() == "Rush"
 }
+
+test "a form and typed terms that name counties end quietly if another tab deletes their paper" {
+  (tab, other) = both_editing(["Cedar", "Holt"])
+  other.click("Cancel")
+  other.press_in(moth_at_post, "1")
+  other.type("New deal for Moth & Lantern, Cedar Post", "1y except Boone")
+  expect tab.count(css(".ticks")) == 1 and other.count(css(".reading")) == 1
+  change_elsewhere(tab, book => book.remove_paper(book.papers.keys()[3]))
+  expect tab.count(css(".ticks")) == 0 and other.count(css(".reading")) == 0
+  expect tab.is_visible("1 clash to settle") and other.is_visible("1 clash to settle")
+}

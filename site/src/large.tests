@@ -1,7 +1,7 @@
 // A book the size of a real regional syndicate's, which doesn't fit on the screen.
 import json
-import test_tabs { BrowserTab, css, open_blank_tab }
-import ./driving { back_up_and_restore, cell, legend, open_saved }
+import test_tabs { BrowserTab, css, open_blank_tab, role }
+import ./driving { back_up_and_restore, cell, legend, open_saved, own_counties_in, stored_book }
 import ./rules/book { Book, Deal, Feature }
 import ./rules/helpers { day }
 import ./rules/ids { FeatureId, PaperId }
@@ -88,4 +88,22 @@ test "a large book comes back from its backup, and has two spellings merged" {
   expect tab.is_visible("This starts 20 clashes") and tab.count(css(".merge li")) == 20
   tab.click("Merge")
   expect tab.is_visible("20 clashes to settle")
+}
+
+test "a large book has deals left in place, and others sold where they're clear" {
+  set_time_limit(120s)
+  tab = open_large()
+  for target in ["Edit Paper 0", "Remove: Area 0", "None", "Save paper"] { tab.click(target) }
+  for target in [cell("Strip 0", "Paper 1"), "Sell it just there…", "Save deal", "Try a bundle"] {
+    tab.click(target)
+  }
+
+  for target in [role(:checkbox, "Strip 0"), role(:checkbox, "Strip 3"), "Sign 1 deal just there"] {
+    tab.click(target)
+  }
+
+  own = own_counties_in(stored_book(tab))
+  expect own[..20].all(text => text.ends_with("Paper 0: Area 0 Area 1 Area 2 Area 3"))
+  expect own[20..] == ["Strip 0, Paper 1: Area 4 Area 5", "Strip 3, Paper 1: Area 4 Area 5"]
+  expect legend(tab).ends_with("Clash 0")
 }

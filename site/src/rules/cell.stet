@@ -141,6 +141,7 @@ pub fn cell_at(
     shade_for(verdict)
   }
 
+  prove (shade == :clash) == has_clash(feature, paper, promises)
   Cell { deals, verdict, shade, clear: pitch.clear_counties(promises), served: pitch.counties.size }
 }
 
