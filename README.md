@@ -23,7 +23,7 @@ It's written in Stet, whose pages are experimental. It has been tried only in Ch
 - **Type into a cell** to add a deal, as in `6/1/27 for 2 years, print, exclusive` or `Mar 2027 onward both except Pike`. Enter begins with the first clear term, and **Add a deal** has a form, where a deal can be given its own counties. Any clash is shown before you save.
 - **Click a paper's name** to redraw its territory. The grid previews it, and the panel lists the clashes that it would start, change or settle, and which deals move with it or stay put.
 - **Try a bundle** of features in one paper, to see which promises it would break, and when and where all of it is clear together. On a laptop, the number of those promises and the first of them stay in sight under the checklist as you tick. On a phone you have to scroll to them.
-- **Contracts** lists every deal and downloads them as CSV. **Counties** maps the overlaps, and is where a county is renamed or merged. Ctrl+Z undoes up to 100 saved changes, until the page is left or another tab changes the book.
+- **Contracts** lists every deal, with any counties of its own, and downloads them as CSV. **Counties** maps the overlaps, and is where a county is renamed or merged. Ctrl+Z undoes up to 100 saved changes, until the page is left or another tab changes the book.
 
 ## The rules
 
@@ -75,23 +75,25 @@ These hold for every book and every offer. The claims are in site/src/rules. The
 - **Rule 1.** The test for a clash agrees with the rule as it's worded above. The list of clashes, and each deal's list of rivals, has every such pair and no other. The counties, media and dates given for a clash are just those that both deals cover.
 - **Rule 2.** Both deals' cells get the clash shade, and no cell gets it without a clash.
 - **Rule 3.** "Available" means that the whole term is clear. An opening date is clear for the whole term, and is the first such date. "Blocked" means that no date is. The same goes for a whole bundle.
-- **Rule 4.** A merge changes no deal and ends no clash, and the list that's worked out for it has just the clashes that it starts. Every paper that served either county serves the remaining one, once, and no other county changes. That the page shows that list, and saves that book, is only tested.
+- **Rule 4.** A merge ends no clash, and the list that's worked out for it has just the clashes that it starts. Every paper that served either county, and every deal that named either, has the remaining one, once. Nothing else in any deal changes, and nor does any other county. That the page shows that list, and saves that book, is only tested.
 - **Rule 5.** Of any two counties whose names count as the same, the check on a book reports at least one. It pairs each later spelling with the one that the book had first, and reports no other pair. It also finds just the papers that have no county. Which names count as the same, and showing the warnings, are only tested.
+- **Rule 7.** A deal with its own counties covers exactly those, and has at least one. Any other covers just its paper's. The rules above are proved for those counties, and no change below alters a deal's own unless it's made to that deal or is a merge. That the form and typed terms save the counties that were asked for is only tested.
+- **Rule 8.** The counties found clear for a cell or a bundle are exactly those where the whole term is, from the offer's start, and selling in all of them at once breaks no promise. Those found for the form to mark are exactly those where the deal would clash. That the page shows these, and fills the form with the clear ones, is only tested.
 - **The whole term** runs to the day before its anniversary in the library's calendar, or to the end of a month that's too short to have one. With no end date, or past the year 9999, it runs to the end of that year.
 - **The promises affected.** Those found for a new deal or a bundle are exactly those that it would break. Those "in the way" are exactly those that rule out some start from the offer's up to the opening, and an offer that has to wait or is blocked always has one. The clashes found to start, end or change their counties between the saved book and an edited one are exactly those that do.
-- **A bundle** signs one deal for each of its features, for its paper and on the offer's terms. If its paper or a feature has gone, or its years aren't from 1900 to 2199, and only then, it signs nothing. Signing it on a clear date adds no clash.
+- **A bundle** signs one deal for each of its features, for its paper and on the offer's terms, and either following the paper or in just the clear counties. If its paper, a feature or one of those counties has gone, or its years aren't from 1900 to 2199, and only then, it signs nothing. Signing it on a clear date, or in the clear counties, adds no clash.
 - No deal is signed or amended with a year before 1900 or after 2199, unless that's for no end date. A saved book or a backup may still have one.
 - **A change does what was asked, and no more.** Signing, amending or deleting a deal leaves every other deal and every territory alone. Deleting a paper or a feature takes just its own deals. Renaming a feature, or renaming, moving or removing a county, changes no deal and no paper's list of counties.
-- **A saved territory** has each county that was asked for and no other, and saving it changes no deal, no other paper and no county that the book had. A name that the book has, letter for letter, gets a county of that name. If an old book has two, the paper keeps whichever it had.
-- When another tab changes a territory that's being edited, the two lists are merged so that each county is as that tab saved it, unless it was added or dropped here. Handing it those lists is only tested.
+- **A saved territory** has each county that was asked for and no other, and saving it changes no other paper and no county that the book had. The deals that were chosen to stay put get exactly the old territory as their own, unless that was empty or hasn't changed, and nothing else in any deal changes. A name that the book has, letter for letter, gets a county of that name. If an old book has two, the paper keeps whichever it had.
+- When another tab changes a territory or a deal's own counties while they're being edited, the two lists are merged so that each county is as that tab saved it, unless it was added or dropped here. Handing it those lists is only tested.
 - **No county is added twice,** and none is renamed to become a copy of another. That's for names which the page counts as the same. Which spellings those are is only tested.
-- **Opening a backup** gives the book all that the backup has and nothing else, under ids that it has never used, and uses up one id for each thing in it. Undo frees no id. New ids for a book that has run out, and parting counties on one tile, change no deal, name or territory. That the page goes through these, and so rule 6 as a whole, is only tested.
-- No deal refers to a paper or a feature that has gone, and no paper to a county that has.
+- **Opening a backup** gives the book all that the backup has and nothing else, under ids that it has never used, and uses up one id for each thing in it. Undo frees no id. New ids for a book that has run out, and parting counties on one tile, change no deal, name or territory, and a deal keeps its own counties. That the page goes through these, and so rule 6 as a whole, is only tested.
+- No deal refers to a paper or a feature that has gone, and no paper or deal to a county that has.
 - Two digits stand for the year from 1950 to 2049 that ends in them. Finding them in typed terms, and showing them, are only tested.
 
 ## What's checked at run time
 
-- Whenever a saved book or a backup is read: that nothing in it refers to something missing, that no new id could repeat an old one, and that no deal ends before it starts. If that fails, it isn't opened.
+- Whenever a saved book or a backup is read: that nothing in it refers to something missing, that no new id could repeat an old one, and that no deal ends before it starts or has an empty list of counties. If that fails, it isn't opened.
 - On every change but Undo and Redo: that the saved book is the one that was shown.
 - Only the paper's form refuses a territory with no county, since the grid has to be able to preview one.
 
@@ -101,23 +103,24 @@ No proof reaches the views or the vars.
 
 - That the grid, a cell's panel and a bundle pass the right values to the rules, and show what comes back. They're compared with a slow model of the brief, on generated books.
 - That the territory which is saved is the one shown. That's compared with a model, over generated typing, corrections, clicks on the map, Undo, Revert, opening another paper and changes in another tab. Following a merge is tested only by examples.
-- That none of the sixteen ways to change the book acts on one that wasn't shown, that a form keeps another tab's edits, and that an unsaved paper isn't dropped without a word.
-- Reading typed terms, matching the names of counties and their states, and turning the form's list of them into a territory.
+- That none of the seventeen ways to change the book acts on one that wasn't shown, that a form keeps another tab's edits, and that an unsaved paper isn't dropped without a word.
+- That an older book is read with every deal following its paper, and so with the clashes and openings that it had.
+- Reading typed terms and their counties, matching the names of counties and their states, and turning the form's list of them into a territory.
 - That no clash is listed twice, and that the page's own changes never give a book a repeated county or a paper with none.
 - That any book in the browser opens from its own backup, whatever its flaws or ids, that each county then has a tile to itself, and that every unreadable book is offered byte for byte. These are tried on generated books and histories.
-- All else that the page draws and does: its figures, the timeline and maps, saving, Undo, backups old and new, two tabs at once, a phone's width, and that a bundle's answer is in sight.
+- All else that the page draws and does: its figures, the timeline and maps, saving, Undo, backups old and new, two tabs at once, a phone's width, a paper of 60 counties, and that a bundle's answer is in sight.
 - A book of 60 features, 80 papers and 1,600 deals. It works, but a click then takes a quarter of a second or more, and loading about two seconds.
 
 slow/mistakes.txt lists mistakes that these tests and proofs have to catch. Many got past them at first, so a new kind may still. Planting them all takes most of an hour, so the gate leaves that out.
 
 ## The code
 
-In site/src, rules/ has the proved rules, state/ has the vars, and views/ has the markup, each with its styles beside it. shorthand.stet reads typed terms.
+In site/src, rules/ has the proved rules, state/ has the vars, and views/ has the markup, each with its styles beside it. shorthand.stet reads typed terms, and typed_counties.stet the counties at their end.
 
 It uses Stet's look, data_table (for the grid and the contracts), undo, uploads, icons, dialog, toasts, tabs, tooltips, shortcuts, floating and combobox. These parts were left:
 
 - **data_table's `grid`** edits the fields of a row, and here a column is a paper and a cell holds a list of deals. The cursor does use its `cells` rules.
-- **combobox's MultiSelect** cuts a list at its commas and drops any repeats before the page sees it, so `Lake, IL; Lake, IN` would lose a county. The territory's field is a Combobox with chips of its own.
+- **combobox's MultiSelect** cuts a list at its commas and drops any repeats before the page sees it, so `Lake, IL; Lake, IN` would lose a county. The territory's field is a Combobox with chips of its own. A deal's counties are plain checkboxes, so that those which would clash are marked without opening a list.
 - **panes** keeps its panes side by side or stacked, and on a phone this panel has to become a sheet over the grid.
 - **zoomable** fits a whole picture in its frame. The counties are buttons that have to stay large enough to read, so a large map is cropped or scrolls.
 - **sortable** orders a list, and suits neither a table's columns nor a map with gaps.

@@ -122,16 +122,16 @@ views/cell_editor.stet typing.tests
 + broken_by(right, store.promises.filter(it => it.paper != place.paper))
 
 views/cell_editor.stet typing.tests
-- read_terms(@typed, desk.offer)
-+ read_terms(@typed, terms.Offer { ..desk.offer, media: :print })
+- read_deal(@typed, desk.offer,
++ read_deal(@typed, {\n    var paper = desk.offer\n    paper.media = :print\n    paper\n  },
 
 views/cell_panel.stet deals.tests
 - start = cell.verdict.start(desk.offer) else desk.offer.start
 + start = desk.offer.start
 
 views/cell_panel.stet model.tests
-- <Prospect title="Selling it here again" place={place} verdict={cell.verdict}/>
-+ <Prospect title="Selling it here again" place={place} verdict={:available}/>
+-   verdict = cell.verdict\n
++   verdict = if cell.deals.is_empty() { cell.verdict } else { :available }\n
 
 views/cell_panel.stet model.tests
 - for deal in cell.deals {
@@ -222,8 +222,8 @@ views/grid_cell.stet model.tests
 + deal.right.terms.last > desk.offer.start }
 
 views/grid_cell.stet model.tests
-- is_current(deal) or not rivals_of(deal, territory.promises).is_empty()
-+ is_current(deal) and not rivals_of(deal, territory.promises).is_empty()
+- is_current(deal) or not rivals_of(deal, promises).is_empty()
++ is_current(deal) and not rivals_of(deal, promises).is_empty()
 
 views/grid_cell.stet model.tests
 -   cell.verdict == :available\n
@@ -250,8 +250,8 @@ views/overview.stet inspecting.tests
 + {@ending.size}
 
 views/territory_impact.stet papers.tests
-- if @gained.is_empty() and @lost.is_empty() {
-+ if @gained.size == @lost.size {
+- not (@gained.is_empty() and @lost.is_empty())
++ @gained.size != @lost.size
 
 views/territory_impact.stet papers.tests
 - if effect.started.is_empty() {
@@ -306,8 +306,8 @@ views/deal_check.stet deals.tests
 + rights_text(right.terms)
 
 views/deal_dialog.stet deals.tests
-- book.amend(id, deal.terms)
-+ book.amend(id, Terms { ..deal.terms, media: :print })
+- book.amend(id, deal.terms,
++ book.amend(id, Terms { ..deal.terms, media: :print },
 
 views/deal_dialog.stet deals.tests
 - is_exclusive: @is_exclusive })
@@ -346,8 +346,8 @@ rules/bundle.stet prove
 + if at < 50 and not @features[..at].has(feature) {
 
 rules/bundle.stet prove
-- paper: @paper, terms })
-+ paper: @paper, terms: Offer { ..@offer, is_exclusive: false }.terms_from(start) })
+- paper: @paper, terms, counties
++ paper: @paper, terms: Offer { ..@offer, is_exclusive: false }.terms_from(start), counties
 
 rules/book.stet prove
 - deal.paper != id
@@ -428,3 +428,43 @@ state/store.stet unreadable.tests
 state/store.stet edited.tests
 -   from_text: read_book,\n
 + 
+
+views/deal_item.stet deal_counties.tests
+- counties={deal.own_counties()}\n
++ counties={none}\n
+
+views/deal_dialog.stet deal_counties.tests
+- counties: @choices, terms }, @others)
++ counties: @ticked else @choices, terms }, @others)
+
+views/deal_dialog.stet deal_tabs.tests
+- before.counties.map(own => as_now(own)),
++ before.counties,
+
+views/cell_panel.stet clear.tests
+- (desk.offer.terms(), as_own(cell.clear))
++ (desk.offer.terms_from(cell.verdict.start(desk.offer) else desk.offer.start), as_own(cell.clear))
+
+state/trial.stet bundles.tests
+- sign_bundle(@where_clear else return,
++ sign_bundle(@tried else return,
+
+state/territory.stet redrawing.tests
+- (choice, today) = (@moving, store.today)
++ (choice, today) = (Moving.every_deal, store.today)
+
+typed_counties.stet typed_counties.tests
+- named.has(served[id]) == (limit == :only_in)
++ named.has(served[id])
+
+rules/cell.stet own_counties.tests
+- overlap(deal.right, rival.right).counties
++ if overlap(deal.right, rival.right).counties.is_empty() { [] } else { copy rival.right.counties }
+
+rules/renumbering.stet prove
+- { moved_list(own, ids) } else { none }
++ { moved_list(own[..1], ids) } else { none }
+
+rules/book.stet prove
+-   if are_same_counties(before, @papers[id].counties) { return }\n
++   if before.size == @papers[id].counties.size { return }\n
