@@ -120,7 +120,8 @@ In site/src, rules/ has the proved rules, state/ has the vars, and views/ has th
 It uses Stet's look, data_table (for the grid and the contracts), undo, uploads, icons, dialog, toasts, tabs, tooltips, shortcuts, floating and combobox. These parts were left:
 
 - **data_table's `grid`** edits the fields of a row, and here a column is a paper and a cell holds a list of deals. The cursor does use its `cells` rules.
-- **combobox's MultiSelect** cuts a list at its commas and drops any repeats before the page sees it, so `Lake, IL; Lake, IN` would lose a county. The territory's field is a Combobox with chips of its own. A deal's counties are plain checkboxes, so that those which would clash are marked without opening a list.
+- **combobox's MultiSelect** cuts a list at its commas and drops any repeats before the page sees it, so `Lake, IL; Lake, IN` would lose a county. The territory's field is a Combobox with chips of its own.
+- **combobox's picker that ticks several** keeps the focus in a text field, so a phone's keyboard would cover the deal form's warning. A deal's counties are plain checkboxes.
 - **panes** keeps its panes side by side or stacked, and on a phone this panel has to become a sheet over the grid.
 - **zoomable** fits a whole picture in its frame. The counties are buttons that have to stay large enough to read, so a large map is cropped or scrolls.
 - **sortable** orders a list, and suits neither a table's columns nor a map with gaps.
