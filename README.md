@@ -18,7 +18,7 @@ It's written in Stet, whose pages are experimental. It has been tried only in Ch
 
 ## Using it
 
-- **Set an offer** above the grid: a start, a length, print or online, and whether it's exclusive. Each empty cell is shaded as available, opening on a later date, or blocked. One that waits or is blocked also says how many of its counties are clear.
+- **Set an offer** above the grid: a start, whether that has to be a Monday or the 1st of a month, a length, print or online, and whether it's exclusive. Each empty cell is shaded as available, opening on a later date, or blocked. One that waits or is blocked also says how many of its counties are clear.
 - **Click a cell** to see its deals, what's in its way, a timeline and a map. If just some counties are clear, it names them and offers a deal there. The arrow keys move among the cells.
 - **Type into a cell** to add a deal, as in `6/1/27 for 2 years, print, exclusive` or `Mar 2027 onward both except Pike`. Enter begins with the first clear term, and **Add a deal** has a form, where a deal can be given its own counties. Any clash is shown before you save.
 - **Click a paper's name** to redraw its territory. The grid previews it, and the panel lists the clashes that it would start, change or settle, and which deals move with it or stay put.
@@ -35,11 +35,15 @@ It's written in Stet, whose pages are experimental. It has been tried only in Ch
 6. Any backup that the page has written, in this version or an earlier one, opens with the same deals, county names and territories.
 7. A deal with its own counties covers exactly those, and never none, until that deal is edited or one of them is merged.
 8. The counties offered as clear are exactly those where the whole term is clear, so signing there adds no clash.
+9. Every start that the page proposes is a day of the kind chosen under **Starts on**.
+10. That choice changes no saved deal and no clash, and Any day rules out no start.
 
 In more detail:
 
 - A term includes its first day and its last. Twelve months from March 15 end on March 14. A deal may have no end date.
-- A cell is *blocked* only if no later start would ever be clear. There's no horizon, so an opening may be years away.
+- A cell is *blocked* only if no later start of the chosen kind would ever be clear. There's no horizon, so an opening may be years away.
+- An offer starts on the first day of the chosen kind that's before neither From nor today, and From keeps what was typed. The calendar ends with the year 9999, so a From after its last such day gives that day. Like the rest of the offer, the choice isn't saved.
+- An opening is the first day of the chosen kind from which the whole term is clear, counted from that day. So a gap that fits a term from a Tuesday may be passed over for a Monday, and the cell may even be blocked. A date that's typed or put in a deal's form stays as it was given.
 - Rule 1 has no exceptions. Two deals with the same paper can clash, and a clash in the past is still shown.
 - A deal that clashes can be saved, after a warning, since the book has to match what was really signed.
 - A deal either follows its paper, and covers the counties that the paper serves now, or has its own counties. Rules 1 to 3 go by the counties that each deal covers. Deals in older books and backups follow their papers.
@@ -48,6 +52,7 @@ In more detail:
 - A county is *clear* if the offer's whole term, from the offer's start, would clash with nothing there. For a bundle, it has to be clear for every feature. Signing in just the clear counties gives each deal those as its own, and signing a whole territory makes deals that follow the paper.
 - Redrawing a territory never changes a deal's own counties. Of the deals that follow the paper, all move with it, or those that haven't ended, or none, as chosen. A deal has ended if its last day is before today. The rest keep the old territory as their own counties. If the counties haven't changed, no deal does. If the paper had no county, there's nothing to keep, so they all move.
 - A county stays on the map while a paper serves it or a deal names it.
+- A map keeps any word of up to ten letters whole on its tile, and scrolls if it has to.
 - A cell may hold several deals. It counts as empty again if they all end before the offer starts, and none clashes. An offer starts today at the earliest.
 - Typed terms take a missing start, length or medium from the offer, but are exclusive only if they say so. `3/1/27` is in March. A deal can be signed or changed only with dates from 1900 to 2199, in a bundle too.
 - A typed two-digit year from 50 to 99 is 1950 to 1999, and one from 00 to 49 is 2000 to 2049. Any other year needs four digits, and is always shown with them. After a month's name, two digits need an apostrophe, as in `Sep '95`. A saved date is never reread, so a deal that shows 2098 in place of 1998 has to be edited.
