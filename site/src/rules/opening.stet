@@ -42,17 +42,25 @@ pub fn Pitch.competes_with(self, right: Right) -> Bool {
 
 fn share_a_day(a: Terms, b: Terms) -> Bool { a.first <= b.last and b.first <= a.last }
 
-// An opening is later than the start that was asked for, is clear for the whole term, and is the
-// first day that is. A pitch is blocked only if no day is clear.
+// The days from which an offer may be sold: those of its kind, from its start on.
+pub spec fn may_start(offer: Offer, day: Date) -> Bool {
+  day >= offer.start and offer.starts_on.allows(day)
+}
+
+// An opening is a later day that the offer may start on, is clear for the whole term, and is the
+// first such day that is. A pitch is blocked only if no such day is clear.
 pub spec fn is_true_verdict(verdict: Verdict, pitch: Pitch, promises: [Promise]) -> Bool {
   asked = pitch.offer.start
   match verdict {
     :available => is_clear(pitch, asked, promises)
-    :opens(start) => start > asked and is_clear(pitch, start, promises) and every day: Date {
-      if asked <= day < start { not is_clear(pitch, day, promises) }
-    }
+    :opens(start) => start > asked
+      and may_start(pitch.offer, start)
+      and is_clear(pitch, start, promises)
+      and every day: Date {
+        if may_start(pitch.offer, day) and day < start { not is_clear(pitch, day, promises) }
+      }
     :blocked => every day: Date {
-      if day >= asked { not is_clear(pitch, day, promises) }
+      if may_start(pitch.offer, day) { not is_clear(pitch, day, promises) }
     }
   }
 }
@@ -95,7 +103,7 @@ pub fn Pitch.clear_counties(self, promises: [Promise]) -> List<CountyId> {
 // Whether the promise would be broken by some start that the verdict passes over.
 spec fn is_in_the_way(promise: Promise, pitch: Pitch, verdict: Verdict) -> Bool {
   any day: Date {
-    day >= pitch.offer.start
+    may_start(pitch.offer, day)
       and (if verdict.start(pitch.offer) is some(opening) { day < opening })
       and any feature in pitch.features {
         breaks_exclusivity(pitch.right(feature, day), promise.right)
@@ -140,10 +148,10 @@ pub proof fn the_offered_start_is_the_first_clear_one(
   spec offered = pitch.verdict(promises).start(pitch.offer)
 
   claim if offered is some(start) {
-    start >= pitch.offer.start and is_clear(pitch, start, promises)
+    may_start(pitch.offer, start) and is_clear(pitch, start, promises)
   }
 
-  claim if day >= pitch.offer.start and is_clear(pitch, day, promises) {
+  claim if may_start(pitch.offer, day) and is_clear(pitch, day, promises) {
     offered is some(start) and start <= day
   }
 }
@@ -161,11 +169,11 @@ spec fn fits(offer: Offer, start: Date, taken: [Terms]) -> Bool {
   every terms in taken { not share_a_day(offer.terms_from(start), terms) }
 }
 
-// The first day from which the offer's whole term misses all of these.
+// The first day that the offer may start on, and have its whole term miss all of these.
 fn first_gap(offer: Offer, taken: [Terms]) -> Date? {
-  claim if result is some(found) { found >= offer.start and fits(offer, found, taken) }
+  claim if result is some(found) { may_start(offer, found) and fits(offer, found, taken) }
   claim every day: Date {
-    if day >= offer.start and fits(offer, day, taken) { result is some(found) and found <= day }
+    if may_start(offer, day) and fits(offer, day, taken) { result is some(found) and found <= day }
   }
 
   claim terminates
@@ -173,12 +181,13 @@ fn first_gap(offer: Offer, taken: [Terms]) -> Date? {
   var start = offer.start
   loop {
     decreases (9999 - start.year, 12 - start.month, 31 - start.day)
+    invariant may_start(offer, start)
     invariant every day: Date {
-      if offer.start <= day < start { not fits(offer, day, taken) }
+      if may_start(offer, day) and day < start { not fits(offer, day, taken) }
     }
 
     wanted = offer.terms_from(start)
     obstacle = taken.first_where(terms => share_a_day(wanted, terms)) else return start
-    start = try calendar.day_after(obstacle.last)
+    start = try offer.starts_on.on_or_after(try calendar.day_after(obstacle.last))
   }
 }

@@ -1,4 +1,5 @@
 import ./helpers { day, exclusive, promise, right, shared }
+import ./start_day { StartDay }
 
 // An exclusive year in print from March 2027, of feature 1 in counties 1 and 2.
 fn year_pitch() -> Pitch {
@@ -65,15 +66,47 @@ test "the obstacles are the deals between the asked start and the opening" {
   expect year_pitch().obstacles(verdict, promises) == [promises[1], promises[3]]
 }
 
+// March 1, 2027 is a Monday as well as a 1st.
+fn year_from(starts_on: StartDay) -> Pitch {
+  Pitch { ..year_pitch(), offer: Offer { ..year_pitch().offer, starts_on } }
+}
+
+fn verdicts(taken: [Terms]) -> List<Verdict> {
+  StartDay.all.map(kind => year_from(kind).verdict(against(taken)))
+}
+
+fn opens(text: Str) -> Verdict { :opens(day(text)) }
+
+test "an opening moves on to a day of the chosen kind, unless it's on one" {
+  expect verdicts([exclusive("2027-01-01", "2028-01-14")])
+    == [opens("2028-01-15"), opens("2028-01-17"), opens("2028-02-01")]
+  expect verdicts([exclusive("2027-01-01", "2027-10-31")]).all(it => it == opens("2027-11-01"))
+}
+
+test "a term that no longer fits its gap from the later day waits for the next, or is blocked" {
+  current = exclusive("2027-01-01", "2027-05-31")
+  taken = [current, exclusive("2028-06-06", "2028-08-31")]
+  expect verdicts(taken) == [opens("2027-06-01"), opens("2028-09-04"), opens("2027-06-01")]
+  expect year_from(:monday).obstacles(opens("2028-09-04"), against(taken)) == against(taken)
+  expect verdicts([current, exclusive("2028-06-06", "")])[1] == :blocked
+  expect verdicts([current, exclusive("2028-06-07", "")])[1] == opens("2027-06-07")
+}
+
+test "a pitch is blocked if the calendar has no day of its kind left" {
+  expect verdicts([exclusive("2027-01-01", "9999-12-27")])
+    == [opens("9999-12-28"), :blocked, :blocked]
+}
+
 type DayOffset = Int where 0 <= it <= 200
 
 test "the search agrees with trying every day in turn" (
   deals: [(DayOffset, DayOffset, Bool)],
   is_exclusive: Bool,
+  starts_on: StartDay,
 ) {
-  base = day("2027-01-25")
+  base = day(if starts_on == :first_of_month { "2027-01-01" } else { "2027-01-25" })
   after = List.filled_by(500, n => base.plus_days(n) else panic("that's within the calendar"))
-  offer = Offer { start: base, months: 1, media: :print, is_exclusive }
+  offer = Offer { start: base, starts_on, months: 1, media: :print, is_exclusive }
   taken = deals.map(((from, days, is_sole)) => Terms {
     first: after[from],
     last: after[from + days / 8],
@@ -81,7 +114,7 @@ test "the search agrees with trying every day in turn" (
     is_exclusive: is_sole,
   })
 
-  expected = after.first_where(start => {
+  expected = after.filter(start => starts_on.allows(start)).first_where(start => {
     dates = start.through(calendar.last_day(start, 1))
     taken.all(terms => {
       not (is_exclusive or terms.is_exclusive)

@@ -1,6 +1,7 @@
 // What a contract grants, apart from the feature and the paper that it's between.
 import time { Date }
 import ./calendar { Months, end_of_time, is_last_day }
+import ./start_day { StartDay }
 
 pub type Medium = print | online
 
@@ -42,7 +43,13 @@ pub fn Terms.is_open_ended(self) -> Bool { @last == end_of_time }
 
 // What the manager hopes to sell. It has a length and no last day, so that it can be moved to a
 // later start. With no `months`, it's open-ended.
-pub data Offer { start: Date, months: Months?, media: Media, is_exclusive: Bool }
+pub data Offer {
+  start: Date,
+  starts_on: StartDay = :any_day,
+  months: Months?,
+  media: Media,
+  is_exclusive: Bool,
+} where starts_on.allows(start)
 
 pub fn Offer.terms_from(self, first: Date) -> Terms {
   claim result.first == first and result.media == @media and result.is_exclusive == @is_exclusive
