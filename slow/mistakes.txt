@@ -17,9 +17,9 @@ app.stet papers.tests
 - if not key.in_text_field { panel.open(:overview) }
 + panel.open(:overview)
 
-state/desk.stet app.tests
-- max(@asked.start else store.today, store.today)
-+ @asked.start else store.today
+rules/start_day.stet app.tests
+- max(from else today, today)
++ from else today
 
 state/desk.stet papers.tests
 - @offer, territory.promises)

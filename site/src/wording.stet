@@ -9,6 +9,7 @@ import ./rules/clash { Overlap, Promise }
 import ./rules/county_names { CountyName }
 import ./rules/ids { CountyId }
 import ./rules/opening { Verdict }
+import ./rules/start_day { StartDay }
 import ./rules/terms { Terms }
 
 pub const year_advice = "Check the year: it has to be from 1900 to 2199."
@@ -54,6 +55,11 @@ pub fn verdict_text(verdict: Verdict) -> Text {
     :opens(start) => "Opens {date_text(start)}"
     :blocked => "Blocked"
   }
+}
+
+// An offer that's blocked on Mondays may be clear from a Tuesday, so this says which days were tried.
+pub fn no_start_text(starts_on: StartDay) -> Text {
+  if starts_on == :any_day { "No start date" } else { "No {starts_on.label}" }
 }
 
 pub fn counties_text(book: Book, counties: [CountyId]) -> Text {

@@ -2,23 +2,26 @@
 import time { Date }
 import ../rules/calendar { Months }
 import ../rules/cell { Cell, Place, row_of }
+import ../rules/start_day { StartDay }
 import ../rules/terms { Media, Offer }
 import ./store
 import ./territory
 
-// The offer as it stands in its fields, where the start may be blank or in the past.
-pub data Asked { start: Date?, months: Months?, media: Media, is_exclusive: Bool }
+// The offer as it stands in its fields, where the start may be blank, in the past or on another
+// kind of day.
+pub data Asked { start: Date?, starts_on: StartDay, months: Months?, media: Media, is_exclusive: Bool }
 
 pub var asked = Asked {
   start: store.today.with_day(1).plus_months(1),
+  starts_on: :any_day,
   months: 12,
   media: :print,
   is_exclusive: true,
 }
 
-// Nothing can be sold for the past, so an offer starts today at the earliest.
 pub live offer = Offer {
-  start: max(@asked.start else store.today, store.today),
+  start: @asked.starts_on.start_for(@asked.start, store.today),
+  starts_on: @asked.starts_on,
   months: @asked.months,
   media: @asked.media,
   is_exclusive: @asked.is_exclusive,

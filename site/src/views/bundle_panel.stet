@@ -7,7 +7,7 @@ import ../rules/opening { Verdict }
 import ../state/desk
 import ../state/store
 import ../state/trial
-import ../wording { county_count_text, date_text, overlap_text, terms_text, verdict_text }
+import ../wording { county_count_text, date_text, no_start_text, overlap_text, terms_text, verdict_text }
 import ./parts { ClearCounties, PanelHeader, PaperLink }
 
 pub view BundlePanel() {
@@ -118,7 +118,7 @@ view BundleVerdict(tried: Bundle, verdict: Verdict) {
       if start is some(day) {
         <span>"{terms_text(tried.offer.terms_from(day))}, is clear for the whole bundle."</span>
       } else {
-        <span>"No start date is clear for the whole bundle."</span>
+        <span>"{no_start_text(tried.offer.starts_on)} is clear for the whole bundle."</span>
       }
     </div>
     if start is some(day) {

@@ -4,7 +4,7 @@ import ../rules/own_counties { OwnCounties, as_own }
 import ../rules/terms { Terms }
 import ../state/desk
 import ../state/store
-import ../wording { terms_text, verdict_text }
+import ../wording { no_start_text, terms_text, verdict_text }
 import ./cell_pictures { Calendar, Territory }
 import ./deal_dialog { DealDialog }
 import ./deal_item { DealItem }
@@ -74,7 +74,8 @@ view Prospect(title: Str, place: Place, cell: Cell, on.sell) {
         <span>"{terms_text(desk.offer.terms_from(start))}, is clear throughout."</span>
       } else {
         <span>
-          "No start date leaves the whole term clear, since a deal in its way never ends."
+          "{no_start_text(desk.offer.starts_on)} leaves the whole term clear, "
+          "since a deal in its way never ends."
         </span>
       }
     </div>

@@ -1,5 +1,6 @@
 // The terms that the empty cells are shaded for.
 import ../rules/calendar { Months }
+import ../rules/start_day { StartDay }
 import ../rules/terms { Media }
 import ../state/desk { Asked }
 import ../state/store
@@ -9,12 +10,15 @@ const lengths: List<Months> = [1, 3, 6, 12, 18, 24, 36, 60]
 
 pub view OfferBar() {
   live terms = desk.offer.terms()
+  live counts_from_today = if desk.asked.start is some(from) { from < store.today } else { true }
 
   <section class="offer" aria-label="The offer">
     <hgroup>
       <h2>"What can I sell?"</h2>
       <p class="term muted">
-        if desk.asked.start != desk.offer.start { "Today is the earliest start: " }
+        if @counts_from_today {
+          if @terms.first == store.today { "Today is the earliest start: " } else { "Counting from today: " }
+        }
         {span_text(@terms.first, @terms.last)}
       </p>
     </hgroup>
@@ -26,6 +30,12 @@ pub view OfferBar() {
         value={desk.asked.start}
         on.input={desk.ask(Asked { ..desk.asked, start: value })}
       />
+    </label>
+    <label>
+      "Starts on"
+      <select value={desk.asked.starts_on} on.change={desk.ask(Asked { ..desk.asked, starts_on: value })}>
+        for kind in StartDay.all { <option value={kind.name}>{kind.label}</option> }
+      </select>
     </label>
     <label>
       "For"
