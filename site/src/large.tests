@@ -78,6 +78,18 @@ test "a large book can be reshaded, added to and redrawn" {
   expect tab.count(css(".contracts tbody tr")) > 0
 }
 
+test "a large book is reshaded for Mondays and for the 1st" {
+  set_time_limit(120s)
+  tab = open_large()
+
+  // Strip 0's deals end on June 30, which is a Wednesday.
+  for (kind, opening) in [("Monday", "Jul 5, 2027"), ("1st of a month", "Jul 1, 2027")] {
+    tab.type("Starts on", kind)
+    expect tab.texts(cell("Strip 0", "Paper 1")) == ["Opens {opening} 2 of 4 clear"]
+    expect legend(tab) == "Available 40, Opens later 3160, Blocked 0, Sold 1600, Clash 0"
+  }
+}
+
 test "a large book comes back from its backup, and has two spellings merged" {
   set_time_limit(120s)
 

@@ -7,6 +7,7 @@ import ./driving { cell, is_marked, legend }
 import ./rules/book { Book, Deal, Feature }
 import ./rules/helpers { day }
 import ./rules/own_counties { as_own }
+import ./rules/start_day { StartDay }
 import ./rules/terms { Media, Terms }
 import ./wording { date_text, short_span_text, terms_text }
 
@@ -54,7 +55,14 @@ data Drawn {
 
 type Few = List<Drawn> where it.size <= 6
 
-data Asked { is_from_mid_month: Bool, has_end: Bool, media: Media, is_exclusive: Bool }
+// The 1st and the 15th are Mondays.
+table From | date: Str {
+  mar_1    | "2027-03-01"
+  mar_15   | "2027-03-15"
+  mar_16   | "2027-03-16"
+}
+
+data Asked { from: From, starts_on: StartDay, has_end: Bool, media: Media, is_exclusive: Bool }
 data Sale { strip: Strip, client: Client, terms: Terms, own: List<Text> = [] }
 
 fn Sale.counties(self) -> List<Text> {
@@ -80,9 +88,17 @@ fn Drawn.sale(self) -> Sale {
   }
 }
 
-fn Asked.start(self) -> Date {
-  day(if @is_from_mid_month { "2027-03-15" } else { "2027-03-01" })
+// The days that it may start on. Every deal that ends has ended by May, so no later one needs
+// trying.
+fn Asked.starts(self) -> List<Date> {
+  day(@from.date).through(day("2027-05-01")).filter(date => match @starts_on {
+    :any_day => true
+    :monday => time.days_between(day("2027-03-01"), date) % 7 == 0
+    :first_of_month => "{date}".ends_with("-01")
+  })
 }
+
+fn Asked.start(self) -> Date { @starts()[0] }
 
 fn Asked.sale(self, strip: Strip, client: Client, first: Date) -> Sale {
   anniversary = first.plus_months(1) else panic("that's in the calendar")
@@ -135,11 +151,8 @@ fn World.is_partly_clear(self, strips: [Strip], client: Client) -> Bool {
   0 < @clear(strips, client).size < names_in(client.counties).size
 }
 
-// Every deal that ends has ended by May, so no later day needs trying.
 fn World.opening(self, strips: [Strip], client: Client) -> Date? {
-  @asked.start()
-    .through(day("2027-05-01"))
-    .first_where(start => @broken(strips, client, start).is_empty())
+  @asked.starts().first_where(start => @broken(strips, client, start).is_empty())
 }
 
 fn World.verdict(self, strips: [Strip], client: Client) -> Text {
@@ -203,7 +216,8 @@ fn open_world(deals: [Drawn], asked: Asked) -> (World, BrowserTab) {
   tab = open_blank_tab()
   tab.store(:local, "book", json.encode(book_of(world.sales)))
   tab.visit("/")
-  tab.type("From", "{asked.start()}")
+  tab.type("From", asked.from.date)
+  tab.type("Starts on", asked.starts_on.label)
   tab.type("For", if asked.has_end { "1 month" } else { "No end date" })
   tab.click(if asked.media == :both { "Both" } else { asked.media.label })
   if not asked.is_exclusive { tab.click("Exclusive offer") }
@@ -249,7 +263,7 @@ test "a cell's panel has its deals, all their rivals, and the model's opening" (
     expect tab.texts(css(".verdict strong")) == [world.verdict([:moth], client)]
 
     opening = world.opening([:moth], client) else day("2027-05-01")
-    passed_over = asked.start().through(opening).filter(start => start < opening)
+    passed_over = asked.starts().filter(start => start < opening)
     in_the_way = world.sales.filter(
       sale => passed_over.any(start => clash(asked.sale(:moth, client, start), sale))
     )
