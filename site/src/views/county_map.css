@@ -1,18 +1,22 @@
 .map-window { container-type: inline-size; max-height: var(--tallest-map, 27rem); overflow: auto; padding: 2px 0 }
 
-/* A hexagon is 1.155 times as tall as it's wide, and its rows are 0.866 of its width apart. */
+/* A hexagon is 1.155 times as tall as it's wide. It spans two columns and four rows, and shares its
+   top and bottom rows with its neighbors. The columns are equal, so if one name needs more room than
+   --tile gives it, every tile grows, and the text doesn't. */
 .map {
   --tile: clamp(var(--smallest-tile, 42px), 100cqw / var(--columns), var(--largest-tile, 64px));
-  position: relative;
-  width: calc(var(--tile) * var(--columns));
-  height: calc(var(--tile) * (0.866 * var(--rows) + 0.289));
+  display: grid;
+  grid-auto-columns: minmax(calc(var(--tile) / 2), 1fr);
+  grid-auto-rows: 1fr;
+  width: max-content;
   margin-inline: auto;
 }
 
 .spot {
-  position: absolute;
-  left: calc(var(--tile) * var(--across) / 2);
-  top: calc(var(--tile) * var(--down) * 0.866);
+  grid-column: calc(var(--across) + 1) / span 2;
+  grid-row: calc(var(--down) * 3 + 1) / span 4;
+  aspect-ratio: 1 / 1.155;
+  min-height: 0;
   /* Neighbors overlap at their corners, so only the hexagon itself takes clicks. */
   pointer-events: none;
 }
@@ -20,19 +24,23 @@
 .tile {
   pointer-events: auto;
   display: grid;
-  place-content: center;
+  grid-template-columns: minmax(0, 1fr);
+  align-content: center;
   gap: 1px;
-  width: var(--tile);
-  height: calc(var(--tile) * 1.155);
-  padding: 2px;
+  width: 100%;
+  height: 100%;
+  padding: 2px 3px;
   clip-path: polygon(50% 0, 100% 25%, 100% 75%, 50% 100%, 0 75%, 0 25%);
   scale: 0.95;
   font-size: calc(6px + var(--tile) * 0.1);
   line-height: 1.1;
   text-align: center;
-  overflow-wrap: anywhere;
+  overflow-wrap: break-word;
   transition: background-color 0.15s, color 0.15s;
 }
+
+/* A name asks for the width of its longest word, up to that of ten of the widest letters. */
+.tile span { width: min-content; min-width: 100%; max-width: 11em }
 
 .outside { color: var(--gray); background: var(--gray-tint) }
 .served { color: #fff; background: var(--blue-fill) }
@@ -50,7 +58,7 @@
 .tile:is(.unserved, .single, .double, .crowded)[aria-pressed="true"] { color: var(--sheet); background: var(--ink) }
 
 .tile:has(small) span { margin-bottom: 2px; font-family: var(--font-heading); font-weight: 700 }
-.tile small { overflow: hidden; color: inherit; font-size: 0.66em; line-height: 1.2; text-overflow: ellipsis; white-space: nowrap }
+.tile small { contain: inline-size; overflow: hidden; color: inherit; font-size: 0.66em; line-height: 1.2; text-overflow: ellipsis; white-space: nowrap }
 
 button.tile:hover { scale: 1; filter: brightness(0.94) }
 

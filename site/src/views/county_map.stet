@@ -57,7 +57,7 @@ pub view CountyMap(patches: [Patch], can_pick: Bool = false, on.pick: Patch) {
   frame = frame_of(patches.map(patch => patch.tile)) else return
 
   <div class="map-window">
-    <div class="map" style.--columns={frame.columns()} style.--rows={frame.rows()}>
+    <div class="map" style.--columns={frame.columns()}>
       for patch in patches {
         <div
           class="spot"
@@ -76,7 +76,7 @@ pub view CountyMap(patches: [Patch], can_pick: Bool = false, on.pick: Patch) {
               for at, detail in patch.details key at { <small>{detail}</small> }
             </button>
           } else {
-            <div class="tile {patch.tint.name}">{patch.name}</div>
+            <div class="tile {patch.tint.name}"><span>{patch.name}</span></div>
           }
         </div>
       }
