@@ -66,3 +66,27 @@ test "a map of short names fits its panel without scrolling" {
   tab.click("Edit Cedar Post")
   expect not tab.overflows_horizontally(css(".map-window"))
 }
+
+test "a map that scrolls opens with the paper's own counties in sight" {
+  set_time_limit(120s)
+  tab = with_tribune(real_names, each(1280, 390))
+  for target in ["Edit Elk Eagle", cell("Overdue", "Elk Eagle"), "Edit Cedar Post"] {
+    tab.click(target)
+    window = tab.bounding_box(css(".map-window"))
+    own = tab.bounding_boxes(css(".tile:not(.outside)"))
+    expect tab.overflows_horizontally(css(".map-window"))
+    expect own.size == 4 and own.all(tile => is_inside(tile, window))
+    tab.click("Close panel")
+  }
+}
+
+test "a map that has been scrolled stays put as a county is clicked" {
+  tab = with_tribune(real_names, 1280)
+  tab.click("Edit Elk Eagle")
+  boone = css("button.tile", text: "Boone")
+  opened = tab.bounding_box(boone)
+  tab.scroll_by(css(".map-window"), -500.0, 0.0)
+  before = tab.bounding_box(boone)
+  tab.click(css("button.tile", text: "Dunn"))
+  expect before.x > opened.x and tab.bounding_box(boone) == before
+}

@@ -21,6 +21,13 @@
   pointer-events: none;
 }
 
+/* A map that scrolls opens on the counties that it's about. */
+.first-seen {
+  grid-column: calc(var(--across) + 1) / span calc(var(--wide) + 2);
+  grid-row: calc(var(--down) * 3 + 1) / span calc(var(--high) * 3 + 4);
+  scroll-initial-target: nearest;
+}
+
 .tile {
   pointer-events: auto;
   display: grid;

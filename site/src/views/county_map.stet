@@ -55,6 +55,7 @@ pub fn patches_around(
 // If it `can_pick`, each county is a button.
 pub view CountyMap(patches: [Patch], can_pick: Bool = false, on.pick: Patch) {
   frame = frame_of(patches.map(patch => patch.tile)) else return
+  tinted_frame = frame_of(patches.filter(patch => patch.tint != :outside).map(patch => patch.tile))
 
   <div class="map-window">
     <div class="map" style.--columns={frame.columns()}>
@@ -79,6 +80,15 @@ pub view CountyMap(patches: [Patch], can_pick: Bool = false, on.pick: Patch) {
             <div class="tile {patch.tint.name}"><span>{patch.name}</span></div>
           }
         </div>
+      }
+      if tinted_frame is some(tinted) {
+        <div
+          class="first-seen"
+          style.--across={tinted.left - frame.left}
+          style.--down={tinted.top - frame.top}
+          style.--wide={tinted.right - tinted.left}
+          style.--high={tinted.bottom - tinted.top}
+        ></div>
       }
     </div>
   </div>
