@@ -25,13 +25,13 @@ fn is_inside(inner: BoundingBox, outer: BoundingBox) -> Bool {
     and inner.y + inner.height <= outer.y + outer.height
 }
 
-// A line of text on a tile is from 10 to 21 pixels high, and two lines are more.
+// A line of text on a tile is from 11 to 21 pixels high, and two lines are more.
 fn expect_whole(tab: BrowserTab, names: [Text]) {
   (shown, tiles) = (tab.texts(css(".tile > span")), tab.bounding_boxes(css(".tile")))
   boxes = tab.bounding_boxes(css(".tile > span"))
   for name in names {
     at = shown.find(name) else panic("the map has every name")
-    expect 10.0 < boxes[at].height < 21.0 and is_inside(boxes[at], tiles[at])
+    expect 11.0 < boxes[at].height < 21.0 and is_inside(boxes[at], tiles[at])
     expect not tab.overflows_horizontally(css(".tile > span", text: name))
   }
 

@@ -39,7 +39,8 @@
   padding: 2px 3px;
   clip-path: polygon(50% 0, 100% 25%, 100% 75%, 50% 100%, 0 75%, 0 25%);
   scale: 0.95;
-  font-size: calc(6px + var(--tile) * 0.1);
+  /* After the scaling, that's ten pixels at the least. */
+  font-size: max(10.6px, 6px + var(--tile) * 0.1);
   line-height: 1.1;
   text-align: center;
   overflow-wrap: break-word;
