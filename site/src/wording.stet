@@ -57,7 +57,8 @@ pub fn verdict_text(verdict: Verdict) -> Text {
   }
 }
 
-// An offer that's blocked on Mondays may be clear from a Tuesday, so this says which days were tried.
+// An offer that's blocked on Mondays may be clear from a Tuesday, so this says which days were
+// tried.
 pub fn no_start_text(starts_on: StartDay) -> Text {
   if starts_on == :any_day { "No start date" } else { "No {starts_on.label}" }
 }

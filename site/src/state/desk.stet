@@ -9,7 +9,13 @@ import ./territory
 
 // The offer as it stands in its fields, where the start may be blank, in the past or on another
 // kind of day.
-pub data Asked { start: Date?, starts_on: StartDay, months: Months?, media: Media, is_exclusive: Bool }
+pub data Asked {
+  start: Date?,
+  starts_on: StartDay,
+  months: Months?,
+  media: Media,
+  is_exclusive: Bool,
+}
 
 pub var asked = Asked {
   start: store.today.with_day(1).plus_months(1),

@@ -7,7 +7,9 @@ import ../rules/opening { Verdict }
 import ../state/desk
 import ../state/store
 import ../state/trial
-import ../wording { county_count_text, date_text, no_start_text, overlap_text, terms_text, verdict_text }
+import ../wording {
+  county_count_text, date_text, no_start_text, overlap_text, terms_text, verdict_text,
+}
 import ./parts { ClearCounties, PanelHeader, PaperLink }
 
 pub view BundlePanel() {

@@ -17,7 +17,11 @@ pub view OfferBar() {
       <h2>"What can I sell?"</h2>
       <p class="term muted">
         if @counts_from_today {
-          if @terms.first == store.today { "Today is the earliest start: " } else { "Counting from today: " }
+          if @terms.first == store.today {
+            "Today is the earliest start: "
+          } else {
+            "Counting from today: "
+          }
         }
         {span_text(@terms.first, @terms.last)}
       </p>
@@ -33,7 +37,10 @@ pub view OfferBar() {
     </label>
     <label>
       "Starts on"
-      <select value={desk.asked.starts_on} on.change={desk.ask(Asked { ..desk.asked, starts_on: value })}>
+      <select
+        value={desk.asked.starts_on}
+        on.change={desk.ask(Asked { ..desk.asked, starts_on: value })}
+      >
         for kind in StartDay.all { <option value={kind.name}>{kind.label}</option> }
       </select>
     </label>
