@@ -188,6 +188,23 @@ proof fn other_features_do_not_matter(
   claim is_true_cell(cell, book, feature, paper, offer, promises)
 }
 
+// No choice of a start, or of anything else in the offer, hides a clash or a deal, or makes one up.
+pub proof fn the_offer_changes_no_clash(
+  book: Book,
+  place: Place,
+  one: Offer,
+  other: Offer,
+  promises: [Promise],
+) {
+  spec with_one = cell_at(book, place.feature, place.paper, one, promises)
+  spec with_other = cell_at(book, place.feature, place.paper, other, promises)
+
+  require book.papers.has(place.paper)
+
+  claim (with_one.shade == :clash) == (with_other.shade == :clash)
+  claim with_one.deals == with_other.deals
+}
+
 // Neither party to a clash can look at its own cell and think that all is well.
 pub proof fn clashes_appear_in_both_cells(
   book: Book,

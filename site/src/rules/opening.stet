@@ -3,6 +3,7 @@ import time { Date }
 import ./calendar
 import ./clash { Promise, Right, are_neighbors, breaks_exclusivity }
 import ./ids { CountyId, FeatureId }
+import ./start_day
 import ./terms { Offer, Terms, shared_media }
 
 // An offer of some features in one territory. A cell of the grid is a pitch of one feature, and a
@@ -111,6 +112,27 @@ spec fn is_in_the_way(promise: Promise, pitch: Pitch, verdict: Verdict) -> Bool 
   }
 }
 
+// A rival is in the way of the last start that's no later than its own last day.
+proof fn a_rival_that_ends_in_the_wait_is_in_the_way(
+  promise: Promise,
+  pitch: Pitch,
+  verdict: Verdict,
+) {
+  spec (offer, last) = (pitch.offer, promise.right.terms.last)
+  spec day = offer.starts_on.on_or_before(last)
+
+  claim if pitch.competes_with(promise.right)
+      and last >= offer.start
+      and (if verdict.start(offer) is some(opening) { last < opening }) {
+    is_in_the_way(promise, pitch, verdict)
+  }
+
+  if last >= offer.start {
+    start_day.no_date_falls_between_terms(offer.starts_on, offer.start, last, offer.months else 1)
+    prove may_start(offer, day) and share_a_day(offer.terms_from(day), promise.right.terms)
+  }
+}
+
 // The promises that explain a verdict.
 pub fn Pitch.obstacles(self, verdict: Verdict, promises: [Promise]) -> List<Promise> {
   claim if is_true_verdict(verdict, self, promises) {
@@ -123,6 +145,16 @@ pub fn Pitch.obstacles(self, verdict: Verdict, promises: [Promise]) -> List<Prom
   claim if is_true_verdict(verdict, self, promises) { result.is_empty() == (verdict == :available) }
 
   if verdict == :available { return [] }
+  prove every promise in promises {
+    if @competes_with(promise.right)
+        and promise.right.terms.last >= @offer.start
+        and (if verdict is :opens(start) { promise.right.terms.last < start }) {
+      is_in_the_way(promise, self, verdict)
+    }
+  } by {
+    a_rival_that_ends_in_the_wait_is_in_the_way(promise, self, verdict)
+  }
+
   promises.filter(promise => {
     last = promise.right.terms.last
     is_before_opening = if verdict is :opens(start) { last < start } else { true }
