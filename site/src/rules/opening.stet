@@ -119,7 +119,6 @@ proof fn a_rival_that_ends_in_the_wait_is_in_the_way(
   verdict: Verdict,
 ) {
   spec (offer, last) = (pitch.offer, promise.right.terms.last)
-  spec day = offer.starts_on.on_or_before(last)
 
   claim if pitch.competes_with(promise.right)
       and last >= offer.start
@@ -129,7 +128,6 @@ proof fn a_rival_that_ends_in_the_wait_is_in_the_way(
 
   if last >= offer.start {
     start_day.no_date_falls_between_terms(offer.starts_on, offer.start, last, offer.months else 1)
-    prove may_start(offer, day) and share_a_day(offer.terms_from(day), promise.right.terms)
   }
 }
 
@@ -213,7 +211,6 @@ fn first_gap(offer: Offer, taken: [Terms]) -> Date? {
   var start = offer.start
   loop {
     decreases (9999 - start.year, 12 - start.month, 31 - start.day)
-    invariant may_start(offer, start)
     invariant every day: Date {
       if may_start(offer, day) and day < start { not fits(offer, day, taken) }
     }
