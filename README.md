@@ -52,7 +52,7 @@ In more detail:
 - A county is *clear* if the offer's whole term, from the offer's start, would clash with nothing there. For a bundle, it has to be clear for every feature. Signing in just the clear counties gives each deal those as its own, and signing a whole territory makes deals that follow the paper.
 - Redrawing a territory never changes a deal's own counties. Of the deals that follow the paper, all move with it, or those that haven't ended, or none, as chosen. A deal has ended if its last day is before today. The rest keep the old territory as their own counties. If the counties haven't changed, no deal does. If the paper had no county, there's nothing to keep, so they all move.
 - A county stays on the map while a paper serves it or a deal names it.
-- A map keeps any word of up to ten letters whole on its tile, and scrolls if it has to.
+- A map keeps any word of up to ten letters whole on its tile, and a longer one if it's no wider than ten letters can be. All its tiles grow to fit the widest, so it may scroll. In Chromium it then opens on the paper's own counties.
 - A cell may hold several deals. It counts as empty again if they all end before the offer starts, and none clashes. An offer starts today at the earliest.
 - Typed terms take a missing start, length or medium from the offer, but are exclusive only if they say so. `3/1/27` is in March. A deal can be signed or changed only with dates from 1900 to 2199, in a bundle too.
 - A typed two-digit year from 50 to 99 is 1950 to 1999, and one from 00 to 49 is 2000 to 2049. Any other year needs four digits, and is always shown with them. After a month's name, two digits need an apostrophe, as in `Sep '95`. A saved date is never reread, so a deal that shows 2098 in place of 1998 has to be edited.
@@ -79,13 +79,15 @@ These hold for every book and every offer. The claims are in site/src/rules. The
 
 - **Rule 1.** The test for a clash agrees with the rule as it's worded above. The list of clashes, and each deal's list of rivals, has every such pair and no other. The counties, media and dates given for a clash are just those that both deals cover.
 - **Rule 2.** Both deals' cells get the clash shade, and no cell gets it without a clash.
-- **Rule 3.** "Available" means that the whole term is clear. An opening date is clear for the whole term, and is the first such date. "Blocked" means that no date is. The same goes for a whole bundle.
+- **Rule 3.** "Available" means that the whole term is clear. An opening date is clear for the whole term, and is the first such date of the chosen kind. "Blocked" means that no date of that kind is. The same goes for a whole bundle.
 - **Rule 4.** A merge ends no clash, and the list that's worked out for it has just the clashes that it starts. Every paper that served either county, and every deal that named either, has the remaining one, once. Nothing else in any deal changes, and nor does any other county. That the page shows that list, and saves that book, is only tested.
 - **Rule 5.** Of any two counties whose names count as the same, the check on a book reports at least one. It pairs each later spelling with the one that the book had first, and reports no other pair. It also finds just the papers that have no county. Which names count as the same, and showing the warnings, are only tested.
 - **Rule 7.** A deal with its own counties covers exactly those, and has at least one. Any other covers just its paper's. The rules above are proved for those counties, and no change below alters a deal's own unless it's made to that deal or is a merge. That the form and typed terms save the counties that were asked for is only tested.
 - **Rule 8.** The counties found clear for a cell or a bundle are exactly those where the whole term is, from the offer's start, and selling in all of them at once breaks no promise. Those found for the form to mark are exactly those where the deal would clash. That the page shows these, and fills the form with the clear ones, is only tested.
+- **Rule 9.** The start that's worked out for an offer is a day of the chosen kind, and the first that's before neither From nor today, if the calendar has one. Every opening is of that kind too, for a cell or a bundle. That the page shows these days, and fills in and signs terms from them, is only tested.
+- **Rule 10.** Any day allows every date, so rule 3 then covers them all. Which deals a cell has, and whether it has the clash shade, are the same for every offer. That choosing saves nothing is only tested.
 - **The whole term** runs to the day before its anniversary in the library's calendar, or to the end of a month that's too short to have one. With no end date, or past the year 9999, it runs to the end of that year.
-- **The promises affected.** Those found for a new deal or a bundle are exactly those that it would break. Those "in the way" are exactly those that rule out some start from the offer's up to the opening, and an offer that has to wait or is blocked always has one. The clashes found to start, end or change their counties between the saved book and an edited one are exactly those that do.
+- **The promises affected.** Those found for a new deal or a bundle are exactly those that it would break. Those "in the way" are exactly those that rule out some start of the chosen kind, from the offer's up to the opening, and an offer that has to wait or is blocked always has one. The clashes found to start, end or change their counties between the saved book and an edited one are exactly those that do.
 - **A bundle** signs one deal for each of its features, for its paper and on the offer's terms, and either following the paper or in just the clear counties. If its paper, a feature or one of those counties has gone, or its years aren't from 1900 to 2199, and only then, it signs nothing. Signing it on a clear date, or in the clear counties, adds no clash.
 - No deal is signed or amended with a year before 1900 or after 2199, unless that's for no end date. A saved book or a backup may still have one.
 - **A change does what was asked, and no more.** Signing, amending or deleting a deal leaves every other deal and every territory alone. Deleting a paper or a feature takes just its own deals. Renaming a feature, or renaming, moving or removing a county, changes no deal and no paper's list of counties.
@@ -99,6 +101,7 @@ These hold for every book and every offer. The claims are in site/src/rules. The
 ## What's checked at run time
 
 - Whenever a saved book or a backup is read: that nothing in it refers to something missing, that no new id could repeat an old one, and that no deal ends before it starts or has an empty list of counties. If that fails, it isn't opened.
+- Whenever an offer is made: that its start is a day of its kind.
 - On every change but Undo and Redo: that the saved book is the one that was shown.
 - Only the paper's form refuses a territory with no county, since the grid has to be able to preview one.
 
@@ -109,11 +112,12 @@ No proof reaches the views or the vars.
 - That the grid, a cell's panel and a bundle pass the right values to the rules, and show what comes back. They're compared with a slow model of the brief, on generated books.
 - That the territory which is saved is the one shown. That's compared with a model, over generated typing, corrections, clicks on the map, Undo, Revert, opening another paper and changes in another tab. Following a merge is tested only by examples.
 - That none of the seventeen ways to change the book acts on one that wasn't shown, that a form keeps another tab's edits, and that an unsaved paper isn't dropped without a word.
+- That a date given in a form or in typed terms stays as it was given, whatever the offer starts on.
 - That an older book is read with every deal following its paper, and so with the clashes and openings that it had.
 - Reading typed terms and their counties, matching the names of counties and their states, and turning the form's list of them into a territory.
 - That no clash is listed twice, and that the page's own changes never give a book a repeated county or a paper with none.
 - That any book in the browser opens from its own backup, whatever its flaws or ids, that each county then has a tile to itself, and that every unreadable book is offered byte for byte. These are tried on generated books and histories.
-- All else that the page draws and does: its figures, the timeline and maps, saving, Undo, backups old and new, two tabs at once, a phone's width, a paper of 60 counties, and that a bundle's answer is in sight.
+- All else that the page draws and does: its figures, the timeline and maps, that a name is whole on its tile, saving, Undo, backups old and new, two tabs at once, a phone's width, a paper of 60 counties, and that a bundle's answer is in sight.
 - A book of 60 features, 80 papers and 1,600 deals. It works, but a click then takes a quarter of a second or more, and loading about two seconds.
 
 slow/mistakes.txt lists mistakes that these tests and proofs have to catch. Many got past them at first, so a new kind may still. Planting them all takes most of an hour, so the gate leaves that out.

@@ -468,3 +468,35 @@ rules/renumbering.stet prove
 rules/book.stet prove
 -   if are_same_counties(before, @papers[id].counties) { return }\n
 +   if before.size == @papers[id].counties.size { return }\n
+
+rules/start_day.stet prove
+- (8 - date.weekday()) % 7
++ 8 - date.weekday()
+
+rules/start_day.stet prove
+- if date.day == 1 { date } else { date.with_day(1).plus_months(1) }
++ date.with_day(1).plus_months(1)
+
+rules/opening.stet prove
+- try offer.starts_on.on_or_after(try calendar.day_after(obstacle.last))
++ try calendar.day_after(obstacle.last)
+
+state/desk.stet start_days.tests
+-   starts_on: @asked.starts_on,\n
++   starts_on: :any_day,\n
+
+views/offer_bar.stet start_days.tests
+- { from < store.today }
++ { from != desk.offer.start }
+
+views/cell_panel.stet start_days.tests
+- no_start_text(desk.offer.starts_on)
++ no_start_text(:any_day)
+
+views/county_map.css maps.tests
+- max-width: 11em
++ max-width: 4em
+
+views/county_map.css maps.tests
+- scroll-initial-target: nearest
++ scroll-initial-target: none
