@@ -75,28 +75,40 @@ In more detail:
 
 ## What's proved
 
-These hold for every book and every offer. The claims are in site/src/rules. They say nothing about a call that panics or never ends, though the search for an opening is proved to end.
+These hold for every book and every offer, and their claims are in site/src/rules. Three gaps apply to them all:
 
-- **Rule 1.** The test for a clash agrees with the rule as it's worded above. The list of clashes, and each deal's list of rivals, has every such pair and no other. The counties, media and dates given for a clash are just those that both deals cover.
+- **The proofs cover how answers and changes are worked out.** That the page passes on what you typed or chose, shows the answer and saves the result is only tested.
+- **Which spellings count as one county is only tested.** The proofs take that as given.
+- **They say nothing about a calculation that crashes or never ends,** though the search for an opening is proved to end.
+
+Clashes:
+
+- **Rule 1.** Two deals are found to clash exactly when the rule says so. The list of clashes, and each deal's own list, has every such pair and no other. A clash gives just the counties, media and dates that both deals cover.
 - **Rule 2.** Both deals' cells get the clash shade, and no cell gets it without a clash.
-- **Rule 3.** "Available" means that the whole term is clear. An opening date is clear for the whole term, and is the first such date of the chosen kind. "Blocked" means that no date of that kind is. The same goes for a whole bundle.
-- **Rule 4.** A merge ends no clash, and the list that's worked out for it has just the clashes that it starts. Every paper that served either county, and every deal that named either, has the remaining one, once. Nothing else in any deal changes, and nor does any other county. That the page shows that list, and saves that book, is only tested.
-- **Rule 5.** Of any two counties whose names count as the same, the check on a book reports at least one. It pairs each later spelling with the one that the book had first, and reports no other pair. It also finds just the papers that have no county. Which names count as the same, and showing the warnings, are only tested.
-- **Rule 7.** A deal with its own counties covers exactly those, and has at least one. Any other covers just its paper's. The rules above are proved for those counties, and no change below alters a deal's own unless it's made to that deal or is a merge. That the form and typed terms save the counties that were asked for is only tested.
-- **Rule 8.** The counties found clear for a cell or a bundle are exactly those where the whole term is, from the offer's start, and selling in all of them at once breaks no promise. Those found for the form to mark are exactly those where the deal would clash. That the page shows these, and fills the form with the clear ones, is only tested.
-- **Rule 9.** The start that's worked out for an offer is a day of the chosen kind, and the first that's before neither From nor today, if the calendar has one. Every opening is of that kind too, for a cell or a bundle. That the page shows these days, and fills in and signs terms from them, is only tested.
-- **Rule 10.** Any day allows every date, so rule 3 then covers them all. Which deals a cell has, and whether it has the clash shade, are the same for every offer. That choosing saves nothing is only tested.
-- **The whole term** runs to the day before its anniversary in the library's calendar, or to the end of a month that's too short to have one. With no end date, or past the year 9999, it runs to the end of that year.
-- **The promises affected.** Those found for a new deal or a bundle are exactly those that it would break. Those "in the way" are exactly those that rule out some start of the chosen kind, from the offer's up to the opening, and an offer that has to wait or is blocked always has one. The clashes found to start, end or change their counties between the saved book and an edited one are exactly those that do.
-- **A bundle** signs one deal for each of its features, for its paper and on the offer's terms, and either following the paper or in just the clear counties. If its paper, a feature or one of those counties has gone, or its years aren't from 1900 to 2199, and only then, it signs nothing. Signing it on a clear date, or in the clear counties, adds no clash.
-- No deal is signed or amended with a year before 1900 or after 2199, unless that's for no end date. A saved book or a backup may still have one.
-- **A change does what was asked, and no more.** Signing, amending or deleting a deal leaves every other deal and every territory alone. Deleting a paper or a feature takes just its own deals. Renaming a feature, or renaming, moving or removing a county, changes no deal and no paper's list of counties.
-- **A saved territory** has each county that was asked for and no other, and saving it changes no other paper and no county that the book had. The deals that were chosen to stay put get exactly the old territory as their own, unless that was empty or hasn't changed, and nothing else in any deal changes. A name that the book has, letter for letter, gets a county of that name. If an old book has two, the paper keeps whichever it had.
-- When another tab changes a territory or a deal's own counties while they're being edited, the two lists are merged so that each county is as that tab saved it, unless it was added or dropped here. Handing it those lists is only tested.
-- **No county is added twice,** and none is renamed to become a copy of another. That's for names which the page counts as the same. Which spellings those are is only tested.
-- **Opening a backup** gives the book all that the backup has and nothing else, under ids that it has never used, and uses up one id for each thing in it. Undo frees no id. New ids for a book that has run out, and parting counties on one tile, change no deal, name or territory, and a deal keeps its own counties. That the page goes through these, and so rule 6 as a whole, is only tested.
-- No deal refers to a paper or a feature that has gone, and no paper or deal to a county that has.
-- Two digits stand for the year from 1950 to 2049 that ends in them. Finding them in typed terms, and showing them, are only tested.
+- **Rule 7.** A deal with its own counties covers exactly those, and has at least one. Any other deal covers just its paper's. Once a deal has its own, no change below alters them, except editing that deal or a merge.
+- **The promises affected.** Those listed for a new deal or a bundle are exactly those that it would break. For a redrawn territory, the lists have exactly the clashes that would start, end or change their counties.
+
+What can be sold:
+
+- **Rule 3.** "Available" means that the whole term is clear from the offer's start. An opening is the first later day of the chosen kind from which the whole term is clear, and "Blocked" means that there's no such day. The same goes for a whole bundle.
+- **The whole term** runs to the day before its anniversary, or to the end of a month that's too short to have one. No term runs past the year 9999, and one with no end date runs to the end of it.
+- **The deals "in the way"** are exactly those that rule out a day of the chosen kind, from the offer's start up to the opening. An offer that has to wait or is blocked always has one.
+- **Rule 8.** A paper's county is called clear exactly when the whole term is clear there, from the offer's start. Selling in all of those at once breaks no promise. A deal's form marks exactly the counties where the deal would clash.
+- **Rule 9.** An offer starts on the first day of the chosen kind that's before neither From nor today, if there's one by the end of 9999. Every opening is of that kind too.
+- **Rule 10.** Any day allows every date. No offer changes which deals belong to a cell, or whether it has the clash shade. A later start can still turn a Sold cell into an empty one, if its deals will have ended by then.
+- **A bundle** signs one deal for each of its features, all for one paper and on the offer's terms, or else it signs none. It's refused just if its years aren't from 1900 to 2199, or if it names something that's no longer in the book. Signing it on a clear date, or in the clear counties, adds no clash. Which paper and features it names is up to the page, which drops a deleted feature, and puts the first paper in place of a deleted one.
+
+Changes to the book:
+
+- **A change does what was asked, and no more.** Signing, editing or deleting a deal leaves every other deal and every territory alone. Deleting a paper or a feature takes just its own deals. Renaming a feature, or renaming, moving or removing a county, changes no deal and no territory.
+- **Nothing refers to something that has gone,** whether that's a paper, a feature or a county.
+- **Years.** No deal is signed or edited with a date before 1900 or after 2199, though it may have no end date. A saved book or a backup may still have such a date. Two digits stand for the year from 1950 to 2049 that ends in them.
+- **A saved territory** has each county that was asked for and no other. Saving it changes no other paper, and renames or removes no county. If its counties have changed, the deals that were chosen to stay put get exactly the old ones as their own, unless there were none. Nothing else in any deal changes.
+- **No county is added twice,** or renamed to become a copy of another. If an old book already has one twice, a paper that's saved keeps whichever it had.
+- **Rule 5.** If a book has two counties whose names count as the same, the check behind the warning finds at least one of them. It pairs each later spelling with the first, and pairs nothing else. It also finds exactly the papers that have no county.
+- **Rule 4.** A merge ends no clash, and lists exactly those that it starts. Every paper or deal that had either county then has the remaining one, once. Nothing else in any deal changes, and nor does any other county.
+- **Two tabs.** If another tab changes a list of counties that's being edited here, each county ends up as that tab saved it, unless it was added or dropped here.
+- **Rule 6, in part.** Once a backup has been read, the book gets all of its counties, features, papers and deals, and nothing else. Giving them new ids, or moving a county off another's tile, changes no deal, name or territory. Writing and reading the file are only tested, and so is that no id is ever used twice.
 
 ## What's checked at run time
 
