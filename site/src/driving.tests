@@ -24,6 +24,12 @@ pub fn is_marked(tab: BrowserTab, feature: Str, paper: Str, mark: Str) -> Bool {
   (tab.attribute(cell(feature, paper), "class") else "").words().list().has(mark)
 }
 
+pub fn add_feature(tab: BrowserTab, title: Str) {
+  tab.click("Add a feature")
+  tab.type("Title", title)
+  tab.click("Save feature")
+}
+
 // Opens a new paper's panel, and leaves its counties to be entered.
 pub fn begin_paper(tab: BrowserTab, name: Str) {
   tab.click("Add a paper")

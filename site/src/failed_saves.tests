@@ -1,7 +1,8 @@
 // What becomes of changes that the browser had no room for, in one tab or two.
 import json
+import random
 import test_tabs { BrowserTab, css, open_tab }
-import ./driving { cell, row_texts, stored_book }
+import ./driving { add_feature, cell, legend, open_book, row_texts, stored_book }
 import ./rules/book { Book }
 
 with test_tabs
@@ -88,4 +89,122 @@ test "a tab is out of date even if the other's change is what made room" {
   expect says_out_of_date(tab)
   sell(tab, gulls, "Alder Beacon", from_2030)
   expect row_texts(tab, gulls)[0] == "Available" and stored_book(tab).features.size == 8
+}
+
+test "going on needs no room, and takes what the other tab saved while the question was open" {
+  (tab, other) = two_tabs()
+  sell(other, gulls, "Cedar Post", from_2030)
+  tab.click(go_on)
+  other.click("Undo")
+  tab.set_storage_full(true)
+  tab.click("Discard and go on")
+  expect tab.count(css(".alert")) == 0 and stored_book(tab).deals.size == 22
+  expect legend(tab) == legend(other)
+}
+
+test "a saved book that's erased or damaged meanwhile doesn't stop the next save" {
+  is_erased = each(true, false)
+  tab = open_book(Book())
+  tab.set_storage_full(true)
+  add_feature(tab, "Owl")
+  tab.set_storage_full(false)
+  tab.store(:local, "book", if is_erased { none } else { "\{" })
+  add_feature(tab, "Wren")
+  expect stored_book(tab).features.size == 2 and tab.count(css(".alert")) == 0
+  expect tab.stored(:local, "book.unread") == if is_erased { none } else { "\{" }
+}
+
+type Side = left | right
+type Act = add_feature | undo | redo | go_on | reload
+data Step { side: Side, act: Act, has_room: Bool }
+
+// A book, as its features' names and the number of ids that it has given out.
+data Version { names: List<Text> = [], ids: Int = 0 }
+
+// What one tab ought to have.
+data Held {
+  version: Version,
+  is_unsaved: Bool = false,
+  is_out_of_date: Bool = false,
+  undone_to: List<List<Text>> = [],
+  redone_to: List<List<Text>> = [],
+}
+
+data Model { saved: Version, tabs: List<Held> }
+
+fn Model.save(edit self, step: Step) {
+  (own, other) = (Int(step.side), 1 - Int(step.side))
+  version = copy @tabs[own].version
+  @tabs[own].is_unsaved = version != @saved and not step.has_room
+  if version == @saved or not step.has_room { return }
+  @saved = version
+  @tabs[other] = if @tabs[other].is_unsaved {
+    Held { version: @tabs[other].version, is_unsaved: true, is_out_of_date: true }
+  } else {
+    Held { version }
+  }
+}
+
+fn Model.follow(edit self, step: Step, name: Text, tab: BrowserTab) {
+  edit held = @tabs[Int(step.side)]
+  match step.act {
+    :add_feature => {
+      add_feature(tab, name)
+      if held.is_out_of_date { return tab.click("Cancel") }
+      held.undone_to.push(copy held.version.names)
+      held.redone_to.clear()
+      held.version = Version { names: held.version.names + [name], ids: held.version.ids + 1 }
+    }
+    :undo => {
+      tab.press_in("Your book", "ctrl+z")
+      names = held.undone_to.pop() else return
+      held.redone_to.push(replace(edit held.version.names, names))
+    }
+    :redo => {
+      tab.press_in("Your book", "ctrl+shift+z")
+      names = held.redone_to.pop() else return
+      held.undone_to.push(replace(edit held.version.names, names))
+    }
+    :go_on => {
+      if not held.is_out_of_date { return }
+      for target in [go_on, "Discard and go on"] { tab.click(target) }
+      held = Held { version: @saved }
+      return
+    }
+    :reload => {
+      tab.reload()
+      held = Held { version: @saved }
+      return
+    }
+  }
+
+  @save(step)
+}
+
+// A short list of steps would seldom reach an outdated tab, so these are long walks.
+test "whichever saves fail, two tabs and the saved book agree with a model" {
+  set_time_limit(120s)
+  var chance = random.new(each(1, 2, 3, 4)), outdated_steps = 0
+  tabs = [open_book(Book()), open_tab("/")]
+  var model = Model { saved: Version {}, tabs: List.filled(2, Held { version: Version {} }) }
+  acts = Act.all[..] + [Act.add_feature, :add_feature]
+  for number in 0..60 {
+    step = Step {
+      side: Side.all[chance.below(2)],
+      act: acts[chance.below(acts.size)],
+      has_room: chance.below(2) == 0,
+    }
+
+    if model.tabs[Int(step.side)].is_out_of_date { outdated_steps += 1 }
+    tab = tabs[Int(step.side)]
+    tab.set_storage_full(not step.has_room)
+    model.follow(step, "S{number}", tab)
+    expect stored_book(tab).features.map((_, it) => it.name) == model.saved.names
+    for at, held in model.tabs {
+      expect tabs[at].texts(css("tbody .heading strong")) == held.version.names
+      expect says_out_of_date(tabs[at]) == held.is_out_of_date
+    }
+  }
+
+  expect outdated_steps > 0
 }

@@ -1,7 +1,7 @@
 // A change is decided from what the page shows, so it's made only to the book that was shown.
 import json
 import test_tabs { BrowserTab, css, open_blank_tab, open_tab }
-import ./driving { cell, row_texts }
+import ./driving { add_feature, cell, open_book, row_texts }
 import ./rules/book { Book, Deal, Feature }
 import ./rules/helpers { exclusive }
 import ./rules/tiles { Tile }
@@ -163,4 +163,37 @@ test "no change is made to a book that it wasn't decided on, and a second try ma
       tab.close()
     }
   }
+}
+
+// The small book, with a feature that the browser had no room for.
+fn with_unsaved_change() -> BrowserTab {
+  tab = open_book(small_book())
+  tab.set_storage_full(true)
+  add_feature(tab, "Wren")
+  tab.set_storage_full(false)
+  tab
+}
+
+fn backup_of(tab: BrowserTab) -> Text? {
+  if tab.is_visible("Cancel") { tab.click("Cancel") }
+  if not tab.is_visible("Done") { tab.click("Your book") }
+  tab.click(css("dialog button", text: "Download a backup"))
+  tab.downloads().last()?.text()
+}
+
+test "no change is made to an unsaved book once another tab has saved, even if that was missed" {
+  set_time_limit(120s)
+  change = Change.all[each(0..Change.all.size)]
+  var newer = small_book(), unsaved = small_book()
+  newer.add_feature(Feature { name: "Gull", kind: :comic })
+  unsaved.add_feature(Feature { name: "Wren", kind: :comic })
+
+  tab = with_unsaved_change()
+  change.begin(tab)
+  tab.store(:local, "book", json.encode(newer), is_heard: false)
+  clicks = change.clicks()
+  tab.click(clicks[clicks.size - 1])
+  expect tab.stored(:local, "book") == json.encode(newer)
+  expect backup_of(tab) == json.encode(unsaved)
+  expect tab.has_text(css(".alert"), "is out of date")
 }
