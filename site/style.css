@@ -31,8 +31,11 @@ body { background: var(--newsprint); color: var(--ink) }
 
 .app {
   display: grid;
-  grid-template: auto minmax(0, 1fr) / minmax(0, 1fr) 380px;
+  grid-template: auto auto minmax(0, 1fr) / minmax(0, 1fr) 380px;
   height: 100dvh;
+
+  /* The second row is empty unless there's a warning of unsaved changes. */
+  > :is(main, aside) { grid-row: 3 }
 }
 
 h2, h3 { font-family: var(--font-heading) }

@@ -19,6 +19,7 @@ import ./views/grid { Grid }
 import ./views/offer_bar { OfferBar }
 import ./views/overview { Overview }
 import ./views/paper_panel { PaperPanel }
+import ./views/unsaved_warning { UnsavedWarning }
 import ./views/warnings { Warnings }
 
 table Section | label: Str {
@@ -62,6 +63,7 @@ view Page() {
 
   <div class="app" on.keydown={press(event)}>
     <Masthead/>
+    <UnsavedWarning/>
     <main>
       <tabs.Panel id="sections" class="workspace">
         <Warnings/>

@@ -25,10 +25,18 @@ live slot = storage.slot(
   on.outside_change: @history.clear(),
 )
 
+// Once a save has failed, the slot stops hearing other tabs, so their saves are looked for here.
+live other_tabs = storage.watch("book", on.outside_change: catch_up())
+var seen_text: Text? = none
+
+// What another tab has saved since this one's changes began to go unsaved.
+var newer_book: Book? = none
+
 pub live book = @slot.value
 pub live is_untouched_sample = @slot.found is none
 pub live is_unreadable = @slot.is_unreadable
 pub live is_unsaved = @slot.has_failed
+pub live is_out_of_date = @newer_book is not none
 pub live county_names = @book.counties.map((_, county) => county.name).sorted()
 pub live twins = twins_in(@book)
 pub live unplaced_papers = papers_with_no_county(@book)
@@ -74,7 +82,13 @@ pub fn change_as_shown(
   news: Str,
   make_change: pure fn(edit Book) fails Gone | NameTaken | UnlikelyYear,
 ) -> ignorable Bool {
-  @slot.change(newest => {
+  catch_up()
+  if @is_out_of_date {
+    toasts.show("This tab lacks what another has saved, so nothing was changed.", kind: :error)
+    return false
+  }
+
+  save(newest => {
     if newest != shown { fail Outdated {} }
     make_change(edit newest)
   }) catch refusal {
@@ -85,7 +99,6 @@ pub fn change_as_shown(
       UnlikelyYear(_) => year_advice
     }
 
-    catch_up()
     toasts.show(why, kind: :error)
     return false
   }
@@ -95,8 +108,30 @@ pub fn change_as_shown(
   true
 }
 
-// Takes in any change that this tab has missed.
-pub fn catch_up() { @slot.read_again() }
+fn save<E>(make_change: pure fn(edit Book) fails E) fails E {
+  @slot.change(make_change)
+
+  // The slot also fails if the saved book has been erased or damaged since an earlier failure.
+  if @is_unsaved and saved_book() is none { @slot.set(copy @book) }
+}
+
+fn saved_book() -> Book? { read_book(try Storage.get(:local, "book")) }
+
+// Takes in any change that this tab has missed. A tab with unsaved changes goes out of date instead.
+pub fn catch_up() {
+  was = replace(edit @seen_text, Storage.get(:local, "book"))
+  if not @is_unsaved { return @slot.read_again() }
+  if @seen_text != was and saved_book() is some(saved) {
+    @newer_book = saved
+    @history.clear()
+  }
+}
+
+// Drops this tab's unsaved changes. That needs no room, since the slot has nothing new to write.
+pub fn go_on_from_saved() {
+  catch_up()
+  @slot.set(@newer_book.take() else return)
+}
 
 // The text of each saved book that couldn't be read, oldest first. Before the slot saves over one,
 // it copies it to "book.unread", or else to "book.unread.2" and so on.
@@ -116,13 +151,13 @@ pub fn unreadable_books() -> List<Text> {
 pub fn undo_change() {
   catch_up()
   var restored = copy @book
-  if @history.undo(edit restored) { @slot.change(newest => newest.go_back_to(restored)) }
+  if @history.undo(edit restored) { save(newest => newest.go_back_to(restored)) }
 }
 
 pub fn redo_change() {
   catch_up()
   var restored = copy @book
-  if @history.redo(edit restored) { @slot.change(newest => newest.go_back_to(restored)) }
+  if @history.redo(edit restored) { save(newest => newest.go_back_to(restored)) }
 }
 
 fn local_today() -> Date { locale.local_date(Clock.now()) else time.date(Clock.now()) }

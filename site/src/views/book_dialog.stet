@@ -14,11 +14,6 @@ pub view BookDialog(on.close) {
   var problem: Text? = none
   var unreadable = store.unreadable_books()
 
-  fn download() {
-    store.catch_up()
-    Files.download(File([json.encode(store.book)], "territory-grid-{store.today}.json"))
-  }
-
   action use_file(file: File) {
     skip if running
 
@@ -38,7 +33,7 @@ pub view BookDialog(on.close) {
       "Your {contents_text(store.book)} are kept in this browser, and are sent nowhere. A backup keeps them safe, or takes them to another computer."
     </p>
     <div class="row">
-      <button class="primary" on.click={download()}>
+      <button class="primary" on.click={download_backup()}>
         <Icon name={icons.download}/>"Download a backup"
       </button>
       <uploads.FileButton
@@ -85,6 +80,11 @@ pub view BookDialog(on.close) {
       <button on.click={on.close()}>"Done"</button>
     </footer>
   </dialog.Dialog>
+}
+
+pub fn download_backup() {
+  store.catch_up()
+  Files.download(File([json.encode(store.book)], "territory-grid-{store.today}.json"))
 }
 
 pub fn download_unreadable(text: Str) {
