@@ -114,6 +114,47 @@ test "a saved book that's erased or damaged meanwhile doesn't stop the next save
   expect tab.stored(:local, "book.unread") == if is_erased { none } else { "\{" }
 }
 
+const warning = "aren’t saved"
+
+test "a warning stays in sight until the changes are saved, and Your book says the same" {
+  set_time_limit(120s)
+  tab = open_tab("/")
+  tab.click("Your book")
+  expect tab.has_text(css("dialog"), "22 deals are kept")
+  tab.click("Done")
+  tab.set_storage_full(true)
+  sell(tab, "Overdue", "Elk Eagle", "1y print")
+  if tab.is_visible("Dismiss") { tab.click("Dismiss") }
+  sell(tab, "The Frugal Fork", "Alder Beacon", "1y print exclusive")
+  for (width, height) in [(390, 700), (1366, 768)] {
+    tab.resize(width, height)
+    for section in ["Contracts", "Counties", "Grid"] {
+      tab.click(section)
+      expect tab.has_text(css(".alert"), warning) and not says_out_of_date(tab)
+      expect tab.texts(css(".alert button")) == ["Download a backup"]
+      expect not tab.overflows_horizontally(css("html"))
+    }
+  }
+
+  // A phone's page scrolls as a whole.
+  tab.resize(390, 700)
+  for target in ["Close panel", css(".ending li:last-child button")] { tab.click(target) }
+  expect tab.bounding_box(css(".masthead")).y < -100.0 and tab.bounding_box(css(".alert")).y == 0.0
+
+  tab.resize(1366, 768)
+  tab.click("Your book")
+  expect tab.has_text(css("dialog"), warning) and not tab.has_text(css("dialog"), "kept")
+  tab.click(css("dialog button", text: "Download a backup"))
+  expect latest_backup(tab).deals.size == 24
+  tab.click("Done")
+
+  tab.set_storage_full(false)
+  sell(tab, "Stargazer", "Harbor Herald", "1y print")
+  expect tab.count(css(".alert")) == 0
+  tab.reload()
+  expect stored_book(tab).deals.size == 25 and tab.browser_messages().is_empty()
+}
+
 type Side = left | right
 type Act = add_feature | undo | redo | go_on | reload
 data Step { side: Side, act: Act, has_room: Bool }
