@@ -240,10 +240,16 @@ test "whichever saves fail, two tabs and the saved book agree with a model" {
     tab = tabs[Int(step.side)]
     tab.set_storage_full(not step.has_room)
     model.follow(step, "S{number}", tab)
-    expect stored_book(tab).features.map((_, it) => it.name) == model.saved.names
+    saved = stored_book(tab).features.map((_, it) => it.name)
+    expect saved == model.saved.names
     for at, held in model.tabs {
-      expect tabs[at].texts(css("tbody .heading strong")) == held.version.names
-      expect says_out_of_date(tabs[at]) == held.is_out_of_date
+      shown = tabs[at].texts(css("tbody .heading strong"))
+      is_warned = tabs[at].count(css(".alert"), showing: warning) == 1
+      expect shown == held.version.names
+      expect (is_warned, says_out_of_date(tabs[at])) == (held.is_unsaved, held.is_out_of_date)
+
+      // Whatever the model says, a tab with no warning shows what a reload would.
+      expect is_warned or shown == saved
     }
   }
 

@@ -197,3 +197,16 @@ test "no change is made to an unsaved book once another tab has saved, even if t
   expect backup_of(tab) == json.encode(unsaved)
   expect tab.has_text(css(".alert"), "is out of date")
 }
+
+test "every change that the browser has no room for is warned of, and none is said to be saved" {
+  set_time_limit(120s)
+  change = Change.all[each(0..Change.all.size)]
+  tab = open_book(small_book())
+  tab.set_storage_full(true)
+  change.begin(tab)
+  clicks = change.clicks()
+  tab.click(clicks[clicks.size - 1])
+  expect tab.count(css(".alert"), showing: "aren’t saved") == 1
+  expect tab.texts(css(".toasts")).all(text => text.is_empty())
+  expect backup_of(tab) != tab.stored(:local, "book") and not tab.has_text(css("body"), "kept")
+}
