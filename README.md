@@ -38,6 +38,7 @@ It's written in Stet, whose pages are experimental. It has been tried only in Ch
 9. Every start that the page proposes is a day of the kind chosen under **Starts on**.
 10. That choice changes no saved deal and no clash, and Any day rules out no start.
 11. No change is made to a book that lacks what another tab has saved.
+12. No change is unsaved without a warning on show.
 
 In more detail:
 
@@ -71,7 +72,7 @@ In more detail:
 - If another tab changes the paper, deal or feature that's being edited, the form takes that up, except in a field or a county that has been edited here. Once a deal's form has its own counties, a territory that's redrawn elsewhere changes none of its ticks.
 - An unsaved territory follows a county that another tab renames or merges. The book keeps no record of a merge, so that's worked out from the names, or from the county that papers and deals have gained. If neither tells, a county that the edit had added shows as new to the map. A deal's form follows a merge in the same way, and says so if a county that was ticked has left the map. The edit ends if another tab deletes its paper or opens another book. A backup counts as another book, so its ids change as it's opened.
 - A change is made only to the book that was shown. If this tab had missed another's change, or one came while a question such as "Delete this deal?" was open, the page shows it and has to be asked again.
-- A change that the browser has no room for stays in its tab, unsaved. If no other tab has saved since, the next change that fits saves them all, even if the saved book has been erased or damaged meanwhile.
+- A change that the browser has no room for stays in its tab, unsaved. A warning that can't be dismissed then stays above every section and says to download a backup, as **Your book** does. If no other tab has saved since, the next change that fits saves them all, even if the saved book has been erased or damaged meanwhile.
 - Once another tab has saved, a tab with unsaved changes says that its book is out of date, and refuses every change, Undo and Redo included. It offers a backup of its own version. **Go on from the saved book** asks first, drops the unsaved changes for good, and closes the panel.
 - The browser asks before the page is left with a paper unsaved, or after a save that it had no room for. A half-filled form for a deal, a feature or a county's name goes without a question.
 - A paper's Save also asks for a second click if a county left in the field starts a clash that hadn't been shown.

@@ -1,7 +1,7 @@
 // What becomes of changes that the browser had no room for, in one tab or two.
 import json
 import random
-import test_tabs { BrowserTab, css, open_tab }
+import test_tabs { BrowserTab, css, open_tab, role }
 import ./driving { add_feature, cell, legend, open_book, row_texts, stored_book }
 import ./rules/book { Book }
 
@@ -129,7 +129,7 @@ test "a warning stays in sight until the changes are saved, and Your book says t
   for (width, height) in [(390, 700), (1366, 768)] {
     tab.resize(width, height)
     for section in ["Contracts", "Counties", "Grid"] {
-      tab.click(section)
+      tab.click(role(:tab, section))
       expect tab.has_text(css(".alert"), warning) and not says_out_of_date(tab)
       expect tab.texts(css(".alert button")) == ["Download a backup"]
       expect not tab.overflows_horizontally(css("html"))

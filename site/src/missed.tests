@@ -208,5 +208,5 @@ test "every change that the browser has no room for is warned of, and none is sa
   tab.click(clicks[clicks.size - 1])
   expect tab.count(css(".alert"), showing: "aren’t saved") == 1
   expect tab.texts(css(".toasts")).all(text => text.is_empty())
-  expect backup_of(tab) != tab.stored(:local, "book") and not tab.has_text(css("body"), "kept")
+  expect backup_of(tab) != tab.stored(:local, "book") and not tab.has_text(css("dialog"), "kept")
 }

@@ -14,6 +14,11 @@ import ./rules/terms { Terms }
 
 pub const year_advice = "Check the year: it has to be from 1900 to 2199."
 
+pub table unsaved_text(is_out_of_date: Bool) -> Str {
+  false => "Your latest changes aren’t saved, since this browser’s storage is full or blocked. Download a backup, or they’ll be lost when you leave."
+  true  => "This tab’s book is out of date, since another tab has saved. It may miss a clash, and can’t be changed. Its own changes aren’t saved, so download a backup."
+}
+
 fn month_text(date: Date) -> Str { time.month_names[date.month - 1].first_bytes(3) }
 
 pub fn date_text(date: Date) -> Text { "{month_text(date)} {date.day}, {date.year}" }

@@ -22,6 +22,7 @@ live slot = storage.slot(
   "book",
   sample_book(@opened_on),
   from_text: read_book,
+  shows_notice: false,
   on.outside_change: @history.clear(),
 )
 

@@ -9,6 +9,7 @@ import ../rules/reading { read_book }
 import ../sample { sample_book }
 import ../state/panel
 import ../state/store { Question }
+import ../wording { unsaved_text }
 
 pub view BookDialog(on.close) {
   var problem: Text? = none
@@ -29,9 +30,16 @@ pub view BookDialog(on.close) {
 
   <dialog.Dialog aria-label="Your book" on.close={on.close()}>
     <h2>"Your book"</h2>
-    <p>
-      "Your {contents_text(store.book)} are kept in this browser, and are sent nowhere. A backup keeps them safe, or takes them to another computer."
-    </p>
+    if store.is_unsaved {
+      <p>
+        <span class="problem">{unsaved_text(store.is_out_of_date)}</span>
+        " A backup will have this tab’s {contents_text(store.book)}."
+      </p>
+    } else {
+      <p>
+        "Your {contents_text(store.book)} are kept in this browser, and are sent nowhere. A backup keeps them safe, or takes them to another computer."
+      </p>
+    }
     <div class="row">
       <button class="primary" on.click={download_backup()}>
         <Icon name={icons.download}/>"Download a backup"

@@ -1,18 +1,19 @@
-// The warning that stays in sight while this tab has changes that it can't save.
+// The warning that stays in sight while this tab has changes that aren't saved.
 import widgets/dialog
 import ../state/panel
 import ../state/store
+import ../wording { unsaved_text }
 import ./book_dialog { download_backup }
 
 pub view UnsavedWarning() {
-  if not store.is_out_of_date { return }
+  if not store.is_unsaved { return }
 
   <div class="alert danger unsaved" role="alert">
-    <p>
-      "This tab’s book is out of date, since another tab has saved. It may miss a clash, and can’t be changed. Its own changes aren’t saved, so download a backup."
-    </p>
+    <p>{unsaved_text(store.is_out_of_date)}</p>
     <button class="small" on.click={download_backup()}>"Download a backup"</button>
-    <button class="small" on.click={go_on()}>"Go on from the saved book…"</button>
+    if store.is_out_of_date {
+      <button class="small" on.click={go_on()}>"Go on from the saved book…"</button>
+    }
   </div>
 }
 
