@@ -39,6 +39,7 @@ It's written in Stet, whose pages are experimental. It has been tried only in Ch
 10. That choice changes no saved deal and no clash, and Any day rules out no start.
 11. No change is made to a book that lacks what another tab has saved.
 12. No change is unsaved without a warning on show.
+13. A paper gets only counties that were typed or picked.
 
 In more detail:
 
@@ -59,6 +60,7 @@ In more detail:
 - Typed terms take a missing start, length or medium from the offer, but are exclusive only if they say so. `3/1/27` is in March. A deal can be signed or changed only with dates from 1900 to 2199, in a bundle too.
 - A typed two-digit year from 50 to 99 is 1950 to 1999, and one from 00 to 49 is 2000 to 2049. Any other year needs four digits, and is always shown with them. After a month's name, two digits need an apostrophe, as in `Sep '95`. A saved date is never reread, so a deal that shows 2098 in place of 1998 has to be edited.
 - `St. Clair`, `st clair` and `St Clair County` are one county. In a county's name, spaces, hyphens, dashes, accents and characters that can't be seen don't count. `Saint` is `St.` and `Sainte` is `Ste.`, even if they're run into the next word. The state is never run into the name, so `Martin` isn't `Mart, IN`. The book keeps the spelling that it had first. In a paper's or a feature's name, spaces between words, hyphens and accents do count.
+- Enter, Tab and a comma each take a county as it was typed, even if that's part of another's name. A suggestion is taken only by a click, or by the arrow keys and then Enter.
 - The two-letter postal code of a US state or DC, in either case, belongs to the county typed or pasted just before it. `Lake County, IL`, `Lake, IL`, `Lake County IL` and `lake il` are all `Lake IL`, which a clash calls "Lake County, IL". Renaming a county reads a name in the same way, and takes just one.
 - `Lake`, `Lake IL` and `Lake IN` are three counties, and never clash with each other. So the warning about a new county also names any that the book has in another state or none.
 - A code is refused unless the last change to the paper was to type or paste a county with no state. One that was picked from the map or the suggestions doesn't count. A stray code refuses the whole of a paste.

@@ -109,7 +109,7 @@ fn chips(tab: BrowserTab) -> List<Text> {
 test "a county is entered by Enter, a suggestion or leaving the field, and dropped by its ×" {
   tab = editing("Elk Eagle")
   tab.type(field, "uni")
-  tab.press("enter")
+  for key in ["down", "enter"] { tab.press(key) }
   tab.paste(field, "Zep")
   tab.paste(field, "hyr")
   expect tab.value(field) == "Zephyr"
@@ -201,7 +201,7 @@ test "a suggestion replaces the county that's being corrected, and a paste what'
   tab = editing("Elk Eagle")
   tab.click(css(".county-field button", text: "Knox"))
   tab.type(field, "uni")
-  tab.press("enter")
+  for key in ["down", "enter"] { tab.press(key) }
   tab.type(field, "Knox")
   tab.press("ctrl+a")
   tab.paste(field, "Zephyr,")

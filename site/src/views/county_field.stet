@@ -3,7 +3,7 @@ import icons { Icon }
 import text_search
 import widgets/combobox { Combobox }
 import widgets/toasts
-import ../rules/county_names { CountyName, has_separator, namesakes }
+import ../rules/county_names { has_separator }
 import ../state/store
 import ../state/territory { Draft }
 
@@ -16,11 +16,6 @@ pub view CountyField(draft: Draft) {
   live chips = draft.counties.filter(name => name != @corrected)
   live matches =
     store.county_names.filter(name => not @chips.has(name) and text_search.contains(name, @text))
-
-  // Enter completes part of a name, but mustn't turn "IN" into Finch, or "Lake" into Lake IL.
-  live is_partial = not @text.is_blank()
-    and CountyName(@text).state is none
-    and namesakes([@text], store.county_names).is_empty()
 
   fn clear() { (@text, @corrected) = ("", none) }
 
@@ -125,7 +120,6 @@ pub view CountyField(draft: Draft) {
       text={@text}
       options={@matches}
       no_options=""
-      mode={if @is_partial { :auto_highlight } else { :suggest }}
       on.input={if has_separator(value) { enter(value) } else { @text = value }}
       on.pick={pick(value)}
       on.paste={paste(event)}
