@@ -117,11 +117,42 @@ async function addANationalPaperAndAState() {
   await expectSaved("Elk Eagle", 258, 3424);
 }
 
+// Each of these names has to be matched with a spelling that the book has.
+async function addThemAgainInAnotherSpelling() {
+  await click("Add a paper");
+  await paste(3143, n => `PLACE-${n} tx`);
+  await type(name, "Web");
+  await click("Save paper");
+  await expectSaved("Web", 3143, 3424);
+}
+
+// This paper has deals, whose clashes are previewed at every step.
+async function addThemToASavedPaper() {
+  await openSample();
+  await click("Edit Capital Courier");
+  await paste(3143, place);
+  await type(name, "!");
+  await type("#counties", "Pl,");
+  await click("Remove: Place7 TX", ABOUT_A_SECOND);
+  await click("Save paper");
+  await expectSaved("Capital Courier!", 3150, 3171);
+
+  // Now every one of them is in a clash, and the field has thousands to suggest.
+  await click("Edit Elk Eagle");
+  await type("#counties", "Pl,");
+  await paste(3143, place);
+  await type(name, "!");
+  await click("Save with");
+  await expectSaved("Elk Eagle!", 3148, 3171);
+}
+
 try {
   const { targetId } = await send("Target.createTarget", { url: "about:blank" });
   ({ sessionId } = await send("Target.attachToTarget", { targetId, flatten: true }));
   await send("Performance.enable", { timeDomain: "threadTicks" });
   await addANationalPaperAndAState();
+  await addThemAgainInAnotherSpelling();
+  await addThemToASavedPaper();
 } finally {
   server.close();
   chromium.kill();

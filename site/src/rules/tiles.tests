@@ -1,0 +1,32 @@
+import ./book { Book }
+
+// The rule for a new county's place, with nothing kept from one county to the next.
+fn plain_free_tile(taken: [Tile], near: [Tile]) -> Tile {
+  beside = taken.flat_map(tile => steps.filter_map(((right, down)) => tile.step(right, down)))
+  anchors = if near.is_empty() { taken } else { near }
+  beside.filter(tile => not taken.has(tile)).min_by(tile => anchors.sum(anchor => {
+    (tile.across() - anchor.across()).pow(2) + 3 * (tile.row - anchor.row).pow(2)
+  })) else origin
+}
+
+type Few = Int where 0 <= it <= 20
+
+test "each new county goes on the free tile that's nearest to those before it in its paper" (
+  spots: List<(Few, Few)>,
+  numbers: List<Few>,
+) {
+  var book = Book()
+  for at, (column, row) in spots { book.add_county("Area {2 * at}", Tile { column, row }) }
+  var taken = book.tiles(), near = List<Tile>()
+  known = book.counties.keys()
+  paper = book.save_paper(none, "Sun", numbers.map(number => "AREA {number}"))
+  for id in book.papers[paper].counties {
+    tile = book.counties[id].tile
+    if not known.has(id) {
+      expect tile == plain_free_tile(taken, near)
+      taken.push(tile)
+    }
+
+    near.push(tile)
+  }
+}
