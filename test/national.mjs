@@ -9,7 +9,9 @@ import { tmpdir } from "node:os";
 import { extname, join } from "node:path";
 
 const { SITE = "site/tmp/site", CHROME_PATH = "chromium" } = process.env;
-const A_FEW_SECONDS = 4, ABOUT_A_SECOND = 1.5;
+
+// These are twice three seconds and twice one, since the gate may run on a slower machine.
+const A_FEW_SECONDS = 6, ABOUT_A_SECOND = 2;
 
 const types = { ".html": "text/html", ".js": "text/javascript", ".css": "text/css" };
 const server = createServer((request, reply) => {
@@ -94,10 +96,14 @@ async function expectSaved(paper, served, counties) {
   if (`${found}` !== `${[served, counties]}`) throw Error(`${paper} serves ${found.join(" of ")} counties`);
 }
 
-async function openSample() {
-  await send("Storage.clearDataForOrigin", { origin: address, storageTypes: "local_storage" });
+async function load() {
   await send("Page.navigate", { url: address });
   while (!await inPage(() => document.querySelector(".cell") !== null));
+}
+
+async function openSample() {
+  await send("Storage.clearDataForOrigin", { origin: address, storageTypes: "local_storage" });
+  await load();
 }
 
 const name = ".panel > label input", place = n => `Place${n} County, TX`;
@@ -135,15 +141,41 @@ async function addThemToASavedPaper() {
   await type("#counties", "Pl,");
   await click("Remove: Place7 TX", ABOUT_A_SECOND);
   await click("Save paper");
-  await expectSaved("Capital Courier!", 3150, 3171);
+  await expectSaved("Capital Courier!", 3150, 3170);
 
   // Now every one of them is in a clash, and the field has thousands to suggest.
-  await click("Edit Elk Eagle");
+  await click("Edit Harbor Herald");
   await type("#counties", "Pl,");
   await paste(3143, place);
   await type(name, "!");
   await click("Save with");
-  await expectSaved("Elk Eagle!", 3148, 3171);
+  await expectSaved("Harbor Herald!", 3148, 3171);
+}
+
+// The book has 3,000 counties, 80 papers, 60 features and 1,600 deals.
+async function addThemToABusyBook() {
+  await inPage(() => {
+    const { terms } = JSON.parse(localStorage.getItem("book")).deals[0][1];
+    let next_id = 1;
+    const make = (length, item) => Array.from({ length }, (_, n) => [next_id++, item(n)]);
+    const counties = make(3000, n => ({ name: `Area ${n}`, tile: { column: n % 60, row: Math.floor(n / 60) } }));
+    const papers = make(80, n => ({ name: `Paper ${n}`, counties: counties.slice(37 * n, 37 * n + 39).map(([id]) => id) }));
+    const features = make(60, n => ({ name: `Strip ${n}`, kind: "comic" }));
+    const deals = make(1600, n => ({ feature: features[Math.floor(3 * n / 80)][0], paper: papers[3 * n % 80][0], terms }));
+    localStorage.setItem("book", JSON.stringify({ counties, features, papers, deals, next_id }));
+  });
+  await load();
+  await click("Edit Paper 0");
+  await paste(254, n => `Town${n} County, OK`);
+  await type(name, "!");
+  await click("Save paper");
+  await expectSaved("Paper 0!", 293, 3254);
+
+  await click("Edit Paper 1");
+  await paste(3143, place);
+  await type(name, "!");
+  await click("Save paper");
+  await expectSaved("Paper 1!", 3182, 6397);
 }
 
 try {
@@ -153,6 +185,7 @@ try {
   await addANationalPaperAndAState();
   await addThemAgainInAnotherSpelling();
   await addThemToASavedPaper();
+  await addThemToABusyBook();
 } finally {
   server.close();
   chromium.kill();

@@ -214,3 +214,10 @@ test "a county that's pasted with a character that can't be seen is still that c
   expect tab.texts(css(".county-field li"))[4..] == ["Boone", "Iron"]
   expect tab.is_visible("Save with 1 new clash")
 }
+
+test "a previewed clash gives the paper's name as it's typed" {
+  tab = editing("Elk Eagle")
+  tab.type(field, "Boone,")
+  tab.type("Paper’s name", "Owl")
+  expect tab.texts(css(".started .link")) == ["Alder Beacon", "Owl"]
+}

@@ -3,14 +3,14 @@ import json { Json }
 import time { Date }
 import ./calendar { is_plausible }
 import ./clash { Promise, Right }
+import ./county_index { CountyIndex, is_index_of }
 import ./county_names { county_key, kept_name }
 import ./ids { CountyId, DealId, FeatureId, PaperId }
 import ./moving { Moving }
-import ./names { is_same_name }
 import ./own_counties { OwnCounties, are_same_counties, as_own, once_each }
 import ./renumbering { NewIds, is_renumbered }
 import ./terms { Terms }
-import ./tiles { Tile }
+import ./tiles { Plot, Tile }
 
 pub table Kind | label: Str {
   comic        | "Comic"
@@ -291,9 +291,14 @@ pub fn Book.save_paper(edit self, id: PaperId?, name: Str, counties: [Text]) -> 
 
   if id is some(known) and not @papers.has(known) { fail Gone {} }
   kept = @counties_kept(id, counties)
-  var served = kept
+  kept_names = Set.of(kept.map(county => @counties[county].name))
+  var served = kept, index = CountyIndex(@counties)
+  var plot = Plot(@tiles(), kept.map(county => @counties[county].tile))
   for at, typed in counties {
+    invariant is_index_of(index, @counties)
     invariant only_adds_other_counties(self, old self)
+    invariant every county in kept { served.has(county) }
+    invariant every county, _ in @counties { (old @counties).has(county) or served.has(county) }
     invariant every asked in counties[..at] {
       any county in served { is_meant(county, asked, self, old self) }
     }
@@ -302,13 +307,23 @@ pub fn Book.save_paper(edit self, id: PaperId?, name: Str, counties: [Text]) -> 
       any asked in counties { is_meant(county, asked, self, old self) }
     }
 
-    if kept.any(county => @counties[county].name == typed) { continue }
+    if kept_names.has(typed) {
+      prove any county in kept {
+        served.has(county) and is_meant(county, typed, self, old self)
+      }
+
+      continue
+    }
+
     spec before = self
-    county = @county_for(typed, served)
+    county = @county_for(typed, edit index, edit plot)
     prove is_meant(county, typed, self, old self)
     prove every other in served { @counties.get(other) == before.counties.get(other) }
 
-    if not served.has(county) { served.push(county) }
+    if not served.has(county) {
+      served.push(county)
+      plot.stay_near(@counties[county].tile)
+    }
   }
 
   saved = id else PaperId(@next_id)
@@ -374,19 +389,27 @@ spec fn is_held_to(counties: [CountyId], deal: Deal, was: Deal) -> Bool {
     and are_same_counties(own, counties)
 }
 
-// The county that a name means. If the book lacks it, it's added beside those that are `near`.
-fn Book.county_for(edit self, name: Str, near: [CountyId]) -> CountyId {
+// The county that a name means. If the book lacks it, it's added on the plot's next tile.
+fn Book.county_for(edit self, name: Str, edit index: CountyIndex, edit plot: Plot) -> CountyId {
+  proved require is_index_of(index, @counties)
+  claim is_index_of(index, @counties)
   claim is_meant(result, name, self, old self) and only_adds_other_counties(self, old self)
   claim every id, _ in @counties { id == result or (old @counties).has(id) }
   claim identical(self, Book { ..old self, counties: @counties, next_id: @next_id })
 
-  @county_spelled(name) else @add_county(name, @free_tile_near(near))
+  if index.spelled(name) is some(known) { return known }
+  kept = kept_name(name)
+  if index.named(kept) is some(known) { return known }
+  id = @insert_county(County { name: kept, tile: plot.take_tile() })
+  index.add(id, kept)
+  id
 }
 
 // Those of a paper's counties that have one of these names.
 fn Book.counties_kept(self, id: PaperId?, names: [Text]) -> List<CountyId> {
   paper = @papers.get(id else return []) else return []
-  paper.counties.filter(county => names.has(@counties[county].name))
+  wanted = Set.of(names)
+  paper.counties.filter(county => wanted.has(@counties[county].name))
 }
 
 // Its deals go with it, and nothing else does.
@@ -420,8 +443,7 @@ pub fn Book.county_spelled(self, name: Str) -> CountyId? {
   none
 }
 
-// A saved book may have both "Lake County IL" and "Lake IL". Each goes on answering to its own
-// name, so that saving a paper never swaps one for the other.
+// To look up many names, keep a CountyIndex.
 pub fn Book.county_named(self, name: Str) -> CountyId? {
   claim if result is some(id) {
     @counties.has(id) and county_key(@counties[id].name) == county_key(name)
@@ -435,16 +457,10 @@ pub fn Book.county_named(self, name: Str) -> CountyId? {
 
   // Most names are the book's own, and this spares reading every county's.
   if @county_spelled(name) is some(id) { return id }
-  key = county_key(name)
-  alike = @counties.keys().filter(id => county_key(@counties[id].name) == key)
-  alike.first_where(id => is_same_name(@counties[id].name, name)) else alike.first()
+  CountyIndex(@counties).named(name)
 }
 
 pub fn Book.tiles(self) -> List<Tile> { @counties.map((_, county) => county.tile) }
-
-fn Book.free_tile_near(self, counties: [CountyId]) -> Tile {
-  tiles.free_tile(@tiles(), counties.map(id => @counties[id].tile))
-}
 
 // A second copy of a county would hide a clash, so if the book has this one, that's the result.
 pub fn Book.add_county(edit self, name: Str, tile: Tile) -> ignorable CountyId {
@@ -455,9 +471,13 @@ pub fn Book.add_county(edit self, name: Str, tile: Tile) -> ignorable CountyId {
 
   kept = kept_name(name)
   if @county_named(kept) is some(known) { return known }
+  @insert_county(County { name: kept, tile })
+}
+
+fn Book.insert_county(edit self, county: County) -> CountyId {
   id = CountyId(@next_id)
   @next_id += 1
-  @counties[id] = County { name: kept, tile }
+  @counties[id] = county
   id
 }
 

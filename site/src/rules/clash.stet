@@ -45,7 +45,19 @@ pub fn clashes(a: Right, b: Right) -> Bool {
     and are_neighbors(a.counties, b.counties)
 }
 
-pub fn are_neighbors(a: [CountyId], b: [CountyId]) -> Bool { a.any(county => b.has(county)) }
+pub fn are_neighbors(a: [CountyId], b: [CountyId]) -> Bool {
+  claim result == any county in a { b.has(county) }
+
+  if a.size < b.size { has_any_of(b, a) } else { has_any_of(a, b) }
+}
+
+// A territory's ids are mostly close together, so their range rules out most of a national list.
+fn has_any_of(many: [CountyId], few: [CountyId]) -> Bool {
+  claim result == any county in many { few.has(county) }
+
+  (some(low), some(high)) = (few.min(), few.max()) else return false
+  many.any(county => low <= county <= high and few.has(county))
+}
 
 // The counties, media and dates that two rights both cover.
 pub data Overlap { counties: List<CountyId>, media: Media, first: Date, last: Date }

@@ -15,26 +15,59 @@ fn Tile.step(self, right: Int, down: Int) -> Tile? {
   Tile { column: try Coordinate.of(@column + right), row: try Coordinate.of(@row + down) }
 }
 
-fn Tile.distance_squared(self, other: Tile) -> Int {
-  (@across() - other.across()).pow(2) + 3 * (@row - other.row).pow(2)
-}
-
 // The free tiles that touch a taken one.
 pub fn shoreline(taken: [Tile]) -> List<Tile> {
   var seen = Set.of(taken), free = List<Tile>()
-  for tile in taken {
-    for (right, down) in steps {
-      if tile.step(right, down) is some(next) and seen.add(next) { free.push(next) }
-    }
-  }
-
+  for tile in taken { add_unseen_neighbors(tile, edit seen, edit free) }
   free
 }
 
-// The free tile that's closest to all of `near`, or to the middle of the map if that's empty.
+fn add_unseen_neighbors(tile: Tile, edit seen: Set<Tile>, edit free: List<Tile>) {
+  for (right, down) in steps {
+    if tile.step(right, down) is some(next) and seen.add(next) { free.push(next) }
+  }
+}
+
+// The number of some tiles, and the sums of their positions.
+data Cluster { count: Int = 0, across: Int = 0, row: Int = 0 }
+
+fn Cluster.of(tiles: [Tile]) -> Cluster {
+  Cluster { count: tiles.size, across: tiles.sum(it => it.across()), row: tiles.sum(it => it.row) }
+}
+
+// The sum of the squares of a tile's distances from them, less a part that's the same for any tile.
+fn Cluster.remoteness(self, tile: Tile) -> Int {
+  across = tile.across()
+  across * (@count * across - 2 * @across) + 3 * tile.row * (@count * tile.row - 2 * @row)
+}
+
+// Finds room for one new county after another, without going over the whole map for each.
+pub type Plot { seen: Set<Tile>, free: List<Tile>, whole: Cluster, near: Cluster }
+
+pub fn Plot.new(taken: [Tile], near: [Tile]) -> Plot {
+  free = shoreline(taken)
+  Plot { seen: Set.of(taken + free), free, whole: Cluster.of(taken), near: Cluster.of(near) }
+}
+
+pub fn Plot.stay_near(edit self, tile: Tile) {
+  @near.count += 1
+  @near.across += tile.across()
+  @near.row += tile.row
+}
+
+// Takes the free tile that's closest to all of `near`, or to the middle of the map if that's empty.
+pub fn Plot.take_tile(edit self) -> Tile {
+  anchors = if @near.count == 0 { @whole } else { @near }
+  tile = @free.min_by(it => anchors.remoteness(it)) else origin
+  @free.retain(other => other != tile)
+  _ = @seen.add(tile)
+  add_unseen_neighbors(tile, edit @seen, edit @free)
+  tile
+}
+
 pub fn free_tile(taken: [Tile], near: [Tile]) -> Tile {
-  anchors = if near.is_empty() { taken } else { near }
-  shoreline(taken).min_by(tile => anchors.sum(anchor => tile.distance_squared(anchor))) else origin
+  var plot = Plot(taken, near)
+  plot.take_tile()
 }
 
 // The edges of some tiles, with `left` and `right` in half tiles.

@@ -7,6 +7,7 @@ import widgets/dialog
 import widgets/toasts
 import ../rules/book { Book, Gone, NameTaken, UnlikelyYear }
 import ../rules/clash { all_clashes }
+import ../rules/county_index { CountyIndex }
 import ../rules/flaws { papers_with_no_county, twins_in }
 import ../rules/reading { read_book }
 import ../sample { sample_book }
@@ -39,6 +40,7 @@ pub live is_unreadable = @slot.is_unreadable
 pub live is_unsaved = @slot.has_failed
 pub live is_out_of_date = @newer_book is not none
 pub live county_names = @book.counties.map((_, county) => county.name).sorted()
+pub live county_index = CountyIndex(@book.counties)
 pub live twins = twins_in(@book)
 pub live unplaced_papers = papers_with_no_county(@book)
 pub live promises = @book.promises()
@@ -118,7 +120,8 @@ fn save<E>(make_change: pure fn(edit Book) fails E) fails E {
 
 fn saved_book() -> Book? { read_book(try Storage.get(:local, "book")) }
 
-// Takes in any change that this tab has missed. A tab with unsaved changes goes out of date instead.
+// Takes in any change that this tab has missed. A tab with unsaved changes goes out of date
+// instead.
 pub fn catch_up() {
   was = replace(edit @seen_text, Storage.get(:local, "book"))
   if not @is_unsaved { return @slot.read_again() }

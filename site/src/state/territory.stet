@@ -21,7 +21,7 @@ var edited: Draft? = none
 // The list that's been typed or pasted since the paper last changed in any other way, and the
 // counties that it added. It's read afresh as it grows, since "Lake," may yet become "Lake, IL".
 // Undo or another tab can change the paper too, so it only counts while `territory` is still shown.
-data Typing { list: Text = "", added: List<Text> = [], territory: List<Text> = [] }
+data Typing { list: Text = "", added: Set<Text> = Set(), territory: List<Text> = [] }
 
 var typing = Typing {}
 
@@ -38,16 +38,17 @@ pub live draft: Draft? = match @edited {
   else => @edited
 }
 
-pub live book = if @draft is some(it) {
-  with_draft(store.book, it, @moving, store.today)
-} else {
-  store.book
-}
+// This leaves out the new name, or each letter of it would reshade the whole grid.
+live redrawing = @draft.map(it => Draft { ..it, name: saved_draft(it.paper).name })
+
+pub live book = with_draft(store.book, @redrawing, @moving, store.today)
+pub live renamed_book = with_draft(store.book, @draft, @moving, store.today)
 
 pub live promises = @book.promises()
 pub live effect: Impact? = if @draft is none { none } else { impact_of(store.promises, @promises) }
 
-fn with_draft(take saved: Book, it: Draft, choice: Moving, today: Date) -> Book {
+fn with_draft(take saved: Book, unsaved: Draft?, choice: Moving, today: Date) -> Book {
+  it = unsaved else return saved
   it.save_in(edit saved, choice, today) catch _ { panic("a draft's paper is in the book") }
   saved
 }
@@ -126,24 +127,24 @@ pub fn enter(current: Draft, typed: Str, replacing: Text?) {
   kept = current.counties.filter(name => name != replacing and not so_far.added.has(name))
   counties = spelled_as_saved(kept + named)
   revise(Draft { ..current, counties })
-  added = counties.filter(name => not kept.has(name))
+  was_served = Set.of(kept)
+  added = Set.of(counties.filter(name => not was_served.has(name)))
   @typing = Typing { list, added, territory: counties.sorted() }
 }
 
 // Each county once, under the name that the book has for it.
 fn spelled_as_saved(typed: [Text]) -> List<Text> {
-  var counties = List<Text>(), added = Set<CountyKey>()
+  var counties = Set<Text>(), added = Set<CountyKey>()
   for name in typed {
-    if store.book.county_named(name) is some(id) {
+    if store.county_index.named(name) is some(id) {
       // An old book may have two counties whose names now count as the same.
-      spelling = store.book.counties[id].name
-      if not counties.has(spelling) { counties.push(spelling) }
+      _ = counties.add(store.book.counties[id].name)
     } else if added.add(county_key(name)) {
-      counties.push(name)
+      _ = counties.add(name)
     }
   }
 
-  counties
+  counties.keys()
 }
 
 // Why a draft can't be saved.

@@ -14,8 +14,9 @@ pub view CountyField(draft: Draft) {
   var corrected: Text? = none
 
   live chips = draft.counties.filter(name => name != @corrected)
+  live shown = Set.of(@chips)
   live matches =
-    store.county_names.filter(name => not @chips.has(name) and text_search.contains(name, @text))
+    store.county_names.filter(name => not @shown.has(name) and text_search.contains(name, @text))
 
   fn clear() { (@text, @corrected) = ("", none) }
 

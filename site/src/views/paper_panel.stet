@@ -4,6 +4,7 @@ import locale
 import widgets/toasts
 import ../rules/cell { contested_counties }
 import ../rules/clash { Clash }
+import ../rules/county_index { CountyIndex }
 import ../rules/county_names { namesakes }
 import ../rules/ids { CountyId, PaperId }
 import ../state/panel
@@ -102,16 +103,18 @@ view CountyPicker(saved: Draft, draft: Draft) {
   var offered: List<Patch> = []
 
   live own = territory.promises.filter(promise => promise.paper == draft.paper)
-  live contested = contested_counties(@own, territory.promises)
-  live in_view =
-    (saved.counties + draft.counties).filter_map(name => territory.book.county_named(name))
+  live contested = Set.of(contested_counties(@own, territory.promises))
+  live was_served = Set.of(saved.counties)
+  live served = Set.of(draft.counties)
+  live index = CountyIndex(territory.book.counties)
+  live in_view = (saved.counties + draft.counties).filter_map(name => @index.named(name))
   live patches = patches_around(territory.book, @in_view, county => tint_of(county))
-    .map(patch => Patch { ..patch, is_pressed: draft.counties.has(patch.name) })
+    .map(patch => Patch { ..patch, is_pressed: @served.has(patch.name) })
 
   fn tint_of(county: CountyId) -> Tint {
     name = territory.book.counties[county].name
-    if draft.counties.has(name) and @contested.has(county) { return :contested }
-    tint_for(saved.counties.has(name), draft.counties.has(name))
+    if @served.has(name) and @contested.has(county) { return :contested }
+    tint_for(@was_served.has(name), @served.has(name))
   }
 
   fn end_press() { (@held, @offered) = (none, []) }
@@ -141,7 +144,7 @@ view CountyPicker(saved: Draft, draft: Draft) {
 
 // A new county may be a slip for one that the book has in another state, or in none.
 view NewCounties(counties: [Text]) {
-  live unknown = counties.filter(name => not store.county_names.has(name))
+  live unknown = counties.filter(name => store.county_index.spelled(name) is none)
   live similar = namesakes(@unknown, store.county_names)
 
   if @unknown.is_empty() { return }

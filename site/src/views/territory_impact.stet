@@ -41,11 +41,16 @@ pub view TerritoryImpact(paper: PaperId) {
   if effect.started.is_empty() {
     <p class="all-clear"><Icon name={icons.check}/>"Starts no new clash."</p>
   }
-  <ClashSection class="started" title="New clashes" book={territory.book} clashes={effect.started}/>
+  <ClashSection
+    class="started"
+    title="New clashes"
+    book={territory.renamed_book}
+    clashes={effect.started}
+  />
   <ClashSection
     class="shifted"
     title="Clashes whose counties change"
-    book={territory.book}
+    book={territory.renamed_book}
     clashes={effect.shifted}
   />
   <ClashSection

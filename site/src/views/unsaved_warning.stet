@@ -20,12 +20,13 @@ pub view UnsavedWarning() {
 action go_on() {
   skip if running
 
-  is_sure = await panel.may_close() and await dialog.confirm(
-    "Go on from the saved book?",
-    detail: "The unsaved changes in this tab will go. Undo can’t bring them back, and only a backup keeps them.",
-    accept: "Discard and go on",
-    is_destructive: true,
-  )
+  is_sure = await panel.may_close()
+    and await dialog.confirm(
+      "Go on from the saved book?",
+      detail: "The unsaved changes in this tab will go. Undo can’t bring them back, and only a backup keeps them.",
+      accept: "Discard and go on",
+      is_destructive: true,
+    )
   if not is_sure { return }
 
   // The other tab may have given something else an id that's open here.
