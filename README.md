@@ -40,6 +40,7 @@ It's written in Stet, whose pages are experimental. It has been tried only in Ch
 11. No change is made to a book that lacks what another tab has saved.
 12. No change is unsaved without a warning on show.
 13. A paper gets only counties that were typed or picked.
+14. A bundle is signed only for the paper that it was ticked for.
 
 In more detail:
 
@@ -53,6 +54,7 @@ In more detail:
 - A deal's form offers the counties that its paper serves or the deal already has, and marks each where the deal would clash, ticked or not.
 - Typed terms may end with `except` or `only in`, and then a list of counties, read as in a territory. Either gives the deal its own counties, and `except` takes the paper's others as they are today. A name that the paper doesn't serve is refused, and so is an empty list or one that leaves nothing. If the paper serves two counties that count as the same, the name means both. No deal adds a county to the map.
 - A county is *clear* if the offer's whole term, from the offer's start, would clash with nothing there. For a bundle, it has to be clear for every feature. Signing in just the clear counties gives each deal those as its own, and signing a whole territory makes deals that follow the paper.
+- If a bundle's paper leaves the book, in any way and from either tab, its ticks are cleared, and stay so even if the paper comes back. If the bundle is on show, a notice says why until it's dismissed. Only **Sell to** or a click in another column moves ticks to another paper.
 - Redrawing a territory never changes a deal's own counties. Of the deals that follow the paper, all move with it, or those that haven't ended, or none, as chosen. A deal has ended if its last day is before today. The rest keep the old territory as their own counties. If the counties haven't changed, no deal does. If the paper had no county, there's nothing to keep, so they all move.
 - A county stays on the map while a paper serves it or a deal names it.
 - A map keeps any word of up to ten letters whole on its tile, and a longer one if it's no wider than ten letters can be. All its tiles grow to fit the widest, so it may scroll. In Chromium it then opens on the paper's own counties.
@@ -75,7 +77,7 @@ In more detail:
 - An unsaved territory follows a county that another tab renames or merges. The book keeps no record of a merge, so that's worked out from the names, or from the county that papers and deals have gained. If neither tells, a county that the edit had added shows as new to the map. A deal's form follows a merge in the same way, and says so if a county that was ticked has left the map. The edit ends if another tab deletes its paper or opens another book. A backup counts as another book, so its ids change as it's opened.
 - A change is made only to the book that was shown. If this tab had missed another's change, or one came while a question such as "Delete this deal?" was open, the page shows it and has to be asked again.
 - A change that the browser has no room for stays in its tab, unsaved. A warning that can't be dismissed then stays above every section and says to download a backup, as **Your book** does. If no other tab has saved since, the next change that fits saves them all, even if the saved book has been erased or damaged meanwhile.
-- Once another tab has saved, a tab with unsaved changes says that its book is out of date, and refuses every change, Undo and Redo included. It offers a backup of its own version. **Go on from the saved book** asks first, drops the unsaved changes for good, and closes the panel.
+- Once another tab has saved, a tab with unsaved changes says that its book is out of date, and refuses every change, Undo and Redo included. It offers a backup of its own version. **Go on from the saved book** asks first, drops the unsaved changes for good, and closes whatever is in the panel, unless that's a bundle.
 - The browser asks before the page is left with a paper unsaved, or after a save that it had no room for. A half-filled form for a deal, a feature or a county's name goes without a question.
 - A paper's Save also asks for a second click if a county left in the field starts a clash that hadn't been shown.
 
@@ -102,7 +104,7 @@ What can be sold:
 - **Rule 8.** A paper's county is called clear exactly when the whole term is clear there, from the offer's start. Selling in all of those at once breaks no promise. A deal's form marks exactly the counties where the deal would clash.
 - **Rule 9.** An offer starts on the first day of the chosen kind that's before neither From nor today, if there's one by the end of 9999. Every opening is of that kind too.
 - **Rule 10.** Any day allows every date. No offer changes which deals belong to a cell, or whether it has the clash shade. A later start can still turn a Sold cell into an empty one, if its deals will have ended by then.
-- **A bundle** signs one deal for each of its features, all for one paper and on the offer's terms, or else it signs none. It's refused just if its years aren't from 1900 to 2199, or if it names something that's no longer in the book. Signing it on a clear date, or in the clear counties, adds no clash. Which paper and features it names is up to the page, which drops a deleted feature, and puts the first paper in place of a deleted one.
+- **A bundle** signs one deal for each of its features, all for one paper and on the offer's terms, or else it signs none. It's refused just if its years aren't from 1900 to 2199, or if it names something that's no longer in the book. Signing it on a clear date, or in the clear counties, adds no clash. Which paper and features it names is up to the page, which drops a deleted feature, and clears the ticks if the paper has gone. That's only tested.
 
 Changes to the book:
 

@@ -1,5 +1,6 @@
 // What's open in the panel beside the grid.
 import widgets/dialog
+import widgets/toasts
 import ../rules/cell { Place, pitch_at, place_of, rivals_of }
 import ../rules/ids { CountyId, PaperId }
 import ./desk
@@ -72,8 +73,31 @@ pub fn pick(place: Place) {
   if @subject == :bundle { trial.toggle(place) } else { open(:cell(place)) }
 }
 
+task watch_the_bundle {
+  run while trial.has_lost_paper
+
+  end_lost_bundle()
+}
+
+// The notice stays until it's dismissed, since this tab may be behind the one that made the change.
+fn end_lost_bundle() {
+  trial.clear()
+  if @chosen != :bundle { return }
+  why = "The bundle’s paper has gone from the book, so its ticks were cleared."
+  toasts.show(why, kind: :warning, duration: 0s)
+}
+
+// The other tab may have given something else the id of anything that wasn't saved here.
+pub fn go_on_from_saved() {
+  territory.discard()
+  trial.keep_within(store.last_saved)
+  if @chosen != :bundle { @chosen = :overview }
+  store.go_on_from_saved()
+}
+
 // Nothing that's open carries over to another book.
 pub fn reset() {
+  if trial.has_lost_paper { end_lost_bundle() }
   territory.discard()
   trial.clear()
   @chosen = :overview

@@ -31,7 +31,8 @@ live slot = storage.slot(
 live other_tabs = storage.watch("book", on.outside_change: catch_up())
 var seen_text: Text? = none
 
-// What another tab has saved since this one's changes began to go unsaved.
+// The book before this tab's changes began to go unsaved, and what another tab has saved since.
+pub var last_saved = Book()
 var newer_book: Book? = none
 
 pub live book = @slot.value
@@ -112,6 +113,7 @@ pub fn change_as_shown(
 }
 
 fn save<E>(make_change: pure fn(edit Book) fails E) fails E {
+  if not @is_unsaved { @last_saved = @book }
   @slot.change(make_change)
 
   // The slot also fails if the saved book has been erased or damaged since an earlier failure.

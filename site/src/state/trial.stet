@@ -1,5 +1,6 @@
 // The bundle that's being tried, which has the same terms as the grid's offer.
 import time { Date }
+import ../rules/book { Book }
 import ../rules/bundle { Bundle, breaches }
 import ../rules/cell { Place }
 import ../rules/clash { Promise }
@@ -10,10 +11,16 @@ import ./store
 var chosen_paper: PaperId? = none
 var ticked: List<FeatureId> = []
 
-// Whatever has been deleted since it was chosen is left out. With no papers, there's no bundle.
-pub live tried: Bundle? = paper_or_first(@chosen_paper).map(paper => Bundle {
+live has_paper = @chosen_paper is some(id) and store.book.papers.has(id)
+live shown_paper = if @has_paper { @chosen_paper } else { store.book.papers.keys().first() }
+
+// Ticks are for the paper that they were made for, and never for the one that takes its place.
+pub live has_lost_paper = not @has_paper and not @ticked.is_empty()
+
+// A feature that's been deleted is left out. With no papers, there's no bundle.
+pub live tried: Bundle? = @shown_paper.map(paper => Bundle {
   paper,
-  features: store.book.features.keys().filter(id => @ticked.has(id)),
+  features: store.book.features.keys().filter(id => @has_paper and @ticked.has(id)),
   offer: desk.offer,
 })
 
@@ -26,14 +33,6 @@ pub live broken: List<Promise> = if @tried is some(it) {
 // The same bundle in just the counties where it's clear.
 pub live where_clear: Bundle? = @tried?.where_clear(store.book, store.promises)
 
-fn paper_or_first(paper: PaperId?) -> PaperId? {
-  if paper is some(id) and store.book.papers.has(id) {
-    id
-  } else {
-    store.book.papers.keys().first()
-  }
-}
-
 pub fn has(place: Place) -> Bool {
   @tried is some(it) and it.paper == place.paper and it.features.has(place.feature)
 }
@@ -41,6 +40,7 @@ pub fn has(place: Place) -> Bool {
 pub fn choose_paper(paper: PaperId) { @chosen_paper = paper }
 
 pub fn tick(feature: FeatureId, is_ticked: Bool) {
+  @chosen_paper = @shown_paper
   @ticked.retain(other => other != feature)
   if is_ticked { @ticked.push(feature) }
 }
@@ -57,6 +57,15 @@ pub fn start_with(place: Place) {
 }
 
 pub fn clear() { (@chosen_paper, @ticked) = (none, []) }
+
+// Lets go of the paper, or else of any features, that this book lacks.
+pub fn keep_within(book: Book) {
+  if @chosen_paper is some(id) and book.papers.has(id) {
+    @ticked.retain(feature => book.features.has(feature))
+  } else {
+    @chosen_paper = none
+  }
+}
 
 pub fn drop_clashing() {
   clashing = @broken.map(promise => promise.right.feature)

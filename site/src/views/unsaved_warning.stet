@@ -27,9 +27,5 @@ action go_on() {
       accept: "Discard and go on",
       is_destructive: true,
     )
-  if not is_sure { return }
-
-  // The other tab may have given something else an id that's open here.
-  panel.reset()
-  store.go_on_from_saved()
+  if is_sure { panel.go_on_from_saved() }
 }
