@@ -6,6 +6,7 @@ It's written in Stet, whose pages are experimental. It has been tried only in Ch
 
     stet run --watch        # serves it at http://127.0.0.1:8080, and needs Node 22.15 or later
     stet test               # runs the tests, and needs Chromium for those of the page
+    stet test --scripts     # also times a national paper in the built page
     stet prove              # proves the claims
     slow/plant_mistakes.py  # checks that those catch the mistakes in slow/mistakes.txt
     stet release            # writes the site to site/dist
@@ -122,7 +123,7 @@ Changes to the book:
 
 - Whenever a saved book or a backup is read: that nothing in it refers to something missing, that no new id could repeat an old one, and that no deal ends before it starts or has an empty list of counties. If that fails, it isn't opened.
 - Whenever an offer is made: that its start is a day of its kind.
-- On every change but Undo and Redo: that the saved book is the one that was shown.
+- On every change: that a tab with unsaved changes isn't out of date. On every one but Undo and Redo: that the book is the one that was shown.
 - Only the paper's form refuses a territory with no county, since the grid has to be able to preview one.
 
 ## What's only tested
@@ -132,6 +133,8 @@ No proof reaches the views or the vars.
 - That the grid, a cell's panel and a bundle pass the right values to the rules, and show what comes back. They're compared with a slow model of the brief, on generated books.
 - That the territory which is saved is the one shown. That's compared with a model, over generated typing, corrections, clicks on the map, Undo, Revert, opening another paper and changes in another tab. Following a merge is tested only by examples.
 - That none of the seventeen ways to change the book acts on one that wasn't shown, that a form keeps another tab's edits, and that an unsaved paper isn't dropped without a word.
+- Rules 11 and 12. Two tabs are compared with a model over random changes, Undo, Redo and reloads, with and without room. Each of the seventeen ways is also tried with no room, and in a tab that's out of date.
+- Rules 13 and 14, with every part of a name typed and ended in each way, and thirteen things that can happen to the book under a bundle.
 - That a date given in a form or in typed terms stays as it was given, whatever the offer starts on.
 - That an older book is read with every deal following its paper, and so with the clashes and openings that it had.
 - Reading typed terms and their counties, matching the names of counties and their states, and turning the form's list of them into a territory.
@@ -139,6 +142,7 @@ No proof reaches the views or the vars.
 - That any book in the browser opens from its own backup, whatever its flaws or ids, that each county then has a tile to itself, and that every unreadable book is offered byte for byte. These are tried on generated books and histories.
 - All else that the page draws and does: its figures, the timeline and maps, that a name is whole on its tile, saving, Undo, backups old and new, two tabs at once, a phone's width, a paper of 60 counties, and that a bundle's answer is in sight.
 - A book of 60 features, 80 papers and 1,600 deals. It works, but a click then takes a quarter of a second or more, and loading about two seconds.
+- A paper of 3,143 counties, new or saved, in the sample and in a book of 3,000 counties and 1,600 deals. Pasting them takes one to three seconds, Save up to one, and a letter up to half of one. test/national.mjs fails at six seconds for a paste or Save, and two for a letter. Where new counties go on the map is compared with a model.
 
 slow/mistakes.txt lists mistakes that these tests and proofs have to catch. Many got past them at first, so a new kind may still. Planting them all takes most of an hour, so the gate leaves that out.
 

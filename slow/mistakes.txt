@@ -38,8 +38,8 @@ state/panel.stet backups.tests
 +   trial.clear()
 
 state/panel.stet backups.tests
--   trial.clear()\n
-+ 
+-   trial.clear()\n  @chosen = :overview
++   @chosen = :overview
 
 state/panel.stet papers.tests
 - [place_of(pair.older), place_of(pair.newer)]
@@ -90,7 +90,7 @@ state/trial.stet model.tests
 + offer: {\n    var sole = desk.offer\n    sole.is_exclusive = true\n    sole\n  },
 
 state/trial.stet bundles.tests
-- store.book.features.keys().filter(id => @ticked.has(id))
+- store.book.features.keys().filter(id => @has_paper and @ticked.has(id))
 + @ticked
 
 state/trial.stet model.tests
@@ -382,7 +382,7 @@ state/store.stet missed.tests
 + is_sure and shown == shown and change_as_shown(copy @book,
 
 state/store.stet other_books.tests
-- @history.undo(edit restored) { @slot.change(newest => newest.go_back_to(restored)) }
+- @history.undo(edit restored) { save(newest => newest.go_back_to(restored)) }
 + @history.undo(edit restored) { @slot.set(restored) }
 
 views/deal_dialog.stet merging.tests
@@ -500,3 +500,39 @@ views/county_map.css maps.tests
 views/county_map.css maps.tests
 - scroll-initial-target: nearest
 + scroll-initial-target: none
+
+state/store.stet failed_saves.tests
+- storage.watch("book", on.outside_change: catch_up())
++ storage.watch("book", on.outside_change: {})
+
+state/store.stet failed_saves.tests
+-     @newer_book = saved\n    @history.clear()
++     @newer_book = saved
+
+state/store.stet failed_saves.tests
+- if @is_unsaved and saved_book() is none { @slot.set(copy @book) }
++ if @is_untouched_sample and saved_book() is none { @slot.set(copy @book) }
+
+state/store.stet missed.tests
+-   catch_up()\n  if @is_out_of_date {
++   if @is_out_of_date {
+
+views/county_field.stet suggestions.tests
+- no_options=""
++ no_options="" mode={:auto_highlight}
+
+rules/book.stet rules/tiles.tests
+- plot.stay_near(@counties[county].tile)
++ plot.stay_near(@tiles()[0])
+
+rules/county_index.stet prove
+- @by_key.get_or_insert(county_key(name), [])
++ @by_key.get_or_insert(county_key(name.first_bytes(40)), [])
+
+state/trial.stet bundle_papers.tests
+-   @chosen_paper = @shown_paper\n
++ 
+
+state/panel.stet bundle_papers.tests
+-   trial.keep_within(store.last_saved)
++   trial.keep_within(store.book)
