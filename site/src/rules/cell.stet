@@ -159,6 +159,7 @@ pub fn row_of(
   own = promises.filter(promise => promise.right.feature == feature)
   var cells = Map<PaperId, Cell>()
   for paper, _ in book.papers {
+    // Each cell so far is true of all the promises, though it was worked out from just a few.
     invariant every done, _ in book.papers {
       _rest.has(done)
         or (cells.get(done) is some(cell)
