@@ -75,7 +75,7 @@ In more detail:
 - A backup opens whatever its ids are. A book in the browser whose ids have all but run out gets new ones as it's read. In either, a county that's on an earlier one's tile moves to the nearest that's free.
 - If the browser's saved book can't be read, the page opens on the sample, and its warning offers the text as a file, exactly as it was saved. **Your book** goes on offering it, along with any earlier ones, for as long as the browser keeps its storage.
 - If another tab changes the paper, deal or feature that's being edited, the form takes that up, except in a field or a county that has been edited here. Once a deal's form has its own counties, a territory that's redrawn elsewhere changes none of its ticks.
-- An unsaved territory follows a county that another tab renames or merges. The book keeps no record of a merge, so that's worked out from the names, or from the county that papers and deals have gained. If neither tells, a county that the edit had added shows as new to the map. A deal's form follows a merge in the same way, and says so if a county that was ticked has left the map. The edit ends if another tab deletes its paper or opens another book. A backup counts as another book, so its ids change as it's opened.
+- An unsaved territory follows a county that another tab renames or merges. The book keeps no record of a merge, so that's worked out from the names, or from the county that papers and deals have gained. If neither tells, a county that the edit had added shows as new to the map. A deal's form follows a merge in the same way, and says so if a county that was ticked has left the map. A saved paper's edit ends if another tab deletes that paper or opens another book, and a new paper's goes on. A backup counts as another book, so its ids change as it's opened.
 - A change is made only to the book that was shown. If this tab had missed another's change, or one came while a question such as "Delete this deal?" was open, the page shows it and has to be asked again.
 - A change that the browser has no room for stays in its tab, unsaved. A warning that can't be dismissed then stays above every section and says to download a backup, as **Your book** does. If no other tab has saved since, the next change that fits saves them all, even if the saved book has been erased or damaged meanwhile.
 - Once another tab has saved, a tab with unsaved changes says that its book is out of date, and refuses every change, Undo and Redo included. It offers a backup of its own version. **Go on from the saved book** asks first, drops the unsaved changes for good, and closes whatever is in the panel, unless that's a bundle.
@@ -142,7 +142,7 @@ No proof reaches the views or the vars.
 - That any book in the browser opens from its own backup, whatever its flaws or ids, that each county then has a tile to itself, and that every unreadable book is offered byte for byte. These are tried on generated books and histories.
 - All else that the page draws and does: its figures, the timeline and maps, that a name is whole on its tile, saving, Undo, backups old and new, two tabs at once, a phone's width, a paper of 60 counties, and that a bundle's answer is in sight.
 - A book of 60 features, 80 papers and 1,600 deals. It works, but a click then takes a quarter of a second or more, and loading about two seconds.
-- A paper of 3,143 counties, new or saved, in the sample and in a book of 3,000 counties and 1,600 deals. Pasting them takes one to three seconds, Save up to one, and a letter up to half of one. test/national.mjs fails at six seconds for a paste or Save, and two for a letter. Where new counties go on the map is compared with a model.
+- A paper of 3,143 counties: a new or a saved one in the sample, and a saved one in a book of 3,000 counties and 1,600 deals. Pasting them takes one to three seconds, Save up to one, and a letter up to half of one. test/national.mjs fails at six seconds for a paste or Save, and two for a letter. Where new counties go on the map is compared with a model.
 
 slow/mistakes.txt lists mistakes that these tests and proofs have to catch. Many got past them at first, so a new kind may still. Planting them all takes most of an hour, so the gate leaves that out.
 
