@@ -44,3 +44,15 @@ test "the spreadsheet has the rows that the search found" {
     "Stargazer,Union Dispatch,Non-exclusive,Print + online,2025-03-01,,Running,",
   ]
 }
+
+test "a search for a county finds the deals that have it as their own, and none that follow a paper" {
+  tab = open_tab("/")
+  tab.press_in(cell("Overdue", "Quarry Times"), "1")
+  tab.type("New deal for Overdue, Quarry Times", "1y print only in Pike")
+  tab.press("enter")
+  tab.click("Contracts")
+  tab.type("Search", "Pike")
+  wait(1s)
+  expect tab.texts(css(".contracts tbody tr"))
+    == ["Overdue Quarry Times Non-exclusive Print Apr 1, 2027 Mar 31, 2028 Upcoming Pike"]
+}

@@ -1,4 +1,6 @@
 import test_tabs { BrowserTab, css, open_tab }
+import ./driving { stored_book, the_sample }
+import ./rules/tiles { shoreline }
 
 with test_tabs
 
@@ -76,4 +78,22 @@ test "a county that three papers serve is told from one that two do" {
   tab.type("Counties it serves", "Sauk,")
   tab.click("Save with 2 new clashes")
   expect tab.texts(css(".tile.crowded > span")) == ["Sauk"]
+}
+
+test "a county can be put in an empty space, which changes no cell, and one Undo puts it back" {
+  tab = open_tab("/")
+  cells = tab.texts(css(".cell"))
+  for target in ["Counties", "Rearrange"] { tab.click(target) }
+  (home, space) = (tab.bounding_box(county("Pike")), css(".spot:nth-child(28) .vacant"))
+  for target in [county("Pike"), space] { tab.click(target) }
+  expect tab.is_visible("County moved.")
+
+  var expected = the_sample().counties
+  pike = the_sample().county_spelled("Pike") else panic("the sample has Pike")
+  expected[pike].tile = shoreline(the_sample().tiles())[0]
+  expect stored_book(tab).counties == expected and tab.bounding_box(county("Pike")) != home
+  tab.click("Grid")
+  expect tab.texts(css(".cell")) == cells
+  tab.click("Undo")
+  expect stored_book(tab) == the_sample() and tab.is_disabled("Undo")
 }

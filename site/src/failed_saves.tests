@@ -91,6 +91,26 @@ test "a tab is out of date even if the other's change is what made room" {
   expect row_texts(tab, gulls)[0] == "Available" and stored_book(tab).features.size == 8
 }
 
+test "a tab that's out of date can't undo or redo, even if the other has undone its change" {
+  (tab, other) = (open_tab("/"), open_tab("/"))
+  tab.set_storage_full(true)
+  sell(tab, "Overdue", "Elk Eagle", "1y print")
+  sell(tab, "Stargazer", "Harbor Herald", "1y print")
+  tab.click("Undo")
+  expect tab.is_enabled("Undo") and tab.is_enabled("Redo")
+  tab.set_storage_full(false)
+  sell(other, gulls, "Cedar Post", from_2030)
+  other.click("Undo")
+
+  expect says_out_of_date(tab) and tab.is_disabled("Undo") and tab.is_disabled("Redo")
+  for key in ["ctrl+shift+z", "ctrl+z"] {
+    tab.press_in("Your book", key)
+    expect row_texts(tab, "Stargazer")[7].starts_with("Blocked")
+    expect row_texts(tab, "Overdue")[4] == "Non-excl. Apr ’27–Mar ’28"
+    expect stored_book(tab).deals.size == 22
+  }
+}
+
 test "going on needs no room, and takes what the other tab saved while the question was open" {
   (tab, other) = two_tabs()
   sell(other, gulls, "Cedar Post", from_2030)

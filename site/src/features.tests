@@ -1,5 +1,5 @@
 import test_tabs { css, open_tab }
-import ./driving { cell, legend, row_texts }
+import ./driving { add_feature, cell, legend, row_texts, the_sample }
 
 with test_tabs
 
@@ -47,4 +47,14 @@ test "a title that looks just like another's is taken" {
   tab.click("Add a feature")
   tab.paste("Title", "Captain\u{a0}Turnip")
   expect tab.is_visible("Another feature has that title.")
+}
+
+test "Undo takes back the last 100 changes, and no more" {
+  set_time_limit(120s)
+  tab = open_tab("/")
+  for number in 1..=101 { add_feature(tab, "F{number}") }
+  for _ in 0..100 { tab.press("ctrl+z") }
+  expect tab.is_disabled("Undo")
+  expect tab.texts(css("tbody .heading strong"))
+    == the_sample().features.map((_, feature) => copy feature.name) + ["F1"]
 }

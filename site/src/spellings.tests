@@ -89,3 +89,24 @@ test "Co. is still Colorado after a comma or County, whether it's pasted or type
   tab.press("enter")
   expect chips(tab) == ["Cook IL", "Denver CO", "Adams CO", "Weld CO"]
 }
+
+test "a list that's written as a sentence is cut only at its commas" {
+  tab = open_tab("/")
+  begin_paper(tab, "Probe")
+  tab.paste(field, "Elk, Amity, and Pike counties")
+  expect chips(tab) == ["Elk", "Amity", "and Pike counties"]
+  expect tab.texts(css(".new-counties"))
+    == ["New to the map, so check the spelling: and Pike counties"]
+  tab.click("Save paper")
+  expect tab.texts(cell("Captain Turnip", "Probe")) == ["Available"]
+}
+
+test "a spreadsheet with its states first gives each to the county on the row above" {
+  tab = open_tab("/")
+  tab.click("Add a paper")
+  rows = "IL\tCook\nIN\tLake\nWI\tKenosha"
+  tab.paste(field, rows)
+  expect chips(tab).is_empty() and tab.has_text(css(".panel .problem"), "“IL” is a state’s code")
+  tab.paste(field, "State\tCounty\n{rows}")
+  expect chips(tab) == ["State", "County IL", "Cook IN", "Lake WI", "Kenosha"]
+}

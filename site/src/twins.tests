@@ -150,3 +150,12 @@ test "an unsaved territory that has kept one of two spellings still has it once 
   for target in ["Merge them…", "Merge"] { tab.click(target) }
   expect tab.texts(css(".county-field li")) == ["DeKalb", "Ash"]
 }
+
+test "the question about a merge has no links, and just its two buttons" {
+  tab = open_tab("/")
+  rename(tab, "Jasper", "Alder")
+  expect listed(tab) == [
+    "Moth & Lantern Alder Beacon and Elk Eagle Print in Alder County, Dec 1, 2026 – Nov 30, 2027",
+  ]
+  expect tab.texts(css(".merge :is(a, button)")) == ["Cancel", "Merge"]
+}

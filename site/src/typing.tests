@@ -146,3 +146,21 @@ test "a column of counties can be pasted, and the warning goes by them" {
   tab.paste(field, "\nDunn")
   expect tab.texts(css(".only-in")) == ["Only in Holt County"] and tab.is_enabled("Save deal")
 }
+
+test "a double click begins with the first clear term, and F2 on a blocked cell with the offer" {
+  tab = open_tab("/")
+  tab.double_click(cell("Pickle Street", "Cedar Post"))
+  expect tab.value("New deal for Pickle Street, Cedar Post")
+    == "Exclusive print, Jan 1, 2029 – Dec 31, 2029"
+  tab.press("escape")
+
+  expect row_texts(tab, "Moth & Lantern")[3] == "Blocked 2 of 4 clear"
+  tab.press_in(cell("Moth & Lantern", "Cedar Post"), "f2")
+  expect tab.value("New deal for Moth & Lantern, Cedar Post")
+    == "Exclusive print, Apr 1, 2027 – Mar 31, 2028"
+  expect tab.texts(css(".broken li")) == [
+    "Clashes with Alder Beacon (exclusive print + online) Print in Boone County, Apr 1, 2027 – Mar 31, 2028",
+    "Clashes with Elk Eagle (non-exclusive print) Print in Dunn County, Apr 1, 2027 – Nov 30, 2027",
+  ]
+  expect tab.is_enabled("Save with a clash")
+}
