@@ -65,7 +65,7 @@ state/store.stet deals.tests
 - if shown != @book { @history.record(shown) }
 + @history.record(shown)
 
-state/store.stet app.tests
+state/clock.stet app.tests
 - locale.local_date(Clock.now()) else time.date(Clock.now())
 + time.date(Clock.now())
 
@@ -99,7 +99,7 @@ state/trial.stet model.tests
 
 views/book_dialog.stet backups.tests
 - json.encode(store.book)
-+ json.encode(sample_book(store.today))
++ json.encode(sample_book(clock.today))
 
 state/store.stet backups.tests
 - is_sure and change_as_shown(shown, news, make_change)
@@ -146,12 +146,12 @@ views/cell_pictures.stet inspecting.tests
 + paper)
 
 views/contracts.stet contracts.tests
-- terms.last < store.today
-+ terms.last <= store.today
+- terms.last < clock.today
++ terms.last <= clock.today
 
 views/contracts.stet contracts.tests
-- terms.first > store.today
-+ terms.first >= store.today
+- terms.first > clock.today
++ terms.first >= clock.today
 
 views/counties.stet counties.tests
 - else => :crowded
@@ -198,8 +198,8 @@ views/deal_item.stet model.tests
 + for rival in @rivals[..min(1, @rivals.size)] {
 
 views/deal_item.stet model.tests
-- terms.last < store.today
-+ terms.last <= store.today
+- terms.last < clock.today
++ terms.last <= clock.today
 
 views/feature_dialog.stet features.tests
 - var kind = initial.kind
@@ -421,7 +421,7 @@ rules/merger.stet prove
 - impact_of(before.promises(), after.promises()).started
 + impact_of(before.promises(), after.promises()).all()
 
-state/store.stet unreadable.tests
+state/unreadable.stet unreadable.tests
 - key.starts_with("book.unread")
 + key == "book.unread"
 
@@ -450,8 +450,8 @@ state/trial.stet bundles.tests
 + sign_bundle(@tried else return,
 
 state/territory.stet redrawing.tests
-- (choice, today) = (@moving, store.today)
-+ (choice, today) = (Moving.every_deal, store.today)
+- (choice, today) = (@moving, clock.today)
++ (choice, today) = (Moving.every_deal, clock.today)
 
 typed_counties.stet typed_counties.tests
 - named.has(served[id]) == (limit == :only_in)
@@ -486,7 +486,7 @@ state/desk.stet start_days.tests
 +   starts_on: :any_day,\n
 
 views/offer_bar.stet start_days.tests
-- { from < store.today }
+- { from < clock.today }
 + { from != desk.offer.start }
 
 views/cell_panel.stet start_days.tests

@@ -4,7 +4,7 @@ import ../rules/calendar { Months }
 import ../rules/cell { Cell, Place, row_of }
 import ../rules/start_day { StartDay }
 import ../rules/terms { Media, Offer }
-import ./store
+import ./clock
 import ./territory
 
 // The offer as it stands in its fields, where the start may be blank, in the past or on another
@@ -18,7 +18,7 @@ pub data Asked {
 }
 
 pub var asked = Asked {
-  start: store.today.with_day(1).plus_months(1),
+  start: clock.today.with_day(1).plus_months(1),
   starts_on: :any_day,
   months: 12,
   media: :print,
@@ -26,7 +26,7 @@ pub var asked = Asked {
 }
 
 pub live offer = Offer {
-  start: @asked.starts_on.start_for(@asked.start, store.today),
+  start: @asked.starts_on.start_for(@asked.start, clock.today),
   starts_on: @asked.starts_on,
   months: @asked.months,
   media: @asked.media,

@@ -1,7 +1,5 @@
 // The book, which is saved in the browser. Every change goes through `change`, so it can be undone.
-import locale
 import storage
-import time { Date }
 import extra/undo
 import widgets/dialog
 import widgets/toasts
@@ -12,9 +10,10 @@ import ../rules/flaws { papers_with_no_county, twins_in }
 import ../rules/reading { read_book }
 import ../sample { sample_book }
 import ../wording { year_advice }
+import ./clock
 
-var opened_on = local_today()
-pub var today = local_today()
+// The sample stays as it is, even if the page is left open into another month.
+var opened_on = clock.today
 
 var history = undo.History<Book>.new(max_steps: 100)
 
@@ -139,21 +138,6 @@ pub fn go_on_from_saved() {
   @slot.set(@newer_book.take() else return)
 }
 
-// The text of each saved book that couldn't be read, oldest first. Before the slot saves over one,
-// it copies it to "book.unread", or else to "book.unread.2" and so on.
-pub fn unreadable_books() -> List<Text> {
-  var texts = Storage.keys(:local)
-    .filter(key => key.starts_with("book.unread"))
-    .sorted_by(key => key.size)
-    .filter_map(key => Storage.get(:local, key))
-  if @is_unreadable and Storage.get(:local, "book") is some(text) and read_book(text) is none {
-    texts.retain(other => other != text)
-    texts.push(text)
-  }
-
-  texts
-}
-
 pub fn undo_change() {
   catch_up()
   var restored = copy @book
@@ -164,14 +148,4 @@ pub fn redo_change() {
   catch_up()
   var restored = copy @book
   if @history.redo(edit restored) { save(newest => newest.go_back_to(restored)) }
-}
-
-fn local_today() -> Date { locale.local_date(Clock.now()) else time.date(Clock.now()) }
-
-// The page may be left open overnight.
-task follow_the_date {
-  loop {
-    await sleep(1m)
-    @today = local_today()
-  }
 }

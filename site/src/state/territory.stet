@@ -10,6 +10,7 @@ import ../rules/merge { merged, merged_items }
 import ../rules/merger { merged_into }
 import ../rules/moving { Moving }
 import ../rules/names { is_same_name, tidy }
+import ./clock
 import ./store
 
 // A new paper has no id. Its counties go by name, since some may not be in the book yet.
@@ -41,8 +42,8 @@ pub live draft: Draft? = match @edited {
 // This leaves out the new name, or each letter of it would reshade the whole grid.
 live redrawing = @draft.map(it => Draft { ..it, name: saved_draft(it.paper).name })
 
-pub live book = with_draft(store.book, @redrawing, @moving, store.today)
-pub live renamed_book = with_draft(store.book, @draft, @moving, store.today)
+pub live book = with_draft(store.book, @redrawing, @moving, clock.today)
+pub live renamed_book = with_draft(store.book, @draft, @moving, clock.today)
 
 pub live promises = @book.promises()
 pub live effect: Impact? = if @draft is none { none } else { impact_of(store.promises, @promises) }
@@ -165,7 +166,7 @@ pub fn discard() {
 pub fn save() -> Bool {
   it = copy (@draft else return false)
   if it.problem() is not none { return false }
-  (choice, today) = (@moving, store.today)
+  (choice, today) = (@moving, clock.today)
   is_saved = store.change("{tidy(it.name)} saved.", saved => it.save_in(edit saved, choice, today))
   if is_saved { discard() }
   is_saved

@@ -7,13 +7,15 @@ import widgets/dialog
 import ../rules/book { Book }
 import ../rules/reading { read_book }
 import ../sample { sample_book }
+import ../state/clock
 import ../state/panel
 import ../state/store { Question }
+import ../state/unreadable
 import ../wording { unsaved_text }
 
 pub view BookDialog(on.close) {
   var problem: Text? = none
-  var unreadable = store.unreadable_books()
+  var unreadable_books = unreadable.books()
 
   action use_file(file: File) {
     skip if running
@@ -53,15 +55,15 @@ pub view BookDialog(on.close) {
       </uploads.FileButton>
     </div>
     if @problem is some(message) { <p class="problem" role="alert">{message}</p> }
-    if not @unreadable.is_empty() {
+    if not @unreadable_books.is_empty() {
       <p>
-        "This browser also has {@unreadable.size.with_noun("saved book", "saved books")} that couldn’t be read, kept exactly as saved."
+        "This browser also has {@unreadable_books.size.with_noun("saved book", "saved books")} that couldn’t be read, kept exactly as saved."
       </p>
       <div class="row unreadable">
-        for at, text in @unreadable key at {
-          <button on.click={download_unreadable(text)}>
+        for at, text in @unreadable_books key at {
+          <button on.click={unreadable.download(text)}>
             <Icon name={icons.download}/>
-            if @unreadable.size == 1 {
+            if @unreadable_books.size == 1 {
               "Download the unreadable book"
             } else {
               "Download unreadable book {at + 1}"
@@ -80,7 +82,7 @@ pub view BookDialog(on.close) {
       <button
         class="ghost"
         on.click={
-          if await replace_book(sample_book(store.today), "Sample loaded.") { await on.close() }
+          if await replace_book(sample_book(clock.today), "Sample loaded.") { await on.close() }
         }
       >
         "Load the sample"
@@ -92,11 +94,7 @@ pub view BookDialog(on.close) {
 
 pub fn download_backup() {
   store.catch_up()
-  Files.download(File([json.encode(store.book)], "territory-grid-{store.today}.json"))
-}
-
-pub fn download_unreadable(text: Str) {
-  Files.download(File([text], "territory-grid-unreadable.json"))
+  Files.download(File([json.encode(store.book)], "territory-grid-{clock.today}.json"))
 }
 
 fn contents_text(book: Book) -> Text {

@@ -3,6 +3,7 @@ import ../ruler { ruler_for }
 import ../rules/cell { Cell, Place, contested_counties, pitch_at, rivals_of }
 import ../rules/clash { Promise, are_neighbors }
 import ../rules/ids { CountyId }
+import ../state/clock
 import ../state/desk
 import ../state/store
 import ./county_map { CountyMap, Tint, patches_around }
@@ -21,7 +22,7 @@ pub view Calendar(place: Place, cell: Cell) {
   live offered = offer_lanes(desk.offer, cell.verdict)
   live must_show = cell.deals + @pitch.obstacles(cell.verdict, store.promises)
   live scale = ruler_for(
-    store.today,
+    clock.today,
     @must_show.map(deal => deal.right.terms) + @offered.map(lane => lane.terms),
   )
 

@@ -8,6 +8,7 @@ import extra/data_table { DataTable, FilterOption, column }
 import ../rules/cell { Place, rivals_of }
 import ../rules/clash { Promise }
 import ../rules/ids { FeatureId, PaperId }
+import ../state/clock
 import ../state/panel
 import ../state/store
 import ../wording { alphabetical, date_text, exclusivity_text }
@@ -39,8 +40,8 @@ Contract is Fields
 fn status_of(promise: Promise) -> Status {
   terms = promise.right.terms
   if not rivals_of(promise, store.promises).is_empty() { return :clash }
-  if terms.last < store.today { return :ended }
-  if terms.first > store.today { :upcoming } else { :running }
+  if terms.last < clock.today { return :ended }
+  if terms.first > clock.today { :upcoming } else { :running }
 }
 
 fn contract_for(promise: Promise) -> Contract {

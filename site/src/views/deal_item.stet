@@ -2,6 +2,7 @@
 import icons { Icon }
 import ../rules/cell { place_of, rivals_of }
 import ../rules/clash { Promise, overlap }
+import ../state/clock
 import ../state/store { Question }
 import ../wording { deal_text, overlap_text, rights_text, span_text }
 import ./deal_dialog { DealDialog }
@@ -56,7 +57,7 @@ pub view DealItem(deal: Promise) {
     </div>
     <strong>{rights_text(terms)}</strong>
     <span>
-      {span_text(terms.first, terms.last)} if terms.last < store.today { " (ended)" }
+      {span_text(terms.first, terms.last)} if terms.last < clock.today { " (ended)" }
     </span>
     <OnlyIn book={store.book} counties={deal.own_counties()}/>
     for rival in @rivals {

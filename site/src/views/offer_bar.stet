@@ -2,22 +2,22 @@
 import ../rules/calendar { Months }
 import ../rules/start_day { StartDay }
 import ../rules/terms { Media }
+import ../state/clock
 import ../state/desk { Asked }
-import ../state/store
 import ../wording { span_text }
 
 const lengths: List<Months> = [1, 3, 6, 12, 18, 24, 36, 60]
 
 pub view OfferBar() {
   live terms = desk.offer.terms()
-  live counts_from_today = if desk.asked.start is some(from) { from < store.today } else { true }
+  live counts_from_today = if desk.asked.start is some(from) { from < clock.today } else { true }
 
   <section class="offer" aria-label="The offer">
     <hgroup>
       <h2>"What can I sell?"</h2>
       <p class="term muted">
         if @counts_from_today {
-          if @terms.first == store.today {
+          if @terms.first == clock.today {
             "Today is the earliest start: "
           } else {
             "Counting from today: "
@@ -30,7 +30,7 @@ pub view OfferBar() {
       "From"
       <input
         type="date"
-        min="{store.today}"
+        min="{clock.today}"
         value={desk.asked.start}
         on.input={desk.ask(Asked { ..desk.asked, start: value })}
       />

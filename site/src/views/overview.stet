@@ -2,6 +2,7 @@
 import icons { Icon }
 import time
 import ../rules/book { Book }
+import ../state/clock
 import ../state/store
 import ../wording { date_text, rights_text }
 import ./book_dialog { replace_book }
@@ -82,7 +83,7 @@ const most_listed = 6
 view EndingSoon() {
   live ending = store.promises
     .filter(
-      promise => 0 <= time.days_between(store.today, promise.right.terms.last) <= soon_in_days
+      promise => 0 <= time.days_between(clock.today, promise.right.terms.last) <= soon_in_days
     )
     .sorted_by(promise => promise.right.terms.last)
 

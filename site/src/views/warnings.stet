@@ -2,7 +2,7 @@
 import ../rules/flaws { Twins }
 import ../rules/merger { Merger }
 import ../state/store
-import ./book_dialog { download_unreadable }
+import ../state/unreadable
 import ./merge_dialog { MergeDialog }
 
 pub view Warnings() {
@@ -14,10 +14,7 @@ pub view Warnings() {
       <p>
         "The book saved in this browser couldn’t be read{outcome}. Open a backup from “Your book”."
       </p>
-      <button
-        class="small"
-        on.click={download_unreadable(store.unreadable_books().last() else return)}
-      >
+      <button class="small" on.click={unreadable.download(unreadable.books().last() else return)}>
         "Download what was saved"
       </button>
     </div>
