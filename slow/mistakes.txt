@@ -49,21 +49,21 @@ state/panel.stet inspecting.tests
 - :sold => []
 + :sold => cell.deals
 
-state/store.stet deals.tests
-- on.outside_change: @history.clear()
+state/saving.stet deals.tests
+- on.outside_change: history.clear()
 + on.outside_change: {}
 
 state/store.stet deals.tests
-- pub fn undo_change() {\n  catch_up()
+- pub fn undo_change() {\n  saving.catch_up()
 + pub fn undo_change() {
 
 state/store.stet deals.tests
-- pub fn redo_change() {\n  catch_up()
+- pub fn redo_change() {\n  saving.catch_up()
 + pub fn redo_change() {
 
 state/store.stet deals.tests
-- if shown != @book { @history.record(shown) }
-+ @history.record(shown)
+- if shown != @book { history.record(shown) }
++ history.record(shown)
 
 state/clock.stet app.tests
 - locale.local_date(Clock.now()) else time.date(Clock.now())
@@ -382,15 +382,15 @@ state/store.stet missed.tests
 + is_sure and shown == shown and change_as_shown(copy @book,
 
 state/store.stet other_books.tests
-- @history.undo(edit restored) { save(newest => newest.go_back_to(restored)) }
-+ @history.undo(edit restored) { @slot.set(restored) }
+- { restore(history.step_back(@book)) }
++ {\n    earlier = history.step_back(@book)\n    saving.save(newest => newest = copy earlier)\n  }
 
 views/deal_dialog.stet merging.tests
 - ending: merged(@ending, was.ending, now.ending),
 + ending: @ending,
 
 app.stet unsaved.tests
-- run while @is_drafting or store.is_unsaved
+- run while @is_drafting or saving.is_unsaved
 + run while @is_drafting
 
 rules/clash.stet prove
@@ -425,7 +425,7 @@ state/unreadable.stet unreadable.tests
 - key.starts_with("book.unread")
 + key == "book.unread"
 
-state/store.stet edited.tests
+state/saving.stet edited.tests
 -   from_text: read_book,\n
 + 
 
@@ -501,21 +501,29 @@ views/county_map.css maps.tests
 - scroll-initial-target: nearest
 + scroll-initial-target: none
 
-state/store.stet failed_saves.tests
+state/saving.stet failed_saves.tests
 - storage.watch("book", on.outside_change: catch_up())
 + storage.watch("book", on.outside_change: {})
 
-state/store.stet failed_saves.tests
--     @newer_book = saved\n    @history.clear()
-+     @newer_book = saved
+state/saving.stet failed_saves.tests
+-   history.clear()\n  note_outcome
++   note_outcome
 
 state/store.stet failed_saves.tests
-- if @is_unsaved and saved_book() is none { @slot.set(copy @book) }
-+ if @is_untouched_sample and saved_book() is none { @slot.set(copy @book) }
+- history.has_earlier and not saving.is_out_of_date
++ history.has_earlier
+
+state/store.stet failed_saves.tests
+- history.has_later and not saving.is_out_of_date
++ history.has_later
+
+state/saving.stet failed_saves.tests
+- if @slot.has_failed and stored_book() is none { @slot.set(copy @book) }
++ if @is_untouched_sample and stored_book() is none { @slot.set(copy @book) }
 
 state/store.stet missed.tests
--   catch_up()\n  if @is_out_of_date {
-+   if @is_out_of_date {
+-   saving.catch_up()\n  if saving.is_out_of_date {
++   if saving.is_out_of_date {
 
 views/county_field.stet suggestions.tests
 - no_options=""
@@ -534,5 +542,5 @@ state/trial.stet bundle_papers.tests
 + 
 
 state/panel.stet bundle_papers.tests
--   trial.keep_within(store.last_saved)
+-   trial.keep_within(saving.last_saved())
 +   trial.keep_within(store.book)

@@ -7,6 +7,7 @@ import widgets/tabs
 import widgets/toasts
 import widgets/tooltips
 import ./state/panel
+import ./state/saving
 import ./state/store
 import ./state/territory
 import ./views/book_dialog { BookDialog }
@@ -44,7 +45,7 @@ fn commands() -> List<Command<Shortcut>> {
 live is_drafting = territory.draft is not none
 
 task guard_unsaved_work {
-  run while @is_drafting or store.is_unsaved
+  run while @is_drafting or saving.is_unsaved
 
   await router.ask_before_leaving("Leave without saving?")
 }

@@ -4,6 +4,7 @@ import widgets/toasts
 import ../rules/cell { Place, pitch_at, place_of, rivals_of }
 import ../rules/ids { CountyId, PaperId }
 import ./desk
+import ./saving
 import ./store
 import ./territory
 import ./trial
@@ -90,9 +91,9 @@ fn end_lost_bundle() {
 // The other tab may have given something else the id of anything that wasn't saved here.
 pub fn go_on_from_saved() {
   territory.discard()
-  trial.keep_within(store.last_saved)
+  trial.keep_within(saving.last_saved())
   if @chosen != :bundle { @chosen = :overview }
-  store.go_on_from_saved()
+  saving.go_on_from_saved()
 }
 
 // Nothing that's open carries over to another book.

@@ -9,6 +9,7 @@ import ../rules/reading { read_book }
 import ../sample { sample_book }
 import ../state/clock
 import ../state/panel
+import ../state/saving
 import ../state/store { Question }
 import ../state/unreadable
 import ../wording { unsaved_text }
@@ -32,9 +33,9 @@ pub view BookDialog(on.close) {
 
   <dialog.Dialog aria-label="Your book" on.close={on.close()}>
     <h2>"Your book"</h2>
-    if store.is_unsaved {
+    if saving.is_unsaved {
       <p>
-        <span class="problem">{unsaved_text(store.is_out_of_date)}</span>
+        <span class="problem">{unsaved_text(saving.is_out_of_date)}</span>
         " A backup will have this tab’s {contents_text(store.book)}."
       </p>
     } else {
@@ -93,7 +94,7 @@ pub view BookDialog(on.close) {
 }
 
 pub fn download_backup() {
-  store.catch_up()
+  saving.catch_up()
   Files.download(File([json.encode(store.book)], "territory-grid-{clock.today}.json"))
 }
 
@@ -112,7 +113,7 @@ pub fn replace_book(take next: Book, news: Str) -> Bool {
     accept: "Replace",
   }
 
-  is_replaced = if store.is_untouched_sample {
+  is_replaced = if saving.is_untouched_sample {
     store.change(news, book => book.replace_with(next))
   } else {
     await store.change_if_sure(question, news, book => book.replace_with(next))

@@ -3,13 +3,14 @@ import icons { Icon }
 import time
 import ../rules/book { Book }
 import ../state/clock
+import ../state/saving
 import ../state/store
 import ../wording { date_text, rights_text }
 import ./book_dialog { replace_book }
 import ./parts { ClashItem, OnlyIn, PaperLink }
 
 pub view Overview() {
-  if store.is_untouched_sample {
+  if saving.is_untouched_sample {
     <p class="sample muted">
       "This syndicate is made up, so try anything. When you’re ready, "
       <button class="link" on.click={_ = await replace_book(Book(), "Started an empty book.")}>

@@ -1,17 +1,17 @@
 // The warning that stays in sight while this tab has changes that aren't saved.
 import widgets/dialog
 import ../state/panel
-import ../state/store
+import ../state/saving
 import ../wording { unsaved_text }
 import ./book_dialog { download_backup }
 
 pub view UnsavedWarning() {
-  if not store.is_unsaved { return }
+  if not saving.is_unsaved { return }
 
   <div class="alert danger unsaved" role="alert">
-    <p>{unsaved_text(store.is_out_of_date)}</p>
+    <p>{unsaved_text(saving.is_out_of_date)}</p>
     <button class="small" on.click={download_backup()}>"Download a backup"</button>
-    if store.is_out_of_date {
+    if saving.is_out_of_date {
       <button class="small" on.click={go_on()}>"Go on from the saved book…"</button>
     }
   </div>

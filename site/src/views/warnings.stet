@@ -1,6 +1,7 @@
 // What's wrong with the book itself, which shows above every section until it's mended.
 import ../rules/flaws { Twins }
 import ../rules/merger { Merger }
+import ../state/saving
 import ../state/store
 import ../state/unreadable
 import ./merge_dialog { MergeDialog }
@@ -8,8 +9,8 @@ import ./merge_dialog { MergeDialog }
 pub view Warnings() {
   var merger: Merger? = none
 
-  if store.is_unreadable {
-    outcome = if store.is_untouched_sample { ", so this is the sample" } else { "" }
+  if saving.is_unreadable {
+    outcome = if saving.is_untouched_sample { ", so this is the sample" } else { "" }
     <div class="alert danger" role="alert">
       <p>
         "The book saved in this browser couldn’t be read{outcome}. Open a backup from “Your book”."
