@@ -1,19 +1,19 @@
 # Each mistake is three lines: the file and what has to catch it, the code, and what's put in its
 # place. The catcher is `prove`, or a file of tests. Paths start at site/src, and \n is a line break.
 
-app.stet papers.tests
+app.stet tests/papers/editing.tests
 - :undo => if not @is_drafting { store.undo_change() }
 + :undo => store.undo_change()
 
-app.stet papers.tests
+app.stet tests/papers/editing.tests
 - :redo => if not @is_drafting { store.redo_change() }
 + :redo => store.redo_change()
 
-app.stet papers.tests
+app.stet tests/papers/editing.tests
 - disabled={@is_drafting or not store.can_redo}
 + disabled={not store.can_redo}
 
-app.stet papers.tests
+app.stet tests/papers/editing.tests
 - if not key.in_text_field { panel.open(:overview) }
 + panel.open(:overview)
 
@@ -21,47 +21,47 @@ rules/start_day.stet app.tests
 - max(from else today, today)
 + from else today
 
-state/desk.stet papers.tests
+state/desk.stet tests/papers/editing.tests
 - @offer, territory.promises)
 + @offer, store.promises)
 
-state/desk.stet papers.tests
+state/desk.stet tests/papers/editing.tests
 - row_of(territory.book, feature
 + row_of(if territory.draft?.paper is some(_) { store.book } else { territory.book }, feature
 
-state/panel.stet papers.tests
+state/panel.stet tests/papers/editing.tests
 -   territory.discard()\n  @chosen = next
 +   @chosen = next
 
-state/panel.stet backups.tests
+state/panel.stet tests/saving/backups.tests
 -   territory.discard()\n  trial.clear()
 +   trial.clear()
 
-state/panel.stet backups.tests
+state/panel.stet tests/saving/backups.tests
 -   trial.clear()\n  @chosen = :overview
 +   @chosen = :overview
 
-state/panel.stet papers.tests
+state/panel.stet tests/papers/editing.tests
 - [place_of(pair.older), place_of(pair.newer)]
 + [place_of(pair.older)]
 
-state/panel.stet inspecting.tests
+state/panel.stet tests/grid/panels.tests
 - :sold => []
 + :sold => cell.deals
 
-state/saving.stet deals.tests
+state/saving.stet tests/deals/form.tests
 - on.outside_change: history.clear()
 + on.outside_change: {}
 
-state/store.stet deals.tests
+state/store.stet tests/deals/form.tests
 - pub fn undo_change() {\n  saving.catch_up()
 + pub fn undo_change() {
 
-state/store.stet deals.tests
+state/store.stet tests/deals/form.tests
 - pub fn redo_change() {\n  saving.catch_up()
 + pub fn redo_change() {
 
-state/store.stet deals.tests
+state/store.stet tests/deals/form.tests
 - if shown != @book { history.record(shown) }
 + history.record(shown)
 
@@ -69,143 +69,143 @@ state/clock.stet app.tests
 - locale.local_date(Clock.now()) else time.date(Clock.now())
 + time.date(Clock.now())
 
-state/territory.stet papers.tests
+state/territory.stet tests/papers/editing.tests
 - impact_of(store.promises, @promises)
 + impact_of(@promises, store.promises)
 
-state/territory.stet papers.tests
+state/territory.stet tests/papers/editing.tests
 - counties.sorted() == saved.counties.sorted()
 + counties.size == saved.counties.size
 
-state/territory.stet papers.tests
+state/territory.stet tests/papers/editing.tests
 - if tidy(@name).is_empty() {
 + if @name.is_empty() {
 
-state/trial.stet bundles.tests
+state/trial.stet tests/bundles/trying_and_signing.tests
 - it.sign(edit book, start)
 + it.sign(edit book, min(start, it.offer.start))
 
-state/trial.stet model.tests
+state/trial.stet tests/grid/against_a_model.tests
 - offer: desk.offer,
 + offer: {\n    var sole = desk.offer\n    sole.is_exclusive = true\n    sole\n  },
 
-state/trial.stet bundles.tests
+state/trial.stet tests/bundles/trying_and_signing.tests
 - store.book.features.keys().filter(id => @has_paper and @ticked.has(id))
 + @ticked
 
-state/trial.stet model.tests
+state/trial.stet tests/grid/against_a_model.tests
 - it.paper == place.paper and it.features
 + it.features
 
-views/book_dialog.stet backups.tests
+views/book_dialog.stet tests/saving/backups.tests
 - json.encode(store.book)
 + json.encode(sample_book(clock.today))
 
-state/store.stet backups.tests
+state/store.stet tests/saving/backups.tests
 - is_sure and change_as_shown(shown, news, make_change)
 + change_as_shown(shown, news, make_change) and is_sure
 
-views/bundle_panel.stet model.tests
+views/bundle_panel.stet tests/grid/against_a_model.tests
 - trial.sign(tried.offer.start)
 + trial.sign(@verdict.start(tried.offer) else tried.offer.start)
 
-views/bundle_panel.stet model.tests
+views/bundle_panel.stet tests/grid/against_a_model.tests
 - terms_text(tried.offer.terms_from(day))
 + terms_text(tried.offer.terms())
 
-views/bundle_panel.stet bundles.tests
+views/bundle_panel.stet tests/bundles/trying_and_signing.tests
 - {verdict_text(cell.verdict)}
 + {if cell.shade == :sold { "Available" } else { verdict_text(cell.verdict) }}
 
-views/cell_editor.stet typing.tests
+views/cell_editor.stet tests/deals/typed_terms.tests
 - broken_by(right, store.promises)
 + broken_by(right, store.promises.filter(it => it.paper != place.paper))
 
-views/cell_editor.stet typing.tests
+views/cell_editor.stet tests/deals/typed_terms.tests
 - read_deal(@typed, desk.offer,
 + read_deal(@typed, {\n    var paper = desk.offer\n    paper.media = :print\n    paper\n  },
 
-views/cell_panel.stet deals.tests
+views/cell_panel.stet tests/deals/form.tests
 - start = cell.verdict.start(desk.offer) else desk.offer.start
 + start = desk.offer.start
 
-views/cell_panel.stet model.tests
+views/cell_panel.stet tests/grid/against_a_model.tests
 -   verdict = cell.verdict\n
 +   verdict = if cell.deals.is_empty() { cell.verdict } else { :available }\n
 
-views/cell_panel.stet model.tests
+views/cell_panel.stet tests/grid/against_a_model.tests
 - for deal in cell.deals {
 + for deal in cell.deals[..1] {
 
-views/cell_pictures.stet inspecting.tests
+views/cell_pictures.stet tests/grid/panels.tests
 - or @pitch.competes_with(promise.right)
 + or not @pitch.competes_with(promise.right)
 
-views/cell_pictures.stet inspecting.tests
+views/cell_pictures.stet tests/grid/panels.tests
 - paper, tone: :clash)
 + paper)
 
-views/contracts.stet contracts.tests
+views/contracts.stet tests/deals/contracts.tests
 - terms.last < clock.today
 + terms.last <= clock.today
 
-views/contracts.stet contracts.tests
+views/contracts.stet tests/deals/contracts.tests
 - terms.first > clock.today
 + terms.first >= clock.today
 
-views/counties.stet counties.tests
+views/counties.stet tests/counties/whole_map.tests
 - else => :crowded
 + else => :double
 
-views/county_field.stet papers.tests
+views/county_field.stet tests/papers/editing.tests
 - choose(@chips + [name])
 + choose(draft.counties + [name])
 
-views/county_field.stet papers.tests
+views/county_field.stet tests/papers/editing.tests
 - on.blur={enter(copy @text, is_leaving: true)}
 + on.blur={clear()}
 
-views/county_field.stet papers.tests
+views/county_field.stet tests/papers/editing.tests
 - @text.bytes[to..]
 + @text.bytes[from..]
 
-views/county_map.stet large.tests
+views/county_map.stet tests/sizes/large_book.tests
 - patches.retain(patch => focus.is_near(patch.tile))
 + patches.retain(patch => not focus.is_near(patch.tile))
 
-views/deal_dialog.stet deals.tests
+views/deal_dialog.stet tests/deals/form.tests
 - promise.deal != amending
 + amending is none or promise.paper != place.paper
 
-views/deal_dialog.stet deals.tests
+views/deal_dialog.stet tests/deals/form.tests
 - media: terms.media,
 + media: Media.print,
 
-views/deal_dialog.stet deals.tests
+views/deal_dialog.stet tests/deals/form.tests
 - is_exclusive: terms.is_exclusive,
 + is_exclusive: true,
 
-views/deal_dialog.stet deals.tests
+views/deal_dialog.stet tests/deals/form.tests
 - if last < first {
 + if last <= first {
 
-views/deal_dialog.stet deals.tests
+views/deal_dialog.stet tests/deals/form.tests
 - if @ending.is_open { end_of_time } else { @ending.last }
 + if @ending.is_open { some(@ending.last else end_of_time) } else { @ending.last }
 
-views/deal_item.stet model.tests
+views/deal_item.stet tests/grid/against_a_model.tests
 - for rival in @rivals {
 + for rival in @rivals[..min(1, @rivals.size)] {
 
-views/deal_item.stet model.tests
+views/deal_item.stet tests/grid/against_a_model.tests
 - terms.last < clock.today
 + terms.last <= clock.today
 
-views/feature_dialog.stet features.tests
+views/feature_dialog.stet tests/grid/features.tests
 - var kind = initial.kind
 + var kind = Kind.comic
 
-views/feature_dialog.stet features.tests
+views/feature_dialog.stet tests/grid/features.tests
 - other != id and is_same_name
 + other == other and is_same_name
 
@@ -213,119 +213,119 @@ views/grid_cell.stet app.tests
 - if includes(terms.media, :online)
 + if includes(terms.media, :print)
 
-views/grid_cell.stet model.tests
+views/grid_cell.stet tests/grid/against_a_model.tests
 - class="plain cell shade-{cell.shade.name}"
 + class="plain cell shade-{if cell.shade == :clash { "sold" } else { cell.shade.name }}"
 
-views/grid_cell.stet model.tests
+views/grid_cell.stet tests/grid/against_a_model.tests
 - deal.right.terms.last >= desk.offer.start }
 + deal.right.terms.last > desk.offer.start }
 
-views/grid_cell.stet model.tests
+views/grid_cell.stet tests/grid/against_a_model.tests
 - is_current(deal) or not rivals_of(deal, promises).is_empty()
 + is_current(deal) and not rivals_of(deal, promises).is_empty()
 
-views/grid_cell.stet model.tests
+views/grid_cell.stet tests/grid/against_a_model.tests
 -   cell.verdict == :available\n
 +   cell.verdict != :blocked\n
 
-views/grid_tools.stet papers.tests
+views/grid_tools.stet tests/papers/editing.tests
 - cell.shade == shade and store.book.papers.has(paper)
 + cell.shade == shade and paper == paper
 
-views/headings.stet papers.tests
+views/headings.stet tests/papers/editing.tests
 - counties = territory.book.papers[id].counties
 + counties = paper.counties
 
-views/offer_bar.stet model.tests
+views/offer_bar.stet tests/grid/against_a_model.tests
 - Asked { ..desk.asked, start: value }
 + Asked { ..desk.asked, start: value?.with_day(1) }
 
-views/overview.stet inspecting.tests
+views/overview.stet tests/grid/panels.tests
 - 0 <= time.days_between
 + 0 < time.days_between
 
-views/overview.stet inspecting.tests
+views/overview.stet tests/grid/panels.tests
 - {@ending.size - most_listed}
 + {@ending.size}
 
-views/territory_impact.stet papers.tests
+views/territory_impact.stet tests/papers/editing.tests
 - not (@gained.is_empty() and @lost.is_empty())
 + @gained.size != @lost.size
 
-views/territory_impact.stet papers.tests
+views/territory_impact.stet tests/papers/editing.tests
 - if effect.started.is_empty() {
 + if effect.ended.is_empty() {
 
-wording.stet model.tests
+wording.stet tests/grid/against_a_model.tests
 - cell.shade is not (:sold | :clash)
 + cell.shade is not :sold
 
-views/paper_panel.stet papers.tests
+views/paper_panel.stet tests/papers/editing.tests
 - territory.effect?.started else []
 + territory.effect?.all() else []
 
-views/paper_panel.stet drafts.tests
+views/paper_panel.stet tests/papers/saved_as_shown.tests
 -     on.mouseleave={end_press()}\n
 + 
 
-views/paper_panel.stet drafts.tests
+views/paper_panel.stet tests/papers/saved_as_shown.tests
 -     on.mouseup={@held = none}\n
 + 
 
-views/paper_panel.stet drafts.tests
+views/paper_panel.stet tests/papers/saved_as_shown.tests
 - it.tile == clicked.tile)
 + it == clicked)
 
-views/paper_panel.stet drafts.tests
+views/paper_panel.stet tests/papers/saved_as_shown.tests
 -         on.mousedown={@warned_of = @started}\n
 + 
 
-state/territory.stet drafts.tests
+state/territory.stet tests/papers/saved_as_shown.tests
 - @checked_in.county_spelled(name)
 + store.book.county_spelled(name)
 
-state/territory.stet drafts.tests
+state/territory.stet tests/papers/saved_as_shown.tests
 -   @checked_in = store.book\n
 + 
 
-state/territory.stet drafts.tests
+state/territory.stet tests/papers/saved_as_shown.tests
 - replacing is none and @typing.territory == current.counties.sorted()
 + replacing is none
 
-state/territory.stet drafts.tests
+state/territory.stet tests/papers/saved_as_shown.tests
 - name != replacing and not
 + not
 
-views/contracts.stet contracts.tests
+views/contracts.stet tests/deals/contracts.tests
 - spreadsheet_of(@table.matching_rows())
 + spreadsheet_of(@contracts)
 
-views/deal_check.stet deals.tests
+views/deal_check.stet tests/deals/form.tests
 - rights_text(promise.right.terms)
 + rights_text(right.terms)
 
-views/deal_dialog.stet deals.tests
+views/deal_dialog.stet tests/deals/form.tests
 - book.amend(id, deal.terms,
 + book.amend(id, Terms { ..deal.terms, media: :print },
 
-views/deal_dialog.stet deals.tests
+views/deal_dialog.stet tests/deals/form.tests
 - is_exclusive: @is_exclusive })
 + is_exclusive: @is_exclusive and @media != :online })
 
-views/deal_item.stet deals.tests
+views/deal_item.stet tests/deals/form.tests
 - id = deal.deal
 + id = store.promises.first_where(it => place_of(it) == place_of(deal))?.deal else deal.deal
 
-views/grid.stet typing.tests
+views/grid.stet tests/deals/typed_terms.tests
 - if panel.subject == :cell(place) { @entry = (place, text) }
 + @entry = (place, text)
 
-views/cell_pictures.stet inspecting.tests
+views/cell_pictures.stet tests/grid/panels.tests
 - .filter(promise => promise.paper != place.paper)
 + .filter(promise => promise.paper == promise.paper)
 
-state/trial.stet bundles.tests
+state/trial.stet tests/bundles/trying_and_signing.tests
 - if @ticked.is_empty() { toggle(place) }
 + toggle(place)
 
@@ -377,19 +377,19 @@ rules/opening.stet prove
 - last >= @offer.start and
 + last > @offer.start and
 
-state/store.stet missed.tests
+state/store.stet tests/two_tabs/missed_changes.tests
 - is_sure and change_as_shown(shown,
 + is_sure and shown == shown and change_as_shown(copy @book,
 
-state/store.stet other_books.tests
+state/store.stet tests/two_tabs/ids.tests
 - { restore(history.step_back(@book)) }
 + {\n    earlier = history.step_back(@book)\n    saving.save(newest => newest = copy earlier)\n  }
 
-views/deal_dialog.stet merging.tests
+views/deal_dialog.stet tests/two_tabs/open_forms.tests
 - ending: merged(@ending, was.ending, now.ending),
 + ending: @ending,
 
-app.stet unsaved.tests
+app.stet tests/papers/leaving_unsaved.tests
 - run while @is_drafting or saving.is_unsaved
 + run while @is_drafting
 
@@ -405,15 +405,15 @@ rules/county_names.stet rules/county_names.tests
 -       and not is_same_name(before, "county")\n
 +       and not is_same_name(before, "parish")\n
 
-state/territory.stet spellings.tests
+state/territory.stet tests/counties/spellings.tests
 - added.add(county_key(name))
 + added.add(county_key("{name} {counties.size}"))
 
-views/warnings.stet twins.tests
+views/warnings.stet tests/counties/merging.tests
 - pair.later, pair.first)
 + pair.first, pair.later)
 
-views/merge_dialog.stet missed.tests
+views/merge_dialog.stet tests/two_tabs/missed_changes.tests
 - store.change_as_shown(before, "Counties merged.",
 + store.change_as_shown(if before == after { before } else { copy store.book }, "Counties merged.",
 
@@ -421,35 +421,35 @@ rules/merger.stet prove
 - impact_of(before.promises(), after.promises()).started
 + impact_of(before.promises(), after.promises()).all()
 
-state/unreadable.stet unreadable.tests
+state/unreadable.stet tests/saving/unreadable_books.tests
 - key.starts_with("book.unread")
 + key == "book.unread"
 
-state/saving.stet edited.tests
+state/saving.stet tests/saving/hand_edited_backups.tests
 -   from_text: read_book,\n
 + 
 
-views/deal_item.stet deal_counties.tests
+views/deal_item.stet tests/deals/ticking_counties.tests
 - counties={deal.own_counties()}\n
 + counties={none}\n
 
-views/deal_dialog.stet deal_counties.tests
+views/deal_dialog.stet tests/deals/ticking_counties.tests
 - counties: @choices, terms }, @others)
 + counties: @ticked else @choices, terms }, @others)
 
-views/deal_dialog.stet deal_tabs.tests
+views/deal_dialog.stet tests/two_tabs/ticked_counties.tests
 - before.counties.map(own => as_now(own)),
 + before.counties,
 
-views/cell_panel.stet clear.tests
+views/cell_panel.stet tests/deals/selling_where_clear.tests
 - (desk.offer.terms(), as_own(cell.clear))
 + (desk.offer.terms_from(cell.verdict.start(desk.offer) else desk.offer.start), as_own(cell.clear))
 
-state/trial.stet bundles.tests
+state/trial.stet tests/bundles/trying_and_signing.tests
 - sign_bundle(@where_clear else return,
 + sign_bundle(@tried else return,
 
-state/territory.stet redrawing.tests
+state/territory.stet tests/papers/which_deals_move.tests
 - (choice, today) = (@moving, clock.today)
 + (choice, today) = (Moving.every_deal, clock.today)
 
@@ -457,7 +457,7 @@ typed_counties.stet typed_counties.tests
 - named.has(served[id]) == (limit == :only_in)
 + named.has(served[id])
 
-rules/cell.stet own_counties.tests
+rules/cell.stet tests/deals/own_counties.tests
 - overlap(deal.right, rival.right).counties
 + if overlap(deal.right, rival.right).counties.is_empty() { [] } else { copy rival.right.counties }
 
@@ -481,51 +481,51 @@ rules/opening.stet prove
 - try offer.starts_on.on_or_after(try calendar.day_after(obstacle.last))
 + try calendar.day_after(obstacle.last)
 
-state/desk.stet start_days.tests
+state/desk.stet tests/grid/start_days.tests
 -   starts_on: @asked.starts_on,\n
 +   starts_on: :any_day,\n
 
-views/offer_bar.stet start_days.tests
+views/offer_bar.stet tests/grid/start_days.tests
 - { from < clock.today }
 + { from != desk.offer.start }
 
-views/cell_panel.stet start_days.tests
+views/cell_panel.stet tests/grid/start_days.tests
 - no_start_text(desk.offer.starts_on)
 + no_start_text(:any_day)
 
-views/county_map.css maps.tests
+views/county_map.css tests/counties/map_layout.tests
 - max-width: 11em
 + max-width: 4em
 
-views/county_map.css maps.tests
+views/county_map.css tests/counties/map_layout.tests
 - scroll-initial-target: nearest
 + scroll-initial-target: none
 
-state/saving.stet failed_saves.tests
+state/saving.stet tests/saving/failed_saves.tests
 - storage.watch("book", on.outside_change: catch_up())
 + storage.watch("book", on.outside_change: {})
 
-state/saving.stet failed_saves.tests
+state/saving.stet tests/saving/failed_saves.tests
 -   history.clear()\n  note_outcome
 +   note_outcome
 
-state/store.stet failed_saves.tests
+state/store.stet tests/saving/failed_saves.tests
 - history.has_earlier and not saving.is_out_of_date
 + history.has_earlier
 
-state/store.stet failed_saves.tests
+state/store.stet tests/saving/failed_saves.tests
 - history.has_later and not saving.is_out_of_date
 + history.has_later
 
-state/saving.stet failed_saves.tests
+state/saving.stet tests/saving/failed_saves.tests
 - if @slot.has_failed and stored_book() is none { @slot.set(copy @book) }
 + if @is_untouched_sample and stored_book() is none { @slot.set(copy @book) }
 
-state/store.stet missed.tests
+state/store.stet tests/two_tabs/missed_changes.tests
 -   saving.catch_up()\n  if saving.is_out_of_date {
 +   if saving.is_out_of_date {
 
-views/county_field.stet suggestions.tests
+views/county_field.stet tests/papers/suggestions.tests
 - no_options=""
 + no_options="" mode={:auto_highlight}
 
@@ -537,10 +537,10 @@ rules/county_index.stet prove
 - @by_key.get_or_insert(county_key(name), [])
 + @by_key.get_or_insert(county_key(name.first_bytes(40)), [])
 
-state/trial.stet bundle_papers.tests
+state/trial.stet tests/bundles/losing_the_paper.tests
 -   @chosen_paper = @shown_paper\n
 + 
 
-state/panel.stet bundle_papers.tests
+state/panel.stet tests/bundles/losing_the_paper.tests
 -   trial.keep_within(saving.last_saved())
 +   trial.keep_within(store.book)

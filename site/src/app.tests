@@ -1,5 +1,6 @@
+// The page as it opens, and the offer that shades its grid. Its other tests are in tests/.
 import test_tabs { css, open_blank_tab, open_tab, wait }
-import ./driving { cell, legend, row_texts }
+import ./tests/driving { cell, legend, row_texts }
 
 with test_tabs
 

@@ -91,10 +91,3 @@ pub fn Frame.rows(self) -> Int { @bottom - @top + 1 }
 pub fn Frame.is_near(self, tile: Tile) -> Bool {
   @left - 4 <= tile.across() <= @right + 4 and @top - 2 <= tile.row <= @bottom + 2
 }
-
-test "a new county goes on a free tile beside those that it's near" {
-  row = List.filled_by(5, column => Tile { column, row: 0 })
-  expect free_tile([], []) == origin
-  expect shoreline([origin]).size == 6
-  expect free_tile(row, row[3..]) == Tile { column: 3, row: 1 }
-}

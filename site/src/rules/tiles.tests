@@ -1,5 +1,12 @@
 import ./book { Book }
 
+test "a new county goes on a free tile beside those that it's near" {
+  row = List.filled_by(5, column => Tile { column, row: 0 })
+  expect free_tile([], []) == origin
+  expect shoreline([origin]).size == 6
+  expect free_tile(row, row[3..]) == Tile { column: 3, row: 1 }
+}
+
 // The rule for a new county's place, with nothing kept from one county to the next.
 fn plain_free_tile(taken: [Tile], near: [Tile]) -> Tile {
   beside = taken.flat_map(tile => steps.filter_map(((right, down)) => tile.step(right, down)))
