@@ -349,23 +349,23 @@ rules/bundle.stet prove
 - paper: @paper, terms, counties
 + paper: @paper, terms: Offer { ..@offer, is_exclusive: false }.terms_from(start), counties
 
-rules/book.stet prove
+rules/book/papers.stet prove
 - deal.paper != id
 + Int(deal.paper) < Int(id)
 
-rules/book.stet prove
+rules/book/deals.stet prove
 -   deal.terms = terms\n
 +   deal.terms = Terms { ..terms, media: deal.terms.media }\n
 
-rules/book.stet prove
+rules/book/papers.stet prove
 - if not served.has(county) {
 + if not served.has(county) and served.size < 200 {
 
-rules/book.stet prove
+rules/book/counties.stet prove
 -   if @county_named(kept) is some(known) { return known }\n
 + 
 
-rules/book.stet prove
+rules/book/counties.stet prove
 - if @other_county_named(name, id) is not none { fail NameTaken {} }
 + if @other_county_named(name, id) is not none and name.size < 60 { fail NameTaken {} }
 
@@ -465,7 +465,7 @@ rules/renumbering.stet prove
 - { moved_list(own, ids) } else { none }
 + { moved_list(own[..1], ids) } else { none }
 
-rules/book.stet prove
+rules/book/papers.stet prove
 -   if are_same_counties(before, @papers[id].counties) { return }\n
 +   if before.size == @papers[id].counties.size { return }\n
 
@@ -529,7 +529,7 @@ views/county_field.stet tests/papers/suggestions.tests
 - no_options=""
 + no_options="" mode={:auto_highlight}
 
-rules/book.stet rules/tiles.tests
+rules/book/papers.stet rules/tiles.tests
 - plot.stay_near(@counties[county].tile)
 + plot.stay_near(@tiles()[0])
 

@@ -1,6 +1,6 @@
 // Steps and questions that the page tests share. Their clock starts on March 1, 2027.
 import json
-import test_tabs { BrowserTab, css, open_blank_tab }
+import test_tabs { BrowserTab, css, open_blank_tab, open_tab }
 import ../rules/book { Book, Deal }
 import ../rules/helpers { day, exclusive }
 import ../rules/own_counties { as_own }
@@ -24,16 +24,35 @@ pub fn is_marked(tab: BrowserTab, feature: Str, paper: Str, mark: Str) -> Bool {
   (tab.attribute(cell(feature, paper), "class") else "").words().list().has(mark)
 }
 
+pub fn click_each(tab: BrowserTab, targets: [Text]) {
+  for target in targets { tab.click(target) }
+}
+
+// Types terms into a cell, and leaves them unsaved.
+pub fn type_deal(tab: BrowserTab, feature: Str, paper: Str, terms: Str) {
+  tab.press_in(cell(feature, paper), "1")
+  tab.type("New deal for {feature}, {paper}", terms)
+}
+
+pub fn sell(tab: BrowserTab, feature: Str, paper: Str, terms: Str) {
+  type_deal(tab, feature, paper, terms)
+  tab.press("enter")
+}
+
+pub fn sell_first_clear_term(tab: BrowserTab, feature: Str, paper: Str) {
+  tab.click(cell(feature, paper))
+  for _ in 0..2 { tab.press("enter") }
+}
+
+// Ticks or unticks a county in a deal's form.
+pub fn tick(tab: BrowserTab, county: Str) { tab.click(css(".ticks label > span", text: county)) }
+
+pub fn ticked(tab: BrowserTab) -> Text { tab.texts(css(".ticks input:checked + span")).join(" ") }
+
 pub fn add_feature(tab: BrowserTab, title: Str) {
   tab.click("Add a feature")
   tab.type("Title", title)
   tab.click("Save feature")
-}
-
-// Opens a new paper's panel, and leaves its counties to be entered.
-pub fn begin_paper(tab: BrowserTab, name: Str) {
-  tab.click("Add a paper")
-  tab.type("Paper’s name", name)
 }
 
 // The page, in a browser that has this text saved as its book.
@@ -53,7 +72,7 @@ pub fn open_backup(tab: BrowserTab, text: Str) {
 
 // Downloads a backup, starts an empty book, and opens the backup.
 pub fn back_up_and_restore(tab: BrowserTab) {
-  for target in ["Your book", "Download a backup", "Start empty", "Replace"] { tab.click(target) }
+  click_each(tab, ["Your book", "Download a backup", "Start empty", "Replace"])
   open_backup(tab, tab.downloads().last()?.text() else panic("a backup was downloaded"))
   tab.click("Replace")
 }
@@ -99,7 +118,54 @@ pub fn own_counties_in(book: Book) -> List<Text> {
   })
 }
 
-// Ticks or unticks a county in a deal's form.
-pub fn tick(tab: BrowserTab, county: Str) { tab.click(css(".ticks label > span", text: county)) }
+// The sample, with a paper's panel open.
+pub fn editing(paper: Str) -> BrowserTab {
+  tab = open_tab("/")
+  tab.click("Edit {paper}")
+  tab
+}
 
-pub fn ticked(tab: BrowserTab) -> Text { tab.texts(css(".ticks input:checked + span")).join(" ") }
+// Opens a new paper's panel, and leaves its counties to be entered.
+pub fn begin_paper(tab: BrowserTab, name: Str) {
+  tab.click("Add a paper")
+  tab.type("Paper’s name", name)
+}
+
+pub fn add_paper(tab: BrowserTab, name: Str, pasted_counties: Str) {
+  begin_paper(tab, name)
+  tab.paste(county_field, pasted_counties)
+  tab.click("Save paper")
+}
+
+pub fn delete_paper(tab: BrowserTab, name: Str) {
+  click_each(tab, ["Edit {name}", "Delete this paper", "Delete paper"])
+}
+
+pub const county_field = "Counties it serves"
+
+pub fn enter_counties(tab: BrowserTab, text: Str) {
+  tab.type(county_field, text)
+  tab.press("enter")
+}
+
+// The counties of the paper that's open, as its field lists them.
+pub fn chips(tab: BrowserTab) -> List<Text> { tab.texts(css(".county-field li")) }
+
+// The same as its map shows them, sorted.
+pub fn served(tab: BrowserTab) -> List<Text> {
+  tab.texts(css(".panel .tile[aria-pressed=true]")).sorted()
+}
+
+// A county on that map.
+pub fn tile(name: Str) -> Text { css(".panel button.tile", text: name) }
+
+pub fn toggle(tab: BrowserTab, name: Str) { tab.click(tile(name)) }
+
+// A county on the whole map, under Counties.
+pub fn county(name: Str) -> Text { css(".whole-map .tile > span", text: name) }
+
+pub fn rename_county(tab: BrowserTab, from: Str, to: Str) {
+  click_each(tab, ["Counties", county(from)])
+  tab.type("County’s name", to)
+  tab.click("Rename")
+}

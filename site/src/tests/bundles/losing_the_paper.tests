@@ -1,18 +1,10 @@
 // A bundle is signed only for the paper that it was ticked for.
 import json
 import test_tabs { BrowserTab, css, open_tab, role }
-import ../driving { add_feature, begin_paper, cell, open_book, stored_book }
+import ../driving { add_feature, add_paper, cell, click_each, delete_paper, open_book, stored_book }
 import ../../rules/book { Book, Feature }
 
 with test_tabs
-
-fn click_each(tab: BrowserTab, targets: [Text]) {
-  for target in targets { tab.click(target) }
-}
-
-fn delete_paper(tab: BrowserTab, name: Str) {
-  click_each(tab, ["Edit {name}", "Delete this paper", "Delete paper"])
-}
 
 // The numbers of ticks and of Sign buttons.
 fn ticks_and_buttons(tab: BrowserTab) -> (Int, Int) {
@@ -61,20 +53,14 @@ table Upset                   | stays: Bool {
   other_paper_deleted         | true
 }
 
-fn add_paper(tab: BrowserTab, name: Str) {
-  begin_paper(tab, name)
-  tab.paste("Counties it serves", "Ash,")
-  tab.click("Save paper")
-}
-
 // Leaves the Sun as the first paper, in a book that began with just Moth and the Post.
 fn Upset.prepare(self, tab: BrowserTab) {
   if self != :earlier_paper_restored { delete_paper(tab, "Post") }
   tab.set_storage_full(self == :gone_on_to_its_id_reused)
-  add_paper(tab, "Sun")
+  add_paper(tab, "Sun", "Ash,")
   tab.set_storage_full(self is :gone_on_to_its_deletion | :gone_on_to_a_feature_reused)
   match self {
-    :deleted_elsewhere | :deletion_missed | :other_paper_deleted => add_paper(tab, "Star")
+    :deleted_elsewhere | :deletion_missed | :other_paper_deleted => add_paper(tab, "Star", "Ash,")
     :earlier_paper_restored => delete_paper(tab, "Post")
     :deletion_redone => {
       delete_paper(tab, "Sun")
@@ -104,7 +90,7 @@ fn Upset.follow(self, tab: BrowserTab, other: BrowserTab) {
     :deletion_redone => tab.click("Redo")
     :replaced => click_each(tab, ["Your book", "Load the sample", "Replace"])
     :replaced_elsewhere => click_each(other, ["Your book", "Load the sample", "Replace"])
-    :gone_on_to_its_id_reused => add_paper(other, "Star")
+    :gone_on_to_its_id_reused => add_paper(other, "Star", "Ash,")
     :gone_on_to_a_feature_reused => add_feature(other, "Wren")
     :other_paper_deleted => delete_paper(other, "Star")
   }

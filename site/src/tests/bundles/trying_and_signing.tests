@@ -1,7 +1,7 @@
 // Trying a bundle of features in one paper, and signing it.
 import json
 import test_tabs { BrowserTab, css, open_blank_tab, open_tab, role }
-import ../driving { cell, is_marked, own_counties_in, row_texts, stored_book }
+import ../driving { cell, click_each, is_marked, own_counties_in, row_texts, stored_book }
 import ../../rules/book { Book, Deal, Feature }
 import ../../rules/helpers { exclusive }
 
@@ -70,7 +70,7 @@ test "a bundle can be signed in just the counties that are clear for all of it, 
   expect tab.texts(css(".verdict strong")) == ["Blocked"]
   expect tab.texts(css(".clear-counties span"))
     == ["Exclusive print, Apr 1, 2027 – Mar 31, 2028, is clear in Amity and Teller counties."]
-  for target in ["Sign 2 deals just there", "Close panel"] { tab.click(target) }
+  click_each(tab, ["Sign 2 deals just there", "Close panel"])
   expect own_counties_in(stored_book(tab))
     == ["Captain Turnip, Union Dispatch: Amity Teller", "Overdue, Union Dispatch: Amity Teller"]
   expect stored_book(tab).deals.values()[22..].map(deal => deal.terms)

@@ -1,6 +1,6 @@
 // Real counties' names on the maps, which need a real browser's layout.
 import test_tabs { BoundingBox, BrowserTab, css, open_tab }
-import ../driving { begin_paper, cell }
+import ../driving { add_paper, cell, tile, toggle }
 
 with test_tabs
 
@@ -11,9 +11,7 @@ const real_names: List<Text> = [
 // The sample, with a Tribune that serves these counties.
 fn with_tribune(counties: [Text], width: Int) -> BrowserTab {
   tab = open_tab("/")
-  begin_paper(tab, "Tribune")
-  tab.paste("Counties it serves", counties.join(", ") + ",")
-  tab.click("Save paper")
+  add_paper(tab, "Tribune", counties.join(", ") + ",")
   tab.resize(width, 800)
   tab
 }
@@ -83,10 +81,10 @@ test "a map that scrolls opens with the paper's own counties in sight" {
 test "a map that has been scrolled stays put as a county is clicked" {
   tab = with_tribune(real_names, 1280)
   tab.click("Edit Elk Eagle")
-  boone = css("button.tile", text: "Boone")
+  boone = tile("Boone")
   opened = tab.bounding_box(boone)
   tab.scroll_by(css(".map-window"), -500.0, 0.0)
   before = tab.bounding_box(boone)
-  tab.click(css("button.tile", text: "Dunn"))
+  toggle(tab, "Dunn")
   expect before.x > opened.x and tab.bounding_box(boone) == before
 }

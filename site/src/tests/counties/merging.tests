@@ -1,6 +1,8 @@
 // Counties that a saved book has twice, and merging one county into another.
 import test_tabs { BrowserTab, css, open_tab }
-import ../driving { back_up_and_restore, open_saved, row_texts }
+import ../driving {
+  back_up_and_restore, chips, click_each, open_saved, rename_county, row_texts, toggle,
+}
 import ../../rules/helpers { exclusive, shared }
 import ../../rules/sketches { saved_book }
 
@@ -49,7 +51,7 @@ test "several pairs are counted, and merged one at a time" {
   tab.click("Merge")
   expect warnings(tab)
     == ["Your book has “DeKalb” and “De Kalb” as two counties, which could hide a clash."]
-  for target in ["Merge them…", "Merge"] { tab.click(target) }
+  click_each(tab, ["Merge them…", "Merge"])
   expect warnings(tab).is_empty() and on_map(tab) == ["Ash", "St. Clair", "DeKalb"]
 }
 
@@ -57,7 +59,7 @@ test "a merge lists the clash that it starts, and one Undo takes it all back" {
   saved = book_with("DeKalb IL", "De Kalb IL")
   tab = open_saved(saved)
   expect on_map(tab) == ["DeKalb IL", "De Kalb IL", "Ash"]
-  for target in ["Merge them…", "Cancel"] { tab.click(target) }
+  click_each(tab, ["Merge them…", "Cancel"])
   expect tab.stored(:local, "book") == saved
 
   tab.click("Merge them…")
@@ -79,20 +81,13 @@ test "two Lakes come back from a backup, and merging them leaves the warning abo
   expect on_map(tab) == ["Lake", "Lake"]
   expect warnings(tab)
     == ["Your book has two counties called “Lake”, which could hide a clash.", about_post]
-  for target in ["Merge them…", "Merge"] { tab.click(target) }
+  click_each(tab, ["Merge them…", "Merge"])
   expect on_map(tab) == ["Lake"] and warnings(tab) == [about_post]
-}
-
-fn rename(tab: BrowserTab, county: Str, name: Str) {
-  tab.click("Counties")
-  tab.click(css(".whole-map .tile > span", text: county))
-  tab.type("County’s name", name)
-  tab.click("Rename")
 }
 
 test "renaming Jasper to alder offers to merge it into Alder, and does so only if that's agreed" {
   tab = open_tab("/")
-  rename(tab, "Jasper", "alder")
+  rename_county(tab, "Jasper", "alder")
   expect tab.is_visible("Merge “Jasper” into “Alder”?")
     and listed(tab) == [
       "Moth & Lantern Alder Beacon and Elk Eagle Print in Alder County, Dec 1, 2026 – Nov 30, 2027",
@@ -100,12 +95,12 @@ test "renaming Jasper to alder offers to merge it into Alder, and does so only i
 
   tab.press("escape")
   expect tab.stored(:local, "book") is none and tab.is_disabled("Undo")
-  for target in ["Rename", "Merge"] { tab.click(target) }
+  click_each(tab, ["Rename", "Merge"])
   for _ in 0..2 {
     expect tab.is_visible("3 clashes to settle")
     expect on_map(tab).size == 26 and not on_map(tab).has("Jasper")
     tab.click("Edit Elk Eagle")
-    expect tab.texts(css(".county-field li")).sorted() == ["Alder", "Dunn", "Elk", "Knox"]
+    expect chips(tab).sorted() == ["Alder", "Dunn", "Elk", "Knox"]
     tab.click("Your book")
     expect tab.has_text(css("dialog"), "8 papers and 22 deals")
     tab.reload()
@@ -118,7 +113,7 @@ test "a rename merges either spelling into the other, and a county with no state
   ] {
     for (gone, into) in [(first, second), (second, first)] {
       tab = open_saved(book_with(first, second))
-      rename(tab, gone, into)
+      rename_county(tab, gone, into)
       expect listed(tab).size == 1
       tab.click("Merge")
       expect on_map(tab) == [into, "Ash"] and tab.is_visible("1 clash to settle")
@@ -127,33 +122,31 @@ test "a rename merges either spelling into the other, and a county with no state
   }
 }
 
-fn toggle(tab: BrowserTab, paper: Str, county: Str) {
-  tab.click("Edit {paper}")
-  tab.click(css(".panel button.tile", text: county))
-}
-
 test "an unsaved territory that has added or dropped a county follows it into another" {
   (adding, dropping, other) = (open_tab("/"), open_tab("/"), open_tab("/"))
-  toggle(adding, "Harbor Herald", "Jasper")
-  toggle(dropping, "Elk Eagle", "Jasper")
-  rename(other, "Jasper", "Alder")
+  adding.click("Edit Harbor Herald")
+  toggle(adding, "Jasper")
+  dropping.click("Edit Elk Eagle")
+  toggle(dropping, "Jasper")
+  rename_county(other, "Jasper", "Alder")
   other.click("Merge")
-  expect adding.texts(css(".county-field li")) == ["Vale", "Wayne", "Bluff", "Cove", "Alder"]
-  expect dropping.texts(css(".county-field li")) == ["Dunn", "Elk", "Knox"]
+  expect chips(adding) == ["Vale", "Wayne", "Bluff", "Cove", "Alder"]
+  expect chips(dropping) == ["Dunn", "Elk", "Knox"]
   adding.click("Save paper")
   expect not on_map(other).has("Jasper")
 }
 
 test "an unsaved territory that has kept one of two spellings still has it once they're merged" {
   tab = open_saved(saved_book(["DeKalb", "De Kalb", "Ash"], [("Sun", [0, 1, 2], none)]).text())
-  toggle(tab, "Sun", "DeKalb")
-  for target in ["Merge them…", "Merge"] { tab.click(target) }
-  expect tab.texts(css(".county-field li")) == ["DeKalb", "Ash"]
+  tab.click("Edit Sun")
+  toggle(tab, "DeKalb")
+  click_each(tab, ["Merge them…", "Merge"])
+  expect chips(tab) == ["DeKalb", "Ash"]
 }
 
 test "the question about a merge has no links, and just its two buttons" {
   tab = open_tab("/")
-  rename(tab, "Jasper", "Alder")
+  rename_county(tab, "Jasper", "Alder")
   expect listed(tab) == [
     "Moth & Lantern Alder Beacon and Elk Eagle Print in Alder County, Dec 1, 2026 – Nov 30, 2027",
   ]

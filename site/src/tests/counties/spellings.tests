@@ -1,29 +1,23 @@
 // One county, however it's spelled.
-import test_tabs { BrowserTab, css, open_tab }
-import ../driving { begin_paper, cell, row_texts }
+import test_tabs { css, open_tab }
+import ../driving {
+  add_feature, add_paper, begin_paper, cell, chips, county_field, row_texts, sell,
+}
 
 with test_tabs
 
-const field = "Counties it serves"
-
-fn chips(tab: BrowserTab) -> List<Text> { tab.texts(css(".county-field li")) }
-
 test "an exclusive in DeKalb holds up a paper in De Kalb, unless that's in another state" {
   tab = open_tab("/")
-  begin_paper(tab, "Sycamore Sun")
-  tab.paste(field, "DeKalb, IL")
-  tab.click("Save paper")
-  tab.press_in(cell("Overdue", "Sycamore Sun"), "4")
-  tab.type("New deal for Overdue, Sycamore Sun", "4/1/27 1y print exclusive")
-  tab.press("enter")
+  add_paper(tab, "Sycamore Sun", "DeKalb, IL")
+  sell(tab, "Overdue", "Sycamore Sun", "4/1/27 1y print exclusive")
 
   begin_paper(tab, "Genoa Globe")
-  tab.paste(field, "De Kalb County, IL")
+  tab.paste(county_field, "De Kalb County, IL")
   expect chips(tab) == ["DeKalb IL"] and tab.count(css(".new-counties")) == 0
   tab.click("Save paper")
 
   begin_paper(tab, "Auburn Star")
-  tab.paste(field, "De Kalb, IN")
+  tab.paste(county_field, "De Kalb, IN")
   expect tab.texts(css(".new-counties"))
     == ["New to the map, so check the spelling: De Kalb IN. The book already has DeKalb IL."]
   tab.click("Save paper")
@@ -43,7 +37,7 @@ test "two spellings of a county give a paper the first, and two counties give it
     ("Martin; Mart, IN", "Martin; Mart IN"),
     ("Baltimore; Baltimore City", "Baltimore; Baltimore City"),
   ] {
-    tab.paste(field, pasted)
+    tab.paste(county_field, pasted)
     expect chips(tab).join("; ") == meant
     tab.click("Revert")
   }
@@ -52,22 +46,18 @@ test "two spellings of a county give a paper the first, and two counties give it
 test "papers and features whose names differ in a space, an accent or a Saint are still two" {
   tab = open_tab("/")
   for name in ["Elk-Eagle", "ElkEagle", "Élk Eagle", "St. Paul", "Saint Paul"] {
-    begin_paper(tab, name)
-    tab.paste(field, "Elk,")
-    tab.click("Save paper")
+    add_paper(tab, name, "Elk,")
   }
 
   expect tab.count(css(".heading.paper")) == 13
-  tab.click("Add a feature")
-  tab.type("Title", "Over-due")
-  tab.click("Save feature")
+  add_feature(tab, "Over-due")
   expect row_texts(tab, "Over-due").size == 13
 }
 
 test "a paper in Boone Co. serves the book's Boone, where the Beacon's exclusive blocks it" {
   tab = open_tab("/")
   begin_paper(tab, "Boone Bugle")
-  tab.paste(field, "Boone Co.; Cedar Co.")
+  tab.paste(county_field, "Boone Co.; Cedar Co.")
   expect chips(tab) == ["Boone", "Cedar"] and tab.count(css(".new-counties")) == 0
   tab.click("Save paper")
   expect row_texts(tab, "Moth & Lantern")[8] == "Blocked 1 of 2 clear"
@@ -77,11 +67,11 @@ test "Co. is still Colorado after a comma or County, whether it's pasted or type
   tab = open_tab("/")
   tab.click("Add a paper")
   list = "Cook Co., IL; Denver, Co.; Adams CO; Weld County CO."
-  tab.paste(field, list)
+  tab.paste(county_field, list)
   expect chips(tab) == ["Cook IL", "Denver CO", "Adams CO", "Weld CO"]
   tab.click("Revert")
 
-  tab.focus(field)
+  tab.focus(county_field)
   for key in list.chars {
     tab.press(if key == ' ' { "space" } else { "{key}" })
   }
@@ -93,7 +83,7 @@ test "Co. is still Colorado after a comma or County, whether it's pasted or type
 test "a list that's written as a sentence is cut only at its commas" {
   tab = open_tab("/")
   begin_paper(tab, "Probe")
-  tab.paste(field, "Elk, Amity, and Pike counties")
+  tab.paste(county_field, "Elk, Amity, and Pike counties")
   expect chips(tab) == ["Elk", "Amity", "and Pike counties"]
   expect tab.texts(css(".new-counties"))
     == ["New to the map, so check the spelling: and Pike counties"]
@@ -105,8 +95,8 @@ test "a spreadsheet with its states first gives each to the county on the row ab
   tab = open_tab("/")
   tab.click("Add a paper")
   rows = "IL\tCook\nIN\tLake\nWI\tKenosha"
-  tab.paste(field, rows)
+  tab.paste(county_field, rows)
   expect chips(tab).is_empty() and tab.has_text(css(".panel .problem"), "“IL” is a state’s code")
-  tab.paste(field, "State\tCounty\n{rows}")
+  tab.paste(county_field, "State\tCounty\n{rows}")
   expect chips(tab) == ["State", "County IL", "Cook IN", "Lake WI", "Kenosha"]
 }

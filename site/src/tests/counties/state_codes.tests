@@ -1,48 +1,29 @@
 // Counties that are entered with their state's code.
-import json
-import test_tabs { BrowserTab, css, open_blank_tab, open_tab, role }
-import ../driving { begin_paper, cell, row_texts }
+import test_tabs { css, open_tab, role }
+import ../driving {
+  add_paper, begin_paper, county, county_field, editing, enter_counties, open_backup, open_book,
+  rename_county, row_texts, sell, served, tile, type_deal,
+}
 import ../../rules/book { Book }
 
 with test_tabs
 
-const field = "Counties it serves"
-
-// The counties of the paper that's open, as its map shows them.
-fn served(tab: BrowserTab) -> List<Text> {
-  tab.texts(css(".panel .tile[aria-pressed=true]")).sorted()
-}
-
-fn enter(tab: BrowserTab, text: Str) {
-  tab.type(field, text)
-  tab.press("enter")
-}
-
-fn type_deal(tab: BrowserTab, paper: Str, terms: Str) {
-  tab.click(cell("The Lesser Gulls", paper))
-  tab.press("4")
-  tab.type("New deal for The Lesser Gulls, {paper}", terms)
-}
-
 test "two papers in one state clash only once they share a county" {
   tab = open_tab("/")
-  begin_paper(tab, "Chicago Sun")
-  tab.paste(field, "Cook County, IL")
-  tab.click("Save paper")
+  add_paper(tab, "Chicago Sun", "Cook County, IL")
   begin_paper(tab, "Cairo Citizen")
-  tab.type(field, "Alexander County, IL")
+  tab.type(county_field, "Alexander County, IL")
   tab.click("Save paper")
   expect tab.texts(css(".heading.paper small"))[8..] == ["1 county", "1 county"]
-  type_deal(tab, "Chicago Sun", "4/1/27 1y print exclusive")
-  tab.press("enter")
+  sell(tab, "The Lesser Gulls", "Chicago Sun", "4/1/27 1y print exclusive")
   expect row_texts(tab, "The Lesser Gulls")[9] == "Available"
 
   tab.click("Edit Cairo Citizen")
-  enter(tab, "cook il")
+  enter_counties(tab, "cook il")
   tab.click("Save paper")
   expect tab.texts(css(".heading.paper small"))[9] == "2 counties"
   expect row_texts(tab, "The Lesser Gulls")[9] == "Opens Apr 1, 2028 1 of 2 clear"
-  type_deal(tab, "Cairo Citizen", "4/1/27 1y print")
+  type_deal(tab, "The Lesser Gulls", "Cairo Citizen", "4/1/27 1y print")
   expect tab.texts(css(".broken li")) == [
     "Clashes with Chicago Sun (exclusive print) Print in Cook County, IL, Apr 1, 2027 – Mar 31, 2028",
   ]
@@ -51,7 +32,7 @@ test "two papers in one state clash only once they share a county" {
 test "a name in two states is two counties, and neither is the one with no state" {
   tab = open_tab("/")
   begin_paper(tab, "Border News")
-  tab.paste(field, "Lake County, IL; Lake County, IN")
+  tab.paste(county_field, "Lake County, IL; Lake County, IN")
   expect served(tab) == ["Lake IL", "Lake IN"]
   expect tab.texts(css(".new-counties"))
     == ["New to the map, so check the spelling: Lake IL, Lake IN. The book already has Lake."]
@@ -60,59 +41,53 @@ test "a name in two states is two counties, and neither is the one with no state
 }
 
 test "a code by itself is refused, and doesn't join a county that was there already" {
-  tab = open_tab("/")
-  tab.click("Edit Elk Eagle")
-  enter(tab, "IL")
+  tab = editing("Elk Eagle")
+  enter_counties(tab, "IL")
   expect served(tab) == ["Dunn", "Elk", "Jasper", "Knox"] and not tab.is_visible("Save paper")
   expect tab.texts(css(".panel .problem"))
     == ["“IL” is a state’s code, so it has to come just after a county’s name, as in “Cook, IL”."]
 }
 
 test "a code is refused once something else has come after the county" {
-  tab = open_tab("/")
-  tab.click("Edit Elk Eagle")
-  for step in ["Revert", css(".panel .tile", text: "Iron"), "Remove: Knox"] {
-    tab.type(field, "Cook,")
+  tab = editing("Elk Eagle")
+  for step in ["Revert", tile("Iron"), "Remove: Knox"] {
+    tab.type(county_field, "Cook,")
     tab.press("escape")  // The suggestions cover the map.
     expect tab.count(css(".panel .problem")) == 0
     tab.click(step)
     before = served(tab)
-    enter(tab, "in")
+    enter_counties(tab, "in")
     expect served(tab) == before and tab.has_text(css(".panel .problem"), "“IN” is a state’s code")
   }
 }
 
 test "a stray code refuses all of a paste" {
-  tab = open_tab("/")
-  tab.click("Edit Elk Eagle")
-  tab.paste(field, "Will, Cook, IL, IN, Pike")
+  tab = editing("Elk Eagle")
+  tab.paste(county_field, "Will, Cook, IL, IN, Pike")
   expect served(tab) == ["Dunn", "Elk", "Jasper", "Knox"]
   expect tab.has_text(css(".panel .problem"), "“IN” is a state’s code")
 }
 
 test "a code replaces a county that's being corrected, but not one that's typed again" {
-  tab = open_tab("/")
-  tab.click("Edit Elk Eagle")
-  tab.type(field, ",")
-  expect tab.value(field) == ""
-  enter(tab, "Dunn, WI")
+  tab = editing("Elk Eagle")
+  tab.type(county_field, ",")
+  expect tab.value(county_field) == ""
+  enter_counties(tab, "Dunn, WI")
   tab.click(css(".county-field button", text: "Knox"))
   for key in [",", "space", "I", "N", "enter"] { tab.press(key) }
-  tab.type(field, "Elk")
-  tab.paste(field, " County\tPA\nUnion")
-  tab.type(field, "ot")
+  tab.type(county_field, "Elk")
+  tab.paste(county_field, " County\tPA\nUnion")
+  tab.type(county_field, "ot")
   tab.click(role(:option, "Otter"))
   expect served(tab) == ["Dunn", "Dunn WI", "Elk", "Elk PA", "Jasper", "Knox IN", "Otter", "Union"]
 }
 
 test "the warning names the book's counties of that name, in any state or none" {
   tab = open_tab("/")
-  begin_paper(tab, "Border News")
-  tab.paste(field, "Lake IL, Cook IL, Red Lake MN")
-  tab.click("Save paper")
+  add_paper(tab, "Border News", "Lake IL, Cook IL, Red Lake MN")
   tab.click("Edit Elk Eagle")
-  enter(tab, "lake, oh")
-  enter(tab, "Cook")
+  enter_counties(tab, "lake, oh")
+  enter_counties(tab, "Cook")
   expect tab.texts(css(".new-counties")) == [
     "New to the map, so check the spelling: lake OH, Cook. The book already has Cook IL, Lake, and Lake IL.",
   ]
@@ -121,7 +96,7 @@ test "the warning names the book's counties of that name, in any state or none" 
 test "a county is renamed by the same rules" {
   tab = open_tab("/")
   tab.click("Counties")
-  tab.click(css(".whole-map .tile > span", text: "Pike"))
+  tab.click(county("Pike"))
   tab.type("County’s name", "il")
   expect tab.is_disabled("Rename")
     and tab.has_text(css(".panel .problem"), "“IL” is a state’s code")
@@ -132,9 +107,7 @@ test "a county is renamed by the same rules" {
   expect tab.value("County’s name") == "Lake IL"
   expect tab.texts(css(".panel h2")) == ["Lake County, IL"]
 
-  tab.click(css(".whole-map .tile > span", text: "Holt"))
-  tab.type("County’s name", "lake, IL")
-  tab.click("Rename")
+  rename_county(tab, "Holt", "lake, IL")
   expect tab.is_visible("Merge “Holt” into “Lake IL”?")
 }
 
@@ -144,12 +117,8 @@ const old_backup = `{"counties":[[2,{"name":"Cook","tile":{"column":0,"row":0}}]
 
 test "an old backup keeps its counties and dates, until they're changed by hand" {
   // A book that has never given out an id leaves the backup's as they are.
-  tab = open_blank_tab()
-  tab.store(:local, "book", json.encode(Book()))
-  tab.visit("/")
-  tab.add_file("old.json", "application/json", old_backup.bytes)
-  tab.click("Your book")
-  tab.type(css("input[type=file]"), "old.json")
+  tab = open_book(Book())
+  open_backup(tab, old_backup)
   tab.click("Replace")
   expect row_texts(tab, "Moth")[0] == "Exclusive Sep 2098 onward"
   for paper in ["Sun", "Star"] {
@@ -167,7 +136,7 @@ test "an old backup keeps its counties and dates, until they're changed by hand"
   expect served(tab) == ["Cook", "IL"]
   tab.click(css(".county-field button", text: "IL"))
   tab.press("enter")
-  enter(tab, "Will, IL")
+  enter_counties(tab, "Will, IL")
   expect served(tab) == ["Cook", "IL", "Will IL"]
   tab.click("Remove: IL")
   tab.click("Save paper")
@@ -209,11 +178,9 @@ test "however counties are typed or pasted, the paper serves just those that wer
   set_time_limit(120s)
   var book = Book()
   book.save_paper(none, "Old", ["Finch", "Big Lake IL", "Ohio DC"])
-  tab = open_blank_tab()
-  tab.store(:local, "book", json.encode(book))
-  tab.visit("/")
+  tab = open_book(book)
   tab.click("Counties")
-  tab.click(css(".whole-map .tile > span", text: "Finch"))
+  tab.click(county("Finch"))
   tab.click(css(".serving .link"))
 
   var meant = Set.of<Text>(["finch", "big lake il", "ohio dc"]), text = ""
@@ -229,19 +196,18 @@ test "however counties are typed or pasted, the paper serves just those that wer
     match it.ending {
       :comma => text += ", "
       :semicolon => text += ";"
-      :enter => if is_pasted { text += "\n" } else { enter(tab, replace(edit text, "")) }
+      :enter => if is_pasted { text += "\n" } else { enter_counties(tab, replace(edit text, "")) }
     }
   }
 
-  if is_pasted { tab.paste(field, text) } else { tab.type(field, text) }
+  if is_pasted { tab.paste(county_field, text) } else { tab.type(county_field, text) }
   expect served(tab).map(name => name.lower_ascii()).sorted() == meant.keys().sorted()
 }
 
 test "a code that's refused on the way to Save is still explained" {
-  tab = open_tab("/")
-  tab.click("Edit Elk Eagle")
+  tab = editing("Elk Eagle")
   tab.type("Paper’s name", "Elk Echo")
-  tab.type(field, "IL")
+  tab.type(county_field, "IL")
   tab.click("Save paper")
   expect tab.has_text(css(".toasts"), "“IL” is a state’s code")
   expect tab.texts(css(".heading.paper"))[4] == "Elk Echo 4 counties"

@@ -1,11 +1,11 @@
 // The map under Counties, where a county is renamed, removed or put on another tile.
 import test_tabs { BrowserTab, css, open_tab }
-import ../driving { stored_book, the_sample }
+import ../driving {
+  click_each, county, county_field, rename_county, stored_book, the_sample, toggle,
+}
 import ../../rules/tiles { shoreline }
 
 with test_tabs
-
-fn county(name: Str) -> Text { css(".whole-map .tile > span", text: name) }
 
 fn on_map() -> BrowserTab {
   tab = open_tab("/")
@@ -37,7 +37,7 @@ test "a county can be removed only once no paper serves it" {
   tab.click(county("Cove"))
   expect not tab.is_visible("Remove from the map")
   tab.click(css(".serving .link"))
-  tab.click(css(".panel .tile", text: "Cove"))
+  toggle(tab, "Cove")
   tab.click("Save paper")
   tab.click(county("Cove"))
   tab.click("Remove from the map")
@@ -47,12 +47,10 @@ test "a county can be removed only once no paper serves it" {
 test "two counties swap places, and a move that's left half done is forgotten" {
   tab = on_map()
   (alder, york) = (tab.bounding_box(county("Alder")), tab.bounding_box(county("York")))
-  for target in [
+  click_each(tab, [
     "Rearrange", county("Pike"), "Rearrange", "Rearrange", county("Alder"), county("York"),
     "Rearrange",
-  ] {
-    tab.click(target)
-  }
+  ])
 
   expect tab.bounding_box(county("Alder")).overlaps(york)
   expect tab.bounding_box(county("York")).overlaps(alder)
@@ -61,9 +59,7 @@ test "two counties swap places, and a move that's left half done is forgotten" {
 
 test "a tab that has missed another's rename can't give a second county that name" {
   (tab, other) = (on_map(), open_tab("/", browser: "other"))
-  for target in ["Counties", county("Holt")] { other.click(target) }
-  other.type("County’s name", "Perch")
-  other.click("Rename")
+  rename_county(other, "Holt", "Perch")
   tab.click(county("Pike"))
   tab.type("County’s name", "perch")
   tab.store(:local, "book", other.stored(:local, "book"), is_heard: false)
@@ -76,7 +72,7 @@ test "a county that three papers serve is told from one that two do" {
   tab = on_map()
   tab.click(county("Cove"))
   tab.click(css(".serving .link"))
-  tab.type("Counties it serves", "Sauk,")
+  tab.type(county_field, "Sauk,")
   tab.click("Save with 2 new clashes")
   expect tab.texts(css(".tile.crowded > span")) == ["Sauk"]
 }
@@ -84,9 +80,9 @@ test "a county that three papers serve is told from one that two do" {
 test "a county can be put in an empty space, which changes no cell, and one Undo puts it back" {
   tab = open_tab("/")
   cells = tab.texts(css(".cell"))
-  for target in ["Counties", "Rearrange"] { tab.click(target) }
+  click_each(tab, ["Counties", "Rearrange"])
   (home, space) = (tab.bounding_box(county("Pike")), css(".spot:nth-child(28) .vacant"))
-  for target in [county("Pike"), space] { tab.click(target) }
+  click_each(tab, [county("Pike"), space])
   expect tab.is_visible("County moved.")
 
   var expected = the_sample().counties

@@ -1,7 +1,7 @@
 // The list of every deal, its search and its spreadsheet.
 import csv
 import test_tabs { css, open_tab, wait }
-import ../driving { cell }
+import ../driving { sell }
 
 with test_tabs
 
@@ -24,10 +24,7 @@ test "a deal is running on its first day and its last, and has ended the day aft
   for (paper, typed) in [
     ("Alder Beacon", "2/1/27 to 2/28/27"), ("Harbor Herald", "3/1/27 to 3/1/27"),
   ] {
-    tab.click(cell("The Frugal Fork", paper))
-    tab.press("1")
-    tab.type("New deal for The Frugal Fork, {paper}", typed)
-    tab.press("enter")
+    sell(tab, "The Frugal Fork", paper, typed)
   }
 
   tab.click("Contracts")
@@ -48,9 +45,7 @@ test "the spreadsheet has the rows that the search found" {
 
 test "a search for a county finds the deals that have it as their own, and none that follow a paper" {
   tab = open_tab("/")
-  tab.press_in(cell("Overdue", "Quarry Times"), "1")
-  tab.type("New deal for Overdue, Quarry Times", "1y print only in Pike")
-  tab.press("enter")
+  sell(tab, "Overdue", "Quarry Times", "1y print only in Pike")
   tab.click("Contracts")
   tab.type("Search", "Pike")
   wait(1s)

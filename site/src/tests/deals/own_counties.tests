@@ -3,8 +3,9 @@ import csv
 import json
 import test_tabs { BrowserTab, css, open_tab }
 import ../driving {
-  back_up_and_restore, cell, open_backup, open_book, open_saved, own_counties_in, row_texts,
-  sample_with_moth_in, sign_in, stored_book, the_sample,
+  back_up_and_restore, cell, click_each, county, open_backup, open_book, open_saved,
+  own_counties_in, rename_county, row_texts, sample_with_moth_in, sign_in, stored_book, the_sample,
+  tile,
 }
 import ../../rules/helpers { exclusive }
 import ../../rules/tiles { Tile }
@@ -13,8 +14,6 @@ with test_tabs
 
 const moth = "Moth & Lantern"
 const year = "Exclusive print, Apr 1, 2027 – Mar 31, 2028"
-
-fn county(name: Str) -> Text { css(".whole-map .tile > span", text: name) }
 
 test "a deal's own counties are counted in its cell, and named in the panels" {
   var book = sample_with_moth_in(["Holt", "Cedar"])
@@ -69,11 +68,11 @@ test "a map shows a clash only where both deals are, even in a county that the p
   sign_in(edit book, moth, "Capital Courier", exclusive("2027-04-01", "2028-03-31"), ["Grant"])
   sign_in(edit book, "The Frugal Fork", "Cedar Post", exclusive("2027-04-01", ""), ["Dunn"])
   tab = open_book(book)
-  for target in ["Edit Capital Courier", css("button.tile", text: "Boone")] { tab.click(target) }
+  click_each(tab, ["Edit Capital Courier", tile("Boone")])
 
   // The Beacon has Moth & Lantern in Boone too, but the Courier's deal doesn't go there.
   expect tinted(tab, "contested") == "Grant Pike"
-  for target in ["Revert", "Edit Cedar Post", "Remove: Dunn", "Save paper"] { tab.click(target) }
+  click_each(tab, ["Revert", "Edit Cedar Post", "Remove: Dunn", "Save paper"])
   tab.click(cell("The Frugal Fork", "Cedar Post"))
   expect (tinted(tab, "contested"), tinted(tab, "left_out")) == ("Dunn", "Boone Cedar Holt")
   expect tab.count(css(".bar.clash")) == 2
@@ -84,48 +83,37 @@ test "a map shows a clash only where both deals are, even in a county that the p
 
 test "a county that only a deal names stays on the map, and its panel says which deal" {
   tab = open_book(sample_with_moth_in(["Cedar", "Holt"]))
-  for target in ["Edit Cedar Post", "Remove: Cedar", "Save paper", "Counties", county("Boone")] {
-    tab.click(target)
-  }
+  click_each(tab, ["Edit Cedar Post", "Remove: Cedar", "Save paper", "Counties", county("Boone")])
 
   expect tab.count(css(".naming")) == 0
   tab.click(county("Cedar"))
   expect tab.is_visible("None does.") and not tab.is_visible("Remove from the map")
   expect tab.texts(css(".naming li"))
     == ["{moth} at Cedar Post {year} Only in Cedar and Holt counties"]
-  for target in [css(".naming .link"), css("[data-tip=Delete]"), "Delete deal", county("Cedar")] {
-    tab.click(target)
-  }
+  click_each(tab, [css(".naming .link"), css("[data-tip=Delete]"), "Delete deal", county("Cedar")])
 
   expect tab.is_visible("Remove from the map")
 }
 
-fn rename(tab: BrowserTab, from: Str, to: Str) {
-  tab.click(county(from))
-  tab.type("County’s name", to)
-  tab.click("Rename")
-}
-
 test "a merge goes by a deal's own counties, and puts the remaining one in them" {
   tab = open_book(sample_with_moth_in(["Cedar", "Holt"]))
-  tab.click("Counties")
-  rename(tab, "Holt", "Grant")
+  rename_county(tab, "Holt", "Grant")
   expect tab.texts(css(".merge li"))
     == ["{moth} Alder Beacon and Cedar Post Print in Grant County, Apr 1, 2027 – Mar 31, 2028"]
   tab.click("Merge")
   expect own_counties_in(stored_book(tab)) == ["{moth}, Cedar Post: Cedar Grant"]
 
   tab.click("Undo")
-  rename(tab, "Cedar", "Holt")
+  rename_county(tab, "Cedar", "Holt")
   expect tab.is_visible("Starts no new clash.")
-  for target in ["Merge", "Grid"] { tab.click(target) }
+  click_each(tab, ["Merge", "Grid"])
   expect own_counties_in(stored_book(tab)) == ["{moth}, Cedar Post: Holt"]
   expect row_texts(tab, moth)[3] == "Exclusive Apr ’27–Mar ’28 1 county"
 }
 
 test "a reload and a backup keep a deal's own counties" {
   tab = open_book(sample_with_moth_in(["Cedar", "Holt"]))
-  for target in ["Edit Cedar Post", "Remove: Cedar", "Save paper"] { tab.click(target) }
+  click_each(tab, ["Edit Cedar Post", "Remove: Cedar", "Save paper"])
   tab.reload()
   back_up_and_restore(tab)
   expect own_counties_in(stored_book(tab)) == ["{moth}, Cedar Post: Cedar Holt"]

@@ -1,6 +1,8 @@
 // Selling in just the counties that are clear.
 import test_tabs { BrowserTab, css, open_tab }
-import ../driving { cell, is_marked, own_counties_in, row_texts, stored_book, ticked }
+import ../driving {
+  cell, click_each, is_marked, own_counties_in, row_texts, stored_book, tick, ticked,
+}
 
 with test_tabs
 
@@ -39,7 +41,7 @@ test "the panel's form sells the offer in the clear counties, and adds no clash"
   tab = open_tab("/")
   tab.click(cell(moth, "Capital Courier"))
   expect clear(tab) == "Holt, Iron, Noble, Otter, and Union counties."
-  for target in [cell(moth, "Cedar Post"), sell] { tab.click(target) }
+  click_each(tab, [cell(moth, "Cedar Post"), sell])
   expect ticked(tab) == "Cedar Holt"
   tab.click("Save deal")
   expect tab.texts(css(".deals li"))
@@ -55,11 +57,10 @@ test "the panel's form sells the offer in the clear counties, and adds no clash"
 
 test "a cell that waits is sold where it's clear from the offer's start, and a sold one again" {
   tab = open_tab("/")
-  for target in [cell("Pickle Street", "Cedar Post"), sell] { tab.click(target) }
+  click_each(tab, [cell("Pickle Street", "Cedar Post"), sell])
   expect tab.value("First day") == "2027-04-01" and ticked(tab) == "Boone Cedar"
-  for target in [css(".ticks label > span", text: "Cedar"), "Save deal", sell, "Save deal"] {
-    tab.click(target)
-  }
+  tick(tab, "Cedar")
+  click_each(tab, ["Save deal", sell, "Save deal"])
 
   expect own_counties_in(stored_book(tab))
     == ["Pickle Street, Cedar Post: Boone", "Pickle Street, Cedar Post: Cedar"]
@@ -67,8 +68,8 @@ test "a cell that waits is sold where it's clear from the offer's start, and a s
 
 test "a county that another tab sells meanwhile is marked in the form, and warned of" {
   (tab, other) = (open_tab("/"), open_tab("/"))
-  for target in [cell(moth, "Cedar Post"), sell] { tab.click(target) }
-  for target in [cell(moth, "Capital Courier"), sell, "Save deal"] { other.click(target) }
+  click_each(tab, [cell(moth, "Cedar Post"), sell])
+  click_each(other, [cell(moth, "Capital Courier"), sell, "Save deal"])
   expect ticked(tab) == "Cedar Holt" and tab.is_visible("Save with a clash")
   expect tab.texts(css(".ticks .clashing > span")) == ["Boone", "Dunn", "Holt"]
 }

@@ -2,8 +2,8 @@
 import csv
 import test_tabs { BrowserTab, css, open_tab }
 import ../driving {
-  cell, is_marked, open_book, own_counties_in, row_texts, sample_with_moth_in, stored_book,
-  the_sample, tick, ticked,
+  cell, click_each, is_marked, open_book, own_counties_in, row_texts, sample_with_moth_in,
+  stored_book, the_sample, tick, ticked,
 }
 
 with test_tabs
@@ -18,7 +18,7 @@ fn marked(tab: BrowserTab) -> Text { tab.texts(css(".ticks .clashing > span")).j
 
 fn editing_turnip() -> BrowserTab {
   tab = open_tab("/")
-  for target in [cell("Captain Turnip", "Capital Courier"), edit_deal] { tab.click(target) }
+  click_each(tab, [cell("Captain Turnip", "Capital Courier"), edit_deal])
   tab
 }
 
@@ -30,7 +30,7 @@ test "leaving Pike out of one deal settles its clash, and changes no other deal"
   expect tab.count(css(".broken li")) == 1
   tick(tab, "Pike")
   expect tab.is_visible("Breaks no promise.") and marked(tab) == "Pike"
-  for target in ["Save deal", "Close panel"] { tab.click(target) }
+  click_each(tab, ["Save deal", "Close panel"])
 
   expect tab.texts(css(".clashes strong")) == ["Ask Aunt Vera"]
   for paper in ["Capital Courier", "Quarry Times"] {
@@ -40,7 +40,7 @@ test "leaving Pike out of one deal settles its clash, and changes no other deal"
   expect row_texts(tab, "Captain Turnip")[2] == "Exclusive Jul ’26–Dec ’27 6 counties"
   expect tab.texts(css(".heading.paper"))[2] == "Capital Courier 7 counties"
   expect row_texts(tab, "Small Change")[5] == "Opens Dec 1, 2027 4 of 5 clear"
-  for target in ["Contracts", "Download CSV"] { tab.click(target) }
+  click_each(tab, ["Contracts", "Download CSV"])
   rows = csv.rows(tab.downloads()[0].text(), ',')[1..].map(row => "{row[0]}: {row[7]}")
   expect rows.size == 22
   expect rows.filter(row => not row.ends_with(": "))
@@ -51,13 +51,13 @@ test "a deal can't be saved with no county, and can follow its paper again" {
   tab = editing_turnip()
   tab.click(own)
   tick(tab, "Pike")
-  for target in ["Save deal", edit_deal] { tab.click(target) }
+  click_each(tab, ["Save deal", edit_deal])
   expect tab.is_checked(own) and ticked(tab) == "Grant Holt Iron Noble Otter Union"
   for county in ticked(tab).words() { tick(tab, county) }
   expect tab.is_visible("Tick at least one county.") and tab.is_disabled("Save deal")
   expect marked(tab) == "Pike"
 
-  for target in [follows, "Save with a clash", "Close panel"] { tab.click(target) }
+  click_each(tab, [follows, "Save with a clash", "Close panel"])
   expect tab.is_visible("2 clashes to settle") and stored_book(tab) == the_sample()
   tab.click("Undo")
   expect tab.is_visible("1 clash to settle")
@@ -65,15 +65,15 @@ test "a deal can't be saved with no county, and can follow its paper again" {
 
 test "the marks follow the terms, and the ticks outlast a change of mind" {
   tab = open_tab("/")
-  for target in [cell("Moth & Lantern", "Cedar Post"), "Add a deal", own] { tab.click(target) }
+  click_each(tab, [cell("Moth & Lantern", "Cedar Post"), "Add a deal", own])
   expect marked(tab) == "Boone Dunn"
   tab.click("Exclusive in its own counties")
   expect marked(tab) == "Boone"
   tab.click("Untick all")
   tick(tab, "Dunn")
-  for target in [follows, own] { tab.click(target) }
+  click_each(tab, [follows, own])
   expect ticked(tab) == "Dunn" and tab.is_visible("1 of 4 ticked")
-  for target in ["Tick all", "Save with a clash"] { tab.click(target) }
+  click_each(tab, ["Tick all", "Save with a clash"])
   expect own_counties_in(stored_book(tab)) == ["Moth & Lantern, Cedar Post: Boone Cedar Dunn Holt"]
 }
 
@@ -81,7 +81,7 @@ test "the form offers a county that the deal has and its paper has dropped, and 
   var book = sample_with_moth_in(["Holt", "Cedar"])
   book.save_paper(book.papers.keys()[3], "Cedar Post", ["Boone", "Dunn", "Holt", "Grant"])
   tab = open_book(book)
-  for target in [cell("Moth & Lantern", "Cedar Post"), edit_deal] { tab.click(target) }
+  click_each(tab, [cell("Moth & Lantern", "Cedar Post"), edit_deal])
   expect (offered(tab), ticked(tab)) == ("Boone Cedar Dunn Grant Holt", "Cedar Holt")
   for _ in 0..2 { tick(tab, "Holt") }
   tab.click("Save deal")
@@ -91,6 +91,6 @@ test "the form offers a county that the deal has and its paper has dropped, and 
   tab.type("Last day", "2028-06-30")
   tab.click("Save deal")
   expect own_counties_in(stored_book(tab)) == ["Moth & Lantern, Cedar Post: Cedar Holt"]
-  for target in ["Add a deal", own] { tab.click(target) }
+  click_each(tab, ["Add a deal", own])
   expect offered(tab) == "Boone Dunn Grant Holt"
 }

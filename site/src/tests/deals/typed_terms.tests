@@ -1,6 +1,6 @@
 // Typing a deal's terms into a cell.
 import test_tabs { BrowserTab, css, open_tab }
-import ../driving { cell, own_counties_in, row_texts, stored_book }
+import ../driving { cell, editing, own_counties_in, row_texts, stored_book, toggle, type_deal }
 
 with test_tabs
 
@@ -56,9 +56,7 @@ test "text that isn't understood is kept but not saved, until Escape drops it" {
 
 fn type_gulls_at_the_eagle(terms: Str) -> BrowserTab {
   tab = open_tab("/")
-  tab.click(cell("The Lesser Gulls", "Elk Eagle"))
-  tab.press("9")
-  tab.type("New deal for The Lesser Gulls, Elk Eagle", terms)
+  type_deal(tab, "The Lesser Gulls", "Elk Eagle", terms)
   tab
 }
 
@@ -80,16 +78,14 @@ test "a deal from 2098 can't be mistaken for one from 1998" {
 test "typed terms take the offer's medium, and are checked against their own cell's deals" {
   tab = open_tab("/")
   tab.click("Online")
-  tab.press_in(cell("Overdue", "Cedar Post"), "1")
-  tab.type("New deal for Overdue, Cedar Post", "1 month")
+  type_deal(tab, "Overdue", "Cedar Post", "1 month")
   expect tab.texts(css(".reading")) == ["Non-exclusive online, Apr 1, 2027 – Apr 30, 2027"]
   expect tab.texts(css(".broken li > span")) == ["Clashes with Cedar Post (exclusive online)"]
 }
 
 test "no deal is begun while the grid is previewing an unsaved territory" {
-  tab = open_tab("/")
-  tab.click("Edit Cedar Post")
-  tab.click(css("button.tile", text: "Dunn"))
+  tab = editing("Cedar Post")
+  toggle(tab, "Dunn")
   tab.press_in(cell("The Frugal Fork", "Cedar Post"), "1")
   tab.click("Keep editing")
   expect tab.count(css(".reading")) == 0 and tab.is_visible("Revert")
@@ -99,8 +95,7 @@ const gulls_at_post = "New deal for The Lesser Gulls, Cedar Post"
 
 fn type_gulls_at_the_post(terms: Str) -> BrowserTab {
   tab = open_tab("/")
-  tab.press_in(cell("The Lesser Gulls", "Cedar Post"), "4")
-  tab.type(gulls_at_post, terms)
+  type_deal(tab, "The Lesser Gulls", "Cedar Post", terms)
   tab
 }
 

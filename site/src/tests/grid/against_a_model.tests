@@ -1,9 +1,9 @@
 // The whole page against a slow model of the brief, on small books. The proofs stop at the rules,
 // so this is what checks that the views hand them the right values, and show what comes back.
 import json
-import test_tabs { BrowserTab, css, open_blank_tab, role }
+import test_tabs { BrowserTab, css, role }
 import time { Date }
-import ../driving { cell, is_marked, legend }
+import ../driving { cell, click_each, is_marked, legend, open_book }
 import ../../rules/book { Book, Deal, Feature }
 import ../../rules/helpers { day }
 import ../../rules/own_counties { as_own }
@@ -213,9 +213,7 @@ fn book_of(sales: [Sale]) -> Book {
 
 fn open_world(deals: [Drawn], asked: Asked) -> (World, BrowserTab) {
   world = World { sales: deals.map(it => it.sale()), asked }
-  tab = open_blank_tab()
-  tab.store(:local, "book", json.encode(book_of(world.sales)))
-  tab.visit("/")
+  tab = open_book(book_of(world.sales))
   tab.type("From", asked.from.date)
   tab.type("Starts on", asked.starts_on.label)
   tab.type("For", if asked.has_end { "1 month" } else { "No end date" })
@@ -282,7 +280,7 @@ test "a cell's panel has its deals, all their rivals, and the model's opening" (
 
       expect tab.texts(css(".clear-counties span"))
         == ["{terms_text(offered.terms)}, is clear in {in_words(offered.own)}."]
-      for target in ["Sell it just there…", "Save deal"] { tab.click(target) }
+      click_each(tab, ["Sell it just there…", "Save deal"])
       expect tab.stored(:local, "book") == json.encode(book_of(world.sales + [offered]))
 
       // The next paper's panel is compared with the same world.

@@ -1,6 +1,6 @@
 // What the overview and a cell's panel show, and moving among the cells.
 import test_tabs { css, open_tab }
-import ../driving { cell, is_marked }
+import ../driving { cell, is_marked, sell }
 
 with test_tabs
 
@@ -90,10 +90,7 @@ test "the deals that end within 180 days are listed, soonest first" {
 
 test "the timeline reaches a distant deal that blocks an open-ended offer" {
   tab = open_tab("/")
-  tab.click(cell("The Frugal Fork", "Alder Beacon"))
-  tab.press("1")
-  tab.type("New deal for The Frugal Fork, Alder Beacon", "1/1/35 onward")
-  tab.press("enter")
+  sell(tab, "The Frugal Fork", "Alder Beacon", "1/1/35 onward")
   tab.type("For", "No end date")
   tab.click(cell("The Frugal Fork", "Lakeside Ledger"))
   expect tab.texts(css(".verdict strong")) == ["Blocked"]
@@ -122,9 +119,7 @@ test "a sold cell points out no other" {
 test "a deal that ends today is ending soon, and those past the sixth are counted" {
   tab = open_tab("/")
   for paper in ["Alder Beacon", "Lakeside Ledger", "Harbor Herald"] {
-    tab.press_in(cell("The Frugal Fork", paper), "1")
-    tab.type("New deal for The Frugal Fork, {paper}", "1/1/27 to 3/1/27")
-    tab.press("enter")
+    sell(tab, "The Frugal Fork", paper, "1/1/27 to 3/1/27")
   }
 
   tab.click("Close panel")

@@ -1,6 +1,8 @@
 // Starting an offer on a Monday, or on the 1st. Today is Monday, March 1, 2027.
 import test_tabs { BrowserTab, css, open_tab, role, wait }
-import ../driving { cell, open_book, sign_in, stored_book, the_sample, ticked }
+import ../driving {
+  cell, click_each, open_book, sell, sign_in, stored_book, the_sample, ticked, type_deal,
+}
 import ../../rules/helpers { exclusive, shared }
 
 with test_tabs
@@ -15,11 +17,6 @@ fn term(tab: BrowserTab) -> Text { tab.texts(css(".term")).join("") }
 
 fn says(tab: BrowserTab, feature: Str, paper: Str) -> Text {
   tab.texts(cell(feature, paper)).join("")
-}
-
-fn type_terms(tab: BrowserTab, feature: Str, paper: Str, typed: Str) {
-  tab.press_in(cell(feature, paper), "1")
-  tab.type("New deal for {feature}, {paper}", typed)
 }
 
 fn form_dates(tab: BrowserTab) -> Text { "{tab.value("First day")} {tab.value("Last day")}" }
@@ -75,8 +72,7 @@ test "the 1st of a month is From itself, or next month's" {
 
 test "an opening in the middle of a month moves no later than it has to" {
   tab = open_tab("/")
-  type_terms(tab, "The Frugal Fork", "Alder Beacon", "1/15/27 1y print exclusive")
-  tab.press("enter")
+  sell(tab, "The Frugal Fork", "Alder Beacon", "1/15/27 1y print exclusive")
   for (kind, opening) in [
     ("Any day", "Jan 15, 2028"), ("Monday", "Jan 17, 2028"), ("1st of a month", "Feb 1, 2028"),
   ] {
@@ -95,22 +91,20 @@ test "Enter, the form and the timeline all begin on a Monday" {
   expect tab.name_of(css(".bar.opening")) == opening
   tab.click("Add a deal")
   expect form_dates(tab) == "2027-06-07 2028-06-06"
-  for target in ["Cancel", cell("Moth & Lantern", "Cedar Post"), "Sell it just there…"] {
-    tab.click(target)
-  }
+  click_each(tab, ["Cancel", cell("Moth & Lantern", "Cedar Post"), "Sell it just there…"])
 
   expect form_dates(tab) == "2027-04-05 2028-04-04" and ticked(tab) == "Cedar Holt"
 }
 
 test "typed terms with no start take the offer's, and a date that's given stays as it is" {
   tab = starting_on("Monday")
-  type_terms(tab, "The Lesser Gulls", "Cedar Post", "1y print")
+  type_deal(tab, "The Lesser Gulls", "Cedar Post", "1y print")
   expect tab.texts(css(".reading")) == ["Non-exclusive print, Apr 5, 2027 – Apr 4, 2028"]
   tab.type("New deal for The Lesser Gulls, Cedar Post", "6/2/27 1y print")
   tab.press("enter")
   expect stored_book(tab).deals.values().last()?.terms == shared("2027-06-02", "2028-06-01")
 
-  for target in [cell("Overdue", "Alder Beacon"), "Add a deal"] { tab.click(target) }
+  click_each(tab, [cell("Overdue", "Alder Beacon"), "Add a deal"])
   tab.type("First day", "2027-06-03")
   tab.click("Save deal")
   expect stored_book(tab).deals.values().last()?.terms == exclusive("2027-06-03", "2028-06-06")
@@ -118,9 +112,7 @@ test "typed terms with no start take the offer's, and a date that's given stays 
 
 test "a bundle opens on a Monday, and is signed from it" {
   tab = starting_on("Monday")
-  for target in ["Try a bundle", role(:checkbox, "Overdue"), role(:checkbox, "Pickle Street")] {
-    tab.click(target)
-  }
+  click_each(tab, ["Try a bundle", role(:checkbox, "Overdue"), role(:checkbox, "Pickle Street")])
 
   expect tab.texts(css(".verdict strong")) == ["Opens Sep 6, 2027"]
   tab.click("Sign 2 deals from Sep 6, 2027")
@@ -143,8 +135,7 @@ test "a cell or a bundle that's blocked only on Mondays says so" {
 
 test "the choice isn't saved with the book" {
   tab = starting_on("Monday")
-  type_terms(tab, "The Lesser Gulls", "Cedar Post", "1y print")
-  tab.press("enter")
+  sell(tab, "The Lesser Gulls", "Cedar Post", "1y print")
   tab.click("Undo")
   expect tab.value("Starts on") == "monday"
   tab.reload()

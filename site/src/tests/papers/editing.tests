@@ -1,16 +1,10 @@
 // Editing a paper's name and territory, and the preview of what that would do.
-import test_tabs { BrowserTab, css, open_tab }
-import ../driving { cell, is_marked, legend, row_texts }
+import test_tabs { css, open_tab }
+import ../driving {
+  begin_paper, cell, chips, county_field, editing, is_marked, legend, row_texts, tile, toggle,
+}
 
 with test_tabs
-
-fn toggle(tab: BrowserTab, county: Str) { tab.click(css("button.tile", text: county)) }
-
-fn editing(paper: Str) -> BrowserTab {
-  tab = open_tab("/")
-  tab.click("Edit {paper}")
-  tab
-}
 
 test "adding a county lists the promises that it would break, before anything is saved" {
   tab = editing("Elk Eagle")
@@ -76,12 +70,11 @@ test "Undo leaves the book alone while a territory is unsaved" {
 
 test "a new paper needs its own name and a county, and a respelled county is the same one" {
   tab = open_tab("/")
-  tab.click("Add a paper")
-  tab.type("Paper’s name", "elk eagle")
+  begin_paper(tab, "elk eagle")
   expect tab.is_visible("Another paper has that name.")
   tab.type("Paper’s name", "Zephyr Sun")
   expect tab.is_visible("Choose at least one county.") and tab.is_disabled("Save paper")
-  tab.type("Counties it serves", "alder county, ALDER, Zephyr,")
+  tab.type(county_field, "alder county, ALDER, Zephyr,")
   expect tab.texts(css(".tile.added")) == ["Alder", "Zephyr"]
   expect tab.texts(css(".new-counties")) == ["New to the map, so check the spelling: Zephyr"]
   expect legend(tab) == "Available 24, Opens later 19, Blocked 9, Sold 16, Clash 4"
@@ -99,65 +92,57 @@ test "deleting a paper takes its deals, and ends another tab's edit of it" {
   expect row_texts(other, "Overdue").size == 7
 }
 
-const field = "Counties it serves"
-
-fn chips(tab: BrowserTab) -> List<Text> {
-  ["Dunn", "Elk", "Jasper", "Knox", "Knoxville", "Union", "Zephyr"]
-    .filter(name => tab.is_visible("Remove: {name}"))
-    .map(name => "{name}")
-}
-
 test "a county is entered by Enter, a suggestion or leaving the field, and dropped by its ×" {
   tab = editing("Elk Eagle")
-  tab.type(field, "uni")
+  tab.type(county_field, "uni")
   for key in ["down", "enter"] { tab.press(key) }
-  tab.paste(field, "Zep")
-  tab.paste(field, "hyr")
-  expect tab.value(field) == "Zephyr"
+  tab.paste(county_field, "Zep")
+  tab.paste(county_field, "hyr")
+  expect tab.value(county_field) == "Zephyr"
   tab.focus("Paper’s name")
   tab.click("Remove: Elk")
   expect chips(tab) == ["Dunn", "Jasper", "Knox", "Union", "Zephyr"]
-  expect tab.value(field) == "" and tab.is_focused(field)
+  expect tab.value(county_field) == "" and tab.is_focused(county_field)
 }
 
 test "a county goes back in the field to be corrected, and is served until that's entered" {
   tab = editing("Elk Eagle")
-  tab.focus(field)
+  tab.focus(county_field)
   tab.key_down("backspace")
-  expect tab.value(field) == "Knox" and chips(tab) == ["Dunn", "Elk", "Jasper"]
+  expect tab.value(county_field) == "Knox" and chips(tab) == ["Dunn", "Elk", "Jasper"]
   expect not tab.is_visible("Save paper")
   tab.key_up("backspace")
   tab.press("escape")
-  expect tab.value(field) == "" and chips(tab) == ["Dunn", "Elk", "Jasper", "Knox"]
+  expect tab.value(county_field) == "" and chips(tab) == ["Dunn", "Elk", "Jasper", "Knox"]
 
   tab.press("backspace")
   for key in ["v", "i", "l", "l", "e", "enter"] { tab.press(key) }
   expect chips(tab) == ["Dunn", "Elk", "Jasper", "Knoxville"]
   tab.click(css(".county-field button", text: "Dunn"))
-  tab.type(field, "")
+  tab.type(county_field, "")
   tab.focus("Paper’s name")
   expect chips(tab) == ["Elk", "Jasper", "Knoxville"] and tab.is_visible("Save paper")
 }
 
 test "the arrows move among a paper's counties, and Delete drops one" {
   tab = editing("Elk Eagle")
-  tab.focus(field)
+  tab.focus(county_field)
   for key in ["left", "left", "left", "right"] { tab.press(key) }
   expect tab.is_focused("Remove: Jasper")
   tab.press("delete")
-  expect chips(tab) == ["Dunn", "Elk", "Knox"] and tab.is_focused(field)
+  expect chips(tab) == ["Dunn", "Elk", "Knox"] and tab.is_focused(county_field)
   for key in ["left", "right"] { tab.press(key) }
-  expect tab.is_focused(field)
+  expect tab.is_focused(county_field)
 }
 
 test "a click on the map lands, although leaving the field adds a county that moves the map" {
   tab = editing("Capital Courier")
-  tab.type(field, "Zephyr")
+  tab.type(county_field, "Zephyr")
   tab.press("escape")
-  before = tab.bounding_box(css("button.tile", text: "Wayne"))
+  before = tab.bounding_box(tile("Wayne"))
   toggle(tab, "Wayne")
-  expect tab.texts(css(".county-field li"))[7..] == ["Zephyr", "Wayne"]
-  expect tab.bounding_box(css("button.tile", text: "Wayne")) != before
+  expect chips(tab)[7..] == ["Zephyr", "Wayne"]
+  expect tab.bounding_box(tile("Wayne")) != before
 }
 
 test "Redo leaves the book alone too while a territory is unsaved" {
@@ -201,24 +186,24 @@ test "a paper's name can't be just spaces" {
 test "a suggestion replaces the county that's being corrected, and a paste what's selected" {
   tab = editing("Elk Eagle")
   tab.click(css(".county-field button", text: "Knox"))
-  tab.type(field, "uni")
+  tab.type(county_field, "uni")
   for key in ["down", "enter"] { tab.press(key) }
-  tab.type(field, "Knox")
+  tab.type(county_field, "Knox")
   tab.press("ctrl+a")
-  tab.paste(field, "Zephyr,")
-  expect tab.texts(css(".county-field li")) == ["Dunn", "Elk", "Jasper", "Union", "Zephyr"]
+  tab.paste(county_field, "Zephyr,")
+  expect chips(tab) == ["Dunn", "Elk", "Jasper", "Union", "Zephyr"]
 }
 
 test "a county that's pasted with a character that can't be seen is still that county" {
   tab = editing("Elk Eagle")
-  tab.paste(field, "Boone\u{200b}, Iron\u{202f}County")
-  expect tab.texts(css(".county-field li"))[4..] == ["Boone", "Iron"]
+  tab.paste(county_field, "Boone\u{200b}, Iron\u{202f}County")
+  expect chips(tab)[4..] == ["Boone", "Iron"]
   expect tab.is_visible("Save with 1 new clash")
 }
 
 test "a previewed clash gives the paper's name as it's typed" {
   tab = editing("Elk Eagle")
-  tab.type(field, "Boone,")
+  tab.type(county_field, "Boone,")
   tab.type("Paper’s name", "Owl")
   expect tab.texts(css(".started .link")) == ["Alder Beacon", "Owl"]
 }

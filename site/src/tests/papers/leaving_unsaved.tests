@@ -1,13 +1,14 @@
 // Work that isn't saved yet is never dropped without a word.
 import test_tabs { BrowserTab, css, open_tab }
-import ../driving { cell }
+import ../driving {
+  cell, click_each, county, county_field, delete_paper, editing, sell_first_clear_term,
+}
 
 with test_tabs
 
 fn with_unsaved_paper() -> BrowserTab {
-  tab = open_tab("/")
-  tab.click("Edit Elk Eagle")
-  tab.paste("Counties it serves", "Cook IL, Kane IL, Will IL")
+  tab = editing("Elk Eagle")
+  tab.paste(county_field, "Cook IL, Kane IL, Will IL")
   tab
 }
 
@@ -23,15 +24,14 @@ test "a reload asks first while a paper is unsaved, and not once it's saved" {
 test "a reload asks first while the browser has no room for a deal that the grid shows" {
   tab = open_tab("/")
   tab.set_storage_full(true)
-  tab.click(cell("The Frugal Fork", "Alder Beacon"))
-  for key in ["enter", "enter"] { tab.press(key) }
+  sell_first_clear_term(tab, "The Frugal Fork", "Alder Beacon")
   tab.reload()
   expect tab.browser_messages() == ["Leave site?"]
 }
 
 test "replacing the sample asks about an unsaved paper" {
   tab = with_unsaved_paper()
-  for target in ["Your book", "Start empty", "Keep editing", "Done"] { tab.click(target) }
+  click_each(tab, ["Your book", "Start empty", "Keep editing", "Done"])
   expect tab.is_visible("Remove: Will IL") and tab.stored(:local, "book") is none
 }
 
@@ -53,10 +53,6 @@ type Exit =
   | deleted_elsewhere
   | replaced_elsewhere
 
-fn click_each(tab: BrowserTab, targets: [Text]) {
-  for target in targets { tab.click(target) }
-}
-
 fn Exit.follow(self, tab: BrowserTab) {
   match self {
     :close_panel => tab.click("Close panel")
@@ -65,7 +61,7 @@ fn Exit.follow(self, tab: BrowserTab) {
     :other_paper => tab.click("Edit Cedar Post")
     :new_paper => tab.click("Add a paper")
     :bundle => tab.click("Try a bundle")
-    :county => click_each(tab, ["Counties", css(".whole-map .tile > span", text: "Alder")])
+    :county => click_each(tab, ["Counties", county("Alder")])
     :contract => click_each(tab, ["Contracts", "Open Overdue, Cedar Post"])
     :delete_paper => tab.click("Delete this paper")
     :start_empty => click_each(tab, ["Your book", "Start empty"])
@@ -76,8 +72,7 @@ fn Exit.follow(self, tab: BrowserTab) {
       tab.type(css("input[type=file]"), "backup.json")
     }
     :reload => tab.reload()
-    :deleted_elsewhere =>
-      click_each(open_tab("/"), ["Edit Elk Eagle", "Delete this paper", "Delete paper"])
+    :deleted_elsewhere => delete_paper(open_tab("/"), "Elk Eagle")
     :replaced_elsewhere => open_tab("/").click("start your own")
   }
 }

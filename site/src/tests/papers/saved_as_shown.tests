@@ -1,26 +1,18 @@
 // The territory that's saved is the one that's shown, whatever happens while it's being edited.
 import json
-import test_tabs { BrowserTab, css, open_blank_tab, open_tab }
-import ../driving { stored_book }
+import test_tabs { BrowserTab, css, open_tab }
+import ../driving {
+  begin_paper, chips, county_field, editing, open_backup, open_book, rename_county, served,
+  stored_book, tile, toggle,
+}
 import ../../rules/book { Book }
 
 with test_tabs
 
-const field = "Counties it serves"
-
-fn tile(county: Str) -> Text { css(".panel button.tile", text: county) }
-
-fn editing(paper: Str) -> BrowserTab {
-  tab = open_tab("/")
-  tab.click("Edit {paper}")
-  tab
-}
-
 // The counties of the open paper. Its chips and its map have to agree on them.
 fn shown(tab: BrowserTab) -> List<Text> {
-  chips = tab.texts(css(".county-field li")).sorted()
-  expect tab.texts(css(".panel .tile[aria-pressed=true]")).sorted() == chips
-  chips
+  expect served(tab) == chips(tab).sorted()
+  served(tab)
 }
 
 fn stored(tab: BrowserTab, name: Str) -> List<Text> {
@@ -29,18 +21,15 @@ fn stored(tab: BrowserTab, name: Str) -> List<Text> {
   paper.counties.map(id => book.counties[id].name).sorted()
 }
 
-fn rename_elsewhere(county: Str, name: Str, browser: Str = "tab") -> BrowserTab {
+fn rename_elsewhere(from: Str, to: Str, browser: Str = "tab") -> BrowserTab {
   other = open_tab("/", browser: browser)
-  other.click("Counties")
-  other.click(css(".whole-map .tile > span", text: county))
-  other.type("County’s name", name)
-  other.click("Rename")
+  rename_county(other, from, to)
   other
 }
 
 test "a county that another tab renames stays in an unsaved territory, and isn't added again" {
   tab = editing("Elk Eagle")
-  tab.click(tile("Boone"))
+  toggle(tab, "Boone")
   _ = rename_elsewhere("Boone", "Bourne")
   _ = rename_elsewhere("Knox", "KNOX")
   expect shown(tab) == ["Bourne", "Dunn", "Elk", "Jasper", "KNOX"]
@@ -51,8 +40,8 @@ test "a county that another tab renames stays in an unsaved territory, and isn't
 
 test "a new county that another tab adds first is shown under that tab's spelling" {
   (tab, other) = (editing("Elk Eagle"), editing("Harbor Herald"))
-  tab.type(field, "st clair,")
-  other.type(field, "St. Clair,")
+  tab.type(county_field, "st clair,")
+  other.type(county_field, "St. Clair,")
   other.click("Save paper")
   expect shown(tab) == ["Dunn", "Elk", "Jasper", "Knox", "St. Clair"]
   expect tab.count(css(".new-counties")) == 0
@@ -60,7 +49,7 @@ test "a new county that another tab adds first is shown under that tab's spellin
 
 test "a tab that has missed a change shows it, and saves only when it's asked again" {
   tab = editing("Elk Eagle")
-  tab.click(tile("Iron"))
+  toggle(tab, "Iron")
   other = rename_elsewhere("Knox", "Nox", browser: "other")
   tab.store(:local, "book", other.stored(:local, "book"), is_heard: false)
   tab.click("Save paper")
@@ -73,18 +62,18 @@ test "a tab that has missed a change shows it, and saves only when it's asked ag
 
 test "a county that Undo has taken away doesn't come back with the next one that's typed" {
   tab = editing("Elk Eagle")
-  tab.click(tile("Iron"))
+  toggle(tab, "Iron")
   tab.click("Save paper")
   tab.click("Edit Elk Eagle")
-  tab.type(field, "Iron,")
+  tab.type(county_field, "Iron,")
   tab.click("Undo")
-  tab.type(field, "Rush,")
+  tab.type(county_field, "Rush,")
   expect shown(tab) == ["Dunn", "Elk", "Jasper", "Knox", "Rush"]
 }
 
 test "an edit that ended with its paper doesn't come back with it" {
   (tab, other) = (editing("Elk Eagle"), editing("Elk Eagle"))
-  tab.click(tile("Iron"))
+  toggle(tab, "Iron")
   other.click("Delete this paper")
   other.click("Delete paper")
   expect tab.is_visible("2 clashes to settle")
@@ -97,20 +86,16 @@ test "a correction ends if another tab renames its county" {
   tab.click(css(".county-field button", text: "Knox"))
   other = rename_elsewhere("Knox", "Nox", browser: "other")
   tab.store(:local, "book", other.stored(:local, "book"))
-  expect tab.value(field) == "" and shown(tab) == ["Dunn", "Elk", "Jasper", "Nox"]
+  expect tab.value(county_field) == "" and shown(tab) == ["Dunn", "Elk", "Jasper", "Nox"]
 }
 
 test "an unsaved territory keeps its names if another tab opens another book" {
   tab = open_tab("/")
-  tab.click("Add a paper")
-  tab.type("Paper’s name", "Sun")
-  tab.click(tile("Alder"))
+  begin_paper(tab, "Sun")
+  toggle(tab, "Alder")
   var another = Book()
   another.save_paper(none, "Star", ["Cook"])
-  other = open_tab("/")
-  other.add_file("backup.json", "application/json", json.encode(another).bytes)
-  other.click("Your book")
-  other.type(css("input[type=file]"), "backup.json")
+  open_backup(open_tab("/"), json.encode(another))
   expect shown(tab) == ["Alder"]
   tab.click("Save paper")
   expect (stored(tab, "Sun"), stored(tab, "Star")) == (["Alder"], ["Cook"])
@@ -118,20 +103,20 @@ test "an unsaved territory keeps its names if another tab opens another book" {
 
 test "a click on a county does what the map offered, although leaving the field has done it too" {
   tab = editing("Elk Eagle")
-  tab.type(field, "Iron")
+  tab.type(county_field, "Iron")
   tab.press("escape")
-  tab.click(tile("Iron"))
+  toggle(tab, "Iron")
   expect shown(tab) == ["Dunn", "Elk", "Iron", "Jasper", "Knox"]
 
   tab.click(css(".county-field button", text: "Knox"))
-  tab.type(field, "Zephyr")
-  tab.click(tile("Knox"))
+  tab.type(county_field, "Zephyr")
+  toggle(tab, "Knox")
   expect shown(tab) == ["Dunn", "Elk", "Iron", "Jasper", "Zephyr"]
 }
 
 test "the map follows the field, even if a press was never released" {
   tab = editing("Elk Eagle")
-  tab.point_at(field, 5.0, 5.0)
+  tab.point_at(county_field, 5.0, 5.0)
   tab.pointer_down()
   for key in ["I", "r", "o", "n", ","] { tab.press(key) }
   expect shown(tab) == ["Dunn", "Elk", "Iron", "Jasper", "Knox"]
@@ -141,7 +126,7 @@ test "the map is held no longer than a press, however that ends" {
   set_time_limit(120s)
   for ending in ["mouseup", "mouseleave", "contextmenu", "dragstart"] {
     tab = editing("Elk Eagle")
-    tab.type(field, "Iron")
+    tab.type(county_field, "Iron")
     tab.press("escape")
     tab.point_at(css(".panel .legend"), 5.0, 5.0)
     tab.pointer_down()
@@ -154,8 +139,8 @@ test "the map is held no longer than a press, however that ends" {
 
 test "a county that's entered on the way to Save isn't saved with a clash that wasn't shown" {
   tab = editing("Elk Eagle")
-  tab.click(tile("Iron"))
-  tab.type(field, "Boone")
+  toggle(tab, "Iron")
+  tab.type(county_field, "Boone")
   tab.press("escape")
   tab.click("Save paper")
   expect tab.stored(:local, "book") is none and tab.has_text(css(".toasts"), "starts a clash")
@@ -215,7 +200,7 @@ fn Model.can_click(self, click: Click, tab: BrowserTab) -> Bool {
 fn Model.click(edit self, click: Click, left: County?, tab: BrowserTab) {
   before = copy @territory()
   if left is some(county) {
-    tab.type(field, @name(county))
+    tab.type(county_field, @name(county))
     tab.press("escape")  // The suggestions would cover the map.
     @serve(county, true)
   }
@@ -223,7 +208,7 @@ fn Model.click(edit self, click: Click, left: County?, tab: BrowserTab) {
   other: Client = if @open == :star { :post } else { :star }
   match click {
     :map(county) => {
-      tab.click(tile(@name(county)))
+      toggle(tab, @name(county))
       @serve(county, not before.has(county))
     }
     :drop(county) => {
@@ -272,12 +257,12 @@ fn Model.follow(edit self, step: Step, tab: BrowserTab) {
   var book = stored_book(tab)
   match step {
     :enter(county) => {
-      tab.type(field, "{@name(county)} County,")
+      tab.type(county_field, "{@name(county)} County,")
       @serve(county, true)
     }
     :correct(county, to) => if @territory().has(county) {
       tab.click(css(".county-field button", text: @name(county)))
-      tab.type(field, @name(to))
+      tab.type(county_field, @name(to))
       tab.press("enter")
       @serve(county, false)
       @serve(to, true)
@@ -314,9 +299,7 @@ test "whatever is done here or in another tab, the territories shown and saved a
     book.save_paper(none, paper.name, model.names(model.saved[Int(paper)]))
   }
 
-  tab = open_blank_tab()
-  tab.store(:local, "book", json.encode(book))
-  tab.visit("/")
+  tab = open_book(book)
   tab.click("Edit star")
 
   // Saving at the end shows up anything that's been kept out of sight.

@@ -1,34 +1,23 @@
 // A paper gets only the counties that were typed, or picked from the suggestions.
-import test_tabs { BrowserTab, css, open_tab, role }
-import ../driving { begin_paper, open_book }
+import test_tabs { css, open_tab, role }
+import ../driving { add_paper, begin_paper, chips, county_field, enter_counties, open_book }
 import ../../rules/book { Book }
 
 with test_tabs
 
-const field = "Counties it serves"
-
-fn chips(tab: BrowserTab) -> List<Text> { tab.texts(css(".county-field li")) }
-
-fn enter(tab: BrowserTab, text: Str) {
-  tab.type(field, text)
-  tab.press("enter")
-}
-
 test "Enter takes what was typed, and a suggestion is taken only by the arrows or a click" {
   tab = open_tab("/")
-  begin_paper(tab, "Sun")
-  tab.paste(field, "Crawford, Greenlee, Jackson")
-  tab.click("Save paper")
+  add_paper(tab, "Sun", "Crawford, Greenlee, Jackson")
   begin_paper(tab, "Star")
-  for name in ["Ford", "Lee", "Jack"] { enter(tab, name) }
+  for name in ["Ford", "Lee", "Jack"] { enter_counties(tab, name) }
   expect chips(tab) == ["Ford", "Lee", "Jack"]
   expect tab.texts(css(".new-counties"))
     == ["New to the map, so check the spelling: Ford, Lee, Jack"]
 
-  for name in ["IL", "crawford county"] { enter(tab, name) }
-  tab.type(field, "Green")
+  for name in ["IL", "crawford county"] { enter_counties(tab, name) }
+  tab.type(county_field, "Green")
   for key in ["down", "enter"] { tab.press(key) }
-  tab.type(field, "Jacks")
+  tab.type(county_field, "Jacks")
   tab.click(role(:option, "Jackson"))
   expect chips(tab) == ["Ford", "Lee", "Jack IL", "Crawford", "Greenlee", "Jackson"]
 }
@@ -47,7 +36,7 @@ test "any part of a county's name is taken as it's typed, however that's ended" 
     for to in from + 1..=4 {
       part = "Elko".bytes[from..to].utf8_lossy()
       for ending in ["enter", "tab", ","] {
-        tab.type(field, part)
+        tab.type(county_field, part)
         expect tab.is_visible(role(:option, "Elko"))
         match meanwhile {
           :nothing => {}

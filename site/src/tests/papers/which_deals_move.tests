@@ -1,8 +1,8 @@
 // Which deals move with a territory that's redrawn, and which stay put.
 import test_tabs { BrowserTab, css, open_tab }
 import ../driving {
-  cell, open_book, open_saved, own_counties_in, row_texts, sample_with_moth_in, sign_in,
-  stored_book, the_sample,
+  click_each, open_book, open_saved, own_counties_in, row_texts, sample_with_moth_in, sell, sign_in,
+  stored_book, the_sample, toggle,
 }
 import ../../rules/book { Book }
 import ../../rules/helpers { exclusive, shared }
@@ -11,8 +11,6 @@ import ../../rules/sketches { saved_book }
 with test_tabs
 
 const unended = "Those that haven’t ended"
-
-fn toggle(tab: BrowserTab, county: Str) { tab.click(css(".panel button.tile", text: county)) }
 
 fn listed(tab: BrowserTab, section: Str) -> Text { tab.texts(css(".{section} strong")).join(", ") }
 
@@ -80,19 +78,15 @@ test "a deal that ends today hasn't ended, and one with a mistyped year stays pu
   tab = open_saved(
     saved_book(["Ash", "Birch"], [("Star", [0, 1], exclusive("1027-01-01", "2027-02-28"))]).text()
   )
-  tab.press_in(cell("Moth", "Star"), "3")
-  tab.type("New deal for Moth, Star", "3/1/27 to 3/1/27")
-  tab.press("enter")
-  for target in ["Edit Star", "Remove: Ash", unended, "Save paper"] { tab.click(target) }
+  sell(tab, "Moth", "Star", "3/1/27 to 3/1/27")
+  click_each(tab, ["Edit Star", "Remove: Ash", unended, "Save paper"])
   expect stored_book(tab).promises().map(it => (it.right.terms.last.day, it.right.counties.size))
     == [(28, 2), (1, 1)]
 }
 
 test "no deal changes if the counties haven't, and Revert forgets the choice" {
   tab = open_tab("/")
-  for target in ["Edit Quarry Times", "Remove: Pike", "None", "Revert", "Remove: Knox"] {
-    tab.click(target)
-  }
+  click_each(tab, ["Edit Quarry Times", "Remove: Pike", "None", "Revert", "Remove: Knox"])
 
   expect tab.is_checked("All")
   tab.click("None")
@@ -114,8 +108,8 @@ test "a paper that had no county has none for its deals to keep, so it offers no
 
 test "deals that stay put keep the territory as another tab last saved it" {
   (tab, other) = (open_tab("/"), open_tab("/"))
-  for target in ["Edit Harbor Herald", "Remove: Cove", "None"] { tab.click(target) }
-  for target in ["Edit Harbor Herald", "Remove: Bluff", "Save paper"] { other.click(target) }
+  click_each(tab, ["Edit Harbor Herald", "Remove: Cove", "None"])
+  click_each(other, ["Edit Harbor Herald", "Remove: Bluff", "Save paper"])
   expect tab.texts(css(".staying .only-in"))
     == List<Text>.filled(3, "Only in Cove, Vale, and Wayne counties")
   tab.click("Save paper")

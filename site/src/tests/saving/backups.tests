@@ -1,11 +1,12 @@
 // Downloading and opening a backup, and starting another book.
 import json
-import test_tabs { css, open_blank_tab, open_tab }
-import ../driving { back_up_and_restore, cell, legend, open_backup, open_saved, row_texts }
+import test_tabs { css, open_tab }
+import ../driving {
+  add_feature, back_up_and_restore, begin_paper, cell, click_each, county_field, legend,
+  open_backup, open_saved, row_texts, sell_first_clear_term, stored_book, the_sample, toggle,
+}
 import ../../rules/book { Book }
-import ../../rules/helpers { day }
 import ../../rules/sketches { Sketch, contents }
-import ../../sample { sample_book }
 
 with test_tabs
 
@@ -13,19 +14,14 @@ test "a book can be built from nothing" {
   tab = open_tab("/")
   tab.click("start your own")
   expect tab.is_visible("A clean page") and tab.is_disabled("Try a bundle")
-  tab.click("Add a feature")
-  tab.type("Title", "Moth")
-  tab.click("Save feature")
+  add_feature(tab, "Moth")
   for (paper, counties) in [("Star", "Ash, Birch,"), ("Post", "birch, Cedar,")] {
-    tab.click("Add a paper")
-    tab.type("Paper’s name", paper)
-    tab.type("Counties it serves", counties)
+    begin_paper(tab, paper)
+    tab.type(county_field, counties)
     tab.click("Save paper")
   }
 
-  tab.click(cell("Moth", "Star"))
-  tab.press("enter")
-  tab.press("enter")
+  sell_first_clear_term(tab, "Moth", "Star")
   expect row_texts(tab, "Moth") == ["Exclusive Apr ’27–Mar ’28", "Opens Apr 1, 2028 1 of 2 clear"]
 }
 
@@ -53,19 +49,13 @@ test "a file that isn't a backup changes nothing" {
 }
 
 test "a damaged save is owned up to, and a full store doesn't claim to have saved" {
-  tab = open_blank_tab()
-  tab.store(:local, "book", "\{")
-  tab.visit("/")
+  tab = open_saved("\{")
   expect tab.has_text(css(".alert"), "couldn’t be read")
   tab.set_storage_full(true)
-  tab.click(cell("The Frugal Fork", "Alder Beacon"))
-  tab.press("enter")
-  tab.press("enter")
+  sell_first_clear_term(tab, "The Frugal Fork", "Alder Beacon")
   expect not tab.is_visible("Deal added.")
   tab.set_storage_full(false)
-  tab.click(cell("The Frugal Fork", "Harbor Herald"))
-  tab.press("enter")
-  tab.press("enter")
+  sell_first_clear_term(tab, "The Frugal Fork", "Harbor Herald")
   expect tab.is_visible("Deal added.")
 }
 
@@ -80,7 +70,7 @@ fn backup_with(first: Str, second: Str) -> Text {
 
 // A backup once it has replaced the sample, which gives it new ids.
 fn as_opened(text: Str) -> Text {
-  var book = sample_book(day("2027-03-01"))
+  var book = the_sample()
   book.replace_with(json.decode<Book>(text))
   json.encode(book)
 }
@@ -133,9 +123,7 @@ test "a book that's already in the browser is kept whatever its flaws, and they'
     (backup_with("Lake", "Lake"), "two counties called “Lake”"),
     (backup_with("Ash", "Birch").replace("[4]", "[]"), "“Star”, that serves no county"),
   ] {
-    tab = open_blank_tab()
-    tab.store(:local, "book", text)
-    tab.visit("/")
+    tab = open_saved(text)
     expect row_texts(tab, "Moth") == ["Available", "Available"]
       and tab.has_text(css(".alert"), flaw)
     tab.close()
@@ -163,16 +151,14 @@ test "whatever book the browser has, it's warned of any twins, and its backup op
   has_twins = Set.of(sketch.counties.map(name => name.meant)).size < sketch.counties.size
   expect tab.is_visible("Merge them…") == has_twins
   back_up_and_restore(tab)
-  opened = json.decode<Book>(tab.stored(:local, "book") else "")
+  opened = stored_book(tab)
   expect contents(opened) == contents(sketch.saved().book())
   expect tab.texts(css(".alert")) == warnings
 }
 
 test "a backup has the changes that were made, and saying no to Replace keeps them" {
   tab = open_tab("/")
-  tab.click("Add a feature")
-  tab.type("Title", "Night Shift")
-  tab.click("Save feature")
+  add_feature(tab, "Night Shift")
   saved = tab.stored(:local, "book") else panic("the feature was saved")
   tab.click("Your book")
   tab.click("Download a backup")
@@ -188,7 +174,7 @@ test "neither an unsaved paper nor a bundle's ticks carry over to another book" 
   tab.click("Try a bundle")
   expect tab.count(css(".panel-footer")) == 1
   tab.click("Edit Quarry Times")
-  tab.click(css("button.tile", text: "Pike"))
+  toggle(tab, "Pike")
   expect legend(tab).ends_with("Clash 2")
   tab.click("Your book")
   tab.click("Load the sample")
@@ -200,11 +186,11 @@ test "neither an unsaved paper nor a bundle's ticks carry over to another book" 
 
 test "another book drops a new paper, and its first bundle begins with the open cell" {
   tab = open_tab("/")
-  for target in [cell("Overdue", "Elk Eagle"), "Try a bundle", "Add a paper"] { tab.click(target) }
+  click_each(tab, [cell("Overdue", "Elk Eagle"), "Try a bundle", "Add a paper"])
   tab.type("Paper’s name", "Sun")
-  for target in ["Your book", "Load the sample", "Discard"] { tab.click(target) }
+  click_each(tab, ["Your book", "Load the sample", "Discard"])
   expect tab.count(css(".heading.paper")) == 8 and tab.is_enabled("Undo")
-  for target in [cell("Overdue", "Elk Eagle"), "Try a bundle"] { tab.click(target) }
+  click_each(tab, [cell("Overdue", "Elk Eagle"), "Try a bundle"])
   expect tab.count(css(".panel-footer")) == 1
 }
 
@@ -213,9 +199,7 @@ test "renaming a paper leaves its counties alone, even if another has the same n
     ("Lake County", "[4]"), ("Lake County", "[2,4]"), ("lake county", "[2,4]"),
   ] {
     text = backup_with("Lake County", second).replace("[4]", counties)
-    tab = open_blank_tab()
-    tab.store(:local, "book", text)
-    tab.visit("/")
+    tab = open_saved(text)
     tab.click("Edit Star")
     tab.type("Paper’s name", "Comet")
     tab.click("Save paper")

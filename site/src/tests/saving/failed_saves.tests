@@ -2,7 +2,9 @@
 import json
 import random
 import test_tabs { BrowserTab, css, open_tab, role }
-import ../driving { add_feature, cell, legend, open_book, row_texts, stored_book }
+import ../driving {
+  add_feature, click_each, legend, open_book, row_texts, sell, stored_book, type_deal,
+}
 import ../../rules/book { Book }
 
 with test_tabs
@@ -10,16 +12,6 @@ with test_tabs
 const gulls = "The Lesser Gulls"
 const from_2030 = "1/1/30 1y print exclusive"
 const go_on = "Go on from the saved book…"
-
-fn type_deal(tab: BrowserTab, feature: Str, paper: Str, terms: Str) {
-  tab.press_in(cell(feature, paper), "1")
-  tab.type("New deal for {feature}, {paper}", terms)
-}
-
-fn sell(tab: BrowserTab, feature: Str, paper: Str, terms: Str) {
-  type_deal(tab, feature, paper, terms)
-  tab.press("enter")
-}
 
 fn says_out_of_date(tab: BrowserTab) -> Bool { tab.has_text(css("body"), "is out of date") }
 
@@ -64,7 +56,7 @@ test "going on from the saved book asks first, and then finds the clash that was
   tab.click("Cancel")
   expect says_out_of_date(tab) and row_texts(tab, "Overdue")[4] != "Available"
 
-  for target in [go_on, "Discard and go on"] { tab.click(target) }
+  click_each(tab, [go_on, "Discard and go on"])
   expect tab.count(css(".alert")) == 0 and tab.is_disabled("Undo")
   expect row_texts(tab, "Overdue")[4] == "Available"
   expect row_texts(tab, gulls)[3] == "Exclusive Jan ’30–Dec ’30"
@@ -85,7 +77,7 @@ test "going on from the saved book asks first, and then finds the clash that was
 
 test "a tab is out of date even if the other's change is what made room" {
   (tab, other) = two_tabs()
-  for target in ["Edit Stargazer", "Delete…", "Delete feature"] { other.click(target) }
+  click_each(other, ["Edit Stargazer", "Delete…", "Delete feature"])
   expect says_out_of_date(tab)
   sell(tab, gulls, "Alder Beacon", from_2030)
   expect row_texts(tab, gulls)[0] == "Available" and stored_book(tab).features.size == 8
@@ -158,7 +150,7 @@ test "a warning stays in sight until the changes are saved, and Your book says t
 
   // A phone's page scrolls as a whole.
   tab.resize(390, 700)
-  for target in ["Close panel", css(".ending li:last-child button")] { tab.click(target) }
+  click_each(tab, ["Close panel", css(".ending li:last-child button")])
   expect tab.bounding_box(css(".masthead")).y < -100.0 and tab.bounding_box(css(".alert")).y == 0.0
 
   tab.resize(1366, 768)
@@ -228,7 +220,7 @@ fn Model.follow(edit self, step: Step, name: Text, tab: BrowserTab) {
     }
     :go_on => {
       if not held.is_out_of_date { return }
-      for target in [go_on, "Discard and go on"] { tab.click(target) }
+      click_each(tab, [go_on, "Discard and go on"])
       held = Held { version: @saved }
       return
     }

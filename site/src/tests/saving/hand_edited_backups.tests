@@ -1,31 +1,24 @@
 // Backups that have been edited by hand.
 import json
-import test_tabs { BrowserTab, css, open_tab }
-import ../driving { cell, open_backup, open_saved, stored_book }
+import test_tabs { css, open_tab }
+import ../driving {
+  add_feature, county, open_backup, open_saved, sell_first_clear_term, stored_book, the_sample,
+}
 import ../../rules/book { Book, Deal, Paper }
-import ../../rules/helpers { day }
 import ../../rules/ids { CountyId, DealId, FeatureId, PaperId }
 import ../../rules/own_counties { OwnCounties }
 import ../../rules/sketches { Saved, Sketch, contents }
-import ../../sample { sample_book }
 
 with test_tabs
 
-fn sample() -> Saved {
-  json.decode<Saved>(json.encode(sample_book(day("2027-03-01"))))
-}
-
-fn add_deal(tab: BrowserTab) {
-  tab.click(cell("The Frugal Fork", "Alder Beacon"))
-  for _ in 0..2 { tab.press("enter") }
-}
+fn sample() -> Saved { json.decode<Saved>(json.encode(the_sample())) }
 
 test "a backup with the largest next_id opens, takes a deal, and opens again" {
   text = Saved { ..sample(), next_id: 9223372036854775807 }.text()
   tab = open_tab("/")
   open_backup(tab, text)
   expect stored_book(tab).deals.size == 22
-  add_deal(tab)
+  sell_first_clear_term(tab, "The Frugal Fork", "Alder Beacon")
   expect stored_book(tab).deals.size == 23
   open_backup(tab, text)
   tab.click("Replace")
@@ -34,7 +27,7 @@ test "a backup with the largest next_id opens, takes a deal, and opens again" {
 
 test "a book that an earlier version opened from such a backup still takes a deal" {
   tab = open_saved(Saved { ..sample(), next_id: 9223372036854775807 }.text())
-  add_deal(tab)
+  sell_first_clear_term(tab, "The Frugal Fork", "Alder Beacon")
   expect stored_book(tab).deals.size == 23
 }
 
@@ -80,9 +73,7 @@ test "whatever its ids, a book opens from a backup or the browser, and can be wo
     tab.click("Replace")
   }
 
-  tab.click("Add a feature")
-  tab.type("Title", "Owl")
-  tab.click("Save feature")
+  add_feature(tab, "Owl")
   expect stored_book(tab).features.size == 2
   expect contents(stored_book(tab)) == contents(sketch.saved().book())
 }
@@ -94,7 +85,7 @@ test "two counties that were put on one tile can each be clicked, from a backup 
   open_backup(from_backup, edited.text())
   for tab in [from_backup, open_saved(edited.text())] {
     tab.click("Counties")
-    (alder, boone) = (css(".tile > span", text: "Alder"), css(".tile > span", text: "Boone"))
+    (alder, boone) = (county("Alder"), county("Boone"))
     expect not tab.bounding_box(alder).overlaps(tab.bounding_box(boone))
     for (target, title) in [(alder, "Alder County"), (boone, "Boone County")] {
       tab.click(target)

@@ -1,7 +1,6 @@
 // A saved book that can't be read is handed back as a file.
-import json
 import test_tabs { BrowserTab, css, open_tab }
-import ../driving { cell, open_saved }
+import ../driving { add_feature, click_each, open_book, open_saved, sell_first_clear_term }
 import ../../rules/book { Book }
 
 with test_tabs
@@ -17,8 +16,7 @@ test "the warning offers an unreadable book, and so does Your book after a deal 
   tab.click(css(in_warning))
   expect latest_download(tab) == text.bytes
 
-  tab.click(cell("The Frugal Fork", "Alder Beacon"))
-  for _ in 0..2 { tab.press("enter") }
+  sell_first_clear_term(tab, "The Frugal Fork", "Alder Beacon")
   tab.reload()
   tab.click("Your book")
   tab.click(css(in_dialog))
@@ -28,12 +26,12 @@ test "the warning offers an unreadable book, and so does Your book after a deal 
 
 test "a browser that never had an unreadable book offers none" {
   tab = open_tab("/")
-  for target in ["Your book", "Start empty", "Your book"] { tab.click(target) }
+  click_each(tab, ["Your book", "Start empty", "Your book"])
   expect tab.count(css(in_warning)) == 0 and tab.count(css(in_dialog)) == 0
 }
 
 test "a tab whose saved book is damaged while it's open doesn't call its book the sample" {
-  tab = open_saved(json.encode(Book()))
+  tab = open_book(Book())
   tab.store(:local, "book", "\{")
   expect tab.has_text(css(".alert"), "couldn’t be read. Open a backup")
   tab.reload()
@@ -55,7 +53,7 @@ test "each unreadable book that the page has saved over, or would, is offered by
   steps: Steps,
 ) {
   set_time_limit(120s)
-  tab = open_saved(json.encode(Book()))
+  tab = open_book(Book())
   var saved_over = Set<Text>(), current: Text? = none
   for number, step in steps {
     match step {
@@ -65,9 +63,7 @@ test "each unreadable book that the page has saved over, or would, is offered by
       }
       :reload => tab.reload()
       :add_feature => {
-        tab.click("Add a feature")
-        tab.type("Title", "Strip {number}")
-        tab.click("Save feature")
+        add_feature(tab, "Strip {number}")
         if current.take() is some(text) { saved_over.add(text) }
       }
     }

@@ -1,7 +1,10 @@
 // A book the size of a real regional syndicate's, which doesn't fit on the screen.
 import json
-import test_tabs { BrowserTab, css, open_blank_tab, role }
-import ../driving { back_up_and_restore, cell, legend, open_saved, own_counties_in, stored_book }
+import test_tabs { css, role }
+import ../driving {
+  back_up_and_restore, cell, click_each, county_field, legend, open_book, open_saved,
+  own_counties_in, stored_book,
+}
 import ../../rules/book { Book, Deal, Feature }
 import ../../rules/helpers { day }
 import ../../rules/ids { FeatureId, PaperId }
@@ -31,16 +34,9 @@ fn large_book() -> Book {
   made
 }
 
-fn open_large() -> BrowserTab {
-  tab = open_blank_tab()
-  tab.store(:local, "book", json.encode(large_book()))
-  tab.visit("/")
-  tab
-}
-
 test "the keys and the panel's links reach cells that are far out of sight" {
   set_time_limit(120s)
-  tab = open_large()
+  tab = open_book(large_book())
   tab.click(cell("Strip 0", "Paper 0"))
   tab.press("ctrl+end")
   expect tab.is_focused(cell("Strip 59", "Paper 79"))
@@ -55,7 +51,7 @@ test "the keys and the panel's links reach cells that are far out of sight" {
 
 test "a large book can be reshaded, added to and redrawn" {
   set_time_limit(120s)
-  tab = open_large()
+  tab = open_book(large_book())
 
   // Only the papers at the two ends, in every third row, have no neighbor with the feature.
   expect legend(tab) == "Available 40, Opens later 3160, Blocked 0, Sold 1600, Clash 0"
@@ -70,7 +66,7 @@ test "a large book can be reshaded, added to and redrawn" {
   tab.click("Edit Paper 0")
   expect tab.texts(css(".tile.served")) == ["Area 0", "Area 1", "Area 2", "Area 3"]
   expect tab.count(css(".tile")) == 8
-  tab.type("Counties it serves", "Area 6,")
+  tab.type(county_field, "Area 6,")
   expect tab.is_visible("Save with 20 new clashes")
   tab.type("Paper’s name", "P")
   expect tab.is_visible("Save with 20 new clashes")
@@ -80,7 +76,7 @@ test "a large book can be reshaded, added to and redrawn" {
 
 test "a large book is reshaded for Mondays and for the 1st" {
   set_time_limit(120s)
-  tab = open_large()
+  tab = open_book(large_book())
 
   // Strip 0's deals end on June 30, which is a Wednesday.
   for (kind, opening) in [("Monday", "Jul 5, 2027"), ("1st of a month", "Jul 1, 2027")] {
@@ -104,15 +100,15 @@ test "a large book comes back from its backup, and has two spellings merged" {
 
 test "a large book has deals left in place, and others sold where they're clear" {
   set_time_limit(120s)
-  tab = open_large()
-  for target in ["Edit Paper 0", "Remove: Area 0", "None", "Save paper"] { tab.click(target) }
-  for target in [cell("Strip 0", "Paper 1"), "Sell it just there…", "Save deal", "Try a bundle"] {
-    tab.click(target)
-  }
+  tab = open_book(large_book())
+  click_each(tab, ["Edit Paper 0", "Remove: Area 0", "None", "Save paper"])
+  click_each(tab, [cell("Strip 0", "Paper 1"), "Sell it just there…", "Save deal", "Try a bundle"])
 
-  for target in [role(:checkbox, "Strip 0"), role(:checkbox, "Strip 3"), "Sign 1 deal just there"] {
-    tab.click(target)
-  }
+  click_each(tab, [
+    role(:checkbox, "Strip 0"),
+    role(:checkbox, "Strip 3"),
+    "Sign 1 deal just there",
+  ])
 
   own = own_counties_in(stored_book(tab))
   expect own[..20].all(text => text.ends_with("Paper 0: Area 0 Area 1 Area 2 Area 3"))

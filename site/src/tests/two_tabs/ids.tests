@@ -1,7 +1,11 @@
 // What's open in a tab goes by id, so an id must never come to stand for something else.
 import json
-import test_tabs { BrowserTab, css, open_blank_tab, open_tab, role }
+import test_tabs { BrowserTab, css, open_tab, role }
 import ../../rules/book { Book }
+import ../driving {
+  add_feature, add_paper, begin_paper, chips, click_each, county, county_field, open_backup,
+  open_book, rename_county, stored_book, toggle,
+}
 
 with test_tabs
 
@@ -11,58 +15,39 @@ fn one_paper(name: Str, counties: [Text]) -> Book {
   book
 }
 
-fn open_on(book: Book) -> BrowserTab {
-  tab = open_blank_tab()
-  tab.store(:local, "book", json.encode(book))
-  tab.visit("/")
-  tab
-}
-
-fn open_backup(tab: BrowserTab, book: Book) {
-  tab.add_file("backup.json", "application/json", json.encode(book).bytes)
-  tab.click("Your book")
-  tab.type(css("input[type=file]"), "backup.json")
+fn replace_book(tab: BrowserTab, book: Book) {
+  open_backup(tab, json.encode(book))
   tab.click("Replace")
 }
 
-fn add_feature(tab: BrowserTab, title: Str) {
-  tab.click("Add a feature")
-  tab.type("Title", title)
-  tab.click("Save feature")
-}
-
 test "an edit of one book's paper can't be saved over another book's" {
-  tab = open_on(one_paper("Star", ["Ash"]))
+  tab = open_book(one_paper("Star", ["Ash"]))
   tab.click("Edit Star")
-  tab.type("Counties it serves", "Birch,")
+  tab.type(county_field, "Birch,")
   expect tab.is_visible("Save paper")
-  open_backup(open_tab("/"), one_paper("Post", ["Cook"]))
+  replace_book(open_tab("/"), one_paper("Post", ["Cook"]))
   expect not tab.is_visible("Save paper")
   expect tab.texts(css(".heading.paper")) == ["Post 1 county"]
 }
 
 test "a new paper's county doesn't turn into the one that another book has in its place" {
-  tab = open_on(one_paper("Star", ["Ash"]))
+  tab = open_book(one_paper("Star", ["Ash"]))
   tab.click("Add a paper")
-  tab.click(css("button.tile", text: "Ash"))
-  open_backup(open_tab("/"), one_paper("Post", ["Cook"]))
-  expect tab.texts(css(".county-field li")) == ["Ash"]
+  toggle(tab, "Ash")
+  replace_book(open_tab("/"), one_paper("Post", ["Cook"]))
+  expect chips(tab) == ["Ash"]
 }
 
 test "a county that was renamed and moved while this tab was frozen isn't added again" {
   (tab, other) = (open_tab("/"), open_tab("/", browser: "other"))
-  tab.click("Add a paper")
-  tab.type("Paper’s name", "Sun")
-  tab.click(css("button.tile", text: "Knox"))
-  other.click("Counties")
-  other.click(css(".tile > span", text: "Knox"))
-  other.type("County’s name", "Nox")
-  other.click("Rename")
+  begin_paper(tab, "Sun")
+  toggle(tab, "Knox")
+  rename_county(other, "Knox", "Nox")
   other.click("Rearrange")
-  for name in ["Nox", "Alder"] { other.click(css(".tile > span", text: name)) }
+  for name in ["Nox", "Alder"] { other.click(county(name)) }
   tab.store(:local, "book", other.stored(:local, "book"), is_heard: false)
   tab.click("Save paper")
-  expect tab.texts(css(".county-field li")) == ["Nox"]
+  expect chips(tab) == ["Nox"]
 }
 
 test "a feature isn't in a bundle because one that was undone had been" {
@@ -89,14 +74,9 @@ fn names_by_id(book: Book) -> List<(Int, Text)> {
 fn Step.follow(self, tab: BrowserTab, number: Int) {
   match self {
     :add_feature => add_feature(tab, "Strip {number}")
-    :add_paper => {
-      tab.click("Add a paper")
-      tab.type("Paper’s name", "Daily {number}")
-      tab.paste("Counties it serves", "Area {number},")
-      tab.click("Save paper")
-    }
-    :start_empty => for target in ["Your book", "Start empty", "Replace"] { tab.click(target) }
-    :open_backup => open_backup(tab, one_paper("Weekly {number}", ["Shire {number}"]))
+    :add_paper => { add_paper(tab, "Daily {number}", "Area {number},") }
+    :start_empty => click_each(tab, ["Your book", "Start empty", "Replace"])
+    :open_backup => replace_book(tab, one_paper("Weekly {number}", ["Shire {number}"]))
     :undo => tab.press("ctrl+z")
     :redo => tab.press("ctrl+shift+z")
   }
@@ -105,11 +85,11 @@ fn Step.follow(self, tab: BrowserTab, number: Int) {
 test "an id stands for one thing, whatever is added, opened, undone or redone" (steps: Steps) {
   set_time_limit(120s)
   first = one_paper("Star", ["Ash"])
-  tab = open_on(first)
+  tab = open_book(first)
   var meanings = Map.of(names_by_id(first), it => it)
   for number, step in steps {
     step.follow(tab, number)
-    book = json.decode<Book>(tab.stored(:local, "book") else "")
+    book = stored_book(tab)
     for (id, name) in names_by_id(book) { expect meanings.get_or_insert(id, name) == name }
   }
 }

@@ -1,7 +1,9 @@
 // A change is decided from what the page shows, so it's made only to the book that was shown.
 import json
-import test_tabs { BrowserTab, css, open_blank_tab, open_tab }
-import ../driving { add_feature, cell, open_book, row_texts }
+import test_tabs { BrowserTab, css, open_tab }
+import ../driving {
+  add_feature, cell, click_each, county, open_book, row_texts, sell_first_clear_term, tile,
+}
 import ../../rules/book { Book, Deal, Feature }
 import ../../rules/helpers { exclusive }
 import ../../rules/tiles { Tile }
@@ -10,22 +12,17 @@ with test_tabs
 
 const fork = "The Frugal Fork"
 
-fn begin_sale(tab: BrowserTab, paper: Str) {
-  tab.click(cell(fork, paper))
-  tab.press("enter")
-}
-
 // The sample, once the Ledger has bought an exclusive that reaches the Beacon.
 fn book_with_a_sale() -> Text? {
   other = open_tab("/", browser: "other")
-  begin_sale(other, "Lakeside Ledger")
-  other.press("enter")
+  sell_first_clear_term(other, fork, "Lakeside Ledger")
   other.stored(:local, "book")
 }
 
 test "a deal that was said to break no promise isn't saved into a clash that this tab had missed" {
   (tab, newest) = (open_tab("/"), book_with_a_sale())
-  begin_sale(tab, "Alder Beacon")
+  tab.click(cell(fork, "Alder Beacon"))
+  tab.press("enter")
   tab.store(:local, "book", newest, is_heard: false)
   expect tab.is_visible("Breaks no promise.")
   tab.click("Save deal")
@@ -45,8 +42,7 @@ test "deleting a paper takes no more deals than its question counted" {
   (tab, other) = (open_tab("/"), open_tab("/"))
   tab.click("Edit Lakeside Ledger")
   tab.click("Delete this paper")
-  begin_sale(other, "Lakeside Ledger")
-  other.press("enter")
+  sell_first_clear_term(other, fork, "Lakeside Ledger")
   expect tab.is_visible("This also deletes its 2 deals.")
   tab.click("Delete paper")
   expect row_texts(tab, fork)[1] == "Exclusive Apr ’27–Mar ’28"
@@ -83,8 +79,6 @@ table Change     | asks: Bool {
   merge_by_name  | true
 }
 
-fn county(name: Str) -> Text { css(".whole-map .tile > span", text: name) }
-
 // The clicks that make a change. The last of them saves it.
 fn Change.clicks(self) -> List<Text> {
   place = cell("Moth", "Star")
@@ -96,7 +90,7 @@ fn Change.clicks(self) -> List<Text> {
     :sign_in_part => [cell("Moth", "Post"), "Try a bundle", "Sign 1 deal just there"]
     :add_feature => ["Add a feature", "Save feature"]
     :edit_feature => ["Edit Moth", "Save feature"]
-    :save_paper => ["Edit Star", css("button.tile", text: "Birch"), "Save paper"]
+    :save_paper => ["Edit Star", tile("Birch"), "Save paper"]
     :rename_county => ["Counties", county("Ash"), "Rename"]
     :move_county => ["Counties", "Rearrange", county("Ash"), county("Birch")]
     :remove_county => ["Counties", county("Birch"), "Remove from the map"]
@@ -146,9 +140,7 @@ test "no change is made to a book that it wasn't decided on, and a second try ma
     // A question is about the book as it was when it was asked, even if the tab hears of another.
     for is_heard in [false, true] {
       if is_heard and not change.asks { continue }
-      tab = open_blank_tab()
-      tab.store(:local, "book", json.encode(small_book()))
-      tab.visit("/")
+      tab = open_book(small_book())
       change.begin(tab)
       tab.store(:local, "book", json.encode(newer), is_heard: is_heard)
       clicks = change.clicks()
@@ -158,7 +150,7 @@ test "no change is made to a book that it wasn't decided on, and a second try ma
 
       // Whatever was typed or ticked is still there.
       again = if change.asks or change == :move_county { 2 } else { 1 }
-      for target in clicks[clicks.size - again..] { tab.click(target) }
+      click_each(tab, clicks[clicks.size - again..])
       expect tab.stored(:local, "book") != json.encode(newer)
       tab.close()
     }

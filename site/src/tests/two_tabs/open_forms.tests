@@ -1,6 +1,6 @@
 // Saving a form changes what was edited in it, and keeps what another tab has saved meanwhile.
 import test_tabs { BrowserTab, css, open_blank_tab, open_tab }
-import ../driving { cell, row_texts }
+import ../driving { cell, row_texts, tile, toggle }
 import ../../rules/helpers { exclusive }
 import ../../rules/terms { Media, Terms }
 import ../../wording { terms_text }
@@ -27,7 +27,7 @@ fn editing_a_deal() -> (BrowserTab, BrowserTab) {
 test "renaming a paper keeps a county that another tab has given it, and so its clash" {
   (here, there) = two_tabs(["Edit Elk Eagle"])
   here.type("Paper’s name", "Elk Echo")
-  there.click(css("button.tile", text: "Boone"))
+  toggle(there, "Boone")
   there.click("Save with 1 new clash")
   here.click("Save paper")
   expect there.texts(css(".heading.paper"))[4] == "Elk Echo 5 counties"
@@ -126,7 +126,7 @@ test "so do a feature's title and kind" (title: Editors, kind: Editors) {
 test "and so does a paper's name" {
   set_time_limit(120s)
   for name in Editors.all {
-    tabs = two_tabs(["Edit Elk Eagle", css("button.tile", text: "Iron")])
+    tabs = two_tabs(["Edit Elk Eagle", tile("Iron")])
     tabs.0.click("Remove: Knox")
     names = values("Elk Eagle", "Elk Echo", "Elk Times")
     edit_field(tabs, "Paper’s name", names, name)

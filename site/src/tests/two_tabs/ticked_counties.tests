@@ -2,7 +2,8 @@
 import json
 import test_tabs { BrowserTab, css, open_tab }
 import ../driving {
-  cell, open_book, own_counties_in, sample_with_moth_in, stored_book, tick, ticked,
+  cell, chips, click_each, open_book, own_counties_in, sample_with_moth_in, stored_book, tick,
+  ticked, tile, type_deal,
 }
 import ../../rules/book { Book }
 
@@ -119,20 +120,17 @@ test "a county that only a deal names is followed into another, by a deal's form
   (tab, other) = both_editing(["Cedar", "Holt"])
   change_elsewhere(tab, book => redraw_post(edit book, ["Boone", "Dunn", "Holt"]))
   choose(tab, "Cedar")
-  for target in ["Cancel", "Edit Harbor Herald", css("button.tile", text: "Cedar")] {
-    other.click(target)
-  }
+  click_each(other, ["Cancel", "Edit Harbor Herald", tile("Cedar")])
 
   change_elsewhere(tab, book => merge(edit book, "Cedar", "Rush"))
   expect ticked(tab) == "Holt"
-  expect other.texts(css(".county-field li")).last() == "Rush"
+  expect chips(other).last() == "Rush"
 }
 
 test "a form and typed terms that name counties end quietly if another tab deletes their paper" {
   (tab, other) = both_editing(["Cedar", "Holt"])
   other.click("Cancel")
-  other.press_in(moth_at_post, "1")
-  other.type("New deal for Moth & Lantern, Cedar Post", "1y except Boone")
+  type_deal(other, "Moth & Lantern", "Cedar Post", "1y except Boone")
   expect tab.count(css(".ticks")) == 1 and other.count(css(".reading")) == 1
   change_elsewhere(tab, book => book.remove_paper(book.papers.keys()[3]))
   expect tab.count(css(".ticks")) == 0 and other.count(css(".reading")) == 0
