@@ -362,7 +362,7 @@ rules/book/papers.stet prove
 + if not served.has(county) and served.size < 200 {
 
 rules/book/counties.stet prove
--   if @county_named(kept) is some(known) { return known }\n
+-   if index.named(kept) is some(known) { return known }\n
 + 
 
 rules/book/counties.stet prove

@@ -2,8 +2,9 @@
 import time { Date }
 import ./rules/book { Book, Deal, Feature, Kind }
 import ./rules/calendar { Months }
+import ./rules/county_index { CountyIndex }
 import ./rules/terms { Media, Offer }
-import ./rules/tiles { Tile }
+import ./rules/tiles { Plot, Tile }
 
 // Each row of the map, with the column that it begins in.
 const map_rows: List<(Int, Text)> = [
@@ -69,10 +70,11 @@ pub fn sample_book(today: Date) -> Book {
 }
 
 fn build(this_month: Date) -> Book {
-  var made = Book()
+  var made = Book(), index = CountyIndex(Map())
   for row, (first_column, names) in map_rows {
     for at, name in names.words().list() {
-      made.add_county(name, Tile { column: first_column + at, row })
+      var plot = Plot.at(Tile { column: first_column + at, row })
+      made.add_county(name, edit index, edit plot)
     }
   }
 

@@ -1,4 +1,4 @@
-import ./helpers { exclusive }
+import ./helpers { add_county_on, exclusive }
 import ./sketches { contents }
 
 // Two papers that share Birch County, each with the same comic.
@@ -54,7 +54,8 @@ test "a book reads back from its file, unless a deal has lost its paper or runs 
 test "adding a county that the book has gives that one, and leaves it as it is" {
   var (book, _, star, _) = small_book()
   before = copy book
-  expect book.add_county("ASH County", Tile { column: 9, row: 9 }) == book.papers[star].counties[0]
+  expect add_county_on(edit book, "ASH County", Tile { column: 9, row: 9 })
+    == book.papers[star].counties[0]
   expect book == before
 }
 

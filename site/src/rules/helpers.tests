@@ -1,9 +1,12 @@
 // Short ways to write the values that the rules' tests use.
 import time { Date }
+import ./book { Book }
 import ./calendar { end_of_time }
 import ./clash { Promise, Right }
+import ./county_index { CountyIndex }
 import ./ids { CountyId, DealId, FeatureId, PaperId }
 import ./terms { Media, Terms }
+import ./tiles { Plot, Tile }
 
 pub fn day(text: Str) -> Date { Date.parse(text) else panic("that isn't a date") }
 
@@ -28,4 +31,10 @@ pub fn right(counties: [Int], terms: Terms, feature: Int = 1) -> Right {
 // A promise to a paper that has the same number as the deal.
 pub fn promise(id: Int, granted: Right) -> Promise {
   Promise { deal: DealId(id), paper: PaperId(id), right: granted, has_own_counties: false }
+}
+
+// Adds a county that no paper serves.
+pub fn add_county_on(edit book: Book, name: Str, tile: Tile) -> ignorable CountyId {
+  var index = CountyIndex(book.counties), plot = Plot.at(tile)
+  book.add_county(name, edit index, edit plot)
 }

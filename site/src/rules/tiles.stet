@@ -49,6 +49,11 @@ pub fn Plot.new(taken: [Tile], near: [Tile]) -> Plot {
   Plot { seen: Set.of(taken + free), free, whole: Cluster.of(taken), near: Cluster.of(near) }
 }
 
+// A plot whose next tile is this one.
+pub fn Plot.at(tile: Tile) -> Plot {
+  Plot { seen: Set.of([tile]), free: [tile], whole: Cluster {}, near: Cluster {} }
+}
+
 pub fn Plot.stay_near(edit self, tile: Tile) {
   @near.count += 1
   @near.across += tile.across()

@@ -1,4 +1,5 @@
 import ./book { Book }
+import ./helpers { add_county_on }
 
 test "a new county goes on a free tile beside those that it's near" {
   row = List.filled_by(5, column => Tile { column, row: 0 })
@@ -23,7 +24,10 @@ test "each new county goes on the free tile that's nearest to those before it in
   numbers: List<Few>,
 ) {
   var book = Book()
-  for at, (column, row) in spots { book.add_county("Area {2 * at}", Tile { column, row }) }
+  for at, (column, row) in spots {
+    add_county_on(edit book, "Area {2 * at}", Tile { column, row })
+  }
+
   var taken = book.tiles(), near = List<Tile>()
   known = book.counties.keys()
   paper = book.save_paper(none, "Sun", numbers.map(number => "AREA {number}"))

@@ -53,8 +53,14 @@ spec fn only_adds_other_counties(book: Book, before: Book) -> Bool {
     }
 }
 
-// The county that a name means. If the book lacks it, it's added on the plot's next tile.
-fn Book.county_for(edit self, name: Str, edit index: CountyIndex, edit plot: Plot) -> CountyId {
+// Adds a county on the plot's next tile. A second copy of one would hide a clash, so if the book
+// has the county that this name means, that's the result.
+pub fn Book.add_county(
+  edit self,
+  name: Str,
+  edit index: CountyIndex,
+  edit plot: Plot,
+) -> ignorable CountyId {
   proved require is_index_of(index, @counties)
   claim is_index_of(index, @counties)
   claim is_meant(result, name, self, old self) and only_adds_other_counties(self, old self)
@@ -64,27 +70,10 @@ fn Book.county_for(edit self, name: Str, edit index: CountyIndex, edit plot: Plo
   if index.spelled(name) is some(known) { return known }
   kept = kept_name(name)
   if index.named(kept) is some(known) { return known }
-  id = @insert_county(County { name: kept, tile: plot.take_tile() })
-  index.add(id, kept)
-  id
-}
-
-// A second copy of a county would hide a clash, so if the book has this one, that's the result.
-pub fn Book.add_county(edit self, name: Str, tile: Tile) -> ignorable CountyId {
-  claim @counties.has(result) and county_key(@counties[result].name) == county_key(kept_name(name))
-  claim every id, _ in @counties { id == result or (old @counties).has(id) }
-  claim only_adds_other_counties(self, old self)
-  claim identical(self, Book { ..old self, counties: @counties, next_id: @next_id })
-
-  kept = kept_name(name)
-  if @county_named(kept) is some(known) { return known }
-  @insert_county(County { name: kept, tile })
-}
-
-fn Book.insert_county(edit self, county: County) -> CountyId {
   id = CountyId(@next_id)
   @next_id += 1
-  @counties[id] = county
+  @counties[id] = County { name: kept, tile: plot.take_tile() }
+  index.add(id, kept)
   id
 }
 

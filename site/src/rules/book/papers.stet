@@ -74,7 +74,7 @@ pub fn Book.save_paper(edit self, id: PaperId?, name: Str, counties: [Text]) -> 
     }
 
     spec before = self
-    county = @county_for(typed, edit index, edit plot)
+    county = @add_county(typed, edit index, edit plot)
     prove is_meant(county, typed, self, old self)
     prove every other in served { @counties.get(other) == before.counties.get(other) }
 

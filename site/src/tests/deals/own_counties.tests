@@ -7,7 +7,7 @@ import ../driving {
   own_counties_in, rename_county, row_texts, sample_with_moth_in, sign_in, stored_book, the_sample,
   tile,
 }
-import ../../rules/helpers { exclusive }
+import ../../rules/helpers { add_county_on, exclusive }
 import ../../rules/tiles { Tile }
 
 with test_tabs
@@ -40,7 +40,7 @@ test "a deal's own counties are counted in its cell, and named in the panels" {
 test "Contracts and its spreadsheet end with a deal's own counties, in alphabetical order" {
   var book = the_sample()
   names: List<Text> = ["Zapata", "DeKalb", "Évora", "de Baca", "Decatur"]
-  for column, name in names { book.add_county(name, Tile { column, row: 9 }) }
+  for column, name in names { add_county_on(edit book, name, Tile { column, row: 9 }) }
   sign_in(edit book, moth, "Cedar Post", exclusive("2020-01-01", "2020-12-31"), names)
   tab = open_book(book)
   tab.click("Contracts")

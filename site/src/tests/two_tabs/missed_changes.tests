@@ -5,7 +5,7 @@ import ../driving {
   add_feature, cell, click_each, county, open_book, row_texts, sell_first_clear_term, tile,
 }
 import ../../rules/book { Book, Deal, Feature }
-import ../../rules/helpers { exclusive }
+import ../../rules/helpers { add_county_on, exclusive }
 import ../../rules/tiles { Tile }
 
 with test_tabs
@@ -123,12 +123,12 @@ fn small_book() -> Book {
   var book = Book()
   feature = book.add_feature(Feature { name: "Moth", kind: :comic })
   paper = book.save_paper(none, "Star", ["Ash"])
-  book.add_county("Birch", Tile { column: 1, row: 0 })
+  add_county_on(edit book, "Birch", Tile { column: 1, row: 0 })
   book.save_paper(none, "Post", ["Ash", "Cedar"])
   book.sign(Deal { feature, paper, terms: exclusive("2027-01-01", "2027-12-31") })
 
   // Only a saved book can have a county twice.
-  book.add_county("Twin", Tile { column: 3, row: 0 })
+  add_county_on(edit book, "Twin", Tile { column: 3, row: 0 })
   json.try_decode<Book>(json.encode(book).replace("Twin", "A-sh")) else panic("it's still a book")
 }
 
