@@ -386,7 +386,7 @@ state/store.stet tests/two_tabs/ids.tests
 + {\n    earlier = history.step_back(@book)\n    saving.save(newest => newest = copy earlier)\n  }
 
 views/deal_dialog.stet tests/two_tabs/open_forms.tests
-- ending: merged(@ending, was.ending, now.ending),
+- ending: reconciled(@ending, was.ending, now.ending),
 + ending: @ending,
 
 app.stet tests/papers/leaving_unsaved.tests
@@ -462,8 +462,8 @@ rules/cell.stet tests/deals/own_counties.tests
 + if overlap(deal.right, rival.right).counties.is_empty() { [] } else { copy rival.right.counties }
 
 rules/renumbering.stet prove
-- { moved_list(own, ids) } else { none }
-+ { moved_list(own[..1], ids) } else { none }
+- { renumbered_list(own, ids) } else { none }
++ { renumbered_list(own[..1], ids) } else { none }
 
 rules/book/papers.stet prove
 -   if are_same_counties(before, @papers[id].counties) { return }\n

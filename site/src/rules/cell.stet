@@ -77,17 +77,17 @@ spec fn is_in(promise: Promise, feature: FeatureId, paper: PaperId) -> Bool {
 }
 
 spec fn has_clash(feature: FeatureId, paper: PaperId, promises: [Promise]) -> Bool {
-  any own in promises {
-    is_in(own, feature, paper) and any other in promises {
-      other.deal != own.deal and breaks_exclusivity(own.right, other.right)
+  any signed in promises {
+    is_in(signed, feature, paper) and any other in promises {
+      other.deal != signed.deal and breaks_exclusivity(signed.right, other.right)
     }
   }
 }
 
 // A cell counts as empty again once all its deals will have ended by the time the offer starts.
 spec fn is_sold(feature: FeatureId, paper: PaperId, offer: Offer, promises: [Promise]) -> Bool {
-  any own in promises {
-    is_in(own, feature, paper) and own.right.terms.last >= offer.start
+  any signed in promises {
+    is_in(signed, feature, paper) and signed.right.terms.last >= offer.start
   }
 }
 
@@ -145,7 +145,7 @@ pub fn cell_at(
   Cell { deals, verdict, shade, clear: pitch.clear_counties(promises), served: pitch.counties.size }
 }
 
-// One feature's cells. Only its own deals can matter, so they're picked out once for the whole row.
+// One feature's cells. Only its deals can matter, so they're picked out once for the whole row.
 pub fn row_of(
   book: Book,
   feature: FeatureId,
@@ -156,7 +156,7 @@ pub fn row_of(
     result.get(paper) is some(cell) and is_true_cell(cell, book, feature, paper, offer, promises)
   }
 
-  own = promises.filter(promise => promise.right.feature == feature)
+  of_feature = promises.filter(promise => promise.right.feature == feature)
   var cells = Map<PaperId, Cell>()
   for paper, _ in book.papers {
     // Each cell so far is true of all the promises, though it was worked out from just a few.
@@ -166,7 +166,7 @@ pub fn row_of(
           and is_true_cell(cell, book, feature, done, offer, promises))
     }
 
-    cell = cell_at(book, feature, paper, offer, own)
+    cell = cell_at(book, feature, paper, offer, of_feature)
     proof other_features_do_not_matter(cell, book, feature, paper, offer, promises)
     cells[paper] = cell
   }
@@ -182,9 +182,9 @@ proof fn other_features_do_not_matter(
   offer: Offer,
   promises: [Promise],
 ) {
-  spec own = promises.filter(promise => promise.right.feature == feature)
+  spec of_feature = promises.filter(promise => promise.right.feature == feature)
 
-  require book.papers.has(paper) and is_true_cell(cell, book, feature, paper, offer, own)
+  require book.papers.has(paper) and is_true_cell(cell, book, feature, paper, offer, of_feature)
 
   claim is_true_cell(cell, book, feature, paper, offer, promises)
 }

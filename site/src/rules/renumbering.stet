@@ -26,13 +26,13 @@ pub fn NewIds.new(used: [Int], first: Int) -> NewIds {
 
 // Whether `book` has all that `before` has and nothing else, apart from its ids.
 pub spec fn is_renumbered(book: Book, before: Book, ids: NewIds) -> Bool {
-  has_moved_counties(book.counties, before.counties, ids)
-    and has_moved_features(book.features, before.features, ids)
-    and has_moved_papers(book.papers, before.papers, ids)
-    and has_moved_deals(book.deals, before.deals, ids)
+  has_renumbered_counties(book.counties, before.counties, ids)
+    and has_renumbered_features(book.features, before.features, ids)
+    and has_renumbered_papers(book.papers, before.papers, ids)
+    and has_renumbered_deals(book.deals, before.deals, ids)
 }
 
-spec fn has_moved_counties(
+spec fn has_renumbered_counties(
   now: Map<CountyId, County>,
   before: Map<CountyId, County>,
   ids: NewIds,
@@ -46,14 +46,14 @@ spec fn has_moved_counties(
 }
 
 pub fn counties(before: Map<CountyId, County>, ids: NewIds) -> Map<CountyId, County> {
-  claim has_moved_counties(result, before, ids)
+  claim has_renumbered_counties(result, before, ids)
 
   var now = Map<CountyId, County>()
   for id, it in before { now[CountyId(ids.given[Int(id)])] = it }
   now
 }
 
-spec fn has_moved_features(
+spec fn has_renumbered_features(
   now: Map<FeatureId, Feature>,
   before: Map<FeatureId, Feature>,
   ids: NewIds,
@@ -67,43 +67,43 @@ spec fn has_moved_features(
 }
 
 pub fn features(before: Map<FeatureId, Feature>, ids: NewIds) -> Map<FeatureId, Feature> {
-  claim has_moved_features(result, before, ids)
+  claim has_renumbered_features(result, before, ids)
 
   var now = Map<FeatureId, Feature>()
   for id, it in before { now[FeatureId(ids.given[Int(id)])] = it }
   now
 }
 
-spec fn has_moved_papers(
+spec fn has_renumbered_papers(
   now: Map<PaperId, Paper>,
   before: Map<PaperId, Paper>,
   ids: NewIds,
 ) -> Bool {
   (every was, original in before {
     any id, it in now {
-      ids.given.get(Int(was)) == Int(id) and is_moved_paper(it, original, ids)
+      ids.given.get(Int(was)) == Int(id) and is_renumbered_paper(it, original, ids)
     }
   })
     and every id, it in now {
       any was, original in before {
-        ids.given.get(Int(was)) == Int(id) and is_moved_paper(it, original, ids)
+        ids.given.get(Int(was)) == Int(id) and is_renumbered_paper(it, original, ids)
       }
     }
 }
 
 pub fn papers(before: Map<PaperId, Paper>, ids: NewIds) -> Map<PaperId, Paper> {
-  claim has_moved_papers(result, before, ids)
+  claim has_renumbered_papers(result, before, ids)
 
   var now = Map<PaperId, Paper>()
   for id, it in before { now[PaperId(ids.given[Int(id)])] = paper(it, ids) }
   now
 }
 
-spec fn is_moved_paper(now: Paper, before: Paper, ids: NewIds) -> Bool {
-  now.name == before.name and is_moved_list(now.counties, before.counties, ids)
+spec fn is_renumbered_paper(now: Paper, before: Paper, ids: NewIds) -> Bool {
+  now.name == before.name and is_renumbered_list(now.counties, before.counties, ids)
 }
 
-spec fn is_moved_list(now: [CountyId], before: [CountyId], ids: NewIds) -> Bool {
+spec fn is_renumbered_list(now: [CountyId], before: [CountyId], ids: NewIds) -> Bool {
   (every was in before {
     any id in now { ids.given.get(Int(was)) == Int(id) }
   })
@@ -112,57 +112,61 @@ spec fn is_moved_list(now: [CountyId], before: [CountyId], ids: NewIds) -> Bool 
     }
 }
 
-fn moved_list(before: [CountyId], ids: NewIds) -> List<CountyId> {
-  claim is_moved_list(result, before, ids)
+fn renumbered_list(before: [CountyId], ids: NewIds) -> List<CountyId> {
+  claim is_renumbered_list(result, before, ids)
 
   before.map(id => CountyId(ids.given[Int(id)]))
 }
 
 fn paper(before: Paper, ids: NewIds) -> Paper {
-  claim is_moved_paper(result, before, ids)
+  claim is_renumbered_paper(result, before, ids)
 
-  Paper { ..before, counties: moved_list(before.counties, ids) }
+  Paper { ..before, counties: renumbered_list(before.counties, ids) }
 }
 
-spec fn has_moved_deals(now: Map<DealId, Deal>, before: Map<DealId, Deal>, ids: NewIds) -> Bool {
+spec fn has_renumbered_deals(
+  now: Map<DealId, Deal>,
+  before: Map<DealId, Deal>,
+  ids: NewIds,
+) -> Bool {
   (every was, original in before {
     any id, it in now {
-      ids.given.get(Int(was)) == Int(id) and is_moved_deal(it, original, ids)
+      ids.given.get(Int(was)) == Int(id) and is_renumbered_deal(it, original, ids)
     }
   })
     and every id, it in now {
       any was, original in before {
-        ids.given.get(Int(was)) == Int(id) and is_moved_deal(it, original, ids)
+        ids.given.get(Int(was)) == Int(id) and is_renumbered_deal(it, original, ids)
       }
     }
 }
 
 pub fn deals(before: Map<DealId, Deal>, ids: NewIds) -> Map<DealId, Deal> {
-  claim has_moved_deals(result, before, ids)
+  claim has_renumbered_deals(result, before, ids)
 
   var now = Map<DealId, Deal>()
   for id, it in before { now[DealId(ids.given[Int(id)])] = deal(it, ids) }
   now
 }
 
-spec fn is_moved_deal(now: Deal, before: Deal, ids: NewIds) -> Bool {
+spec fn is_renumbered_deal(now: Deal, before: Deal, ids: NewIds) -> Bool {
   now.terms == before.terms
     and ids.given.get(Int(before.feature)) == Int(now.feature)
     and ids.given.get(Int(before.paper)) == Int(now.paper)
     and if before.counties is some(own) {
-      now.counties is some(moved) and is_moved_list(moved, own, ids)
+      now.counties is some(renumbered) and is_renumbered_list(renumbered, own, ids)
     } else {
       now.counties is none
     }
 }
 
 fn deal(before: Deal, ids: NewIds) -> Deal {
-  claim is_moved_deal(result, before, ids)
+  claim is_renumbered_deal(result, before, ids)
 
   Deal {
     ..before,
     feature: FeatureId(ids.given[Int(before.feature)]),
     paper: PaperId(ids.given[Int(before.paper)]),
-    counties: if before.counties is some(own) { moved_list(own, ids) } else { none },
+    counties: if before.counties is some(own) { renumbered_list(own, ids) } else { none },
   }
 }

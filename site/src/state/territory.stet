@@ -6,7 +6,7 @@ import ../rules/book { Book }
 import ../rules/county_names { CountyKey, county_key, read_counties }
 import ../rules/ids { PaperId }
 import ../rules/impact { Impact, impact_of }
-import ../rules/merge { merged, merged_items }
+import ../rules/reconcile { reconciled, reconciled_items }
 import ../rules/merger { merged_into }
 import ../rules/moving { Moving }
 import ../rules/names { is_same_name, tidy }
@@ -97,8 +97,8 @@ task follow_the_book {
     (was, now) = (as_saved_in(@checked_in, it.paper), saved_draft(it.paper))
     keep(Draft {
       ..it,
-      name: merged(it.name, was.name, now.name),
-      counties: merged_items(names_now(it.counties), names_now(was.counties), now.counties),
+      name: reconciled(it.name, was.name, now.name),
+      counties: reconciled_items(names_now(it.counties), names_now(was.counties), now.counties),
     })
   } else if @edited.take() is not none {
     toasts.show("Another tab has removed the paper that you were editing.", kind: :error)

@@ -44,13 +44,13 @@ pub view Counties() {
   fn pick(tile: Tile) {
     there = store.book.counties.keys().first_where(id => store.book.counties[id].tile == tile)
     if not @is_arranging { return panel.open(:county(there else return)) }
-    moving = @lifted.take() else {
+    carried = @lifted.take() else {
       @lifted = there
       return
     }
 
-    if there != moving {
-      store.change("County moved.", book => book.move_county(moving, tile))
+    if there != carried {
+      store.change("County moved.", book => book.put_on_tile(carried, tile))
     }
   }
 

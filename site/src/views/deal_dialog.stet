@@ -6,7 +6,7 @@ import ../rules/calendar { end_of_time, is_plausible }
 import ../rules/cell { Place }
 import ../rules/clash { Right, broken_by, clashing_counties }
 import ../rules/ids { CountyId, DealId }
-import ../rules/merge { merged, merged_own_counties }
+import ../rules/reconcile { reconciled, reconciled_own_counties }
 import ../rules/merger { counties_now }
 import ../rules/own_counties { OwnCounties, as_own, once_each }
 import ../rules/terms { Media, Terms }
@@ -33,10 +33,10 @@ fn form_for(terms: Terms) -> Form {
 
 fn Form.follow(edit self, was: Form, now: Form) {
   self = Form {
-    first: merged(@first, was.first, now.first),
-    ending: merged(@ending, was.ending, now.ending),
-    media: merged(@media, was.media, now.media),
-    is_exclusive: merged(@is_exclusive, was.is_exclusive, now.is_exclusive),
+    first: reconciled(@first, was.first, now.first),
+    ending: reconciled(@ending, was.ending, now.ending),
+    media: reconciled(@media, was.media, now.media),
+    is_exclusive: reconciled(@is_exclusive, was.is_exclusive, now.is_exclusive),
   }
 }
 
@@ -87,7 +87,7 @@ pub view DealDialog(
     if amending is some(id)
         and @checked_in.deals.get(id) is some(before)
         and store.book.deals.get(id) is some(saved) {
-      @ticked = merged_own_counties(
+      @ticked = reconciled_own_counties(
         @ticked,
         before.counties.map(own => as_now(own)),
         saved.counties,

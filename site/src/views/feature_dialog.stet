@@ -2,7 +2,7 @@
 import widgets/dialog
 import ../rules/book { Feature, Kind }
 import ../rules/ids { FeatureId }
-import ../rules/merge { merged }
+import ../rules/reconcile { reconciled }
 import ../rules/names { is_same_name, tidy }
 import ../state/store { Question }
 
@@ -19,7 +19,7 @@ pub view FeatureDialog(id: FeatureId?, initial: Feature, on.close) {
     restart on initial
 
     (@name, @kind) =
-      (merged(@name, @was.name, initial.name), merged(@kind, @was.kind, initial.kind))
+      (reconciled(@name, @was.name, initial.name), reconciled(@kind, @was.kind, initial.kind))
     @was = initial
   }
 

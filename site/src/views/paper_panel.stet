@@ -102,8 +102,8 @@ view CountyPicker(saved: Draft, draft: Draft) {
   // The click comes after the release, and has to do what the held map offered.
   var offered: List<Patch> = []
 
-  live own = territory.promises.filter(promise => promise.paper == draft.paper)
-  live contested = Set.of(contested_counties(@own, territory.promises))
+  live deals = territory.promises.filter(promise => promise.paper == draft.paper)
+  live contested = Set.of(contested_counties(@deals, territory.promises))
   live was_served = Set.of(saved.counties)
   live served = Set.of(draft.counties)
   live index = CountyIndex(territory.book.counties)

@@ -19,9 +19,9 @@ pub view TerritoryImpact(paper: PaperId) {
     store.promises.any(promise => promise.paper == paper and not promise.has_own_counties)
 
   // These are the paper's deals as they would be saved.
-  live own = territory.promises.filter(promise => promise.paper == paper)
-  live moved = @own.filter(promise => not promise.has_own_counties)
-  live staying = @own.filter(promise => promise.has_own_counties)
+  live deals = territory.promises.filter(promise => promise.paper == paper)
+  live moving = @deals.filter(promise => not promise.has_own_counties)
+  live staying = @deals.filter(promise => promise.has_own_counties)
 
   // A choice that's been made stays in sight, since a click on Save may yet enter a county.
   if @has_followers
@@ -59,8 +59,8 @@ pub view TerritoryImpact(paper: PaperId) {
     book={store.book}
     clashes={effect.ended}
   />
-  if not @moved.is_empty() {
-    <section class="own-deals">
+  if not @moving.is_empty() {
+    <section class="moving-deals">
       <h3>"Deals that move with it"</h3>
       if not @gained.is_empty() {
         <p>"Each would also cover {counties_text(territory.book, @gained)}."</p>
@@ -68,7 +68,7 @@ pub view TerritoryImpact(paper: PaperId) {
       if not @lost.is_empty() {
         <p>"Each would no longer cover {counties_text(store.book, @lost)}."</p>
       }
-      <DealList deals={@moved}/>
+      <DealList deals={@moving}/>
     </section>
   }
   if not @staying.is_empty() {

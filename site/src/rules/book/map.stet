@@ -4,7 +4,7 @@ part of book
 pub fn Book.tiles(self) -> List<Tile> { @counties.map((_, county) => county.tile) }
 
 // A county that's already on the tile takes this one's old place.
-pub fn Book.move_county(edit self, id: CountyId, tile: Tile) {
+pub fn Book.put_on_tile(edit self, id: CountyId, tile: Tile) {
   claim succeeds == (old @counties).has(id)
   claim if succeeds { @counties[id].tile == tile }
   claim every other: CountyId {
@@ -19,7 +19,7 @@ pub fn Book.move_county(edit self, id: CountyId, tile: Tile) {
   }
 }
 
-// A county that's on an earlier one's tile moves to the nearest that's free.
+// A county that's on an earlier one's tile is put on the nearest that's free.
 pub fn Book.spread_counties(edit self) {
   claim every id: CountyId { @counties.get(id)?.name == (old @counties).get(id)?.name }
   claim identical(self, Book { ..old self, counties: @counties })

@@ -71,9 +71,9 @@ test "a map that scrolls opens with the paper's own counties in sight" {
   for target in ["Edit Elk Eagle", cell("Overdue", "Elk Eagle"), "Edit Cedar Post"] {
     tab.click(target)
     window = tab.bounding_box(css(".map-window"))
-    own = tab.bounding_boxes(css(".tile:not(.outside)"))
+    tinted = tab.bounding_boxes(css(".tile:not(.outside)"))
     expect tab.overflows_horizontally(css(".map-window"))
-    expect own.size == 4 and own.all(tile => is_inside(tile, window))
+    expect tinted.size == 4 and tinted.all(tile => is_inside(tile, window))
     tab.click("Close panel")
   }
 }

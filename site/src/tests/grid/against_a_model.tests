@@ -127,7 +127,7 @@ fn World.rivals(self, at: Int) -> Int {
 }
 
 // The positions of a cell's deals.
-fn World.own(self, strip: Strip, client: Client) -> List<Int> {
+fn World.in_cell(self, strip: Strip, client: Client) -> List<Int> {
   List
     .filled_by(@sales.size, at => Int(at))
     .filter(at => @sales[at].strip == strip and @sales[at].client == client)
@@ -163,34 +163,35 @@ fn World.verdict(self, strips: [Strip], client: Client) -> Text {
 fn World.is_current(self, at: Int) -> Bool { @sales[at].terms.last >= @asked.start() }
 
 fn World.shade(self, strip: Strip, client: Client) -> Text {
-  if @own(strip, client).any(at => @rivals(at) > 0) { return "clash" }
-  if @own(strip, client).any(at => @is_current(at)) { return "sold" }
+  if @in_cell(strip, client).any(at => @rivals(at) > 0) { return "clash" }
+  if @in_cell(strip, client).any(at => @is_current(at)) { return "sold" }
   @verdict([strip], client).cut(' ').0.lower_ascii()
 }
 
 // What a cell shows, and what it says to a screen reader.
 fn World.cell_texts(self, strip: Strip, client: Client) -> (Text, Text) {
-  (shade, verdict, own) = (@shade(strip, client), @verdict([strip], client), @own(strip, client))
+  (shade, verdict, here) =
+    (@shade(strip, client), @verdict([strip], client), @in_cell(strip, client))
   if shade is not ("clash" | "sold") {
     if not @is_partly_clear([strip], client) { return (verdict, verdict) }
     return ("{verdict} 1 of 2 clear", "{verdict}. Clear in 1 of 2 counties")
   }
 
   var parts: List<Text> = if shade == "clash" { ["Clash"] } else { [] }
-  for at in own.filter(it => @is_current(it) or @rivals(it) > 0) {
+  for at in here.filter(it => @is_current(it) or @rivals(it) > 0) {
     (terms, count) = (@sales[at].terms, @sales[at].count_text(" "))
     parts.push(
       "{if terms.is_exclusive { "Exclusive" } else { "Non-excl." }} {short_span_text(terms)}{count}"
     )
   }
 
-  media = own.filter(at => @is_current(at)).map(at => @sales[at].terms.media) + [@asked.media]
+  media = here.filter(at => @is_current(at)).map(at => @sales[at].terms.media) + [@asked.media]
   is_other_medium = not media.has(:both) and media.count(it => it == @asked.media) == 1
   if shade == "sold" and verdict == "Available" and is_other_medium {
     parts.push("{@asked.media.label} available")
   }
 
-  spoken = own.map(at => terms_text(@sales[at].terms) + @sales[at].count_text(", ")).join(". ")
+  spoken = here.map(at => terms_text(@sales[at].terms) + @sales[at].count_text(", ")).join(". ")
   (parts.join(" "), "{if shade == "clash" { "Clash" } else { "Sold" }}. {spoken}")
 }
 
@@ -254,10 +255,10 @@ test "a cell's panel has its deals, all their rivals, and the model's opening" (
   (world, tab) = open_world(deals, asked)
   for client in Client.all {
     tab.click(cell("moth", client.name))
-    own = world.own(:moth, client)
+    here = world.in_cell(:moth, client)
     expect tab.texts(css(".deals li > span")).map(text => text.ends_with("(ended)"))
-      == own.map(at => deals[at].last == :feb_28)
-    expect tab.count(css(".rival")) == own.sum(at => world.rivals(at))
+      == here.map(at => deals[at].last == :feb_28)
+    expect tab.count(css(".rival")) == here.sum(at => world.rivals(at))
     expect tab.texts(css(".verdict strong")) == [world.verdict([:moth], client)]
 
     opening = world.opening([:moth], client) else day("2027-05-01")

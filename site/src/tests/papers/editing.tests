@@ -12,8 +12,8 @@ test "adding a county lists the promises that it would break, before anything is
   expect tab.texts(css(".started li")) == [
     "Moth & Lantern Alder Beacon and Elk Eagle Print in Boone County, Dec 1, 2026 – Nov 30, 2027",
   ]
-  expect tab.texts(css(".own-deals p")) == ["Each would also cover Boone County."]
-  expect tab.texts(css(".own-deals strong"))
+  expect tab.texts(css(".moving-deals p")) == ["Each would also cover Boone County."]
+  expect tab.texts(css(".moving-deals strong"))
     == ["Moth & Lantern", "Pickle Street", "The Frugal Fork"]
   expect row_texts(tab, "Moth & Lantern")[0].starts_with("Clash")
   expect is_marked(tab, "Moth & Lantern", "Alder Beacon", "related")
@@ -38,7 +38,7 @@ test "a clash widens with a shared county, and is settled when the last one goes
 
   toggle(tab, "Pike")
   expect tab.texts(css(".ended li")) == ["{pair} Print in Pike County, Jul 1, 2027 – Dec 31, 2027"]
-  expect tab.texts(css(".own-deals p")) == ["Each would no longer cover Pike County."]
+  expect tab.texts(css(".moving-deals p")) == ["Each would no longer cover Pike County."]
   tab.click("Save paper")
   expect tab.is_visible("1 clash to settle")
 }
@@ -173,7 +173,7 @@ test "swapping one county for another lists what each of them does" {
   for county in ["Knox", "Boone"] { toggle(tab, county) }
   expect tab.texts(css(".started strong")) == ["Moth & Lantern"]
   expect not tab.is_visible("Starts no new clash.")
-  expect tab.texts(css(".own-deals p"))
+  expect tab.texts(css(".moving-deals p"))
     == ["Each would also cover Boone County.", "Each would no longer cover Knox County."]
 }
 

@@ -23,7 +23,7 @@ test "a deal's own counties stay put, and don't clash in a county that its paper
     and listed(tab, "ended") == ""
   expect tab.texts(css(".shifted small"))
     == ["Online in Boone and Grant counties, Jan 1, 2027 – Dec 31, 2027"]
-  expect listed(tab, "own-deals") == "Overdue, Ask Aunt Vera, Stargazer"
+  expect listed(tab, "moving-deals") == "Overdue, Ask Aunt Vera, Stargazer"
   expect tab.texts(css(".staying li")) == [
     "Moth & Lantern Exclusive print, Apr 1, 2027 – Mar 31, 2028 Only in Cedar and Holt counties",
   ]
@@ -59,7 +59,7 @@ test "all the deals move, or those that haven't ended, or none, just as the prev
     expect tab.is_checked("All")
     tab.click(choice)
     expect listed(tab, "ended") == settled and listed(tab, "staying") == staying
-    expect tab.count(css(".own-deals li, .staying li")) == 4
+    expect tab.count(css(".moving-deals li, .staying li")) == 4
     preview = tab.texts(css(".cell"))
 
     tab.click("Save paper")
@@ -103,7 +103,7 @@ test "a paper that had no county has none for its deals to keep, so it offers no
   )
   tab.click("Edit Star")
   toggle(tab, "Ash")
-  expect tab.count(css(".moving")) == 0 and listed(tab, "own-deals") == "Moth"
+  expect tab.count(css(".moving")) == 0 and listed(tab, "moving-deals") == "Moth"
 }
 
 test "deals that stay put keep the territory as another tab last saved it" {

@@ -41,10 +41,10 @@ test "once another tab has saved, a tab with unsaved changes refuses more, and o
   expect tab.is_disabled("Undo") and stored_book(tab) == saved
 
   tab.click("Download a backup")
-  own = latest_backup(tab)
-  expect own.deals.size == 23
-  added = own.deals.values()[22]
-  expect (own.features[added.feature].name, own.papers[added.paper].name)
+  backup = latest_backup(tab)
+  expect backup.deals.size == 23
+  added = backup.deals.values()[22]
+  expect (backup.features[added.feature].name, backup.papers[added.paper].name)
     == ("Overdue", "Elk Eagle")
 }
 
@@ -186,9 +186,9 @@ data Held {
 data Model { saved: Version, tabs: List<Held> }
 
 fn Model.save(edit self, step: Step) {
-  (own, other) = (Int(step.side), 1 - Int(step.side))
-  version = copy @tabs[own].version
-  @tabs[own].is_unsaved = version != @saved and not step.has_room
+  (this, other) = (Int(step.side), 1 - Int(step.side))
+  version = copy @tabs[this].version
+  @tabs[this].is_unsaved = version != @saved and not step.has_room
   if version == @saved or not step.has_room { return }
   @saved = version
   @tabs[other] = if @tabs[other].is_unsaved {

@@ -40,21 +40,23 @@ table Ids | first: Int           | step: Int          | next: Int {
   spread  | -6000000000000000000 | 700000000000000000 | 4000000000000000000
 }
 
-fn Ids.moved(self, id: Int) -> Int { @first + @step * id }
+fn Ids.renumbered(self, id: Int) -> Int { @first + @step * id }
 
 fn Ids.given_to(self, saved: Saved) -> Saved {
   var made = Saved { next_id: @next }
-  for id, it in saved.counties { made.counties[CountyId(@moved(Int(id)))] = it }
-  for id, it in saved.features { made.features[FeatureId(@moved(Int(id)))] = it }
+  for id, it in saved.counties { made.counties[CountyId(@renumbered(Int(id)))] = it }
+  for id, it in saved.features { made.features[FeatureId(@renumbered(Int(id)))] = it }
   for id, it in saved.papers {
-    counties = it.counties.map(county => CountyId(@moved(Int(county))))
-    made.papers[PaperId(@moved(Int(id)))] = Paper { ..it, counties }
+    counties = it.counties.map(county => CountyId(@renumbered(Int(county))))
+    made.papers[PaperId(@renumbered(Int(id)))] = Paper { ..it, counties }
   }
 
   for id, it in saved.deals {
-    (feature, paper) = (FeatureId(@moved(Int(it.feature))), PaperId(@moved(Int(it.paper))))
-    counties = OwnCounties.of((it.counties else []).map(county => CountyId(@moved(Int(county)))))
-    made.deals[DealId(@moved(Int(id)))] = Deal { ..it, feature, paper, counties }
+    (feature, paper) =
+      (FeatureId(@renumbered(Int(it.feature))), PaperId(@renumbered(Int(it.paper))))
+    counties =
+      OwnCounties.of((it.counties else []).map(county => CountyId(@renumbered(Int(county)))))
+    made.deals[DealId(@renumbered(Int(id)))] = Deal { ..it, feature, paper, counties }
   }
 
   made

@@ -69,7 +69,7 @@ table Change     | asks: Bool {
   edit_feature   | false
   save_paper     | false
   rename_county  | false
-  move_county    | false
+  put_on_tile    | false
   remove_county  | false
   delete_deal    | true
   delete_feature | true
@@ -92,7 +92,7 @@ fn Change.clicks(self) -> List<Text> {
     :edit_feature => ["Edit Moth", "Save feature"]
     :save_paper => ["Edit Star", tile("Birch"), "Save paper"]
     :rename_county => ["Counties", county("Ash"), "Rename"]
-    :move_county => ["Counties", "Rearrange", county("Ash"), county("Birch")]
+    :put_on_tile => ["Counties", "Rearrange", county("Ash"), county("Birch")]
     :remove_county => ["Counties", county("Birch"), "Remove from the map"]
     :delete_deal => [place, css("[data-tip=Delete]"), "Delete deal"]
     :delete_feature => ["Edit Moth", "Delete…", "Delete feature"]
@@ -149,7 +149,7 @@ test "no change is made to a book that it wasn't decided on, and a second try ma
       expect tab.has_text(css(".toasts"), "Another tab has just changed the book")
 
       // Whatever was typed or ticked is still there.
-      again = if change.asks or change == :move_county { 2 } else { 1 }
+      again = if change.asks or change == :put_on_tile { 2 } else { 1 }
       click_each(tab, clicks[clicks.size - again..])
       expect tab.stored(:local, "book") != json.encode(newer)
       tab.close()

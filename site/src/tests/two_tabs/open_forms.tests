@@ -73,7 +73,7 @@ fn edit_field(tabs: (BrowserTab, BrowserTab), label: Str, it: Values, editors: E
   if editors.has(:there) { tabs.1.type(label, it.there) }
 }
 
-type Ending = kept | moved | removed
+type Ending = kept | changed | removed
 
 fn edit_a_deal(first_day: Editors, use: Editors, exclusivity: Editors, endings: (Ending, Ending)) {
   tabs = editing_a_deal()
@@ -82,15 +82,15 @@ fn edit_a_deal(first_day: Editors, use: Editors, exclusivity: Editors, endings: 
   edit_field(tabs, "First day", starts, first_day)
   edit_field(tabs, "Use", uses, use)
   var last = "2029-01-31"
-  for (tab, which, ending, moved_to) in [
+  for (tab, which, ending, new_last) in [
     (tabs.1, Tab.there, endings.1, "2031-01-31"),
     (tabs.0, Tab.here, endings.0, "2030-01-31"),
   ] {
     if exclusivity.has(which) { tab.click("Exclusive in this paper’s counties") }
-    if ending == :moved { tab.type("Last day", moved_to) }
+    if ending == :changed { tab.type("Last day", new_last) }
     if ending == :removed { tab.click("No end date") }
     if ending != :kept {
-      last = if ending == :moved { moved_to } else { "" }
+      last = if ending == :changed { new_last } else { "" }
     }
   }
 

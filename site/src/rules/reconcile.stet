@@ -3,12 +3,12 @@
 import ./ids { CountyId }
 import ./own_counties { are_same_counties }
 
-pub fn merged<T: Equal + Copy>(shown: T, was: T, now: T) -> T {
+pub fn reconciled<T: Equal + Copy>(shown: T, was: T, now: T) -> T {
   if shown == was { now } else { shown }
 }
 
 // The same for each item in a list.
-pub fn merged_items<T: Equal + Copy>(shown: [T], was: [T], now: [T]) -> List<T> {
+pub fn reconciled_items<T: Equal + Copy>(shown: [T], was: [T], now: [T]) -> List<T> {
   claim every item: T {
     is_edited = shown.has(item) != was.has(item)
     result.has(item) == if is_edited { shown.has(item) } else { now.has(item) }
@@ -19,8 +19,8 @@ pub fn merged_items<T: Equal + Copy>(shown: [T], was: [T], now: [T]) -> List<T> 
 }
 
 // The same for a deal's own counties, where none stands for following a paper that served
-// `territory`. If both tabs have given it its own, each county is merged by itself.
-pub fn merged_own_counties(
+// `territory`. If both tabs have given it its own, each county is reconciled by itself.
+pub fn reconciled_own_counties(
   shown: List<CountyId>?,
   was: List<CountyId>?,
   now: List<CountyId>?,
@@ -37,7 +37,7 @@ pub fn merged_own_counties(
   }
 
   if shown is some(mine) and now is some(theirs) {
-    return merged_items(mine, was else territory, theirs)
+    return reconciled_items(mine, was else territory, theirs)
   }
 
   if is_same_choice(shown, was) { now } else { shown }
