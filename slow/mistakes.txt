@@ -177,19 +177,19 @@ views/deal_dialog.stet tests/deals/form.tests
 - promise.deal != amending
 + amending is none or promise.paper != place.paper
 
-views/deal_dialog.stet tests/deals/form.tests
+state/deal_draft.stet tests/deals/form.tests
 - media: terms.media,
 + media: Media.print,
 
-views/deal_dialog.stet tests/deals/form.tests
+state/deal_draft.stet tests/deals/form.tests
 - is_exclusive: terms.is_exclusive,
 + is_exclusive: true,
 
-views/deal_dialog.stet tests/deals/form.tests
+state/deal_draft.stet tests/deals/form.tests
 - if last < first {
 + if last <= first {
 
-views/deal_dialog.stet tests/deals/form.tests
+state/deal_draft.stet tests/deals/form.tests
 - if @ending.is_open { end_of_time } else { @ending.last }
 + if @ending.is_open { some(@ending.last else end_of_time) } else { @ending.last }
 
@@ -281,12 +281,12 @@ views/paper_panel.stet tests/papers/saved_as_shown.tests
 -         on.mousedown={@warned_of = @started}\n
 + 
 
-state/territory.stet tests/papers/saved_as_shown.tests
-- @checked_in.county_spelled(name)
+state/other_tabs.stet tests/papers/saved_as_shown.tests
+- before.county_spelled(name)
 + store.book.county_spelled(name)
 
-state/territory.stet tests/papers/saved_as_shown.tests
--   @checked_in = store.book\n
+state/other_tabs.stet tests/papers/saved_as_shown.tests
+-     @before = store.book\n
 + 
 
 state/territory.stet tests/papers/saved_as_shown.tests
@@ -309,7 +309,7 @@ views/deal_dialog.stet tests/deals/form.tests
 - book.amend(id, deal.terms,
 + book.amend(id, Terms { ..deal.terms, media: :print },
 
-views/deal_dialog.stet tests/deals/form.tests
+state/deal_draft.stet tests/deals/form.tests
 - is_exclusive: @is_exclusive })
 + is_exclusive: @is_exclusive and @media != :online })
 
@@ -385,7 +385,7 @@ state/store.stet tests/two_tabs/ids.tests
 - { restore(history.step_back(@book)) }
 + {\n    earlier = history.step_back(@book)\n    saving.save(newest => newest = copy earlier)\n  }
 
-views/deal_dialog.stet tests/two_tabs/open_forms.tests
+state/deal_draft.stet tests/two_tabs/open_forms.tests
 - ending: reconciled(@ending, was.ending, now.ending),
 + ending: @ending,
 
@@ -437,9 +437,9 @@ views/deal_dialog.stet tests/deals/ticking_counties.tests
 - counties: @choices, terms }, @others)
 + counties: @ticked else @choices, terms }, @others)
 
-views/deal_dialog.stet tests/two_tabs/ticked_counties.tests
-- before.counties.map(own => as_now(own)),
-+ before.counties,
+state/deal_draft.stet tests/two_tabs/ticked_counties.tests
+- was.counties.map(own => counties_now(own, before)),
++ was.counties,
 
 views/cell_panel.stet tests/deals/selling_where_clear.tests
 - (desk.offer.terms(), as_own(cell.clear))

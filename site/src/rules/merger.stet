@@ -137,12 +137,3 @@ pub fn merged_into(gone: CountyId, before: Book, after: Book) -> CountyId? {
 
   if Set.of(gained).size == 1 { gained[0] } else { none }
 }
-
-// Some counties of `before`, as they are `after`. One that has gone without a trace is left out.
-pub fn counties_now(counties: [CountyId], before: Book, after: Book) -> List<CountyId> {
-  counties.filter_map(id => if after.counties.has(id) {
-    id
-  } else {
-    merged_into(id, before, after)
-  })
-}

@@ -7,10 +7,10 @@ import ../rules/county_names { CountyKey, county_key, read_counties }
 import ../rules/ids { PaperId }
 import ../rules/impact { Impact, impact_of }
 import ../rules/reconcile { reconciled, reconciled_items }
-import ../rules/merger { merged_into }
 import ../rules/moving { Moving }
 import ../rules/names { is_same_name, tidy }
 import ./clock
+import ./other_tabs { county_names_now, watch_book }
 import ./store
 
 // A new paper has no id. Its counties go by name, since some may not be in the book yet.
@@ -85,34 +85,20 @@ fn keep(next: Draft) {
   @edited = if is_unchanged { none } else { Draft { ..next, counties } }
 }
 
-// The book as it was when the draft was last checked against it.
-var checked_in = store.book
+live watcher = watch_book(on.change: reconcile(value))
 
-// Saving would otherwise take back another tab's change to the paper, or add a county that's been
-// renamed or merged as a new one. Either could hide a clash.
-task follow_the_book {
-  restart on store.book
-
+fn reconcile(before: Book) {
   if @draft is some(it) {
-    (was, now) = (as_saved_in(@checked_in, it.paper), saved_draft(it.paper))
-    keep(Draft {
-      ..it,
-      name: reconciled(it.name, was.name, now.name),
-      counties: reconciled_items(names_now(it.counties), names_now(was.counties), now.counties),
-    })
+    (was, now) = (as_saved_in(before, it.paper), saved_draft(it.paper))
+    counties = reconciled_items(
+      county_names_now(it.counties, before),
+      county_names_now(was.counties, before),
+      now.counties,
+    )
+    keep(Draft { ..it, name: reconciled(it.name, was.name, now.name), counties })
   } else if @edited.take() is not none {
     toasts.show("Another tab has removed the paper that you were editing.", kind: :error)
   }
-
-  @checked_in = store.book
-}
-
-fn names_now(counties: [Text]) -> List<Text> {
-  counties.map(name => {
-    id = @checked_in.county_spelled(name) else return name
-    if store.book.counties.get(id) is some(county) { return county.name }
-    store.book.counties[merged_into(id, @checked_in, store.book) else return name].name
-  })
 }
 
 // Adds the counties that were typed or pasted, or else changes nothing and says why.

@@ -1,54 +1,17 @@
 // The form for a new deal, or for changing one.
-import time { Date }
 import widgets/dialog
 import ../rules/book { Deal }
-import ../rules/calendar { end_of_time, is_plausible }
 import ../rules/cell { Place }
 import ../rules/clash { Right, broken_by, clashing_counties }
 import ../rules/ids { CountyId, DealId }
-import ../rules/reconcile { reconciled, reconciled_own_counties }
-import ../rules/merger { counties_now }
 import ../rules/own_counties { OwnCounties, as_own, once_each }
 import ../rules/terms { Media, Terms }
+import ../state/deal_draft { DealDraft, Entry, TermsDraft }
+import ../state/other_tabs { watch_book }
 import ../state/store
-import ../wording { counties_text, place_text, year_advice }
+import ../wording { place_text }
 import ./deal_check { DealCheck, SaveButtons }
 import ./deal_counties { DealCounties }
-
-type Entry<T> = complete(T) | incomplete(Text)
-
-// The last day is kept while "No end date" is ticked, in case that was a slip.
-data Ending { last: Date?, is_open: Bool }
-data Form { first: Date?, ending: Ending, media: Media, is_exclusive: Bool }
-
-fn form_for(terms: Terms) -> Form {
-  is_open = terms.is_open_ended()
-  Form {
-    first: terms.first,
-    ending: Ending { last: if is_open { none } else { terms.last }, is_open },
-    media: terms.media,
-    is_exclusive: terms.is_exclusive,
-  }
-}
-
-fn Form.follow(edit self, was: Form, now: Form) {
-  self = Form {
-    first: reconciled(@first, was.first, now.first),
-    ending: reconciled(@ending, was.ending, now.ending),
-    media: reconciled(@media, was.media, now.media),
-    is_exclusive: reconciled(@is_exclusive, was.is_exclusive, now.is_exclusive),
-  }
-}
-
-fn Form.entry(self) -> Entry<Terms> {
-  first = @first else return :incomplete("Give the first day.")
-  ending = if @ending.is_open { end_of_time } else { @ending.last }
-  last = ending else return :incomplete("Give the last day, or tick “No end date”.")
-  if not is_plausible(first, last) { return :incomplete(year_advice) }
-
-  if last < first { return :incomplete("The last day is before the first.") }
-  :complete(Terms { first, last, media: @media, is_exclusive: @is_exclusive })
-}
 
 // `amending` is the deal to change, or none for a new one.
 pub view DealDialog(
@@ -58,46 +21,11 @@ pub view DealDialog(
   counties: OwnCounties?,
   on.close,
 ) {
-  var form = form_for(initial)
-  var ticked: List<CountyId>? = counties
-  var was = initial
+  var draft = DealDraft { terms: TermsDraft(initial), ticked: counties }
+  live watcher = watch_book(on.change: @draft.reconcile(amending, value))
 
-  task follow_other_tabs {
-    run while amending is not none
-    restart on initial
-
-    @form.follow(form_for(@was), form_for(initial))
-    @was = initial
-  }
-
-  // The book as it was when the ticks were last checked against it.
-  var checked_in = store.book
-
-  // Counties that were ticked when they left the map, in words.
-  var lost: Text? = none
-
-  fn as_now(named: [CountyId]) -> List<CountyId> { counties_now(named, @checked_in, store.book) }
-
-  task follow_the_counties {
-    restart on store.book
-
-    gone = (@ticked else []).filter(county => not store.book.counties.has(county))
-    if not gone.is_empty() { @lost = counties_text(@checked_in, gone) }
-    @ticked = @ticked.map(own => as_now(own))
-    if amending is some(id)
-        and @checked_in.deals.get(id) is some(before)
-        and store.book.deals.get(id) is some(saved) {
-      @ticked = reconciled_own_counties(
-        @ticked,
-        before.counties.map(own => as_now(own)),
-        saved.counties,
-        as_now(@checked_in.papers[before.paper].counties),
-      )
-    }
-
-    @checked_in = store.book
-  }
-
+  // This spares working out the choices again when only the terms have changed.
+  live ticked = @draft.ticked
   live territory: List<CountyId> = store.book.papers.get(place.paper)?.counties else []
 
   // A tick stays even if another tab drops that county from the paper, as a saved one would.
@@ -105,13 +33,13 @@ pub view DealDialog(
     .filter(county => store.book.counties.has(county))
   live others = store.promises.filter(promise => promise.deal != amending)
 
-  live clashing: List<CountyId> = if @form.entry() is :complete(terms) {
+  live clashing: List<CountyId> = if @draft.terms.entry() is :complete(terms) {
     clashing_counties(Right { feature: place.feature, counties: @choices, terms }, @others)
   } else {
     []
   }
 
-  live entry: Entry<Deal> = match @form.entry() {
+  live entry: Entry<Deal> = match @draft.terms.entry() {
     :complete(terms) => deal_on(terms)
     :incomplete(problem) => :incomplete(problem)
   }
@@ -138,21 +66,27 @@ pub view DealDialog(
     <form on.submit={save()}>
       <h2>{place_text(store.book, place)}</h2>
       <div class="dates">
-        <label>"First day" <input type="date" value={edit @form.first}/></label>
+        <label>"First day" <input type="date" value={edit @draft.terms.first}/></label>
         <label>
           "Last day"
-          <input type="date" disabled={@form.ending.is_open} value={edit @form.ending.last}/>
+          <input
+            type="date"
+            disabled={@draft.terms.ending.is_open}
+            value={edit @draft.terms.ending.last}
+          />
         </label>
       </div>
-      <label><input type="checkbox" checked={edit @form.ending.is_open}/>"No end date"</label>
+      <label>
+        <input type="checkbox" checked={edit @draft.terms.ending.is_open}/>"No end date"
+      </label>
       <label>
         "Use"
-        <select value={edit @form.media}>
+        <select value={edit @draft.terms.media}>
           for choice in Media.all { <option value={choice.name}>{choice.label}</option> }
         </select>
       </label>
       <label>
-        <input type="checkbox" checked={edit @form.is_exclusive}/>
+        <input type="checkbox" checked={edit @draft.terms.is_exclusive}/>
         if @ticked is none {
           "Exclusive in this paper’s counties"
         } else {
@@ -160,12 +94,12 @@ pub view DealDialog(
         }
       </label>
       <DealCounties
-        ticked={edit @ticked}
+        ticked={edit @draft.ticked}
         initial={counties else @territory}
         choices={@choices}
         clashing={@clashing}
       />
-      if @lost is some(names) {
+      if @draft.lost is some(names) {
         <p class="warning" role="alert">"The map no longer has {names}, so check the ticks."</p>
       }
       match @entry {
