@@ -366,8 +366,8 @@ rules/book/counties.stet prove
 + 
 
 rules/book/counties.stet prove
-- if @other_county_named(name, id) is not none { fail NameTaken {} }
-+ if @other_county_named(name, id) is not none and name.size < 60 { fail NameTaken {} }
+- == key) { fail NameTaken {} }
++ == key) and name.size < 60 { fail NameTaken {} }
 
 rules/impact.stet prove
 - (reaches_beyond(was, now) or reaches_beyond(now, was))

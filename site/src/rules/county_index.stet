@@ -1,6 +1,6 @@
 // Finds counties by name. Working out a name's key is slow, so that's done once for each county.
 import ./book { County }
-import ./county_names { CountyKey, county_key }
+import ./county_names { CountyKey, county_key, kept_name }
 import ./ids { CountyId }
 import ./names { is_same_name }
 
@@ -13,7 +13,9 @@ pub type CountyIndex {
   claim every key, alike in @by_key {
     not alike.is_empty() and every id in alike { @names.has(id) and county_key(@names[id]) == key }
   }
-  claim every _, name in @names { @by_spelling.has(name) and @by_key.has(county_key(name)) }
+  claim every id, name in @names {
+    @by_spelling.has(name) and @by_key.get(county_key(name)) is some(alike) and alike.has(id)
+  }
 
 // Whether the index has just these counties, under the names that they have.
 pub spec fn is_index_of(index: CountyIndex, counties: Map<CountyId, County>) -> Bool {
@@ -53,6 +55,23 @@ pub fn CountyIndex.named(self, name: Str) -> CountyId? {
   if @spelled(name) is some(id) { return id }
   alike = try @by_key.get(county_key(name))
   alike.first_where(id => is_same_name(@names[id], name)) else alike.first()
+}
+
+// A county other than `id` that has this name.
+pub fn CountyIndex.other_named(self, name: Str, id: CountyId) -> CountyId? {
+  spec wanted = county_key(kept_name(name))
+  claim if result is some(other) {
+    other != id and @names.has(other) and county_key(@names[other]) == wanted
+  } else {
+    every other_id, other in @names { other_id == id or county_key(other) != wanted }
+  }
+
+  kept = kept_name(name)
+  closest = try @named(kept)
+  if closest != id { return closest }
+
+  // A saved book may have the county twice.
+  @by_key[county_key(kept)].first_where(other => other != id)
 }
 
 // The county that has just this name, letter for letter.

@@ -118,10 +118,9 @@ pub fn Merger.new(before: Book, gone: CountyId, into: CountyId) -> Merger {
   Merger { gone, into, before, after, started }
 }
 
-// The county that `gone` was merged into, as far as two versions of a book can tell. It has the
-// same name, or else it's the only county that has been gained by the papers and deals that had it.
+// The county that `gone` was merged into, as far as two versions of a book can tell without their
+// names. It's the only one that has been gained by the papers and deals that had `gone`.
 pub fn merged_into(gone: CountyId, before: Book, after: Book) -> CountyId? {
-  if after.county_named(before.counties[gone].name) is some(twin) { return twin }
   var gained = List<CountyId>()
   for id, was in before.papers {
     if was.counties.has(gone) and after.papers.get(id) is some(paper) {

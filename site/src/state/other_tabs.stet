@@ -22,7 +22,9 @@ pub helper watch_book(on.change: Book) {
 
 // What a county of `before` has become. That's none if it has gone without a trace.
 fn county_now(id: CountyId, before: Book) -> CountyId? {
-  if store.book.counties.has(id) { id } else { merged_into(id, before, store.book) }
+  if store.book.counties.has(id) { return id }
+  if store.county_index.named(before.counties[id].name) is some(twin) { return twin }
+  merged_into(id, before, store.book)
 }
 
 // A deal goes by ids, so a county that has gone without a trace is left out.

@@ -73,7 +73,7 @@ view RenameForm(id: CountyId, saved: Str) {
     names = read_counties(typed) catch stray { return :refused("{stray}") }
     if names.size > 1 { return :refused("That names more than one county.") }
     next = names.first() else return :unchanged
-    if store.book.other_county_named(next, id) is some(other) { :into(other) } else { :to(next) }
+    if store.county_index.other_named(next, id) is some(other) { :into(other) } else { :to(next) }
   }
 
   fn rename() {

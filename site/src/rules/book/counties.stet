@@ -1,7 +1,7 @@
 // Finding a county by its name, and adding, renaming or removing one.
 part of book
 
-// The county that has just this name, letter for letter.
+// The county that has just this name, letter for letter. A CountyIndex matches other spellings.
 pub fn Book.county_spelled(self, name: Str) -> CountyId? {
   claim if result is some(id) { @counties.get(id)?.name == name }
   claim if result is none {
@@ -13,23 +13,6 @@ pub fn Book.county_spelled(self, name: Str) -> CountyId? {
   }
 
   none
-}
-
-// To look up many names, keep a CountyIndex.
-pub fn Book.county_named(self, name: Str) -> CountyId? {
-  claim if result is some(id) {
-    @counties.has(id) and county_key(@counties[id].name) == county_key(name)
-  }
-
-  claim if result is none {
-    every _, county in @counties { county_key(county.name) != county_key(name) }
-  }
-
-  claim if @county_spelled(name) is some(id) { result == id }
-
-  // Most names are the book's own, and this spares reading every county's.
-  if @county_spelled(name) is some(id) { return id }
-  CountyIndex(@counties).named(name)
 }
 
 // Whether a county of `book` is the one that was asked for by this name. A name that a county had
@@ -80,25 +63,12 @@ pub fn Book.add_county(
 // A county can't be given a name that another has.
 pub data NameTaken {}
 
-// A county other than `id` that has this name.
-pub fn Book.other_county_named(self, name: Str, id: CountyId) -> CountyId? {
-  spec wanted = county_key(kept_name(name))
-  claim if result is some(other) {
-    other != id and @counties.has(other) and county_key(@counties[other].name) == wanted
-  } else {
-    every other_id, other in @counties { other_id == id or county_key(other.name) != wanted }
+pub fn Book.rename_county(edit self, id: CountyId, name: Str) {
+  spec is_taken = any other_id, other in old @counties {
+    other_id != id and county_key(other.name) == county_key(kept_name(name))
   }
 
-  closest = try @county_named(kept_name(name))
-  if closest != id { return closest }
-
-  // A saved book may have the county twice.
-  key = county_key(kept_name(name))
-  @counties.keys().first_where(other => other != id and county_key(@counties[other].name) == key)
-}
-
-pub fn Book.rename_county(edit self, id: CountyId, name: Str) {
-  claim succeeds == ((old @counties).has(id) and (old self).other_county_named(name, id) is none)
+  claim succeeds == ((old @counties).has(id) and not is_taken)
   claim if fails { identical(self, old self) } else { @counties[id].name == kept_name(name) }
   claim every other: CountyId {
     other == id or @counties.get(other) == (old @counties).get(other)
@@ -113,7 +83,8 @@ pub fn Book.rename_county(edit self, id: CountyId, name: Str) {
     }
   }
 
-  if @other_county_named(name, id) is not none { fail NameTaken {} }
+  key = county_key(kept_name(name))
+  if @counties.any((other, it) => other != id and county_key(it.name) == key) { fail NameTaken {} }
   edit county = @counties.get(id) else fail Gone {}
   county.name = kept_name(name)
 }

@@ -1,6 +1,7 @@
 // The territory that's saved is the one that's shown, whatever happens while it's being edited.
 import json
 import test_tabs { BrowserTab, css, open_tab }
+import ../../rules/county_index { CountyIndex }
 import ../driving {
   begin_paper, chips, county_field, editing, open_backup, open_book, rename_county, served,
   stored_book, tile, toggle,
@@ -280,7 +281,7 @@ fn Model.follow(edit self, step: Step, tab: BrowserTab) {
       book.save_paper(book.papers.keys()[Int(paper)], paper.name, @names(@saved[Int(paper)]))
       @write(book, tab)
     }
-    :respell_elsewhere(county) => if book.county_named(@name(county)) is some(id) {
+    :respell_elsewhere(county) => if CountyIndex(book.counties).named(@name(county)) is some(id) {
       if not @respelled.add(county) { _ = @respelled.swap_remove(county) }
       book.rename_county(id, @name(county))
       @write(book, tab)
