@@ -118,8 +118,8 @@ views/bundle_panel.stet tests/bundles/trying_and_signing.tests
 + {if cell.shade == :sold { "Available" } else { verdict_text(cell.verdict) }}
 
 views/cell_editor.stet tests/deals/typed_terms.tests
-- broken_by(right, store.promises)
-+ broken_by(right, store.promises.filter(it => it.paper != place.paper))
+- others={store.promises}
++ others={store.promises.filter(it => it.paper != place.paper)}
 
 views/cell_editor.stet tests/deals/typed_terms.tests
 - read_deal(@typed, desk.offer,

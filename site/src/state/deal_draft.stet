@@ -9,7 +9,8 @@ import ../wording { counties_text, year_advice }
 import ./other_tabs { counties_now }
 import ./store
 
-pub type Entry<T> = complete(T) | incomplete(Text)
+// What has been typed or filled in for a deal, or else why that can't be saved.
+pub type Entry<T> = complete(T) | refused(Text)
 
 // The last day is kept while "No end date" is ticked, in case that was a slip.
 pub data Ending { last: Date?, is_open: Bool }
@@ -26,12 +27,12 @@ pub fn TermsDraft.new(terms: Terms) -> TermsDraft {
 }
 
 pub fn TermsDraft.entry(self) -> Entry<Terms> {
-  first = @first else return :incomplete("Give the first day.")
+  first = @first else return :refused("Give the first day.")
   ending = if @ending.is_open { end_of_time } else { @ending.last }
-  last = ending else return :incomplete("Give the last day, or tick “No end date”.")
-  if not is_plausible(first, last) { return :incomplete(year_advice) }
+  last = ending else return :refused("Give the last day, or tick “No end date”.")
+  if not is_plausible(first, last) { return :refused(year_advice) }
 
-  if last < first { return :incomplete("The last day is before the first.") }
+  if last < first { return :refused("The last day is before the first.") }
   :complete(Terms { first, last, media: @media, is_exclusive: @is_exclusive })
 }
 

@@ -10,7 +10,7 @@ import ../state/trial
 import ../wording {
   county_count_text, date_text, no_start_text, overlap_text, terms_text, verdict_text,
 }
-import ./parts { ClearCounties, PanelHeader, PaperLink }
+import ./parts { ClearCounties, FeatureAtPaper, PanelHeader }
 
 pub view BundlePanel() {
   <PanelHeader kicker="What if" title="Try a bundle"/>
@@ -62,18 +62,10 @@ view Outcome(tried: Bundle) {
       <h3>"It would break {trial.broken.size.with_noun("promise", "promises")}"</h3>
       <ul class="notes">
         for promise in trial.broken {
-          feature = promise.right.feature
+          offered = @pitch.right(promise.right.feature, tried.offer.start)
           <li class="note clash">
-            <span>
-              <strong>{store.book.features[feature].name}</strong> " at "
-              <PaperLink book={store.book} promise={promise}/>
-            </span>
-            <small>
-              {overlap_text(
-                store.book,
-                overlap(@pitch.right(feature, tried.offer.start), promise.right),
-              )}
-            </small>
+            <FeatureAtPaper book={store.book} promise={promise}/>
+            <small>{overlap_text(store.book, overlap(offered, promise.right))}</small>
           </li>
         }
       </ul>

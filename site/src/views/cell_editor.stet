@@ -2,25 +2,23 @@
 import widgets/floating
 import ../rules/book { Deal }
 import ../rules/cell { Place }
-import ../rules/clash { broken_by }
+import ../state/deal_draft { Entry }
 import ../state/desk
 import ../state/store
 import ../typed_counties { read_deal }
 import ../wording { place_text, terms_text }
-import ./deal_check { DealCheck, SaveButtons }
+import ./deal_check { CheckAndSave }
 import ./grid_cell { cell_id }
 import ./parts { OnlyIn }
 
-type Reading = understood(Deal) | refused(Text)
-
 pub view CellEditor(place: Place, initial: Str, on.close) {
   var typed: Text = initial
-  live reading = Reading.understood(read_deal(@typed, desk.offer, place, store.book)) catch e {
-    Reading.refused(e.why)
+  live entry = Entry<Deal>.complete(read_deal(@typed, desk.offer, place, store.book)) catch e {
+    Entry<Deal>.refused(e.why)
   }
 
   fn save() {
-    :understood(deal) = copy @reading else return
+    :complete(deal) = copy @entry else return
     if store.change("Deal added.", book => { book.sign(deal) }) { on.close() }
   }
 
@@ -64,7 +62,7 @@ pub view CellEditor(place: Place, initial: Str, on.close) {
         value={edit @typed}
         on.paste={paste(event)}
       />
-      match @reading {
+      match @entry {
         :refused(why) => {
           <p class="reading muted" role="status">{why}</p>
           <p class="muted">"For example: " <code>"6/1/27 for 2 years, print, exclusive"</code></p>
@@ -75,21 +73,17 @@ pub view CellEditor(place: Place, initial: Str, on.close) {
             <code>"only in"</code>
             ", and some counties."
           </p>
-          <SaveButtons can_save={false} has_clash={false} on.cancel={on.close()}/>
         }
-        :understood(deal) => {
-          right = store.book.right_for(deal)
-          broken = broken_by(right, store.promises)
+        :complete(deal) => {
           <p class="reading" role="status">
             <strong>{terms_text(deal.terms)}</strong> <OnlyIn
               book={store.book}
               counties={deal.counties}
             />
           </p>
-          <DealCheck right={right} broken={broken}/>
-          <SaveButtons can_save={true} has_clash={not broken.is_empty()} on.cancel={on.close()}/>
         }
       }
+      <CheckAndSave entry={@entry} others={store.promises} on.cancel={on.close()}/>
     </form>
   </floating.Panel>
 }

@@ -6,7 +6,7 @@ import ../state/panel
 import ../state/store
 import ../wording { counties_text, terms_text }
 import ./merge_dialog { MergeDialog }
-import ./parts { OnlyIn, PanelHeader, PaperLink }
+import ./parts { FeatureAtPaper, OnlyIn, PanelHeader }
 
 pub view CountyPanel(id: CountyId) {
   live papers = store.book.papers_in(id)
@@ -44,10 +44,7 @@ pub view CountyPanel(id: CountyId) {
       <ul class="notes">
         for deal in @deals {
           <li class="note">
-            <span>
-              <strong>{store.book.features[deal.right.feature].name}</strong> " at "
-              <PaperLink book={store.book} promise={deal}/>
-            </span>
+            <FeatureAtPaper book={store.book} promise={deal}/>
             <small>{terms_text(deal.right.terms)}</small>
             <OnlyIn book={store.book} counties={deal.own_counties()}/>
           </li>

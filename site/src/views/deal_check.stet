@@ -1,10 +1,35 @@
 // What a deal that's being entered would do to the promises already made.
 import icons { Icon }
-import ../rules/clash { Promise, Right, overlap }
+import ../rules/book { Deal }
+import ../rules/clash { Promise, Right, broken_by, overlap }
+import ../state/deal_draft { Entry }
 import ../state/store
 import ../wording { overlap_text, rights_text }
 
-pub view DealCheck(right: Right, broken: [Promise]) {
+// The end of a form for a deal: what it would break among `others`, and the buttons. If the check
+// `is_announced`, a screen reader says it whenever it changes.
+pub view CheckAndSave(
+  entry: Entry<Deal>,
+  others: [Promise],
+  is_announced: Bool = false,
+  on.cancel,
+) {
+  match entry {
+    :refused(_) => <SaveButtons can_save={false} has_clash={false} on.cancel={on.cancel()}/>
+    :complete(deal) => {
+      right = store.book.right_for(deal)
+      broken = broken_by(right, others)
+      if is_announced {
+        <div role="status"><DealCheck right={right} broken={broken}/></div>
+      } else {
+        <DealCheck right={right} broken={broken}/>
+      }
+      <SaveButtons can_save={true} has_clash={not broken.is_empty()} on.cancel={on.cancel()}/>
+    }
+  }
+}
+
+view DealCheck(right: Right, broken: [Promise]) {
   if broken.is_empty() {
     <p class="all-clear"><Icon name={icons.check}/>"Breaks no promise."</p>
   } else {
@@ -22,7 +47,7 @@ pub view DealCheck(right: Right, broken: [Promise]) {
   }
 }
 
-pub view SaveButtons(can_save: Bool, has_clash: Bool, on.cancel) {
+view SaveButtons(can_save: Bool, has_clash: Bool, on.cancel) {
   <footer>
     <button type="button" on.click={on.cancel()}>"Cancel"</button>
     <button class={if has_clash { "danger" } else { "primary" }} disabled={not can_save}>

@@ -2,7 +2,7 @@
 import widgets/dialog
 import ../rules/book { Deal }
 import ../rules/cell { Place }
-import ../rules/clash { Right, broken_by, clashing_counties }
+import ../rules/clash { Right, clashing_counties }
 import ../rules/ids { CountyId, DealId }
 import ../rules/own_counties { OwnCounties, as_own, once_each }
 import ../rules/terms { Media, Terms }
@@ -10,7 +10,7 @@ import ../state/deal_draft { DealDraft, Entry, TermsDraft }
 import ../state/other_tabs { watch_book }
 import ../state/store
 import ../wording { place_text }
-import ./deal_check { DealCheck, SaveButtons }
+import ./deal_check { CheckAndSave }
 import ./deal_counties { DealCounties }
 
 // `amending` is the deal to change, or none for a new one.
@@ -41,13 +41,13 @@ pub view DealDialog(
 
   live entry: Entry<Deal> = match @draft.terms.entry() {
     :complete(terms) => deal_on(terms)
-    :incomplete(problem) => :incomplete(problem)
+    :refused(problem) => :refused(problem)
   }
 
   fn deal_on(terms: Terms) -> Entry<Deal> {
     chosen = @ticked else return :complete(place.deal(terms, none))
     own = as_own(@choices.filter(county => chosen.has(county)))
-      else return :incomplete("Tick at least one county.")
+      else return :refused("Tick at least one county.")
     :complete(place.deal(terms, own))
   }
 
@@ -102,18 +102,8 @@ pub view DealDialog(
       if @draft.lost is some(names) {
         <p class="warning" role="alert">"The map no longer has {names}, so check the ticks."</p>
       }
-      match @entry {
-        :incomplete(problem) => {
-          <p class="problem" role="status">{problem}</p>
-          <SaveButtons can_save={false} has_clash={false} on.cancel={on.close()}/>
-        }
-        :complete(deal) => {
-          right = store.book.right_for(deal)
-          broken = broken_by(right, @others)
-          <div role="status"><DealCheck right={right} broken={broken}/></div>
-          <SaveButtons can_save={true} has_clash={not broken.is_empty()} on.cancel={on.close()}/>
-        }
-      }
+      if @entry is :refused(problem) { <p class="problem" role="status">{problem}</p> }
+      <CheckAndSave entry={@entry} others={@others} is_announced={true} on.cancel={on.close()}/>
     </form>
   </dialog.AlertDialog>
 }

@@ -3,7 +3,7 @@ import icons { Icon }
 import widgets/dialog
 import ../rules/merger { Merger }
 import ../state/store
-import ../wording { overlap_text }
+import ./parts { ClashItem }
 
 pub view MergeDialog(merger: Merger, on.close) {
   // The list is only true of the book that it was worked out from.
@@ -15,7 +15,6 @@ pub view MergeDialog(merger: Merger, on.close) {
 
   gone = merger.before.counties[merger.gone].name
   into = merger.before.counties[merger.into].name
-  book = merger.after
 
   <dialog.AlertDialog class="merge" aria-label="Merge counties" on.close={on.close()}>
     <h2>"Merge “{gone}” into “{into}”?"</h2>
@@ -28,13 +27,7 @@ pub view MergeDialog(merger: Merger, on.close) {
       <h3>"This starts {merger.started.size.with_noun("clash", "clashes")}"</h3>
       <ul class="notes" aria-label="New clashes">
         for clash in merger.started key clash.deals() {
-          <li class="note clash">
-            <strong>{book.features[clash.older.right.feature].name}</strong>
-            <span>
-              "{book.papers[clash.older.paper].name} and {book.papers[clash.newer.paper].name}"
-            </span>
-            <small>{overlap_text(book, clash.contested())}</small>
-          </li>
+          <ClashItem book={merger.after} clash={clash} has_links={false}/>
         }
       </ul>
     }

@@ -7,7 +7,7 @@ import ../state/saving
 import ../state/store
 import ../wording { date_text, rights_text }
 import ./book_dialog { replace_book }
-import ./parts { ClashItem, OnlyIn, PaperLink }
+import ./parts { ClashItem, FeatureAtPaper, OnlyIn }
 
 pub view Overview() {
   if saving.is_untouched_sample {
@@ -94,10 +94,7 @@ view EndingSoon() {
     <ul class="notes">
       for promise in @ending[..min(@ending.size, most_listed)] {
         <li class="note">
-          <span>
-            <strong>{store.book.features[promise.right.feature].name}</strong> " at "
-            <PaperLink book={store.book} promise={promise}/>
-          </span>
+          <FeatureAtPaper book={store.book} promise={promise}/>
           <small>
             "{rights_text(promise.right.terms)}, through {date_text(promise.right.terms.last)}"
           </small>

@@ -26,6 +26,13 @@ pub view PaperLink(book: Book, promise: Promise) {
   </button>
 }
 
+pub view FeatureAtPaper(book: Book, promise: Promise) {
+  <span>
+    <strong>{book.features[promise.right.feature].name}</strong> " at "
+    <PaperLink book={book} promise={promise}/>
+  </span>
+}
+
 // Nothing is said of a deal that follows its paper.
 pub view OnlyIn(book: Book, counties: OwnCounties?) {
   own = counties else return
@@ -48,13 +55,18 @@ pub view ClearCounties(
   </div>
 }
 
-pub view ClashItem(book: Book, clash: Clash) {
+// A link opens a cell behind any dialog, so a clash that's listed in one has none.
+pub view ClashItem(book: Book, clash: Clash, has_links: Bool = true) {
   <li class="note clash">
     <strong>{book.features[clash.older.right.feature].name}</strong>
     <span>
-      <PaperLink book={book} promise={clash.older}/>
-      " and "
-      <PaperLink book={book} promise={clash.newer}/>
+      if has_links {
+        <PaperLink book={book} promise={clash.older}/>
+        " and "
+        <PaperLink book={book} promise={clash.newer}/>
+      } else {
+        "{book.papers[clash.older.paper].name} and {book.papers[clash.newer.paper].name}"
+      }
     </span>
     <small>{overlap_text(book, clash.contested())}</small>
   </li>
