@@ -97,7 +97,7 @@ state/trial.stet tests/grid/against_a_model.tests
 - it.paper == place.paper and it.features
 + it.features
 
-views/book_dialog.stet tests/saving/backups.tests
+state/backups.stet tests/saving/backups.tests
 - json.encode(store.book)
 + json.encode(sample_book(clock.today))
 
@@ -126,8 +126,8 @@ views/cell_editor.stet tests/deals/typed_terms.tests
 + read_deal(@typed, {\n    var paper = desk.offer\n    paper.media = :print\n    paper\n  },
 
 views/cell_panel.stet tests/deals/form.tests
-- start = cell.verdict.start(desk.offer) else desk.offer.start
-+ start = desk.offer.start
+- desk.first_clear_terms(place)
++ desk.offer.terms()
 
 views/cell_panel.stet tests/grid/against_a_model.tests
 -   verdict = cell.verdict\n
@@ -217,11 +217,11 @@ views/grid_cell.stet tests/grid/against_a_model.tests
 - class="plain cell shade-{cell.shade.name}"
 + class="plain cell shade-{if cell.shade == :clash { "sold" } else { cell.shade.name }}"
 
-views/grid_cell.stet tests/grid/against_a_model.tests
-- deal.right.terms.last >= desk.offer.start }
-+ deal.right.terms.last > desk.offer.start }
+state/desk.stet tests/grid/against_a_model.tests
+- deal.right.terms.last >= @offer.start }
++ deal.right.terms.last > @offer.start }
 
-views/grid_cell.stet tests/grid/against_a_model.tests
+state/desk.stet tests/grid/against_a_model.tests
 - is_current(deal) or not rivals_of(deal, promises).is_empty()
 + is_current(deal) and not rivals_of(deal, promises).is_empty()
 

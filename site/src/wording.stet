@@ -19,6 +19,12 @@ pub table unsaved_text(is_out_of_date: Bool) -> Str {
   true  => "This tab’s book is out of date, since another tab has saved. It may miss a clash, and can’t be changed. Its own changes aren’t saved, so download a backup."
 }
 
+pub fn contents_text(book: Book) -> Text {
+  features = book.features.size.with_noun("feature", "features")
+  papers = book.papers.size.with_noun("paper", "papers")
+  "{features}, {papers} and {book.deals.size.with_noun("deal", "deals")}"
+}
+
 fn month_text(date: Date) -> Str { time.month_names[date.month - 1].first_bytes(3) }
 
 pub fn date_text(date: Date) -> Text { "{month_text(date)} {date.day}, {date.year}" }
@@ -83,10 +89,16 @@ pub fn alphabetical(book: Book, counties: [CountyId]) -> List<CountyId> {
   counties.sorted_by(id => text_search.fold(book.counties[id].name))
 }
 
-// Two deals in a cell may differ in nothing but their counties.
+// This names any counties of its own, since two deals in a cell may differ in nothing else.
 pub fn deal_text(book: Book, deal: Promise) -> Text {
   own = deal.own_counties() else return terms_text(deal.right.terms)
   "{terms_text(deal.right.terms)}, only in {counties_text(book, own)}"
+}
+
+// This only counts them, as its cell does. It's for the cell's label, which has all its deals.
+fn counted_deal_text(deal: Promise) -> Text {
+  own = deal.own_counties() else return terms_text(deal.right.terms)
+  "{terms_text(deal.right.terms)}, {county_count_text(own)}"
 }
 
 fn county_text(name: Str) -> Text {
@@ -111,10 +123,5 @@ pub fn cell_text(cell: Cell) -> Text {
     return "{verdict_text(cell.verdict)}. Clear in {cell.clear.size} of {cell.served} counties"
   }
 
-  "{cell.shade.label}. {cell.deals.map(deal => short_deal_text(deal)).join(". ")}"
-}
-
-fn short_deal_text(deal: Promise) -> Text {
-  own = deal.own_counties() else return terms_text(deal.right.terms)
-  "{terms_text(deal.right.terms)}, {county_count_text(own)}"
+  "{cell.shade.label}. {cell.deals.map(deal => counted_deal_text(deal)).join(". ")}"
 }

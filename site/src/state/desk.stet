@@ -1,9 +1,10 @@
 // The offer that the grid is shaded for, and the cells that follow from it.
 import time { Date }
 import ../rules/calendar { Months }
-import ../rules/cell { Cell, Place, row_of }
+import ../rules/cell { Cell, Place, rivals_of, row_of }
+import ../rules/clash { Promise }
 import ../rules/start_day { StartDay }
-import ../rules/terms { Media, Offer }
+import ../rules/terms { Media, Offer, Terms }
 import ./clock
 import ./territory
 
@@ -41,3 +42,16 @@ pub live rows = Map.of(
 pub fn ask(next: Asked) { @asked = next }
 
 pub fn cell_at(place: Place) -> Cell? { @rows.get(place.feature)?.get(place.paper) }
+
+// What a new deal here begins with. A cell that's blocked has no clear term, so it gets the
+// offer's.
+pub fn first_clear_terms(place: Place) -> Terms {
+  @offer.terms_from(cell_at(place)?.verdict.start(@offer) else @offer.start)
+}
+
+pub fn is_current(deal: Promise) -> Bool { deal.right.terms.last >= @offer.start }
+
+// A deal that will have ended by the offer's start is left out of its cell, unless it clashes.
+pub fn is_shown(deal: Promise, promises: [Promise]) -> Bool {
+  is_current(deal) or not rivals_of(deal, promises).is_empty()
+}

@@ -1,18 +1,16 @@
 // Backing up the book, and replacing it with another.
-import browser
 import icons { Icon }
-import json
 import uploads
 import widgets/dialog
 import ../rules/book { Book }
 import ../rules/reading { read_book }
 import ../sample { sample_book }
+import ../state/backups { download_backup, replace_book }
 import ../state/clock
-import ../state/panel
 import ../state/saving
-import ../state/store { Question }
+import ../state/store
 import ../state/unreadable
-import ../wording { unsaved_text }
+import ../wording { contents_text, unsaved_text }
 
 pub view BookDialog(on.close) {
   var problem: Text? = none
@@ -91,34 +89,4 @@ pub view BookDialog(on.close) {
       <button on.click={on.close()}>"Done"</button>
     </footer>
   </dialog.Dialog>
-}
-
-pub fn download_backup() {
-  saving.catch_up()
-  Files.download(File([json.encode(store.book)], "territory-grid-{clock.today}.json"))
-}
-
-fn contents_text(book: Book) -> Text {
-  features = book.features.size.with_noun("feature", "features")
-  papers = book.papers.size.with_noun("paper", "papers")
-  "{features}, {papers} and {book.deals.size.with_noun("deal", "deals")}"
-}
-
-// Asks first, unless there's nothing to lose. Returns whether the book was replaced.
-pub fn replace_book(take next: Book, news: Str) -> Bool {
-  if not await panel.may_close() { return false }
-  question = Question {
-    title: "Replace your book?",
-    detail: "Your {contents_text(store.book)} will go. Undo can bring them back at first, but only a backup keeps them.",
-    accept: "Replace",
-  }
-
-  is_replaced = if saving.is_untouched_sample {
-    store.change(news, book => book.replace_with(next))
-  } else {
-    await store.change_if_sure(question, news, book => book.replace_with(next))
-  }
-
-  if is_replaced { panel.reset() }
-  is_replaced
 }

@@ -15,10 +15,7 @@ pub view CellPanel(place: Place) {
   var adding: (Terms, OwnCounties?)? = none
   live found = desk.cell_at(place)
 
-  fn add_deal(cell: Cell) {
-    start = cell.verdict.start(desk.offer) else desk.offer.start
-    @adding = (desk.offer.terms_from(start), none)
-  }
+  fn add_deal() { @adding = (desk.first_clear_terms(place), none) }
 
   fn sell_where_clear(cell: Cell) { @adding = (desk.offer.terms(), as_own(cell.clear)) }
 
@@ -28,7 +25,7 @@ pub view CellPanel(place: Place) {
     kicker={store.book.papers[place.paper].name}
     title={store.book.features[place.feature].name}
   >
-    <button class="primary" on.click={add_deal(cell)}>"Add a deal"</button>
+    <button class="primary" on.click={add_deal()}>"Add a deal"</button>
   </PanelHeader>
   if @adding is some((terms, counties)) {
     <DealDialog

@@ -7,7 +7,6 @@ import ../state/clock
 import ../state/desk
 import ../state/store
 import ./county_map { CountyMap, Tint, patches_around }
-import ./grid_cell { is_shown }
 import ./timeline { Lane, Timeline, lane_for, offer_lanes }
 
 // The feature's deals in this paper and wherever it or its deals reach, with the offer beneath
@@ -47,7 +46,7 @@ pub view Territory(place: Place, cell: Cell) {
   live contested = contested_counties(cell.deals, store.promises)
 
   // A cell that shows some deals is about their counties, and an empty one about its paper's.
-  live shown = cell.deals.filter(deal => is_shown(deal, store.promises))
+  live shown = cell.deals.filter(deal => desk.is_shown(deal, store.promises))
   live covered = if @shown.is_empty() {
     @pitch.counties
   } else {

@@ -1,9 +1,9 @@
 // One cell of the grid.
 import icons { Icon }
-import ../rules/cell { Cell, Place, rivals_of }
+import ../rules/cell { Cell, Place }
 import ../rules/clash { Promise }
 import ../rules/terms { includes, shared_media }
-import ../state/desk
+import ../state/desk { is_current, is_shown }
 import ../state/panel
 import ../state/store
 import ../state/territory
@@ -17,10 +17,7 @@ pub fn cell_id(place: Place) -> HtmlName { "cell-{Int(place.feature)}-{Int(place
 pub view GridCell(place: Place, is_tab_stop: Bool, on.move: KeyEvent, on.write: Text) {
   live found = desk.cell_at(place)
 
-  fn write_first_clear_term() {
-    start = @found?.verdict.start(desk.offer) else desk.offer.start
-    on.write(terms_text(desk.offer.terms_from(start)))
-  }
+  fn write_first_clear_term() { on.write(terms_text(desk.first_clear_terms(place))) }
 
   // As in a spreadsheet, a letter or a digit begins an entry, and so do Enter and F2.
   fn press(key: KeyEvent) {
@@ -49,13 +46,6 @@ pub view GridCell(place: Place, is_tab_stop: Bool, on.move: KeyEvent, on.write: 
   >
     <Contents cell={cell}/>
   </button>
-}
-
-fn is_current(deal: Promise) -> Bool { deal.right.terms.last >= desk.offer.start }
-
-// A deal that will have ended by the offer's start is left out of its cell, unless it clashes.
-pub fn is_shown(deal: Promise, promises: [Promise]) -> Bool {
-  is_current(deal) or not rivals_of(deal, promises).is_empty()
 }
 
 // A paper that has a feature online may still buy it for print, and the other way round.

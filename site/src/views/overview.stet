@@ -2,11 +2,11 @@
 import icons { Icon }
 import time
 import ../rules/book { Book }
+import ../state/backups { replace_book }
 import ../state/clock
 import ../state/saving
 import ../state/store
 import ../wording { date_text, rights_text }
-import ./book_dialog { replace_book }
 import ./parts { ClashItem, FeatureAtPaper, OnlyIn }
 
 pub view Overview() {

@@ -1,9 +1,9 @@
 // The warning that stays in sight while this tab has changes that aren't saved.
 import widgets/dialog
+import ../state/backups { download_backup }
 import ../state/panel
 import ../state/saving
 import ../wording { unsaved_text }
-import ./book_dialog { download_backup }
 
 pub view UnsavedWarning() {
   if not saving.is_unsaved { return }
