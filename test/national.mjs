@@ -3,7 +3,8 @@
 // It counts the time that the page's thread is busy, so other work on the machine doesn't matter.
 import { spawn } from "node:child_process";
 import { once } from "node:events";
-import { mkdtempSync, readFileSync, rmSync } from "node:fs";
+import { mkdtempSync, readFileSync } from "node:fs";
+import { rm } from "node:fs/promises";
 import { createServer } from "node:http";
 import { tmpdir } from "node:os";
 import { extname, join } from "node:path";
@@ -190,5 +191,7 @@ try {
   server.close();
   chromium.kill();
   await once(chromium, "exit");
-  rmSync(profile, { recursive: true, force: true, maxRetries: 5 });
+
+  // Chromium's helpers may still be writing there. Unlike rmSync, this lists it again at each try.
+  await rm(profile, { recursive: true, force: true, maxRetries: 5 });
 }
