@@ -1,5 +1,6 @@
 # Each mistake is three lines: the file and what has to catch it, the code, and what's put in its
 # place. The catcher is `prove`, or a file of tests. Paths start at site/src, and \n is a line break.
+# Two more lines make a second edit, as when the mistake needs an import.
 
 app.stet tests/papers/editing.tests
 - :undo => if not @is_drafting { store.undo_change() }
@@ -24,10 +25,14 @@ rules/start_day.stet app.tests
 state/desk.stet tests/papers/editing.tests
 - @offer, territory.promises)
 + @offer, store.promises)
+- import ./territory
++ import ./store\nimport ./territory
 
 state/desk.stet tests/papers/editing.tests
 - row_of(territory.book, feature
 + row_of(if territory.draft?.paper is some(_) { store.book } else { territory.book }, feature
+- import ./territory
++ import ./store\nimport ./territory
 
 state/panel.stet tests/papers/editing.tests
 -   territory.discard()\n  @chosen = next
@@ -100,6 +105,8 @@ state/trial.stet tests/grid/against_a_model.tests
 state/backups.stet tests/saving/backups.tests
 - json.encode(store.book)
 + json.encode(sample_book(clock.today))
+- import ../wording
++ import ../sample { sample_book }\nimport ../wording
 
 state/store.stet tests/saving/backups.tests
 - is_sure and change_as_shown(shown, news, make_change)

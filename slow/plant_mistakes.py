@@ -19,7 +19,8 @@ def mistakes():
         if entry.startswith("#") or not any(word in entry for word in sys.argv[1:] or [""]):
             continue
         heading, *change = entry.split("\n")
-        yield *heading.split(), *(line[2:].replace("\\n", "\n") for line in change)
+        texts = [line[2:].replace("\\n", "\n") for line in change]
+        yield *heading.split(), list(zip(texts[::2], texts[1::2]))
 
 
 def stet(project, *words):
@@ -32,15 +33,17 @@ def command_for(catcher):
     return ["test", f"site/src/{catcher}"]
 
 
-def outcome(project, file, catcher, right, wrong):
+def outcome(project, file, catcher, edits):
     path = project / "site/src" / file
-    source = path.read_text()
-    if source.count(right) != 1:
-        return "OUT OF DATE"
+    source = mistaken = path.read_text()
+    for right, wrong in edits:
+        if mistaken.count(right) != 1:
+            return "OUT OF DATE"
+        mistaken = mistaken.replace(right, wrong)
     # A check that fails anyway would seem to catch everything. Stet remembers the passes.
     if stet(project, *command_for(catcher)) != 0:
         return "FAILS ALREADY"
-    path.write_text(source.replace(right, wrong))
+    path.write_text(mistaken)
     try:
         if stet(project, "check") != 0:
             return "DOESN'T COMPILE"
@@ -54,8 +57,9 @@ def try_each(share):
     with tempfile.TemporaryDirectory() as folder:
         project = pathlib.Path(folder) / "project"
         shutil.copytree(HERE.parent, project, ignore=shutil.ignore_patterns(".git", "tmp", "dist"))
-        for file, catcher, right, wrong in share:
-            found = outcome(project, file, catcher, right, wrong)
+        for file, catcher, edits in share:
+            found = outcome(project, file, catcher, edits)
+            right, wrong = edits[0]
             caught += found == "caught"
             print(f"{found}: {file}: {right!r} -> {wrong!r}", flush=True)
     return caught
