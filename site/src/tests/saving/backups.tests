@@ -184,6 +184,16 @@ test "neither an unsaved paper nor a bundle's ticks carry over to another book" 
   expect tab.count(css(".panel-footer")) == 0
 }
 
+test "a paper that was chosen under Sell to is forgotten with its book, even if Undo brings that back" {
+  tab = open_tab("/")
+  tab.click("Try a bundle")
+  first = tab.value("Sell to")
+  tab.type("Sell to", "Elk Eagle")
+  expect tab.value("Sell to") != first
+  click_each(tab, ["Your book", "Load the sample", "Undo", "Try a bundle"])
+  expect tab.value("Sell to") == first
+}
+
 test "another book drops a new paper, and its first bundle begins with the open cell" {
   tab = open_tab("/")
   click_each(tab, [cell("Overdue", "Elk Eagle"), "Try a bundle", "Add a paper"])
