@@ -1,5 +1,5 @@
 // One county: who serves it, which deals name it, and its name.
-import ../rules/county_names { read_counties }
+import ../rules/county_names { kept_name, read_counties }
 import ../rules/ids { CountyId }
 import ../rules/merger { Merger }
 import ../state/panel
@@ -70,6 +70,12 @@ view RenameForm(id: CountyId, saved: Str) {
     names = read_counties(typed) catch stray { return :refused("{stray}") }
     if names.size > 1 { return :refused("That names more than one county.") }
     next = names.first() else return :unchanged
+
+    // A name that's spelled just as the book has it spares making the index.
+    if store.book.county_spelled(kept_name(next)) is some(other) and other != id {
+      return :into(other)
+    }
+
     if store.county_index.other_named(next, id) is some(other) { :into(other) } else { :to(next) }
   }
 
